@@ -1,0 +1,41 @@
+// What one member has scheduled, tick by tick.
+
+// A number that the program chooses for a participant.
+pub type Member = Int
+
+// How many ticks ahead an input is stamped. The limit bounds how much a peer can make us hold.
+pub type Delay = Int where 1 <= it <= max_delay
+pub const max_delay = 255
+
+// Changes to the session are scheduled just as the program's own inputs are.
+pub type Command = input(List<u8>) | set_delay(Delay)
+
+// All that one member scheduled for one tick. It's often empty.
+pub type Frame = List<Command>
+
+// One member's frames for the ticks from `start` on. It only grows at the end, and is only
+// forgotten from the start, so a frame is never replaced.
+pub type Log { pub readonly start: Size, pub readonly frames: List<Frame> }
+  claim every method {
+    @start >= old @start
+      and @end() >= (old self).end()
+      and every tick in @start..(old self).end() { @get(tick) == (old self).get(tick) }
+  }
+
+pub fn Log.new(start: Size) -> Log { Log { start, frames: [] } }
+
+// The first tick whose frame is still to come.
+pub fn Log.end(self) -> Int { @start + @frames.size }
+
+pub fn Log.get(self, tick: Int) -> read Frame? {
+  if tick < @start { none } else { @frames.get(tick - @start) }
+}
+
+pub fn Log.push(edit self, take frame: Frame) { @frames.push(frame) }
+
+// Frees the frames that it holds for ticks before this one.
+pub fn Log.forget_before(edit self, tick: Size) {
+  count = (tick - @start).clamp(0, @frames.size)
+  @frames.remove_range(0, count)
+  @start += count
+}

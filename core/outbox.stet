@@ -1,0 +1,53 @@
+// The local member's own frames.
+//
+// Just one frame is open, and every command goes into it. Sealing a frame is what allows it to be
+// sent. A longer delay seals some empty frames after the open one, and a shorter delay leaves it
+// open for a few more ticks. So a change of delay never has to move a command.
+import ./log { Command, Frame, Log }
+
+pub type Outbox { pub readonly sealed: Log, pub readonly open: Frame }
+  // Only `add` changes what's stamped for a tick.
+  claim every method except [add] {
+    every tick: Int {
+      if tick >= @sealed.start { @stamped(tick) == (old self).stamped(tick) }
+    }
+  }
+
+  // A frame that's sealed stays sealed, and stays as it is.
+  claim every method {
+    @open_tick() >= (old self).open_tick() and every tick in @sealed.start..(old self).open_tick() {
+      @sealed.get(tick) == (old @sealed).get(tick)
+    }
+  }
+
+pub fn Outbox.new(start: Size) -> Outbox { Outbox { sealed: Log.new(start), open: [] } }
+
+// The tick that the next command will be stamped for.
+pub fn Outbox.open_tick(self) -> Int { @sealed.end() }
+
+// Stamps a command, and returns its tick.
+pub fn Outbox.add(edit self, take command: Command) -> Int {
+  claim @stamped(result) == (old self).stamped(result) + [old command]
+  claim every tick: Int { tick == result or @stamped(tick) == (old self).stamped(tick) }
+
+  @open.push(command)
+  @open_tick()
+}
+
+pub fn Outbox.seal_before(edit self, tick: Int) {
+  claim @open_tick() == max(tick, (old self).open_tick())
+
+  while @open_tick() < tick { @sealed.push(replace(edit @open, [])) }
+}
+
+pub fn Outbox.forget_before(edit self, tick: Size) { @sealed.forget_before(tick) }
+
+// The commands that have been stamped for a tick so far, whether or not they're sealed.
+pub spec fn Outbox.stamped(self, tick: Int) -> [Command] {
+  if tick == @sealed.start + @sealed.frames.size { return @open }
+  if 0 <= tick - @sealed.start < @sealed.frames.size {
+    @sealed.frames[tick - @sealed.start]
+  } else {
+    []
+  }
+}
