@@ -27,7 +27,7 @@ pub fn Log.new(start: Size) -> Log { Log { start, frames: [] } }
 // The first tick whose frame is still to come.
 pub fn Log.end(self) -> Int { @start + @frames.size }
 
-pub fn Log.get(self, tick: Int) -> read Frame? {
+pub fn Log.get(self, tick: Int) -> [Command]? {
   if tick < @start { none } else { @frames.get(tick - @start) }
 }
 

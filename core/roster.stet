@@ -1,0 +1,61 @@
+// Who takes part in the next tick, and with what delay.
+//
+// Every member keeps a Roster, and only a released tick changes it. That's why they all stay equal.
+import ./log { Delay, Frame, Member }
+
+// One stay of a member in one session. Packets are addressed to seats, so that those left over from
+// an earlier stay aren't mistaken for new ones.
+pub data Seat { member: Member, key: u32 }
+
+pub type Roster {
+  pub readonly next_tick: Size,
+  pub readonly delay: Delay,
+  pub readonly seats: List<Seat>,
+}
+
+// One member's frame for the tick that's being released.
+pub data Turn { seat: Seat, frame: Frame }
+
+// What one member gave for a tick, in the order that it was given. There may be none.
+pub data MemberInputs { member: Member, inputs: List<List<u8>> }
+
+// A complete tick, which is the same for everyone.
+pub data Tick {
+  number: Size,
+  members: List<MemberInputs>,  // In ascending order of member.
+  delay: Delay,                 // The delay from the next tick on.
+}
+
+pub fn Roster.new(members: [Member], delay: Delay, key: u32) -> Roster {
+  Roster { next_tick: 0, delay, seats: members.sorted().map(member => Seat { member, key }) }
+}
+
+pub fn Roster.seat_of(self, member: Member) -> Seat? {
+  @seats.first_where(seat => seat.member == member)
+}
+
+// The tick that these turns make.
+pub fn Roster.tick_of(self, turns: [Turn]) -> Tick {
+  Tick {
+    number: @next_tick,
+    members: turns.map(turn => MemberInputs {
+      member: turn.seat.member,
+      inputs: inputs_in(turn.frame),
+    }),
+    // A delay that's too long is only sluggish, while one that's too short stalls everyone.
+    delay: turns.filter_map(turn => requested_delay(turn.frame)).max() else @delay,
+  }
+}
+
+// The roster for the tick after this one.
+pub fn Roster.after(self, tick: Tick) -> Roster {
+  Roster { next_tick: @next_tick + 1, delay: tick.delay, seats: @seats }
+}
+
+fn inputs_in(frame: Frame) -> List<List<u8>> {
+  frame.filter_map(command => if command is :input(input) { copy input } else { none })
+}
+
+fn requested_delay(frame: Frame) -> Delay? {
+  frame.filter_map(command => if command is :set_delay(delay) { delay } else { none }).last()
+}
