@@ -1,4 +1,5 @@
 // What one member has scheduled, tick by tick.
+import bytes { Bytes }
 
 // A number that the program chooses for a participant.
 pub type Member = Int
@@ -9,6 +10,7 @@ pub const max_delay = 255
 
 // Changes to the session are scheduled just as the program's own inputs are.
 pub type Command = input(List<u8>) | set_delay(Delay)
+pub Command is Bytes
 
 // All that one member scheduled for one tick. It's often empty.
 pub type Frame = List<Command>

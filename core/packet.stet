@@ -1,0 +1,57 @@
+// What members send each other. Each packet stands alone, so any of them may be lost or repeated.
+import bytes { Bytes }
+import crc
+import ./log { Frame }
+import ./roster { Seat }
+
+pub data Packet {
+  from: Seat,
+  to: Seat,
+  confirmed: Size,  // The sender needs none of the receiver's frames before this tick.
+  runs: List<Run> = [],
+}
+
+Packet is Bytes
+
+// One member's frames for the ticks from `start` on.
+pub data Run is Bytes { seat: Seat, start: Size, frames: List<Frame> }
+
+const checksum_size = 4
+
+// The count of a list takes up to this many more bytes when it isn't empty.
+const count_growth = 8
+
+// The checksum starts from the session's key, so it also catches another session's packet.
+pub fn Packet.encode(self, session_key: u32) -> List<u8> {
+  var out = bytes.encode(self)
+  out.put_be32(crc.crc32(session_key, out))
+  out
+}
+
+pub fn decode(wire: [u8], session_key: u32) -> Packet? {
+  if wire.size < checksum_size { return none }
+  body = wire[..wire.size - checksum_size]
+  if wire.be32(body.size) != crc.crc32(session_key, body) { return none }
+  bytes.try_decode<Packet>(body)
+}
+
+// Adds as many of these frames as fit in `max_size` bytes, oldest first. A packet's first frame
+// goes in whatever its size, since nothing after it is of any use until it has arrived.
+pub fn Packet.add_run(edit self, seat: Seat, start: Size, frames: [Frame], max_size: Size) {
+  if frames.is_empty() { return }
+  var size = bytes.encode(self).size + checksum_size + run_overhead(seat, start), count = 0
+  for frame in frames {
+    size += bytes.encode(frame).size
+    if size > max_size { break }
+    count += 1
+  }
+
+  if @runs.is_empty() { count = max(count, 1) }
+  if count > 0 {
+    @runs.push(Run { seat, start, frames: copy frames[..count] })
+  }
+}
+
+fn run_overhead(seat: Seat, start: Size) -> Int {
+  bytes.encode([Run { seat, start, frames: [] }]).size + count_growth
+}
