@@ -4,10 +4,15 @@
 
 pub module
 
+part exchange
+
 import bytes { Bytes }
 import crc
-import ./core/log
+import ./core/inbox { Inbox }
+import ./core/log { Command, max_delay }
 import ./core/outbox { Outbox }
+import ./core/packet { Packet }
+import ./core/peer { Peer }
 import ./core/roster { Roster, Seat, Turn }
 
 pub type Member = log.Member
@@ -26,6 +31,12 @@ pub data Setup is Bytes {
 
 pub type TickLength = Duration where it > 0s
 
+// What each member may choose for itself.
+pub data Options {
+  // One tick's inputs are never split, so a packet is larger if they alone don't fit.
+  packet_size: Size = 1200,
+}
+
 pub type SetupError = not_a_member(Member) | listed_twice(Member)
 
 SetupError is Shown {
@@ -38,10 +49,19 @@ SetupError is Shown {
 }
 
 // One member's side of a session.
-pub type Session { seat: Seat, roster: Roster, outbox: Outbox }
+pub type Session {
+  key: u32,  // A checksum of the setup.
+  options: Options,
+  seat: Seat,
+  roster: Roster,
+  outbox: Outbox,
+  inbox: Inbox,
+  peers: Map<Seat, Peer>,
+}
 
 // Starts a session at tick 0. Each of `setup.members` calls this with the same setup.
-pub fn Session.new(setup: Setup, me: Member) -> Session fails SetupError {
+pub fn Session.new(setup: Setup, me: Member, options: Options = Options {}) -> Session
+    fails SetupError {
   members = setup.members.sorted()
   for i in 1..members.size {
     if members[i - 1] == members[i] { fail :listed_twice(members[i]) }
@@ -52,7 +72,18 @@ pub fn Session.new(setup: Setup, me: Member) -> Session fails SetupError {
   seat = first.seat_of(me) else fail :not_a_member(me)
   var own = Outbox.new(first.next_tick)
   own.seal_before(first.next_tick + first.delay)
-  Session { seat, roster: first, outbox: own }
+  var session = Session {
+    key,
+    options,
+    seat,
+    roster: first,
+    outbox: own,
+    inbox: Inbox.new(),
+    peers: Map(),
+  }
+
+  session.meet_new_peers()
+  session
 }
 
 // The tick that `advance` will release next.
@@ -79,7 +110,7 @@ pub fn Session.advance(edit self) -> Tick? {
   tick = @roster.tick_of(turns)
   @roster = @roster.after(tick)
   @outbox.seal_before(@roster.next_tick + @roster.delay)
-  @outbox.forget_before(@roster.next_tick)
+  @forget_what_nobody_needs()
   tick
 }
 
@@ -90,6 +121,25 @@ fn Session.turns(self) -> List<Turn>? {
   turns
 }
 
-fn Session.frame_of(self, seat: Seat) -> [log.Command]? {
-  if seat == @seat { @outbox.sealed.get(@roster.next_tick) } else { none }
+fn Session.frame_of(self, seat: Seat) -> [Command]? {
+  if seat == @seat {
+    @outbox.sealed.get(@roster.next_tick)
+  } else {
+    @inbox.get(seat, @roster.next_tick)
+  }
+}
+
+fn Session.meet_new_peers(edit self) {
+  for seat in @roster.seats {
+    if seat == @seat or @peers.has(seat) { continue }
+    @peers[seat] = Peer.new(@roster.next_tick)
+    @inbox.open(seat, @roster.next_tick)
+  }
+}
+
+fn Session.forget_what_nobody_needs(edit self) {
+  var oldest = @roster.next_tick
+  for _, other in @peers { oldest = min(oldest, other.confirmed) }
+  @outbox.forget_before(oldest)
+  @inbox.forget_before(oldest)
 }

@@ -33,6 +33,11 @@ pub fn Log.get(self, tick: Int) -> [Command]? {
   if tick < @start { none } else { @frames.get(tick - @start) }
 }
 
+// The frames from this tick on. If that one isn't here, the rest would be of no use, so it's empty.
+pub fn Log.frames_from(self, tick: Int) -> [Frame] {
+  if @start <= tick <= @end() { @frames[tick - @start..] } else { [] }
+}
+
 pub fn Log.push(edit self, take frame: Frame) { @frames.push(frame) }
 
 // Frees the frames that it holds for ticks before this one.

@@ -1,0 +1,44 @@
+// The frames that have arrived from the other members.
+import ./log { Command, Log }
+import ./packet { Run }
+import ./roster { Seat }
+
+pub type Inbox { logs: Map<Seat, Log> }
+
+pub fn Inbox.new() -> Inbox { Inbox { logs: Map() } }
+
+// Starts to accept a seat's frames, from this tick on.
+pub fn Inbox.open(edit self, seat: Seat, start: Size) {
+  if not @logs.has(seat) { @logs[seat] = Log.new(start) }
+}
+
+pub fn Inbox.get(self, seat: Seat, tick: Int) -> [Command]? { (try @logs.get(seat)).get(tick) }
+
+// The first tick for which a seat's frame is still to come.
+pub fn Inbox.end(self, seat: Seat) -> Int {
+  require @logs.has(seat)
+
+  @logs[seat].end()
+}
+
+// The first tick for which this run differs from a frame that's already here.
+pub fn Inbox.contradiction(self, run: Run) -> Int? {
+  for i, frame in run.frames {
+    if @get(run.seat, run.start + i) is some(held) and held != frame { return run.start + i }
+  }
+
+  none
+}
+
+// Stores the frames that follow on from those already here, up to the tick `horizon`. The rest
+// aren't confirmed, so they'll be sent again.
+pub fn Inbox.accept(edit self, run: Run, horizon: Int) {
+  edit held = @logs.get(run.seat) else return
+  for i, frame in run.frames {
+    if run.start + i == held.end() and held.end() < horizon { held.push(frame) }
+  }
+}
+
+pub fn Inbox.forget_before(edit self, tick: Size) {
+  for _, edit held in @logs { held.forget_before(tick) }
+}

@@ -1,0 +1,65 @@
+// Building packets, and taking them in.
+part of lockstep
+
+// A packet, and the member to send it to.
+pub data Outgoing { to: Member, bytes: List<u8> }
+
+// Why a packet was refused. The session is left as it was, and can go on.
+pub type PacketError =
+  | unreadable  // It's damaged, or its session has another setup.
+  | misaddressed  // It wasn't sent by that member to this one.
+  | confirms_unsent  // It confirms inputs that this session never sent, as after a restart.
+  | changed_input(Member, Int)  // It differs from what that member already sent for that tick.
+
+PacketError is Shown {
+  fn text(self) -> Text {
+    match self {
+      :unreadable => "the packet is damaged, or is from a session with another setup"
+      :misaddressed => "the packet wasn't sent by that member to this one"
+      :confirms_unsent => "the packet confirms inputs that this session never sent"
+      :changed_input(member, tick) => "the packet changes member {member}'s input for tick {tick}"
+    }
+  }
+}
+
+// A packet for each peer, which repeats the inputs that it hasn't confirmed. Send these after every
+// `advance`, even one that released nothing.
+pub fn Session.outgoing(self) -> List<Outgoing> {
+  @peers.map((seat, other) => Outgoing {
+    to: seat.member,
+    bytes: @packet_for(seat, other).encode(@key),
+  })
+}
+
+fn Session.packet_for(self, to: Seat, other: Peer) -> Packet {
+  var message = Packet { from: @seat, to, confirmed: @inbox.end(to) }
+  message.add_run(
+    @seat,
+    other.confirmed,
+    @outbox.sealed.frames_from(other.confirmed),
+    @options.packet_size,
+  )
+  message
+}
+
+// Takes in a packet. `from` is the member that the transport says it came from.
+pub fn Session.receive(edit self, from: Member, wire: [u8]) fails PacketError {
+  message = packet.decode(wire, @key) else fail :unreadable
+  if message.from.member != from or message.to.member != @seat.member { fail :misaddressed }
+  if message.to != @seat or not @peers.has(message.from) { return }
+  if @refusal(message) is some(reason) { fail reason }
+
+  // A peer is at most one delay ahead of us, and has stamped at most one delay ahead of itself.
+  horizon = @roster.next_tick + 2 * max_delay
+  for run in message.runs { @inbox.accept(run, horizon) }
+  @peers[message.from].hear(message)
+}
+
+fn Session.refusal(self, message: Packet) -> PacketError? {
+  if message.confirmed > @outbox.open_tick() { return :confirms_unsent }
+  for run in message.runs {
+    if @inbox.contradiction(run) is some(tick) { return :changed_input(run.seat.member, tick) }
+  }
+
+  none
+}

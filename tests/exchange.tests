@@ -1,0 +1,60 @@
+import lockstep { Session, Setup }
+import ./helpers { deliver, inputs_of, packet_to, sessions, setup }
+
+test "a tick waits for everyone" {
+  var all = sessions(3)
+  expect all[0].advance() is none
+  deliver(edit all, 2, 1)
+  expect all[0].advance() is none
+  deliver(edit all, 3, 1)
+  expect all[0].advance()?.number == 0
+  expect all[0].advance()?.number == 1
+  expect all[0].advance() is none
+}
+
+test "an input is repeated until it's confirmed" {
+  var all = sessions(2)
+  deliver(edit all, 2, 1)
+  expect all[0].add_input("jump") == 2
+  expect not packet_to(all[0], 2).contains("jump")
+  _ = all[0].advance()
+  expect packet_to(all[0], 2).contains("jump")
+  _ = all[0].advance()
+  deliver(edit all, 1, 2)
+  expect packet_to(all[0], 2).contains("jump")
+  deliver(edit all, 2, 1)
+  expect not packet_to(all[0], 2).contains("jump")
+
+  for _ in 0..2 { _ = all[1].advance() }
+  expect all[1].advance() is some(tick) and inputs_of(tick, 1) == [copy "jump".bytes]
+}
+
+test "setups have to match, apart from the order of their members" {
+  var ann = Session.new(setup([1, 2]), 1)
+  expect ann.receive(2, packet_to(Session.new(setup([2, 1]), 2), 1)) succeeds
+
+  other = each(setup([1, 2, 3]), setup([1, 2], delay: 3), Setup { ..setup([1, 2]), id: "next" })
+  expect ann.receive(2, packet_to(Session.new(other, 2), 1)) fails :unreadable
+}
+
+test "a packet from or for someone else is refused" {
+  var all = sessions(3)
+  expect all[0].receive(3, packet_to(all[1], 1)) fails :misaddressed
+  expect all[0].receive(2, packet_to(all[1], 3)) fails :misaddressed
+}
+
+test "a member that starts over can't change what it has sent" {
+  var all = sessions(2), restarted = Session.new(setup([1, 2]), 1)
+  restarted.receive(2, packet_to(all[1], 1))
+  deliver(edit all, 2, 1)
+  _ = all[0].add_input("left")
+  _ = all[0].advance()
+  deliver(edit all, 1, 2)
+  expect restarted.receive(2, packet_to(all[1], 1)) fails :confirms_unsent
+
+  _ = restarted.add_input("right")
+  _ = restarted.advance()
+  expect all[1].receive(1, packet_to(restarted, 2)) fails :changed_input(1, 2)
+  for _ in 0..2 { _ = all[1].advance() }
+  expect all[1].advance() is some(tick) and inputs_of(tick, 1) == [copy "left".bytes]
+}
