@@ -1,0 +1,15 @@
+import ./network { Network, Weather, calm, stormy }
+
+type Count = Int where 1 <= it <= 5
+
+test "everyone releases the same ticks, whatever the network does" (seed: Int, count: Count) {
+  var net = Network.new(seed, count, stormy)
+  for _ in 0..150 { net.play_step() }
+  net.expect_recovery()
+}
+
+test "nobody waits when the delay covers the latency" {
+  var net = Network.new(0, 3, Weather { ..calm, latency: 4 }, delay: 4)
+  net.run(104)
+  expect net.players.all(player => player.released.size == 100)
+}

@@ -1,0 +1,123 @@
+// A simulated network of members, and the rules that their ticks have to keep.
+import lockstep { Delay, Member, Options, Session, Tick }
+import random
+import ./helpers { setup }
+
+// A member, with its own record of what it asked for, by the tick that it was promised.
+pub data Player {
+  member: Member,
+  session: Session,
+  inputs: Map<Int, List<List<u8>>> = Map(),
+  delays: Map<Int, Delay> = Map(),
+  released: List<Tick> = [],
+}
+
+pub data Weather { loss: F64, repeats: F64, damage: F64, latency: Int, jitter: Int }
+
+pub const calm = Weather { loss: 0.0, repeats: 0.0, damage: 0.0, latency: 1, jitter: 0 }
+pub const stormy = Weather { loss: 0.3, repeats: 0.2, damage: 0.05, latency: 0, jitter: 9 }
+
+pub data InFlight { from: Member, to: Member, bytes: List<u8>, arrives: Int, is_damaged: Bool }
+
+// Time passes in steps of one tick's length. Member n is `players[n - 1]`.
+pub data Network {
+  rng: random.Rng,
+  weather: Weather,
+  first_delay: Delay,
+  players: List<Player>,
+  in_flight: List<InFlight> = [],
+  step: Int = 0,
+}
+
+pub fn Network.new(seed: Int, count: Size, weather: Weather, delay: Delay = 3) -> Network {
+  var rng = random.new(seed)
+  members = List.filled_by(count, i => i + 1)
+  players = members.map(member => {
+    options = Options { packet_size: if rng.chance(0.25) { 120 } else { 1200 } }
+    Player { member, session: Session.new(setup(members, delay), member, options) }
+  })
+
+  Network { rng, weather, first_delay: delay, players }
+}
+
+// Runs one member's loop once.
+pub fn Network.run_member(edit self, member: Member) {
+  edit player = @players[member - 1]
+  for packet in @in_flight {
+    if packet.to != member or packet.arrives > @step { continue }
+    if packet.is_damaged {
+      expect player.session.receive(packet.from, packet.bytes) fails :unreadable
+    } else {
+      player.session.receive(packet.from, packet.bytes)
+    }
+  }
+
+  @in_flight.retain(packet => packet.to != member or packet.arrives > @step)
+  if player.session.advance() is some(tick) { player.released.push(tick) }
+  outgoing = player.session.outgoing()
+  for packet in outgoing { @send(member, packet.to, packet.bytes) }
+}
+
+fn Network.send(edit self, from: Member, to: Member, wire: [u8]) {
+  for _ in 0..if @rng.chance(@weather.repeats) { 2 } else { 1 } {
+    if @rng.chance(@weather.loss) { continue }
+    var bytes = copy wire
+    is_damaged = @rng.chance(@weather.damage)
+    if is_damaged { bytes[@rng.below(wire.size)] ^= 0x10 }
+    arrives = @step + @weather.latency + @rng.below(@weather.jitter + 1)
+    @in_flight.push(InFlight { from, to, bytes, arrives, is_damaged })
+  }
+}
+
+pub fn Network.run(edit self, steps: Size) {
+  for _ in 0..steps {
+    for member in 1..=@players.size { @run_member(member) }
+    @step += 1
+  }
+}
+
+// One step in which members give inputs, change the delay and miss their turns at random.
+pub fn Network.play_step(edit self) {
+  for member in 1..=@players.size {
+    edit player = @players[member - 1]
+    while @rng.chance(0.4) {
+      input = @rng.bytes(@rng.below(6))
+      player.inputs.get_or_insert(player.session.add_input(input), []).push(input)
+    }
+
+    if @rng.chance(0.04) {
+      delay = @rng.between(1, 12)
+      player.delays[player.session.set_delay(delay)] = delay
+    }
+
+    if @rng.chance(0.9) { @run_member(member) }
+  }
+
+  @step += 1
+}
+
+// Works out each tick from the players' own records, and compares it with what each one released.
+pub fn Network.expect_rules(self) {
+  for player in @players {
+    var delay = @first_delay
+    for number, tick in player.released {
+      expect tick.number == number
+      expect tick.members.map(each => each.member) == @players.map(each => each.member)
+      for each in tick.members {
+        expect each.inputs == (@players[each.member - 1].inputs.get(number) else [])
+      }
+
+      delay = @players.filter_map(each => each.delays.get(number)).max() else delay
+      expect tick.delay == delay
+    }
+  }
+}
+
+// Once packets get through, every input comes out for everyone.
+pub fn Network.expect_recovery(edit self) {
+  @weather = calm
+  @run(100)
+  last_promised = @players.flat_map(each => each.inputs.keys()).max() else 0
+  for player in @players { expect player.session.next_tick() > last_promised }
+  @expect_rules()
+}
