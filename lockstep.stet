@@ -1,10 +1,12 @@
 // Collects every member's input for each numbered tick, and releases the ticks that are complete.
 //
 // A Session has no socket and no clock. The program carries its packets and tells it the time.
+// `now` is the time since any fixed moment, on a clock that never goes back. Members' clocks don't
+// have to agree.
 
 pub module
 
-part exchange
+part exchange, waiting
 
 import bytes { Bytes }
 import crc
@@ -57,6 +59,7 @@ pub type Session {
   outbox: Outbox,
   inbox: Inbox,
   peers: Map<Seat, Peer>,
+  stalled_since: Duration? = none,
 }
 
 // Starts a session at tick 0. Each of `setup.members` calls this with the same setup.
@@ -105,8 +108,13 @@ pub fn Session.set_delay(edit self, delay: Delay) -> Int { @outbox.add(:set_dela
 
 // Releases the next tick, or returns none if someone's input for it is missing. Call it once for
 // each tick of the program's own clock.
-pub fn Session.advance(edit self) -> Tick? {
-  turns = try @turns()
+pub fn Session.advance(edit self, now: Duration) -> Tick? {
+  turns = @turns() else {
+    @stalled_since = @stalled_since else now
+    return none
+  }
+
+  @stalled_since = none
   tick = @roster.tick_of(turns)
   @roster = @roster.after(tick)
   @outbox.seal_before(@roster.next_tick + @roster.delay)

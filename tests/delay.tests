@@ -12,7 +12,7 @@ fn stamps(edit session: Session, count: Size) -> List<Int> {
   var ticks = List<Int>()
   for _ in 0..count {
     ticks.push(session.add_input("x"))
-    _ = session.advance()
+    _ = session.advance(0s)
   }
 
   ticks
@@ -40,7 +40,7 @@ test "each input comes out once, in order, on the tick that was promised" (steps
       :input(input) => promised.push((session.add_input(input), input))
       :set_delay(delay) => _ = session.set_delay(delay)
       :advance => {
-        tick = session.advance() else panic("a lone member never waits")
+        tick = session.advance(0s) else panic("a lone member never waits")
         for input in inputs_of(tick, 1) { released.push((tick.number, input)) }
       }
     }

@@ -3,13 +3,13 @@ import ./helpers { deliver, inputs_of, packet_to, sessions, setup }
 
 test "a tick waits for everyone" {
   var all = sessions(3)
-  expect all[0].advance() is none
+  expect all[0].advance(0s) is none
   deliver(edit all, 2, 1)
-  expect all[0].advance() is none
+  expect all[0].advance(0s) is none
   deliver(edit all, 3, 1)
-  expect all[0].advance()?.number == 0
-  expect all[0].advance()?.number == 1
-  expect all[0].advance() is none
+  expect all[0].advance(0s)?.number == 0
+  expect all[0].advance(0s)?.number == 1
+  expect all[0].advance(0s) is none
 }
 
 test "an input is repeated until it's confirmed" {
@@ -17,16 +17,16 @@ test "an input is repeated until it's confirmed" {
   deliver(edit all, 2, 1)
   expect all[0].add_input("jump") == 2
   expect not packet_to(all[0], 2).contains("jump")
-  _ = all[0].advance()
+  _ = all[0].advance(0s)
   expect packet_to(all[0], 2).contains("jump")
-  _ = all[0].advance()
+  _ = all[0].advance(0s)
   deliver(edit all, 1, 2)
   expect packet_to(all[0], 2).contains("jump")
   deliver(edit all, 2, 1)
   expect not packet_to(all[0], 2).contains("jump")
 
-  for _ in 0..2 { _ = all[1].advance() }
-  expect all[1].advance() is some(tick) and inputs_of(tick, 1) == [copy "jump".bytes]
+  for _ in 0..2 { _ = all[1].advance(0s) }
+  expect all[1].advance(0s) is some(tick) and inputs_of(tick, 1) == [copy "jump".bytes]
 }
 
 test "setups have to match, apart from the order of their members" {
@@ -48,13 +48,13 @@ test "a member that starts over can't change what it has sent" {
   restarted.receive(2, packet_to(all[1], 1))
   deliver(edit all, 2, 1)
   _ = all[0].add_input("left")
-  _ = all[0].advance()
+  _ = all[0].advance(0s)
   deliver(edit all, 1, 2)
   expect restarted.receive(2, packet_to(all[1], 1)) fails :confirms_unsent
 
   _ = restarted.add_input("right")
-  _ = restarted.advance()
+  _ = restarted.advance(0s)
   expect all[1].receive(1, packet_to(restarted, 2)) fails :changed_input(1, 2)
-  for _ in 0..2 { _ = all[1].advance() }
-  expect all[1].advance() is some(tick) and inputs_of(tick, 1) == [copy "left".bytes]
+  for _ in 0..2 { _ = all[1].advance(0s) }
+  expect all[1].advance(0s) is some(tick) and inputs_of(tick, 1) == [copy "left".bytes]
 }

@@ -1,7 +1,7 @@
 // A simulated network of members, and the rules that their ticks have to keep.
 import lockstep { Delay, Member, Options, Session, Tick }
 import random
-import ./helpers { setup }
+import ./helpers { setup, tick_length }
 
 // A member, with its own record of what it asked for, by the tick that it was promised.
 pub data Player {
@@ -40,8 +40,12 @@ pub fn Network.new(seed: Int, count: Size, weather: Weather, delay: Delay = 3) -
   Network { rng, weather, first_delay: delay, players }
 }
 
+// No two members' clocks agree.
+pub fn Network.now(self, member: Member) -> Duration { tick_length * @step + 7s * member }
+
 // Runs one member's loop once.
 pub fn Network.run_member(edit self, member: Member) {
+  now = @now(member)
   edit player = @players[member - 1]
   for packet in @in_flight {
     if packet.to != member or packet.arrives > @step { continue }
@@ -53,7 +57,7 @@ pub fn Network.run_member(edit self, member: Member) {
   }
 
   @in_flight.retain(packet => packet.to != member or packet.arrives > @step)
-  if player.session.advance() is some(tick) { player.released.push(tick) }
+  if player.session.advance(now) is some(tick) { player.released.push(tick) }
   outgoing = player.session.outgoing()
   for packet in outgoing { @send(member, packet.to, packet.bytes) }
 }
