@@ -32,14 +32,25 @@ pub fn Session.outgoing(self) -> List<Outgoing> {
 }
 
 fn Session.packet_for(self, to: Seat, other: Peer) -> Packet {
-  var message = Packet { from: @seat, to, confirmed: @inbox.end(to) }
-  message.add_run(
-    @seat,
-    other.confirmed,
-    @outbox.sealed.frames_from(other.confirmed),
-    @options.packet_size,
-  )
+  var message = Packet { from: @seat, to, confirmed: @inbox.end(to), status: @status() }
+  unconfirmed = @outbox.sealed.frames_from(other.confirmed)
+  message.add_run(@seat, other.confirmed, unconfirmed, @options.packet_size)
+
+  // A stalled peer gets what it lacks from anyone who has it. So when a member falls silent, the
+  // rest all stop at the same tick and name that member, and not each other.
+  stalled_at = other.status.next_tick
+  for seat in other.status.missing {
+    message.add_run(seat, stalled_at, @inbox.frames_from(seat, stalled_at), @options.packet_size)
+  }
+
   message
+}
+
+fn Session.status(self) -> Status {
+  Status {
+    next_tick: @roster.next_tick,
+    missing: if @stalled_since is none { [] } else { @missing() },
+  }
 }
 
 // Takes in a packet. `from` is the member that the transport says it came from.

@@ -13,7 +13,7 @@ import crc
 import ./core/inbox { Inbox }
 import ./core/log { Command, max_delay }
 import ./core/outbox { Outbox }
-import ./core/packet { Packet }
+import ./core/packet { Packet, Status }
 import ./core/peer { Peer }
 import ./core/roster { Roster, Seat, Turn }
 
@@ -145,9 +145,10 @@ fn Session.meet_new_peers(edit self) {
   }
 }
 
+// Frames are kept until everyone has released them, since a peer may need us to pass one on.
 fn Session.forget_what_nobody_needs(edit self) {
   var oldest = @roster.next_tick
-  for _, other in @peers { oldest = min(oldest, other.confirmed) }
+  for _, other in @peers { oldest = min(oldest, other.status.next_tick) }
   @outbox.forget_before(oldest)
   @inbox.forget_before(oldest)
 }

@@ -1,5 +1,5 @@
 // The frames that have arrived from the other members.
-import ./log { Command, Log }
+import ./log { Command, Frame, Log }
 import ./packet { Run }
 import ./roster { Seat }
 
@@ -13,6 +13,10 @@ pub fn Inbox.open(edit self, seat: Seat, start: Size) {
 }
 
 pub fn Inbox.get(self, seat: Seat, tick: Int) -> [Command]? { (try @logs.get(seat)).get(tick) }
+
+pub fn Inbox.frames_from(self, seat: Seat, tick: Int) -> [Frame] {
+  if @logs.get(seat) is some(held) { held.frames_from(tick) } else { [] }
+}
 
 // The first tick for which a seat's frame is still to come.
 pub fn Inbox.end(self, seat: Seat) -> Int {

@@ -8,10 +8,17 @@ pub data Packet {
   from: Seat,
   to: Seat,
   confirmed: Size,  // The sender needs none of the receiver's frames before this tick.
+  status: Status,
   runs: List<Run> = [],
 }
 
 Packet is Bytes
+
+// Where the sender stands.
+pub data Status {
+  next_tick: Size,
+  missing: List<Seat> = [],  // If it's stalled, whose frames for that tick it lacks.
+}
 
 // One member's frames for the ticks from `start` on.
 pub data Run is Bytes { seat: Seat, start: Size, frames: List<Frame> }

@@ -1,7 +1,9 @@
 const ann = Seat { member: 1, key: 7 }
 const bo = Seat { member: 2, key: 7 }
 
-fn empty_packet() -> Packet { Packet { from: ann, to: bo, confirmed: 3 } }
+fn empty_packet() -> Packet {
+  Packet { from: ann, to: bo, confirmed: 3, status: Status { next_tick: 2 } }
+}
 
 test "a packet reads back, and only in its own session" (packet: Packet, key: u32, other: u32) {
   expect decode(packet.encode(key), other) == if other == key { some(packet) } else { none }

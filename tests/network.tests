@@ -26,6 +26,7 @@ pub data Network {
   first_delay: Delay,
   players: List<Player>,
   in_flight: List<InFlight> = [],
+  cuts: Set<(Member, Member)> = Set(),  // Nothing gets from the first of these to the second.
   step: Int = 0,
 }
 
@@ -64,13 +65,23 @@ pub fn Network.run_member(edit self, member: Member) {
 
 fn Network.send(edit self, from: Member, to: Member, wire: [u8]) {
   for _ in 0..if @rng.chance(@weather.repeats) { 2 } else { 1 } {
-    if @rng.chance(@weather.loss) { continue }
+    if @cuts.has((from, to)) or @rng.chance(@weather.loss) { continue }
     var bytes = copy wire
     is_damaged = @rng.chance(@weather.damage)
     if is_damaged { bytes[@rng.below(wire.size)] ^= 0x10 }
     arrives = @step + @weather.latency + @rng.below(@weather.jitter + 1)
     @in_flight.push(InFlight { from, to, bytes, arrives, is_damaged })
   }
+}
+
+pub fn Network.cut_off(edit self, member: Member) {
+  for other in @players {
+    @cuts.extend([(member, other.member), (other.member, member)])
+  }
+}
+
+pub fn Network.waiting_for(self, member: Member) -> List<Member> {
+  @players[member - 1].session.stall(@now(member))?.waiting_for else []
 }
 
 pub fn Network.run(edit self, steps: Size) {
@@ -120,6 +131,7 @@ pub fn Network.expect_rules(self) {
 // Once packets get through, every input comes out for everyone.
 pub fn Network.expect_recovery(edit self) {
   @weather = calm
+  @cuts.clear()
   @run(100)
   last_promised = @players.flat_map(each => each.inputs.keys()).max() else 0
   for player in @players { expect player.session.next_tick() > last_promised }

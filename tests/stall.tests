@@ -1,5 +1,6 @@
 import lockstep { Stall }
 import ./helpers { deliver, sessions }
+import ./network { Network, calm, stormy }
 
 test "a stall names everyone whose input is missing, and says for how long" {
   var all = sessions(3)
@@ -20,4 +21,26 @@ test "each stall is timed afresh" {
   expect all[0].stall(3s) is none
   _ = all[0].advance(4s)
   expect all[0].stall(5s) == Stall { waiting_for: [2], duration: 1s }
+}
+
+test "when a member falls silent, the rest stop at one tick and name only that one" (seed: Int) {
+  var net = Network.new(seed, 4, stormy)
+  for _ in 0..40 { net.play_step() }
+  net.cut_off(2)
+  net.weather = calm
+  net.run(60)
+  for member in [1, 3, 4] {
+    expect net.waiting_for(member) == [2]
+    expect net.players[member - 1].session.next_tick() == net.players[0].session.next_tick()
+  }
+
+  net.expect_recovery()
+}
+
+test "two members that can't reach each other go on through a third" {
+  var net = Network.new(0, 3, calm)
+  net.cuts.extend([(1, 2), (2, 1)])
+  net.run(100)
+  expect net.players.all(player => player.released.size >= 50)
+  net.expect_rules()
 }
