@@ -24,15 +24,21 @@ PacketError is Shown {
 
 // A packet for each peer, which repeats the inputs that it hasn't confirmed. Send these after every
 // `advance`, even one that released nothing.
-pub fn Session.outgoing(self) -> List<Outgoing> {
+pub fn Session.outgoing(self, now: Duration) -> List<Outgoing> {
   @peers.map((seat, other) => Outgoing {
     to: seat.member,
-    bytes: @packet_for(seat, other).encode(@key),
+    bytes: @packet_for(seat, other, now).encode(@key),
   })
 }
 
-fn Session.packet_for(self, to: Seat, other: Peer) -> Packet {
-  var message = Packet { from: @seat, to, confirmed: @inbox.end(to), status: @status() }
+fn Session.packet_for(self, to: Seat, other: Peer, now: Duration) -> Packet {
+  var message = Packet {
+    from: @seat,
+    to,
+    confirmed: @inbox.end(to),
+    status: @status_for(other, now),
+  }
+
   unconfirmed = @outbox.sealed.frames_from(other.confirmed)
   message.add_run(@seat, other.confirmed, unconfirmed, @options.packet_size)
 
@@ -46,15 +52,17 @@ fn Session.packet_for(self, to: Seat, other: Peer) -> Packet {
   message
 }
 
-fn Session.status(self) -> Status {
+fn Session.status_for(self, other: Peer, now: Duration) -> Status {
   Status {
     next_tick: @roster.next_tick,
+    sent_at: now,
+    transit: other.transit,
     missing: if @stalled_since is none { [] } else { @missing() },
   }
 }
 
 // Takes in a packet. `from` is the member that the transport says it came from.
-pub fn Session.receive(edit self, from: Member, wire: [u8]) fails PacketError {
+pub fn Session.receive(edit self, from: Member, wire: [u8], now: Duration) fails PacketError {
   message = packet.decode(wire, @key) else fail :unreadable
   if message.from.member != from or message.to.member != @seat.member { fail :misaddressed }
   if message.to != @seat or not @peers.has(message.from) { return }
@@ -63,7 +71,7 @@ pub fn Session.receive(edit self, from: Member, wire: [u8]) fails PacketError {
   // A peer is at most one delay ahead of us, and has stamped at most one delay ahead of itself.
   horizon = @roster.next_tick + 2 * max_delay
   for run in message.runs { @inbox.accept(run, horizon) }
-  @peers[message.from].hear(message)
+  @peers[message.from].hear(message, now)
 }
 
 fn Session.refusal(self, message: Packet) -> PacketError? {

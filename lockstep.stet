@@ -53,6 +53,7 @@ SetupError is Shown {
 // One member's side of a session.
 pub type Session {
   key: u32,  // A checksum of the setup.
+  tick_length: TickLength,
   options: Options,
   seat: Seat,
   roster: Roster,
@@ -77,6 +78,7 @@ pub fn Session.new(setup: Setup, me: Member, options: Options = Options {}) -> S
   own.seal_before(first.next_tick + first.delay)
   var session = Session {
     key,
+    tick_length: setup.tick_length,
     options,
     seat,
     roster: first,

@@ -16,3 +16,20 @@ pub fn Session.stall(self, now: Duration) -> Stall? {
 
 // The seats whose frames for the next tick aren't here.
 fn Session.missing(self) -> List<Seat> { @roster.seats.filter(seat => @frame_of(seat) is none) }
+
+// How long to put off the next `advance`, so that the slowest peer catches up. Ask just after an
+// `advance`. A member that's up to one tick ahead isn't asked to pause.
+pub fn Session.pause(self, now: Duration) -> Duration {
+  var longest = 0s
+  for _, other in @peers {
+    lead = other.lead(@roster.next_tick, @tick_length, now) else continue
+    longest = max(longest, lead - @tick_length)
+  }
+
+  longest
+}
+
+// An estimate to choose a delay by. It's none until packets have gone both ways.
+pub fn Session.round_trip(self, member: Member) -> Duration? {
+  (try @peers.get(try @roster.seat_of(member))).round_trip()
+}

@@ -17,7 +17,9 @@ Packet is Bytes
 // Where the sender stands.
 pub data Status {
   next_tick: Size,
-  missing: List<Seat> = [],  // If it's stalled, whose frames for that tick it lacks.
+  sent_at: Duration,          // By the sender's clock.
+  transit: Duration? = none,  // The sender's `Peer.transit` for the receiver.
+  missing: List<Seat> = [],   // If it's stalled, whose frames for that tick it lacks.
 }
 
 // One member's frames for the ticks from `start` on.

@@ -2,7 +2,7 @@ const ann = Seat { member: 1, key: 7 }
 const bo = Seat { member: 2, key: 7 }
 
 fn empty_packet() -> Packet {
-  Packet { from: ann, to: bo, confirmed: 3, status: Status { next_tick: 2 } }
+  Packet { from: ann, to: bo, confirmed: 3, status: Status { next_tick: 2, sent_at: 1s } }
 }
 
 test "a packet reads back, and only in its own session" (packet: Packet, key: u32, other: u32) {

@@ -4,14 +4,40 @@ import ./packet { Packet, Status }
 pub type Peer {
   pub readonly confirmed: Size,  // It needs none of our frames before this tick.
   pub readonly status: Status,
+  // Our clock when its packets arrive, less its clock when they were sent. That's their latency
+  // plus the offset between the clocks. The peer reports the same for the other direction, so the
+  // sum of the two is a round trip, and half their difference is the offset.
+  pub readonly transit: Duration? = none,
 }
 
 pub fn Peer.new(start: Size) -> Peer {
-  Peer { confirmed: start, status: Status { next_tick: start } }
+  Peer { confirmed: start, status: Status { next_tick: start, sent_at: 0s } }
 }
 
-// Packets may be out of order, so neither tick is allowed to go back.
-pub fn Peer.hear(edit self, packet: Packet) {
+pub fn Peer.hear(edit self, packet: Packet, now: Duration) {
   @confirmed = max(@confirmed, packet.confirmed)
-  if packet.status.next_tick >= @status.next_tick { @status = packet.status }
+  if @transit is not none and is_older(packet.status, @status) { return }
+  @status = packet.status
+  @transit = smoothed(@transit, now - packet.status.sent_at)
+}
+
+fn is_older(a: Status, b: Status) -> Bool {
+  a.next_tick < b.next_tick or (a.next_tick == b.next_tick and a.sent_at < b.sent_at)
+}
+
+// A packet can be held up, but can't be early. So a fast one is believed at once, and a slow one
+// only by degrees.
+fn smoothed(estimate: Duration?, sample: Duration) -> Duration {
+  last = estimate else return sample
+  min(sample, last + (sample - last) / 32)
+}
+
+pub fn Peer.round_trip(self) -> Duration? { max((try @transit) + (try @status.transit), 0s) }
+
+// How far ahead of this peer we are, supposing that it has kept going since it last wrote. That way
+// neither latency nor a lost packet looks like a lead, and every pause comes to an end.
+pub fn Peer.lead(self, next_tick: Size, tick_length: Duration, now: Duration) -> Duration? {
+  clock_offset = ((try @transit) - (try @status.transit)) / 2
+  age = max(now - (@status.sent_at + clock_offset), 0s)
+  tick_length * (next_tick - @status.next_tick) - age
 }

@@ -31,30 +31,30 @@ test "an input is repeated until it's confirmed" {
 
 test "setups have to match, apart from the order of their members" {
   var ann = Session.new(setup([1, 2]), 1)
-  expect ann.receive(2, packet_to(Session.new(setup([2, 1]), 2), 1)) succeeds
+  expect ann.receive(2, packet_to(Session.new(setup([2, 1]), 2), 1), 0s) succeeds
 
   other = each(setup([1, 2, 3]), setup([1, 2], delay: 3), Setup { ..setup([1, 2]), id: "next" })
-  expect ann.receive(2, packet_to(Session.new(other, 2), 1)) fails :unreadable
+  expect ann.receive(2, packet_to(Session.new(other, 2), 1), 0s) fails :unreadable
 }
 
 test "a packet from or for someone else is refused" {
   var all = sessions(3)
-  expect all[0].receive(3, packet_to(all[1], 1)) fails :misaddressed
-  expect all[0].receive(2, packet_to(all[1], 3)) fails :misaddressed
+  expect all[0].receive(3, packet_to(all[1], 1), 0s) fails :misaddressed
+  expect all[0].receive(2, packet_to(all[1], 3), 0s) fails :misaddressed
 }
 
 test "a member that starts over can't change what it has sent" {
   var all = sessions(2), restarted = Session.new(setup([1, 2]), 1)
-  restarted.receive(2, packet_to(all[1], 1))
+  restarted.receive(2, packet_to(all[1], 1), 0s)
   deliver(edit all, 2, 1)
   _ = all[0].add_input("left")
   _ = all[0].advance(0s)
   deliver(edit all, 1, 2)
-  expect restarted.receive(2, packet_to(all[1], 1)) fails :confirms_unsent
+  expect restarted.receive(2, packet_to(all[1], 1), 0s) fails :confirms_unsent
 
   _ = restarted.add_input("right")
   _ = restarted.advance(0s)
-  expect all[1].receive(1, packet_to(restarted, 2)) fails :changed_input(1, 2)
+  expect all[1].receive(1, packet_to(restarted, 2), 0s) fails :changed_input(1, 2)
   for _ in 0..2 { _ = all[1].advance(0s) }
   expect all[1].advance(0s) is some(tick) and inputs_of(tick, 1) == [copy "left".bytes]
 }

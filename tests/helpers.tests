@@ -17,10 +17,10 @@ pub fn sessions(count: Size, delay: Delay = 2) -> List<Session> {
 }
 
 pub fn packet_to(session: Session, to: Member) -> List<u8> {
-  (session.outgoing().first_where(each => each.to == to) else panic("{to} isn't a peer")).bytes
+  (session.outgoing(0s).first_where(each => each.to == to) else panic("{to} isn't a peer")).bytes
 }
 
 // Hands one member's packet to another. Member n is `all[n - 1]`.
 pub fn deliver(edit all: List<Session>, from: Member, to: Member) {
-  all[to - 1].receive(from, packet_to(all[from - 1], to))
+  all[to - 1].receive(from, packet_to(all[from - 1], to), 0s)
 }

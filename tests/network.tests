@@ -10,6 +10,12 @@ pub data Player {
   inputs: Map<Int, List<List<u8>>> = Map(),
   delays: Map<Int, Delay> = Map(),
   released: List<Tick> = [],
+  paused_steps: Int = 0,
+}
+
+// A pause is as of the last step, when the player last advanced, and is rounded to whole steps.
+fn Player.is_pausing(self, now: Duration) -> Bool {
+  @session.pause(now - tick_length) >= tick_length / 2
 }
 
 pub data Weather { loss: F64, repeats: F64, damage: F64, latency: Int, jitter: Int }
@@ -27,6 +33,7 @@ pub data Network {
   players: List<Player>,
   in_flight: List<InFlight> = [],
   cuts: Set<(Member, Member)> = Set(),  // Nothing gets from the first of these to the second.
+  obeys_pauses: Bool = false,
   step: Int = 0,
 }
 
@@ -51,15 +58,20 @@ pub fn Network.run_member(edit self, member: Member) {
   for packet in @in_flight {
     if packet.to != member or packet.arrives > @step { continue }
     if packet.is_damaged {
-      expect player.session.receive(packet.from, packet.bytes) fails :unreadable
+      expect player.session.receive(packet.from, packet.bytes, now) fails :unreadable
     } else {
-      player.session.receive(packet.from, packet.bytes)
+      player.session.receive(packet.from, packet.bytes, now)
     }
   }
 
   @in_flight.retain(packet => packet.to != member or packet.arrives > @step)
-  if player.session.advance(now) is some(tick) { player.released.push(tick) }
-  outgoing = player.session.outgoing()
+  if @obeys_pauses and player.is_pausing(now) {
+    player.paused_steps += 1
+  } else if player.session.advance(now) is some(tick) {
+    player.released.push(tick)
+  }
+
+  outgoing = player.session.outgoing(now)
   for packet in outgoing { @send(member, packet.to, packet.bytes) }
 }
 

@@ -1,0 +1,55 @@
+import ./helpers { sessions, tick_length }
+import ./network { Network, Weather, calm }
+
+// Member 1 gets a head start, which the long delay would let it keep.
+fn with_head_start(ticks: Size) -> Network {
+  var net = Network.new(0, 3, Weather { ..calm, latency: 5 }, delay: 30)
+  net.run(20)
+  for _ in 0..ticks { net.run_member(1) }
+  net.run(20)
+  net
+}
+
+// What a member is told just after its last `advance`.
+fn pause_of(net: Network, member: Int) -> Duration {
+  net.players[member - 1].session.pause(net.now(member) - tick_length)
+}
+
+test "nobody pauses before anything is heard" {
+  expect sessions(2)[0].pause(1s) == 0s
+  expect sessions(2)[0].round_trip(2) is none
+}
+
+test "only the member that's ahead is told to pause, for all but one tick of its lead" {
+  lead = each(0, 1, 2, 8)
+  net = with_head_start(lead)
+  expect pause_of(net, 1) == tick_length * max(lead - 1, 0)
+  expect pause_of(net, 2) == 0s and pause_of(net, 3) == 0s
+}
+
+test "pausing uses up the lead, and doesn't overshoot" {
+  var net = with_head_start(8)
+  net.obeys_pauses = true
+  net.run(100)
+  expect net.players.map(player => player.paused_steps) == [7, 0, 0]
+}
+
+test "a pause comes to an end even if the peers fall silent" {
+  net = with_head_start(8)
+  expect net.players[0].session.pause(net.now(1) + 6 * tick_length) == 0s
+}
+
+test "loss and jitter don't slow down members that keep time" (seed: Int) {
+  var net = Network.new(seed, 3, Weather { ..calm, latency: 5 }, delay: 30)
+  net.run(20)
+  net.weather = Weather { ..calm, loss: 0.2, latency: 5, jitter: 3 }
+  net.obeys_pauses = true
+  net.run(200)
+  expect net.players.map(player => player.paused_steps) == [0, 0, 0]
+}
+
+test "a round trip is measured although the clocks differ" {
+  session = with_head_start(0).players[0].session
+  expect session.round_trip(2) == 10 * tick_length
+  expect session.round_trip(1) is none and session.round_trip(9) is none
+}
