@@ -23,12 +23,15 @@ PacketError is Shown {
 }
 
 // A packet for each peer, which repeats the inputs that it hasn't confirmed. Send these after every
-// `advance`, even one that released nothing.
+// `advance`, even one that released nothing. A member that has left is still listed for a while.
 pub fn Session.outgoing(self, now: Duration) -> List<Outgoing> {
-  @peers.map((seat, other) => Outgoing {
-    to: seat.member,
-    bytes: @packet_for(seat, other, now).encode(@key),
-  })
+  var packets = List<Outgoing>()
+  for seat, other in @peers {
+    if not other.is_in_touch(now) { continue }
+    packets.push(Outgoing { to: seat.member, bytes: @packet_for(seat, other, now).encode(@key) })
+  }
+
+  packets
 }
 
 fn Session.packet_for(self, to: Seat, other: Peer, now: Duration) -> Packet {
@@ -39,8 +42,8 @@ fn Session.packet_for(self, to: Seat, other: Peer, now: Duration) -> Packet {
     status: @status_for(other, now),
   }
 
-  unconfirmed = @outbox.sealed.frames_from(other.confirmed)
-  message.add_run(@seat, other.confirmed, unconfirmed, @options.packet_size)
+  if not other.needs_us(now) { return message }
+  message.add_run(@seat, other.confirmed, other.unconfirmed(@outbox.sealed), @options.packet_size)
 
   // A stalled peer gets what it lacks from anyone who has it. So when a member falls silent, the
   // rest all stop at the same tick and name that member, and not each other.

@@ -6,7 +6,7 @@
 
 pub module
 
-part exchange, waiting
+part exchange, membership, waiting
 
 import bytes { Bytes }
 import crc
@@ -14,7 +14,7 @@ import ./core/inbox { Inbox }
 import ./core/log { Command, max_delay }
 import ./core/outbox { Outbox }
 import ./core/packet { Packet, Status }
-import ./core/peer { Peer }
+import ./core/peer { Parting, Peer }
 import ./core/roster { Roster, Seat, Turn }
 
 pub type Member = log.Member
@@ -37,6 +37,8 @@ pub type TickLength = Duration where it > 0s
 pub data Options {
   // One tick's inputs are never split, so a packet is larger if they alone don't fit.
   packet_size: Size = 1200,
+  // How long to keep sending after a departure, so that both sides can finish their shared ticks.
+  linger: Duration = 10s,
 }
 
 pub type SetupError = not_a_member(Member) | listed_twice(Member)
@@ -61,6 +63,7 @@ pub type Session {
   inbox: Inbox,
   peers: Map<Seat, Peer>,
   stalled_since: Duration? = none,
+  is_leaving: Bool = false,
 }
 
 // Starts a session at tick 0. Each of `setup.members` calls this with the same setup.
@@ -102,15 +105,26 @@ pub fn Session.members(self) -> List<Member> { @roster.seats.map(seat => seat.me
 // Schedules a local input, and returns the tick that it will come out on. That's `delay` ticks
 // after the next one, or later if the delay has just been lowered. A tick can take any number of
 // inputs.
-pub fn Session.add_input(edit self, input: [u8]) -> Int { @outbox.add(:input(copy input)) }
+pub fn Session.add_input(edit self, input: [u8]) -> Int fails AlreadyLeaving {
+  @schedule(:input(copy input))
+}
 
 // Asks for a new delay, and returns the tick after which it applies to everyone. If several members
 // ask on one tick, the longest delay wins.
-pub fn Session.set_delay(edit self, delay: Delay) -> Int { @outbox.add(:set_delay(delay)) }
+pub fn Session.set_delay(edit self, delay: Delay) -> Int fails AlreadyLeaving {
+  @schedule(:set_delay(delay))
+}
+
+fn Session.schedule(edit self, take command: Command) -> Int fails AlreadyLeaving {
+  if @is_leaving { fail AlreadyLeaving {} }
+  @outbox.add(command)
+}
 
 // Releases the next tick, or returns none if someone's input for it is missing. Call it once for
-// each tick of the program's own clock.
+// each tick of the program's own clock. After this member's last tick, it always returns none.
 pub fn Session.advance(edit self, now: Duration) -> Tick? {
+  @forget_what_nobody_needs(now)
+  if @has_left() { return none }
   turns = @turns() else {
     @stalled_since = @stalled_since else now
     return none
@@ -120,7 +134,7 @@ pub fn Session.advance(edit self, now: Duration) -> Tick? {
   tick = @roster.tick_of(turns)
   @roster = @roster.after(tick)
   @outbox.seal_before(@roster.next_tick + @roster.delay)
-  @forget_what_nobody_needs()
+  @part_with_peers(now)
   tick
 }
 
@@ -137,20 +151,4 @@ fn Session.frame_of(self, seat: Seat) -> [Command]? {
   } else {
     @inbox.get(seat, @roster.next_tick)
   }
-}
-
-fn Session.meet_new_peers(edit self) {
-  for seat in @roster.seats {
-    if seat == @seat or @peers.has(seat) { continue }
-    @peers[seat] = Peer.new(@roster.next_tick)
-    @inbox.open(seat, @roster.next_tick)
-  }
-}
-
-// Frames are kept until everyone has released them, since a peer may need us to pass one on.
-fn Session.forget_what_nobody_needs(edit self) {
-  var oldest = @roster.next_tick
-  for _, other in @peers { oldest = min(oldest, other.status.next_tick) }
-  @outbox.forget_before(oldest)
-  @inbox.forget_before(oldest)
 }

@@ -22,6 +22,7 @@ fn Session.missing(self) -> List<Seat> { @roster.seats.filter(seat => @frame_of(
 pub fn Session.pause(self, now: Duration) -> Duration {
   var longest = 0s
   for _, other in @peers {
+    if other.parting is not none { continue }
     lead = other.lead(@roster.next_tick, @tick_length, now) else continue
     longest = max(longest, lead - @tick_length)
   }

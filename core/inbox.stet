@@ -12,6 +12,8 @@ pub fn Inbox.open(edit self, seat: Seat, start: Size) {
   if not @logs.has(seat) { @logs[seat] = Log.new(start) }
 }
 
+pub fn Inbox.close(edit self, seat: Seat) { @logs.swap_remove(seat) }
+
 pub fn Inbox.get(self, seat: Seat, tick: Int) -> [Command]? { (try @logs.get(seat)).get(tick) }
 
 pub fn Inbox.frames_from(self, seat: Seat, tick: Int) -> [Frame] {

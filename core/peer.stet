@@ -1,4 +1,5 @@
 // What we've heard from one other member.
+import ./log { Frame, Log }
 import ./packet { Packet, Status }
 
 pub type Peer {
@@ -8,6 +9,13 @@ pub type Peer {
   // plus the offset between the clocks. The peer reports the same for the other direction, so the
   // sum of the two is a round trip, and half their difference is the offset.
   pub readonly transit: Duration? = none,
+  pub readonly parting: Parting? = none,
+}
+
+// One of us has left.
+pub data Parting {
+  end: Size,  // The first tick that we don't share.
+  in_touch_until: Duration,
 }
 
 pub fn Peer.new(start: Size) -> Peer {
@@ -19,6 +27,34 @@ pub fn Peer.hear(edit self, packet: Packet, now: Duration) {
   if @transit is not none and is_older(packet.status, @status) { return }
   @status = packet.status
   @transit = smoothed(@transit, now - packet.status.sent_at)
+}
+
+// Only the first parting counts, if we both leave.
+pub fn Peer.part(edit self, parting: Parting) { @parting = @parting else parting }
+
+// Whether we still send it packets. It may be waiting to hear that we need nothing more.
+pub fn Peer.is_in_touch(self, now: Duration) -> Bool {
+  if @parting is some(parting) { now < parting.in_touch_until } else { true }
+}
+
+// Whether it may still need frames from us.
+pub fn Peer.needs_us(self, now: Duration) -> Bool {
+  @is_in_touch(now) and not (@parting is some(parting) and @status.next_tick >= parting.end)
+}
+
+// Our frames from `confirmed` on, apart from those for ticks that we won't share.
+pub fn Peer.unconfirmed(self, sealed: Log) -> [Frame] {
+  frames = sealed.frames_from(@confirmed)
+  if @parting is some(parting) {
+    frames.first_items(max(parting.end - @confirmed, 0))
+  } else {
+    frames
+  }
+}
+
+// Whether it can be forgotten, if everyone has released the ticks before `oldest`.
+pub fn Peer.is_history(self, oldest: Size, now: Duration) -> Bool {
+  @parting is some(parting) and parting.end < oldest and not @is_in_touch(now)
 }
 
 fn is_older(a: Status, b: Status) -> Bool {

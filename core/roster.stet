@@ -24,6 +24,7 @@ pub data Tick {
   number: Size,
   members: List<MemberInputs>,  // In ascending order of member.
   delay: Delay,                 // The delay from the next tick on.
+  left: List<Member>,           // This is their last tick.
 }
 
 pub fn Roster.new(members: [Member], delay: Delay, key: u32) -> Roster {
@@ -44,12 +45,14 @@ pub fn Roster.tick_of(self, turns: [Turn]) -> Tick {
     }),
     // A delay that's too long is only sluggish, while one that's too short stalls everyone.
     delay: turns.filter_map(turn => requested_delay(turn.frame)).max() else @delay,
+    left: turns.filter(turn => turn.frame.has(:leave)).map(turn => turn.seat.member),
   }
 }
 
 // The roster for the tick after this one.
 pub fn Roster.after(self, tick: Tick) -> Roster {
-  Roster { next_tick: @next_tick + 1, delay: tick.delay, seats: @seats }
+  seats = @seats.filter(seat => not tick.left.has(seat.member))
+  Roster { next_tick: @next_tick + 1, delay: tick.delay, seats }
 }
 
 fn inputs_in(frame: Frame) -> List<List<u8>> {

@@ -8,6 +8,16 @@ test "everyone releases the same ticks, whatever the network does" (seed: Int, c
   net.expect_recovery()
 }
 
+test "everyone agrees while members leave" (seed: Int, count: Count) {
+  var net = Network.new(seed, count, stormy)
+  for _ in 0..150 {
+    if net.rng.chance(0.03) { net.leave(net.rng.between(1, count)) }
+    net.play_step()
+  }
+
+  net.expect_recovery()
+}
+
 test "nobody waits when the delay covers the latency" {
   var net = Network.new(0, 3, Weather { ..calm, latency: 4 }, delay: 4)
   net.run(104)

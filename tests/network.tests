@@ -9,7 +9,9 @@ pub data Player {
   session: Session,
   inputs: Map<Int, List<List<u8>>> = Map(),
   delays: Map<Int, Delay> = Map(),
+  last_tick: Int? = none,
   released: List<Tick> = [],
+  has_quit: Bool = false,
   paused_steps: Int = 0,
 }
 
@@ -55,6 +57,7 @@ pub fn Network.now(self, member: Member) -> Duration { tick_length * @step + 7s 
 pub fn Network.run_member(edit self, member: Member) {
   now = @now(member)
   edit player = @players[member - 1]
+  if player.has_quit { return }
   for packet in @in_flight {
     if packet.to != member or packet.arrives > @step { continue }
     if packet.is_damaged {
@@ -71,11 +74,13 @@ pub fn Network.run_member(edit self, member: Member) {
     player.released.push(tick)
   }
 
+  player.has_quit = player.session.is_finished(now)
   outgoing = player.session.outgoing(now)
   for packet in outgoing { @send(member, packet.to, packet.bytes) }
 }
 
 fn Network.send(edit self, from: Member, to: Member, wire: [u8]) {
+  if @players[to - 1].has_quit { return }
   for _ in 0..if @rng.chance(@weather.repeats) { 2 } else { 1 } {
     if @cuts.has((from, to)) or @rng.chance(@weather.loss) { continue }
     var bytes = copy wire
@@ -84,6 +89,11 @@ fn Network.send(edit self, from: Member, to: Member, wire: [u8]) {
     arrives = @step + @weather.latency + @rng.below(@weather.jitter + 1)
     @in_flight.push(InFlight { from, to, bytes, arrives, is_damaged })
   }
+}
+
+pub fn Network.leave(edit self, member: Member) {
+  edit player = @players[member - 1]
+  if player.last_tick is none { player.last_tick = player.session.leave() }
 }
 
 pub fn Network.cut_off(edit self, member: Member) {
@@ -107,12 +117,12 @@ pub fn Network.run(edit self, steps: Size) {
 pub fn Network.play_step(edit self) {
   for member in 1..=@players.size {
     edit player = @players[member - 1]
-    while @rng.chance(0.4) {
+    while player.last_tick is none and @rng.chance(0.4) {
       input = @rng.bytes(@rng.below(6))
       player.inputs.get_or_insert(player.session.add_input(input), []).push(input)
     }
 
-    if @rng.chance(0.04) {
+    if player.last_tick is none and @rng.chance(0.04) {
       delay = @rng.between(1, 12)
       player.delays[player.session.set_delay(delay)] = delay
     }
@@ -129,7 +139,14 @@ pub fn Network.expect_rules(self) {
     var delay = @first_delay
     for number, tick in player.released {
       expect tick.number == number
-      expect tick.members.map(each => each.member) == @players.map(each => each.member)
+      present = @players.filter_map(each => if number <= (each.last_tick else number) {
+        each.member
+      } else {
+        none
+      })
+
+      expect tick.members.map(each => each.member) == present
+      expect tick.left == present.filter(member => @players[member - 1].last_tick == number)
       for each in tick.members {
         expect each.inputs == (@players[each.member - 1].inputs.get(number) else [])
       }
@@ -146,6 +163,13 @@ pub fn Network.expect_recovery(edit self) {
   @cuts.clear()
   @run(100)
   last_promised = @players.flat_map(each => each.inputs.keys()).max() else 0
-  for player in @players { expect player.session.next_tick() > last_promised }
+  for player in @players {
+    if player.last_tick is some(last) {
+      expect player.released.last()?.number == last
+    } else {
+      expect player.session.next_tick() > last_promised
+    }
+  }
+
   @expect_rules()
 }
