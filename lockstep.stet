@@ -41,13 +41,14 @@ pub data Options {
   linger: Duration = 10s,
 }
 
-pub type SetupError = not_a_member(Member) | listed_twice(Member)
+pub type SetupError = not_a_member(Member) | listed_twice(Member) | unreadable_welcome
 
 SetupError is Shown {
   fn text(self) -> Text {
     match self {
-      :not_a_member(member) => "{member} isn't one of the session's members"
+      :not_a_member(member) => "{member} isn't one of the members that start on this tick"
       :listed_twice(member) => "member {member} is listed twice"
+      :unreadable_welcome => "the welcome is damaged"
     }
   }
 }
@@ -62,6 +63,7 @@ pub type Session {
   outbox: Outbox,
   inbox: Inbox,
   peers: Map<Seat, Peer>,
+  just_joined: List<Member> = [],  // Those whom the last tick let in.
   stalled_since: Duration? = none,
   is_leaving: Bool = false,
 }
@@ -75,21 +77,24 @@ pub fn Session.new(setup: Setup, me: Member, options: Options = Options {}) -> S
   }
 
   key = crc.crc32(0, bytes.encode(Setup { ..setup, members }))
-  first = Roster.new(members, setup.delay, key)
+  start(key, setup.tick_length, Roster.new(members, setup.delay, key), me, options)
+}
+
+fn start(key: u32, tick_length: TickLength, first: Roster, me: Member, options: Options) -> Session
+    fails SetupError {
   seat = first.seat_of(me) else fail :not_a_member(me)
-  var own = Outbox.new(first.next_tick)
-  own.seal_before(first.next_tick + first.delay)
   var session = Session {
     key,
-    tick_length: setup.tick_length,
+    tick_length,
     options,
     seat,
     roster: first,
-    outbox: own,
+    outbox: Outbox.new(first.next_tick),
     inbox: Inbox.new(),
     peers: Map(),
   }
 
+  session.outbox.seal_before(first.next_tick + first.delay)
   session.meet_new_peers()
   session
 }
@@ -134,7 +139,9 @@ pub fn Session.advance(edit self, now: Duration) -> Tick? {
   tick = @roster.tick_of(turns)
   @roster = @roster.after(tick)
   @outbox.seal_before(@roster.next_tick + @roster.delay)
+  @just_joined = tick.joined
   @part_with_peers(now)
+  if not @has_left() { @meet_new_peers() }
   tick
 }
 

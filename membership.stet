@@ -1,6 +1,41 @@
 // Members that come and go.
 part of lockstep
 
+// What a newcomer starts from.
+data Welcome is Bytes { key: u32, tick_length: TickLength, roster: Roster, newcomers: List<Member> }
+
+// Schedules a join, and returns the tick that will list the newcomer under `joined`. It does
+// nothing if that's a member on that tick.
+pub fn Session.invite(edit self, member: Member) -> Int fails AlreadyLeaving {
+  @schedule(:invite(member))
+}
+
+// What those who joined on the last tick need for `Session.join`, or none if nobody did. Any one
+// member sends it to them reliably, along with the program's own state as that tick left it. The
+// next tick waits for them.
+pub fn Session.welcome(self) -> List<u8>? {
+  if @just_joined.is_empty() { return none }
+  welcome = Welcome {
+    key: @key,
+    tick_length: @tick_length,
+    roster: @roster,
+    newcomers: @just_joined,
+  }
+
+  packet.with_checksum(bytes.encode(welcome), 0)
+}
+
+// Starts a newcomer's session. A welcome is good for one session of each newcomer.
+pub fn Session.join(welcome: [u8], me: Member, options: Options = Options {}) -> Session
+    fails SetupError {
+  body = packet.without_checksum(welcome, 0) else fail :unreadable_welcome
+  found = bytes.try_decode<Welcome>(body) else fail :unreadable_welcome
+
+  // An older member has already sent inputs for these ticks, and would now send others.
+  if not found.newcomers.has(me) { fail :not_a_member(me) }
+  start(found.key, found.tick_length, found.roster, me, options)
+}
+
 // Nothing more can be scheduled after `leave`.
 pub data AlreadyLeaving {}
 

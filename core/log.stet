@@ -9,7 +9,7 @@ pub type Delay = Int where 1 <= it <= max_delay
 pub const max_delay = 255
 
 // Changes to the session are scheduled just as the program's own inputs are.
-pub type Command = input(List<u8>) | set_delay(Delay) | leave
+pub type Command = input(List<u8>) | set_delay(Delay) | invite(Member) | leave
 pub Command is Bytes
 
 // All that one member scheduled for one tick. It's often empty.

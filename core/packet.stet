@@ -32,16 +32,22 @@ const count_growth = 8
 
 // The checksum starts from the session's key, so it also catches another session's packet.
 pub fn Packet.encode(self, session_key: u32) -> List<u8> {
-  var out = bytes.encode(self)
-  out.put_be32(crc.crc32(session_key, out))
-  out
+  with_checksum(bytes.encode(self), session_key)
 }
 
 pub fn decode(wire: [u8], session_key: u32) -> Packet? {
+  bytes.try_decode<Packet>(try without_checksum(wire, session_key))
+}
+
+pub fn with_checksum(take body: List<u8>, key: u32) -> List<u8> {
+  body.put_be32(crc.crc32(key, body))
+  body
+}
+
+pub fn without_checksum(wire: [u8], key: u32) -> [u8]? {
   if wire.size < checksum_size { return none }
   body = wire[..wire.size - checksum_size]
-  if wire.be32(body.size) != crc.crc32(session_key, body) { return none }
-  bytes.try_decode<Packet>(body)
+  if wire.be32(body.size) == crc.crc32(key, body) { body } else { none }
 }
 
 // Adds as many of these frames as fit in `max_size` bytes, oldest first. A packet's first frame

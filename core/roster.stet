@@ -1,6 +1,8 @@
 // Who takes part in the next tick, and with what delay.
 //
 // Every member keeps a Roster, and only a released tick changes it. That's why they all stay equal.
+import bytes { Bytes }
+import crc
 import ./log { Delay, Frame, Member }
 
 // One stay of a member in one session. Packets are addressed to seats, so that those left over from
@@ -11,7 +13,11 @@ pub type Roster {
   pub readonly next_tick: Size,
   pub readonly delay: Delay,
   pub readonly seats: List<Seat>,
+  // A checksum of the setup and of each change of members so far. It's the key of the newest seats.
+  pub readonly lineage: u32,
 }
+
+pub Roster is Bytes
 
 // One member's frame for the tick that's being released.
 pub data Turn { seat: Seat, frame: Frame }
@@ -24,11 +30,13 @@ pub data Tick {
   number: Size,
   members: List<MemberInputs>,  // In ascending order of member.
   delay: Delay,                 // The delay from the next tick on.
+  joined: List<Member>,         // The next tick is their first.
   left: List<Member>,           // This is their last tick.
 }
 
 pub fn Roster.new(members: [Member], delay: Delay, key: u32) -> Roster {
-  Roster { next_tick: 0, delay, seats: members.sorted().map(member => Seat { member, key }) }
+  seats = members.sorted().map(member => Seat { member, key })
+  Roster { next_tick: 0, delay, seats, lineage: key }
 }
 
 pub fn Roster.seat_of(self, member: Member) -> Seat? {
@@ -45,18 +53,36 @@ pub fn Roster.tick_of(self, turns: [Turn]) -> Tick {
     }),
     // A delay that's too long is only sluggish, while one that's too short stalls everyone.
     delay: turns.filter_map(turn => requested_delay(turn.frame)).max() else @delay,
+    joined: @newcomers(turns),
     left: turns.filter(turn => turn.frame.has(:leave)).map(turn => turn.seat.member),
   }
 }
 
+// Several members may invite the same newcomer. An invitation to a member does nothing.
+fn Roster.newcomers(self, turns: [Turn]) -> List<Member> {
+  var invited = turns.flat_map(turn => invited_in(turn.frame)).sorted()
+  invited.dedup()
+  invited.filter(member => @seat_of(member) is none)
+}
+
 // The roster for the tick after this one.
 pub fn Roster.after(self, tick: Tick) -> Roster {
-  seats = @seats.filter(seat => not tick.left.has(seat.member))
-  Roster { next_tick: @next_tick + 1, delay: tick.delay, seats }
+  var next = Roster { ..self, next_tick: @next_tick + 1, delay: tick.delay }
+  if tick.joined.is_empty() and tick.left.is_empty() { return next }
+
+  next.lineage = crc.crc32(@lineage, bytes.encode((tick.number, tick.joined, tick.left)))
+  next.seats.retain(seat => not tick.left.has(seat.member))
+  for member in tick.joined { next.seats.push(Seat { member, key: next.lineage }) }
+  next.seats.sort_by(seat => seat.member)
+  next
 }
 
 fn inputs_in(frame: Frame) -> List<List<u8>> {
   frame.filter_map(command => if command is :input(input) { copy input } else { none })
+}
+
+fn invited_in(frame: Frame) -> List<Member> {
+  frame.filter_map(command => if command is :invite(member) { member } else { none })
 }
 
 fn requested_delay(frame: Frame) -> Delay? {

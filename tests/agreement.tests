@@ -8,10 +8,11 @@ test "everyone releases the same ticks, whatever the network does" (seed: Int, c
   net.expect_recovery()
 }
 
-test "everyone agrees while members leave" (seed: Int, count: Count) {
+test "everyone agrees while members come and go" (seed: Int, count: Count) {
   var net = Network.new(seed, count, stormy)
   for _ in 0..150 {
-    if net.rng.chance(0.03) { net.leave(net.rng.between(1, count)) }
+    if net.rng.chance(0.03) { net.leave(net.anyone()) }
+    if net.rng.chance(0.03) { net.invite(net.anyone()) }
     net.play_step()
   }
 
@@ -21,5 +22,5 @@ test "everyone agrees while members leave" (seed: Int, count: Count) {
 test "nobody waits when the delay covers the latency" {
   var net = Network.new(0, 3, Weather { ..calm, latency: 4 }, delay: 4)
   net.run(104)
-  expect net.players.all(player => player.released.size == 100)
+  expect net.players.all((_, player) => player.released.size == 100)
 }

@@ -22,11 +22,11 @@ test "a member that leaves stays until the others have its last tick" {
   net.leave(1)
   net.cuts.extend([(1, 2), (1, 3)])
   net.run(50)
-  expect net.players[0].released.last()?.left == [1] and not net.players[0].has_quit
+  expect net.players[1].released.last()?.left == [1] and not net.players[1].has_quit
   expect net.waiting_for(2) == [1]
 
   net.expect_recovery()
-  expect net.players[0].has_quit and net.players[1].session.members() == [2, 3]
+  expect net.players[1].has_quit and net.players[2].session.members() == [2, 3]
 }
 
 test "after a departure, neither side waits longer than `linger` to hear from the other" {
@@ -36,7 +36,7 @@ test "after a departure, neither side waits longer than `linger` to hear from th
   net.run(3)
   net.cut_off(1)
   net.run(900)
-  expect not net.players[0].has_quit and net.players[1].session.outgoing(net.now(2)).size == 1
+  expect not net.players[1].has_quit and net.players[2].session.outgoing(net.now(2)).size == 1
   net.run(200)
-  expect net.players[0].has_quit and net.players[1].session.outgoing(net.now(2)).is_empty()
+  expect net.players[1].has_quit and net.players[2].session.outgoing(net.now(2)).is_empty()
 }

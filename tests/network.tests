@@ -7,6 +7,8 @@ import ./helpers { setup, tick_length }
 pub data Player {
   member: Member,
   session: Session,
+  first_tick: Int = 0,
+  first_delay: Delay,
   inputs: Map<Int, List<List<u8>>> = Map(),
   delays: Map<Int, Delay> = Map(),
   last_tick: Int? = none,
@@ -27,12 +29,13 @@ pub const stormy = Weather { loss: 0.3, repeats: 0.2, damage: 0.05, latency: 0, 
 
 pub data InFlight { from: Member, to: Member, bytes: List<u8>, arrives: Int, is_damaged: Bool }
 
-// Time passes in steps of one tick's length. Member n is `players[n - 1]`.
+// Time passes in steps of one tick's length.
 pub data Network {
   rng: random.Rng,
   weather: Weather,
-  first_delay: Delay,
-  players: List<Player>,
+  players: Map<Member, Player>,
+  invitations: Map<Member, Int> = Map(),  // The tick that each newcomer was invited on.
+  welcomes: Map<Member, List<u8>> = Map(),
   in_flight: List<InFlight> = [],
   cuts: Set<(Member, Member)> = Set(),  // Nothing gets from the first of these to the second.
   obeys_pauses: Bool = false,
@@ -42,12 +45,16 @@ pub data Network {
 pub fn Network.new(seed: Int, count: Size, weather: Weather, delay: Delay = 3) -> Network {
   var rng = random.new(seed)
   members = List.filled_by(count, i => i + 1)
-  players = members.map(member => {
+  founders = members.map(member => {
     options = Options { packet_size: if rng.chance(0.25) { 120 } else { 1200 } }
-    Player { member, session: Session.new(setup(members, delay), member, options) }
+    Player {
+      member,
+      session: Session.new(setup(members, delay), member, options),
+      first_delay: delay,
+    }
   })
 
-  Network { rng, weather, first_delay: delay, players }
+  Network { rng, weather, players: Map.of(founders, player => (player.member, player)) }
 }
 
 // No two members' clocks agree.
@@ -56,7 +63,7 @@ pub fn Network.now(self, member: Member) -> Duration { tick_length * @step + 7s 
 // Runs one member's loop once.
 pub fn Network.run_member(edit self, member: Member) {
   now = @now(member)
-  edit player = @players[member - 1]
+  edit player = @players[member]
   if player.has_quit { return }
   for packet in @in_flight {
     if packet.to != member or packet.arrives > @step { continue }
@@ -72,6 +79,10 @@ pub fn Network.run_member(edit self, member: Member) {
     player.paused_steps += 1
   } else if player.session.advance(now) is some(tick) {
     player.released.push(tick)
+    for newcomer in tick.joined {
+      welcome = player.session.welcome() else panic("someone has just joined")
+      if not @welcomes.has(newcomer) { @welcomes[newcomer] = welcome }
+    }
   }
 
   player.has_quit = player.session.is_finished(now)
@@ -80,7 +91,7 @@ pub fn Network.run_member(edit self, member: Member) {
 }
 
 fn Network.send(edit self, from: Member, to: Member, wire: [u8]) {
-  if @players[to - 1].has_quit { return }
+  if @players.get(to)?.has_quit == true { return }
   for _ in 0..if @rng.chance(@weather.repeats) { 2 } else { 1 } {
     if @cuts.has((from, to)) or @rng.chance(@weather.loss) { continue }
     var bytes = copy wire
@@ -91,32 +102,56 @@ fn Network.send(edit self, from: Member, to: Member, wire: [u8]) {
   }
 }
 
+// Invites a member that hasn't been seen before.
+pub fn Network.invite(edit self, sponsor: Member) {
+  edit player = @players[sponsor]
+  if player.last_tick is not none { return }
+  newcomer = -1 - @invitations.size
+  @invitations[newcomer] = player.session.invite(newcomer)
+}
+
+// A welcome takes a while to arrive.
+fn Network.end_step(edit self) {
+  for member, welcome in @welcomes {
+    if @players.has(member) or @rng.chance(0.5) { continue }
+    session = Session.join(welcome, member)
+    @players[member] = Player {
+      member,
+      first_tick: session.next_tick(),
+      first_delay: session.delay(),
+      session,
+    }
+  }
+
+  @step += 1
+}
+
+pub fn Network.anyone(edit self) -> Member { @players.key_at(@rng.below(@players.size)) }
+
 pub fn Network.leave(edit self, member: Member) {
-  edit player = @players[member - 1]
+  edit player = @players[member]
   if player.last_tick is none { player.last_tick = player.session.leave() }
 }
 
 pub fn Network.cut_off(edit self, member: Member) {
-  for other in @players {
-    @cuts.extend([(member, other.member), (other.member, member)])
-  }
+  for other, _ in @players { @cuts.extend([(member, other), (other, member)]) }
 }
 
 pub fn Network.waiting_for(self, member: Member) -> List<Member> {
-  @players[member - 1].session.stall(@now(member))?.waiting_for else []
+  @players[member].session.stall(@now(member))?.waiting_for else []
 }
 
 pub fn Network.run(edit self, steps: Size) {
   for _ in 0..steps {
-    for member in 1..=@players.size { @run_member(member) }
-    @step += 1
+    for member in @players.keys() { @run_member(member) }
+    @end_step()
   }
 }
 
 // One step in which members give inputs, change the delay and miss their turns at random.
 pub fn Network.play_step(edit self) {
-  for member in 1..=@players.size {
-    edit player = @players[member - 1]
+  for member in @players.keys() {
+    edit player = @players[member]
     while player.last_tick is none and @rng.chance(0.4) {
       input = @rng.bytes(@rng.below(6))
       player.inputs.get_or_insert(player.session.add_input(input), []).push(input)
@@ -130,40 +165,48 @@ pub fn Network.play_step(edit self) {
     if @rng.chance(0.9) { @run_member(member) }
   }
 
-  @step += 1
+  @end_step()
 }
 
 // Works out each tick from the players' own records, and compares it with what each one released.
 pub fn Network.expect_rules(self) {
-  for player in @players {
-    var delay = @first_delay
-    for number, tick in player.released {
+  for _, player in @players {
+    expect player.first_tick == (@invitations.get(player.member) else -1) + 1
+    var delay = player.first_delay
+    for i, tick in player.released {
+      number = player.first_tick + i
+      present = @members_on(number)
       expect tick.number == number
-      present = @players.filter_map(each => if number <= (each.last_tick else number) {
-        each.member
-      } else {
-        none
-      })
-
       expect tick.members.map(each => each.member) == present
-      expect tick.left == present.filter(member => @players[member - 1].last_tick == number)
       for each in tick.members {
-        expect each.inputs == (@players[each.member - 1].inputs.get(number) else [])
+        expect each.inputs == (@players[each.member].inputs.get(number) else [])
       }
 
-      delay = @players.filter_map(each => each.delays.get(number)).max() else delay
+      delay = present.filter_map(member => @players[member].delays.get(number)).max() else delay
       expect tick.delay == delay
+      expect tick.left == present.filter(member => @players[member].last_tick == number)
+      expect tick.joined == @invitations.filter((_, on) => on == number).keys().sorted()
     }
   }
 }
+
+fn Network.members_on(self, tick: Int) -> List<Member> {
+  @players.keys().filter(member => @players[member].is_member_on(tick)).sorted()
+}
+
+fn Player.is_member_on(self, tick: Int) -> Bool { @first_tick <= tick <= (@last_tick else tick) }
 
 // Once packets get through, every input comes out for everyone.
 pub fn Network.expect_recovery(edit self) {
   @weather = calm
   @cuts.clear()
   @run(100)
-  last_promised = @players.flat_map(each => each.inputs.keys()).max() else 0
-  for player in @players {
+  var last_promised = 0
+  for _, player in @players {
+    last_promised = max(last_promised, player.inputs.keys().max() else 0)
+  }
+
+  for _, player in @players {
     if player.last_tick is some(last) {
       expect player.released.last()?.number == last
     } else {

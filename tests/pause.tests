@@ -12,7 +12,7 @@ fn with_head_start(ticks: Size) -> Network {
 
 // What a member is told just after its last `advance`.
 fn pause_of(net: Network, member: Int) -> Duration {
-  net.players[member - 1].session.pause(net.now(member) - tick_length)
+  net.players[member].session.pause(net.now(member) - tick_length)
 }
 
 test "nobody pauses before anything is heard" {
@@ -31,12 +31,12 @@ test "pausing uses up the lead, and doesn't overshoot" {
   var net = with_head_start(8)
   net.obeys_pauses = true
   net.run(100)
-  expect net.players.map(player => player.paused_steps) == [7, 0, 0]
+  expect net.players.map((_, player) => player.paused_steps) == [7, 0, 0]
 }
 
 test "a pause comes to an end even if the peers fall silent" {
   net = with_head_start(8)
-  expect net.players[0].session.pause(net.now(1) + 6 * tick_length) == 0s
+  expect net.players[1].session.pause(net.now(1) + 6 * tick_length) == 0s
 }
 
 test "loss and jitter don't slow down members that keep time" (seed: Int) {
@@ -45,11 +45,11 @@ test "loss and jitter don't slow down members that keep time" (seed: Int) {
   net.weather = Weather { ..calm, loss: 0.2, latency: 5, jitter: 3 }
   net.obeys_pauses = true
   net.run(200)
-  expect net.players.map(player => player.paused_steps) == [0, 0, 0]
+  expect net.players.map((_, player) => player.paused_steps) == [0, 0, 0]
 }
 
 test "a round trip is measured although the clocks differ" {
-  session = with_head_start(0).players[0].session
+  session = with_head_start(0).players[1].session
   expect session.round_trip(2) == 10 * tick_length
   expect session.round_trip(1) is none and session.round_trip(9) is none
 }

@@ -31,7 +31,7 @@ test "when a member falls silent, the rest stop at one tick and name only that o
   net.run(60)
   for member in [1, 3, 4] {
     expect net.waiting_for(member) == [2]
-    expect net.players[member - 1].session.next_tick() == net.players[0].session.next_tick()
+    expect net.players[member].session.next_tick() == net.players[1].session.next_tick()
   }
 
   net.expect_recovery()
@@ -41,6 +41,6 @@ test "two members that can't reach each other go on through a third" {
   var net = Network.new(0, 3, calm)
   net.cuts.extend([(1, 2), (2, 1)])
   net.run(100)
-  expect net.players.all(player => player.released.size >= 50)
+  expect net.players.all((_, player) => player.released.size >= 50)
   net.expect_rules()
 }
