@@ -61,6 +61,8 @@ fn Session.status_for(self, other: Peer, now: Duration) -> Status {
     sent_at: now,
     transit: other.transit,
     missing: if @stalled_since is none { [] } else { @missing() },
+    vote: @vote,
+    drops: @drops_since(other.status.next_tick),
   }
 }
 
@@ -68,7 +70,10 @@ fn Session.status_for(self, other: Peer, now: Duration) -> Status {
 pub fn Session.receive(edit self, from: Member, wire: [u8], now: Duration) fails PacketError {
   message = packet.decode(wire, @key) else fail :unreadable
   if message.from.member != from or message.to.member != @seat.member { fail :misaddressed }
-  if message.to != @seat or not @peers.has(message.from) { return }
+
+  // It's normal to hear from a newcomer before we've released its join, or from one that's gone.
+  sender = @peers.get(message.from) else return
+  if message.to != @seat or sender.was_dropped() { return }
   if @refusal(message) is some(reason) { fail reason }
 
   // A peer is at most one delay ahead of us, and has stamped at most one delay ahead of itself.

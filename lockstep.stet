@@ -6,14 +6,14 @@
 
 pub module
 
-part exchange, membership, waiting
+part dropping, exchange, membership, waiting
 
 import bytes { Bytes }
 import crc
 import ./core/inbox { Inbox }
 import ./core/log { Command, max_delay }
 import ./core/outbox { Outbox }
-import ./core/packet { Packet, Status }
+import ./core/packet { Drop, Packet, Status }
 import ./core/peer { Parting, Peer }
 import ./core/roster { Roster, Seat, Turn }
 
@@ -65,6 +65,7 @@ pub type Session {
   peers: Map<Seat, Peer>,
   just_joined: List<Member> = [],  // Those whom the last tick let in.
   stalled_since: Duration? = none,
+  vote: List<Member> = [],  // Whom we want to drop from the next tick, in ascending order.
   is_leaving: Bool = false,
 }
 
@@ -132,23 +133,30 @@ pub fn Session.advance(edit self, now: Duration) -> Tick? {
   if @has_left() { return none }
   turns = @turns() else {
     @stalled_since = @stalled_since else now
+    @follow_votes(now)
     return none
   }
 
   @stalled_since = none
+  @vote.clear()
   tick = @roster.tick_of(turns)
   @roster = @roster.after(tick)
   @outbox.seal_before(@roster.next_tick + @roster.delay)
   @just_joined = tick.joined
-  @part_with_peers(now)
+  @part_with_peers(tick, now)
   if not @has_left() { @meet_new_peers() }
   tick
 }
 
-// Everyone's frame for the next tick, if they're all here.
+// The next tick's frames of everyone who isn't dropped from it, if they're all here.
 fn Session.turns(self) -> List<Turn>? {
+  dropped = try @verdict()
   var turns = List<Turn>()
-  for seat in @roster.seats { turns.push(Turn { seat, frame: try @frame_of(seat) }) }
+  for seat in @roster.seats {
+    if seat != @seat and dropped.has(seat.member) { continue }
+    turns.push(Turn { seat, frame: try @frame_of(seat) })
+  }
+
   turns
 }
 

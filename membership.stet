@@ -66,11 +66,15 @@ fn Session.meet_new_peers(edit self) {
   }
 }
 
-fn Session.part_with_peers(edit self, now: Duration) {
+fn Session.part_with_peers(edit self, tick: Tick, now: Duration) {
   parting = Parting { end: @roster.next_tick, in_touch_until: now + @options.linger }
   has_left = @has_left()
   for seat, edit other in @peers {
-    if has_left or not @roster.seats.has(seat) { other.part(parting) }
+    if tick.dropped.has(seat.member) {
+      other.part(Parting { end: tick.number, in_touch_until: now, was_dropped: true })
+    } else if has_left or not @roster.seats.has(seat) {
+      other.part(parting)
+    }
   }
 }
 

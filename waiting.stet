@@ -10,8 +10,9 @@ pub data Stall {
 // Names whoever is holding up the tick that `advance` couldn't release.
 pub fn Session.stall(self, now: Duration) -> Stall? {
   since = try @stalled_since
-  waiting_for = @missing().map(seat => seat.member)
-  if waiting_for.is_empty() { none } else { Stall { waiting_for, duration: now - since } }
+  if @turns() is not none { return none }
+  late = @voters().filter(seat => @frame_of(seat) is none or not @has_matched_vote(seat))
+  Stall { waiting_for: late.map(seat => seat.member), duration: now - since }
 }
 
 // The seats whose frames for the next tick aren't here.

@@ -1,7 +1,7 @@
 // What members send each other. Each packet stands alone, so any of them may be lost or repeated.
 import bytes { Bytes }
 import crc
-import ./log { Frame }
+import ./log { Frame, Member }
 import ./roster { Seat }
 
 pub data Packet {
@@ -20,7 +20,12 @@ pub data Status {
   sent_at: Duration,          // By the sender's clock.
   transit: Duration? = none,  // The sender's `Peer.transit` for the receiver.
   missing: List<Seat> = [],   // If it's stalled, whose frames for that tick it lacks.
+  vote: List<Member> = [],    // Whom it wants to drop from that tick.
+  // Whom it dropped from the ticks that the receiver may not have released.
+  drops: List<Drop> = [],
 }
+
+pub data Drop { member: Member, tick: Size }
 
 // One member's frames for the ticks from `start` on.
 pub data Run is Bytes { seat: Seat, start: Size, frames: List<Frame> }

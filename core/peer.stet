@@ -12,10 +12,11 @@ pub type Peer {
   pub readonly parting: Parting? = none,
 }
 
-// One of us has left.
+// One of us has left, or we have dropped it.
 pub data Parting {
   end: Size,  // The first tick that we don't share.
   in_touch_until: Duration,
+  was_dropped: Bool = false,
 }
 
 pub fn Peer.new(start: Size) -> Peer {
@@ -32,9 +33,15 @@ pub fn Peer.hear(edit self, packet: Packet, now: Duration) {
 // Only the first parting counts, if we both leave.
 pub fn Peer.part(edit self, parting: Parting) { @parting = @parting else parting }
 
+pub fn Peer.was_dropped(self) -> Bool { @parting?.was_dropped == true }
+
 // Whether we still send it packets. It may be waiting to hear that we need nothing more.
 pub fn Peer.is_in_touch(self, now: Duration) -> Bool {
-  if @parting is some(parting) { now < parting.in_touch_until } else { true }
+  if @parting is some(parting) {
+    not parting.was_dropped and now < parting.in_touch_until
+  } else {
+    true
+  }
 }
 
 // Whether it may still need frames from us.

@@ -13,7 +13,8 @@ pub type Roster {
   pub readonly next_tick: Size,
   pub readonly delay: Delay,
   pub readonly seats: List<Seat>,
-  // A checksum of the setup and of each change of members so far. It's the key of the newest seats.
+  // A checksum of the setup and of each change of members so far. It's the key of the newest seats,
+  // so after a split, a newcomer that one side welcomed is a stranger to the other.
   pub readonly lineage: u32,
 }
 
@@ -29,9 +30,10 @@ pub data MemberInputs { member: Member, inputs: List<List<u8>> }
 pub data Tick {
   number: Size,
   members: List<MemberInputs>,  // In ascending order of member.
-  delay: Delay,                 // The delay from the next tick on.
-  joined: List<Member>,         // The next tick is their first.
-  left: List<Member>,           // This is their last tick.
+  delay: Delay,  // The delay from the next tick on.
+  joined: List<Member>,  // The next tick is their first.
+  left: List<Member>,  // This is their last tick.
+  dropped: List<Member>,  // They were given up on, so the tick before this one was their last.
 }
 
 pub fn Roster.new(members: [Member], delay: Delay, key: u32) -> Roster {
@@ -43,7 +45,7 @@ pub fn Roster.seat_of(self, member: Member) -> Seat? {
   @seats.first_where(seat => seat.member == member)
 }
 
-// The tick that these turns make.
+// The tick that these turns make. A member that has no turn is dropped.
 pub fn Roster.tick_of(self, turns: [Turn]) -> Tick {
   Tick {
     number: @next_tick,
@@ -55,6 +57,9 @@ pub fn Roster.tick_of(self, turns: [Turn]) -> Tick {
     delay: turns.filter_map(turn => requested_delay(turn.frame)).max() else @delay,
     joined: @newcomers(turns),
     left: turns.filter(turn => turn.frame.has(:leave)).map(turn => turn.seat.member),
+    dropped: @seats
+      .filter(seat => not turns.any(turn => turn.seat == seat))
+      .map(seat => seat.member),
   }
 }
 
@@ -68,10 +73,11 @@ fn Roster.newcomers(self, turns: [Turn]) -> List<Member> {
 // The roster for the tick after this one.
 pub fn Roster.after(self, tick: Tick) -> Roster {
   var next = Roster { ..self, next_tick: @next_tick + 1, delay: tick.delay }
-  if tick.joined.is_empty() and tick.left.is_empty() { return next }
+  if tick.joined.is_empty() and tick.left.is_empty() and tick.dropped.is_empty() { return next }
 
-  next.lineage = crc.crc32(@lineage, bytes.encode((tick.number, tick.joined, tick.left)))
-  next.seats.retain(seat => not tick.left.has(seat.member))
+  next.lineage =
+    crc.crc32(@lineage, bytes.encode((tick.number, tick.joined, tick.left, tick.dropped)))
+  next.seats.retain(seat => not tick.left.has(seat.member) and not tick.dropped.has(seat.member))
   for member in tick.joined { next.seats.push(Seat { member, key: next.lineage }) }
   next.seats.sort_by(seat => seat.member)
   next

@@ -39,6 +39,7 @@ pub data Network {
   in_flight: List<InFlight> = [],
   cuts: Set<(Member, Member)> = Set(),  // Nothing gets from the first of these to the second.
   obeys_pauses: Bool = false,
+  patience: Duration? = none,  // How long a stall lasts before a member gives up.
   step: Int = 0,
 }
 
@@ -83,6 +84,12 @@ pub fn Network.run_member(edit self, member: Member) {
       welcome = player.session.welcome() else panic("someone has just joined")
       if not @welcomes.has(newcomer) { @welcomes[newcomer] = welcome }
     }
+  }
+
+  if @patience is some(limit)
+      and player.session.stall(now) is some(stall)
+      and stall.duration >= limit {
+    player.session.give_up(now)
   }
 
   player.has_quit = player.session.is_finished(now)

@@ -1,0 +1,71 @@
+// Going on without members that have fallen silent.
+//
+// Their departure can't be scheduled, since no tick is released without them. So the members that
+// are stalled on a tick vote on whom to drop from it. A member that has voted only releases the
+// tick in one of two ways:
+// - Everyone outside its vote has cast the same vote, and that's the verdict.
+// - Someone outside its vote has already released the tick, and it takes that member's verdict.
+//   That may be to drop nobody, if the missing inputs turned up.
+//
+// A vote only grows. So if a verdict keeps a member, that member has voted for it, and will drop at
+// least the same members. Two members that keep each other must then have the same verdict.
+part of lockstep
+
+// Votes to go on without the members that `stall` names. Peers that are stalled on the same tick
+// follow the vote, and the tick then lists those members under `dropped`. The stall is timed
+// afresh, and from then on names whoever hasn't answered, so that they can be given up on in turn.
+pub fn Session.give_up(edit self, now: Duration) {
+  if @stall(now) is some(stall) { @vote_to_drop(stall.waiting_for, now) }
+}
+
+fn Session.vote_to_drop(edit self, members: [Member], now: Duration) {
+  vote = @members().filter(member => @vote.has(member) or members.has(member))
+  if vote == @vote { return }
+  @vote = vote
+  @stalled_since = now
+}
+
+fn Session.follow_votes(edit self, now: Duration) {
+  for seat in @voters() {
+    status = @peers[seat].status
+    if status.next_tick != @roster.next_tick or @vote.has(seat.member) { continue }
+    if not status.vote.has(@seat.member) { @vote_to_drop(status.vote, now) }
+  }
+}
+
+// Whom to drop from the next tick, once that's settled.
+fn Session.verdict(self) -> List<Member>? {
+  if @vote.is_empty() { return [] }
+  voters = @voters()
+  for seat in voters {
+    status = @peers[seat].status
+    if status.next_tick > @roster.next_tick {
+      drops = status.drops.filter(drop => drop.tick == @roster.next_tick)
+      return drops.map(drop => drop.member)
+    }
+  }
+
+  if voters.all(seat => @has_matched_vote(seat)) { @vote } else { none }
+}
+
+// The other members that we haven't given up on.
+fn Session.voters(self) -> List<Seat> {
+  @roster.seats.filter(seat => seat != @seat and not @vote.has(seat.member))
+}
+
+fn Session.has_matched_vote(self, seat: Seat) -> Bool {
+  status = @peers[seat].status
+  @vote.is_empty() or (status.next_tick == @roster.next_tick and status.vote == @vote)
+}
+
+// Our verdicts from this tick on. A dropped peer is remembered until everyone has passed its tick.
+fn Session.drops_since(self, tick: Size) -> List<Drop> {
+  @peers.filter_map((seat, other) => {
+    parting = try other.parting
+    if parting.was_dropped and parting.end >= tick {
+      Drop { member: seat.member, tick: parting.end }
+    } else {
+      none
+    }
+  })
+}

@@ -1,0 +1,122 @@
+import lockstep { Member, Session }
+import ./helpers { deliver, inputs_of, packet_to, sessions }
+import ./network { Network, Player, calm, stormy }
+
+// Members 1 and 2 have each other's first inputs, and are stalled on tick 0 by member 3.
+fn stalled_by_3() -> List<Session> {
+  var all = sessions(3)
+  deliver(edit all, 1, 2)
+  deliver(edit all, 2, 1)
+  expect all[0].advance(0s) is none and all[1].advance(0s) is none
+  all
+}
+
+test "one member gives up, and the others follow" {
+  var all = stalled_by_3()
+  all[0].give_up(5s)
+  expect all[0].advance(6s) is none
+  expect all[0].stall(6s) is some(stall) and stall.waiting_for == [2] and stall.duration == 1s
+
+  deliver(edit all, 1, 2)
+  expect all[1].advance(6s) is none
+  deliver(edit all, 2, 1)
+  tick = all[0].advance(6s)
+  expect tick?.dropped == [3] and all[1].advance(6s) == tick
+  expect all[0].members() == [1, 2] and all[0].outgoing(6s).map(each => each.to) == [2]
+}
+
+test "nobody is dropped from a tick that someone has already released" {
+  var all = stalled_by_3()
+  all[0].give_up(5s)
+  deliver(edit all, 3, 2)
+  tick = all[1].advance(5s)
+  deliver(edit all, 1, 2)
+  deliver(edit all, 2, 1)
+  expect tick?.dropped == [] and all[0].advance(5s) == tick
+}
+
+test "an input that turns up after a vote doesn't release the tick" {
+  var all = stalled_by_3()
+  all[0].give_up(5s)
+  deliver(edit all, 3, 1)
+  expect all[0].advance(5s) is none
+}
+
+test "giving up does nothing unless there's a stall" {
+  var all = stalled_by_3()
+  deliver(edit all, 3, 1)
+  all[0].give_up(5s)
+  expect all[0].advance(5s)?.dropped == []
+}
+
+test "a newcomer that one side of a split welcomed is a stranger to the other" {
+  var all = sessions(2, delay: 1)
+  deliver(edit all, 1, 2)
+  deliver(edit all, 2, 1)
+  _ = all[0].invite(3)
+  for edit session in all { _ = session.advance(0s) }
+  deliver(edit all, 1, 2)
+  _ = all[0].advance(0s)
+  all[0].give_up(0s)
+  expect all[0].advance(0s) is some(tick) and tick.joined == [3] and tick.dropped == [2]
+  expect all[1].advance(0s) is some(tick) and tick.joined == [3] and tick.dropped == []
+
+  all.push(Session.join(all[1].welcome() else panic("3 has just joined"), 3))
+  deliver(edit all, 3, 1)
+  expect all[0].advance(0s) is none
+}
+
+test "survivors drop just those who crashed, even one that crashes during the vote" (seed: Int) {
+  var net = Network.new(seed, 5, stormy)
+  net.patience = 1s
+  for _ in 0..30 { net.play_step() }
+  net.players[2].has_quit = true
+  for _ in 0..net.rng.between(0, 150) { net.play_step() }
+  net.players[4].has_quit = true
+  for _ in 0..400 { net.play_step() }
+
+  survivors = [1, 3, 5]
+  for member in survivors { expect net.players[member].session.members() == survivors }
+  expect_agreement(net)
+}
+
+// Members give up at once here, and on peers that are only slow, so most runs split the session.
+test "members that keep each other agree, however rashly anyone gives up" (seed: Int) {
+  var net = Network.new(seed, 5, stormy)
+  for _ in 0..120 {
+    member = net.anyone()
+    if net.rng.chance(0.15) { net.players[member].session.give_up(net.now(member)) }
+    if net.rng.chance(0.1) { net.cuts.add((member, net.anyone())) }
+    if net.rng.chance(0.02) { net.cuts.clear() }
+    if net.rng.chance(0.02) { net.invite(member) }
+    if net.rng.chance(0.01) { net.leave(member) }
+    net.play_step()
+  }
+
+  // Nobody is left stuck.
+  net.weather = calm
+  net.cuts.clear()
+  net.patience = 200ms
+  net.run(200)
+  for _, player in net.players {
+    has_left = player.last_tick is some(last) and player.released.last()?.number == last
+    expect has_left or player.session.next_tick() > (player.inputs.keys().max() else 0)
+  }
+
+  expect_agreement(net)
+}
+
+fn expect_agreement(net: Network) {
+  for me, player in net.players {
+    for i, tick in player.released {
+      expect tick.number == player.first_tick + i
+      expect inputs_of(tick, me) == (player.inputs.get(tick.number) else [])
+      for each in tick.members {
+        other = net.players[each.member]
+        expect each.inputs == (other.inputs.get(tick.number) else [])
+        theirs = other.released.get(tick.number - other.first_tick) else continue
+        if theirs.members.any(kept => kept.member == me) { expect theirs == tick }
+      }
+    }
+  }
+}
