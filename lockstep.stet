@@ -15,7 +15,7 @@ import ./core/log { Command, max_delay }
 import ./core/outbox { Outbox }
 import ./core/packet { Drop, Packet, Status }
 import ./core/peer { Parting, Peer }
-import ./core/roster { Roster, Seat, Turn }
+import ./core/roster { Roster, Seat, Turn, inputs_among }
 
 pub type Member = log.Member
 pub type Delay = log.Delay
@@ -68,10 +68,41 @@ pub type Session {
   vote: List<Member> = [],  // Whom we want to drop from the next tick, in ascending order.
   is_leaving: Bool = false,
 }
+  // Our own frames are sealed from the next tick to at least one delay ahead of it.
+  claim @outbox.sealed.start <= @roster.next_tick
+    and @outbox.open_tick() >= @roster.next_tick + @roster.delay
+
+  // No call drops, repeats or moves an input that's waiting for its tick.
+  claim every pub method except [add_input] {
+    every tick: Int {
+      if tick >= @next_tick() { @own_inputs(tick) == (old self).own_inputs(tick) }
+    }
+  }
+
+  // Only sealed frames are sent. No call changes one, or makes its tick available again.
+  claim every pub method {
+    @outbox.open_tick() >= (old @outbox).open_tick()
+      and @outbox.sealed.start >= old @outbox.sealed.start
+      and every tick in @outbox.sealed.start..(old @outbox).open_tick() {
+        @outbox.sealed.get(tick) == (old @outbox).sealed.get(tick)
+      }
+  }
+
+  // Only a released tick changes the members, the delay or the number of the next tick.
+  claim every pub method except [advance] { @roster == old @roster }
+
+// The local inputs that are stamped for a tick.
+pub spec fn Session.own_inputs(self, tick: Int) -> [List<u8>] {
+  inputs_among(@outbox.stamped(tick))
+}
 
 // Starts a session at tick 0. Each of `setup.members` calls this with the same setup.
 pub fn Session.new(setup: Setup, me: Member, options: Options = Options {}) -> Session
     fails SetupError {
+  claim if succeeds {
+    every tick: Int { result.own_inputs(tick).is_empty() }
+  }
+
   members = setup.members.sorted()
   for i in 1..members.size {
     if members[i - 1] == members[i] { fail :listed_twice(members[i]) }
@@ -84,18 +115,19 @@ pub fn Session.new(setup: Setup, me: Member, options: Options = Options {}) -> S
 fn start(key: u32, tick_length: TickLength, first: Roster, me: Member, options: Options) -> Session
     fails SetupError {
   seat = first.seat_of(me) else fail :not_a_member(me)
+  var own = Outbox.new(first.next_tick)
+  own.seal_before(first.next_tick + first.delay)
   var session = Session {
     key,
     tick_length,
     options,
     seat,
     roster: first,
-    outbox: Outbox.new(first.next_tick),
+    outbox: own,
     inbox: Inbox.new(),
     peers: Map(),
   }
 
-  session.outbox.seal_before(first.next_tick + first.delay)
   session.meet_new_peers()
   session
 }
@@ -112,6 +144,23 @@ pub fn Session.members(self) -> List<Member> { @roster.seats.map(seat => seat.me
 // after the next one, or later if the delay has just been lowered. A tick can take any number of
 // inputs.
 pub fn Session.add_input(edit self, input: [u8]) -> Int fails AlreadyLeaving {
+  claim fails == old @is_leaving
+  claim if fails { identical(self, old self) }
+  claim if succeeds {
+    result >= @next_tick() + @delay()
+      and @own_inputs(result) == (old self).own_inputs(result) + [input]
+      and every tick: Int {
+        tick == result or @own_inputs(tick) == (old self).own_inputs(tick)
+      }
+  }
+
+  // It doesn't overtake an earlier input.
+  claim if succeeds {
+    every tick: Int {
+      if tick > result { @own_inputs(tick).is_empty() }
+    }
+  }
+
   @schedule(:input(copy input))
 }
 
@@ -129,6 +178,20 @@ fn Session.schedule(edit self, take command: Command) -> Int fails AlreadyLeavin
 // Releases the next tick, or returns none if someone's input for it is missing. Call it once for
 // each tick of the program's own clock. After this member's last tick, it always returns none.
 pub fn Session.advance(edit self, now: Duration) -> Tick? {
+  // No tick is skipped or repeated.
+  claim if result is some(tick) {
+    tick.number == (old self).next_tick() and @next_tick() == tick.number + 1
+  } else {
+    @roster == old @roster
+  }
+
+  // The tick has our inputs, exactly as they were stamped.
+  claim if result is some(tick) {
+    any own in tick.members {
+      own.member == @seat.member and own.inputs == (old self).own_inputs(tick.number)
+    }
+  }
+
   @forget_what_nobody_needs(now)
   if @has_left() { return none }
   turns = @turns() else {
@@ -150,9 +213,19 @@ pub fn Session.advance(edit self, now: Duration) -> Tick? {
 
 // The next tick's frames of everyone who isn't dropped from it, if they're all here.
 fn Session.turns(self) -> List<Turn>? {
+  claim if result is some(turns) {
+    (every turn in turns { @frame_of(turn.seat) == turn.frame })
+      and (@has_left() or any turn in turns { turn.seat == @seat })
+  }
+
   dropped = try @verdict()
   var turns = List<Turn>()
-  for seat in @roster.seats {
+  for i, seat in @roster.seats {
+    invariant every turn in turns { @frame_of(turn.seat) == turn.frame }
+    invariant if @roster.seats[..i].has(@seat) {
+      any turn in turns { turn.seat == @seat }
+    }
+
     if seat != @seat and dropped.has(seat.member) { continue }
     turns.push(Turn { seat, frame: try @frame_of(seat) })
   }

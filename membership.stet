@@ -28,6 +28,10 @@ pub fn Session.welcome(self) -> List<u8>? {
 // Starts a newcomer's session. A welcome is good for one session of each newcomer.
 pub fn Session.join(welcome: [u8], me: Member, options: Options = Options {}) -> Session
     fails SetupError {
+  claim if succeeds {
+    every tick: Int { result.own_inputs(tick).is_empty() }
+  }
+
   body = packet.without_checksum(welcome, 0) else fail :unreadable_welcome
   found = bytes.try_decode<Welcome>(body) else fail :unreadable_welcome
 

@@ -3,7 +3,7 @@
 // Every member keeps a Roster, and only a released tick changes it. That's why they all stay equal.
 import bytes { Bytes }
 import crc
-import ./log { Delay, Frame, Member }
+import ./log { Command, Delay, Frame, Member }
 
 // One stay of a member in one session. Packets are addressed to seats, so that those left over from
 // an earlier stay aren't mistaken for new ones.
@@ -71,19 +71,27 @@ fn Roster.newcomers(self, turns: [Turn]) -> List<Member> {
 }
 
 // The roster for the tick after this one.
-pub fn Roster.after(self, tick: Tick) -> Roster {
-  var next = Roster { ..self, next_tick: @next_tick + 1, delay: tick.delay }
+pub fn Roster.after(take self, tick: Tick) -> Roster {
+  var next = self
+  next.next_tick += 1
+  next.delay = tick.delay
   if tick.joined.is_empty() and tick.left.is_empty() and tick.dropped.is_empty() { return next }
 
   next.lineage =
-    crc.crc32(@lineage, bytes.encode((tick.number, tick.joined, tick.left, tick.dropped)))
+    crc.crc32(next.lineage, bytes.encode((tick.number, tick.joined, tick.left, tick.dropped)))
   next.seats.retain(seat => not tick.left.has(seat.member) and not tick.dropped.has(seat.member))
   for member in tick.joined { next.seats.push(Seat { member, key: next.lineage }) }
   next.seats.sort_by(seat => seat.member)
   next
 }
 
+pub spec fn inputs_among(commands: [Command]) -> [List<u8>] {
+  commands.filter_map(command => if command is :input(input) { input } else { none })
+}
+
 fn inputs_in(frame: Frame) -> List<List<u8>> {
+  claim result == inputs_among(frame)
+
   frame.filter_map(command => if command is :input(input) { copy input } else { none })
 }
 
