@@ -19,7 +19,7 @@ pub fn Session.give_up(edit self, now: Duration) {
 }
 
 fn Session.vote_to_drop(edit self, members: [Member], now: Duration) {
-  vote = @members().filter(member => @vote.has(member) or members.has(member))
+  vote = @others().filter(member => @vote.has(member) or members.has(member))
   if vote == @vote { return }
   @vote = vote
   @stalled_since = now
@@ -35,23 +35,24 @@ fn Session.follow_votes(edit self, now: Duration) {
 
 // Whom to drop from the next tick, once that's settled.
 fn Session.verdict(self) -> List<Member>? {
+  claim if result is some(dropped) { not dropped.has(@seat.member) }
+
   if @vote.is_empty() { return [] }
   voters = @voters()
   for seat in voters {
     status = @peers[seat].status
     if status.next_tick > @roster.next_tick {
-      drops = status.drops.filter(drop => drop.tick == @roster.next_tick)
-      return drops.map(drop => drop.member)
+      return @others().filter(member => status.drops.has(Drop { member, tick: @roster.next_tick }))
     }
   }
 
   if voters.all(seat => @has_matched_vote(seat)) { @vote } else { none }
 }
 
+fn Session.others(self) -> List<Member> { @members().filter(member => member != @seat.member) }
+
 // The other members that we haven't given up on.
-fn Session.voters(self) -> List<Seat> {
-  @roster.seats.filter(seat => seat != @seat and not @vote.has(seat.member))
-}
+fn Session.voters(self) -> List<Seat> { @seats_without(@vote).filter(seat => seat != @seat) }
 
 fn Session.has_matched_vote(self, seat: Seat) -> Bool {
   status = @peers[seat].status

@@ -72,6 +72,8 @@ pub type Session {
   claim @outbox.sealed.start <= @roster.next_tick
     and @outbox.open_tick() >= @roster.next_tick + @roster.delay
 
+  claim not @vote.has(@seat.member)
+
   // No call drops, repeats or moves an input that's waiting for its tick.
   claim every pub method except [add_input] {
     every tick: Int {
@@ -185,51 +187,80 @@ pub fn Session.advance(edit self, now: Duration) -> Tick? {
     @roster == old @roster
   }
 
-  // The tick has our inputs, exactly as they were stamped.
-  claim if result is some(tick) {
-    any own in tick.members {
-      own.member == @seat.member and own.inputs == (old self).own_inputs(tick.number)
-    }
+  claim result == (old self).complete_tick()
+  claim if result is some(tick) { @roster == (old @roster).after(tick) }
+
+  released = @complete_tick()
+  if released is some(tick) {
+    @move_past(tick, now)
+  } else if not @has_left() {
+    @stalled_since = @stalled_since else now
+    @follow_votes(now)
   }
 
   @forget_what_nobody_needs(now)
-  if @has_left() { return none }
-  turns = @turns() else {
-    @stalled_since = @stalled_since else now
-    @follow_votes(now)
-    return none
-  }
+  released
+}
 
-  @stalled_since = none
-  @vote.clear()
-  tick = @roster.tick_of(turns)
+fn Session.move_past(edit self, tick: Tick, now: Duration) {
   @roster = @roster.after(tick)
   @outbox.seal_before(@roster.next_tick + @roster.delay)
+  @stalled_since = none
+  @vote.clear()
   @just_joined = tick.joined
   @part_with_peers(tick, now)
   if not @has_left() { @meet_new_peers() }
-  tick
 }
 
-// The next tick's frames of everyone who isn't dropped from it, if they're all here.
-fn Session.turns(self) -> List<Turn>? {
-  claim if result is some(turns) {
-    (every turn in turns { @frame_of(turn.seat) == turn.frame })
-      and (@has_left() or any turn in turns { turn.seat == @seat })
-  }
+// The next tick, if it's ready to be released.
+fn Session.complete_tick(self) -> Tick? {
+  claim if result is some(tick) { tick.number == @next_tick() }
 
-  dropped = try @verdict()
-  var turns = List<Turn>()
-  for i, seat in @roster.seats {
-    invariant every turn in turns { @frame_of(turn.seat) == turn.frame }
-    invariant if @roster.seats[..i].has(@seat) {
-      any turn in turns { turn.seat == @seat }
+  // The tick has our inputs, exactly as they were stamped.
+  claim if result is some(tick) {
+    any own in tick.members {
+      own.member == @seat.member and own.inputs == @own_inputs(tick.number)
     }
-
-    if seat != @seat and dropped.has(seat.member) { continue }
-    turns.push(Turn { seat, frame: try @frame_of(seat) })
   }
 
+  // It has each member's frame, in the members' order, and nothing else.
+  claim if result is some(tick) {
+    spec kept = @seats_without(tick.dropped)
+    tick.members.size == kept.size and every i, seat in kept {
+      @frame_of(seat) is some(frame)
+        and tick.members[i].member == seat.member
+        and tick.members[i].inputs == inputs_among(frame)
+    }
+  }
+
+  // Unless we've voted to drop someone, it's released just when everyone's frame is here.
+  claim if @vote.is_empty() and not @has_left() {
+    if result is some(tick) { tick.dropped.is_empty() } else { not @missing().is_empty() }
+  }
+
+  if @has_left() { return none }
+  dropped = try @verdict()
+  seats = @seats_without(dropped)
+  turns = try @turns(seats)
+  prove seats.has(@seat)
+  prove any turn in turns { turn.seat == @seat }
+  @roster.tick_of(turns, dropped)
+}
+
+fn Session.seats_without(self, members: [Member]) -> List<Seat> {
+  @roster.seats.filter(seat => not members.has(seat.member))
+}
+
+// These seats' frames for the next tick, if they're all here.
+fn Session.turns(self, seats: [Seat]) -> List<Turn>? {
+  claim (result is none) == seats.any(seat => @frame_of(seat) is none)
+  claim if result is some(turns) {
+    turns.size == seats.size
+      and every i, turn in turns { turn.seat == seats[i] and @frame_of(turn.seat) == turn.frame }
+  }
+
+  var turns = List<Turn>()
+  for seat in seats { turns.push(Turn { seat, frame: try @frame_of(seat) }) }
   turns
 }
 

@@ -10,7 +10,7 @@ pub data Stall {
 // Names whoever is holding up the tick that `advance` couldn't release.
 pub fn Session.stall(self, now: Duration) -> Stall? {
   since = try @stalled_since
-  if @turns() is not none { return none }
+  if @complete_tick() is not none { return none }
   late = @voters().filter(seat => @frame_of(seat) is none or not @has_matched_vote(seat))
   Stall { waiting_for: late.map(seat => seat.member), duration: now - since }
 }

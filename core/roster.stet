@@ -17,6 +17,7 @@ pub type Roster {
   // so after a split, a newcomer that one side welcomed is a stranger to the other.
   pub readonly lineage: u32,
 }
+  claim every i in 1..@seats.size { @seats[i - 1].member <= @seats[i].member }
 
 pub Roster is Bytes
 
@@ -45,8 +46,8 @@ pub fn Roster.seat_of(self, member: Member) -> Seat? {
   @seats.first_where(seat => seat.member == member)
 }
 
-// The tick that these turns make. A member that has no turn is dropped.
-pub fn Roster.tick_of(self, turns: [Turn]) -> Tick {
+// The tick that's made by the turns of everyone who isn't dropped.
+pub fn Roster.tick_of(self, turns: [Turn], take dropped: List<Member>) -> Tick {
   Tick {
     number: @next_tick,
     members: turns.map(turn => MemberInputs {
@@ -57,9 +58,7 @@ pub fn Roster.tick_of(self, turns: [Turn]) -> Tick {
     delay: turns.filter_map(turn => requested_delay(turn.frame)).max() else @delay,
     joined: @newcomers(turns),
     left: turns.filter(turn => turn.frame.has(:leave)).map(turn => turn.seat.member),
-    dropped: @seats
-      .filter(seat => not turns.any(turn => turn.seat == seat))
-      .map(seat => seat.member),
+    dropped,
   }
 }
 
@@ -71,18 +70,17 @@ fn Roster.newcomers(self, turns: [Turn]) -> List<Member> {
 }
 
 // The roster for the tick after this one.
-pub fn Roster.after(take self, tick: Tick) -> Roster {
-  var next = self
-  next.next_tick += 1
-  next.delay = tick.delay
-  if tick.joined.is_empty() and tick.left.is_empty() and tick.dropped.is_empty() { return next }
+pub fn Roster.after(self, tick: Tick) -> Roster {
+  var lineage = @lineage
+  var seats =
+    @seats.filter(seat => not tick.left.has(seat.member) and not tick.dropped.has(seat.member))
+  if seats.size < @seats.size or not tick.joined.is_empty() {
+    lineage = crc.crc32(lineage, bytes.encode((tick.number, tick.joined, tick.left, tick.dropped)))
+    for member in tick.joined { seats.push(Seat { member, key: lineage }) }
+    seats.sort_by(seat => seat.member)
+  }
 
-  next.lineage =
-    crc.crc32(next.lineage, bytes.encode((tick.number, tick.joined, tick.left, tick.dropped)))
-  next.seats.retain(seat => not tick.left.has(seat.member) and not tick.dropped.has(seat.member))
-  for member in tick.joined { next.seats.push(Seat { member, key: next.lineage }) }
-  next.seats.sort_by(seat => seat.member)
-  next
+  Roster { next_tick: @next_tick + 1, delay: tick.delay, seats, lineage }
 }
 
 pub spec fn inputs_among(commands: [Command]) -> [List<u8>] {

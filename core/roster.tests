@@ -1,5 +1,5 @@
 fn Roster.tick_with(self, frames: [Frame]) -> Tick {
-  @tick_of(List.filled_by(frames.size, i => Turn { seat: @seats[i], frame: frames[i] }))
+  @tick_of(List.filled_by(frames.size, i => Turn { seat: @seats[i], frame: frames[i] }), [])
 }
 
 test "members are in ascending order, however they were listed" {
