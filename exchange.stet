@@ -25,6 +25,12 @@ PacketError is Shown {
 // A packet for each peer, which repeats the inputs that it hasn't confirmed. Send these after every
 // `advance`, even one that released nothing. A member that has left is still listed for a while.
 pub fn Session.outgoing(self, now: Duration) -> List<Outgoing> {
+  claim every script: Script {
+    if @follows(script) {
+      every sent in result { carries_only(sent.bytes, script) }
+    }
+  }
+
   var packets = List<Outgoing>()
   for seat, other in @peers {
     if not other.is_in_touch(now) { continue }
@@ -35,6 +41,10 @@ pub fn Session.outgoing(self, now: Duration) -> List<Outgoing> {
 }
 
 fn Session.packet_for(self, to: Seat, other: Peer, now: Duration) -> Packet {
+  claim every script: Script {
+    if @follows(script) { result.follows(script) }
+  }
+
   var message = Packet {
     from: @seat,
     to,
@@ -68,6 +78,12 @@ fn Session.status_for(self, other: Peer, now: Duration) -> Status {
 
 // Takes in a packet. `from` is the member that the transport says it came from.
 pub fn Session.receive(edit self, from: Member, wire: [u8], now: Duration) fails PacketError {
+  claim if fails { identical(self, old self) }
+  claim @inbox.keeps_all_of(old @inbox)
+  claim every script: Script {
+    if (old self).follows(script) and carries_only(wire, script) { @follows(script) }
+  }
+
   message = packet.decode(wire, @key) else fail :unreadable
   if message.from.member != from or message.to.member != @seat.member { fail :misaddressed }
 

@@ -6,16 +6,17 @@
 
 pub module
 
-part dropping, exchange, membership, waiting
+part dropping, exchange, membership, waiting, proofs/agreement
 
 import bytes { Bytes }
 import crc
 import ./core/inbox { Inbox }
 import ./core/log { Command, max_delay }
 import ./core/outbox { Outbox }
-import ./core/packet { Drop, Packet, Status }
+import ./core/packet { Drop, Packet, Status, carries_only }
 import ./core/peer { Parting, Peer }
 import ./core/roster { Roster, Seat, Turn, inputs_among }
+import ./core/script { Script, are_scripted }
 
 pub type Member = log.Member
 pub type Delay = log.Delay
@@ -90,6 +91,13 @@ pub type Session {
       }
   }
 
+  // Other members' frames only come from packets.
+  claim every method except [receive] {
+    every script: Script {
+      if (old @inbox).follows(script) { @inbox.follows(script) }
+    }
+  }
+
   // Only a released tick changes the members, the delay or the number of the next tick.
   claim every pub method except [advance] { @roster == old @roster }
 
@@ -97,6 +105,15 @@ pub type Session {
 pub spec fn Session.own_inputs(self, tick: Int) -> [List<u8>] {
   inputs_among(@outbox.stamped(tick))
 }
+
+// Whether every frame that's here is the one that its member sends for its tick.
+internal spec fn Session.follows(self, script: Script) -> Bool {
+  @inbox.follows(script)
+    and are_scripted(script, @seat, @outbox.sealed.start, @outbox.sealed.frames)
+}
+
+// Whether two sessions are at the same tick, with the same members and the same delay.
+internal spec fn Session.is_level_with(self, other: Session) -> Bool { @roster == other.roster }
 
 // Starts a session at tick 0. Each of `setup.members` calls this with the same setup.
 pub fn Session.new(setup: Setup, me: Member, options: Options = Options {}) -> Session
@@ -116,6 +133,10 @@ pub fn Session.new(setup: Setup, me: Member, options: Options = Options {}) -> S
 
 fn start(key: u32, tick_length: TickLength, first: Roster, me: Member, options: Options) -> Session
     fails SetupError {
+  claim if succeeds {
+    result.roster == first and every script: Script { result.inbox.follows(script) }
+  }
+
   seat = first.seat_of(me) else fail :not_a_member(me)
   var own = Outbox.new(first.next_tick)
   own.seal_before(first.next_tick + first.delay)

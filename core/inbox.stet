@@ -2,8 +2,32 @@
 import ./log { Command, Frame, Log }
 import ./packet { Run }
 import ./roster { Seat }
+import ./script { Script, is_scripted }
 
 pub type Inbox { logs: Map<Seat, Log> }
+  // Frames only come in through `accept`.
+  claim every method except [accept] {
+    every seat: Seat {
+      every tick: Int {
+        @get(seat, tick) is none or @get(seat, tick) == (old self).get(seat, tick)
+      }
+    }
+  }
+
+pub spec fn Inbox.follows(self, script: Script) -> Bool {
+  every seat: Seat {
+    every tick: Int { is_scripted(script, seat, tick, @get(seat, tick)) }
+  }
+}
+
+// Whether no frame has been lost or replaced.
+pub spec fn Inbox.keeps_all_of(self, earlier: Inbox) -> Bool {
+  every seat: Seat {
+    every tick: Int {
+      earlier.get(seat, tick) is none or @get(seat, tick) == earlier.get(seat, tick)
+    }
+  }
+}
 
 pub fn Inbox.new() -> Inbox { Inbox { logs: Map() } }
 
@@ -39,9 +63,16 @@ pub fn Inbox.contradiction(self, run: Run) -> Int? {
 // Stores the frames that follow on from those already here, up to the tick `horizon`. The rest
 // aren't confirmed, so they'll be sent again.
 pub fn Inbox.accept(edit self, run: Run, horizon: Int) {
+  claim @keeps_all_of(old self)
+  claim every script: Script {
+    if (old self).follows(script) and run.follows(script) { @follows(script) }
+  }
+
   edit held = @logs.get(run.seat) else return
-  for i, frame in run.frames {
-    if run.start + i == held.end() and held.end() < horizon { held.push(frame) }
+  if held.end() < run.start { return }
+  end = min(run.start + run.frames.size, horizon)
+  if held.end() < end {
+    held.extend(run.frames[held.end() - run.start..end - run.start])
   }
 }
 

@@ -40,6 +40,8 @@ pub fn Log.frames_from(self, tick: Int) -> [Frame] {
 
 pub fn Log.push(edit self, take frame: Frame) { @frames.push(frame) }
 
+pub fn Log.extend(edit self, frames: [Frame]) { @frames.extend(frames) }
+
 // Frees the frames that it holds for ticks before this one.
 pub fn Log.forget_before(edit self, tick: Size) {
   count = (tick - @start).clamp(0, @frames.size)
