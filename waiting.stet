@@ -9,6 +9,15 @@ pub data Stall {
 
 // Names whoever is holding up the tick that `advance` couldn't release.
 pub fn Session.stall(self, now: Duration) -> Stall? {
+  // Before a vote, it names exactly those whose frames are missing, and never this member.
+  claim if @vote.is_empty() and result is some(stall) {
+    every member: Member {
+      stall.waiting_for.has(member) == any seat in @roster.seats {
+        seat.member == member and seat != @seat and @frame_of(seat) is none
+      }
+    }
+  }
+
   since = try @stalled_since
   if @complete_tick() is not none { return none }
   late = @voters().filter(seat => @frame_of(seat) is none or not @has_matched_vote(seat))
@@ -21,6 +30,10 @@ fn Session.missing(self) -> List<Seat> { @roster.seats.filter(seat => @frame_of(
 // How long to put off the next `advance`, so that the slowest peer catches up. Ask just after an
 // `advance`. A member that's up to one tick ahead isn't asked to pause.
 pub fn Session.pause(self, now: Duration) -> Duration {
+  // The member that's furthest behind never pauses, so they can't all be waiting for each other.
+  claim result >= 0s
+  claim if every _, other in @peers { other.status.next_tick >= @next_tick() } { result == 0s }
+
   var longest = 0s
   for _, other in @peers {
     if other.parting is not none { continue }

@@ -80,6 +80,10 @@ pub fn Peer.round_trip(self) -> Duration? { max((try @transit) + (try @status.tr
 // How far ahead of this peer we are, supposing that it has kept going since it last wrote. That way
 // neither latency nor a lost packet looks like a lead, and every pause comes to an end.
 pub fn Peer.lead(self, next_tick: Size, tick_length: Duration, now: Duration) -> Duration? {
+  claim if next_tick <= @status.next_tick and tick_length > 0s and result is some(lead) {
+    lead <= 0s
+  }
+
   clock_offset = ((try @transit) - (try @status.transit)) / 2
   age = max(now - (@status.sent_at + clock_offset), 0s)
   tick_length * (next_tick - @status.next_tick) - age
