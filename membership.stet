@@ -1,6 +1,9 @@
 // Members that come and go.
 part of lockstep
 
+// No real session gets this far, and one that started later could run out of tick numbers.
+const latest_join = 1 << 55
+
 // What a newcomer starts from.
 data Welcome is Bytes { key: u32, tick_length: TickLength, roster: Roster, newcomers: List<Member> }
 
@@ -34,6 +37,7 @@ pub fn Session.join(welcome: [u8], me: Member, options: Options = Options {}) ->
 
   body = packet.without_checksum(welcome, 0) else fail :unreadable_welcome
   found = bytes.try_decode<Welcome>(body) else fail :unreadable_welcome
+  if found.roster.next_tick > latest_join { fail :unreadable_welcome }
 
   // An older member has already sent inputs for these ticks, and would now send others.
   if not found.newcomers.has(me) { fail :not_a_member(me) }

@@ -53,3 +53,11 @@ test "a round trip is measured although the clocks differ" {
   expect session.round_trip(2) == 10 * tick_length
   expect session.round_trip(1) is none and session.round_trip(9) is none
 }
+
+test "nobody pauses for a member that has left" {
+  var net = Network.new(0, 2, calm)
+  net.run(5)
+  net.leave(2)
+  net.run(20)
+  expect net.players[2].has_quit and pause_of(net, 1) == 0s
+}
