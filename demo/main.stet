@@ -1,0 +1,110 @@
+// Players share a score table over a network that loses every fifth packet. Along the way the delay
+// changes, one player joins, one leaves and one crashes.
+import lockstep { Member, Session, Setup, Tick }
+
+const tick_length = 50ms
+const latency = 100ms
+const patience = 2s
+
+// The shared simulation. Nothing but a released tick may change it.
+data World { scores: Map<Member, Int> = Map() }
+
+fn World.apply(edit self, tick: Tick) {
+  for each in tick.members {
+    for input in each.inputs {
+      @scores.get_or_insert(each.member, 0) += input.sum(n => Int(n))
+    }
+  }
+}
+
+data Player { me: Member, session: Session, world: World = World {}, next_due: Duration = 0s }
+
+// What a program does each time around its loop. It returns the tick that it applied, if any.
+fn Player.update(edit self, edit network: Network, now: Duration) -> Tick? {
+  for packet in network.take_arrivals(@me, now) {
+    @session.receive(packet.from, packet.bytes, now) catch e { Log.line("ignored a packet: {e}") }
+  }
+
+  if now < @next_due { return none }
+  released = @session.advance(now)
+  if released is some(tick) { @world.apply(tick) }
+  if @session.stall(now) is some(stall) and stall.duration >= patience {
+    Console.print("{@me} gives up on {stall.waiting_for} after {stall.duration}")
+    @session.give_up(now)
+  }
+
+  for packet in @session.outgoing(now) { network.send(@me, packet.to, packet.bytes, now) }
+  @next_due += tick_length + @session.pause(now)
+  released
+}
+
+// This stands in for a UDP socket.
+data Network { in_flight: List<Datagram> = [], sent: Int = 0 }
+data Datagram { from: Member, to: Member, bytes: List<u8>, arrives: Duration }
+
+fn Network.send(edit self, from: Member, to: Member, bytes: [u8], now: Duration) {
+  @sent += 1
+  if @sent % 5 != 0 {
+    @in_flight.push(Datagram { from, to, bytes: copy bytes, arrives: now + latency })
+  }
+}
+
+fn Network.take_arrivals(edit self, to: Member, now: Duration) -> List<Datagram> {
+  arrivals = @in_flight.filter(each => each.to == to and each.arrives <= now)
+  @in_flight.retain(each => each.to != to or each.arrives > now)
+  arrivals
+}
+
+// What the players do, and when.
+fn act(edit players: Map<Member, Player>, now: Duration) {
+  if now < 4s and now.ms() % 500 == 0 {
+    for me, edit player in players { _ = player.session.add_input([u8(me)]) }
+  }
+
+  if now == 1s { _ = players[2].session.set_delay(5) }
+  if now == 2s { _ = players[1].session.invite(4) }
+  if now == 4s { _ = players[2].session.leave() }
+  if now == 5s { players.swap_remove(3) }
+}
+
+fn report(tick: Tick, earlier_delay: Int) {
+  if tick.delay != earlier_delay {
+    Console.print("tick {tick.number}: the delay is now {tick.delay}")
+  }
+
+  for member in tick.joined { Console.print("tick {tick.number}: {member} joins") }
+  for member in tick.left { Console.print("tick {tick.number}: {member} leaves") }
+  for member in tick.dropped { Console.print("tick {tick.number}: {member} is dropped") }
+}
+
+fn main() {
+  setup = Setup { id: "demo", members: [1, 2, 3], delay: 3, tick_length }
+  var players = Map.of(setup.members, me => (me, Player { me, session: Session.new(setup, me) }))
+  var network = Network {}
+  for step in 0..900 {
+    now = 10ms * step
+    act(edit players, now)
+    for me in players.keys() {
+      earlier_delay = players[me].session.delay()
+      tick = players[me].update(edit network, now) else continue
+      if me != 1 { continue }
+      report(tick, earlier_delay)
+
+      // A real program sends the welcome and the world to the newcomer, over a reliable channel.
+      welcome = players[me].session.welcome() else continue
+      world = copy players[me].world
+      for newcomer in tick.joined {
+        players[newcomer] = Player {
+          me: newcomer,
+          session: Session.join(welcome, newcomer),
+          world,
+          next_due: now,
+        }
+      }
+    }
+
+    players.retain((_, player) => not player.session.is_finished(now))
+  }
+
+  for me in players.keys().sorted() { Console.print("{me} sees {players[me].world.scores}") }
+}
