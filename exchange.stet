@@ -92,7 +92,7 @@ pub fn Session.receive(edit self, from: Member, wire: [u8], now: Duration) fails
   if message.to != @seat or sender.was_dropped() { return }
   if @refusal(message) is some(reason) { fail reason }
 
-  // A peer is at most one delay ahead of us, and has stamped at most one delay ahead of itself.
+  // A peer is seldom more than a delay ahead of us, or stamps more than a delay ahead of itself.
   horizon = @roster.next_tick + 2 * max_delay
   for run in message.runs { @inbox.accept(run, horizon) }
   @peers[message.from].hear(message, now)

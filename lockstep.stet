@@ -36,7 +36,7 @@ pub type TickLength = Duration where it > 0s
 
 // What each member may choose for itself.
 pub data Options {
-  // One tick's inputs are never split, so a packet is larger if they alone don't fit.
+  // An input is never split, so a packet is larger if one alone doesn't fit.
   packet_size: Size = 1200,
   // How long to keep sending after a departure, so that both sides can finish their shared ticks.
   linger: Duration = 10s,
@@ -164,8 +164,8 @@ pub fn Session.delay(self) -> Delay { @roster.delay }
 pub fn Session.members(self) -> List<Member> { @roster.seats.map(seat => seat.member) }
 
 // Schedules a local input, and returns the tick that it will come out on. That's `delay` ticks
-// after the next one, or later if the delay has just been lowered. A tick can take any number of
-// inputs.
+// after the next one, or later if the delay has just been lowered, or if that tick's inputs already
+// fill half a packet.
 pub fn Session.add_input(edit self, input: [u8]) -> Int fails AlreadyLeaving {
   claim fails == old @is_leaving
   claim if fails { identical(self, old self) }
@@ -195,7 +195,9 @@ pub fn Session.set_delay(edit self, delay: Delay) -> Int fails AlreadyLeaving {
 
 fn Session.schedule(edit self, take command: Command) -> Int fails AlreadyLeaving {
   if @is_leaving { fail AlreadyLeaving {} }
-  @outbox.add(command)
+
+  // The rest of a packet is left for its header.
+  @outbox.add(command, @options.packet_size / 2)
 }
 
 // Releases the next tick, or returns none if someone's input for it is missing. Call it once for

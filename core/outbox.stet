@@ -3,9 +3,10 @@
 // Just one frame is open, and every command goes into it. Sealing a frame is what allows it to be
 // sent. A longer delay seals some empty frames after the open one, and a shorter delay leaves it
 // open for a few more ticks. So a change of delay never has to move a command.
+import bytes
 import ./log { Command, Frame, Log }
 
-pub type Outbox { pub readonly sealed: Log, pub readonly open: Frame }
+pub type Outbox { pub readonly sealed: Log, pub readonly open: Frame, open_bytes: Int = 0 }
   // Only `add` changes what's stamped for a tick.
   claim every method except [add] {
     every tick: Int {
@@ -22,22 +23,30 @@ pub type Outbox { pub readonly sealed: Log, pub readonly open: Frame }
 
 pub fn Outbox.new(start: Size) -> Outbox { Outbox { sealed: Log.new(start), open: [] } }
 
-// The tick that the next command will be stamped for.
+// The first tick that isn't sealed.
 pub fn Outbox.open_tick(self) -> Int { @sealed.end() }
 
-// Stamps a command, and returns its tick.
-pub fn Outbox.add(edit self, take command: Command) -> Int {
+// Stamps a command, and returns its tick. If it would take the open frame over `max_bytes`, it goes
+// in the next one. Otherwise the inputs that gather in a long stall could make a frame too large to
+// send.
+pub fn Outbox.add(edit self, take command: Command, max_bytes: Size) -> Int {
   claim @stamped(result) == (old self).stamped(result) + [old command]
   claim every tick: Int { tick == result or @stamped(tick) == (old self).stamped(tick) }
 
+  size = bytes.encode(command).size
+  if not @open.is_empty() and @open_bytes + size > max_bytes { @seal_before(@open_tick() + 1) }
   @open.push(command)
+  @open_bytes += size
   @open_tick()
 }
 
 pub fn Outbox.seal_before(edit self, tick: Int) {
   claim @open_tick() == max(tick, (old self).open_tick())
 
-  while @open_tick() < tick { @sealed.push(replace(edit @open, [])) }
+  while @open_tick() < tick {
+    @sealed.push(replace(edit @open, []))
+    @open_bytes = 0
+  }
 }
 
 pub fn Outbox.forget_before(edit self, tick: Size) { @sealed.forget_before(tick) }

@@ -1,5 +1,5 @@
 import lockstep { Stall }
-import ./helpers { deliver, sessions }
+import ./helpers { deliver, inputs_of, packet_to, sessions }
 import ./network { Network, calm, stormy }
 
 test "a stall names everyone whose input is missing, and says for how long" {
@@ -43,4 +43,19 @@ test "two members that can't reach each other go on through a third" {
   net.run(100)
   expect net.players.all((_, player) => player.released.size >= 50)
   net.expect_rules()
+}
+
+test "the inputs that gather in a long stall still travel in small packets" {
+  var all = sessions(2), released = List<List<u8>>()
+  inputs = List.filled_by(250, i => List.filled(100, u8(i)))
+  for input in inputs { _ = all[0].add_input(input) }
+  for _ in 0..60 {
+    expect packet_to(all[0], 2).size <= 1200
+    deliver(edit all, 1, 2)
+    deliver(edit all, 2, 1)
+    _ = all[0].advance(0s)
+    if all[1].advance(0s) is some(tick) { released.append(inputs_of(tick, 1)) }
+  }
+
+  expect released == inputs
 }
