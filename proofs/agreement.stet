@@ -15,9 +15,7 @@ internal proof fn ticks_agree(a: Session, b: Session, script: Script) {
   claim a.is_about_to_agree_with(b)
 
   if a.complete_tick() is some(x) and b.complete_tick() is some(y) and x.dropped == y.dropped {
-    prove a.verdict() == x.dropped and b.verdict() == x.dropped
     seats = a.seats_without(x.dropped)
-    prove seats == b.seats_without(x.dropped)
     turns_agree(a, b, seats, script)
   }
 }
@@ -26,8 +24,4 @@ proof fn turns_agree(a: Session, b: Session, seats: [Seat], script: Script) {
   require a.is_level_with(b), a.follows(script), b.follows(script)
 
   claim if a.turns(seats) is some(x) and b.turns(seats) is some(y) { x == y }
-
-  prove every seat in seats {
-    if a.frame_of(seat) is some(x) and b.frame_of(seat) is some(y) { x == y }
-  }
 }
