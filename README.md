@@ -74,8 +74,8 @@ ticks that the others release without it, and has to join again.
   the others really sent. Two members that are level then release the same tick and are level again, as
   long as they drop the same members from it. These steps are each proved, in proved.stet. Whole
   sessions are only tested.
-- No tick is skipped or repeated. Each has the inputs of every member that isn't dropped, in ascending
-  order of member. Unless there's a vote to drop someone, it's released just when they're all there.
+- No tick is skipped or repeated. Each has the inputs of every member that isn't dropped, once each, in
+  ascending order of member. Unless there's a vote to drop someone, it's released just when they're all there.
 - Before a vote, a stall that's reported names exactly the members whose inputs are missing. A member
   that isn't ahead of any peer's last report is never told to pause.
 

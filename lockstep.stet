@@ -98,6 +98,8 @@ pub type Session {
     }
   }
 
+  claim every pub method { @seat == old @seat }
+
   // Only a released tick changes the members, the delay or the number of the next tick.
   claim every pub method except [advance] { @roster == old @roster }
 
@@ -134,7 +136,9 @@ pub fn Session.new(setup: Setup, me: Member, options: Options = Options {}) -> S
 fn start(key: u32, tick_length: TickLength, first: Roster, me: Member, options: Options) -> Session
     fails SetupError {
   claim if succeeds {
-    result.roster == first and every script: Script { result.inbox.follows(script) }
+    result.seat.member == me
+      and result.roster == first
+      and every script: Script { result.inbox.follows(script) }
   }
 
   seat = first.seat_of(me) else fail :not_a_member(me)
@@ -226,6 +230,9 @@ pub fn Session.advance(edit self, now: Duration) -> Tick? {
 }
 
 fn Session.move_past(edit self, tick: Tick, now: Duration) {
+  proved require @roster.are_new(tick.joined)
+  claim @roster.next_tick == old @roster.next_tick + 1
+
   @roster = @roster.after(tick)
   @outbox.seal_before(@roster.next_tick + @roster.delay)
   @stalled_since = none
@@ -237,7 +244,7 @@ fn Session.move_past(edit self, tick: Tick, now: Duration) {
 
 // The next tick, if it's ready to be released.
 fn Session.complete_tick(self) -> Tick? {
-  claim if result is some(tick) { tick.number == @next_tick() }
+  claim if result is some(tick) { tick.number == @next_tick() and @roster.are_new(tick.joined) }
 
   // The tick has our inputs, exactly as they were stamped.
   claim if result is some(tick) {

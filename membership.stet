@@ -88,6 +88,8 @@ fn Session.part_with_peers(edit self, tick: Tick, now: Duration) {
 
 // Frames are kept until everyone has released them, since a peer may need us to pass one on.
 fn Session.forget_what_nobody_needs(edit self, now: Duration) {
+  claim identical(@roster, old @roster)
+
   var oldest = @roster.next_tick
   for _, other in @peers {
     if other.needs_us(now) { oldest = min(oldest, other.status.next_tick) }

@@ -44,6 +44,8 @@ pub fn Outbox.seal_before(edit self, tick: Int) {
   claim @open_tick() == max(tick, (old self).open_tick())
 
   while @open_tick() < tick {
+    decreases tick - @open_tick()
+
     @sealed.push(replace(edit @open, []))
     @open_bytes = 0
   }

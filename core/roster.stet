@@ -17,7 +17,11 @@ pub type Roster {
   // so after a split, a newcomer that one side welcomed is a stranger to the other.
   pub readonly lineage: u32,
 }
-  claim every i in 1..@seats.size { @seats[i - 1].member <= @seats[i].member }
+  // The members are in ascending order, and nobody has two seats.
+  // allow(slow-guard): a roster is read once, from a member's welcome, and every pair in it is about to exchange packets.
+  claim every j in 0..@seats.size {
+    every i in 0..j { @seats[i].member < @seats[j].member }
+  }
 
 pub Roster is Bytes
 
@@ -38,6 +42,10 @@ pub data Tick {
 }
 
 pub fn Roster.new(members: [Member], delay: Delay, key: u32) -> Roster {
+  require every j in 0..members.size {
+    every i in 0..j { members[i] != members[j] }
+  }
+
   seats = members.sorted().map(member => Seat { member, key })
   Roster { next_tick: 0, delay, seats, lineage: key }
 }
@@ -64,13 +72,25 @@ pub fn Roster.tick_of(self, turns: [Turn], take dropped: List<Member>) -> Tick {
 
 // Several members may invite the same newcomer. An invitation to a member does nothing.
 fn Roster.newcomers(self, turns: [Turn]) -> List<Member> {
+  claim @are_new(result)
+
   var invited = turns.flat_map(turn => invited_in(turn.frame)).sorted()
   invited.dedup()
   invited.filter(member => @seat_of(member) is none)
 }
 
+pub spec fn Roster.are_new(self, members: [Member]) -> Bool {
+  every j in 0..members.size {
+    (every i in 0..j { members[i] != members[j] })
+      and every seat in @seats { seat.member != members[j] }
+  }
+}
+
 // The roster for the tick after this one.
 pub fn Roster.after(self, tick: Tick) -> Roster {
+  proved require @are_new(tick.joined)
+  claim result.next_tick == @next_tick + 1 and result.delay == tick.delay
+
   var lineage = @lineage
   var seats =
     @seats.filter(seat => not tick.left.has(seat.member) and not tick.dropped.has(seat.member))
