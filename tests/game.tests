@@ -1,10 +1,20 @@
 // A match in which everyone gives input at a steady rate, even in a stall, and nobody pauses.
 import lockstep { Delay, Member, Options, Outgoing, Session, Setup, Tick }
+import random
 
 pub const step_length = 16ms
 
 // What one member gives in each step, and the size of packet that it chose.
 pub data Load { input_size: Size, inputs: Size = 1, packet_size: Size = 1200 }
+
+// Inputs from a few bytes to more than a packet, and packets that may not even hold their header.
+pub fn any_load(edit rng: random.Rng) -> Load {
+  Load {
+    input_size: rng.below([20, 100, 400, 1500][rng.below(4)]),
+    inputs: if rng.chance(0.8) { 1 } else { rng.between(0, 3) },
+    packet_size: if rng.chance(0.6) { 1200 } else { rng.below([2, 200, 1500][rng.below(3)]) },
+  }
+}
 
 pub data Given { step: Int, tick: Int }
 pub data Arrival { from: Member, bytes: List<u8> }

@@ -1,4 +1,5 @@
-import ./game { Game, Load }
+import random
+import ./game { Game, Load, any_load }
 
 fn two_members(input_size: Size, latency: Int, delay: Int) -> Game {
   Game.new(List.filled(2, Load { input_size }), latency, delay)
@@ -41,4 +42,33 @@ test "a light match on a good link sends one small packet at a time" {
   var game = two_members(8, latency: 3, delay: 6)
   expect_full_speed(edit game, from: 20)
   expect game.packets_sent == 6000 and game.bytes_sent <= 1_100_000
+}
+
+test "any match that ran at full speed before an outage gets back to it" (seed: Int) {
+  set_time_limit(120s)
+  var rng = random.new(seed)
+  var game = any_game_at_full_speed(edit rng)
+  outage = rng.between(1, 100)
+  if rng.chance(0.5) {
+    game.lose_all_until(game.step + outage)
+  } else {
+    for to in 1..game.players.size { game.cuts.add((0, to)) }
+    game.run_to(game.step + outage)
+    game.cuts.clear()
+  }
+
+  deadline = game.step + 2 * outage + 20 * game.latency
+  game.run_to(deadline + 50)
+  expect game.is_at_full_speed_from(deadline)
+}
+
+fn any_game_at_full_speed(edit rng: random.Rng) -> Game {
+  loop {
+    loads = List.filled_by(rng.between(2, 3), _ => any_load(edit rng))
+    latency = rng.between(1, 6)
+    var game = Game.new(loads, latency, delay: latency + rng.below(4))
+    game.reverses = rng.chance(0.5)
+    while game.step < 200 and game.last_slow_step < 50 { game.run_to(game.step + 1) }
+    if game.is_at_full_speed_from(50) { return game }
+  }
 }
