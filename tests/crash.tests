@@ -1,4 +1,5 @@
-import ./game { Game, Load }
+import random
+import ./game { Game, Load, any_load, step_length }
 
 // Member 2 crashes, and its last packets reach only member 0.
 fn expect_only_2_is_dropped(loads: [Load]) {
@@ -19,4 +20,33 @@ test "busy members drop only the one that crashed" {
 test "a very small packet size doesn't get a healthy member dropped" {
   light = Load { input_size: 8 }
   expect_only_2_is_dropped([Load { ..light, packet_size: 16 }, light, light])
+}
+
+test "whatever the load, those who outlive a crash keep each other" (seed: Int) {
+  set_time_limit(120s)
+  var rng = random.new(seed)
+  count = rng.between(3, 4)
+  latency = rng.between(1, 4)
+  delay = rng.between(1, if rng.chance(0.3) { 255 } else { 12 })
+  var game = Game.new(List.filled_by(count, _ => any_load(edit rng)), latency, delay)
+  game.patience = step_length * 2 * latency * rng.between(10, 20)
+  game.reverses = rng.chance(0.5)
+
+  // A second crash may come during the vote on the first. Each is heard by some for longer.
+  var survivors = List.filled_by(count, i => i)
+  for _ in 0..rng.between(1, count - 2) {
+    victim = survivors.remove(rng.below(survivors.size))
+    game.run_to(game.step + rng.below(60))
+    for member in rng.sample(survivors, rng.below(survivors.size)) {
+      game.cuts.add((victim, member))
+    }
+
+    game.run_to(game.step + rng.below(10 + 2 * delay))
+    game.players[victim].has_crashed = true
+  }
+
+  while survivors.any(member => game.players[member].session.members() != survivors) {
+    expect game.step < 3000
+    game.run_to(game.step + 1)
+  }
 }
