@@ -1,6 +1,10 @@
 // Building packets, and taking them in.
 part of lockstep
 
+// How many packets of unconfirmed inputs a peer is sent at a time. They're the oldest, so this is
+// also how many get through in a round trip.
+const window = 8
+
 // A packet, and the member to send it to.
 pub data Outgoing { to: Member, bytes: List<u8> }
 
@@ -22,8 +26,9 @@ PacketError is Shown {
   }
 }
 
-// A packet for each peer, which repeats the inputs that it hasn't confirmed. Send these after every
-// `advance`, even one that released nothing. A member that has left is still listed for a while.
+// One or more packets for each peer, which repeat the inputs that it hasn't confirmed. Send these
+// after every `advance`, even one that released nothing. A member that has left is still listed for
+// a while.
 pub fn Session.outgoing(self, now: Duration) -> List<Outgoing> {
   claim every script: Script {
     if @follows(script) {
@@ -34,45 +39,52 @@ pub fn Session.outgoing(self, now: Duration) -> List<Outgoing> {
   var packets = List<Outgoing>()
   for seat, other in @peers {
     if not other.is_in_touch(now) { continue }
-    packets.push(Outgoing { to: seat.member, bytes: @packet_for(seat, other, now).encode(@key) })
+    for message in @packets_for(seat, other, now) {
+      packets.push(Outgoing { to: seat.member, bytes: message.encode(@key) })
+    }
   }
 
   packets
 }
 
-fn Session.packet_for(self, to: Seat, other: Peer, now: Duration) -> Packet {
+fn Session.packets_for(self, to: Seat, other: Peer, now: Duration) -> List<Packet> {
   claim every script: Script {
-    if @follows(script) { result.follows(script) }
+    if @follows(script) {
+      every message in result { message.follows(script) }
+    }
   }
 
-  var message = Packet {
-    from: @seat,
-    to,
-    confirmed: @inbox.end(to),
-    status: @status_for(other, now),
-  }
+  first = Packet { from: @seat, to, confirmed: @inbox.end(to), status: @status_for(to, other, now) }
 
-  if not other.needs_us(now) { return message }
-  message.add_run(@seat, other.confirmed, other.unconfirmed(@outbox.sealed), @options.packet_size)
+  var packets: List<Packet> = [first]
+  if not other.needs_us(now) { return packets }
+  size = @options.packet_size
+  own = other.status.resume_at(@seat, other.confirmed)
+  packet.pack(edit packets, @seat, own, other.unconfirmed(@outbox.sealed), size, window)
 
   // A stalled peer gets what it lacks from anyone who has it. So when a member falls silent, the
   // rest all stop at the same tick and name that member, and not each other.
   stalled_at = other.status.next_tick
   for seat in other.status.missing {
-    message.add_run(seat, stalled_at, @inbox.frames_from(seat, stalled_at), @options.packet_size)
+    from = other.status.resume_at(seat, stalled_at)
+    packet.pack(edit packets, seat, from, @inbox.frames_from(seat, stalled_at), size, window)
   }
 
-  message
+  packets
 }
 
-fn Session.status_for(self, other: Peer, now: Duration) -> Status {
+fn Session.status_for(self, to: Seat, other: Peer, now: Duration) -> Status {
+  missing: List<Seat> = if @stalled_since is none { [] } else { @missing() }
+  var awaited = copy missing
+  awaited.push_unique(to)
   Status {
     next_tick: @roster.next_tick,
     sent_at: now,
     transit: other.transit,
-    missing: if @stalled_since is none { [] } else { @missing() },
+    missing,
     vote: @vote,
     drops: @drops_since(other.status.next_tick),
+    partway: awaited.filter_map(seat => (seat, try @inbox.partway(seat))),
   }
 }
 

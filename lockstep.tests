@@ -1,4 +1,5 @@
 // These tests look inside a Session. Those in tests/ only use what a program can.
+import ./core/log { Position }
 import ./core/packet { Run }
 
 fn started(members: [Member], me: Member) -> Session {
@@ -25,6 +26,18 @@ test "no packet with a good checksum causes a panic" (steps: List<(Step, Duratio
     _ = (session.outgoing(now), session.stall(now), session.round_trip(1))
     expect session.pause(now) >= 0s
   }
+}
+
+test "a position that no frame has doesn't cause a panic" {
+  var session = started([1, 2], 1)
+  [me, from] = session.roster.seats else panic("there are two members")
+  partway: List<(Seat, Position)> = [
+    (me, Position { tick: 0, index: each(-1, 1, Int.max_value()) }),
+  ]
+  status = Status { next_tick: 0, sent_at: 0s, partway }
+  runs = [Run { seat: from, start: 0, frames: [[:leave, :leave]], skipped: 1 << 56 }]
+  session.receive(2, Packet { from, to: me, confirmed: 0, status, runs }.encode(session.key), 0s)
+  expect session.advance(0s) is none and session.outgoing(0s).size == 1
 }
 
 fn welcome_at(next_tick: Size) -> List<u8> {

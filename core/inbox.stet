@@ -1,10 +1,11 @@
 // The frames that have arrived from the other members.
-import ./log { Command, Frame, Log }
+import ./log { Command, Frame, Position }
 import ./packet { Run }
 import ./roster { Seat }
 import ./script { Script, is_scripted }
+import ./stream { Stream }
 
-pub type Inbox { logs: Map<Seat, Log> }
+pub type Inbox { streams: Map<Seat, Stream> }
   // Frames only come in through `accept`.
   claim every method except [accept] {
     every seat: Seat {
@@ -29,53 +30,79 @@ pub spec fn Inbox.keeps_all_of(self, earlier: Inbox) -> Bool {
   }
 }
 
-pub fn Inbox.new() -> Inbox { Inbox { logs: Map() } }
+pub fn Inbox.new() -> Inbox { Inbox { streams: Map() } }
 
 // Starts to accept a seat's frames, from this tick on.
 pub fn Inbox.open(edit self, seat: Seat, start: Size) {
-  if not @logs.has(seat) { @logs[seat] = Log.new(start) }
+  if not @streams.has(seat) { @streams[seat] = Stream.new(start) }
 }
 
-pub fn Inbox.close(edit self, seat: Seat) { @logs.swap_remove(seat) }
+pub fn Inbox.close(edit self, seat: Seat) { @streams.swap_remove(seat) }
 
-pub fn Inbox.get(self, seat: Seat, tick: Int) -> [Command]? { (try @logs.get(seat)).get(tick) }
+pub fn Inbox.get(self, seat: Seat, tick: Int) -> [Command]? {
+  (try @streams.get(seat)).whole.get(tick)
+}
 
 pub fn Inbox.frames_from(self, seat: Seat, tick: Int) -> [Frame] {
-  if @logs.get(seat) is some(held) { held.frames_from(tick) } else { [] }
+  if @streams.get(seat) is some(held) { held.whole.frames_from(tick) } else { [] }
 }
 
 // The first tick for which a seat's frame is still to come.
 pub fn Inbox.end(self, seat: Seat) -> Int {
-  require @logs.has(seat)
+  require @streams.has(seat)
 
-  @logs[seat].end()
+  @streams[seat].whole.end()
 }
 
-// The first tick for which this run differs from a frame that's already here.
+// How far we've got with a seat's frames, if that's partway through one.
+pub fn Inbox.partway(self, seat: Seat) -> Position? {
+  gap = (try @streams.get(seat)).gap()
+  if gap.index > 0 { gap } else { none }
+}
+
+// The first tick for which this run differs from what we've confirmed.
 pub fn Inbox.contradiction(self, run: Run) -> Int? {
-  for i, frame in run.frames {
-    if @get(run.seat, run.start + i) is some(held) and held != frame { return run.start + i }
+  held = try @streams.get(run.seat)
+  for i, commands in run.frames {
+    tick = run.start + i
+    from = run.skipped_in(i)
+    to = from + commands.size
+    if held.whole.get(tick) is some(frame) {
+      if to > frame.size or frame[from..to] != commands { return tick }
+      if run.finishes(i) and to < frame.size { return tick }
+    } else if tick == held.whole.end() and from < held.partial.size {
+      shared = held.partial[from..].first_items(commands.size)
+      if shared != commands[..shared.size] { return tick }
+      if run.finishes(i) and to <= held.partial.size { return tick }
+    }
   }
 
   none
 }
 
-// Stores the frames that follow on from those already here, up to the tick `horizon`. The rest
-// aren't confirmed, so they'll be sent again.
+// Stores what's new in this run, up to the tick `horizon`. The rest isn't confirmed, so it'll be
+// sent again.
 pub fn Inbox.accept(edit self, run: Run, horizon: Int) {
   claim @keeps_all_of(old self)
   claim every script: Script {
     if (old self).follows(script) and run.follows(script) { @follows(script) }
   }
 
-  edit held = @logs.get(run.seat) else return
-  if held.end() < run.start { return }
-  end = min(run.start + run.frames.size, horizon)
-  if held.end() < end {
-    held.extend(run.frames[held.end() - run.start..end - run.start])
+  edit held = @streams.get(run.seat) else return
+  for i, commands in run.frames {
+    tick = run.start + i
+    if not (held.whole.end() <= tick < horizon) { continue }
+    from = run.skipped_in(i)
+    for j, command in commands {
+      held.put(Position { tick, index: from + j }, :command(command))
+    }
+
+    if run.finishes(i) {
+      held.put(Position { tick, index: from + commands.size }, :end)
+    }
   }
 }
 
 pub fn Inbox.forget_before(edit self, tick: Size) {
-  for _, edit held in @logs { held.forget_before(tick) }
+  for _, edit held in @streams { held.forget_before(tick) }
 }

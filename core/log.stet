@@ -15,6 +15,9 @@ pub Command is Bytes
 // All that one member scheduled for one tick. It's often empty.
 pub type Frame = List<Command>
 
+// A place in one member's frames, after the first `index` commands of a tick.
+pub data Position is Ordered { tick: Int, index: Int = 0 }
+
 // One member's frames for the ticks from `start` on. It only grows at the end, and is only
 // forgotten from the start, so a frame is never replaced.
 pub type Log { pub readonly start: Size, pub readonly frames: List<Frame> }
@@ -39,8 +42,6 @@ pub fn Log.frames_from(self, tick: Int) -> [Frame] {
 }
 
 pub fn Log.push(edit self, take frame: Frame) { @frames.push(frame) }
-
-pub fn Log.extend(edit self, frames: [Frame]) { @frames.extend(frames) }
 
 // Frees the frames that it holds for ticks before this one.
 pub fn Log.forget_before(edit self, tick: Size) {

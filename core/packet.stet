@@ -1,7 +1,7 @@
 // What members send each other. Each packet stands alone, so any of them may be lost or repeated.
 import bytes { Bytes }
 import crc
-import ./log { Frame, Member }
+import ./log { Frame, Member, Position }
 import ./roster { Seat }
 import ./script { Script, are_scripted }
 
@@ -9,7 +9,7 @@ pub data Packet {
   from: Seat,
   to: Seat,
   confirmed: Size,  // The sender needs none of the receiver's frames before this tick.
-  status: Status,
+  status: Status?,  // Of the packets that are sent together, only the first has it.
   runs: List<Run> = [],
 }
 
@@ -24,12 +24,36 @@ pub data Status {
   vote: List<Member> = [],    // Whom it wants to drop from that tick.
   // Whom it dropped from the ticks that the receiver may not have released.
   drops: List<Drop> = [],
+  // The frames that it has only the start of, from the receiver or from those that it lacks.
+  partway: List<(Seat, Position)> = [],
+}
+
+// Where to go on from in a seat's frames, if the sender has those before this tick.
+pub fn Status.resume_at(self, seat: Seat, tick: Size) -> Position {
+  for (each, at) in @partway {
+    if each == seat and at.tick == tick { return at }
+  }
+
+  Position { tick }
 }
 
 pub data Drop { member: Member, tick: Size }
 
-// One member's frames for the ticks from `start` on.
-pub data Run is Bytes { seat: Seat, start: Size, frames: List<Frame> }
+// One member's frames for the ticks from `start` on. The first and the last may not be whole.
+pub data Run is Bytes {
+  seat: Seat,
+  start: Size,
+  frames: List<Frame>,
+  skipped: Size = 0,     // How many commands are left off the start of the first.
+  is_cut: Bool = false,  // Whether any are left off the end of the last.
+}
+
+pub fn Run.skipped_in(self, i: Int) -> Size {
+  if i == 0 { @skipped } else { 0 }
+}
+
+// Whether `frames[i]` reaches the end of its frame.
+pub fn Run.finishes(self, i: Int) -> Bool { not @is_cut or i < @frames.size - 1 }
 
 pub spec fn Run.follows(self, script: Script) -> Bool {
   are_scripted(script, @seat, @start, @frames)
@@ -47,9 +71,6 @@ pub spec fn carries_only(wire: [u8], script: Script) -> Bool {
 }
 
 const checksum_size = 4
-
-// The count of a list takes up to this many more bytes when it isn't empty.
-const count_growth = 8
 
 // The checksum starts from the session's key, so it also catches another session's packet.
 pub fn Packet.encode(self, session_key: u32) -> List<u8> {
@@ -79,27 +100,72 @@ pub fn without_checksum(wire: [u8], key: u32) -> [u8]? {
   if wire.be32(body.size) == crc.crc32(key, body) { body } else { none }
 }
 
-// Adds as many of these frames as fit in `max_size` bytes, oldest first. A packet's first frame
-// goes in whatever its size, since nothing after it is of any use until it has arrived.
-pub fn Packet.add_run(edit self, seat: Seat, start: Size, frames: [Frame], max_size: Size) {
-  claim every script: Script {
-    if (old self).follows(script) and are_scripted(script, seat, start, frames) { @follows(script) }
-  }
+// Adds these frames to the last packet, and then to new ones, until there are `max_count` packets.
+pub fn pack(
+  edit packets: List<Packet>,
+  seat: Seat,
+  from: Position,
+  frames: [Frame],
+  max_size: Size,
+  max_count: Int,
+) {
+  require not packets.is_empty()
 
-  if frames.is_empty() { return }
-  var size = bytes.encode(self).size + checksum_size + run_overhead(seat, start), count = 0
-  for frame in frames {
-    size += bytes.encode(frame).size
-    if size > max_size { break }
-    count += 1
-  }
-
-  if @runs.is_empty() { count = max(count, 1) }
-  if count > 0 {
-    @runs.push(Run { seat, start, frames: copy frames[..count] })
+  // The position comes from a peer, so there may be nothing there.
+  if frames.is_empty() or not (0 <= from.index <= frames[0].size) { return }
+  var at = packets[packets.size - 1].add_run(seat, from, frames, max_size)
+  while at.tick < from.tick + frames.size and packets.size < max_count {
+    var next = Packet { ..packets[0], status: none, runs: [] }
+    at = next.add_run(seat, at, frames[at.tick - from.tick..], max_size)
+    packets.push(next)
   }
 }
 
-fn run_overhead(seat: Seat, start: Size) -> Int {
-  bytes.encode([Run { seat, start, frames: [] }]).size + count_growth
+// Adds as many commands as fit in `max_size` bytes, and returns the position after them. The frames
+// are those from `from.tick` on. A packet's first command goes in whatever its size, since an input
+// is never split.
+pub fn Packet.add_run(
+  edit self,
+  seat: Seat,
+  from: Position,
+  frames: [Frame],
+  max_size: Size,
+) -> Position {
+  claim every script: Script {
+    if (old self).follows(script) and are_scripted(script, seat, from.tick, frames) {
+      @follows(script)
+    }
+  }
+
+  if frames.is_empty() { return from }
+  var size = bytes.encode(self).size + checksum_size + run_overhead(seat, from, max_size), to = from
+  while to.tick < from.tick + frames.size {
+    frame = frames[to.tick - from.tick]
+
+    // Each is measured as a frame of its own, so a backlog packs just as steady input does.
+    size += bytes.encode(frame[to.index..].first_items(1)).size
+    if size > max_size and not (@runs.is_empty() and to == from) { break }
+    if to.index + 1 < frame.size { to.index += 1 } else { to = Position { tick: to.tick + 1 } }
+  }
+
+  if to != from { @runs.push(run_between(seat, from, to, frames)) }
+  to
+}
+
+fn run_between(seat: Seat, from: Position, to: Position, frames: [Frame]) -> Run {
+  var run = Run { seat, start: from.tick, frames: [], skipped: from.index, is_cut: to.index > 0 }
+  last = to.tick - from.tick
+  for i in 0..last { run.frames.push(copy frames[i][run.skipped_in(i)..]) }
+  if run.is_cut {
+    run.frames.push(copy frames[last][run.skipped_in(last)..to.index])
+  }
+
+  run
+}
+
+fn run_overhead(seat: Seat, from: Position, max_size: Size) -> Int {
+  empty = Run { seat, start: from.tick, frames: [], skipped: from.index }
+
+  // Its count of frames starts as one byte, and can't pass `max_size`.
+  bytes.encode([empty]).size + bytes.encode(max_size).size - 1
 }

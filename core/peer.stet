@@ -25,9 +25,10 @@ pub fn Peer.new(start: Size) -> Peer {
 
 pub fn Peer.hear(edit self, packet: Packet, now: Duration) {
   @confirmed = max(@confirmed, packet.confirmed)
-  if @transit is not none and is_older(packet.status, @status) { return }
-  @status = packet.status
-  @transit = smoothed(@transit, now - packet.status.sent_at)
+  status = packet.status else return
+  if @transit is not none and is_older(status, @status) { return }
+  @status = status
+  @transit = smoothed(@transit, now - status.sent_at)
 }
 
 // Only the first parting counts, if we both leave.

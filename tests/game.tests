@@ -33,9 +33,9 @@ pub data Game {
   players: List<Player>,
   latency: Int,  // One way, in steps.
   delay: Delay,
-  patience: Duration? = none,  // How long a stall lasts before a member gives up.
+  patience: Duration? = none,           // How long a stall lasts before a member gives up.
   cuts: Set<(Member, Member)> = Set(),  // Nothing gets from the first of these to the second.
-  reverses: Bool = false,  // Packets that are sent together arrive in reverse order.
+  reverses: Bool = false,               // Packets that are sent together arrive in reverse order.
   step: Int = 0,
   ticks: List<Tick> = [],  // Each as it was first released.
   last_slow_step: Int = -1,
