@@ -1,10 +1,6 @@
 // Building packets, and taking them in.
 part of lockstep
 
-// How many packets of unconfirmed inputs a peer is sent at a time. They're the oldest, so this is
-// also how many get through in a round trip.
-const window = 8
-
 // A packet, and the member to send it to.
 pub data Outgoing { to: Member, bytes: List<u8> }
 
@@ -59,6 +55,7 @@ fn Session.packets_for(self, to: Seat, other: Peer, now: Duration) -> List<Packe
   var packets: List<Packet> = [first]
   if not other.needs_us(now) { return packets }
   size = @options.packet_size
+  window = if other.confirmed < @backlog_end { backlog_window } else { steady_window }
   own = other.status.resume_at(@seat, other.confirmed)
   packet.pack(edit packets, @seat, own, other.unconfirmed(@outbox.sealed), size, window)
 

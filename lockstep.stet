@@ -13,7 +13,7 @@ import crc
 import ./core/inbox { Inbox }
 import ./core/log { Command, max_delay }
 import ./core/outbox { Outbox }
-import ./core/packet { Drop, Packet, Status, carries_only }
+import ./core/packet { Drop, Packet, Status, backlog_window, carries_only, steady_window }
 import ./core/peer { Parting, Peer }
 import ./core/roster { Roster, Seat, Turn, inputs_among }
 import ./core/script { Script, are_scripted }
@@ -66,6 +66,7 @@ pub type Session {
   peers: Map<Seat, Peer>,
   just_joined: List<Member> = [],  // Those whom the last tick let in.
   stalled_since: Duration? = none,
+  backlog_end: Int = 0,  // Inputs that were given in a stall are stamped for ticks before this one.
   vote: List<Member> = [],  // Whom we want to drop from the next tick, in ascending order.
   is_leaving: Bool = false,
 }
@@ -169,7 +170,7 @@ pub fn Session.members(self) -> List<Member> { @roster.seats.map(seat => seat.me
 
 // Schedules a local input, and returns the tick that it will come out on. That's `delay` ticks
 // after the next one, or later if the delay has just been lowered, or if that tick's inputs already
-// fill half a packet.
+// fill 16 packets.
 pub fn Session.add_input(edit self, input: [u8]) -> Int fails AlreadyLeaving {
   claim fails == old @is_leaving
   claim if fails { identical(self, old self) }
@@ -199,9 +200,7 @@ pub fn Session.set_delay(edit self, delay: Delay) -> Int fails AlreadyLeaving {
 
 fn Session.schedule(edit self, take command: Command) -> Int fails AlreadyLeaving {
   if @is_leaving { fail AlreadyLeaving {} }
-
-  // The rest of a packet is left for its header.
-  @outbox.add(command, @options.packet_size / 2)
+  @outbox.add(command, @options.packet_size)
 }
 
 // Releases the next tick, or returns none if someone's input for it is missing. Call it once for
@@ -222,6 +221,7 @@ pub fn Session.advance(edit self, now: Duration) -> Tick? {
     @move_past(tick, now)
   } else if not @has_left() {
     @stalled_since = @stalled_since else now
+    @backlog_end = @outbox.open_tick() + 1
     @follow_votes(now)
   }
 

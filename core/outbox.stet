@@ -5,6 +5,7 @@
 // open for a few more ticks. So a change of delay never has to move a command.
 import bytes
 import ./log { Command, Frame, Log }
+import ./packet { backlog_window }
 
 pub type Outbox { pub readonly sealed: Log, pub readonly open: Frame, open_bytes: Int = 0 }
   // Only `add` changes what's stamped for a tick.
@@ -26,15 +27,17 @@ pub fn Outbox.new(start: Size) -> Outbox { Outbox { sealed: Log.new(start), open
 // The first tick that isn't sealed.
 pub fn Outbox.open_tick(self) -> Int { @sealed.end() }
 
-// Stamps a command, and returns its tick. If it would take the open frame over `max_bytes`, it goes
-// in the next one. Otherwise the inputs that gather in a long stall could make a frame too large to
-// send.
-pub fn Outbox.add(edit self, take command: Command, max_bytes: Size) -> Int {
+// Stamps a command, and returns its tick. If the open frame is full, it goes in the next one, so
+// that a long stall doesn't make a frame that takes as long again to send. A frame holds twice what
+// a member can keep sending, or the stamps might never get back to one delay ahead.
+pub fn Outbox.add(edit self, take command: Command, packet_size: Size) -> Int {
   claim @stamped(result) == (old self).stamped(result) + [old command]
   claim every tick: Int { tick == result or @stamped(tick) == (old self).stamped(tick) }
 
-  size = bytes.encode(command).size
-  if not @open.is_empty() and @open_bytes + size > max_bytes { @seal_before(@open_tick() + 1) }
+  // No command takes more than one packet, even if packets have no room at all.
+  per_packet = max(packet_size, 1)
+  size = min(bytes.encode(command).size, per_packet)
+  if @open_bytes + size > backlog_window * per_packet { @seal_before(@open_tick() + 1) }
   @open.push(command)
   @open_bytes += size
   @open_tick()

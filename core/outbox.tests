@@ -17,8 +17,10 @@ test "commands gather in the open frame until its tick is sealed" {
   expect outbox.sealed.get(3) is some([:input([1]), :input([2])])
 }
 
-test "a full frame is sealed early, and a command that's too large gets one to itself" {
+test "a frame that fills 16 packets is sealed early, and a command that's too large counts as one" {
+  (input_size, packet_size, fit) = each((45, 100, 32), (500, 100, 16), (1, 0, 16))
   var outbox = Outbox.new(0)
-  ticks = [40, 40, 40, 500, 1].map(size => outbox.add(:input(List.filled(size, 0)), 100))
-  expect ticks == [0, 0, 1, 2, 3]
+  for i in 0..=2 * fit {
+    expect outbox.add(:input(List.filled(input_size, 0)), packet_size) == i / fit
+  }
 }

@@ -72,6 +72,14 @@ pub spec fn carries_only(wire: [u8], script: Script) -> Bool {
 
 const checksum_size = 4
 
+// How many packets of unconfirmed inputs a peer is sent at a time. They're the oldest, so this is
+// also how many get through in a round trip.
+pub const steady_window = 8
+
+// The same, after a stall. It has to be larger, or a match that only just keeps up would never
+// clear the inputs that gathered meanwhile.
+pub const backlog_window = 2 * steady_window
+
 // The checksum starts from the session's key, so it also catches another session's packet.
 pub fn Packet.encode(self, session_key: u32) -> List<u8> {
   claim every script: Script {

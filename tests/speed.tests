@@ -1,5 +1,5 @@
 import random
-import ./game { Game, Load, any_load }
+import ./game { Game, Load, any_load, step_length }
 
 fn two_members(input_size: Size, latency: Int, delay: Int) -> Game {
   Game.new(List.filled(2, Load { input_size }), latency, delay)
@@ -44,10 +44,47 @@ test "a light match on a good link sends one small packet at a time" {
   expect game.packets_sent == 6000 and game.bytes_sent <= 1_100_000
 }
 
+// README.md's limit.
+fn inputs_per_round_trip(input_size: Int, packet_size: Int) -> Int {
+  8 * max((packet_size - 160) / (input_size + 8), 1)
+}
+
+test "a match right at the limit runs at full speed, and gets back to it" {
+  (input_size, packet_size) =
+    each((8, 1200), (512, 1200), (1000, 1200), (3000, 1200), (8, 200), (8, 0))
+  latency = each(1, 4)
+  inputs = inputs_per_round_trip(input_size, packet_size) / (2 * latency)
+  var game =
+    Game.new(List.filled(2, Load { input_size, inputs, packet_size }), latency, delay: latency)
+  game.run_to(80)
+  expect game.is_at_full_speed_from(40)
+  game.lose_all_until(120)
+  game.run_to(250)
+  expect game.is_at_full_speed_from(200)
+}
+
+test "a match that's far beyond the limit goes on slowly, and speeds up once it eases off" {
+  var game = Game.new(List.filled(2, Load { input_size: 1000, inputs: 8 }), latency: 3, delay: 6)
+  game.patience = 400ms
+  game.run_to(200)
+  expect 25 < game.ticks.size < 50
+  for edit player in game.players { player.load.inputs = 1 }
+  game.run_to(1000)
+  expect game.is_at_full_speed_from(950) and game.drops().is_empty()
+}
+
+test "a silent peer is sent no more packets however long it's silent" {
+  var game = two_members(1000, latency: 3, delay: 6)
+  game.players[1].has_crashed = true
+  game.run_to(each(50, 500))
+  expect game.players[0].session.outgoing(step_length * game.step).size == 16
+}
+
 test "any match that ran at full speed before an outage gets back to it" (seed: Int) {
   set_time_limit(120s)
   var rng = random.new(seed)
   var game = any_game_at_full_speed(edit rng)
+  var undisturbed = copy game
   outage = rng.between(1, 100)
   if rng.chance(0.5) {
     game.lose_all_until(game.step + outage)
@@ -59,7 +96,10 @@ test "any match that ran at full speed before an outage gets back to it" (seed: 
 
   deadline = game.step + 2 * outage + 20 * game.latency
   game.run_to(deadline + 50)
-  expect game.is_at_full_speed_from(deadline)
+
+  // Headers grow with the tick's number, so a match beyond the limit may slow down by itself.
+  undisturbed.run_to(game.step)
+  expect game.is_at_full_speed_from(deadline) or not undisturbed.is_at_full_speed_from(200)
 }
 
 fn any_game_at_full_speed(edit rng: random.Rng) -> Game {
