@@ -60,11 +60,25 @@ fn Session.packets_for(self, to: Seat, other: Peer, now: Duration) -> List<Packe
   packet.pack(edit packets, @seat, own, other.unconfirmed(@outbox.sealed), size, window)
 
   // A stalled peer gets what it lacks from anyone who has it. So when a member falls silent, the
-  // rest all stop at the same tick and name that member, and not each other.
+  // rest all stop at the same tick and name that member, and not each other. This has packets to
+  // spare of its own, so that neither it nor our own frames can crowd out the other.
   stalled_at = other.status.next_tick
+  var max_count = packets.size + steady_window
   for seat in other.status.missing {
-    from = other.status.resume_at(seat, stalled_at)
-    packet.pack(edit packets, seat, from, @inbox.frames_from(seat, stalled_at), size, window)
+    frames = @inbox.frames_from(seat, stalled_at)
+    if frames.is_empty() { continue }
+    packet.pack(
+      edit packets,
+      seat,
+      other.status.resume_at(seat, stalled_at),
+      frames,
+      size,
+      max_count,
+    )
+
+    // The other seats get the room that's left, or every brief stall in a large match would draw
+    // a flood from each peer.
+    max_count = packets.size
   }
 
   packets

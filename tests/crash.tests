@@ -22,6 +22,18 @@ test "a very small packet size doesn't get a healthy member dropped" {
   expect_only_2_is_dropped([Load { ..light, packet_size: 16 }, light, light])
 }
 
+test "a member with a backlog of its own still passes on a crashed member's inputs" {
+  light = Load { input_size: 8, inputs: 20 }
+  heavy = Load { input_size: 1500, inputs: 8, packet_size: each(1200, 16) }
+  var game = Game.new([heavy, light, light], latency: 3, delay: 6)
+  game.run_to(10)
+  game.cuts.add((2, 1))
+  game.run_to(20)
+  game.players[2].has_crashed = true
+  game.run_to(400)
+  expect game.players[1].session.next_tick() == game.players[0].session.next_tick()
+}
+
 test "whatever the load, those who outlive a crash keep each other" (seed: Int) {
   set_time_limit(120s)
   var rng = random.new(seed)

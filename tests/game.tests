@@ -113,6 +113,7 @@ fn Load.input(self, member: Member, number: Int) -> List<u8> {
 fn Game.send(edit self, from: Member, take packets: List<Outgoing>) {
   load = @players[from].load
   largest_input = @players.map(player => player.load.input_size).max() else 0
+  for to in 0..@players.size { expect packets.count(packet => packet.to == to) <= 24 }
   for packet in take packets {
     // Only a packet with a single input, and its header, may go over the chosen size.
     expect packet.bytes.size <= max(load.packet_size, largest_input + 200)

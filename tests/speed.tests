@@ -44,6 +44,13 @@ test "a light match on a good link sends one small packet at a time" {
   expect game.packets_sent == 6000 and game.bytes_sent <= 1_100_000
 }
 
+test "a large light match sends one packet at a time, even as it waits for its first tick" {
+  var game = Game.new(List.filled(48, Load { input_size: 8 }), latency: 2, delay: 10)
+  game.run_to(8)
+  expect game.ticks.size == 6
+  expect game.packets_sent == 8 * 48 * 47
+}
+
 // README.md's limit.
 fn inputs_per_round_trip(input_size: Int, packet_size: Int) -> Int {
   8 * max((packet_size - 160) / (input_size + 8), 1)
