@@ -114,11 +114,22 @@ pub fn Session.receive(edit self, from: Member, wire: [u8], now: Duration) fails
   sender = @peers.get(message.from) else return
   if message.to != @seat or sender.was_dropped() { return }
   if @refusal(message) is some(reason) { fail reason }
+  is_catching_up = sender.is_catching_up(message, @roster.next_tick)
 
   // A peer is seldom more than a delay ahead of us, or stamps more than a delay ahead of itself.
   horizon = @roster.next_tick + 2 * max_delay
-  for run in message.runs { @inbox.accept(run, horizon) }
+  var is_arriving = false
+  for run in message.runs {
+    held = @inbox.partial_size(run.seat, @roster.next_tick)
+    @inbox.accept(run, horizon)
+    if @inbox.partial_size(run.seat, @roster.next_tick) != held { is_arriving = true }
+  }
+
   @peers[message.from].hear(message, now)
+
+  // Programs give up by a stall's duration, so it leaves out a wait that's getting somewhere.
+  if @stalled_since is none { return }
+  if is_arriving or (is_catching_up and @is_waiting_for(message.from)) { @stalled_since = now }
 }
 
 fn Session.refusal(self, message: Packet) -> PacketError? {

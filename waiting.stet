@@ -4,6 +4,7 @@ part of lockstep
 // The next tick is overdue.
 pub data Stall {
   waiting_for: List<Member>,  // Never empty, and in ascending order.
+  // It starts again while one of them is catching up, or its inputs for the tick come in parts.
   duration: Duration,
 }
 
@@ -20,8 +21,12 @@ pub fn Session.stall(self, now: Duration) -> Stall? {
 
   since = try @stalled_since
   if @complete_tick() is not none { return none }
-  late = @voters().filter(seat => @frame_of(seat) is none or not @has_matched_vote(seat))
+  late = @voters().filter(seat => @is_waiting_for(seat))
   Stall { waiting_for: late.map(seat => seat.member), duration: now - since }
+}
+
+fn Session.is_waiting_for(self, seat: Seat) -> Bool {
+  not @vote.has(seat.member) and (@frame_of(seat) is none or not @has_matched_vote(seat))
 }
 
 // The seats whose frames for the next tick aren't here.

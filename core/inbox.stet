@@ -60,6 +60,11 @@ pub fn Inbox.partway(self, seat: Seat) -> Position? {
   if gap.index > 0 { gap } else { none }
 }
 
+// How many commands are here of a seat's frame, if it isn't whole yet.
+pub fn Inbox.partial_size(self, seat: Seat, tick: Int) -> Int {
+  if @partway(seat) is some(at) and at.tick == tick { at.index } else { 0 }
+}
+
 // The first tick for which this run differs from what we've confirmed.
 pub fn Inbox.contradiction(self, run: Run) -> Int? {
   held = try @streams.get(run.seat)

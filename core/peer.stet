@@ -31,6 +31,15 @@ pub fn Peer.hear(edit self, packet: Packet, now: Duration) {
   @transit = smoothed(@transit, now - status.sent_at)
 }
 
+// Whether it was a member that's behind this tick, and the packet shows that it has got further.
+pub fn Peer.is_catching_up(self, packet: Packet, tick: Size) -> Bool {
+  status = packet.status else return false
+  behind = @status.next_tick
+  if @parting is not none or behind >= tick { return false }
+  if status.next_tick != behind { return status.next_tick > behind }
+  status.partway.any(((seat, at)) => at.tick == behind and at > @status.resume_at(seat, behind))
+}
+
 // Only the first parting counts, if we both leave.
 pub fn Peer.part(edit self, parting: Parting) { @parting = @parting else parting }
 

@@ -34,6 +34,16 @@ test "a member with a backlog of its own still passes on a crashed member's inpu
   expect game.players[1].session.next_tick() == game.players[0].session.next_tick()
 }
 
+test "a member that's far behind isn't dropped while it catches up" {
+  var game = Game.new(List.filled(3, Load { input_size: 1000 }), latency: 2, delay: 200)
+  game.patience = 40 * step_length
+  game.cuts.add((2, 1))
+  game.run_to(700)
+  game.players[2].has_crashed = true
+  game.run_to(1500)
+  expect game.drops() == [[2]] and game.players[1].session.members() == [0, 1]
+}
+
 test "whatever the load, those who outlive a crash keep each other" (seed: Int) {
   set_time_limit(120s)
   var rng = random.new(seed)

@@ -49,6 +49,13 @@ test "giving up does nothing unless there's a stall" {
   expect all[0].advance(5s)?.dropped == []
 }
 
+test "packets that show no progress don't put off giving up" {
+  var all = stalled_by_3()
+  all[0].give_up(5s)
+  all[0].receive(2, packet_to(all[1], 1), 7s)
+  expect all[0].stall(8s)?.duration == 3s
+}
+
 test "a newcomer that one side of a split welcomed is a stranger to the other" {
   var all = sessions(2, delay: 1)
   deliver(edit all, 1, 2)

@@ -24,6 +24,7 @@ pub data Player {
   session: Session,
   arrivals: Map<Int, List<Arrival>> = Map(),  // By the step that they arrive in.
   given: List<Given> = [],
+  released: List<Tick> = [],
   seen: Map<Member, Int> = Map(),  // How many of each member's inputs have come out here.
   has_crashed: Bool = false,
 }
@@ -37,7 +38,6 @@ pub data Game {
   cuts: Set<(Member, Member)> = Set(),  // Nothing gets from the first of these to the second.
   reverses: Bool = false,               // Packets that are sent together arrive in reverse order.
   step: Int = 0,
-  ticks: List<Tick> = [],  // Each as it was first released.
   last_slow_step: Int = -1,
   packets_sent: Int = 0,
   bytes_sent: Int = 0,
@@ -78,9 +78,9 @@ pub fn Game.lose_all_until(edit self, step: Int) {
 // back after just the delay.
 pub fn Game.is_at_full_speed_from(self, step: Int) -> Bool { @last_slow_step < step < @step }
 
-// Whom each tick dropped, if it dropped anyone.
+// Whom each of member 0's ticks dropped, if it dropped anyone.
 pub fn Game.drops(self) -> List<List<Member>> {
-  @ticks.map(tick => tick.dropped).filter(dropped => not dropped.is_empty())
+  @players[0].released.map(tick => tick.dropped).filter(dropped => not dropped.is_empty())
 }
 
 fn Game.run_member(edit self, me: Member) {
@@ -127,8 +127,13 @@ fn Game.send(edit self, from: Member, take packets: List<Outgoing>) {
 
 // Everyone releases identical ticks, with each input once, in order, on the tick that was promised.
 fn Game.check(edit self, me: Member, tick: Tick) {
-  if tick.number == @ticks.size { @ticks.push(tick) }
-  expect tick == @ticks[tick.number]
+  for member, other in @players {
+    // Before it crashed, a member may have released ticks that the rest release without it.
+    if other.has_crashed and not tick.members.any(each => each.member == member) { continue }
+    if other.released.get(tick.number) is some(theirs) { expect tick == theirs }
+  }
+
+  @players[me].released.push(tick)
   for each in tick.members {
     author = @players[each.member]
     var seen = @players[me].seen.get(each.member) else 0

@@ -47,7 +47,7 @@ test "a light match on a good link sends one small packet at a time" {
 test "a large light match sends one packet at a time, even as it waits for its first tick" {
   var game = Game.new(List.filled(48, Load { input_size: 8 }), latency: 2, delay: 10)
   game.run_to(8)
-  expect game.ticks.size == 6
+  expect game.players[0].released.size == 6
   expect game.packets_sent == 8 * 48 * 47
 }
 
@@ -74,7 +74,7 @@ test "a match that's far beyond the limit goes on slowly, and speeds up once it 
   var game = Game.new(List.filled(2, Load { input_size: 1000, inputs: 8 }), latency: 3, delay: 6)
   game.patience = 400ms
   game.run_to(200)
-  expect 25 < game.ticks.size < 50
+  expect 25 < game.players[0].released.size < 50
   for edit player in game.players { player.load.inputs = 1 }
   game.run_to(1000)
   expect game.is_at_full_speed_from(950) and game.drops().is_empty()

@@ -23,6 +23,18 @@ test "each stall is timed afresh" {
   expect all[0].stall(5s) == Stall { waiting_for: [2], duration: 1s }
 }
 
+test "a stall is timed afresh as each part of a large frame comes, but not for a repeat" {
+  var all = sessions(2, delay: 1)
+  for _ in 0..3 { _ = all[0].add_input(List.filled(1000, 0)) }
+  deliver(edit all, 2, 1)
+  _ = all[0].advance(0s)
+  packets = all[0].outgoing(0s)
+  all[1].receive(1, packets[0].bytes, 0s)
+  expect all[1].advance(0s) is not none and all[1].advance(0s) is none
+  for now in [2s, 4s] { all[1].receive(1, packets[1].bytes, now) }
+  expect all[1].stall(5s) == Stall { waiting_for: [1], duration: 3s }
+}
+
 test "when a member falls silent, the rest stop at one tick and name only that one" (seed: Int) {
   var net = Network.new(seed, 4, stormy)
   for _ in 0..40 { net.play_step() }
