@@ -44,10 +44,10 @@ pub fn Session.outgoing(self, now: Duration) -> List<Outgoing> {
 }
 
 fn Session.packets_for(self, to: Seat, other: Peer, now: Duration) -> List<Packet> {
+  // Nobody is flooded, whatever it reports and however long it's silent.
+  claim 1 <= result.size <= 24
   claim every script: Script {
-    if @follows(script) {
-      every message in result { message.follows(script) }
-    }
+    if @follows(script) { all_follow(result, script) }
   }
 
   first = Packet { from: @seat, to, confirmed: @inbox.end(to), status: @status_for(to, other, now) }
@@ -65,6 +65,10 @@ fn Session.packets_for(self, to: Seat, other: Peer, now: Duration) -> List<Packe
   stalled_at = other.status.next_tick
   var max_count = packets.size + steady_window
   for seat in other.status.missing {
+    invariant every script: Script {
+      if @follows(script) { all_follow(packets, script) }
+    }
+
     frames = @inbox.frames_from(seat, stalled_at)
     if frames.is_empty() { continue }
     packet.pack(
@@ -86,8 +90,8 @@ fn Session.packets_for(self, to: Seat, other: Peer, now: Duration) -> List<Packe
 
 fn Session.status_for(self, to: Seat, other: Peer, now: Duration) -> Status {
   missing: List<Seat> = if @stalled_since is none { [] } else { @missing() }
-  var awaited = copy missing
-  awaited.push_unique(to)
+  var partway = missing.filter_map(seat => (seat, try @inbox.partway(seat)))
+  if @inbox.partway(to) is some(at) { partway.push_unique((to, at)) }
   Status {
     next_tick: @roster.next_tick,
     sent_at: now,
@@ -95,7 +99,7 @@ fn Session.status_for(self, to: Seat, other: Peer, now: Duration) -> Status {
     missing,
     vote: @vote,
     drops: @drops_since(other.status.next_tick),
-    partway: awaited.filter_map(seat => (seat, try @inbox.partway(seat))),
+    partway,
   }
 }
 

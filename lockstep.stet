@@ -13,7 +13,9 @@ import crc
 import ./core/inbox { Inbox }
 import ./core/log { Command, max_delay }
 import ./core/outbox { Outbox }
-import ./core/packet { Drop, Packet, Status, backlog_window, carries_only, steady_window }
+import ./core/packet {
+  Drop, Packet, Status, all_follow, backlog_window, carries_only, steady_window,
+}
 import ./core/peer { Parting, Peer }
 import ./core/roster { Roster, Seat, Turn, inputs_among }
 import ./core/script { Script, are_scripted }

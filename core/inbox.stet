@@ -2,7 +2,7 @@
 import ./log { Command, Frame, Position }
 import ./packet { Run }
 import ./roster { Seat }
-import ./script { Script, is_scripted }
+import ./script { Script }
 import ./stream { Stream }
 
 pub type Inbox { streams: Map<Seat, Stream> }
@@ -16,9 +16,7 @@ pub type Inbox { streams: Map<Seat, Stream> }
   }
 
 pub spec fn Inbox.follows(self, script: Script) -> Bool {
-  every seat: Seat {
-    every tick: Int { is_scripted(script, seat, tick, @get(seat, tick)) }
-  }
+  every seat, held in @streams { held.follows(script, seat) }
 }
 
 // Whether no frame has been lost or replaced.

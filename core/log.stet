@@ -18,6 +18,9 @@ pub type Frame = List<Command>
 // A place in one member's frames, after the first `index` commands of a tick.
 pub data Position is Ordered { tick: Int, index: Int = 0 }
 
+// What's at a position. A frame's end comes just after its last command.
+pub type Entry = command(Command) | end
+
 // One member's frames for the ticks from `start` on. It only grows at the end, and is only
 // forgotten from the start, so a frame is never replaced.
 pub type Log { pub readonly start: Size, pub readonly frames: List<Frame> }

@@ -3,7 +3,7 @@ import bytes { Bytes }
 import crc
 import ./log { Frame, Member, Position }
 import ./roster { Seat }
-import ./script { Script, are_scripted }
+import ./script { Script, are_scripted, has_part }
 
 pub data Packet {
   from: Seat,
@@ -56,11 +56,17 @@ pub fn Run.skipped_in(self, i: Int) -> Size {
 pub fn Run.finishes(self, i: Int) -> Bool { not @is_cut or i < @frames.size - 1 }
 
 pub spec fn Run.follows(self, script: Script) -> Bool {
-  are_scripted(script, @seat, @start, @frames)
+  every i, commands in @frames {
+    has_part(script, @seat, @start + i, @skipped_in(i), commands, @finishes(i))
+  }
 }
 
 pub spec fn Packet.follows(self, script: Script) -> Bool {
   every run in @runs { run.follows(script) }
+}
+
+pub spec fn all_follow(packets: [Packet], script: Script) -> Bool {
+  every packet in packets { packet.follows(script) }
 }
 
 // Whether these bytes are a packet that has only the script's frames.
@@ -118,6 +124,12 @@ pub fn pack(
   max_count: Int,
 ) {
   require not packets.is_empty()
+  claim old packets.size <= packets.size <= max(old packets.size, max_count)
+  claim every script: Script {
+    if all_follow(old packets, script) and are_scripted(script, seat, from.tick, frames) {
+      all_follow(packets, script)
+    }
+  }
 
   // The position comes from a peer, so there may be nothing there.
   if frames.is_empty() or not (0 <= from.index <= frames[0].size) { return }
@@ -161,6 +173,10 @@ pub fn Packet.add_run(
 }
 
 fn run_between(seat: Seat, from: Position, to: Position, frames: [Frame]) -> Run {
+  claim every script: Script {
+    if are_scripted(script, seat, from.tick, frames) { result.follows(script) }
+  }
+
   var run = Run { seat, start: from.tick, frames: [], skipped: from.index, is_cut: to.index > 0 }
   last = to.tick - from.tick
   for i in 0..last { run.frames.push(copy frames[i][run.skipped_in(i)..]) }
