@@ -274,7 +274,6 @@ fn Session.complete_tick(self) -> Tick? {
   dropped = try @verdict()
   seats = @seats_without(dropped)
   turns = try @turns(seats)
-  prove seats.has(@seat)
   prove any turn in turns { turn.seat == @seat }
   @roster.tick_of(turns, dropped)
 }
