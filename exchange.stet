@@ -45,7 +45,7 @@ pub fn Session.outgoing(self, now: Duration) -> List<Outgoing> {
 
 fn Session.packets_for(self, to: Seat, other: Peer, now: Duration) -> List<Packet> {
   // Nobody is flooded, whatever it reports and however long it's silent.
-  claim 1 <= result.size <= 24
+  claim 1 <= result.size <= 25
   claim every script: Script {
     if @follows(script) { all_follow(result, script) }
   }
@@ -63,7 +63,7 @@ fn Session.packets_for(self, to: Seat, other: Peer, now: Duration) -> List<Packe
   // rest all stop at the same tick and name that member, and not each other. This has packets to
   // spare of its own, so that neither it nor our own frames can crowd out the other.
   stalled_at = other.status.next_tick
-  var max_count = packets.size + steady_window
+  var max_count = packet.loaded_count(packets) + steady_window
   for seat in other.status.missing {
     invariant every script: Script {
       if @follows(script) { all_follow(packets, script) }
@@ -71,18 +71,12 @@ fn Session.packets_for(self, to: Seat, other: Peer, now: Duration) -> List<Packe
 
     frames = @inbox.frames_from(seat, stalled_at)
     if frames.is_empty() { continue }
-    packet.pack(
-      edit packets,
-      seat,
-      other.status.resume_at(seat, stalled_at),
-      frames,
-      size,
-      max_count,
-    )
+    from = other.status.resume_at(seat, stalled_at)
+    packet.pack(edit packets, seat, from, frames, size, max_count)
 
     // The other seats get the room that's left, or every brief stall in a large match would draw
     // a flood from each peer.
-    max_count = packets.size
+    max_count = packet.loaded_count(packets)
   }
 
   packets

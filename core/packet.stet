@@ -114,7 +114,17 @@ pub fn without_checksum(wire: [u8], key: u32) -> [u8]? {
   if wire.be32(body.size) == crc.crc32(key, body) { body } else { none }
 }
 
-// Adds these frames to the last packet, and then to new ones, until there are `max_count` packets.
+// How many of these packets have frames. The first may only have had room for its status.
+pub fn loaded_count(packets: [Packet]) -> Int {
+  if packets.first() is some(first) and first.runs.is_empty() {
+    packets.size - 1
+  } else {
+    packets.size
+  }
+}
+
+// Adds these frames to the last packet, and then to new ones, until `max_count` of them have
+// frames.
 pub fn pack(
   edit packets: List<Packet>,
   seat: Seat,
@@ -123,8 +133,9 @@ pub fn pack(
   max_size: Size,
   max_count: Int,
 ) {
-  require not packets.is_empty()
-  claim old packets.size <= packets.size <= max(old packets.size, max_count)
+  require not packets.is_empty(), max_count >= 1
+  claim not packets.is_empty()
+    and loaded_count(packets) <= max(loaded_count(old packets), max_count)
   claim every script: Script {
     if all_follow(old packets, script) and are_scripted(script, seat, from.tick, frames) {
       all_follow(packets, script)
@@ -134,7 +145,7 @@ pub fn pack(
   // The position comes from a peer, so there may be nothing there.
   if frames.is_empty() or not (0 <= from.index <= frames[0].size) { return }
   var at = packets[packets.size - 1].add_run(seat, from, frames, max_size)
-  while at.tick < from.tick + frames.size and packets.size < max_count {
+  while at.tick < from.tick + frames.size and loaded_count(packets) < max_count {
     var next = Packet { ..packets[0], status: none, runs: [] }
     at = next.add_run(seat, at, frames[at.tick - from.tick..], max_size)
     packets.push(next)
@@ -142,8 +153,8 @@ pub fn pack(
 }
 
 // Adds as many commands as fit in `max_size` bytes, and returns the position after them. The frames
-// are those from `from.tick` on. A packet's first command goes in whatever its size, since an input
-// is never split.
+// are those from `from.tick` on. An input is never split, so one that no packet has room for goes
+// in all the same, if it's the first.
 pub fn Packet.add_run(
   edit self,
   seat: Seat,
@@ -164,12 +175,20 @@ pub fn Packet.add_run(
 
     // Each is measured as a frame of its own, so a backlog packs just as steady input does.
     size += bytes.encode(frame[to.index..].first_items(1)).size
-    if size > max_size and not (@runs.is_empty() and to == from) { break }
+    if size > max_size {
+      is_alone = @runs.is_empty() and to == from
+      if not is_alone or size - @status_size() <= max_size { break }
+    }
+
     if to.index + 1 < frame.size { to.index += 1 } else { to = Position { tick: to.tick + 1 } }
   }
 
   if to != from { @runs.push(run_between(seat, from, to, frames)) }
   to
+}
+
+fn Packet.status_size(self) -> Int {
+  bytes.encode(self).size - bytes.encode(Packet { ..self, status: none }).size
 }
 
 fn run_between(seat: Seat, from: Position, to: Position, frames: [Frame]) -> Run {

@@ -26,14 +26,18 @@ test "a packet with a flipped bit or a missing end is refused" {
 }
 
 test "a packet only goes over its size to carry a single command" (runs: List<Run>, max_size: u8) {
-  var packet = empty_packet()
+  var packets: List<Packet> = [empty_packet()]
   for run in runs {
-    _ = packet.add_run(run.seat, Position { tick: run.start }, run.frames, max_size)
+    // No session starts after tick 2^55.
+    pack(edit packets, run.seat, Position { tick: run.start / 2 }, run.frames, max_size, 3)
   }
 
-  count = packet.runs.sum(run => run.frames.sum(frame => max(frame.size, 1)))
-  expect packet.encode(7).size <= max_size or count <= 1
-  expect count >= 1 or runs.all(run => run.frames.is_empty())
+  for packet in packets {
+    count = packet.runs.sum(run => run.frames.sum(frame => max(frame.size, 1)))
+    expect packet.encode(7).size <= max_size or count <= 1
+  }
+
+  expect packets.any(packet => not packet.runs.is_empty()) or runs.all(run => run.frames.is_empty())
 }
 
 test "a long run is cut off after its oldest frames, and fills the packet" {

@@ -31,7 +31,7 @@ pub fn Peer.hear(edit self, packet: Packet, now: Duration) {
   @transit = smoothed(@transit, now - status.sent_at)
 }
 
-// Whether it was a member that's behind this tick, and the packet shows that it has got further.
+// Whether it's a member that was behind this tick, and the packet shows that it has got further.
 pub fn Peer.is_catching_up(self, packet: Packet, tick: Size) -> Bool {
   status = packet.status else return false
   behind = @status.next_tick

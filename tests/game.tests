@@ -41,6 +41,7 @@ pub data Game {
   last_slow_step: Int = -1,
   packets_sent: Int = 0,
   bytes_sent: Int = 0,
+  largest_packet: Int = 0,
 }
 
 pub fn Game.new(loads: [Load], latency: Int, delay: Delay) -> Game {
@@ -113,12 +114,13 @@ fn Load.input(self, member: Member, number: Int) -> List<u8> {
 fn Game.send(edit self, from: Member, take packets: List<Outgoing>) {
   load = @players[from].load
   largest_input = @players.map(player => player.load.input_size).max() else 0
-  for to in 0..@players.size { expect packets.count(packet => packet.to == to) <= 24 }
+  for to in 0..@players.size { expect packets.count(packet => packet.to == to) <= 25 }
   for packet in take packets {
     // Only a packet with a single input, and its header, may go over the chosen size.
     expect packet.bytes.size <= max(load.packet_size, largest_input + 200)
     @packets_sent += 1
     @bytes_sent += packet.bytes.size
+    @largest_packet = max(@largest_packet, packet.bytes.size)
     if @cuts.has((from, packet.to)) or @players[packet.to].has_crashed { continue }
     edit due = @players[packet.to].arrivals.get_or_insert(@step + @latency, [])
     due.push(Arrival { from, bytes: packet.bytes })

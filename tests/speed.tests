@@ -58,7 +58,7 @@ fn inputs_per_round_trip(input_size: Int, packet_size: Int) -> Int {
 
 test "a match right at the limit runs at full speed, and gets back to it" {
   (input_size, packet_size) =
-    each((8, 1200), (512, 1200), (1000, 1200), (3000, 1200), (8, 200), (8, 0))
+    each((8, 1200), (512, 1200), (1000, 1200), (1120, 1200), (3000, 1200), (8, 200), (8, 0))
   latency = each(1, 4)
   inputs = inputs_per_round_trip(input_size, packet_size) / (2 * latency)
   var game =
@@ -78,6 +78,15 @@ test "a match that's far beyond the limit goes on slowly, and speeds up once it 
   for edit player in game.players { player.load.inputs = 1 }
   game.run_to(1000)
   expect game.is_at_full_speed_from(950) and game.drops().is_empty()
+}
+
+test "an input that fits in a packet of its own never makes a packet too large" {
+  (input_size, packet_size) = each((8, 140), (64, 160), (1100, 1200))
+  var game = Game.new(List.filled(3, Load { input_size, packet_size }), latency: 3, delay: 6)
+  game.run_to(50)
+  game.lose_all_until(100)
+  game.run_to(250)
+  expect game.largest_packet <= packet_size and game.is_at_full_speed_from(200)
 }
 
 test "a silent peer is sent no more packets however long it's silent" {
