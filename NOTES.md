@@ -1,13 +1,7 @@
 # Notes
 
 ## Open questions about the spec
-- **What happens when a member vanishes?** Its departure can't travel as a scheduled input, since no
-  tick is released without it. We let the program give up on it, and the rest then agree on the
-  first tick that it misses. The member that's dropped may still be running, and may have released
-  a few ticks that the others release without it, so it counts as a participant only up to that
-  tick. If the network splits and both sides give up, each goes on alone. Should a minority stop?
-- **Are members trusted?** We take it that they may crash and that the network may do anything, but
-  that nobody lies. A member that sends different inputs to different peers can split the session.
+None.
 
 ## Rules that must always hold
 1. Everyone gets the same inputs for each tick, in the same member order.
@@ -16,15 +10,25 @@
 4. No tick comes out until everyone's input for it is there, and none is skipped or repeated.
 5. A new delay, a join or a departure takes effect on the same tick for everyone.
 6. Lost, late, repeated or damaged packets only hold the session up. It goes on once packets get through.
+7. A match that ran at full speed before an outage gets back to full speed after it, and its inputs
+   again take no longer than the delay.
+8. Within README.md's limit, a crash never makes members that can hear each other drop each other, if
+   they wait as long as it advises before giving up.
+9. A peer is sent at most 25 packets at a time. A packet keeps to `packet_size`, unless its header or
+   its single input is too large.
 
 Rules 1, 4 and 5 are about the members that haven't been dropped. Rule 6 lasts for `linger` after a
 departure, and after that a member that's still waiting has to give up.
 
 ## Other rules
+- Giving up is a vote that a program has to start. There's no majority rule, since the survivor of a
+  match of two must be able to go on. If the network splits and both sides give up, each goes on alone.
+- Members may crash, but are trusted not to lie. One that lies can split the session, or fill a peer's
+  memory with a tick's inputs that never end.
 - If several members ask for a delay on one tick, the longest wins. Of one member's requests, the last counts.
 - After the delay is raised, a few ticks have no inputs. After it's lowered, one tick has several.
-- Inputs that would fill more than half a packet on one tick go on to later ticks. An input is never
-  split, so one that's larger than `packet_size` makes a larger packet.
+- Inputs that are given in a stall gather on one tick, until they come to 16 times `packet_size`, and
+  then on the next. An input that's larger than `packet_size` counts as that size.
 - Tick 0 waits until every first member has been heard from. Packets from a different setup are refused.
 - After `leave`, nothing more can be scheduled.
 - Inviting a current member does nothing, and a newcomer that's invited twice joins once. A member that
@@ -37,4 +41,6 @@ departure, and after that a member that's still waiting has to give up.
 - One member's `give_up` is enough, since the peers that are stalled on the same tick follow it. If
   someone has already released that tick, nobody is dropped from it. A dropped member isn't told.
 - A vote restarts the stall's timer, and the stall then names those who haven't matched the vote.
+- A stall's timer also restarts when another part of the tick's inputs comes from a member whose inputs
+  take several packets, or when a member that it names is on an earlier tick and has got further.
 - A lead of up to one tick gets no pause. Leads are estimated as if latency were the same both ways.

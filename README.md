@@ -46,10 +46,10 @@ network, a change of delay, a join, a departure and a crash.
 | `Session.new(setup, me)` | Starts at tick 0. The first members all pass the same setup, with a new `id` each time. |
 | `add_input(bytes)` | Schedules an input, and returns its tick. A tick may have none, or several. |
 | `advance(now)` | Releases the next tick, or returns none. Call it once for each tick of your clock. |
-| `outgoing(now)` | Returns a packet for each peer. Send them after every `advance`, even in a stall. |
+| `outgoing(now)` | Returns one or more packets for each peer. Send them all after every `advance`, even in a stall. |
 | `receive(from, bytes, now)` | Takes in a packet. If it's refused, nothing has changed. |
 | `pause(now)` | Says how long to put off the next `advance`, if you're running ahead. |
-| `stall(now)` | Names whoever is holding up the next tick, and says for how long. |
+| `stall(now)` | Names whoever is holding up the next tick, and says for how long. The time starts again while they're catching up, or their inputs for it are arriving in parts. |
 | `set_delay(ticks)` | Schedules a delay of 1 to 255 ticks. `round_trip(member)` helps to choose it. |
 | `invite(member)` | Schedules a join. When a tick lists it under `joined`, one member sends the newcomer `welcome()` and the simulation's state, over a reliable channel. |
 | `Session.join(welcome, me)` | Starts the newcomer at the next tick, which waits for it. |
@@ -63,6 +63,38 @@ long to `linger` after a departure (10 s).
 Members are trusted not to lie. Packets have a checksum but no signature, so use a transport that
 tells you who sent them. A member that's dropped while it's still running may have released a few
 ticks that the others release without it, and has to join again.
+
+## How much input it can carry
+**A member keeps up full speed if the inputs that it gives in one round trip fit in 8 packets,** and
+the delay covers the latency. A packet holds `packet_size` less 160 bytes, and each input takes 8 bytes
+more than its size. An input is never split, so one that's too large gets a larger packet to itself,
+and counts as one. Take the round trip to the furthest peer, and add a tick for its reply to be sent.
+Go by the smallest `packet_size` in the match, since any member may have to pass on another's inputs.
+
+With the default options that's up to 8,320 bytes in a round trip. For one input on each tick of 16 ms:
+
+| Round trip | Largest input |
+|-|-|
+| 8 ticks (128 ms) | any |
+| 16 ticks (256 ms) | 512 bytes |
+| 32 ticks (512 ms) | 252 bytes |
+| 64 ticks (1 s) | 122 bytes |
+
+You may keep giving inputs in a stall. They come out together on a few ticks, and twice as many packets
+are allowed until they've got through. So a match at the limit takes about as long to recover from an
+outage as the outage lasted, and a lighter one takes less.
+
+**Beyond the limit** the match keeps stalling briefly. Beyond twice the limit it slows to about one
+tick in each round trip, and the waiting inputs take ever more time and memory until you give less.
+No input is ever refused, dropped or merged.
+
+`outgoing` has at most 25 packets for a peer: 16 of your inputs, 8 of other members' that it's stalled
+on, and one more if the header leaves no room. A light match on a good link sends one. A stalled
+member's header lists everyone that it's waiting for, at up to 14 bytes each, and isn't split. So in a
+match of over a hundred or so, raise `packet_size`.
+
+Before you `give_up`, let a stall last at least ten round trips, and one more for each member. If
+members join during the match, let it last longer than the delay too.
 
 ## What's proved
 - **Each of your inputs comes out of your session once,** in order, on the tick that `add_input`
@@ -78,10 +110,13 @@ ticks that the others release without it, and has to join again.
   ascending order of member. Unless there's a vote to drop someone, it's released just when they're all there.
 - Before a vote, a stall that's reported names exactly the members whose inputs are missing. A member
   that isn't ahead of any peer's last report is never told to pause.
+- No more than 25 packets are built for a peer at a time, whatever it reports and however long it's silent.
 
 ## What's only tested
 These run on a simulated network that loses, repeats, reorders and damages packets, or as examples.
 - Members that keep each other drop the same members, however rashly anyone gives up.
 - The session goes on once packets get through, and a damaged packet is refused.
+- A match within the limit runs at full speed, and one that was at full speed gets back to it after an outage.
+- Members that outlive a crash, and wait ten round trips, drop only those that crashed.
 - The delay, the joins and the departures that a tick announces are the ones that were asked for.
-- The length of a pause, the size of a packet, that memory stays bounded, and that no packet causes a panic.
+- The length of a pause, the size of a packet, that old inputs are freed, and that no packet causes a panic.

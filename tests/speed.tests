@@ -70,6 +70,13 @@ test "a match right at the limit runs at full speed, and gets back to it" {
   expect game.is_at_full_speed_from(200)
 }
 
+test "the inputs in README.md's table run at full speed" {
+  (round_trip, input_size) = each((8, 5000), (16, 512), (32, 252), (64, 122))
+  var game = two_members(input_size, latency: round_trip / 2, delay: round_trip / 2)
+  game.run_to(400)
+  expect game.is_at_full_speed_from(2 * round_trip)
+}
+
 test "a match that's far beyond the limit goes on slowly, and speeds up once it eases off" {
   var game = Game.new(List.filled(2, Load { input_size: 1000, inputs: 8 }), latency: 3, delay: 6)
   game.patience = 400ms
