@@ -84,8 +84,8 @@ You may keep giving inputs in a stall. They come out together on a few ticks, an
 are allowed until they've got through. So a match at the limit takes about as long to recover from an
 outage as the outage lasted, and a lighter one takes less.
 
-**Beyond the limit** the match keeps stalling briefly. Beyond twice the limit it slows to about one
-tick in each round trip, and the waiting inputs take ever more time and memory until you give less.
+**Beyond the limit** the match keeps stalling briefly. Beyond twice the limit it slows to a tick
+every round trip or two, and the waiting inputs take ever more time and memory until you give less.
 No input is ever refused, dropped or merged.
 
 `outgoing` has at most 25 packets for a peer: 16 of your inputs, 8 of other members' that it's stalled

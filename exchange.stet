@@ -65,6 +65,7 @@ fn Session.packets_for(self, to: Seat, other: Peer, now: Duration) -> List<Packe
   stalled_at = other.status.next_tick
   var max_count = packet.loaded_count(packets) + steady_window
   for seat in other.status.missing {
+    invariant not packets.is_empty() and packet.loaded_count(packets) <= max_count <= 24
     invariant every script: Script {
       if @follows(script) { all_follow(packets, script) }
     }
