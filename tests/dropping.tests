@@ -91,12 +91,16 @@ test "survivors drop just those who crashed, even one that crashes during the vo
 test "members that keep each other agree, however rashly anyone gives up" (seed: Int) {
   var net = Network.new(seed, 5, stormy)
   for _ in 0..120 {
-    member = net.anyone()
-    if net.rng.chance(0.15) { net.players[member].session.give_up(net.now(member)) }
-    if net.rng.chance(0.1) { net.cuts.add((member, net.anyone())) }
+    stay = net.anyone()
+    if net.rng.chance(0.15) { net.give_up(stay) }
+    if net.rng.chance(0.1) {
+      other = net.anyone()
+      net.cuts.add((net.players[stay].member, net.players[other].member))
+    }
+
     if net.rng.chance(0.02) { net.cuts.clear() }
-    if net.rng.chance(0.02) { net.invite(member) }
-    if net.rng.chance(0.01) { net.leave(member) }
+    if net.rng.chance(0.05) { net.invite(stay) }
+    if net.rng.chance(0.01) { net.leave(stay) }
     net.play_step()
   }
 
@@ -114,12 +118,13 @@ test "members that keep each other agree, however rashly anyone gives up" (seed:
 }
 
 fn expect_agreement(net: Network) {
-  for me, player in net.players {
+  for _, player in net.players {
+    me = player.member
     for i, tick in player.released {
       expect tick.number == player.first_tick + i
       expect inputs_of(tick, me) == (player.inputs.get(tick.number) else [])
       for each in tick.members {
-        other = net.players[each.member]
+        other = net.stay_of(each.member, player, tick.number)
         expect each.inputs == (other.inputs.get(tick.number) else [])
         theirs = other.released.get(tick.number - other.first_tick) else continue
         if theirs.members.any(kept => kept.member == me) { expect theirs == tick }

@@ -1,20 +1,34 @@
 // A simulated network of members, and the rules that their ticks have to keep.
-import lockstep { Delay, Member, Options, Session, Tick }
+import lockstep { Delay, Member, MemberInputs, Options, Session, Setup, Tick }
 import random
 import ./helpers { setup, tick_length }
 
-// A member, with its own record of what it asked for, by the tick that it was promised.
+// Tells one stay from another. A first member's first stay has that member's number.
+pub type Stay = Int
+
+// One stay of a member, with its own record of what it asked for, by the tick that it was promised.
 pub data Player {
   member: Member,
   session: Session,
   first_tick: Int = 0,
-  first_delay: Delay,
+  earlier_joins: Map<Member, Int> = Map(),  // `joins_before(first_tick)`, from whoever welcomed it.
   inputs: Map<Int, List<List<u8>>> = Map(),
   delays: Map<Int, Delay> = Map(),
+  invitations: Map<Int, List<Member>> = Map(),
   last_tick: Int? = none,
   released: List<Tick> = [],
   has_quit: Bool = false,
   paused_steps: Int = 0,
+}
+
+// The first tick of each newcomer's latest stay, as this player saw it.
+fn Player.joins_before(self, number: Int) -> Map<Member, Int> {
+  var joins = copy @earlier_joins
+  for tick in @released[..number - @first_tick] {
+    for member in tick.joined { joins[member] = tick.number + 1 }
+  }
+
+  joins
 }
 
 // A pause is as of the last step, when the player last advanced, and is rounded to whole steps.
@@ -29,13 +43,15 @@ pub const stormy = Weather { loss: 0.3, repeats: 0.2, damage: 0.05, latency: 0, 
 
 pub data InFlight { from: Member, to: Member, bytes: List<u8>, arrives: Int, is_damaged: Bool }
 
+pub data Welcome { bytes: List<u8>, joins: Map<Member, Int>, has_arrived: Bool = false }
+
 // Time passes in steps of one tick's length.
 pub data Network {
   rng: random.Rng,
   weather: Weather,
-  players: Map<Member, Player>,
-  invitations: Map<Member, Int> = Map(),  // The tick that each newcomer was invited on.
-  welcomes: Map<Member, List<u8>> = Map(),
+  setup: Setup,
+  players: Map<Stay, Player>,
+  welcomes: Map<(Member, Int), Welcome> = Map(),  // By the newcomer and its first tick.
   in_flight: List<InFlight> = [],
   cuts: Set<(Member, Member)> = Set(),  // Nothing gets from the first of these to the second.
   obeys_pauses: Bool = false,
@@ -48,41 +64,49 @@ pub fn Network.new(seed: Int, count: Size, weather: Weather, delay: Delay = 3) -
   members = List.filled_by(count, i => i + 1)
   founders = members.map(member => {
     options = Options { packet_size: if rng.chance(0.25) { 120 } else { 1200 } }
-    Player {
-      member,
-      session: Session.new(setup(members, delay), member, options),
-      first_delay: delay,
-    }
+    Player { member, session: Session.new(setup(members, delay), member, options) }
   })
 
-  Network { rng, weather, players: Map.of(founders, player => (player.member, player)) }
+  players = Map.of(founders, player => (player.member, player))
+  Network { rng, weather, setup: setup(members, delay), players }
 }
 
 // No two members' clocks agree.
 pub fn Network.now(self, member: Member) -> Duration { tick_length * @step + 7s * member }
 
-// Runs one member's loop once.
-pub fn Network.run_member(edit self, member: Member) {
+// A member that has come back may still be finishing an earlier stay, and each gets every packet.
+fn Network.deliver_to(edit self, member: Member) {
   now = @now(member)
-  edit player = @players[member]
-  if player.has_quit { return }
-  for packet in @in_flight {
-    if packet.to != member or packet.arrives > @step { continue }
-    if packet.is_damaged {
-      expect player.session.receive(packet.from, packet.bytes, now) fails :unreadable
-    } else {
-      player.session.receive(packet.from, packet.bytes, now)
+  for _, edit player in @players {
+    if player.member != member or player.has_quit { continue }
+    for packet in @in_flight {
+      if packet.to != member or packet.arrives > @step { continue }
+      if packet.is_damaged {
+        expect player.session.receive(packet.from, packet.bytes, now) fails :unreadable
+      } else {
+        player.session.receive(packet.from, packet.bytes, now)
+      }
     }
   }
 
   @in_flight.retain(packet => packet.to != member or packet.arrives > @step)
+}
+
+// Runs one member's loop once.
+pub fn Network.run_member(edit self, stay: Stay) {
+  member = @players[stay].member
+  now = @now(member)
+  @deliver_to(member)
+  edit player = @players[stay]
+  if player.has_quit { return }
   if @obeys_pauses and player.is_pausing(now) {
     player.paused_steps += 1
   } else if player.session.advance(now) is some(tick) {
     player.released.push(tick)
     for newcomer in tick.joined {
-      welcome = player.session.welcome() else panic("someone has just joined")
-      if not @welcomes.has(newcomer) { @welcomes[newcomer] = welcome }
+      bytes = player.session.welcome() else panic("someone has just joined")
+      welcome = Welcome { bytes, joins: player.joins_before(tick.number + 1) }
+      _ = @welcomes.get_or_insert((newcomer, tick.number + 1), welcome)
     }
   }
 
@@ -98,7 +122,6 @@ pub fn Network.run_member(edit self, member: Member) {
 }
 
 fn Network.send(edit self, from: Member, to: Member, wire: [u8]) {
-  if @players.get(to)?.has_quit == true { return }
   for _ in 0..if @rng.chance(@weather.repeats) { 2 } else { 1 } {
     if @cuts.has((from, to)) or @rng.chance(@weather.loss) { continue }
     var bytes = copy wire
@@ -109,39 +132,68 @@ fn Network.send(edit self, from: Member, to: Member, wire: [u8]) {
   }
 }
 
-// Invites a member that hasn't been seen before.
-pub fn Network.invite(edit self, sponsor: Member) {
+// Invites a new number, or more often one that's been used. That member may have gone, or be about
+// to, or be staying.
+pub fn Network.invite(edit self, sponsor: Stay) {
+  going = @players.filter_map((_, player) => {
+    if player.has_quit or player.last_tick is not none { player.member } else { none }
+  })
+
+  used = @players[@anyone()].member
+  guest = match @rng.below(5) {
+    0 | 1 => -1 - @step
+    2 | 3 => @rng.choice(going) else used
+    else => used
+  }
+
+  @invite_as(sponsor, guest)
+}
+
+pub fn Network.invite_as(edit self, sponsor: Stay, guest: Member) {
   edit player = @players[sponsor]
   if player.last_tick is not none { return }
-  newcomer = -1 - @invitations.size
-  @invitations[newcomer] = player.session.invite(newcomer)
+  player.invitations.get_or_insert(player.session.invite(guest), []).push(guest)
 }
 
 // A welcome takes a while to arrive.
 fn Network.end_step(edit self) {
-  for member, welcome in @welcomes {
-    if @players.has(member) or @rng.chance(0.5) { continue }
-    session = Session.join(welcome, member)
-    @players[member] = Player {
-      member,
-      first_tick: session.next_tick(),
-      first_delay: session.delay(),
-      session,
-    }
+  for (member, first_tick), edit welcome in @welcomes {
+    if welcome.has_arrived or @rng.chance(0.5) { continue }
+    welcome.has_arrived = true
+    session = Session.join(welcome.bytes, member)
+    stay = @players.size + 1
+    @players[stay] = Player { member, session, first_tick, earlier_joins: welcome.joins }
   }
 
   @step += 1
 }
 
-pub fn Network.anyone(edit self) -> Member { @players.key_at(@rng.below(@players.size)) }
+pub fn Network.anyone(edit self) -> Stay { @players.key_at(@rng.below(@players.size)) }
 
-pub fn Network.leave(edit self, member: Member) {
-  edit player = @players[member]
+pub fn Network.leave(edit self, stay: Stay) {
+  edit player = @players[stay]
   if player.last_tick is none { player.last_tick = player.session.leave() }
 }
 
+pub fn Network.give_up(edit self, stay: Stay) {
+  now = @now(@players[stay].member)
+  @players[stay].session.give_up(now)
+}
+
 pub fn Network.cut_off(edit self, member: Member) {
-  for other, _ in @players { @cuts.extend([(member, other), (other, member)]) }
+  for _, other in @players {
+    @cuts.extend([(member, other.member), (other.member, member)])
+  }
+}
+
+// Which of a member's stays this player shared a tick with.
+pub fn Network.stay_of(self, member: Member, player: Player, tick: Int) -> read Player {
+  first_tick = player.joins_before(tick).get(member) else 0
+  for _, other in @players {
+    if other.member == member and other.first_tick == first_tick { return other }
+  }
+
+  panic("{member} has inputs on tick {tick}, but never started")
 }
 
 pub fn Network.waiting_for(self, member: Member) -> List<Member> {
@@ -150,15 +202,15 @@ pub fn Network.waiting_for(self, member: Member) -> List<Member> {
 
 pub fn Network.run(edit self, steps: Size) {
   for _ in 0..steps {
-    for member in @players.keys() { @run_member(member) }
+    for stay in @players.keys() { @run_member(stay) }
     @end_step()
   }
 }
 
 // One step in which members give inputs, change the delay and miss their turns at random.
 pub fn Network.play_step(edit self) {
-  for member in @players.keys() {
-    edit player = @players[member]
+  for stay in @players.keys() {
+    edit player = @players[stay]
     while player.last_tick is none and @rng.chance(0.4) {
       input = @rng.bytes(@rng.below(6))
       player.inputs.get_or_insert(player.session.add_input(input), []).push(input)
@@ -169,7 +221,7 @@ pub fn Network.play_step(edit self) {
       player.delays[player.session.set_delay(delay)] = delay
     }
 
-    if @rng.chance(0.9) { @run_member(member) }
+    if @rng.chance(0.9) { @run_member(stay) }
   }
 
   @end_step()
@@ -177,31 +229,41 @@ pub fn Network.play_step(edit self) {
 
 // Works out each tick from the players' own records, and compares it with what each one released.
 pub fn Network.expect_rules(self) {
-  for _, player in @players {
-    expect player.first_tick == (@invitations.get(player.member) else -1) + 1
-    var delay = player.first_delay
-    for i, tick in player.released {
-      number = player.first_tick + i
-      present = @members_on(number)
-      expect tick.number == number
-      expect tick.members.map(each => each.member) == present
-      for each in tick.members {
-        expect each.inputs == (@players[each.member].inputs.get(number) else [])
-      }
-
-      delay = present.filter_map(member => @players[member].delays.get(number)).max() else delay
-      expect tick.delay == delay
-      expect tick.left == present.filter(member => @players[member].last_tick == number)
-      expect tick.joined == @invitations.filter((_, on) => on == number).keys().sorted()
+  var members = copy @setup.members, delay = @setup.delay
+  for number in 0..(@players.map((_, player) => player.session.next_tick()).max() else 0) {
+    expected = @tick_asked_for(number, members, delay)
+    for _, player in @players {
+      if player.released.get(number - player.first_tick) is some(tick) { expect tick == expected }
     }
+
+    members = (members.filter(member => not expected.left.has(member)) + expected.joined).sorted()
+    delay = expected.delay
   }
 }
 
-fn Network.members_on(self, tick: Int) -> List<Member> {
-  @players.keys().filter(member => @players[member].is_member_on(tick)).sorted()
+fn Network.tick_asked_for(self, number: Size, members: [Member], delay: Delay) -> Tick {
+  var tick = Tick { number, members: [], delay, joined: [], left: [], dropped: [] }
+  var delays = List<Delay>()
+  for member in members {
+    player = @players[@latest_stay(member, number)]
+    tick.members.push(MemberInputs { member, inputs: player.inputs.get(number) else [] })
+    if player.delays.get(number) is some(asked) { delays.push(asked) }
+    if player.last_tick == number { tick.left.push(member) }
+    for guest in player.invitations.get(number) else [] {
+      if not members.has(guest) { tick.joined.push_unique(guest) }
+    }
+  }
+
+  tick.joined.sort()
+  tick.delay = delays.max() else delay
+  tick
 }
 
-fn Player.is_member_on(self, tick: Int) -> Bool { @first_tick <= tick <= (@last_tick else tick) }
+fn Network.latest_stay(self, member: Member, tick: Int) -> Stay {
+  @players.keys().last_where(stay => {
+    @players[stay].member == member and @players[stay].first_tick <= tick
+  }) else panic("tick {tick} was released before {member} started")
+}
 
 // Once packets get through, every input comes out for everyone.
 pub fn Network.expect_recovery(edit self) {
