@@ -22,7 +22,13 @@ PacketError is Shown {
   }
 }
 
-// One or more packets for each peer, which repeat the inputs that it hasn't confirmed. Send these
+// The most packets for one member: our own frames, those that we pass on, and a status.
+const max_packets = backlog_window + steady_window + 1
+
+// The fewest packets that let a stay get further, since its status may take one to itself.
+const min_packets = 2
+
+// One to 25 packets for each peer, which repeat the inputs that it hasn't confirmed. Send these
 // after every `advance`, even one that released nothing. A member that has left is still listed for
 // a while.
 pub fn Session.outgoing(self, now: Duration) -> List<Outgoing> {
@@ -33,14 +39,46 @@ pub fn Session.outgoing(self, now: Duration) -> List<Outgoing> {
   }
 
   var packets = List<Outgoing>()
+  lingering = @lingering(now)
   for seat, other in @peers {
-    if not other.is_in_touch(now) { continue }
-    for message in @packets_for(seat, other, now) {
-      packets.push(Outgoing { to: seat.member, bytes: message.encode(@key) })
-    }
+    if other.parting is not none { continue }
+    has_come_back = lingering.any(earlier => earlier.member == seat.member)
+    room = if has_come_back { max_packets - min_packets } else { max_packets }
+    @add_packets(edit packets, seat, other, room, now)
+  }
+
+  // A member's earlier stays share the room that's left.
+  for seat in lingering {
+    room = max_packets - packets.count(sent => sent.to == seat.member)
+    if room > 0 { @add_packets(edit packets, seat, @peers[seat], room, now) }
   }
 
   packets
+}
+
+// The peers that we've parted from and still send to. The last to be heard from comes first, so a
+// stay that has fallen silent can't crowd out one that's still finishing.
+fn Session.lingering(self, now: Duration) -> List<Seat> {
+  var seats = List<Seat>()
+  for seat, other in @peers {
+    if other.parting is not none and other.is_in_touch(now) { seats.push(seat) }
+  }
+
+  seats.sort_by(seat => now - @peers[seat].last_heard())
+  seats
+}
+
+fn Session.add_packets(
+  self,
+  edit packets: List<Outgoing>,
+  to: Seat,
+  other: Peer,
+  room: Size,
+  now: Duration,
+) {
+  for message in @packets_for(to, other, now).first_items(room) {
+    packets.push(Outgoing { to: to.member, bytes: message.encode(@key) })
+  }
 }
 
 fn Session.packets_for(self, to: Seat, other: Peer, now: Duration) -> List<Packet> {

@@ -85,6 +85,9 @@ fn smoothed(estimate: Duration?, sample: Duration) -> Duration {
   min(sample, last + (sample - last) / 32)
 }
 
+// About when its latest status arrived, by our clock.
+pub fn Peer.last_heard(self) -> Duration { @status.sent_at + (@transit else 0s) }
+
 pub fn Peer.round_trip(self) -> Duration? { max((try @transit) + (try @status.transit), 0s) }
 
 // How far ahead of this peer we are, supposing that it has kept going since it last wrote. That way

@@ -8,7 +8,6 @@ test "the players that stay end with the same scores" {
     `tick 20: the delay is now 5`,
     `tick 42: 4 joins`,
     `tick 80: 2 leaves`,
-    `4 gives up on [3] after 2s`,
     `1 gives up on [3] after 2s`,
     `tick 100: 3 is dropped`,
     `1 sees Map { 1: 8, 2: 16, 3: 24, 4: 12 }`,

@@ -118,7 +118,10 @@ pub fn Network.run_member(edit self, stay: Stay) {
 
   player.has_quit = player.session.is_finished(now)
   outgoing = player.session.outgoing(now)
-  for packet in outgoing { @send(member, packet.to, packet.bytes) }
+  for packet in outgoing {
+    expect outgoing.count(each => each.to == packet.to) <= 25
+    @send(member, packet.to, packet.bytes)
+  }
 }
 
 fn Network.send(edit self, from: Member, to: Member, wire: [u8]) {
