@@ -164,6 +164,12 @@ pub fn Session.receive(edit self, from: Member, wire: [u8], now: Duration) fails
 
   @peers[message.from].hear(message, now)
 
+  // A peer that stalls on our frames makes us pause, now or after the next tick. Inputs gather then
+  // as in a stall of our own, and would make it stall again.
+  if message.status is some(status) and status.missing.has(@seat) {
+    @backlog_end = @outbox.open_tick() + 2
+  }
+
   // Programs give up by a stall's duration, so it leaves out a wait that's getting somewhere.
   if @stalled_since is none { return }
   if is_arriving or (is_catching_up and @is_waiting_for(message.from)) { @stalled_since = now }

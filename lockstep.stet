@@ -68,7 +68,7 @@ pub type Session {
   peers: Map<Seat, Peer>,
   just_joined: List<Member> = [],  // Those whom the last tick let in.
   stalled_since: Duration? = none,
-  backlog_end: Int = 0,  // Inputs that were given in a stall are stamped for ticks before this one.
+  backlog_end: Int = 0,     // Inputs that gathered in a stall or a pause are for ticks before this.
   vote: List<Member> = [],  // Whom we want to drop from the next tick, in ascending order.
   is_leaving: Bool = false,
 }
@@ -223,7 +223,7 @@ pub fn Session.advance(edit self, now: Duration) -> Tick? {
     @move_past(tick, now)
   } else if not @has_left() {
     @stalled_since = @stalled_since else now
-    @backlog_end = @outbox.open_tick() + 1
+    @backlog_end = max(@backlog_end, @outbox.open_tick() + 1)
     @follow_votes(now)
   }
 

@@ -33,7 +33,8 @@ fn Session.is_waiting_for(self, seat: Seat) -> Bool {
 fn Session.missing(self) -> List<Seat> { @roster.seats.filter(seat => @frame_of(seat) is none) }
 
 // How long to put off the next `advance`, so that the slowest peer catches up. Ask just after an
-// `advance`. A member that's up to one tick ahead isn't asked to pause.
+// `advance`. A member that's up to one tick ahead isn't asked to pause. A long lead is used up a
+// round trip at a time.
 pub fn Session.pause(self, now: Duration) -> Duration {
   // The member that's furthest behind never pauses, so they can't all be waiting for each other.
   claim result >= 0s
@@ -43,7 +44,10 @@ pub fn Session.pause(self, now: Duration) -> Duration {
   for _, other in @peers {
     if other.parting is not none { continue }
     lead = other.lead(@roster.next_tick, @tick_length, now) else continue
-    longest = max(longest, lead - @tick_length)
+
+    // A program may send nothing in a pause, and the peer may be behind for lack of our frames.
+    round_trip = other.round_trip() else continue
+    longest = max(longest, min(lead - @tick_length, max(round_trip, @tick_length)))
   }
 
   longest

@@ -95,7 +95,7 @@ test "members that keep each other agree, however rashly anyone gives up" (seed:
     if net.rng.chance(0.15) { net.give_up(stay) }
     if net.rng.chance(0.1) {
       other = net.anyone()
-      net.cuts.add((net.players[stay].member, net.players[other].member))
+      net.cuts.add((stay, net.players[other].member))
     }
 
     if net.rng.chance(0.02) { net.cuts.clear() }

@@ -16,6 +16,11 @@ pub fn any_load(edit rng: random.Rng) -> Load {
   }
 }
 
+// README.md's limit.
+pub fn inputs_per_round_trip(input_size: Int, packet_size: Int) -> Int {
+  8 * max((packet_size - 160) / (input_size + 8), 1)
+}
+
 pub data Given { step: Int, tick: Int }
 pub data Arrival { from: Member, bytes: List<u8> }
 

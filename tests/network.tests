@@ -1,6 +1,7 @@
 // A simulated network of members, and the rules that their ticks have to keep.
 import lockstep { Delay, Member, MemberInputs, Options, Session, Setup, Tick }
 import random
+import ./game { Load }
 import ./helpers { setup, tick_length }
 
 // Tells one stay from another. A first member's first stay has that member's number.
@@ -18,7 +19,9 @@ pub data Player {
   last_tick: Int? = none,
   released: List<Tick> = [],
   has_quit: Bool = false,
+  will_crash: Bool = false,
   paused_steps: Int = 0,
+  next_due: Duration? = none,
 }
 
 // The first tick of each newcomer's latest stay, as this player saw it.
@@ -31,9 +34,22 @@ fn Player.joins_before(self, number: Int) -> Map<Member, Int> {
   joins
 }
 
-// A pause is as of the last step, when the player last advanced, and is rounded to whole steps.
-fn Player.is_pausing(self, now: Duration) -> Bool {
-  @session.pause(now - tick_length) >= tick_length / 2
+// What members do about a pause. The demo sleeps, and sends nothing until its next `advance`.
+pub type Pacing = never_pauses | keeps_sending | sleeps
+
+fn Player.is_pausing(self, pacing: Pacing, now: Duration) -> Bool {
+  match pacing {
+    :never_pauses => false
+    // This is as of the last step, when the player last advanced, and is rounded to whole steps.
+    :keeps_sending => @session.pause(now - tick_length) >= tick_length / 2
+    :sleeps => now < (@next_due else now)
+  }
+}
+
+fn Player.give(edit self, input: List<u8>) -> Int {
+  tick = @session.add_input(input)
+  @inputs.get_or_insert(tick, []).push(input)
+  tick
 }
 
 pub data Weather { loss: F64, repeats: F64, damage: F64, latency: Int, jitter: Int }
@@ -53,10 +69,13 @@ pub data Network {
   players: Map<Stay, Player>,
   welcomes: Map<(Member, Int), Welcome> = Map(),  // By the newcomer and its first tick.
   in_flight: List<InFlight> = [],
-  cuts: Set<(Member, Member)> = Set(),  // Nothing gets from the first of these to the second.
-  obeys_pauses: Bool = false,
+  cuts: Set<(Stay, Member)> = Set(),  // Nothing gets from the first of these to the second.
+  // The members take these in turn, for their steady input and packet size.
+  loads: List<Load> = [],
+  pacing: Pacing = :never_pauses,
   patience: Duration? = none,  // How long a stall lasts before a member gives up.
   step: Int = 0,
+  last_slow_step: Int = -1,  // Someone paused or stalled, or an input took longer than the delay.
 }
 
 pub fn Network.new(seed: Int, count: Size, weather: Weather, delay: Delay = 3) -> Network {
@@ -69,6 +88,24 @@ pub fn Network.new(seed: Int, count: Size, weather: Weather, delay: Delay = 3) -
 
   players = Map.of(founders, player => (player.member, player))
   Network { rng, weather, setup: setup(members, delay), players }
+}
+
+pub fn Network.with_loads(seed: Int, loads: [Load], weather: Weather, delay: Delay) -> Network {
+  var net = Network.new(seed, loads.size, weather, delay)
+  net.loads = copy loads
+  for member in 1..=loads.size {
+    net.players[member].session = Session.new(net.setup, member, net.options_of(member))
+  }
+
+  net
+}
+
+fn Network.load_of(self, member: Member) -> Load? {
+  if @loads.is_empty() { none } else { @loads[(member - 1).floor_mod(@loads.size)] }
+}
+
+fn Network.options_of(self, member: Member) -> Options {
+  @load_of(member).map(load => Options { packet_size: load.packet_size }) else Options {}
 }
 
 // No two members' clocks agree.
@@ -99,11 +136,14 @@ pub fn Network.run_member(edit self, stay: Stay) {
   @deliver_to(member)
   edit player = @players[stay]
   if player.has_quit { return }
-  if @obeys_pauses and player.is_pausing(now) {
+  if player.is_pausing(@pacing, now) {
     player.paused_steps += 1
+    if @pacing == :sleeps { return }
   } else if player.session.advance(now) is some(tick) {
     player.released.push(tick)
     for newcomer in tick.joined {
+      // Its last ticks may not be the survivors', and a welcome from those is no way to join them.
+      if player.will_crash { continue }
       bytes = player.session.welcome() else panic("someone has just joined")
       welcome = Welcome { bytes, joins: player.joins_before(tick.number + 1) }
       _ = @welcomes.get_or_insert((newcomer, tick.number + 1), welcome)
@@ -116,17 +156,22 @@ pub fn Network.run_member(edit self, stay: Stay) {
     player.session.give_up(now)
   }
 
+  if @pacing == :sleeps {
+    player.next_due = (player.next_due else now) + tick_length + player.session.pause(now)
+  }
+
   player.has_quit = player.session.is_finished(now)
   outgoing = player.session.outgoing(now)
   for packet in outgoing {
     expect outgoing.count(each => each.to == packet.to) <= 25
-    @send(member, packet.to, packet.bytes)
+    @send(stay, packet.to, packet.bytes)
   }
 }
 
-fn Network.send(edit self, from: Member, to: Member, wire: [u8]) {
+fn Network.send(edit self, stay: Stay, to: Member, wire: [u8]) {
+  from = @players[stay].member
   for _ in 0..if @rng.chance(@weather.repeats) { 2 } else { 1 } {
-    if @cuts.has((from, to)) or @rng.chance(@weather.loss) { continue }
+    if @cuts.has((stay, to)) or @rng.chance(@weather.loss) { continue }
     var bytes = copy wire
     is_damaged = @rng.chance(@weather.damage)
     if is_damaged { bytes[@rng.below(wire.size)] ^= 0x10 }
@@ -160,10 +205,12 @@ pub fn Network.invite_as(edit self, sponsor: Stay, guest: Member) {
 
 // A welcome takes a while to arrive.
 fn Network.end_step(edit self) {
-  for (member, first_tick), edit welcome in @welcomes {
+  for (member, first_tick) in @welcomes.keys() {
+    options = @options_of(member)
+    edit welcome = @welcomes[(member, first_tick)]
     if welcome.has_arrived or @rng.chance(0.5) { continue }
     welcome.has_arrived = true
-    session = Session.join(welcome.bytes, member)
+    session = Session.join(welcome.bytes, member, options)
     stay = @players.size + 1
     @players[stay] = Player { member, session, first_tick, earlier_joins: welcome.joins }
   }
@@ -178,14 +225,21 @@ pub fn Network.leave(edit self, stay: Stay) {
   if player.last_tick is none { player.last_tick = player.session.leave() }
 }
 
+pub fn Network.set_delay(edit self, stay: Stay, delay: Delay) {
+  edit player = @players[stay]
+  if player.last_tick is none { player.delays[player.session.set_delay(delay)] = delay }
+}
+
 pub fn Network.give_up(edit self, stay: Stay) {
   now = @now(@players[stay].member)
   @players[stay].session.give_up(now)
 }
 
 pub fn Network.cut_off(edit self, member: Member) {
-  for _, other in @players {
-    @cuts.extend([(member, other.member), (other.member, member)])
+  for stay, from in @players {
+    for _, to in @players {
+      if from.member == member or to.member == member { @cuts.add((stay, to.member)) }
+    }
   }
 }
 
@@ -215,16 +269,32 @@ pub fn Network.play_step(edit self) {
   for stay in @players.keys() {
     edit player = @players[stay]
     while player.last_tick is none and @rng.chance(0.4) {
-      input = @rng.bytes(@rng.below(6))
-      player.inputs.get_or_insert(player.session.add_input(input), []).push(input)
+      _ = player.give(@rng.bytes(@rng.below(6)))
     }
 
-    if player.last_tick is none and @rng.chance(0.04) {
-      delay = @rng.between(1, 12)
-      player.delays[player.session.set_delay(delay)] = delay
-    }
-
+    if @rng.chance(0.04) { @set_delay(stay, @rng.between(1, 12)) }
     if @rng.chance(0.9) { @run_member(stay) }
+  }
+
+  @end_step()
+}
+
+// One step in which everyone gives its load of input, even in a stall or a pause.
+pub fn Network.busy_step(edit self) {
+  for stay in @players.keys() {
+    load = @load_of(@players[stay].member) else panic("this network has no loads")
+    edit player = @players[stay]
+    if player.has_quit { continue }
+    due = player.session.next_tick()
+    for i in 0..if player.last_tick is none { load.inputs } else { 0 } {
+      tick = player.give(List.filled(load.input_size, u8.wrap(@step + 50 * stay + i)))
+      if tick != due + player.session.delay() { @last_slow_step = @step }
+    }
+
+    @run_member(stay)
+    if @players[stay].session.next_tick() == due and (@players[stay].last_tick else due) >= due {
+      @last_slow_step = @step
+    }
   }
 
   @end_step()
@@ -234,21 +304,35 @@ pub fn Network.play_step(edit self) {
 pub fn Network.expect_rules(self) {
   var members = copy @setup.members, delay = @setup.delay
   for number in 0..(@players.map((_, player) => player.session.next_tick()).max() else 0) {
-    expected = @tick_asked_for(number, members, delay)
-    for _, player in @players {
-      if player.released.get(number - player.first_tick) is some(tick) { expect tick == expected }
-    }
+    ticks = @players.filter_map((_, player) => {
+      if player.will_crash { none } else { player.released.get(number - player.first_tick) }
+    })
 
-    members = (members.filter(member => not expected.left.has(member)) + expected.joined).sorted()
+    first = ticks.first() else break
+    expected = @tick_asked_for(number, members, delay, first.dropped)
+    for tick in ticks { expect tick == expected }
+    members.retain(member => not expected.left.has(member) and not expected.dropped.has(member))
+    members = (members + expected.joined).sorted()
     delay = expected.delay
   }
 }
 
-fn Network.tick_asked_for(self, number: Size, members: [Member], delay: Delay) -> Tick {
+fn Network.tick_asked_for(
+  self,
+  number: Size,
+  members: [Member],
+  delay: Delay,
+  dropped: [Member],
+) -> Tick {
   var tick = Tick { number, members: [], delay, joined: [], left: [], dropped: [] }
   var delays = List<Delay>()
   for member in members {
     player = @players[@latest_stay(member, number)]
+    if dropped.has(member) and player.will_crash {
+      tick.dropped.push(member)
+      continue
+    }
+
     tick.members.push(MemberInputs { member, inputs: player.inputs.get(number) else [] })
     if player.delays.get(number) is some(asked) { delays.push(asked) }
     if player.last_tick == number { tick.left.push(member) }

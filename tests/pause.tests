@@ -1,5 +1,6 @@
+import ./game { Load }
 import ./helpers { sessions, tick_length }
-import ./network { Network, Weather, calm }
+import ./network { Network, Pacing, Weather, calm }
 
 // Member 1 gets a head start, which the long delay would let it keep.
 fn with_head_start(ticks: Size) -> Network {
@@ -29,9 +30,31 @@ test "only the member that's ahead is told to pause, for all but one tick of its
 
 test "pausing uses up the lead, and doesn't overshoot" {
   var net = with_head_start(8)
-  net.obeys_pauses = true
+  net.pacing = :keeps_sending
   net.run(100)
   expect net.players.map((_, player) => player.paused_steps) == [7, 0, 0]
+}
+
+test "a long lead is used up a round trip at a time" {
+  var net = with_head_start(24)
+  expect pause_of(net, 1) == 10 * tick_length
+  net.pacing = each(Pacing.keeps_sending, :sleeps)
+  net.run(100)
+  expect net.players.map((_, player) => player.paused_steps) == [23, 0, 0]
+}
+
+test "the inputs that gather in a pause don't keep a match slow" {
+  loads = [Load { input_size: 1000, inputs: 2 }, Load { input_size: 8 }]
+  var net = Network.with_loads(0, loads, Weather { ..calm, latency: 2 }, delay: each(7, 40))
+  net.pacing = each(Pacing.keeps_sending, :sleeps)
+  outage = each(10, 25, 60)
+  for step in 0..400 {
+    if step == 20 { net.cuts.add((1, 2)) }
+    if step == 20 + outage { net.cuts.clear() }
+    net.busy_step()
+  }
+
+  expect net.last_slow_step < 300
 }
 
 test "a pause comes to an end even if the peers fall silent" {
@@ -43,7 +66,7 @@ test "loss and jitter don't slow down members that keep time" (seed: Int) {
   var net = Network.new(seed, 3, Weather { ..calm, latency: 5 }, delay: 30)
   net.run(20)
   net.weather = Weather { ..calm, loss: 0.2, latency: 5, jitter: 3 }
-  net.obeys_pauses = true
+  net.pacing = :keeps_sending
   net.run(200)
   expect net.players.map((_, player) => player.paused_steps) == [0, 0, 0]
 }

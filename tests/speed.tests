@@ -1,5 +1,5 @@
 import random
-import ./game { Game, Load, any_load, step_length }
+import ./game { Game, Load, any_load, inputs_per_round_trip, step_length }
 
 fn two_members(input_size: Size, latency: Int, delay: Int) -> Game {
   Game.new(List.filled(2, Load { input_size }), latency, delay)
@@ -49,11 +49,6 @@ test "a large light match sends one packet at a time, even as it waits for its f
   game.run_to(8)
   expect game.players[0].released.size == 6
   expect game.packets_sent == 8 * 48 * 47
-}
-
-// README.md's limit.
-fn inputs_per_round_trip(input_size: Int, packet_size: Int) -> Int {
-  8 * max((packet_size - 160) / (input_size + 8), 1)
 }
 
 test "a match right at the limit runs at full speed, and gets back to it" {

@@ -1,0 +1,108 @@
+// Drawn matches with everything at once: as much input as README.md allows, bad links, pauses,
+// changes of delay, and members that come and go.
+import lockstep { Delay }
+import random
+import ./game { Load, any_load, inputs_per_round_trip }
+import ./helpers { tick_length }
+import ./network { Network, Pacing, Stay, Weather, calm }
+
+// A load for each member, of which some are right at the limit for this round trip.
+fn any_loads(edit rng: random.Rng, count: Size, round_trip: Int) -> List<Load> {
+  loop {
+    var loads = List.filled_by(count, _ => any_load(edit rng))
+    smallest = loads.map(load => load.packet_size).min() else panic("there are members")
+    for edit load in loads {
+      most = inputs_per_round_trip(load.input_size, smallest) / round_trip
+      load.inputs = min(most, if rng.chance(0.5) { 10 } else { 1 })
+    }
+
+    if loads.all(load => load.inputs > 0) { return loads }
+  }
+}
+
+fn any_weather(edit rng: random.Rng, max_loss: F64) -> Weather {
+  Weather {
+    loss: max_loss * rng.float(),
+    repeats: 0.1,
+    damage: 0.02,
+    latency: rng.between(1, 4),
+    jitter: rng.below(3),
+  }
+}
+
+fn any_pacing(edit rng: random.Rng) -> Pacing { Pacing.all[rng.below(Pacing.all.size)] }
+
+// Member 1 stays, so that there's always a match.
+fn run_with_changes(edit net: Network, steps: Size, min_delay: Delay, max_delay: Delay) {
+  for _ in 0..steps {
+    stay = net.anyone()
+    if not net.players[stay].has_quit {
+      if net.rng.chance(0.04) { net.set_delay(stay, net.rng.between(min_delay, max_delay)) }
+      if net.rng.chance(0.04) { net.invite(stay) }
+      if net.rng.chance(0.03) and stay != 1 { net.leave(stay) }
+    }
+
+    net.busy_step()
+  }
+}
+
+test "a busy match gets back to full speed, whatever happened to it" (seed: Int) {
+  set_time_limit(120s)
+  var rng = random.new(seed)
+  weather = any_weather(edit rng, max_loss: 0.6)
+  latency = weather.latency
+  max_delay = if rng.chance(0.3) { 60 } else { 12 }
+  loads = any_loads(edit rng, rng.between(2, 3), 2 * latency)
+  var net = Network.with_loads(seed, loads, weather, delay: rng.between(latency, max_delay))
+  net.pacing = any_pacing(edit rng)
+  for _ in 0..3 {
+    net.cuts.clear()
+    if rng.chance(0.3) { net.cut_off(net.players[net.anyone()].member) }
+    run_with_changes(edit net, rng.below(40), latency, max_delay)
+  }
+
+  net.cuts.clear()
+  net.weather = Weather { ..calm, latency }
+  deadline = 3 * net.step + 20 * latency + 4 * max_delay
+  while net.step < deadline + 30 { net.busy_step() }
+  expect net.last_slow_step < deadline
+  net.expect_rules()
+}
+
+fn survivors(net: Network) -> List<Stay> {
+  net.players.keys().filter(stay => {
+    not net.players[stay].will_crash and net.players[stay].last_tick is none
+  })
+}
+
+test "a busy match on bad links drops only those that crashed" (seed: Int) {
+  set_time_limit(120s)
+  var rng = random.new(seed)
+  weather = any_weather(edit rng, max_loss: 0.3)
+  round_trip = 2 * (weather.latency + weather.jitter) + 1
+  max_delay = if rng.chance(0.3) { 80 } else { 12 }
+  loads = any_loads(edit rng, rng.between(3, 4), round_trip)
+  var net = Network.with_loads(seed, loads, weather, delay: rng.between(1, max_delay))
+  net.pacing = any_pacing(edit rng)
+  net.patience = tick_length * max((10 + loads.size) * round_trip, max_delay + 1)
+  for victim in 3..=loads.size { net.players[victim].will_crash = true }
+  for victim in 3..=loads.size {
+    run_with_changes(edit net, rng.below(60), 1, max_delay)
+    for stay in survivors(net) {
+      if rng.chance(0.4) { net.cuts.add((victim, net.players[stay].member)) }
+    }
+
+    run_with_changes(edit net, rng.below(10 + 2 * max_delay), 1, max_delay)
+    net.players[victim].has_quit = true
+    net.cuts.clear()
+  }
+
+  goal = net.players[1].session.next_tick() + 3 * max_delay
+  while survivors(net).any(stay => net.players[stay].session.next_tick() < goal) {
+    expect net.step < 3000
+    net.busy_step()
+  }
+
+  // Those rules let a tick drop only a player that was marked to crash.
+  net.expect_rules()
+}
