@@ -5,9 +5,14 @@
 // open for a few more ticks. So a change of delay never has to move a command.
 import bytes
 import ./log { Command, Frame, Log }
-import ./packet { backlog_window }
+import ./packet { backlog_window, header_allowance }
 
-pub type Outbox { pub readonly sealed: Log, pub readonly open: Frame, open_bytes: Int = 0 }
+pub type Outbox {
+  pub readonly sealed: Log,
+  pub readonly open: Frame,
+  open_packets: Size = 0,  // How many packets the open frame will take.
+  room: Size = 0,          // How many more bytes the last of them holds.
+}
   // Only `add` changes what's stamped for a tick.
   claim every method except [add] {
     every tick: Int {
@@ -34,12 +39,18 @@ pub fn Outbox.add(edit self, take command: Command, packet_size: Size) -> Int {
   claim @stamped(result) == (old self).stamped(result) + [old command]
   claim every tick: Int { tick == result or @stamped(tick) == (old self).stamped(tick) }
 
-  // No command takes more than one packet, even if packets have no room at all.
-  per_packet = max(packet_size, 1)
-  size = min(bytes.encode(command).size, per_packet)
-  if @open_bytes + size > backlog_window * per_packet { @seal_before(@open_tick() + 1) }
+  // Packets are counted and not bytes, since a frame of more than one window takes several round
+  // trips. The peer would gather such a frame too as it waited, and they'd stall in turn for good.
+  size = bytes.encode(command).size + 1
+  if size > @room {
+    if @open_packets >= backlog_window { @seal_before(@open_tick() + 1) }
+    @open_packets += 1
+    @room = max(packet_size - header_allowance, 0)
+  }
+
+  // A command that's too large gets a packet to itself.
+  @room = max(@room - size, 0)
   @open.push(command)
-  @open_bytes += size
   @open_tick()
 }
 
@@ -50,7 +61,8 @@ pub fn Outbox.seal_before(edit self, tick: Int) {
     decreases tick - @open_tick()
 
     @sealed.push(replace(edit @open, []))
-    @open_bytes = 0
+    @open_packets = 0
+    @room = 0
   }
 }
 

@@ -18,7 +18,8 @@ test "commands gather in the open frame until its tick is sealed" {
 }
 
 test "a frame that fills 16 packets is sealed early, and a command that's too large counts as one" {
-  (input_size, packet_size, fit) = each((45, 100, 32), (500, 100, 16), (1, 0, 16))
+  (input_size, packet_size, fit) =
+    each((500, 1200, 32), (600, 1200, 16), (45, 100, 16), (500, 100, 16), (1, 0, 16))
   var outbox = Outbox.new(0)
   for i in 0..=2 * fit {
     expect outbox.add(:input(List.filled(input_size, 0)), packet_size) == i / fit

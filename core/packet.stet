@@ -78,6 +78,9 @@ pub spec fn carries_only(wire: [u8], script: Script) -> Bool {
 
 const checksum_size = 4
 
+// What README.md's limit sets aside of each packet, for all but its frames.
+pub const header_allowance = 160
+
 // How many packets of unconfirmed inputs a peer is sent at a time. They're the oldest, so this is
 // also how many get through in a round trip.
 pub const steady_window = 8

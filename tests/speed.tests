@@ -65,6 +65,21 @@ test "a match right at the limit runs at full speed, and gets back to it" {
   expect game.is_at_full_speed_from(200)
 }
 
+// Each would wait for the other's backlog, and gather as large a one of its own meanwhile.
+test "members don't go on stalling in turn after an outage each way" {
+  (input_size, packet_size) = each((600, 1200), (1000, 1200), (18, 93))
+  var game = Game.new(List.filled(2, Load { input_size, inputs: 4, packet_size }), 1, delay: 1)
+  game.run_to(10)
+  for cut in [(0, 1), (1, 0)] {
+    game.cuts.add(cut)
+    game.run_to(game.step + each(1..10))
+    game.cuts.clear()
+  }
+
+  game.run_to(100)
+  expect game.is_at_full_speed_from(80)
+}
+
 test "the inputs in README.md's table run at full speed" {
   (round_trip, input_size) = each((8, 5000), (16, 512), (32, 252), (64, 122))
   var game = two_members(input_size, latency: round_trip / 2, delay: round_trip / 2)
