@@ -133,6 +133,7 @@ fn Session.status_for(self, to: Seat, other: Peer, now: Duration) -> Status {
     vote: @vote,
     drops: @drops_since(other.status.next_tick),
     partway,
+    last_catch_up: if other.status.is_stalled() { @last_catch_up } else { none },
   }
 }
 
@@ -152,6 +153,8 @@ pub fn Session.receive(edit self, from: Member, wire: [u8], now: Duration) fails
   if message.to != @seat or sender.was_dropped() { return }
   if @refusal(message) is some(reason) { fail reason }
   is_catching_up = sender.is_catching_up(message, @roster.next_tick)
+  reports_catch_up = sender.reports_catch_up(message)
+  if is_catching_up { @last_catch_up = now }
 
   // A peer is seldom more than a delay ahead of us, or stamps more than a delay ahead of itself.
   horizon = @roster.next_tick + 2 * max_delay
@@ -172,7 +175,11 @@ pub fn Session.receive(edit self, from: Member, wire: [u8], now: Duration) fails
 
   // Programs give up by a stall's duration, so it leaves out a wait that's getting somewhere.
   if @stalled_since is none { return }
-  if is_arriving or (is_catching_up and @is_waiting_for(message.from)) { @stalled_since = now }
+  if is_arriving
+      or (is_catching_up and @is_waiting_for(message.from) and @roster.seats.has(message.from))
+      or (reports_catch_up and @is_waiting_for_a_stranger()) {
+    @stalled_since = now
+  }
 }
 
 fn Session.refusal(self, message: Packet) -> PacketError? {

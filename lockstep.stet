@@ -68,7 +68,8 @@ pub type Session {
   peers: Map<Seat, Peer>,
   just_joined: List<Member> = [],  // Those whom the last tick let in.
   stalled_since: Duration? = none,
-  backlog_end: Int = 0,     // Inputs that gathered in a stall or a pause are for ticks before this.
+  last_catch_up: Duration? = none,  // When we last saw a member that's behind us get further.
+  backlog_end: Int = 0,  // Inputs that gathered in a stall or a pause are for ticks before this.
   vote: List<Member> = [],  // Whom we want to drop from the next tick, in ascending order.
   is_leaving: Bool = false,
 }

@@ -29,6 +29,12 @@ fn Session.is_waiting_for(self, seat: Seat) -> Bool {
   not @vote.has(seat.member) and (@frame_of(seat) is none or not @has_matched_vote(seat))
 }
 
+// A member sends nothing to a newcomer until it has reached the join. So only the other peers can
+// tell the newcomer that it's on its way.
+fn Session.is_waiting_for_a_stranger(self) -> Bool {
+  @voters().any(seat => @peers[seat].transit is none and @is_waiting_for(seat))
+}
+
 // The seats whose frames for the next tick aren't here.
 fn Session.missing(self) -> List<Seat> { @roster.seats.filter(seat => @frame_of(seat) is none) }
 

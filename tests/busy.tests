@@ -106,3 +106,18 @@ test "a busy match on bad links drops only those that crashed" (seed: Int) {
   // Those rules let a tick drop only a player that was marked to crash.
   net.expect_rules()
 }
+
+test "a newcomer doesn't drop a member that's still catching up to its join" {
+  loads = List.filled(3, Load { input_size: 1000, inputs: 4 })
+  var net = Network.with_loads(0, loads, calm, delay: 12)
+  net.patience = 42 * tick_length
+  net.pacing = each(Pacing.all)
+  net.players[3].will_crash = true
+  net.cuts.add((3, 2))
+  for _ in 0..200 { net.busy_step() }
+  net.invite_as(1, 4)
+  while net.players.size < 4 { net.busy_step() }
+  net.players[3].has_quit = true
+  for _ in 0..300 { net.busy_step() }
+  for stay in [1, 2, 4] { expect net.players[stay].session.members() == [1, 2, 4] }
+}

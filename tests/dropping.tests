@@ -132,3 +132,13 @@ fn expect_agreement(net: Network) {
     }
   }
 }
+
+test "a newcomer that never starts is dropped once patience runs out" {
+  var net = Network.new(0, 3, calm)
+  net.patience = 300ms
+  net.invite_as(1, 4)
+  while net.players.size < 4 { net.run(1) }
+  net.players[4].has_quit = true
+  net.run(40)
+  for stay in 1..=3 { expect net.players[stay].session.members() == [1, 2, 3] }
+}
