@@ -17,7 +17,7 @@ import ./core/packet {
   Drop, Packet, Status, all_follow, backlog_window, carries_only, steady_window,
 }
 import ./core/peer { Parting, Peer }
-import ./core/roster { Roster, Seat, Turn, inputs_among }
+import ./core/roster { Roster, Seat, Turn, grants_departures, inputs_among }
 import ./core/script { Script, are_scripted }
 
 pub type Member = log.Member
@@ -86,6 +86,13 @@ pub type Session {
     }
   }
 
+  // The same goes for requests, and no other call makes one.
+  claim every pub method except [add_input, set_delay, invite, leave] {
+    every tick: Int {
+      if tick >= @next_tick() { @outbox.stamped(tick) == (old @outbox).stamped(tick) }
+    }
+  }
+
   // Only sealed frames are sent. No call changes one, or makes its tick available again.
   claim every pub method {
     @outbox.open_tick() >= (old @outbox).open_tick()
@@ -110,6 +117,15 @@ pub type Session {
 // The local inputs that are stamped for a tick.
 pub spec fn Session.own_inputs(self, tick: Int) -> [List<u8>] {
   inputs_among(@outbox.stamped(tick))
+}
+
+// Whether this command has been added to the end of one tick's, and nothing else to any tick's.
+internal spec fn Session.has_added(self, earlier: Session, command: Command, tick: Int) -> Bool {
+  tick >= @next_tick() + @delay()
+    and @outbox.stamped(tick) == earlier.outbox.stamped(tick) + [command]
+    and every other: Int {
+      other == tick or @outbox.stamped(other) == earlier.outbox.stamped(other)
+    }
 }
 
 // Whether every frame that's here is the one that its member sends for its tick.
@@ -169,7 +185,11 @@ pub fn Session.next_tick(self) -> Size { @roster.next_tick }
 pub fn Session.delay(self) -> Delay { @roster.delay }
 
 // The members of the next tick, in ascending order.
-pub fn Session.members(self) -> List<Member> { @roster.seats.map(seat => seat.member) }
+pub fn Session.members(self) -> List<Member> {
+  claim every member: Member { result.has(member) == @roster.has(member) }
+
+  @roster.seats.map(seat => seat.member)
+}
 
 // Schedules a local input, and returns the tick that it will come out on. That's `delay` ticks
 // after the next one, or later if the delay has just been lowered, or if that tick's inputs already
@@ -185,6 +205,8 @@ pub fn Session.add_input(edit self, input: [u8]) -> Int fails AlreadyLeaving {
       }
   }
 
+  claim if succeeds { @has_added(old self, :input(copy input), result) }
+
   // It doesn't overtake an earlier input.
   claim if succeeds {
     every tick: Int {
@@ -198,6 +220,13 @@ pub fn Session.add_input(edit self, input: [u8]) -> Int fails AlreadyLeaving {
 // Asks for a new delay, and returns the tick after which it applies to everyone. If several members
 // ask on one tick, the longest delay wins.
 pub fn Session.set_delay(edit self, delay: Delay) -> Int fails AlreadyLeaving {
+  claim fails == old @is_leaving
+  claim if succeeds {
+    @has_added(old self, :set_delay(delay), result)
+  } else {
+    identical(self, old self)
+  }
+
   @schedule(:set_delay(delay))
 }
 
@@ -218,6 +247,14 @@ pub fn Session.advance(edit self, now: Duration) -> Tick? {
 
   claim result == (old self).complete_tick()
   claim if result is some(tick) { @roster == (old @roster).after(tick) }
+
+  // What the tick announces takes effect from the next one.
+  claim if result is some(tick) {
+    @delay() == tick.delay and every member: Member {
+      @roster.has(member)
+        == (tick.joined.has(member) or ((old @roster).has(member) and tick.keeps(member)))
+    }
+  }
 
   released = @complete_tick()
   if released is some(tick) {
@@ -264,6 +301,14 @@ fn Session.complete_tick(self) -> Tick? {
         and tick.members[i].member == seat.member
         and tick.members[i].inputs == inputs_among(frame)
     }
+  }
+
+  // Its delay, joins and departures are the ones that those frames ask for.
+  claim if result is some(tick) {
+    @turns(@seats_without(tick.dropped)) is some(turns)
+      and @roster.grants_delay(tick, turns)
+      and @roster.grants_joins(tick, turns)
+      and grants_departures(tick, turns)
   }
 
   // Unless we've voted to drop someone, it's released just when everyone's frame is here.

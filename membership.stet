@@ -10,6 +10,13 @@ data Welcome is Bytes { key: u32, tick_length: TickLength, roster: Roster, newco
 // Schedules a join, and returns the tick that will list the newcomer under `joined`. It does
 // nothing if that's a member on that tick.
 pub fn Session.invite(edit self, member: Member) -> Int fails AlreadyLeaving {
+  claim fails == old @is_leaving
+  claim if succeeds {
+    @has_added(old self, :invite(member), result)
+  } else {
+    identical(self, old self)
+  }
+
   @schedule(:invite(member))
 }
 
@@ -54,6 +61,10 @@ AlreadyLeaving is Shown {
 // Schedules this member's departure, and returns its last tick. Every input that it has given still
 // comes out. Keep advancing and exchanging packets until `is_finished`.
 pub fn Session.leave(edit self) -> Int fails AlreadyLeaving {
+  claim @is_leaving
+  claim fails == old @is_leaving
+  claim if succeeds { @has_added(old self, :leave, result) } else { identical(self, old self) }
+
   last_tick = @schedule(:leave)
   @is_leaving = true
   last_tick

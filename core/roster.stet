@@ -41,6 +41,10 @@ pub data Tick {
   dropped: List<Member>,  // They were given up on, so the tick before this one was their last.
 }
 
+pub spec fn Tick.keeps(self, member: Member) -> Bool {
+  not @left.has(member) and not @dropped.has(member)
+}
+
 pub fn Roster.new(members: [Member], delay: Delay, key: u32) -> Roster {
   require every j in 0..members.size {
     every i in 0..j { members[i] != members[j] }
@@ -56,6 +60,9 @@ pub fn Roster.seat_of(self, member: Member) -> Seat? {
 
 // The tick that's made by the turns of everyone who isn't dropped.
 pub fn Roster.tick_of(self, turns: [Turn], take dropped: List<Member>) -> Tick {
+  claim @grants_delay(result, turns) and @grants_joins(result, turns)
+  claim grants_departures(result, turns)
+
   Tick {
     number: @next_tick,
     members: turns.map(turn => MemberInputs {
@@ -70,12 +77,68 @@ pub fn Roster.tick_of(self, turns: [Turn], take dropped: List<Member>) -> Tick {
   }
 }
 
+// The delay is the longest that anyone asks for, or else stays as it is.
+pub spec fn Roster.grants_delay(self, tick: Tick, turns: [Turn]) -> Bool {
+  is_asked_for = any turn in turns { asks_for_delay(turn.frame, tick.delay) }
+  nobody_asks = every turn in turns {
+    every command in turn.frame { command is not :set_delay(_) }
+  }
+
+  is_longest = every turn in turns {
+    every delay: Delay { not asks_for_delay(turn.frame, delay) or delay <= tick.delay }
+  }
+
+  is_longest and (is_asked_for or (nobody_asks and tick.delay == @delay))
+}
+
+// Of one member's requests, the last counts.
+spec fn asks_for_delay(frame: [Command], delay: Delay) -> Bool {
+  any i, command in frame {
+    command == :set_delay(delay) and every j in i + 1..frame.size { frame[j] is not :set_delay(_) }
+  }
+}
+
+// Exactly those join who are invited, and have no seat.
+pub spec fn Roster.grants_joins(self, tick: Tick, turns: [Turn]) -> Bool {
+  every member: Member {
+    tick.joined.has(member)
+      == (not @has(member) and any turn in turns { turn.frame.has(:invite(member)) })
+  }
+}
+
+// Exactly those leave who ask to.
+pub spec fn grants_departures(tick: Tick, turns: [Turn]) -> Bool {
+  every member: Member {
+    tick.left.has(member)
+      == any turn in turns { turn.seat.member == member and turn.frame.has(:leave) }
+  }
+}
+
+pub spec fn Roster.has(self, member: Member) -> Bool {
+  any seat in @seats { seat.member == member }
+}
+
 // Several members may invite the same newcomer. An invitation to a member does nothing.
 fn Roster.newcomers(self, turns: [Turn]) -> List<Member> {
   claim @are_new(result)
+  claim every member: Member {
+    result.has(member)
+      == (not @has(member) and any turn in turns { turn.frame.has(:invite(member)) })
+  }
+
+  spec asked = turns.flat_map(turn => invited_in(turn.frame))
+  prove every member: Member {
+    asked.has(member) == any turn in turns { invited_in(turn.frame).has(member) }
+  }
+
+  prove every member: Member {
+    asked.has(member) == any turn in turns { turn.frame.has(:invite(member)) }
+  }
 
   var invited = turns.flat_map(turn => invited_in(turn.frame)).sorted()
+  prove every member: Member { invited.has(member) == asked.has(member) }
   invited.dedup()
+  prove every member: Member { invited.has(member) == asked.has(member) }
   invited.filter(member => @seat_of(member) is none)
 }
 
@@ -90,6 +153,9 @@ pub spec fn Roster.are_new(self, members: [Member]) -> Bool {
 pub fn Roster.after(self, tick: Tick) -> Roster {
   proved require @are_new(tick.joined)
   claim result.next_tick == @next_tick + 1 and result.delay == tick.delay
+  claim every member: Member {
+    result.has(member) == (tick.joined.has(member) or (@has(member) and tick.keeps(member)))
+  }
 
   var lineage = @lineage
   var seats =
@@ -114,9 +180,14 @@ fn inputs_in(frame: Frame) -> List<List<u8>> {
 }
 
 fn invited_in(frame: Frame) -> List<Member> {
+  claim every member: Member { result.has(member) == frame.has(:invite(member)) }
+
   frame.filter_map(command => if command is :invite(member) { member } else { none })
 }
 
 fn requested_delay(frame: Frame) -> Delay? {
+  claim every delay: Delay { (result == delay) == asks_for_delay(frame, delay) }
+  claim (result is none) == every command in frame { command is not :set_delay(_) }
+
   frame.filter_map(command => if command is :set_delay(delay) { delay } else { none }).last()
 }
