@@ -15,10 +15,14 @@ part of lockstep
 // follow the vote, and the tick then lists those members under `dropped`. The stall is timed
 // afresh, and from then on names whoever hasn't answered, so that they can be given up on in turn.
 pub fn Session.give_up(edit self, now: Duration) {
+  claim never panics
+
   if @stall(now) is some(stall) { @vote_to_drop(stall.waiting_for, now) }
 }
 
 fn Session.vote_to_drop(edit self, members: [Member], now: Duration) {
+  proved require not @has_left()
+
   vote = @others().filter(member => @vote.has(member) or members.has(member))
   if vote == @vote { return }
   @vote = vote
@@ -26,7 +30,11 @@ fn Session.vote_to_drop(edit self, members: [Member], now: Duration) {
 }
 
 fn Session.follow_votes(edit self, now: Duration) {
+  proved require not @has_left()
+
   for seat in @voters() {
+    invariant identical(@peers, old @peers) and @roster == old @roster and @seat == old @seat
+
     status = @peers[seat].status
     if status.next_tick != @roster.next_tick or @vote.has(seat.member) { continue }
     if not status.vote.has(@seat.member) { @vote_to_drop(status.vote, now) }
@@ -52,11 +60,21 @@ fn Session.verdict(self) -> List<Member>? {
 fn Session.others(self) -> List<Member> { @members().filter(member => member != @seat.member) }
 
 // The other members that we haven't given up on.
-fn Session.voters(self) -> List<Seat> { @seats_without(@vote).filter(seat => seat != @seat) }
+fn Session.voters(self) -> List<Seat> {
+  claim every seat: Seat {
+    result.has(seat) == (@roster.seats.has(seat) and seat != @seat and not @vote.has(seat.member))
+  }
+
+  claim @has_left() or every seat in result { @peers.has(seat) }
+
+  @seats_without(@vote).filter(seat => seat != @seat)
+}
 
 fn Session.has_matched_vote(self, seat: Seat) -> Bool {
-  status = @peers[seat].status
-  @vote.is_empty() or (status.next_tick == @roster.next_tick and status.vote == @vote)
+  if @vote.is_empty() { return true }
+  @peers.get(seat) is some(other)
+    and other.status.next_tick == @roster.next_tick
+    and other.status.vote == @vote
 }
 
 // Our verdicts from this tick on. A dropped peer is remembered until everyone has passed its tick.

@@ -32,6 +32,7 @@ const min_packets = 2
 // after every `advance`, even one that released nothing. A member that has left is still listed for
 // a while.
 pub fn Session.outgoing(self, now: Duration) -> List<Outgoing> {
+  claim never panics
   claim every script: Script {
     if @follows(script) {
       every sent in result { carries_only(sent.bytes, script) }
@@ -59,6 +60,8 @@ pub fn Session.outgoing(self, now: Duration) -> List<Outgoing> {
 // The peers that we've parted from and still send to. The last to be heard from comes first, so a
 // stay that has fallen silent can't crowd out one that's still finishing.
 fn Session.lingering(self, now: Duration) -> List<Seat> {
+  claim every seat in result { @peers.get(seat) is some(other) and other.is_in_touch(now) }
+
   var seats = List<Seat>()
   for seat, other in @peers {
     if other.parting is not none and other.is_in_touch(now) { seats.push(seat) }
@@ -104,6 +107,7 @@ fn Session.packets_for(self, to: Seat, other: Peer, now: Duration) -> List<Packe
   var max_count = packet.loaded_count(packets) + steady_window
   for seat in other.status.missing {
     invariant not packets.is_empty() and packet.loaded_count(packets) <= max_count <= 24
+    invariant max_count >= 1
     invariant every script: Script {
       if @follows(script) { all_follow(packets, script) }
     }
@@ -115,7 +119,7 @@ fn Session.packets_for(self, to: Seat, other: Peer, now: Duration) -> List<Packe
 
     // The other seats get the room that's left, or every brief stall in a large match would draw
     // a flood from each peer.
-    max_count = packet.loaded_count(packets)
+    max_count = max(packet.loaded_count(packets), 1)
   }
 
   packets
@@ -139,6 +143,7 @@ fn Session.status_for(self, to: Seat, other: Peer, now: Duration) -> Status {
 
 // Takes in a packet. `from` is the member that the transport says it came from.
 pub fn Session.receive(edit self, from: Member, wire: [u8], now: Duration) fails PacketError {
+  claim never panics except [tick_after]
   claim if fails { identical(self, old self) }
   claim @inbox.keeps_all_of(old @inbox)
   claim every script: Script {
@@ -160,6 +165,8 @@ pub fn Session.receive(edit self, from: Member, wire: [u8], now: Duration) fails
   horizon = @roster.next_tick + 2 * max_delay
   var is_arriving = false
   for run in message.runs {
+    invariant every seat: Seat { @inbox.has(seat) == (old @inbox).has(seat) }
+
     held = @inbox.partial_size(run.seat, @roster.next_tick)
     @inbox.accept(run, horizon)
     if @inbox.partial_size(run.seat, @roster.next_tick) != held { is_arriving = true }
@@ -176,7 +183,7 @@ pub fn Session.receive(edit self, from: Member, wire: [u8], now: Duration) fails
   // Programs give up by a stall's duration, so it leaves out a wait that's getting somewhere.
   if @stalled_since is none { return }
   if is_arriving
-      or (is_catching_up and @is_waiting_for(message.from) and @roster.seats.has(message.from))
+      or (is_catching_up and @roster.seats.has(message.from) and @is_waiting_for(message.from))
       or (reports_catch_up and @is_waiting_for_a_stranger()) {
     @stalled_since = now
   }

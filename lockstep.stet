@@ -6,12 +6,15 @@
 
 pub module
 
+// Nothing that comes from a peer may bring a program down, so each index and sum has to be proved.
+must only panic explicitly
+
 part dropping, exchange, membership, waiting, proofs/agreement
 
 import bytes { Bytes }
 import crc
 import ./core/inbox { Inbox }
-import ./core/log { Command, max_delay }
+import ./core/log { Command, max_delay, tick_after }
 import ./core/outbox { Outbox }
 import ./core/packet {
   Drop, Packet, Status, all_follow, backlog_window, carries_only, steady_window,
@@ -78,6 +81,17 @@ pub type Session {
     and @outbox.open_tick() >= @roster.next_tick + @roster.delay
 
   claim not @vote.has(@seat.member)
+
+  // Until we leave, the peers that we haven't parted from are just the other members.
+  claim every seat, other in @peers {
+    seat != @seat and @inbox.has(seat) and (other.parting is not none or @roster.seats.has(seat))
+  }
+
+  claim if @roster.seats.has(@seat) {
+    every seat in @roster.seats { seat == @seat or is_current(@peers, seat) }
+  } else {
+    @stalled_since is none
+  }
 
   // No call drops, repeats or moves an input that's waiting for its tick.
   claim every pub method except [add_input] {
@@ -164,19 +178,9 @@ fn start(key: u32, tick_length: TickLength, first: Roster, me: Member, options: 
   seat = first.seat_of(me) else fail :not_a_member(me)
   var own = Outbox.new(first.next_tick)
   own.seal_before(first.next_tick + first.delay)
-  var session = Session {
-    key,
-    tick_length,
-    options,
-    seat,
-    roster: first,
-    outbox: own,
-    inbox: Inbox.new(),
-    peers: Map(),
-  }
-
-  session.meet_new_peers()
-  session
+  var peers = Map<Seat, Peer>(), theirs = Inbox.new()
+  meet_new_peers(edit peers, edit theirs, first, seat)
+  Session { key, tick_length, options, seat, roster: first, outbox: own, inbox: theirs, peers }
 }
 
 // The tick that `advance` will release next.
@@ -231,6 +235,8 @@ pub fn Session.set_delay(edit self, delay: Delay) -> Int fails AlreadyLeaving {
 }
 
 fn Session.schedule(edit self, take command: Command) -> Int fails AlreadyLeaving {
+  claim never panics except [tick_after]
+
   if @is_leaving { fail AlreadyLeaving {} }
   @outbox.add(command, @options.packet_size)
 }
@@ -238,6 +244,8 @@ fn Session.schedule(edit self, take command: Command) -> Int fails AlreadyLeavin
 // Releases the next tick, or returns none if someone's input for it is missing. Call it once for
 // each tick of the program's own clock. After this member's last tick, it always returns none.
 pub fn Session.advance(edit self, now: Duration) -> Tick? {
+  claim never panics except [tick_after]
+
   // No tick is skipped or repeated.
   claim if result is some(tick) {
     tick.number == (old self).next_tick() and @next_tick() == tick.number + 1
@@ -270,7 +278,7 @@ pub fn Session.advance(edit self, now: Duration) -> Tick? {
 }
 
 fn Session.move_past(edit self, tick: Tick, now: Duration) {
-  proved require @roster.are_new(tick.joined)
+  proved require @roster.are_new(tick.joined) and tick.number == @roster.next_tick
   claim @roster.next_tick == old @roster.next_tick + 1
 
   @roster = @roster.after(tick)
@@ -278,8 +286,10 @@ fn Session.move_past(edit self, tick: Tick, now: Duration) {
   @stalled_since = none
   @vote.clear()
   @just_joined = tick.joined
-  @part_with_peers(tick, now)
-  if not @has_left() { @meet_new_peers() }
+  has_left = not @roster.seats.has(@seat)
+  staying: [Seat] = if has_left { [] } else { @roster.seats }
+  part_with_peers(edit @peers, tick, staying, now + @options.linger)
+  if not has_left { meet_new_peers(edit @peers, edit @inbox, @roster, @seat) }
 }
 
 // The next tick, if it's ready to be released.

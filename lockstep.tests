@@ -40,6 +40,16 @@ test "a position that no frame has doesn't cause a panic" {
   expect session.advance(0s) is none and session.outgoing(0s).size == 1
 }
 
+test "nor does such a position in a frame that's passed on" {
+  var session = started([1, 2, 3], 1)
+  [me, from, third] = session.roster.seats else panic("there are three members")
+  session.receive(3, started([1, 2, 3], 3).outgoing(0s)[0].bytes, 0s)
+  partway: List<(Seat, Position)> = [(third, Position { tick: 0, index: 1 })]
+  status = Status { next_tick: 0, sent_at: 0s, missing: [third, third], partway }
+  session.receive(2, Packet { from, to: me, confirmed: 2, status }.encode(session.key), 0s)
+  expect session.outgoing(0s).size == 2
+}
+
 fn welcome_at(next_tick: Size) -> List<u8> {
   // A Roster's fields are private, but it reads from any record that has their names.
   forged = bytes.encode(RosterFields {

@@ -24,6 +24,8 @@ pub fn Session.invite(edit self, member: Member) -> Int fails AlreadyLeaving {
 // member sends it to them reliably, along with the program's own state as that tick left it. The
 // next tick waits for them.
 pub fn Session.welcome(self) -> List<u8>? {
+  claim never panics
+
   if @just_joined.is_empty() { return none }
   welcome = Welcome {
     key: @key,
@@ -38,6 +40,7 @@ pub fn Session.welcome(self) -> List<u8>? {
 // Starts a newcomer's session. A welcome is good for one session of each newcomer.
 pub fn Session.join(welcome: [u8], me: Member, options: Options = Options {}) -> Session
     fails SetupError {
+  claim never panics except [tick_after]
   claim if succeeds {
     every tick: Int { result.own_inputs(tick).is_empty() }
   }
@@ -72,29 +75,75 @@ pub fn Session.leave(edit self) -> Int fails AlreadyLeaving {
 
 // Whether this member has released its last tick, and no peer is still relying on it.
 pub fn Session.is_finished(self, now: Duration) -> Bool {
+  claim never panics
+
   @has_left() and not @peers.any((_, other) => other.needs_us(now))
 }
 
 fn Session.has_left(self) -> Bool { not @roster.seats.has(@seat) }
 
-fn Session.meet_new_peers(edit self) {
-  for seat in @roster.seats {
-    if seat == @seat or @peers.has(seat) { continue }
-    @peers[seat] = Peer.new(@roster.next_tick)
-    @inbox.open(seat, @roster.next_tick)
+fn is_current(peers: Map<Seat, Peer>, seat: Seat) -> Bool {
+  peers.get(seat) is some(other) and other.parting is none
+}
+
+fn meet_new_peers(edit peers: Map<Seat, Peer>, edit frames: Inbox, next: Roster, own: Seat) {
+  claim every seat: Seat {
+    if next.seats.has(seat) and seat != own and not is_current(old peers, seat) {
+      peers.get(seat) == Peer.new(next.next_tick) and frames.has(seat)
+    } else {
+      peers.get(seat) == (old peers).get(seat) and frames.has(seat) == (old frames).has(seat)
+    }
+  }
+
+  claim every script: Script {
+    if (old frames).follows(script) { frames.follows(script) }
+  }
+
+  for seat in next.seats {
+    if seat == own or is_current(peers, seat) { continue }
+    peers[seat] = Peer.new(next.next_tick)
+    frames.open(seat, next.next_tick)
   }
 }
 
-fn Session.part_with_peers(edit self, tick: Tick, now: Duration) {
-  parting = Parting { end: @roster.next_tick, in_touch_until: now + @options.linger }
-  has_left = @has_left()
-  for seat, edit other in @peers {
+fn part_with_peers(
+  edit peers: Map<Seat, Peer>,
+  tick: Tick,
+  staying: [Seat],
+  in_touch_until: Duration,
+) {
+  claim every seat: Seat { peers.has(seat) == (old peers).has(seat) }
+  claim every seat, other in peers {
+    (old peers).get(seat) is some(was) and is_parted_by(tick, staying, seat, was, other)
+  }
+
+  for seat, edit other in peers {
+    invariant every each: Seat { peers.has(each) == (old peers).has(each) }
+    invariant every each, held in peers {
+      (old peers).get(each) is some(was)
+        and if _rest.has(each) { held == was } else { is_parted_by(tick, staying, each, was, held) }
+    }
+
     if tick.dropped.has(seat.member) {
-      other.part(Parting { end: tick.number, in_touch_until: now, was_dropped: true })
-    } else if has_left or not @roster.seats.has(seat) {
-      other.part(parting)
+      other.part(Parting { end: tick.number, in_touch_until, was_dropped: true })
+    } else if not staying.has(seat) {
+      other.part(Parting { end: tick_after(tick.number), in_touch_until })
     }
   }
+}
+
+// Whether this is what a tick makes of a peer.
+spec fn is_parted_by(tick: Tick, staying: [Seat], seat: Seat, was: Peer, other: Peer) -> Bool {
+  if other.status != was.status { return false }
+  if was.parting is not none { return other.parting == was.parting }
+  is_dropped = tick.dropped.has(seat.member)
+  parting = other.parting else return staying.has(seat) and not is_dropped
+  parting.was_dropped == is_dropped
+    and if is_dropped {
+      parting.end == tick.number
+    } else {
+      parting.end == tick.number + 1 and not staying.has(seat)
+    }
 }
 
 // Frames are kept until everyone has released them, since a peer may need us to pass one on.

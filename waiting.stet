@@ -10,6 +10,8 @@ pub data Stall {
 
 // Names whoever is holding up the tick that `advance` couldn't release.
 pub fn Session.stall(self, now: Duration) -> Stall? {
+  claim never panics
+
   // Before a vote, it names exactly those whose frames are missing, and never this member.
   claim if @vote.is_empty() and result is some(stall) {
     every member: Member {
@@ -22,6 +24,12 @@ pub fn Session.stall(self, now: Duration) -> Stall? {
   since = try @stalled_since
   if @complete_tick() is not none { return none }
   late = @voters().filter(seat => @is_waiting_for(seat))
+  prove if @vote.is_empty() {
+    every seat: Seat {
+      late.has(seat) == (@roster.seats.has(seat) and seat != @seat and @frame_of(seat) is none)
+    }
+  }
+
   Stall { waiting_for: late.map(seat => seat.member), duration: now - since }
 }
 
@@ -32,6 +40,9 @@ fn Session.is_waiting_for(self, seat: Seat) -> Bool {
 // A member sends nothing to a newcomer until it has reached the join. So only the other peers can
 // tell the newcomer that it's on its way.
 fn Session.is_waiting_for_a_stranger(self) -> Bool {
+  proved require not @has_left()
+  claim never panics
+
   @voters().any(seat => @peers[seat].transit is none and @is_waiting_for(seat))
 }
 
@@ -42,6 +53,8 @@ fn Session.missing(self) -> List<Seat> { @roster.seats.filter(seat => @frame_of(
 // `advance`. A member that's up to one tick ahead isn't asked to pause. A long lead is used up a
 // round trip at a time.
 pub fn Session.pause(self, now: Duration) -> Duration {
+  claim never panics
+
   // The member that's furthest behind never pauses, so they can't all be waiting for each other.
   claim result >= 0s
   claim if every _, other in @peers { other.status.next_tick >= @next_tick() } { result == 0s }
@@ -61,5 +74,7 @@ pub fn Session.pause(self, now: Duration) -> Duration {
 
 // An estimate to choose a delay by. It's none until packets have gone both ways.
 pub fn Session.round_trip(self, member: Member) -> Duration? {
+  claim never panics
+
   (try @peers.get(try @roster.seat_of(member))).round_trip()
 }

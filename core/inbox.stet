@@ -28,12 +28,12 @@ pub spec fn Inbox.keeps_all_of(self, earlier: Inbox) -> Bool {
   }
 }
 
+pub spec fn Inbox.has(self, seat: Seat) -> Bool { @streams.has(seat) }
+
 pub fn Inbox.new() -> Inbox { Inbox { streams: Map() } }
 
 // Starts to accept a seat's frames, from this tick on.
-pub fn Inbox.open(edit self, seat: Seat, start: Size) {
-  if not @streams.has(seat) { @streams[seat] = Stream.new(start) }
-}
+pub fn Inbox.open(edit self, seat: Seat, start: Size) { @streams[seat] = Stream.new(start) }
 
 pub fn Inbox.close(edit self, seat: Seat) { @streams.swap_remove(seat) }
 
@@ -46,7 +46,7 @@ pub fn Inbox.frames_from(self, seat: Seat, tick: Int) -> [Frame] {
 }
 
 // The first tick for which a seat's frame is still to come.
-pub fn Inbox.end(self, seat: Seat) -> Int {
+pub fn Inbox.end(self, seat: Seat) -> Size {
   require @streams.has(seat)
 
   @streams[seat].whole.end()
@@ -87,6 +87,7 @@ pub fn Inbox.contradiction(self, run: Run) -> Int? {
 // sent again.
 pub fn Inbox.accept(edit self, run: Run, horizon: Int) {
   claim @keeps_all_of(old self)
+  claim every seat: Seat { @has(seat) == (old self).has(seat) }
   claim every script: Script {
     if (old self).follows(script) and run.follows(script) { @follows(script) }
   }

@@ -8,6 +8,9 @@ pub type Member = Int
 pub type Delay = Int where 1 <= it <= max_delay
 pub const max_delay = 255
 
+// Ticks are only ever counted one at a time, so no real session runs out of numbers.
+pub fn tick_after(tick: Size) -> Size { Size.of(tick + 1) else panic("tick numbers have run out") }
+
 // Changes to the session are scheduled just as the program's own inputs are.
 pub type Command = input(List<u8>) | set_delay(Delay) | invite(Member) | leave
 pub Command is Bytes
@@ -24,6 +27,7 @@ pub type Entry = command(Command) | end
 // One member's frames for the ticks from `start` on. It only grows at the end, and is only
 // forgotten from the start, so a frame is never replaced.
 pub type Log { pub readonly start: Size, pub readonly frames: List<Frame> }
+  where start + frames.size <= 1 << 56
   claim every method {
     @start >= old @start
       and @end() >= (old self).end()
@@ -33,7 +37,7 @@ pub type Log { pub readonly start: Size, pub readonly frames: List<Frame> }
 pub fn Log.new(start: Size) -> Log { Log { start, frames: [] } }
 
 // The first tick whose frame is still to come.
-pub fn Log.end(self) -> Int { @start + @frames.size }
+pub fn Log.end(self) -> Size { @start + @frames.size }
 
 pub fn Log.get(self, tick: Int) -> [Command]? {
   if tick < @start { none } else { @frames.get(tick - @start) }
@@ -44,7 +48,10 @@ pub fn Log.frames_from(self, tick: Int) -> [Frame] {
   if @start <= tick <= @end() { @frames[tick - @start..] } else { [] }
 }
 
-pub fn Log.push(edit self, take frame: Frame) { @frames.push(frame) }
+pub fn Log.push(edit self, take frame: Frame) {
+  _ = tick_after(@end())  // The new end needs a number.
+  @frames.push(frame)
+}
 
 // Frees the frames that it holds for ticks before this one.
 pub fn Log.forget_before(edit self, tick: Size) {

@@ -129,6 +129,21 @@ pub fn loaded_count(packets: [Packet]) -> Int {
   }
 }
 
+// Whether frames for the ticks from `start` on stay within the numbers that a tick can have.
+pub spec fn have_numbers(start: Int, frames: [Frame]) -> Bool {
+  0 <= start and start + frames.size <= 1 << 56
+}
+
+// Whether a position is in the frames for the ticks from `start` on, or just after them.
+pub spec fn is_within(at: Position, start: Int, frames: [Frame]) -> Bool {
+  i = at.tick - start
+  if 0 <= i < frames.size {
+    0 <= at.index <= frames[i].size
+  } else {
+    i == frames.size and at.index == 0
+  }
+}
+
 // Adds these frames to the last packet, and then to new ones, until `max_count` of them have
 // frames.
 pub fn pack(
@@ -140,6 +155,7 @@ pub fn pack(
   max_count: Int,
 ) {
   require not packets.is_empty(), max_count >= 1
+  proved require have_numbers(from.tick, frames)
   claim not packets.is_empty()
     and loaded_count(packets) <= max(loaded_count(old packets), max_count)
   claim every script: Script {
@@ -168,6 +184,8 @@ pub fn Packet.add_run(
   frames: [Frame],
   max_size: Size,
 ) -> Position {
+  proved require have_numbers(from.tick, frames) and is_within(from, from.tick, frames)
+  claim is_within(result, from.tick, frames)
   claim every script: Script {
     if (old self).follows(script) and are_scripted(script, seat, from.tick, frames) {
       @follows(script)
@@ -177,6 +195,9 @@ pub fn Packet.add_run(
   if frames.is_empty() { return from }
   var size = bytes.encode(self).size + checksum_size + run_overhead(seat, from, max_size), to = from
   while to.tick < from.tick + frames.size {
+    invariant is_within(to, from.tick, frames) and from <= to
+    invariant 0 <= size <= if to == from { 1 << 59 } else { 1 << 60 }
+
     frame = frames[to.tick - from.tick]
 
     // Each is measured as a frame of its own, so a backlog packs just as steady input does.
@@ -198,6 +219,8 @@ fn Packet.status_size(self) -> Int {
 }
 
 fn run_between(seat: Seat, from: Position, to: Position, frames: [Frame]) -> Run {
+  proved require have_numbers(from.tick, frames) and from <= to
+  proved require is_within(from, from.tick, frames) and is_within(to, from.tick, frames)
   claim every script: Script {
     if are_scripted(script, seat, from.tick, frames) { result.follows(script) }
   }
@@ -213,6 +236,9 @@ fn run_between(seat: Seat, from: Position, to: Position, frames: [Frame]) -> Run
 }
 
 fn run_overhead(seat: Seat, from: Position, max_size: Size) -> Int {
+  require 0 <= from.tick <= 1 << 56, 0 <= from.index <= 1 << 56
+  claim 0 <= result <= 1 << 57
+
   empty = Run { seat, start: from.tick, frames: [], skipped: from.index }
 
   // Its count of frames starts as one byte, and can't pass `max_size`.

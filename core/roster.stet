@@ -3,7 +3,7 @@
 // Every member keeps a Roster, and only a released tick changes it. That's why they all stay equal.
 import bytes { Bytes }
 import crc
-import ./log { Command, Delay, Frame, Member }
+import ./log { Command, Delay, Frame, Member, tick_after }
 
 // One stay of a member in one session. Packets are addressed to seats, so that those left over from
 // an earlier stay aren't mistaken for new ones.
@@ -46,7 +46,7 @@ pub spec fn Tick.keeps(self, member: Member) -> Bool {
 }
 
 pub fn Roster.new(members: [Member], delay: Delay, key: u32) -> Roster {
-  require every j in 0..members.size {
+  proved require every j in 0..members.size {
     every i in 0..j { members[i] != members[j] }
   }
 
@@ -166,7 +166,7 @@ pub fn Roster.after(self, tick: Tick) -> Roster {
     seats.sort_by(seat => seat.member)
   }
 
-  Roster { next_tick: @next_tick + 1, delay: tick.delay, seats, lineage }
+  Roster { next_tick: tick_after(@next_tick), delay: tick.delay, seats, lineage }
 }
 
 pub spec fn inputs_among(commands: [Command]) -> [List<u8>] {
