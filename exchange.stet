@@ -33,15 +33,24 @@ const min_packets = 2
 // a while.
 pub fn Session.outgoing(self, now: Duration) -> List<Outgoing> {
   claim never panics
+
+  // Nobody is flooded, however many stays it has had, and no other member is left out.
+  claim every member: Member { count_to(result, member) <= 25 }
+  claim @has_left()
+    or every seat in @roster.seats { seat == @seat or count_to(result, seat.member) >= 1 }
+
   claim every script: Script {
-    if @follows(script) {
-      every sent in result { carries_only(sent.bytes, script) }
-    }
+    if @follows(script) { all_carry_only(result, script) }
   }
 
   var packets = List<Outgoing>()
   lingering = @lingering(now)
   for seat, other in @peers {
+    invariant every member: Member { count_to(packets, member) <= 25 }
+    invariant every each, held in @peers {
+      held.parting is not none or (count_to(packets, each.member) == 0) == _rest.has(each)
+    }
+
     if other.parting is not none { continue }
     has_come_back = lingering.any(earlier => earlier.member == seat.member)
     room = if has_come_back { max_packets - min_packets } else { max_packets }
@@ -50,11 +59,24 @@ pub fn Session.outgoing(self, now: Duration) -> List<Outgoing> {
 
   // A member's earlier stays share the room that's left.
   for seat in lingering {
+    invariant every member: Member { count_to(packets, member) <= 25 }
+    invariant every each, held in @peers {
+      held.parting is not none or count_to(packets, each.member) >= 1
+    }
+
     room = max_packets - packets.count(sent => sent.to == seat.member)
     if room > 0 { @add_packets(edit packets, seat, @peers[seat], room, now) }
   }
 
   packets
+}
+
+spec fn all_carry_only(packets: [Outgoing], script: Script) -> Bool {
+  every sent in packets { carries_only(sent.bytes, script) }
+}
+
+spec fn count_to(packets: [Outgoing], member: Member) -> Int {
+  packets.count(sent => sent.to == member)
 }
 
 // The peers that we've parted from and still send to. The last to be heard from comes first, so a
@@ -79,7 +101,21 @@ fn Session.add_packets(
   room: Size,
   now: Duration,
 ) {
-  for message in @packets_for(to, other, now).first_items(room) {
+  claim every member: Member {
+    added = count_to(packets, member) - count_to(old packets, member)
+    if member == to.member { min(room, 1) <= added <= room } else { added == 0 }
+  }
+
+  claim every script: Script {
+    if @follows(script) and all_carry_only(old packets, script) { all_carry_only(packets, script) }
+  }
+
+  for i, message in @packets_for(to, other, now).first_items(room) {
+    invariant every member: Member {
+      count_to(packets, member)
+        == count_to(old packets, member) + if member == to.member { i } else { 0 }
+    }
+
     packets.push(Outgoing { to: to.member, bytes: message.encode(@key) })
   }
 }

@@ -21,6 +21,10 @@ pub fn Session.stall(self, now: Duration) -> Stall? {
     }
   }
 
+  // With or without a vote, an overdue tick is reported, and there's someone to give up on.
+  claim (result is not none) == (@stalled_since is not none and @complete_tick() is none)
+  claim if result is some(stall) { not stall.waiting_for.is_empty() }
+
   since = try @stalled_since
   if @complete_tick() is not none { return none }
   late = @voters().filter(seat => @is_waiting_for(seat))
@@ -58,6 +62,11 @@ pub fn Session.pause(self, now: Duration) -> Duration {
   // The member that's furthest behind never pauses, so they can't all be waiting for each other.
   claim result >= 0s
   claim if every _, other in @peers { other.status.next_tick >= @next_tick() } { result == 0s }
+
+  // Nor is it silent for long enough to be given up on.
+  claim result <= @tick_length or any _, other in @peers {
+    other.round_trip() is some(round_trip) and result <= round_trip
+  }
 
   var longest = 0s
   for _, other in @peers {
