@@ -16,12 +16,18 @@ part of lockstep
 // afresh, and from then on names whoever hasn't answered, so that they can be given up on in turn.
 pub fn Session.give_up(edit self, now: Duration) {
   claim never panics
+  claim every poll: Poll {
+    if poll.is_sound() and (old self).fits(poll, now) { @has_kept_to(poll, none, now) }
+  } by {
+    voting_keeps_to(old self, self, poll, now)
+  }
 
   if @stall(now) is some(stall) { @vote_to_drop(stall.waiting_for, now) }
 }
 
 fn Session.vote_to_drop(edit self, members: [Member], now: Duration) {
   proved require not @has_left()
+  claim @has_only_voted(old self)
 
   vote = @others().filter(member => @vote.has(member) or members.has(member))
   if vote == @vote { return }
@@ -31,9 +37,10 @@ fn Session.vote_to_drop(edit self, members: [Member], now: Duration) {
 
 fn Session.follow_votes(edit self, now: Duration) {
   proved require not @has_left()
+  claim @has_only_voted(old self)
 
   for seat in @voters() {
-    invariant identical(@peers, old @peers) and @roster == old @roster and @seat == old @seat
+    invariant @has_only_voted(old self)
 
     status = @peers[seat].status
     if status.next_tick != @roster.next_tick or @vote.has(seat.member) { continue }
@@ -43,21 +50,65 @@ fn Session.follow_votes(edit self, now: Duration) {
 
 // Whom to drop from the next tick, once that's settled.
 fn Session.verdict(self) -> List<Member>? {
-  claim if result is some(dropped) { not dropped.has(@seat.member) }
+  proved require not @has_left()
+  claim never panics
+  claim result is not none or any seat in @voters() { not @has_matched_vote(seat) }
+  claim if result is some(dropped) {
+    dropped == @vote or any seat in @voters() { not @has_matched_vote(seat) }
+  }
+
+  claim if result is some(dropped) {
+    not dropped.has(@seat.member)
+      and are_ascending(dropped)
+      and every member in dropped { @roster.has(member) }
+  }
+
+  claim every poll: Poll {
+    if poll.is_sound()
+        and @is_voting_in(poll)
+        and @has_heard_truly(poll)
+        and result is some(dropped) {
+      poll.allows(@seat, dropped)
+    }
+  }
 
   if @vote.is_empty() { return [] }
   voters = @voters()
   for seat in voters {
     status = @peers[seat].status
     if status.next_tick > @roster.next_tick {
-      return @others().filter(member => status.drops.has(Drop { member, tick: @roster.next_tick }))
+      dropped =
+        @others().filter(member => status.drops.has(Drop { member, tick: @roster.next_tick }))
+      prove every member: Member {
+        dropped.has(member)
+          == (@roster.has(member)
+            and member != @seat.member
+            and status.drops.has(Drop { member, tick: @roster.next_tick }))
+      }
+
+      prove every poll: Poll {
+        if poll.is_sound() and @is_voting_in(poll) and @has_heard_truly(poll) {
+          poll.allows(@seat, dropped)
+        }
+      } by {
+        may_adopt(self, poll, seat, status, dropped)
+      }
+
+      return dropped
     }
   }
 
   if voters.all(seat => @has_matched_vote(seat)) { @vote } else { none }
 }
 
-fn Session.others(self) -> List<Member> { @members().filter(member => member != @seat.member) }
+fn Session.others(self) -> List<Member> {
+  claim are_ascending(result)
+  claim every member: Member {
+    result.has(member) == (@roster.has(member) and member != @seat.member)
+  }
+
+  @members().filter(member => member != @seat.member)
+}
 
 // The other members that we haven't given up on.
 fn Session.voters(self) -> List<Seat> {
@@ -79,6 +130,8 @@ fn Session.has_matched_vote(self, seat: Seat) -> Bool {
 
 // Our verdicts from this tick on. A dropped peer is remembered until everyone has passed its tick.
 fn Session.drops_since(self, tick: Size) -> List<Drop> {
+  claim @are_drops_since(result, tick)
+
   @peers.filter_map((seat, other) => {
     parting = try other.parting
     if parting.was_dropped and parting.end >= tick {

@@ -43,6 +43,10 @@ pub fn Session.outgoing(self, now: Duration) -> List<Outgoing> {
     if @follows(script) { all_carry_only(result, script) }
   }
 
+  claim every poll: Poll {
+    if poll.is_sound() and @fits(poll, now) { all_report_truly(result, poll) }
+  }
+
   var packets = List<Outgoing>()
   lingering = @lingering(now)
   for seat, other in @peers {
@@ -75,6 +79,10 @@ spec fn all_carry_only(packets: [Outgoing], script: Script) -> Bool {
   every sent in packets { carries_only(sent.bytes, script) }
 }
 
+spec fn all_report_truly(packets: [Outgoing], poll: Poll) -> Bool {
+  every sent in packets { reports_truly(sent.bytes, poll) }
+}
+
 spec fn count_to(packets: [Outgoing], member: Member) -> Int {
   packets.count(sent => sent.to == member)
 }
@@ -101,6 +109,13 @@ fn Session.add_packets(
   room: Size,
   now: Duration,
 ) {
+  proved require @peers.get(to) == other and other.is_in_touch(now)
+  claim every poll: Poll {
+    if poll.is_sound() and @fits(poll, now) and all_report_truly(old packets, poll) {
+      all_report_truly(packets, poll)
+    }
+  }
+
   claim every member: Member {
     added = count_to(packets, member) - count_to(old packets, member)
     if member == to.member { min(room, 1) <= added <= room } else { added == 0 }
@@ -121,6 +136,11 @@ fn Session.add_packets(
 }
 
 fn Session.packets_for(self, to: Seat, other: Peer, now: Duration) -> List<Packet> {
+  proved require @peers.get(to) == other and other.is_in_touch(now)
+  claim every poll: Poll {
+    if poll.is_sound() and @fits(poll, now) { all_fit(result, poll) }
+  }
+
   // Nobody is flooded, whatever it reports and however long it's silent.
   claim 1 <= result.size <= 25
   claim every script: Script {
@@ -148,6 +168,10 @@ fn Session.packets_for(self, to: Seat, other: Peer, now: Duration) -> List<Packe
       if @follows(script) { all_follow(packets, script) }
     }
 
+    invariant every poll: Poll {
+      if poll.is_sound() and @fits(poll, now) { all_fit(packets, poll) }
+    }
+
     frames = @inbox.frames_from(seat, stalled_at)
     if frames.is_empty() { continue }
     from = other.status.resume_at(seat, stalled_at)
@@ -162,6 +186,13 @@ fn Session.packets_for(self, to: Seat, other: Peer, now: Duration) -> List<Packe
 }
 
 fn Session.status_for(self, to: Seat, other: Peer, now: Duration) -> Status {
+  proved require @peers.get(to) == other and other.is_in_touch(now)
+  claim every poll: Poll {
+    if poll.is_sound() and @fits(poll, now) { result.fits(poll, @seat, to) }
+  } by {
+    status_is_true(self, poll, to, other, result, now)
+  }
+
   missing: List<Seat> = if @stalled_since is none { [] } else { @missing() }
   var partway = missing.filter_map(seat => (seat, try @inbox.partway(seat)))
   if @inbox.partway(to) is some(at) { partway.push_unique((to, at)) }
@@ -184,6 +215,10 @@ pub fn Session.receive(edit self, from: Member, wire: [u8], now: Duration) fails
   claim @inbox.keeps_all_of(old @inbox)
   claim every script: Script {
     if (old self).follows(script) and carries_only(wire, script) { @follows(script) }
+  }
+
+  claim every poll: Poll {
+    if (old self).fits(poll, now) and reports_truly(wire, poll) { @fits(poll, now) }
   }
 
   message = packet.decode(wire, @key) else fail :unreadable

@@ -9,7 +9,7 @@ pub module
 // Nothing that comes from a peer may bring a program down, so each index and sum has to be proved.
 must only panic explicitly
 
-part dropping, exchange, membership, waiting, proofs/agreement
+part dropping, exchange, membership, waiting, proofs/agreement, proofs/voting
 
 import bytes { Bytes }
 import crc
@@ -17,9 +17,11 @@ import ./core/inbox { Inbox }
 import ./core/log { Command, max_delay, tick_after }
 import ./core/outbox { Outbox }
 import ./core/packet {
-  Drop, Packet, Status, all_follow, backlog_window, carries_only, steady_window,
+  Drop, Packet, Status, all_fit, all_follow, backlog_window, carries_only, reports_truly,
+  steady_window,
 }
 import ./core/peer { Parting, Peer }
+import ./core/poll { Poll, are_among, deciding_is_sound, only_members_are_dropped, voting_is_sound }
 import ./core/roster { Roster, Seat, Turn, grants_departures, inputs_among }
 import ./core/script { Script, are_scripted }
 
@@ -80,7 +82,12 @@ pub type Session {
   claim @outbox.sealed.start <= @roster.next_tick
     and @outbox.open_tick() >= @roster.next_tick + @roster.delay
 
-  claim not @vote.has(@seat.member)
+  // A vote is to drop other members, and nobody has been dropped from the next tick yet.
+  claim not @vote.has(@seat.member) and are_ascending(@vote)
+  claim every member in @vote { @roster.has(member) }
+  claim every _, other in @peers {
+    if other.parting is some(parting) and parting.was_dropped { parting.end < @roster.next_tick }
+  }
 
   // Until we leave, the peers that we haven't parted from are just the other members.
   claim every seat, other in @peers {
@@ -264,6 +271,13 @@ pub fn Session.advance(edit self, now: Duration) -> Tick? {
     }
   }
 
+  // It keeps to the rules of a vote, which is what makes members drop the same ones.
+  claim every poll: Poll {
+    if poll.is_sound() and (old self).fits(poll, now) and poll.expects(old @roster, @roster) {
+      @has_kept_to(poll, result, now)
+    }
+  }
+
   released = @complete_tick()
   if released is some(tick) {
     @move_past(tick, now)
@@ -273,15 +287,33 @@ pub fn Session.advance(edit self, now: Duration) -> Tick? {
     @follow_votes(now)
   }
 
+  prove every poll: Poll {
+    if poll.is_sound() and (old self).fits(poll, now) and poll.expects(old @roster, @roster) {
+      @has_kept_to(poll, released, now)
+    }
+  } by {
+    if released is some(tick) {
+      releasing_keeps_to(old self, self, tick, poll, now)
+    } else {
+      voting_keeps_to(old self, self, poll, now)
+    }
+  }
+
   @forget_what_nobody_needs(now)
   released
 }
 
 fn Session.move_past(edit self, tick: Tick, now: Duration) {
   proved require @roster.are_new(tick.joined) and tick.number == @roster.next_tick
+  proved require not @has_left()
   claim @roster.next_tick == old @roster.next_tick + 1
+  claim @has_moved_past(old self, tick)
 
   @roster = @roster.after(tick)
+  prove every seat in @roster.seats {
+    not (old @roster).seats.has(seat) or not tick.dropped.has(seat.member)
+  }
+
   @outbox.seal_before(@roster.next_tick + @roster.delay)
   @stalled_since = none
   @vote.clear()
@@ -289,6 +321,10 @@ fn Session.move_past(edit self, tick: Tick, now: Duration) {
   has_left = not @roster.seats.has(@seat)
   staying: [Seat] = if has_left { [] } else { @roster.seats }
   part_with_peers(edit @peers, tick, staying, now + @options.linger)
+  prove has_left or every seat in @roster.seats {
+    seat == @seat or not (old @roster).seats.has(seat) or is_current(@peers, seat)
+  }
+
   if not has_left { meet_new_peers(edit @peers, edit @inbox, @roster, @seat) }
 }
 
@@ -320,6 +356,9 @@ fn Session.complete_tick(self) -> Tick? {
       and @roster.grants_joins(tick, turns)
       and grants_departures(tick, turns)
   }
+
+  // Whom it drops is a verdict that the vote allows.
+  claim if result is some(tick) { @may_drop(tick.dropped) }
 
   // Unless we've voted to drop someone, it's released just when everyone's frame is here.
   claim if @vote.is_empty() and not @has_left() {

@@ -2,6 +2,7 @@
 import bytes { Bytes }
 import crc
 import ./log { Frame, Member, Position }
+import ./poll { Poll, are_among }
 import ./roster { Seat }
 import ./script { Script, are_scripted, has_part }
 
@@ -38,6 +39,17 @@ pub fn Status.resume_at(self, seat: Seat, tick: Size) -> Position {
   }
 
   Position { tick }
+}
+
+// Whether all that it says of a poll is true. Once the receiver has decided, it needs no verdict.
+pub spec fn Status.fits(self, poll: Poll, from: Seat, to: Seat) -> Bool {
+  if not poll.has(from) or not poll.has(to) or @next_tick < poll.tick() { return true }
+  if @next_tick == poll.tick() { return are_among(@vote, poll.vote_of(from)) }
+  dropped = poll.verdicts.get(from) else return false
+  poll.verdicts.has(to)
+    or (not dropped.has(to.member) and every member: Member {
+      dropped.has(member) == @drops.has(Drop { member, tick: poll.roster.next_tick })
+    })
 }
 
 pub data Drop { member: Member, tick: Size }
@@ -79,6 +91,21 @@ pub spec fn carries_only(wire: [u8], script: Script) -> Bool {
   }
 }
 
+pub spec fn Packet.fits(self, poll: Poll) -> Bool {
+  if @status is some(status) { status.fits(poll, @from, @to) } else { true }
+}
+
+pub spec fn all_fit(packets: [Packet], poll: Poll) -> Bool {
+  every packet in packets { packet.fits(poll) }
+}
+
+// Whether these bytes are a packet that says only what's true of a poll.
+pub spec fn reports_truly(wire: [u8], poll: Poll) -> Bool {
+  wire.size >= checksum_size and any packet: Packet {
+    bytes.spells(wire[..wire.size - checksum_size], packet) and packet.fits(poll)
+  }
+}
+
 const checksum_size = 4
 
 // What README.md's limit sets aside of each packet, for all but its frames.
@@ -98,12 +125,20 @@ pub fn Packet.encode(self, session_key: u32) -> List<u8> {
     if @follows(script) { carries_only(result, script) }
   }
 
+  claim every poll: Poll {
+    if @fits(poll) { reports_truly(result, poll) }
+  }
+
   with_checksum(bytes.encode(self), session_key)
 }
 
 pub fn decode(wire: [u8], session_key: u32) -> Packet? {
   claim every script: Script {
     if carries_only(wire, script) and result is some(packet) { packet.follows(script) }
+  }
+
+  claim every poll: Poll {
+    if reports_truly(wire, poll) and result is some(packet) { packet.fits(poll) }
   }
 
   bytes.try_decode<Packet>(try without_checksum(wire, session_key))
@@ -162,6 +197,10 @@ pub fn pack(
     if all_follow(old packets, script) and are_scripted(script, seat, from.tick, frames) {
       all_follow(packets, script)
     }
+  }
+
+  claim every poll: Poll {
+    if all_fit(old packets, poll) { all_fit(packets, poll) }
   }
 
   // The position comes from a peer, so there may be nothing there.

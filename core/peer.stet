@@ -51,6 +51,10 @@ pub fn Peer.part(edit self, parting: Parting) { @parting = @parting else parting
 
 pub fn Peer.was_dropped(self) -> Bool { @parting?.was_dropped == true }
 
+pub spec fn Peer.was_dropped_from(self, tick: Int) -> Bool {
+  @parting is some(parting) and parting.was_dropped and parting.end == tick
+}
+
 // Whether we still send it packets. It may be waiting to hear that we need nothing more.
 pub fn Peer.is_in_touch(self, now: Duration) -> Bool {
   if @parting is some(parting) {

@@ -88,6 +88,23 @@ pub spec fn Poll.extends(self, earlier: Poll, seat: Seat) -> Bool {
     }
 }
 
+// What's assumed when a member's roster changes: that it gets to this tick with the poll's roster,
+// and that a later newcomer's key, a 32-bit checksum, doesn't give it one of the poll's seats.
+pub spec fn Poll.expects(self, earlier: Roster, later: Roster) -> Bool {
+  if later.next_tick <= @tick() { return later.next_tick < @tick() or later == @roster }
+  every seat: Seat {
+    not @has(seat) or not later.seats.has(seat) or earlier.seats.has(seat)
+  }
+}
+
+pub proof fn only_members_are_dropped(poll: Poll, seat: Seat) {
+  require poll.is_sound()
+
+  claim if poll.verdicts.get(seat) is some(dropped) {
+    every member: Member { not dropped.has(member) or poll.roster.has(member) }
+  }
+}
+
 pub proof fn starts_sound(roster: Roster) { claim Poll.new(roster).is_sound() }
 
 pub proof fn voting_is_sound(poll: Poll, seat: Seat, vote: List<Member>) {
