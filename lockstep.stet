@@ -21,7 +21,9 @@ import ./core/packet {
   steady_window,
 }
 import ./core/peer { Parting, Peer }
-import ./core/poll { Poll, are_among, deciding_is_sound, only_members_are_dropped, voting_is_sound }
+import ./core/poll {
+  Poll, are_among, deciding_is_sound, only_members_are_dropped, verdicts_agree, voting_is_sound,
+}
 import ./core/roster { Roster, Seat, Turn, grants_departures, inputs_among }
 import ./core/script { Script, are_scripted }
 
@@ -132,6 +134,11 @@ pub type Session {
 
   claim every pub method { @seat == old @seat }
 
+  // Scheduling has no bearing on a vote.
+  claim every pub method except [advance, give_up, receive] {
+    @vote == old @vote and identical(@peers, old @peers)
+  }
+
   // Only a released tick changes the members, the delay or the number of the next tick.
   claim every pub method except [advance] { @roster == old @roster }
 
@@ -151,9 +158,23 @@ internal spec fn Session.has_added(self, earlier: Session, command: Command, tic
 
 // Whether every frame that's here is the one that its member sends for its tick.
 internal spec fn Session.follows(self, script: Script) -> Bool {
-  @inbox.follows(script)
-    and are_scripted(script, @seat, @outbox.sealed.start, @outbox.sealed.frames)
+  @inbox.follows(script) and @has_sealed_only(script)
 }
+
+internal spec fn Session.has_sealed_only(self, script: Script) -> Bool {
+  are_scripted(script, @seat, @outbox.sealed.start, @outbox.sealed.frames)
+}
+
+// Whether it has yet to vote, or hear from anyone.
+internal spec fn Session.is_fresh(self) -> Bool {
+  @vote.is_empty()
+    and (every _, other in @peers { other == Peer.new(@roster.next_tick) })
+    and every script: Script { @inbox.follows(script) }
+}
+
+internal spec fn Session.own_seat(self) -> Seat { @seat }
+
+internal spec fn Session.next_roster(self) -> Roster { @roster }
 
 // Whether two sessions are at the same tick, with the same members and the same delay.
 internal spec fn Session.is_level_with(self, other: Session) -> Bool { @roster == other.roster }
@@ -162,7 +183,7 @@ internal spec fn Session.is_level_with(self, other: Session) -> Bool { @roster =
 pub fn Session.new(setup: Setup, me: Member, options: Options = Options {}) -> Session
     fails SetupError {
   claim if succeeds {
-    every tick: Int { result.own_inputs(tick).is_empty() }
+    result.is_fresh() and every tick: Int { result.own_inputs(tick).is_empty() }
   }
 
   members = setup.members.sorted()
@@ -177,9 +198,7 @@ pub fn Session.new(setup: Setup, me: Member, options: Options = Options {}) -> S
 fn start(key: u32, tick_length: TickLength, first: Roster, me: Member, options: Options) -> Session
     fails SetupError {
   claim if succeeds {
-    result.seat.member == me
-      and result.roster == first
-      and every script: Script { result.inbox.follows(script) }
+    result.seat.member == me and result.roster == first and result.is_fresh()
   }
 
   seat = first.seat_of(me) else fail :not_a_member(me)
@@ -273,7 +292,9 @@ pub fn Session.advance(edit self, now: Duration) -> Tick? {
 
   // It keeps to the rules of a vote, which is what makes members drop the same ones.
   claim every poll: Poll {
-    if poll.is_sound() and (old self).fits(poll, now) and poll.expects(old @roster, @roster) {
+    if poll.is_sound()
+        and (old self).fits(poll, now)
+        and poll.expects(@seat, old @roster, @roster) {
       @has_kept_to(poll, result, now)
     }
   }
@@ -288,7 +309,9 @@ pub fn Session.advance(edit self, now: Duration) -> Tick? {
   }
 
   prove every poll: Poll {
-    if poll.is_sound() and (old self).fits(poll, now) and poll.expects(old @roster, @roster) {
+    if poll.is_sound()
+        and (old self).fits(poll, now)
+        and poll.expects(@seat, old @roster, @roster) {
       @has_kept_to(poll, released, now)
     }
   } by {

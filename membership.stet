@@ -42,7 +42,7 @@ pub fn Session.join(welcome: [u8], me: Member, options: Options = Options {}) ->
     fails SetupError {
   claim never panics except [tick_after]
   claim if succeeds {
-    every tick: Int { result.own_inputs(tick).is_empty() }
+    result.is_fresh() and every tick: Int { result.own_inputs(tick).is_empty() }
   }
 
   body = packet.without_checksum(welcome, 0) else fail :unreadable_welcome

@@ -106,6 +106,15 @@ pub spec fn reports_truly(wire: [u8], poll: Poll) -> Bool {
   }
 }
 
+// So a packet may arrive at any later time.
+pub proof fn stays_true(wire: [u8], poll: Poll, later: Poll, mover: Seat) {
+  require reports_truly(wire, poll), later.extends(poll, mover)
+
+  claim reports_truly(wire, later)
+
+  prove every packet: Packet { not packet.fits(poll) or packet.fits(later) }
+}
+
 const checksum_size = 4
 
 // What README.md's limit sets aside of each packet, for all but its frames.

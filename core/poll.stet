@@ -90,11 +90,21 @@ pub spec fn Poll.extends(self, earlier: Poll, seat: Seat) -> Bool {
 
 // What's assumed when a member's roster changes: that it gets to this tick with the poll's roster,
 // and that a later newcomer's key, a 32-bit checksum, doesn't give it one of the poll's seats.
-pub spec fn Poll.expects(self, earlier: Roster, later: Roster) -> Bool {
+pub spec fn Poll.expects(self, own: Seat, earlier: Roster, later: Roster) -> Bool {
+  if not @has(own) { return true }
   if later.next_tick <= @tick() { return later.next_tick < @tick() or later == @roster }
   every seat: Seat {
     not @has(seat) or not later.seats.has(seat) or earlier.seats.has(seat)
   }
+}
+
+// The same, for a session that starts.
+pub spec fn Poll.expects_start(self, seat: Seat, first: Roster) -> Bool {
+  not @has(seat) or first.next_tick < @tick() or first == @roster
+}
+
+pub spec fn Poll.has_nothing_of(self, seat: Seat) -> Bool {
+  @vote_of(seat).is_empty() and not @verdicts.has(seat)
 }
 
 pub proof fn only_members_are_dropped(poll: Poll, seat: Seat) {

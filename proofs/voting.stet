@@ -190,7 +190,9 @@ proof fn releasing_keeps_to(
   poll: Poll,
   now: Duration,
 ) {
-  require poll.is_sound(), earlier.fits(poll, now), poll.expects(earlier.roster, later.roster)
+  require poll.is_sound(),
+    earlier.fits(poll, now),
+    poll.expects(later.seat, earlier.roster, later.roster)
   require earlier.may_drop(tick.dropped), later.has_moved_past(earlier, tick)
 
   claim later.has_kept_to(poll, tick, now)
@@ -216,4 +218,23 @@ proof fn forgetting_fits(earlier: Session, later: Session, poll: Poll, now: Dura
   require later.roster == earlier.roster, later.seat == earlier.seat, later.vote == earlier.vote
 
   claim later.fits(poll, now)
+}
+
+internal proof fn starts_fitting(own: Session, poll: Poll, now: Duration) {
+  require own.is_fresh(), poll.expects_start(own.seat, own.roster), poll.has_nothing_of(own.seat)
+
+  claim own.fits(poll, now)
+}
+
+// Another member's vote or verdict doesn't make a session stop fitting.
+internal proof fn still_fits(own: Session, poll: Poll, later: Poll, mover: Seat, now: Duration) {
+  require own.fits(poll, now), later.extends(poll, mover), own.seat != mover
+
+  claim own.fits(later, now)
+}
+
+internal proof fn fits_later(own: Session, poll: Poll, earlier: Duration, now: Duration) {
+  require own.fits(poll, earlier), earlier <= now
+
+  claim own.fits(poll, now)
 }
