@@ -9,6 +9,7 @@
 //
 // A vote only grows. So if a verdict keeps a member, that member has voted for it, and will drop at
 // least the same members. Two members that keep each other must then have the same verdict.
+// core/poll.stet proves that, and proofs/voting.stet that a session keeps to these rules.
 part of lockstep
 
 // Votes to go on without the members that `stall` names. Peers that are stalled on the same tick
@@ -40,8 +41,6 @@ fn Session.follow_votes(edit self, now: Duration) {
   claim @has_only_voted(old self)
 
   for seat in @voters() {
-    invariant @has_only_voted(old self)
-
     status = @peers[seat].status
     if status.next_tick != @roster.next_tick or @vote.has(seat.member) { continue }
     if not status.vote.has(@seat.member) { @vote_to_drop(status.vote, now) }
@@ -52,6 +51,8 @@ fn Session.follow_votes(edit self, now: Duration) {
 fn Session.verdict(self) -> List<Member>? {
   proved require not @has_left()
   claim never panics
+
+  // Unless it's our own vote, there's a voter for a stall to name.
   claim result is not none or any seat in @voters() { not @has_matched_vote(seat) }
   claim if result is some(dropped) {
     dropped == @vote or any seat in @voters() { not @has_matched_vote(seat) }
@@ -63,6 +64,7 @@ fn Session.verdict(self) -> List<Member>? {
       and every member in dropped { @roster.has(member) }
   }
 
+  // It's reached in one of the two ways above.
   claim every poll: Poll {
     if poll.is_sound()
         and @is_voting_in(poll)
@@ -90,8 +92,6 @@ fn Session.verdict(self) -> List<Member>? {
         if poll.is_sound() and @is_voting_in(poll) and @has_heard_truly(poll) {
           poll.allows(@seat, dropped)
         }
-      } by {
-        may_adopt(self, poll, seat, status, dropped)
       }
 
       return dropped

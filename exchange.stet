@@ -125,12 +125,7 @@ fn Session.add_packets(
     if @follows(script) and all_carry_only(old packets, script) { all_carry_only(packets, script) }
   }
 
-  for i, message in @packets_for(to, other, now).first_items(room) {
-    invariant every member: Member {
-      count_to(packets, member)
-        == count_to(old packets, member) + if member == to.member { i } else { 0 }
-    }
-
+  for message in @packets_for(to, other, now).first_items(room) {
     packets.push(Outgoing { to: to.member, bytes: message.encode(@key) })
   }
 }
@@ -236,8 +231,6 @@ pub fn Session.receive(edit self, from: Member, wire: [u8], now: Duration) fails
   horizon = @roster.next_tick + 2 * max_delay
   var is_arriving = false
   for run in message.runs {
-    invariant every seat: Seat { @inbox.has(seat) == (old @inbox).has(seat) }
-
     held = @inbox.partial_size(run.seat, @roster.next_tick)
     @inbox.accept(run, horizon)
     if @inbox.partial_size(run.seat, @roster.next_tick) != held { is_arriving = true }

@@ -344,9 +344,6 @@ fn Session.move_past(edit self, tick: Tick, now: Duration) {
   has_left = not @roster.seats.has(@seat)
   staying: [Seat] = if has_left { [] } else { @roster.seats }
   part_with_peers(edit @peers, tick, staying, now + @options.linger)
-  prove has_left or every seat in @roster.seats {
-    seat == @seat or not (old @roster).seats.has(seat) or is_current(@peers, seat)
-  }
 
   if not has_left { meet_new_peers(edit @peers, edit @inbox, @roster, @seat) }
 }

@@ -3,12 +3,10 @@
 // into equal rosters again. Users can't import this file.
 import ./core/log { Command }
 import ./core/packet { carries_only, reports_truly, stays_true }
-import ./core/poll { Poll, starts_sound }
+import ./core/poll { Poll }
 import ./core/roster { Roster, Seat }
 import ./core/script { Script }
-import ./lockstep {
-  Member, Options, Session, Setup, Tick, fits_later, starts_fitting, still_fits, ticks_agree,
-}
+import ./lockstep { Member, Options, Session, Setup, Tick, still_fits, ticks_agree }
 
 pub fn start_both(setup: Setup, a: Member, b: Member, options: Options) -> (Session, Session) {
   claim if succeeds { result.0.is_level_with(result.1) }
@@ -124,12 +122,10 @@ pub proof fn releases_agree(game: Match, i: Size, j: Size) {
   spec b = game.releases[j]
   claim a.tick == b.tick or a.drops(b) or b.drops(a)
 
-  prove a.agrees_with(game.poll, game.script) and b.agrees_with(game.poll, game.script)
   lockstep.released_ticks_agree(a.session, a.tick, b.session, b.tick, game.poll, game.script)
 }
 
 pub fn Match.new(roster: Roster, script: Script) -> Match {
-  proof starts_sound(roster)
   Match { poll: proof_only(Poll.new(roster)), script: proof_only(script) }
 }
 
@@ -142,7 +138,6 @@ pub fn Match.add(edit self, session: Session, now: Duration) {
     and session.has_sealed_only(@script)
     and @poll.expects_start(seat, session.next_roster())
     and every player in @players { player.session.own_seat() != seat }
-  prove if is_as_assumed { session.fits(@poll, now) } by { starts_fitting(session, @poll, now) }
   @players.push(Player { session, now })
   @is_as_assumed = proof_only(is_as_assumed)
 }
@@ -150,9 +145,7 @@ pub fn Match.add(edit self, session: Session, now: Duration) {
 pub fn Match.wait(edit self, at: Size, now: Duration) {
   require at < @players.size, @players[at].now <= now
 
-  prove if @is_as_assumed { @players[at].session.fits(@poll, now) } by {
-    fits_later(@players[at].session, @poll, @players[at].now, now)
-  }
+  prove if @is_as_assumed { @players[at].session.fits(@poll, now) }
 
   @players[at].now = now
 }
@@ -203,6 +196,7 @@ pub fn Match.advance(edit self, at: Size) {
   if released is some(tick) { @releases.push(Release { session: earlier, tick }) }
 }
 
+// Stores a session after a call, with what that call added to the poll.
 fn Match.replace(
   edit self,
   at: Size,

@@ -111,8 +111,6 @@ pub proof fn stays_true(wire: [u8], poll: Poll, later: Poll, mover: Seat) {
   require reports_truly(wire, poll), later.extends(poll, mover)
 
   claim reports_truly(wire, later)
-
-  prove every packet: Packet { not packet.fits(poll) or packet.fits(later) }
 }
 
 const checksum_size = 4
@@ -243,7 +241,6 @@ pub fn Packet.add_run(
   if frames.is_empty() { return from }
   var size = bytes.encode(self).size + checksum_size + run_overhead(seat, from, max_size), to = from
   while to.tick < from.tick + frames.size {
-    invariant is_within(to, from.tick, frames) and from <= to
     invariant 0 <= size <= if to == from { 1 << 59 } else { 1 << 60 }
 
     frame = frames[to.tick - from.tick]

@@ -115,8 +115,6 @@ pub proof fn only_members_are_dropped(poll: Poll, seat: Seat) {
   }
 }
 
-pub proof fn starts_sound(roster: Roster) { claim Poll.new(roster).is_sound() }
-
 pub proof fn voting_is_sound(poll: Poll, seat: Seat, vote: List<Member>) {
   require poll.is_sound(), not poll.verdicts.has(seat), are_among(poll.vote_of(seat), vote)
 

@@ -130,22 +130,6 @@ spec fn has_forgotten_safely(
   }
 }
 
-proof fn may_adopt(own: Session, poll: Poll, from: Seat, status: Status, dropped: [Member]) {
-  require poll.is_sound(), own.is_voting_in(poll), poll.has(from), not own.vote.has(from.member)
-  require status.fits(poll, from, own.seat), status.next_tick > poll.tick()
-  require every member: Member {
-    dropped.has(member)
-      == (own.roster.has(member)
-        and member != own.seat.member
-        and status.drops.has(Drop { member, tick: own.roster.next_tick }))
-  }
-
-  claim poll.allows(own.seat, dropped)
-
-  only_members_are_dropped(poll, from)
-  prove poll.has_dropped(from, dropped)
-}
-
 proof fn status_is_true(
   own: Session,
   poll: Poll,
@@ -179,7 +163,6 @@ proof fn voting_keeps_to(earlier: Session, later: Session, poll: Poll, now: Dura
 
   if poll.has(later.seat) and later.roster.next_tick == poll.tick() {
     voting_is_sound(poll, later.seat, later.vote)
-    prove poll.with_vote(later.seat, later.vote).extends(poll, later.seat)
   }
 }
 
@@ -220,21 +203,9 @@ proof fn forgetting_fits(earlier: Session, later: Session, poll: Poll, now: Dura
   claim later.fits(poll, now)
 }
 
-internal proof fn starts_fitting(own: Session, poll: Poll, now: Duration) {
-  require own.is_fresh(), poll.expects_start(own.seat, own.roster), poll.has_nothing_of(own.seat)
-
-  claim own.fits(poll, now)
-}
-
 // Another member's vote or verdict doesn't make a session stop fitting.
 internal proof fn still_fits(own: Session, poll: Poll, later: Poll, mover: Seat, now: Duration) {
   require own.fits(poll, now), later.extends(poll, mover), own.seat != mover
 
   claim own.fits(later, now)
-}
-
-internal proof fn fits_later(own: Session, poll: Poll, earlier: Duration, now: Duration) {
-  require own.fits(poll, earlier), earlier <= now
-
-  claim own.fits(poll, now)
 }
