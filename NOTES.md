@@ -1,7 +1,10 @@
 # Notes
 
 ## Open questions about the spec
-None.
+- Should rule 8 cover a newcomer whose welcome came from the member that crashed? If that member had
+  released the join with inputs that the survivors never got, the newcomer starts from a state that they
+  don't share. Today it's a stranger to them, each side gives up on the other, and it has to be invited
+  again. To prevent that, a welcome would have to wait until everyone had released the join.
 
 ## Rules that must always hold
 1. Everyone gets the same inputs for each tick, in the same member order.
@@ -14,8 +17,9 @@ None.
    again take no longer than the delay.
 8. Within README.md's limit, a crash never makes members that can hear each other drop each other, if
    they wait as long as it advises before giving up.
-9. A peer is sent at most 25 packets at a time. A packet keeps to `packet_size`, unless its header or
-   its single input is too large.
+9. A member is sent at most 25 packets at a time, for all its stays together. A packet keeps to
+   `packet_size`, unless its header or its single input is too large.
+10. No packet causes a panic.
 
 Rules 1, 4 and 5 are about the members that haven't been dropped. Rule 6 lasts for `linger` after a
 departure, and after that a member that's still waiting has to give up.
@@ -27,12 +31,14 @@ departure, and after that a member that's still waiting has to give up.
   memory with a tick's inputs that never end.
 - If several members ask for a delay on one tick, the longest wins. Of one member's requests, the last counts.
 - After the delay is raised, a few ticks have no inputs. After it's lowered, one tick has several.
-- Inputs that are given in a stall gather on one tick, until they come to 16 times `packet_size`, and
-  then on the next. An input that's larger than `packet_size` counts as that size.
+- Inputs that are given in a stall or a pause gather on one tick until they fill 16 packets, and then on
+  the next. Packets are counted with 160 bytes set aside, as in README.md's limit.
 - Tick 0 waits until every first member has been heard from. Packets from a different setup are refused.
 - After `leave`, nothing more can be scheduled.
 - Inviting a current member does nothing, and a newcomer that's invited twice joins once. A member that
-  has gone can be invited again under the same number.
+  has gone can be invited again under the same number, but not on the tick that lists it as left or dropped.
+- While a member that has come back has an earlier stay that's still sent to, its current one gets up to
+  23 packets. The earlier ones take the rest, starting with the one that was heard from last.
 - A welcome can only be had between the tick that lists the join and the next. It's for one session of
   each newcomer, and a member that restarts has to be dropped and invited again.
 - A packet from a member that's unknown or dropped, or for an earlier stay, is ignored without an error.
@@ -42,5 +48,6 @@ departure, and after that a member that's still waiting has to give up.
   someone has already released that tick, nobody is dropped from it. A dropped member isn't told.
 - A vote restarts the stall's timer, and the stall then names those who haven't matched the vote.
 - A stall's timer also restarts when another part of the tick's inputs comes from a member whose inputs
-  take several packets, or when a member that it names is on an earlier tick and has got further.
+  take several packets, or when a member that it names is on an earlier tick and has got further. If it
+  names one that has never been heard from, it restarts whenever a peer has seen anyone catching up.
 - A lead of up to one tick gets no pause. Leads are estimated as if latency were the same both ways.

@@ -48,7 +48,7 @@ network, a change of delay, a join, a departure and a crash.
 | `advance(now)` | Releases the next tick, or returns none. Call it once for each tick of your clock. |
 | `outgoing(now)` | Returns one or more packets for each peer. Send them all after every `advance`, even in a stall. |
 | `receive(from, bytes, now)` | Takes in a packet. If it's refused, nothing has changed. |
-| `pause(now)` | Says how long to put off the next `advance`, if you're running ahead. |
+| `pause(now)` | Says how long to put off the next `advance`, if you're running ahead. A long lead is used up a round trip at a time, so ask after every `advance`. |
 | `stall(now)` | Names whoever is holding up the next tick, and says for how long. The time starts again while they're catching up, or their inputs for it are arriving in parts. |
 | `set_delay(ticks)` | Schedules a delay of 1 to 255 ticks. `round_trip(member)` helps to choose it. |
 | `invite(member)` | Schedules a join. When a tick lists it under `joined`, one member sends the newcomer `welcome()` and the simulation's state, over a reliable channel. |
@@ -62,7 +62,8 @@ long to `linger` after a departure (10 s).
 
 Members are trusted not to lie. Packets have a checksum but no signature, so use a transport that
 tells you who sent them. A member that's dropped while it's still running may have released a few
-ticks that the others release without it, and has to join again.
+ticks that the others release without it, and has to join again. If a member comes back while its
+earlier session is still finishing, give each packet to both sessions.
 
 ## How much input it can carry
 **A member keeps up full speed if the inputs that it gives in one round trip fit in 8 packets,** and
@@ -80,18 +81,18 @@ With the default options that's up to 8,320 bytes in a round trip. For one input
 | 32 ticks (512 ms) | 252 bytes |
 | 64 ticks (1 s) | 122 bytes |
 
-You may keep giving inputs in a stall. They come out together on a few ticks, and twice as many packets
-are allowed until they've got through. So a match at the limit takes about as long to recover from an
-outage as the outage lasted, and a lighter one takes less.
+You may keep giving inputs in a stall or a pause. They come out together on a few ticks, and twice as
+many packets are allowed until they've got through. So a match at the limit takes about as long to
+recover from an outage as the outage lasted, or longer if its members pause. A lighter one takes less.
 
 **Beyond the limit** the match keeps stalling briefly. Beyond twice the limit it slows to a tick
 every round trip or two, and the waiting inputs take ever more time and memory until you give less.
 No input is ever refused, dropped or merged.
 
 `outgoing` has at most 25 packets for a peer: 16 of your inputs, 8 of other members' that it's stalled
-on, and one more if the header leaves no room. A light match on a good link sends one. A stalled
-member's header lists everyone that it's waiting for, at up to 14 bytes each, and isn't split. So in a
-match of over a hundred or so, raise `packet_size`.
+on, and one more if the header leaves no room. If it has left and come back, its stays share those 25.
+A light match on a good link sends one. A stalled member's header lists everyone that it's waiting for,
+at up to 14 bytes each, and isn't split. So in a match of over a hundred or so, raise `packet_size`.
 
 Before you `give_up`, let a stall last at least ten round trips, and one more for each member. If
 members join during the match, let it last longer than the delay too.
@@ -101,22 +102,37 @@ members join during the match, let it last longer than the delay too.
   returned, if you advance that far. No change of delay, or any other call, drops, repeats or moves it.
 - **An input that's been sent can't be changed.** Packets hold only inputs that are sealed or were
   received, no call changes a sealed tick, and no packet replaces an input that's waiting to be released.
-- **Members release identical ticks.** The first members start level, and a newcomer starts level with
-  the member that welcomed it. Packets that are late, repeated or out of order only give a member what
-  the others really sent. Two members that are level then release the same tick and are level again, as
-  long as they drop the same members from it. These steps are each proved, in proved.stet. Whole
-  sessions are only tested.
+- **Members release identical ticks.** If a tick's members reach it level, with the same members and
+  delay, then any two release the same tick unless one drops the other. That's proved for any number of
+  sessions making any calls in any order, however rashly they give up, with packets that are lost, late,
+  repeated or out of order (`releases_agree` in proved.stet).
+- **Members stay level.** The first members start level, a newcomer starts level with the member that
+  welcomed it, and members that release the same tick are level again.
+- **A tick's delay, joins and departures are the ones that were asked for,** by the members that it
+  keeps. A request stays on the tick that its call returned, and takes effect from the next.
+- **No packet or welcome can cause a panic,** whatever its bytes, either at once or in a later call. The
+  exceptions are running out of memory, and counting up to tick 2^56.
 - No tick is skipped or repeated. Each has the inputs of every member that isn't dropped, once each, in
   ascending order of member. Unless there's a vote to drop someone, it's released just when they're all there.
-- Before a vote, a stall that's reported names exactly the members whose inputs are missing. A member
-  that isn't ahead of any peer's last report is never told to pause.
-- No more than 25 packets are built for a peer at a time, whatever it reports and however long it's silent.
+- A stall always names someone. Before a vote, it names exactly the members whose inputs are missing.
+- A member that isn't ahead of any peer's last report is never told to pause. No pause is longer than
+  both a tick and the longest round trip that's been estimated.
+- `outgoing` has no more than 25 packets for a member, whatever it reports, however long it's silent and
+  however often it has come back. Until you've left, it has at least one for each other member.
+
+The proof of identical ticks stops here:
+- It's about one tick, which may be any. Going from each tick to the next, by staying level, is a step
+  that the prover doesn't check. It doesn't cover the later ticks of members that still list someone
+  who has already dropped them.
+- It assumes that every packet that's taken in was really sent, that no clock goes back, and that no two
+  sessions have the same member number and key. A key is a 32-bit checksum, which changes with each join.
 
 ## What's only tested
 These run on a simulated network that loses, repeats, reorders and damages packets, or as examples.
-- Members that keep each other drop the same members, however rashly anyone gives up.
-- The session goes on once packets get through, and a damaged packet is refused.
+- Whole sessions agree from start to end, as members leave and come back, and on both sides of a split.
+- The session goes on once packets get through, a good packet is accepted, and a damaged one is refused.
 - A match within the limit runs at full speed, and one that was at full speed gets back to it after an outage.
-- Members that outlive a crash, and wait ten round trips, drop only those that crashed.
-- The delay, the joins and the departures that a tick announces are the ones that were asked for.
-- The length of a pause, the size of a packet, that old inputs are freed, and that no packet causes a panic.
+- Members that outlive a crash, and wait as long as this page advises, drop only those that crashed.
+- Those two are also tested with loads up to the limit, on bad links, while members pause, join, leave
+  and change the delay. Such matches start with two to four members.
+- The exact length of a pause, the estimate of a round trip, the size of a packet, and that old inputs are freed.
