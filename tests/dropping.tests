@@ -87,8 +87,16 @@ test "survivors drop just those who crashed, even one that crashes during the vo
   expect_agreement(net)
 }
 
-// Members give up at once here, and on peers that are only slow, so most runs split the session.
 test "members that keep each other agree, however rashly anyone gives up" (seed: Int) {
+  run_rash_match(seed)
+}
+
+test "they agree while a dropped member runs on beside a later stay of its number" {
+  run_rash_match(-5)
+}
+
+// Members give up at once here, and on peers that are only slow, so most runs split the session.
+fn run_rash_match(seed: Int) {
   var net = Network.new(seed, 5, stormy)
   for _ in 0..120 {
     stay = net.anyone()
@@ -127,7 +135,12 @@ fn expect_agreement(net: Network) {
         other = net.stay_of(each.member, player, tick.number)
         expect each.inputs == (other.inputs.get(tick.number) else [])
         theirs = other.released.get(tick.number - other.first_tick) else continue
-        if theirs.members.any(kept => kept.member == me) { expect theirs == tick }
+        if not theirs.members.any(kept => kept.member == me) { continue }
+
+        // It may have dropped this stay, and have let a later one in.
+        if net.stay_of(me, other, tick.number).first_tick == player.first_tick {
+          expect theirs == tick
+        }
       }
     }
   }
