@@ -1,6 +1,7 @@
 // Crashes in matches whose members can't all hear each other, and so rely on what others pass on.
+import random
 import ./helpers { tick_length }
-import ./network { Network, Stay, calm }
+import ./network { Network, Stay, Weather, calm }
 
 fn break_link(edit net: Network, a: Stay, b: Stay) { net.cuts.extend([(a, b), (b, a)]) }
 
@@ -35,4 +36,43 @@ test "a second crash doesn't part two members that reach each other through a th
   }
 
   expect_members(net, [1, 2, 3])
+}
+
+// Each member can still reach an earlier one both ways, so those from 1 to any number stay
+// connected.
+fn break_any_links(edit net: Network) {
+  share = net.rng.float()
+  for member in net.setup.members[1..] {
+    kept = net.rng.between(1, member - 1)
+    for other in 1..member {
+      if other == kept { continue }
+      if net.rng.chance(share) { net.cuts.add((member, other)) }
+      if net.rng.chance(share) { net.cuts.add((other, member)) }
+    }
+  }
+}
+
+test "whichever links are broken, survivors that are connected keep each other" (seed: Int) {
+  set_time_limit(120s)
+  var rng = random.new(seed)
+  count = rng.between(4, 7)
+  weather = Weather { ..calm, loss: 0.2 * rng.float(), jitter: rng.below(2) }
+  var net = Network.new(seed, count, weather, delay: rng.between(1, 8))
+  round_trip = 2 * (weather.latency + weather.jitter) + 1
+  net.patience = tick_length * (10 + count) * round_trip
+  break_any_links(edit net)
+  for victim in reverse rng.between(4, count)..count + 1 {
+    net.run(rng.below(60))
+    net.players[victim].will_crash = true
+    net.players[victim].has_quit = true
+  }
+
+  survivors = net.setup.members.filter(member => not net.players[member].has_quit)
+  while survivors.any(stay => net.players[stay].session.members().size > survivors.size) {
+    expect net.step < 2000
+    net.run(1)
+  }
+
+  expect_members(net, survivors)
+  net.expect_rules()
 }
