@@ -15,8 +15,8 @@
 6. Lost, late, repeated or damaged packets only hold the session up. It goes on once packets get through.
 7. A match that ran at full speed before an outage gets back to full speed after it, and its inputs
    again take no longer than the delay.
-8. Within README.md's limit, a crash never makes members that can hear each other drop each other, if
-   they wait as long as it advises before giving up.
+8. Within README.md's limit, a crash never makes members that can hear each other, directly or through
+   others, drop each other, if they wait as long as it advises before giving up.
 9. A member is sent at most 25 packets at a time, for all its stays together. A packet keeps to
    `packet_size`, unless its header or its single input is too large.
 10. No packet causes a panic.
@@ -42,8 +42,8 @@ departure, and after that a member that's still waiting has to give up.
 - A welcome can only be had between the tick that lists the join and the next. It's for one session of
   each newcomer, and a member that restarts has to be dropped and invited again.
 - A packet from a member that's unknown or dropped, or for an earlier stay, is ignored without an error.
-- A stalled member gets the inputs that it lacks from any peer that has them. So two members that can't
-  reach each other go on slowly through a third.
+- A stalled member gets the inputs and votes that it lacks from any peer that has them. So two members
+  that can't reach each other go on slowly through the others.
 - One member's `give_up` is enough, since the peers that are stalled on the same tick follow it. If
   someone has already released that tick, nobody is dropped from it. A dropped member isn't told.
 - A vote restarts the stall's timer, and the stall then names those who haven't matched the vote.

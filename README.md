@@ -91,8 +91,9 @@ No input is ever refused, dropped or merged.
 
 `outgoing` has at most 25 packets for a peer: 16 of your inputs, 8 of other members' that it's stalled
 on, and one more if the header leaves no room. If it has left and come back, its stays share those 25.
-A light match on a good link sends one. A stalled member's header lists everyone that it's waiting for,
-at up to 14 bytes each, and isn't split. So in a match of over a hundred or so, raise `packet_size`.
+A light match on a good link sends one. A stalled member's header lists everyone that it's waiting for
+or voting with, at up to 14 bytes each, and isn't split. So in a match of over a hundred or so, raise
+`packet_size`.
 
 Before you `give_up`, let a stall last at least ten round trips, and one more for each member. If
 members join during the match, let it last longer than the delay too.

@@ -121,11 +121,34 @@ fn Session.voters(self) -> List<Seat> {
   @seats_without(@vote).filter(seat => seat != @seat)
 }
 
+// Votes are passed on as frames are, or a member that we can't hear would seem not to answer.
 fn Session.has_matched_vote(self, seat: Seat) -> Bool {
+  claim every poll: Poll {
+    if result and poll.has(seat) and @is_voting_in(poll) and @has_heard_truly(poll) {
+      are_among(@vote, poll.vote_of(seat))
+    }
+  }
+
   if @vote.is_empty() { return true }
-  @peers.get(seat) is some(other)
-    and other.status.next_tick == @roster.next_tick
-    and other.status.vote == @vote
+
+  // Once it has released the tick, its verdict counts, which may not be its vote.
+  if @peers.get(seat) is some(voter) and voter.status.next_tick > @roster.next_tick { return false }
+  @peers.any((each, other) => {
+    other.parting is none
+      and other.status.next_tick == @roster.next_tick
+      and other.status.vote == @vote
+      and (each == seat or other.status.backers.has(seat.member))
+  })
+}
+
+// The others that are known to have cast the same vote as ours.
+fn Session.backers(self) -> List<Member> {
+  claim every poll: Poll {
+    if @is_voting_in(poll) and @has_heard_truly(poll) { poll.have_voted(result, @vote) }
+  }
+
+  if @vote.is_empty() { return [] }
+  @voters().filter(seat => @has_matched_vote(seat)).map(seat => seat.member)
 }
 
 // Our verdicts from this tick on. A dropped peer is remembered until everyone has passed its tick.

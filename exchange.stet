@@ -49,6 +49,7 @@ pub fn Session.outgoing(self, now: Duration) -> List<Outgoing> {
 
   var packets = List<Outgoing>()
   lingering = @lingering(now)
+  backers = @backers()
   for seat, other in @peers {
     invariant every member: Member { count_to(packets, member) <= 25 }
     invariant every each, held in @peers {
@@ -58,7 +59,7 @@ pub fn Session.outgoing(self, now: Duration) -> List<Outgoing> {
     if other.parting is not none { continue }
     has_come_back = lingering.any(earlier => earlier.member == seat.member)
     room = if has_come_back { max_packets - min_packets } else { max_packets }
-    @add_packets(edit packets, seat, other, room, now)
+    @add_packets(edit packets, seat, other, backers, room, now)
   }
 
   // A member's earlier stays share the room that's left.
@@ -69,7 +70,9 @@ pub fn Session.outgoing(self, now: Duration) -> List<Outgoing> {
     }
 
     room = max_packets - packets.count(sent => sent.to == seat.member)
-    if room > 0 { @add_packets(edit packets, seat, @peers[seat], room, now) }
+    if room > 0 {
+      @add_packets(edit packets, seat, @peers[seat], backers, room, now)
+    }
   }
 
   packets
@@ -106,10 +109,11 @@ fn Session.add_packets(
   edit packets: List<Outgoing>,
   to: Seat,
   other: Peer,
+  backers: [Member],
   room: Size,
   now: Duration,
 ) {
-  proved require @peers.get(to) == other and other.is_in_touch(now)
+  proved require @peers.get(to) == other and other.is_in_touch(now) and backers == @backers()
   claim every poll: Poll {
     if poll.is_sound() and @fits(poll, now) and all_report_truly(old packets, poll) {
       all_report_truly(packets, poll)
@@ -125,13 +129,19 @@ fn Session.add_packets(
     if @follows(script) and all_carry_only(old packets, script) { all_carry_only(packets, script) }
   }
 
-  for message in @packets_for(to, other, now).first_items(room) {
+  for message in @packets_for(to, other, backers, now).first_items(room) {
     packets.push(Outgoing { to: to.member, bytes: message.encode(@key) })
   }
 }
 
-fn Session.packets_for(self, to: Seat, other: Peer, now: Duration) -> List<Packet> {
-  proved require @peers.get(to) == other and other.is_in_touch(now)
+fn Session.packets_for(
+  self,
+  to: Seat,
+  other: Peer,
+  backers: [Member],
+  now: Duration,
+) -> List<Packet> {
+  proved require @peers.get(to) == other and other.is_in_touch(now) and backers == @backers()
   claim every poll: Poll {
     if poll.is_sound() and @fits(poll, now) { all_fit(result, poll) }
   }
@@ -142,7 +152,12 @@ fn Session.packets_for(self, to: Seat, other: Peer, now: Duration) -> List<Packe
     if @follows(script) { all_follow(result, script) }
   }
 
-  first = Packet { from: @seat, to, confirmed: @inbox.end(to), status: @status_for(to, other, now) }
+  first = Packet {
+    from: @seat,
+    to,
+    confirmed: @inbox.end(to),
+    status: @status_for(to, other, backers, now),
+  }
 
   var packets: List<Packet> = [first]
   if not other.needs_us(now) { return packets }
@@ -180,8 +195,8 @@ fn Session.packets_for(self, to: Seat, other: Peer, now: Duration) -> List<Packe
   packets
 }
 
-fn Session.status_for(self, to: Seat, other: Peer, now: Duration) -> Status {
-  proved require @peers.get(to) == other and other.is_in_touch(now)
+fn Session.status_for(self, to: Seat, other: Peer, backers: [Member], now: Duration) -> Status {
+  proved require @peers.get(to) == other and other.is_in_touch(now) and backers == @backers()
   claim every poll: Poll {
     if poll.is_sound() and @fits(poll, now) { result.fits(poll, @seat, to) }
   } by {
@@ -197,6 +212,7 @@ fn Session.status_for(self, to: Seat, other: Peer, now: Duration) -> Status {
     transit: other.transit,
     missing,
     vote: @vote,
+    backers: copy backers,
     drops: @drops_since(other.status.next_tick),
     partway,
     last_catch_up: if other.status.is_stalled() { @last_catch_up } else { none },

@@ -28,6 +28,7 @@ pub data Status {
   // The frames that it has only the start of, from the receiver or from those that it lacks.
   partway: List<(Seat, Position)> = [],
   last_catch_up: Duration? = none,  // If the receiver is stalled, `Session.last_catch_up`.
+  backers: List<Member> = [],       // The others that it knows to have cast the same vote.
 }
 
 pub fn Status.is_stalled(self) -> Bool { not @missing.is_empty() or not @vote.is_empty() }
@@ -44,7 +45,10 @@ pub fn Status.resume_at(self, seat: Seat, tick: Size) -> Position {
 // Whether all that it says of a poll is true. Once the receiver has decided, it needs no verdict.
 pub spec fn Status.fits(self, poll: Poll, from: Seat, to: Seat) -> Bool {
   if not poll.has(from) or not poll.has(to) or @next_tick < poll.tick() { return true }
-  if @next_tick == poll.tick() { return are_among(@vote, poll.vote_of(from)) }
+  if @next_tick == poll.tick() {
+    return are_among(@vote, poll.vote_of(from)) and poll.have_voted(@backers, @vote)
+  }
+
   dropped = poll.verdicts.get(from) else return false
   poll.verdicts.has(to)
     or (not dropped.has(to.member) and every member: Member {

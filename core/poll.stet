@@ -41,6 +41,13 @@ pub spec fn Poll.all_back(self, members: [Member]) -> Bool {
     and every seat: Seat { not @has(seat) or @backs(seat, members) }
 }
 
+// Whether each of these voters has voted to drop at least these members.
+pub spec fn Poll.have_voted(self, voters: [Member], members: [Member]) -> Bool {
+  every seat: Seat {
+    if @has(seat) and voters.has(seat.member) { are_among(members, @vote_of(seat)) }
+  }
+}
+
 spec fn Poll.deciders_back(self, members: [Member]) -> Bool {
   every seat: Seat { not @verdicts.has(seat) or @backs(seat, members) }
 }
