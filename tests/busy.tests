@@ -107,17 +107,35 @@ test "a busy match on bad links drops only those that crashed" (seed: Int) {
   net.expect_rules()
 }
 
-test "a newcomer doesn't drop a member that's still catching up to its join" {
+// Member 3 crashes just as member 1 lets in member 4. Member 2 still lacks a backlog of 3's inputs.
+fn join_during_a_crash(host: Stay, does_1_leave: Bool = false) -> Network {
   loads = List.filled(3, Load { input_size: 1000, inputs: 4 })
   var net = Network.with_loads(0, loads, calm, delay: 12)
   net.patience = 42 * tick_length
   net.pacing = each(Pacing.all)
+  net.host = host
   net.players[3].will_crash = true
   net.cuts.add((3, 2))
   for _ in 0..200 { net.busy_step() }
   net.invite_as(1, 4)
-  while net.players.size < 4 { net.busy_step() }
+  if does_1_leave { net.leave(1) }
+  while not net.players[1].session.members().has(4) { net.busy_step() }
   net.players[3].has_quit = true
   for _ in 0..300 { net.busy_step() }
+  net
+}
+
+test "a newcomer doesn't drop a member that's still catching up to its join" {
+  net = join_during_a_crash(host: 1)
+  for stay in [1, 2, 4] { expect net.players[stay].session.members() == [1, 2, 4] }
+}
+
+test "nor does it if the member that welcomed it has left" {
+  net = join_during_a_crash(host: 1, does_1_leave: true)
+  for stay in [2, 4] { expect net.players[stay].session.members() == [2, 4] }
+}
+
+test "a newcomer isn't dropped while the member that will welcome it is catching up" {
+  net = join_during_a_crash(host: 2)
   for stay in [1, 2, 4] { expect net.players[stay].session.members() == [1, 2, 4] }
 }

@@ -38,6 +38,21 @@ test "a second crash doesn't part two members that reach each other through a th
   expect_members(net, [1, 2, 3])
 }
 
+test "a member that's catching up isn't dropped by one at the far end of a chain" {
+  var net = Network.new(0, 5, calm, delay: 200)
+  net.patience = 50 * tick_length
+  net.run(10)
+  for _ in 0..150 {
+    for stay in 2..=5 { net.run_member(stay) }
+    net.step += 1
+  }
+
+  for (a, b) in [(1, 3), (1, 4), (2, 4)] { break_link(edit net, a, b) }
+  net.players[5].has_quit = true
+  net.run(600)
+  expect_members(net, [1, 2, 3, 4])
+}
+
 // Each member can still reach an earlier one both ways, so those from 1 to any number stay
 // connected.
 fn break_any_links(edit net: Network) {

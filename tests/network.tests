@@ -74,6 +74,7 @@ pub data Network {
   loads: List<Load> = [],
   pacing: Pacing = :never_pauses,
   patience: Duration? = none,  // How long a stall lasts before a member gives up.
+  host: Stay? = none,  // Who sends the welcomes. Otherwise it's the first to release the join.
   step: Int = 0,
   last_slow_step: Int = -1,  // Someone paused or stalled, or an input took longer than the delay.
 }
@@ -144,6 +145,7 @@ pub fn Network.run_member(edit self, stay: Stay) {
     for newcomer in tick.joined {
       // Its last ticks may not be the survivors', and a welcome from those is no way to join them.
       if player.will_crash { continue }
+      if @host is some(host) and host != stay { continue }
       bytes = player.session.welcome() else panic("someone has just joined")
       welcome = Welcome { bytes, joins: player.joins_before(tick.number + 1) }
       _ = @welcomes.get_or_insert((newcomer, tick.number + 1), welcome)
