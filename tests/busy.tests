@@ -97,7 +97,37 @@ test "a busy match on bad links drops only those that crashed" (seed: Int) {
     net.cuts.clear()
   }
 
-  goal = net.players[1].session.next_tick() + 3 * max_delay
+  expect_survivors_go_on(edit net, 3 * max_delay)
+}
+
+test "whoever is behind at a crash is waited for, whoever can see it catch up" (seed: Int) {
+  set_time_limit(120s)
+  var rng = random.new(seed)
+  victim = rng.between(3, 5)
+  round_trip = 2 * calm.latency + 1
+  delay = rng.between(1, 40)
+  var net = Network.with_loads(seed, any_loads(edit rng, victim, round_trip), calm, delay)
+  net.pacing = any_pacing(edit rng)
+  net.host = rng.between(1, victim - 1)
+  net.players[victim].will_crash = true
+  net.cuts.add((victim, rng.between(1, victim - 1)))
+  for _ in 0..rng.below(200) { net.busy_step() }
+
+  // Nobody relies on the last survivor to pass things on, so that's the one that may leave.
+  sponsor = victim - 1
+  net.invite_as(sponsor, victim + 1)
+  if rng.chance(0.5) { net.leave(sponsor) }
+  while not net.players[sponsor].session.members().has(victim + 1) { net.busy_step() }
+
+  if rng.chance(0.5) { net.break_any_links() }
+  net.players[victim].has_quit = true
+  net.patience = tick_length * (10 + victim + 1) * round_trip
+  for edit load in net.loads { load.inputs = 0 }
+  expect_survivors_go_on(edit net, 3 * delay)
+}
+
+fn expect_survivors_go_on(edit net: Network, ticks: Int) {
+  goal = net.players[1].session.next_tick() + ticks
   while survivors(net).any(stay => net.players[stay].session.next_tick() < goal) {
     expect net.step < 3000
     net.busy_step()

@@ -53,20 +53,6 @@ test "a member that's catching up isn't dropped by one at the far end of a chain
   expect_members(net, [1, 2, 3, 4])
 }
 
-// Each member can still reach an earlier one both ways, so those from 1 to any number stay
-// connected.
-fn break_any_links(edit net: Network) {
-  share = net.rng.float()
-  for member in net.setup.members[1..] {
-    kept = net.rng.between(1, member - 1)
-    for other in 1..member {
-      if other == kept { continue }
-      if net.rng.chance(share) { net.cuts.add((member, other)) }
-      if net.rng.chance(share) { net.cuts.add((other, member)) }
-    }
-  }
-}
-
 test "whichever links are broken, survivors that are connected keep each other" (seed: Int) {
   set_time_limit(120s)
   var rng = random.new(seed)
@@ -75,7 +61,7 @@ test "whichever links are broken, survivors that are connected keep each other" 
   var net = Network.new(seed, count, weather, delay: rng.between(1, 8))
   round_trip = 2 * (weather.latency + weather.jitter) + 1
   net.patience = tick_length * (10 + count) * round_trip
-  break_any_links(edit net)
+  net.break_any_links()
   for victim in reverse rng.between(4, count)..count + 1 {
     net.run(rng.below(60))
     net.players[victim].will_crash = true

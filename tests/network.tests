@@ -245,6 +245,20 @@ pub fn Network.cut_off(edit self, member: Member) {
   }
 }
 
+// Each member can still reach an earlier one both ways, so those from 1 to any number stay
+// connected.
+pub fn Network.break_any_links(edit self) {
+  share = @rng.float()
+  for member in @setup.members[1..] {
+    kept = @rng.between(1, member - 1)
+    for other in 1..member {
+      if other == kept { continue }
+      if @rng.chance(share) { @cuts.add((member, other)) }
+      if @rng.chance(share) { @cuts.add((other, member)) }
+    }
+  }
+}
+
 // Which of a member's stays this player shared a tick with.
 pub fn Network.stay_of(self, member: Member, player: Player, tick: Int) -> read Player {
   first_tick = player.joins_before(tick).get(member) else 0
