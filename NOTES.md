@@ -41,13 +41,14 @@ departure, and after that a member that's still waiting has to give up.
   23 packets. The earlier ones take the rest, starting with the one that was heard from last.
 - A welcome can only be had between the tick that lists the join and the next. It's for one session of
   each newcomer, and a member that restarts has to be dropped and invited again.
-- A packet from a member that's unknown or dropped, or for an earlier stay, is ignored without an error.
+- A packet from a member that's unknown or dropped, or for an earlier stay, is ignored without an error,
+  apart from an unknown member's news of headway.
 - A stalled member gets the inputs and votes that it lacks from any peer that has them. So two members
   that can't reach each other go on slowly through the others.
 - One member's `give_up` is enough, since the peers that are stalled on the same tick follow it. If
   someone has already released that tick, nobody is dropped from it. A dropped member isn't told.
 - A vote restarts the stall's timer, and the stall then names those who haven't matched the vote.
-- A stall's timer also restarts when another part of the tick's inputs comes from a member whose inputs
-  take several packets, or when a member that it names is on an earlier tick and has got further. If it
-  names one that has never been heard from, it restarts whenever a peer has seen anyone catching up.
+- A stall's timer also restarts when any member that's stalled, or has left, sees headway: another part
+  of a tick's inputs that take several packets, or a member on an earlier tick getting further. That news
+  is passed on, and a member that leaves on the tick of a join sends it to the newcomer too.
 - A lead of up to one tick gets no pause. Leads are estimated as if latency were the same both ways.

@@ -49,7 +49,7 @@ network, a change of delay, a join, a departure and a crash.
 | `outgoing(now)` | Returns one or more packets for each peer. Send them all after every `advance`, even in a stall. |
 | `receive(from, bytes, now)` | Takes in a packet. If it's refused, nothing has changed. |
 | `pause(now)` | Says how long to put off the next `advance`, if you're running ahead. A long lead is used up a round trip at a time, so ask after every `advance`. |
-| `stall(now)` | Names whoever is holding up the next tick, and says for how long. The time starts again while they're catching up, or their inputs for it are arriving in parts. |
+| `stall(now)` | Names whoever is holding up the next tick, and says for how long. The time starts again while any member is catching up, or is getting a tick's inputs in parts. |
 | `set_delay(ticks)` | Schedules a delay of 1 to 255 ticks. `round_trip(member)` helps to choose it. |
 | `invite(member)` | Schedules a join. When a tick lists it under `joined`, one member sends the newcomer `welcome()` and the simulation's state, over a reliable channel. |
 | `Session.join(welcome, me)` | Starts the newcomer at the next tick, which waits for it. |

@@ -215,7 +215,7 @@ fn Session.status_for(self, to: Seat, other: Peer, backers: [Member], now: Durat
     backers: copy backers,
     drops: @drops_since(other.status.next_tick),
     partway,
-    last_catch_up: if other.status.is_stalled() { @last_catch_up } else { none },
+    headway: @headway,
   }
 }
 
@@ -235,13 +235,18 @@ pub fn Session.receive(edit self, from: Member, wire: [u8], now: Duration) fails
   message = packet.decode(wire, @key) else fail :unreadable
   if message.from.member != from or message.to.member != @seat.member { fail :misaddressed }
 
+  if message.to != @seat { return }
+  reported = message.status?.headway else 0
+
   // It's normal to hear from a newcomer before we've released its join, or from one that's gone.
-  sender = @peers.get(message.from) else return
-  if message.to != @seat or sender.was_dropped() { return }
+  sender = @peers.get(message.from) else {
+    @note_headway(reported, now)
+    return
+  }
+
+  if sender.was_dropped() { return }
   if @refusal(message) is some(reason) { fail reason }
   is_catching_up = sender.is_catching_up(message, @roster.next_tick)
-  reports_catch_up = sender.reports_catch_up(message)
-  if is_catching_up { @last_catch_up = now }
 
   // A peer is seldom more than a delay ahead of us, or stamps more than a delay ahead of itself.
   horizon = @roster.next_tick + 2 * max_delay
@@ -260,12 +265,10 @@ pub fn Session.receive(edit self, from: Member, wire: [u8], now: Duration) fails
     @backlog_end = @outbox.open_tick() + 2
   }
 
-  // Programs give up by a stall's duration, so it leaves out a wait that's getting somewhere.
-  if @stalled_since is none { return }
-  if is_arriving
-      or (is_catching_up and @roster.seats.has(message.from) and @is_waiting_for(message.from))
-      or (reports_catch_up and @is_waiting_for_a_stranger()) {
-    @stalled_since = now
+  @note_headway(reported, now)
+  if (is_arriving or is_catching_up) and (@stalled_since is not none or @has_left()) {
+    // Only a peer that lies can have brought the count to its limit.
+    @note_headway(Size.of(@headway + 1) else @headway, now)
   }
 }
 

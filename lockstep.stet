@@ -75,8 +75,8 @@ pub type Session {
   peers: Map<Seat, Peer>,
   just_joined: List<Member> = [],  // Those whom the last tick let in.
   stalled_since: Duration? = none,
-  last_catch_up: Duration? = none,  // When we last saw a member that's behind us get further.
-  backlog_end: Int = 0,  // Inputs that gathered in a stall or a pause are for ticks before this.
+  headway: Size = 0,        // It rises whenever any member sees that a stall is getting somewhere.
+  backlog_end: Int = 0,     // Inputs that gathered in a stall or a pause are for ticks before this.
   vote: List<Member> = [],  // Whom we want to drop from the next tick, in ascending order.
   is_leaving: Bool = false,
 }
@@ -328,7 +328,7 @@ pub fn Session.advance(edit self, now: Duration) -> Tick? {
 
 fn Session.move_past(edit self, tick: Tick, now: Duration) {
   proved require @roster.are_new(tick.joined) and tick.number == @roster.next_tick
-  proved require not @has_left()
+  proved require not @has_left() and every member in tick.dropped { @roster.has(member) }
   claim @roster.next_tick == old @roster.next_tick + 1
   claim @has_moved_past(old self, tick)
 
@@ -341,11 +341,11 @@ fn Session.move_past(edit self, tick: Tick, now: Duration) {
   @stalled_since = none
   @vote.clear()
   @just_joined = tick.joined
-  has_left = not @roster.seats.has(@seat)
-  staying: [Seat] = if has_left { [] } else { @roster.seats }
-  part_with_peers(edit @peers, tick, staying, now + @options.linger)
 
-  if not has_left { meet_new_peers(edit @peers, edit @inbox, @roster, @seat) }
+  // We meet newcomers even as we leave, since there may be nobody else to tell them of headway.
+  meet_new_peers(edit @peers, edit @inbox, @roster, @seat)
+  staying: [Seat] = if @roster.seats.has(@seat) { @roster.seats } else { [] }
+  part_with_peers(edit @peers, tick, staying, now + @options.linger)
 }
 
 // The next tick, if it's ready to be released.

@@ -4,7 +4,7 @@ part of lockstep
 // The next tick is overdue.
 pub data Stall {
   waiting_for: List<Member>,  // Never empty, and in ascending order.
-  // It starts again while one of them is catching up, or its inputs for the tick come in parts.
+  // It starts again while any member is catching up, or is getting a tick's inputs in parts.
   duration: Duration,
 }
 
@@ -27,7 +27,7 @@ pub fn Session.stall(self, now: Duration) -> Stall? {
 
   since = try @stalled_since
   if @complete_tick() is not none { return none }
-  late = @voters().filter(seat => @is_waiting_for(seat))
+  late = @voters().filter(seat => @frame_of(seat) is none or not @has_matched_vote(seat))
   prove if @vote.is_empty() {
     every seat: Seat {
       late.has(seat) == (@roster.seats.has(seat) and seat != @seat and @frame_of(seat) is none)
@@ -37,17 +37,14 @@ pub fn Session.stall(self, now: Duration) -> Stall? {
   Stall { waiting_for: late.map(seat => seat.member), duration: now - since }
 }
 
-fn Session.is_waiting_for(self, seat: Seat) -> Bool {
-  not @vote.has(seat.member) and (@frame_of(seat) is none or not @has_matched_vote(seat))
-}
-
-// A member sends nothing to a newcomer until it has reached the join. So only the other peers can
-// tell the newcomer that it's on its way.
-fn Session.is_waiting_for_a_stranger(self) -> Bool {
-  proved require not @has_left()
-  claim never panics
-
-  @voters().any(seat => @peers[seat].transit is none and @is_waiting_for(seat))
+// Programs give up by a stall's duration, so it leaves out a wait that's getting somewhere. We
+// can't always see that ourselves: we may have no link to the member that's behind, and a newcomer
+// hears nothing from those that have yet to reach its join. So members pass on the highest count
+// they know.
+fn Session.note_headway(edit self, count: Size, now: Duration) {
+  if count <= @headway { return }
+  @headway = count
+  if @stalled_since is not none { @stalled_since = now }
 }
 
 // The seats whose frames for the next tick aren't here.

@@ -27,11 +27,11 @@ pub data Status {
   drops: List<Drop> = [],
   // The frames that it has only the start of, from the receiver or from those that it lacks.
   partway: List<(Seat, Position)> = [],
-  last_catch_up: Duration? = none,  // If the receiver is stalled, `Session.last_catch_up`.
-  backers: List<Member> = [],       // The others that it knows to have cast the same vote.
+  backers: List<Member> = [],  // The others that it knows to have cast the same vote.
+  headway: Size = 0,           // The sender's `Session.headway`.
 }
 
-pub fn Status.is_stalled(self) -> Bool { not @missing.is_empty() or not @vote.is_empty() }
+Status is Bytes { removed = ["last_catch_up"] }
 
 // Where to go on from in a seat's frames, if the sender has those before this tick.
 pub fn Status.resume_at(self, seat: Seat, tick: Size) -> Position {

@@ -40,12 +40,6 @@ pub fn Peer.is_catching_up(self, packet: Packet, tick: Size) -> Bool {
   status.partway.any(((seat, at)) => at.tick == behind and at > @status.resume_at(seat, behind))
 }
 
-// Whether the packet shows that it has seen some member catching up, since it last said so.
-pub fn Peer.reports_catch_up(self, packet: Packet) -> Bool {
-  seen = packet.status?.last_catch_up else return false
-  if @status.last_catch_up is some(earlier) { seen > earlier } else { true }
-}
-
 // Only the first parting counts, if we both leave.
 pub fn Peer.part(edit self, parting: Parting) { @parting = @parting else parting }
 

@@ -69,6 +69,7 @@ spec fn Session.may_drop(self, dropped: [Member]) -> Bool {
   not @has_left()
     and not dropped.has(@seat.member)
     and are_ascending(dropped)
+    and (every member in dropped { @roster.has(member) })
     and every poll: Poll {
       if poll.is_sound() and @is_voting_in(poll) and @has_heard_truly(poll) {
         poll.allows(@seat, dropped)
@@ -89,9 +90,11 @@ spec fn Session.has_moved_past(self, earlier: Session, tick: Tick) -> Bool {
     and tick.number == earlier.roster.next_tick
     and @roster.next_tick == tick.number + 1
     and every seat: Seat {
-      is_newcomer = @roster.seats.has(seat) and not earlier.roster.seats.has(seat)
+      is_newcomer = @roster.seats.has(seat)
+        and not earlier.roster.seats.has(seat)
+        and not tick.dropped.has(seat.member)
       if @peers.get(seat) is some(other) {
-        (is_newcomer and other == Peer.new(@roster.next_tick))
+        (is_newcomer and is_after(tick, seat, Peer.new(@roster.next_tick), other))
           or (earlier.peers.get(seat) is some(was) and is_after(tick, seat, was, other))
       } else {
         not earlier.peers.has(seat)
