@@ -87,6 +87,20 @@ test "the inputs in README.md's table run at full speed" {
   expect game.is_at_full_speed_from(2 * round_trip)
 }
 
+// Everyone gives as many inputs in each step as the pattern says, over and over.
+fn run_pattern(edit game: Game, pattern: [Size], until: Int) {
+  while game.step < until {
+    for edit player in game.players { player.load.inputs = pattern[game.step % pattern.size] }
+    game.run_to(game.step + 1)
+  }
+}
+
+test "large inputs run at full speed with idle ticks between them" {
+  var game = two_members(1300, latency: 8, delay: 10)
+  run_pattern(edit game, [1, 0], until: 400)
+  expect game.is_at_full_speed_from(50)
+}
+
 test "a match that's far beyond the limit goes on slowly, and speeds up once it eases off" {
   var game = Game.new(List.filled(2, Load { input_size: 1000, inputs: 8 }), latency: 3, delay: 6)
   game.patience = 400ms
