@@ -101,6 +101,30 @@ test "large inputs run at full speed with idle ticks between them" {
   expect game.is_at_full_speed_from(50)
 }
 
+test "the limit holds however a round trip's inputs are spread over its ticks" (seed: Int) {
+  set_time_limit(120s)
+  var rng = random.new(seed)
+  packet_size = if rng.chance(0.5) { 1200 } else { rng.between(160, 1500) }
+  input_size = if rng.chance(0.5) { packet_size - rng.below(160) } else { rng.between(100, 2000) }
+  latency = rng.between(1, 16)
+  var pattern = List<Size>.filled(2 * latency, 0)
+  for _ in 0..inputs_per_round_trip(input_size, packet_size) {
+    pattern[rng.below(pattern.size)] += 1
+  }
+
+  var game = Game.new(List.filled(2, Load { input_size, packet_size }), latency, delay: latency)
+  run_pattern(edit game, pattern, until: 16 * latency)
+  expect game.is_at_full_speed_from(10 * latency)
+
+  outage = rng.between(1, 40)
+  game.cuts.add((0, 1))
+  run_pattern(edit game, pattern, until: game.step + outage)
+  game.cuts.clear()
+  deadline = game.step + 2 * outage + 20 * latency
+  run_pattern(edit game, pattern, until: deadline + 4 * latency)
+  expect game.is_at_full_speed_from(deadline)
+}
+
 test "a match that's far beyond the limit goes on slowly, and speeds up once it eases off" {
   var game = Game.new(List.filled(2, Load { input_size: 1000, inputs: 8 }), latency: 3, delay: 6)
   game.patience = 400ms
