@@ -22,8 +22,11 @@ PacketError is Shown {
   }
 }
 
-// The most packets for one member: our own frames, those that we pass on, and a status.
-const max_packets = backlog_window + steady_window + 1
+// The most packets for our own frames and a status.
+const max_own_packets = backlog_window + 1
+
+// The most packets for one member, with the frames that we pass on.
+const max_packets = max_own_packets + steady_window
 
 // The fewest packets that let a stay get further, since its status may take one to itself.
 const min_packets = 2
@@ -164,16 +167,16 @@ fn Session.packets_for(
   size = @options.packet_size
   window = if other.confirmed < @backlog_end { backlog_window } else { steady_window }
   own = other.status.resume_at(@seat, other.confirmed)
-  packet.pack(edit packets, @seat, own, other.unconfirmed(@outbox.sealed), size, window)
+  packet.pack(edit packets, @seat, own, other.unconfirmed(@outbox.sealed), size, max_own_packets)
+  packets.truncate(packet.count_within(packets, window))
 
   // A stalled peer gets what it lacks from anyone who has it. So when a member falls silent, the
   // rest all stop at the same tick and name that member, and not each other. This has packets to
   // spare of its own, so that neither it nor our own frames can crowd out the other.
   stalled_at = other.status.next_tick
-  var max_count = packet.loaded_count(packets) + steady_window
+  var max_count = packets.size + steady_window
   for seat in other.status.missing {
-    invariant not packets.is_empty() and packet.loaded_count(packets) <= max_count <= 24
-    invariant max_count >= 1
+    invariant 1 <= packets.size <= max_count <= 25
     invariant every script: Script {
       if @follows(script) { all_follow(packets, script) }
     }
@@ -189,7 +192,7 @@ fn Session.packets_for(
 
     // The other seats get the room that's left, or every brief stall in a large match would draw
     // a flood from each peer.
-    max_count = max(packet.loaded_count(packets), 1)
+    max_count = packets.size
   }
 
   packets

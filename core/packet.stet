@@ -166,13 +166,22 @@ pub fn without_checksum(wire: [u8], key: u32) -> [u8]? {
   if wire.be32(body.size) == crc.crc32(key, body) { body } else { none }
 }
 
-// How many of these packets have frames. The first may only have had room for its status.
-pub fn loaded_count(packets: [Packet]) -> Int {
-  if packets.first() is some(first) and first.runs.is_empty() {
-    packets.size - 1
-  } else {
-    packets.size
+// How many of these packets a window lets through. Those without a command don't use it up, such as
+// one for the empty frames between two large inputs.
+pub fn count_within(packets: [Packet], window: Size) -> Size {
+  claim min(window, packets.size) <= result <= packets.size
+
+  var used = 0
+  for i, packet in packets {
+    if packet.has_commands() { used += 1 }
+    if used > window { return i }
   }
+
+  packets.size
+}
+
+fn Packet.has_commands(self) -> Bool {
+  @runs.any(run => run.frames.any(frame => not frame.is_empty()))
 }
 
 // Whether frames for the ticks from `start` on stay within the numbers that a tick can have.
@@ -190,8 +199,7 @@ pub spec fn is_within(at: Position, start: Int, frames: [Frame]) -> Bool {
   }
 }
 
-// Adds these frames to the last packet, and then to new ones, until `max_count` of them have
-// frames.
+// Adds these frames to the last packet, and then to new ones, until there are `max_count` packets.
 pub fn pack(
   edit packets: List<Packet>,
   seat: Seat,
@@ -200,10 +208,9 @@ pub fn pack(
   max_size: Size,
   max_count: Int,
 ) {
-  require not packets.is_empty(), max_count >= 1
+  require not packets.is_empty()
   proved require have_numbers(from.tick, frames)
-  claim not packets.is_empty()
-    and loaded_count(packets) <= max(loaded_count(old packets), max_count)
+  claim 1 <= packets.size <= max(old packets.size, max_count)
   claim every script: Script {
     if all_follow(old packets, script) and are_scripted(script, seat, from.tick, frames) {
       all_follow(packets, script)
@@ -217,7 +224,7 @@ pub fn pack(
   // The position comes from a peer, so there may be nothing there.
   if frames.is_empty() or not (0 <= from.index <= frames[0].size) { return }
   var at = packets[packets.size - 1].add_run(seat, from, frames, max_size)
-  while at.tick < from.tick + frames.size and loaded_count(packets) < max_count {
+  while at.tick < from.tick + frames.size and packets.size < max_count {
     var next = Packet { ..packets[0], status: none, runs: [] }
     at = next.add_run(seat, at, frames[at.tick - from.tick..], max_size)
     packets.push(next)
