@@ -70,6 +70,7 @@ pub data Network {
   welcomes: Map<(Member, Int), Welcome> = Map(),  // By the newcomer and its first tick.
   in_flight: List<InFlight> = [],
   cuts: Set<(Stay, Member)> = Set(),  // Nothing gets from the first of these to the second.
+  detours: Map<(Member, Member), Int> = Map(),  // Extra latency, in that direction only.
   // The members take these in turn, for their steady input and packet size.
   loads: List<Load> = [],
   pacing: Pacing = :never_pauses,
@@ -177,7 +178,8 @@ fn Network.send(edit self, stay: Stay, to: Member, wire: [u8]) {
     var bytes = copy wire
     is_damaged = @rng.chance(@weather.damage)
     if is_damaged { bytes[@rng.below(wire.size)] ^= 0x10 }
-    arrives = @step + @weather.latency + @rng.below(@weather.jitter + 1)
+    latency = @weather.latency + (@detours.get((from, to)) else 0)
+    arrives = @step + latency + @rng.below(@weather.jitter + 1)
     @in_flight.push(InFlight { from, to, bytes, arrives, is_damaged })
   }
 }

@@ -71,6 +71,20 @@ test "loss and jitter don't slow down members that keep time" (seed: Int) {
   expect net.players.map((_, player) => player.paused_steps) == [0, 0, 0]
 }
 
+fn expect_pauses_to_end(edit net: Network) {
+  net.run(400)
+  earlier = net.players.map((_, player) => player.released.size)
+  net.run(100)
+  expect net.players.map((_, player) => player.released.size) == earlier.map(count => count + 100)
+}
+
+test "a link that's slower one way doesn't keep three members pausing in turn" {
+  var net = Network.new(0, 3, calm, delay: 30)
+  net.pacing = each(Pacing.keeps_sending, :sleeps)
+  net.detours[(1, 2)] = 15
+  expect_pauses_to_end(edit net)
+}
+
 test "a round trip is measured although the clocks differ" {
   session = with_head_start(0).players[1].session
   expect session.round_trip(2) == 10 * tick_length
