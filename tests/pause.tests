@@ -1,3 +1,4 @@
+import random
 import ./game { Load }
 import ./helpers { sessions, tick_length }
 import ./network { Network, Pacing, Weather, calm }
@@ -82,6 +83,23 @@ test "a link that's slower one way doesn't keep three members pausing in turn" {
   var net = Network.new(0, 3, calm, delay: 30)
   net.pacing = each(Pacing.keeps_sending, :sleeps)
   net.detours[(1, 2)] = 15
+  expect_pauses_to_end(edit net)
+}
+
+test "pauses come to an end, whatever each link's latency is each way" (seed: Int) {
+  set_time_limit(120s)
+  var rng = random.new(seed)
+  count = rng.between(2, 5)
+  var net = Network.new(seed, count, calm, delay: 60)
+  net.pacing = if rng.chance(0.5) { :keeps_sending } else { :sleeps }
+  for from in 1..=count {
+    for to in 1..=count {
+      if rng.chance(0.5) { net.detours[(from, to)] = rng.below(20) }
+    }
+  }
+
+  net.run(40)
+  for _ in 0..rng.below(20) { net.run_member(1) }
   expect_pauses_to_end(edit net)
 }
 
