@@ -52,3 +52,4 @@ departure, and after that a member that's still waiting has to give up.
   of a tick's inputs that take several packets, or a member on an earlier tick getting further. That news
   is passed on, and a member that leaves on the tick of a join sends it to the newcomer too.
 - A lead of up to one tick gets no pause. Leads are estimated as if latency were the same both ways.
+  A member that also trails a peer takes that off its lead, so those in front pause first.

@@ -65,6 +65,9 @@ pub fn Session.pause(self, now: Duration) -> Duration {
     other.round_trip() is some(round_trip) and result <= round_trip
   }
 
+  // Where a link is slower one way, each of a ring of members can seem to lead the next, which no
+  // pause can cure. So a lead only counts as far as it's more than we trail someone else by.
+  tolerance = @tick_length + @lag(now)
   var longest = 0s
   for _, other in @peers {
     if other.parting is not none { continue }
@@ -72,7 +75,26 @@ pub fn Session.pause(self, now: Duration) -> Duration {
 
     // A program may send nothing in a pause, and the peer may be behind for lack of our frames.
     round_trip = other.round_trip() else continue
-    longest = max(longest, min(lead - @tick_length, max(round_trip, @tick_length)))
+    longest = max(longest, min(lead - tolerance, max(round_trip, @tick_length)))
+  }
+
+  longest
+}
+
+// How far we are behind the peer that's furthest ahead.
+fn Session.lag(self, now: Duration) -> Duration {
+  claim result >= 0s
+
+  var longest = 0s
+  for _, other in @peers {
+    if other.parting is not none { continue }
+    round_trip = other.round_trip() else continue
+
+    // A pause or a few lost packets explain only so much silence. Beyond that, a peer that we've
+    // lost touch with would seem to get ever further ahead.
+    running_until = min(now, other.last_heard() + 4 * max(round_trip, @tick_length))
+    lead = other.lead(@roster.next_tick, @tick_length, running_until) else continue
+    longest = max(longest, 0s - lead)
   }
 
   longest

@@ -44,6 +44,33 @@ test "a long lead is used up a round trip at a time" {
   expect net.players.map((_, player) => player.paused_steps) == [23, 0, 0]
 }
 
+test "pauses bring members with any leads to within a tick of the slowest" (seed: Int) {
+  var rng = random.new(seed)
+  var net = Network.new(seed, 4, Weather { ..calm, latency: rng.between(1, 6) }, delay: 30)
+  net.run(20)
+  for stay in 2..=4 {
+    for _ in 0..rng.below(20) { net.run_member(stay) }
+  }
+
+  net.run(20)
+  net.pacing = if rng.chance(0.5) { :keeps_sending } else { :sleeps }
+  slowest = net.players[1].released.size + 100
+  net.run(100)
+  expect net.players[1].released.size == slowest
+  expect net.players.all((_, player) => slowest <= player.released.size <= slowest + 1)
+}
+
+test "a peer that has long been silent doesn't stop a member from pausing for another" {
+  var net = Network.new(0, 3, calm, delay: 100)
+  net.run(20)
+  net.cuts.add((2, 1))
+  net.run(5)
+  net.step += 50
+  for _ in 0..8 { net.run_member(1) }
+  net.run(20)
+  expect pause_of(net, 1) == 2 * tick_length
+}
+
 test "the inputs that gather in a pause don't keep a match slow" {
   loads = [Load { input_size: 1000, inputs: 2 }, Load { input_size: 8 }]
   var net = Network.with_loads(0, loads, Weather { ..calm, latency: 2 }, delay: each(7, 40))
