@@ -5,6 +5,13 @@
   released the join with inputs that the survivors never got, the newcomer starts from a state that they
   don't share. Today it's a stranger to them, each side gives up on the other, and it has to be invited
   again. To prevent that, a welcome would have to wait until everyone had released the join.
+- Should `add_input` refuse or split an input that's too large for the transport? Today it takes any
+  size, so 70 KB over UDP stalls the match until that member is dropped.
+- Should `is_finished` say whether the peers got the last tick? Today it also turns true when `linger`
+  runs out, and the others may then drop that member from ticks that it has released.
+- Should a dropped member be told? Today it gives up on the rest in turn, and goes on alone.
+- Should memory be bounded while two members can't reach each other? Today each keeps every input from
+  the time that their link broke, in case the other needs it.
 
 ## Rules that must always hold
 1. Everyone gets the same inputs for each tick, in the same member order.

@@ -67,16 +67,19 @@ earlier session is still finishing, give each packet to both sessions.
 
 ## How much input it can carry
 **A member keeps up full speed if the inputs that it gives in one round trip fit in 8 packets,** and
-the delay covers the latency. A packet holds `packet_size` less 160 bytes, and each input takes 8 bytes
-more than its size. An input is never split, so one that's too large gets a larger packet to itself,
-and counts as one. Take the round trip to the furthest peer, and add a tick for its reply to be sent.
-Go by the smallest `packet_size` in the match, since any member may have to pass on another's inputs.
+the delay is at least half a round trip. Take the round trip to the furthest peer, and add two ticks,
+since a packet may wait a tick at each end before it's used. A packet holds `packet_size` less
+160 bytes, so choose more than that, and each input takes 8 bytes more than its size. Go by the smallest
+`packet_size` in the match, since any member may have to pass on another's inputs.
+
+An input is never split, so one that's too large gets a larger packet to itself, and counts as one.
+If your transport can't carry that packet, the match stalls until its member is dropped.
 
 With the default options that's up to 8,320 bytes in a round trip. For one input on each tick of 16 ms:
 
 | Round trip | Largest input |
 |-|-|
-| 8 ticks (128 ms) | any |
+| 8 ticks (128 ms) | any that your transport carries |
 | 16 ticks (256 ms) | 512 bytes |
 | 32 ticks (512 ms) | 252 bytes |
 | 64 ticks (1 s) | 122 bytes |
@@ -84,6 +87,7 @@ With the default options that's up to 8,320 bytes in a round trip. For one input
 You may keep giving inputs in a stall or a pause. They come out together on a few ticks, and twice as
 many packets are allowed until they've got through. So a match at the limit takes about as long to
 recover from an outage as the outage lasted, or longer if its members pause. A lighter one takes less.
+Lowering the delay gathers inputs too, which can stall a busy match briefly.
 
 **Beyond the limit** the match keeps stalling briefly. Beyond twice the limit it slows to a tick
 every round trip or two, and the waiting inputs take ever more time and memory until you give less.
@@ -92,11 +96,11 @@ No input is ever refused, dropped or merged.
 `outgoing` has at most 25 packets for a peer: 16 of your inputs, 8 of other members' that it's stalled
 on, and one more if the header leaves no room. If it has left and come back, its stays share those 25.
 A light match on a good link sends one. A stalled member's header lists everyone that it's waiting for
-or voting with, at up to 14 bytes each, and isn't split. So in a match of over a hundred or so, raise
-`packet_size`.
+or voting with, at up to 14 bytes each, and isn't split. So in a match of over 75, raise `packet_size`.
 
 Before you `give_up`, let a stall last at least ten round trips, and one more for each member. If
-members join during the match, let it last longer than the delay too.
+members join during the match, let it last longer than the delay too, plus the time that a newcomer takes
+to get its welcome and start.
 
 ## What's proved
 - **Each of your inputs comes out of your session once,** in order, on the tick that `add_input`
@@ -115,9 +119,9 @@ members join during the match, let it last longer than the delay too.
   exceptions are running out of memory, and counting up to tick 2^56.
 - No tick is skipped or repeated. Each has the inputs of every member that isn't dropped, once each, in
   ascending order of member. Unless there's a vote to drop someone, it's released just when they're all there.
-- A stall always names someone. Before a vote, it names exactly the members whose inputs are missing.
-- A member that isn't ahead of any peer's last report is never told to pause. No pause is longer than
-  both a tick and the longest round trip that's been estimated.
+- A stall that's reported names someone. Before a vote, it names exactly the members whose inputs are missing.
+- A pause is at most the longest round trip that's been estimated, or a tick if that's longer. Who is
+  told to pause in a running match is only tested.
 - `outgoing` has no more than 25 packets for a member, whatever it reports, however long it's silent and
   however often it has come back. Until you've left, it has at least one for each other member.
 
@@ -127,6 +131,7 @@ The proof of identical ticks stops here:
   who has already dropped them.
 - It assumes that every packet that's taken in was really sent, that no clock goes back, and that no two
   sessions have the same member number and key. A key is a 32-bit checksum, which changes with each join.
+  So never start a member twice from one setup or welcome, as after a restart. It has to join again.
 
 ## What's only tested
 These run on a simulated network that loses, repeats, reorders and damages packets, or as examples.
@@ -136,4 +141,7 @@ These run on a simulated network that loses, repeats, reorders and damages packe
 - Members that outlive a crash, and wait as long as this page advises, drop only those that crashed.
 - Those two are also tested with loads up to the limit, on bad links, while members pause, join, leave
   and change the delay. Such matches start with two to four members.
+- Survivors also keep each other if some can only be reached through others, in matches of up to seven.
+- Pauses use up a lead and then stop, even if links are slower one way than the other.
+- That a stall is reported, and its duration.
 - The exact length of a pause, the estimate of a round trip, the size of a packet, and that old inputs are freed.

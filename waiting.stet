@@ -56,7 +56,7 @@ fn Session.missing(self) -> List<Seat> { @roster.seats.filter(seat => @frame_of(
 pub fn Session.pause(self, now: Duration) -> Duration {
   claim never panics
 
-  // The member that's furthest behind never pauses, so they can't all be waiting for each other.
+  // A member that isn't ahead of any peer's last report never pauses.
   claim result >= 0s
   claim if every _, other in @peers { other.status.next_tick >= @next_tick() } { result == 0s }
 
