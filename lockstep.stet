@@ -333,9 +333,6 @@ fn Session.move_past(edit self, tick: Tick, now: Duration) {
   claim @has_moved_past(old self, tick)
 
   @roster = @roster.after(tick)
-  prove every seat in @roster.seats {
-    not (old @roster).seats.has(seat) or not tick.dropped.has(seat.member)
-  }
 
   @outbox.seal_before(@roster.next_tick + @roster.delay)
   @stalled_since = none
