@@ -75,7 +75,7 @@ since a packet may wait a tick at each end before it's used. A packet holds `pac
 An input is never split, so one that's too large gets a larger packet to itself, and counts as one.
 If your transport can't carry that packet, the match stalls until its member is dropped.
 
-With the default options that's up to 8,320 bytes in a round trip. For one input on each tick of 16 ms:
+The default options allow up to 8,320 bytes in a round trip. For one input on each tick of 16 ms:
 
 | Round trip | Largest input |
 |-|-|
