@@ -1,5 +1,6 @@
 import random
 import ./game { Game, Load, any_load, step_length }
+import ./party { Guest, Party }
 
 // Member 2 crashes, and its last packets reach only member 0.
 fn expect_only_2_is_dropped(loads: [Load]) {
@@ -71,4 +72,38 @@ test "whatever the load, those who outlive a crash keep each other" (seed: Int) 
     expect game.step < 3000
     game.run_to(game.step + 1)
   }
+}
+
+// Only 2 gives inputs, and 1 has to get them from 0. Then 0 invites 3 and leaves, and as it
+// releases that tick, 2 crashes.
+fn expect_newcomer_waits(edit party: Party, input_size: Size, patience: Duration, leaves_at: Int) {
+  for me, edit guest in party.guests {
+    guest.patience = patience
+    guest.input_size = if me == 2 { input_size } else { none }
+  }
+
+  party.cuts.add((2, 1))
+  party.run_to(leaves_at)
+  _ = party.guests[0].session.invite(3)
+  _ = party.guests[0].session.leave()
+  session = party.run_to_join(0, newcomer: 3)
+  party.guests.push(Guest { session, input_size: none, patience })
+  party.guests[2].is_frozen = true
+  party.run_to(party.step + 1500)
+  party.expect_together([1, 3])
+  for me in [1, 3] { expect party.guests[me].drops().map(drop => drop.1) == [[2]] }
+}
+
+test "a newcomer waits for a member whose catching up only a host that has left can see" {
+  var party = Party.new(3, delay: 200)
+  expect_newcomer_waits(edit party, input_size: 500, patience: 4s, leaves_at: 1000)
+}
+
+test "it waits whatever the delay and the load, if only a host that has left can see" (seed: Int) {
+  set_time_limit(120s)
+  var rng = random.new(seed)
+  delay = rng.between(1, 120)
+  var party = Party.new(3, delay)
+  patience = step_length * max((10 + 4) * 2 * party.latency, delay + 1)
+  expect_newcomer_waits(edit party, rng.below(1000), patience, rng.between(delay, 6 * delay))
 }
