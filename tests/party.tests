@@ -1,5 +1,6 @@
 // A match whose members may freeze, or give up sooner than the rest. Unlike a Game, it may split.
 import lockstep { Delay, Member, Options, Session, Setup, Tick }
+import random
 import ./game { step_length }
 
 pub data Guest {
@@ -39,6 +40,19 @@ pub fn Party.new(count: Size, delay: Delay = 6, options: Options = Options {}) -
 pub fn Party.separate(edit self, these: [Member], those: [Member]) {
   for a in these {
     for b in those { @cuts.extend([(a, b), (b, a)]) }
+  }
+}
+
+// Each of this many members can still reach an earlier one both ways, so they stay connected.
+pub fn Party.break_any_links(edit self, edit rng: random.Rng, count: Size) {
+  share = if rng.chance(0.3) { 1.0 } else { rng.float() }
+  for member in 1..count {
+    kept = if rng.chance(0.5) { member - 1 } else { rng.below(member) }
+    for other in 0..member {
+      if other == kept { continue }
+      if rng.chance(share) { @cuts.add((member, other)) }
+      if rng.chance(share) { @cuts.add((other, member)) }
+    }
   }
 }
 
