@@ -137,7 +137,7 @@ fn Session.has_matched_vote(self, seat: Seat) -> Bool {
     other.parting is none
       and other.status.next_tick == @roster.next_tick
       and other.status.vote == @vote
-      and (each == seat or other.status.backers.has(seat.member))
+      and (each == seat or other.status.remarks.has(:backer(seat.member)))
   })
 }
 

@@ -215,10 +215,10 @@ fn Session.status_for(self, to: Seat, other: Peer, backers: [Member], now: Durat
     transit: other.transit,
     missing,
     vote: @vote,
-    backers: copy backers,
     drops: @drops_since(other.status.next_tick),
     partway,
     headway: @headway,
+    remarks: backers.map(member => Remark.backer(member)),
   }
 }
 

@@ -17,7 +17,7 @@ import ./core/inbox { Inbox }
 import ./core/log { Command, max_delay, tick_after }
 import ./core/outbox { Outbox }
 import ./core/packet {
-  Drop, Packet, Status, all_fit, all_follow, backlog_window, carries_only, reports_truly,
+  Drop, Packet, Remark, Status, all_fit, all_follow, backlog_window, carries_only, reports_truly,
   steady_window,
 }
 import ./core/peer { Parting, Peer }

@@ -27,11 +27,17 @@ pub data Status {
   drops: List<Drop> = [],
   // The frames that it has only the start of, from the receiver or from those that it lacks.
   partway: List<(Seat, Position)> = [],
-  backers: List<Member> = [],  // The others that it knows to have cast the same vote.
-  headway: Size = 0,           // The sender's `Session.headway`.
+  headway: Size = 0,  // The sender's `Session.headway`.
+  remarks: List<Remark> = [],
 }
 
-Status is Bytes { removed = ["last_catch_up"] }
+Status is Bytes { removed = ["last_catch_up", "backers"] }
+
+// What seldom has to be said. A field of its own would add three bytes to every status.
+pub type Remark =
+  | backer(Member)  // The sender knows this member to have cast the same vote.
+
+Remark is Bytes
 
 // Where to go on from in a seat's frames, if the sender has those before this tick.
 pub fn Status.resume_at(self, seat: Seat, tick: Size) -> Position {
@@ -46,7 +52,11 @@ pub fn Status.resume_at(self, seat: Seat, tick: Size) -> Position {
 pub spec fn Status.fits(self, poll: Poll, from: Seat, to: Seat) -> Bool {
   if not poll.has(from) or not poll.has(to) or @next_tick < poll.tick() { return true }
   if @next_tick == poll.tick() {
-    return are_among(@vote, poll.vote_of(from)) and poll.have_voted(@backers, @vote)
+    return are_among(@vote, poll.vote_of(from)) and every seat: Seat {
+      if poll.has(seat) and @remarks.has(:backer(seat.member)) {
+        are_among(@vote, poll.vote_of(seat))
+      }
+    }
   }
 
   dropped = poll.verdicts.get(from) else return false

@@ -143,7 +143,10 @@ proof fn status_is_true(
 ) {
   require poll.is_sound(), own.fits(poll, now), own.peers.get(to) == other, other.is_in_touch(now)
   require status.next_tick == own.roster.next_tick, status.vote == own.vote
-  require status.backers == own.backers()
+  require every member: Member {
+    status.remarks.has(:backer(member)) == own.backers().has(member)
+  }
+
   require own.are_drops_since(status.drops, other.status.next_tick)
 
   claim status.fits(poll, own.seat, to)

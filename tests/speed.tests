@@ -44,6 +44,14 @@ test "a light match on a good link sends one small packet at a time" {
   expect game.packets_sent == 6000 and game.bytes_sent <= 1_100_000
 }
 
+// The totals are from before packets could ask how far a member has got, or tell of a drop.
+test "a light match on good links doesn't pay for what only other matches have to say" {
+  (inputs, latency, earlier_total) = each((1, 3, 2_173_908), (0, 1, 1_262_916))
+  var game = Game.new(List.filled(4, Load { input_size: 8, inputs }), latency, delay: 6)
+  game.run_to(1000)
+  expect game.packets_sent == 12_000 and game.bytes_sent <= earlier_total * 102 / 100
+}
+
 test "a large light match sends one packet at a time, even as it waits for its first tick" {
   var game = Game.new(List.filled(48, Load { input_size: 8 }), latency: 2, delay: 10)
   game.run_to(8)
