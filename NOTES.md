@@ -10,8 +10,6 @@
 - Should `is_finished` say whether the peers got the last tick? Today it also turns true when `linger`
   runs out, and the others may then drop that member from ticks that it has released.
 - Should a dropped member be told? Today it gives up on the rest in turn, and goes on alone.
-- Should memory be bounded while two members can't reach each other? Today each keeps every input from
-  the time that their link broke, in case the other needs it.
 
 ## Rules that must always hold
 1. Everyone gets the same inputs for each tick, in the same member order.
@@ -27,6 +25,8 @@
 9. A member is sent at most 25 packets at a time, for all its stays together. A packet keeps to
    `packet_size`, unless its header or its single input is too large.
 10. No packet causes a panic.
+11. No input is freed while a member may still need it passed on. So long as all members hear each other,
+    directly or through others, the inputs that everyone has released are freed.
 
 Rules 1, 4 and 5 are about the members that haven't been dropped. Rule 6 lasts for `linger` after a
 departure, and after that a member that's still waiting has to give up.

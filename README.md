@@ -98,6 +98,10 @@ on, and one more if the header leaves no room. If it has left and come back, its
 A light match on a good link sends one. A stalled member's header lists everyone that it's waiting for
 or voting with, at up to 14 bytes each, and isn't split. So in a match of over 75, raise `packet_size`.
 
+Two members that can't reach each other go on more slowly, through those that reach both. They also ask
+those how far the other has got, which adds up to 200 bytes to a header. So a tick's inputs are still freed
+once everyone has released it, but about a delay later than on good links.
+
 Before you `give_up`, let a stall last at least ten round trips, and one more for each member. If
 members join during the match, let it last longer than the delay too, plus the time that a newcomer takes
 to get its welcome and start.

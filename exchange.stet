@@ -52,7 +52,7 @@ pub fn Session.outgoing(self, now: Duration) -> List<Outgoing> {
 
   var packets = List<Outgoing>()
   lingering = @lingering(now)
-  backers = @backers()
+  remarks = @remarks(now)
   for seat, other in @peers {
     invariant every member: Member { count_to(packets, member) <= 25 }
     invariant every each, held in @peers {
@@ -62,7 +62,7 @@ pub fn Session.outgoing(self, now: Duration) -> List<Outgoing> {
     if other.parting is not none { continue }
     has_come_back = lingering.any(earlier => earlier.member == seat.member)
     room = if has_come_back { max_packets - min_packets } else { max_packets }
-    @add_packets(edit packets, seat, other, backers, room, now)
+    @add_packets(edit packets, seat, other, remarks, room, now)
   }
 
   // A member's earlier stays share the room that's left.
@@ -74,7 +74,7 @@ pub fn Session.outgoing(self, now: Duration) -> List<Outgoing> {
 
     room = max_packets - packets.count(sent => sent.to == seat.member)
     if room > 0 {
-      @add_packets(edit packets, seat, @peers[seat], backers, room, now)
+      @add_packets(edit packets, seat, @peers[seat], remarks, room, now)
     }
   }
 
@@ -112,11 +112,11 @@ fn Session.add_packets(
   edit packets: List<Outgoing>,
   to: Seat,
   other: Peer,
-  backers: [Member],
+  remarks: [Remark],
   room: Size,
   now: Duration,
 ) {
-  proved require @peers.get(to) == other and other.is_in_touch(now) and backers == @backers()
+  proved require @peers.get(to) == other and other.is_in_touch(now) and remarks == @remarks(now)
   claim every poll: Poll {
     if poll.is_sound() and @fits(poll, now) and all_report_truly(old packets, poll) {
       all_report_truly(packets, poll)
@@ -132,7 +132,7 @@ fn Session.add_packets(
     if @follows(script) and all_carry_only(old packets, script) { all_carry_only(packets, script) }
   }
 
-  for message in @packets_for(to, other, backers, now).first_items(room) {
+  for message in @packets_for(to, other, remarks, now).first_items(room) {
     packets.push(Outgoing { to: to.member, bytes: message.encode(@key) })
   }
 }
@@ -141,10 +141,10 @@ fn Session.packets_for(
   self,
   to: Seat,
   other: Peer,
-  backers: [Member],
+  remarks: [Remark],
   now: Duration,
 ) -> List<Packet> {
-  proved require @peers.get(to) == other and other.is_in_touch(now) and backers == @backers()
+  proved require @peers.get(to) == other and other.is_in_touch(now) and remarks == @remarks(now)
   claim every poll: Poll {
     if poll.is_sound() and @fits(poll, now) { all_fit(result, poll) }
   }
@@ -159,7 +159,7 @@ fn Session.packets_for(
     from: @seat,
     to,
     confirmed: @inbox.end(to),
-    status: @status_for(to, other, backers, now),
+    status: @status_for(to, other, remarks, now),
   }
 
   var packets: List<Packet> = [first]
@@ -198,8 +198,13 @@ fn Session.packets_for(
   packets
 }
 
-fn Session.status_for(self, to: Seat, other: Peer, backers: [Member], now: Duration) -> Status {
-  proved require @peers.get(to) == other and other.is_in_touch(now) and backers == @backers()
+// Those that are the same for every peer.
+fn Session.remarks(self, now: Duration) -> List<Remark> {
+  @backers().map(member => Remark.backer(member)) + @questions(now)
+}
+
+fn Session.status_for(self, to: Seat, other: Peer, remarks: [Remark], now: Duration) -> Status {
+  proved require @peers.get(to) == other and other.is_in_touch(now) and remarks == @remarks(now)
   claim every poll: Poll {
     if poll.is_sound() and @fits(poll, now) { result.fits(poll, @seat, to) }
   } by {
@@ -218,7 +223,7 @@ fn Session.status_for(self, to: Seat, other: Peer, backers: [Member], now: Durat
     drops: @drops_since(other.status.next_tick),
     partway,
     headway: @headway,
-    remarks: backers.map(member => Remark.backer(member)),
+    remarks: remarks + @answers_for(other),
   }
 }
 
@@ -261,6 +266,7 @@ pub fn Session.receive(edit self, from: Member, wire: [u8], now: Duration) fails
   }
 
   @peers[message.from].hear(message, now)
+  if message.status is some(status) { @hear_answers(status.remarks) }
 
   // A peer that stalls on our frames makes us pause, now or after the next tick. Inputs gather then
   // as in a stall of our own, and would make it stall again.

@@ -145,36 +145,3 @@ spec fn is_parted_by(tick: Tick, staying: [Seat], seat: Seat, was: Peer, other: 
       parting.end == tick.number + 1 and not staying.has(seat)
     }
 }
-
-// Frames are kept until everyone has released them, since a peer may need us to pass one on.
-fn Session.forget_what_nobody_needs(edit self, now: Duration) {
-  claim identical(@roster, old @roster) and @vote == old @vote and @seat == old @seat
-  claim every poll: Poll {
-    if (old self).fits(poll, now) { @fits(poll, now) }
-  } by {
-    forgetting_fits(old self, self, poll, now)
-  }
-
-  var oldest = @roster.next_tick
-  for _, other in @peers {
-    invariant every seat, each in @peers {
-      _rest.has(seat) or not each.needs_us(now) or oldest <= each.status.next_tick
-    }
-
-    if other.needs_us(now) { oldest = min(oldest, other.status.next_tick) }
-  }
-
-  @outbox.forget_before(oldest)
-  @inbox.forget_before(oldest)
-  gone = @peers.filter_map((seat, other) => if other.is_history(oldest, now) { seat } else { none })
-  prove every seat in gone {
-    @peers.get(seat) is some(other) and is_unneeded(@peers, other, now)
-  }
-
-  for seat in gone {
-    invariant has_forgotten_safely(old @peers, @peers, now)
-
-    @peers.swap_remove(seat)
-    @inbox.close(seat)
-  }
-}

@@ -35,7 +35,9 @@ Status is Bytes { removed = ["last_catch_up", "backers"] }
 
 // What seldom has to be said. A field of its own would add three bytes to every status.
 pub type Remark =
-  | backer(Member)  // The sender knows this member to have cast the same vote.
+  | backer(Member)        // The sender knows this member to have cast the same vote.
+  | how_far(Seat)         // It asks how far this seat has got.
+  | released(Seat, Size)  // It answers that this seat has released the ticks before this one.
 
 Remark is Bytes
 

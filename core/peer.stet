@@ -5,6 +5,10 @@ import ./packet { Packet, Status }
 pub type Peer {
   pub readonly confirmed: Size,  // It needs none of our frames before this tick.
   pub readonly status: Status,
+  // It has released the ticks before this, as it or another peer has told us. Only this is passed
+  // on, since a newcomer starts each status at its own first tick, which the peer may not have
+  // reached.
+  pub readonly released: Size = 0,
   // Our clock when its packets arrive, less its clock when they were sent. That's their latency
   // plus the offset between the clocks. The peer reports the same for the other direction, so the
   // sum of the two is a round trip, and half their difference is the offset.
@@ -28,8 +32,18 @@ pub fn Peer.hear(edit self, packet: Packet, now: Duration) {
   status = packet.status else return
   if @transit is not none and is_older(status, @status) { return }
   @status = status
+  @released = max(@released, status.next_tick)
   @transit = smoothed(@transit, now - status.sent_at)
 }
+
+// Another peer says that this one has released the ticks before this.
+pub fn Peer.hear_of(edit self, released: Size) {
+  @released = max(@released, released)
+  @confirmed = max(@confirmed, released)
+}
+
+// The first tick for which it may need anyone's frame from us.
+pub fn Peer.first_needed(self) -> Size { max(@status.next_tick, @released) }
 
 // Whether it's a member that was behind this tick, and the packet shows that it has got further.
 pub fn Peer.is_catching_up(self, packet: Packet, tick: Size) -> Bool {
@@ -60,7 +74,7 @@ pub fn Peer.is_in_touch(self, now: Duration) -> Bool {
 
 // Whether it may still need frames from us.
 pub fn Peer.needs_us(self, now: Duration) -> Bool {
-  @is_in_touch(now) and not (@parting is some(parting) and @status.next_tick >= parting.end)
+  @is_in_touch(now) and not (@parting is some(parting) and @first_needed() >= parting.end)
 }
 
 // Our frames from `confirmed` on, apart from those for ticks that we won't share.
