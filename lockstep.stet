@@ -9,7 +9,7 @@ pub module
 // Nothing that comes from a peer may bring a program down, so each index and sum has to be proved.
 must only panic explicitly
 
-part dropping, exchange, freeing, membership, waiting, proofs/agreement, proofs/voting
+part dropping, exchange, freeing, membership, telling, waiting, proofs/agreement, proofs/voting
 
 import bytes { Bytes }
 import crc
