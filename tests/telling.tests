@@ -1,5 +1,6 @@
 // A dropped member is told that the others have gone on without it.
-import lockstep { DropNotice, Member }
+import lockstep { DropNotice, Member, Options }
+import random
 import ./game { step_length }
 import ./party { Guest, Party, Sent }
 
@@ -121,4 +122,121 @@ test "two sides that drop each other are never told, and stop sending to each ot
   for me in [2, 3] { expect party.guests[me].drops() == [(103, [0, 1])] }
   party.expect_together([0, 1])
   party.expect_together([2, 3])
+}
+
+// What an onlooker knows of one member's dropping another, from their ticks and packets alone.
+data Drop {
+  notice: DropNotice,
+  step: Int,
+  last_heard: Int,  // When the dropped member's latest packet arrived, if that's since the drop.
+  steps_in_touch: Int = 0,
+  is_due: Bool = false,  // The word has had time to arrive.
+}
+
+// The key is the member that did the dropping, and then the one that it dropped.
+type Drops = Map<(Member, Member), Drop>
+
+fn watch_step(edit party: Party, edit drops: Drops) {
+  step = party.step
+  for packet in party.in_flight {
+    if packet.step + party.latency != step or party.guests[packet.to].is_frozen { continue }
+    if edit drops.get((packet.to, packet.from)) is some(drop) { drop.last_heard = step }
+  }
+
+  party.run_step()
+  for me, guest in party.guests {
+    tick = guest.released.get(guest.session.next_tick() - 1) else continue
+    notice = DropNotice { tick: tick.number, kept: tick.members.map(each => each.member) }
+    for member in tick.dropped {
+      _ = drops.get_or_insert((me, member), Drop { notice, step, last_heard: step })
+    }
+  }
+
+  for (a, b), edit drop in drops {
+    is_apart = party.cuts.has((a, b))
+      or party.cuts.has((b, a))
+      or party.guests[a].is_frozen
+      or party.guests[b].is_frozen
+    drop.steps_in_touch = if is_apart { 0 } else { drop.steps_in_touch + 1 }
+    if drop.steps_in_touch >= 2 * party.latency + 4 { drop.is_due = true }
+  }
+}
+
+fn expect_right_words(party: Party, drops: Drops) {
+  for me in 0..party.guests.size {
+    words = drops.filter_map((pair, drop) => {
+      if pair.1 == me and not drops.has((me, pair.0)) { drop } else { none }
+    })
+
+    given = notice_of(party, me)
+    expect given is none or words.any(word => word.notice == given)
+    for word in words.filter(word => word.is_due) {
+      kept = word.notice.kept
+      expect given is some(best) and (-best.kept.size, best.kept[0]) <= (-kept.size, kept[0])
+    }
+  }
+}
+
+fn expect_few_packets(party: Party, drops: Drops, linger_steps: Int) {
+  for (from, to), drop in drops {
+    sent = party.just_sent.filter(packet => packet.from == from and packet.to == to)
+    expect sent.size <= 1
+    for packet in sent {
+      expect not packet.bytes.contains("iiiiiiii") and packet.step < drop.last_heard + linger_steps
+      if drops.get((to, from)) is some(theirs) {
+        expect packet.step < max(drop.step, theirs.step + party.latency) + linger_steps
+      }
+    }
+  }
+}
+
+test "however a match splits, members get the right word in time, and it changes nothing" (
+  seed: Int,
+) {
+  set_time_limit(120s)
+  var rng = random.new(seed)
+  count = rng.between(2, 6)
+  linger_steps = rng.between(1, 80)
+  var party = Party.new(count, rng.between(1, 8), Options { linger: step_length * linger_steps })
+  party.latency = rng.between(1, 3)
+  for edit guest in party.guests {
+    guest.patience = step_length * [5, 20, 40, 1000][rng.below(4)]
+  }
+
+  // In this copy of the match, nothing passes between two members once one has dropped the other.
+  var untold = copy party, drops: Drops = Map()
+  for _ in 0..6 {
+    sides = List.filled_by(count, _ => rng.below(3))
+    share = [0.0, 0.7, 1.0][rng.below(3)]
+    party.cuts.clear()
+    for a in 0..count {
+      party.guests[a].is_frozen = rng.chance(0.15)
+      untold.guests[a].is_frozen = party.guests[a].is_frozen
+      for b in 0..count {
+        if sides[a] != sides[b] and rng.chance(share) { party.cuts.add((a, b)) }
+      }
+    }
+
+    untold.cuts = party.cuts
+    for _ in 0..rng.below(80) {
+      watch_step(edit party, edit drops)
+      expect_right_words(party, drops)
+      expect_few_packets(party, drops, linger_steps)
+
+      untold.run_step()
+      untold.in_flight.retain(packet => {
+        is_word = drops.get((packet.from, packet.to)) is some(drop) and packet.step >= drop.step
+        not is_word and not drops.has((packet.to, packet.from))
+      })
+
+      now = step_length * party.step
+      for me, guest in party.guests {
+        twin = untold.guests[me].session
+        expect guest.session.stall(now) == twin.stall(now)
+        expect guest.session.pause(now) == twin.pause(now)
+      }
+    }
+  }
+
+  for me, guest in party.guests { expect guest.released == untold.guests[me].released }
 }
