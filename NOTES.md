@@ -9,7 +9,6 @@
   size, so 70 KB over UDP stalls the match until that member is dropped.
 - Should `is_finished` say whether the peers got the last tick? Today it also turns true when `linger`
   runs out, and the others may then drop that member from ticks that it has released.
-- Should a dropped member be told? Today it gives up on the rest in turn, and goes on alone.
 
 ## Rules that must always hold
 1. Everyone gets the same inputs for each tick, in the same member order.
@@ -27,6 +26,10 @@
 10. No packet causes a panic.
 11. No input is freed while a member may still need it passed on. So long as all members hear each other,
     directly or through others, the inputs that everyone has released are freed.
+12. A member is only told that it was dropped if another really released that tick without this stay of it.
+13. Being told never changes which ticks anyone releases.
+14. A dropped stay is sent at most one packet at a time, with no inputs, and none once it has been both
+    dropped and silent for `linger`. It never holds up a stall's timer, a pause or `is_finished`.
 
 Rules 1, 4 and 5 are about the members that haven't been dropped. Rule 6 lasts for `linger` after a
 departure, and after that a member that's still waiting has to give up.
@@ -44,16 +47,21 @@ departure, and after that a member that's still waiting has to give up.
 - After `leave`, nothing more can be scheduled.
 - Inviting a current member does nothing, and a newcomer that's invited twice joins once. A member that
   has gone can be invited again under the same number, but not on the tick that lists it as left or dropped.
-- While a member that has come back has an earlier stay that's still sent to, its current one gets up to
-  23 packets. The earlier ones take the rest, starting with the one that was heard from last.
+- Of the 25 packets for a member that has come back, one is set aside for each dropped stay that's still
+  sent to, up to four, and two for its stays that have left. Those earlier stays also take what the current
+  one doesn't use, starting with the one of each kind that was heard from last.
 - A welcome can only be had between the tick that lists the join and the next. It's for one session of
   each newcomer, and a member that restarts has to be dropped and invited again.
 - A packet from a member that's unknown or dropped, or for an earlier stay, is ignored without an error,
-  apart from an unknown member's news of headway.
+  apart from a notice, and an unknown member's news of headway. A dropped one is answered with a notice.
 - A stalled member gets the inputs and votes that it lacks from any peer that has them. So two members
   that can't reach each other go on slowly through the others.
 - One member's `give_up` is enough, since the peers that are stalled on the same tick follow it. If
-  someone has already released that tick, nobody is dropped from it. A dropped member isn't told.
+  someone has already released that tick, nobody is dropped from it.
+- A notice's `kept` has those that leave on its tick, but not those that join on it.
+- A notice goes by its sender's stay. So it counts if the sender was dropped and has come back, or is a
+  newcomer whose join this member never reached.
+- A member starts sending notices as soon as it drops someone, and stops if that one has dropped it too.
 - A vote restarts the stall's timer, and the stall then names those who haven't matched the vote.
 - A stall's timer also restarts when any member that's stalled, or has left, sees headway: another part
   of a tick's inputs that take several packets, or a member on an earlier tick getting further. That news

@@ -31,9 +31,13 @@ const max_packets = max_own_packets + steady_window
 // The fewest packets that let a stay get further, since its status may take one to itself.
 const min_packets = 2
 
+// The most packets that are set aside for a member's dropped stays. That leaves room for a stay
+// that has left, and for passing frames on to the current one.
+const max_set_aside = steady_window - 2 * min_packets
+
 // One to 25 packets for each peer, which repeat the inputs that it hasn't confirmed. Send these
-// after every `advance`, even one that released nothing. A member that has left is still listed for
-// a while.
+// after every `advance`, even one that released nothing. A member that has left or been dropped is
+// still listed for a while.
 pub fn Session.outgoing(self, now: Duration) -> List<Outgoing> {
   claim never panics
 
@@ -52,6 +56,7 @@ pub fn Session.outgoing(self, now: Duration) -> List<Outgoing> {
 
   var packets = List<Outgoing>()
   lingering = @lingering(now)
+  to_tell = @stays_to_tell(now)
   remarks = @remarks(now)
   for seat, other in @peers {
     invariant every member: Member { count_to(packets, member) <= 25 }
@@ -61,7 +66,7 @@ pub fn Session.outgoing(self, now: Duration) -> List<Outgoing> {
 
     if other.parting is not none { continue }
     has_come_back = lingering.any(earlier => earlier.member == seat.member)
-    room = if has_come_back { max_packets - min_packets } else { max_packets }
+    room = room_beside(to_tell, seat.member) - if has_come_back { min_packets } else { 0 }
     @add_packets(edit packets, seat, other, remarks, room, now)
   }
 
@@ -72,13 +77,29 @@ pub fn Session.outgoing(self, now: Duration) -> List<Outgoing> {
       held.parting is not none or count_to(packets, each.member) >= 1
     }
 
-    room = max_packets - packets.count(sent => sent.to == seat.member)
+    room = room_beside(to_tell, seat.member) - packets.count(sent => sent.to == seat.member)
     if room > 0 {
       @add_packets(edit packets, seat, @peers[seat], remarks, room, now)
     }
   }
 
+  for seat in to_tell {
+    invariant every member: Member { count_to(packets, member) <= 25 }
+    invariant every each, held in @peers {
+      held.parting is not none or count_to(packets, each.member) >= 1
+    }
+
+    if packets.count(sent => sent.to == seat.member) < max_packets {
+      packets.push(@notice_for(seat))
+    }
+  }
+
   packets
+}
+
+// How many packets a member may be sent, besides one for each of its dropped stays.
+fn room_beside(to_tell: [Seat], member: Member) -> Size {
+  max_packets - min(to_tell.count(seat => seat.member == member), max_set_aside)
 }
 
 spec fn all_carry_only(packets: [Outgoing], script: Script) -> Bool {
@@ -244,15 +265,26 @@ pub fn Session.receive(edit self, from: Member, wire: [u8], now: Duration) fails
   if message.from.member != from or message.to.member != @seat.member { fail :misaddressed }
 
   if message.to != @seat { return }
+
+  // A notice isn't answered, or members that have dropped each other would never fall silent.
+  if message.drop_notice() is some(notice) {
+    @notices[message.from] = notice
+    return
+  }
+
+  if edit @dropped.get(message.from) is some(stay) {
+    stay.silent_since = now
+    return
+  }
+
   reported = message.status?.headway else 0
 
-  // It's normal to hear from a newcomer before we've released its join, or from one that's gone.
+  // It's normal to hear from a newcomer before we've released its join, or from one that has left.
   sender = @peers.get(message.from) else {
     @note_headway(reported, now)
     return
   }
 
-  if sender.was_dropped() { return }
   if @refusal(message) is some(reason) { fail reason }
   is_catching_up = sender.is_catching_up(message, @roster.next_tick)
 

@@ -31,6 +31,7 @@ pub type Member = log.Member
 pub type Delay = log.Delay
 pub type Tick = roster.Tick
 pub type MemberInputs = roster.MemberInputs
+pub type DropNotice = packet.DropNotice
 
 // What the first members have to agree on. Sessions whose setups differ refuse each other's
 // packets.
@@ -48,6 +49,7 @@ pub data Options {
   // An input is never split, so a packet is larger if one alone doesn't fit.
   packet_size: Size = 1200,
   // How long to keep sending after a departure, so that both sides can finish their shared ticks.
+  // A dropped member is told so until it has been silent for this long.
   linger: Duration = 10s,
 }
 
@@ -73,7 +75,9 @@ pub type Session {
   outbox: Outbox,
   inbox: Inbox,
   peers: Map<Seat, Peer>,
-  just_joined: List<Member> = [],  // Those whom the last tick let in.
+  dropped: Map<Seat, DroppedStay> = Map(),
+  notices: Map<Seat, DropNotice> = Map(),  // From those that have dropped us.
+  just_joined: List<Member> = [],          // Those whom the last tick let in.
   stalled_since: Duration? = none,
   headway: Size = 0,        // It rises whenever any member sees that a stall is getting somewhere.
   backlog_end: Int = 0,     // Inputs that gathered in a stall or a pause are for ticks before this.
@@ -332,6 +336,7 @@ fn Session.move_past(edit self, tick: Tick, now: Duration) {
   claim @roster.next_tick == old @roster.next_tick + 1
   claim @has_moved_past(old self, tick)
 
+  @record_drops(tick, now)
   @roster = @roster.after(tick)
 
   @outbox.seal_before(@roster.next_tick + @roster.delay)

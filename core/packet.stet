@@ -38,8 +38,17 @@ pub type Remark =
   | backer(Member)        // The sender knows this member to have cast the same vote.
   | how_far(Seat)         // It asks how far this seat has got.
   | released(Seat, Size)  // It answers that this seat has released the ticks before this one.
+  | dropped(DropNotice)   // It has dropped the receiver.
 
-Remark is Bytes
+// A tick that was released without a member.
+pub data DropNotice {
+  tick: Size,
+  kept: List<Member>,  // Those whose inputs it has, in ascending order.
+}
+
+pub fn Packet.drop_notice(self) -> DropNotice? {
+  if (try @status).remarks is [:dropped(notice)] { notice } else { none }
+}
 
 // Where to go on from in a seat's frames, if the sender has those before this tick.
 pub fn Status.resume_at(self, seat: Seat, tick: Size) -> Position {

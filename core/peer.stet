@@ -57,8 +57,6 @@ pub fn Peer.is_catching_up(self, packet: Packet, tick: Size) -> Bool {
 // Only the first parting counts, if we both leave.
 pub fn Peer.part(edit self, parting: Parting) { @parting = @parting else parting }
 
-pub fn Peer.was_dropped(self) -> Bool { @parting?.was_dropped == true }
-
 pub spec fn Peer.was_dropped_from(self, tick: Int) -> Bool {
   @parting is some(parting) and parting.was_dropped and parting.end == tick
 }

@@ -22,7 +22,7 @@ test "one member gives up, and the others follow" {
   deliver(edit all, 2, 1)
   tick = all[0].advance(6s)
   expect tick?.dropped == [3] and all[1].advance(6s) == tick
-  expect all[0].members() == [1, 2] and all[0].outgoing(6s).map(each => each.to) == [2]
+  expect all[0].members() == [1, 2] and all[0].outgoing(6s).map(each => each.to) == [2, 3]
 }
 
 test "nobody is dropped from a tick that someone has already released" {
@@ -110,6 +110,7 @@ fn run_rash_match(seed: Int) {
     if net.rng.chance(0.05) { net.invite(stay) }
     if net.rng.chance(0.01) { net.leave(stay) }
     net.play_step()
+    expect_true_notices(net)
   }
 
   // Nobody is left stuck.
@@ -123,6 +124,19 @@ fn run_rash_match(seed: Int) {
   }
 
   expect_agreement(net)
+}
+
+// Whoever has a notice was dropped as it says, and in this stay.
+fn expect_true_notices(net: Network) {
+  for _, player in net.players {
+    notice = player.session.drop_notice() else continue
+    expect net.players.any((_, other) => {
+      other.released.get(notice.tick - other.first_tick) is some(tick)
+        and tick.dropped.has(player.member)
+        and tick.members.map(each => each.member) == notice.kept
+        and (other.joins_before(tick.number).get(player.member) else 0) == player.first_tick
+    })
+  }
 }
 
 fn expect_agreement(net: Network) {

@@ -25,7 +25,7 @@ pub data Player {
 }
 
 // The first tick of each newcomer's latest stay, as this player saw it.
-fn Player.joins_before(self, number: Int) -> Map<Member, Int> {
+pub fn Player.joins_before(self, number: Int) -> Map<Member, Int> {
   var joins = copy @earlier_joins
   for tick in @released[..number - @first_tick] {
     for member in tick.joined { joins[member] = tick.number + 1 }

@@ -68,3 +68,37 @@ test "a member gets 25 packets for all its stays, and silent ones don't hold up 
   visits.run([returns], 10)
   expect visits.guests[returns].next_tick() == first_tick + 10
 }
+
+// The guest never hears that it was dropped, and runs on beside its next stay.
+fn Visits.drop_and_invite(edit self) {
+  @now += tick_length
+  while @host.members().has(2) {
+    if @host.advance(@now) is none { @host.give_up(@now) }
+  }
+
+  _ = @host.invite(2)
+  for _ in 0..2 { _ = @host.advance(@now) }
+  @guests.push(Session.join(@host.welcome() else panic("2 has just joined"), 2))
+}
+
+test "a dropped stay is told at once, even if the member's other stays could fill all 25 packets" {
+  var visits = Visits.new()
+  drops = each(1, 2, 30)
+  for _ in 0..drops { visits.drop_and_invite() }
+  visits.leave_and_return()
+  visits.fill_16_packets()
+  visits.advance_host()
+  expect visits.host.advance(visits.now) is none
+  expect visits.host.outgoing(visits.now).size == 25
+
+  dropped = each(0, drops - 1)
+  visits.run([dropped], 2)
+  expect visits.guests[dropped].drop_notice()?.kept == [1]
+
+  current = drops + 1
+  first_tick = visits.guests[current].next_tick()
+  visits.run([dropped, drops, current], 10)
+  expect visits.guests[drops].is_finished(visits.now)
+  expect visits.guests[current].next_tick() == first_tick + 10
+  expect visits.guests[current].drop_notice() is none
+}

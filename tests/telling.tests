@@ -124,6 +124,43 @@ test "two sides that drop each other are never told, and stop sending to each ot
   party.expect_together([2, 3])
 }
 
+test "a member that left in an outage is told that it was dropped first, and finishes no sooner" {
+  var party = Party.new(2)
+  party.run_to(100)
+  party.guests[1].input_size = none
+  _ = party.guests[1].session.leave()
+  party.cuts.add((1, 0))
+  party.run_to(300)
+  expect party.guests[1].released[103].left == [1]
+  expect notice_of(party, 1) == DropNotice { tick: 103, kept: [0] }
+  expect not party.guests[1].session.is_finished(step_length * party.step)
+}
+
+test "a member that leaves doesn't wait for one that it's still telling" {
+  var party = with_3_frozen()
+  party.run_to(300)
+  party.guests[3].is_frozen = false
+  party.guests[0].input_size = none
+  _ = party.guests[0].session.leave()
+  party.run_to(330)
+  expect party.just_sent.any(packet => packet.from == 0 and packet.to == 3)
+  expect party.guests[0].session.is_finished(step_length * party.step)
+}
+
+test "word from a member that was dropped and has come back counts again" {
+  var party = Party.new(2)
+  party.guests[1].is_frozen = true
+  party.run_to(200)
+  _ = party.guests[0].session.invite(1)
+  session = party.run_to_join(0, newcomer: 1)
+  party.guests[1] = Guest { session }
+  party.guests[0].is_frozen = true
+  party.run_to(400)
+  party.guests[0].is_frozen = false
+  party.run_to(410)
+  expect notice_of(party, 0)?.kept == [1]
+}
+
 // What an onlooker knows of one member's dropping another, from their ticks and packets alone.
 data Drop {
   notice: DropNotice,
