@@ -137,7 +137,7 @@ fn Session.add_packets(
   room: Size,
   now: Duration,
 ) {
-  proved require @peers.get(to) == other and other.is_in_touch(now) and remarks == @remarks(now)
+  proved require @peers.get(to) == other and other.is_in_touch(now) and @may_tell_anyone(remarks)
   claim every poll: Poll {
     if poll.is_sound() and @fits(poll, now) and all_report_truly(old packets, poll) {
       all_report_truly(packets, poll)
@@ -165,7 +165,7 @@ fn Session.packets_for(
   remarks: [Remark],
   now: Duration,
 ) -> List<Packet> {
-  proved require @peers.get(to) == other and other.is_in_touch(now) and remarks == @remarks(now)
+  proved require @peers.get(to) == other and other.is_in_touch(now) and @may_tell_anyone(remarks)
   claim every poll: Poll {
     if poll.is_sound() and @fits(poll, now) { all_fit(result, poll) }
   }
@@ -221,15 +221,25 @@ fn Session.packets_for(
 
 // Those that are the same for every peer.
 fn Session.remarks(self, now: Duration) -> List<Remark> {
+  claim @may_tell_anyone(result)
+
   @backers().map(member => Remark.backer(member)) + @questions(now)
 }
 
+spec fn Session.may_tell_anyone(self, remarks: [Remark]) -> Bool {
+  @names_backers(remarks) and every remark in remarks { remark is :backer(_) | :how_far(_) }
+}
+
 fn Session.status_for(self, to: Seat, other: Peer, remarks: [Remark], now: Duration) -> Status {
-  proved require @peers.get(to) == other and other.is_in_touch(now) and remarks == @remarks(now)
+  proved require @peers.get(to) == other and other.is_in_touch(now) and @may_tell_anyone(remarks)
   claim every poll: Poll {
     if poll.is_sound() and @fits(poll, now) { result.fits(poll, @seat, to) }
   } by {
     status_is_true(self, poll, to, other, result, now)
+  }
+
+  claim every poll: Poll {
+    if @fits(poll, now) { result.is_shown_by(poll, @seat) }
   }
 
   missing: List<Seat> = if @stalled_since is none { [] } else { @missing() }
@@ -298,7 +308,7 @@ pub fn Session.receive(edit self, from: Member, wire: [u8], now: Duration) fails
   }
 
   @peers[message.from].hear(message, now)
-  if message.status is some(status) { @hear_answers(status.remarks) }
+  if message.status is some(status) { hear_answers(edit @peers, status.remarks) }
 
   // A peer that stalls on our frames makes us pause, now or after the next tick. Inputs gather then
   // as in a stall of our own, and would make it stall again.

@@ -10,6 +10,8 @@ const max_questions = 4
 // A peer's frames run a delay ahead of the status that comes with them. So if we've got further
 // than that, they're reaching us through others, and on good links there's nothing to ask.
 fn Session.questions(self, now: Duration) -> List<Remark> {
+  claim every remark in result { remark is :how_far(_) }
+
   overdue = @roster.next_tick - @roster.delay
   var unheard = @peers.filter_map((seat, other) => {
     if other.needs_us(now) and other.first_needed() < overdue {
@@ -25,6 +27,10 @@ fn Session.questions(self, now: Duration) -> List<Remark> {
 }
 
 fn Session.answers_for(self, asker: Peer) -> List<Remark> {
+  claim every remark in result {
+    remark is :released(seat, end) and @peers.get(seat)?.released == end
+  }
+
   asker.status.remarks.filter_map(remark => {
     if remark is :how_far(seat) {
       Remark.released(seat, (try @peers.get(seat)).released)
@@ -34,9 +40,16 @@ fn Session.answers_for(self, asker: Peer) -> List<Remark> {
   })
 }
 
-fn Session.hear_answers(edit self, remarks: [Remark]) {
+fn hear_answers(edit peers: Map<Seat, Peer>, remarks: [Remark]) {
+  claim have_only_got_further(old peers, peers)
+  claim every poll: Poll {
+    if know_truly(old peers, poll) and every remark in remarks { remark.is_shown_by(poll) } {
+      know_truly(peers, poll)
+    }
+  }
+
   for remark in remarks {
-    if remark is :released(seat, tick) and edit @peers.get(seat) is some(other) {
+    if remark is :released(seat, tick) and edit peers.get(seat) is some(other) {
       other.hear_of(tick)
     }
   }
@@ -49,6 +62,13 @@ fn Session.forget_what_nobody_needs(edit self, now: Duration) {
     if (old self).fits(poll, now) { @fits(poll, now) }
   } by {
     forgetting_fits(old self, self, poll, now)
+  }
+
+  // Nothing of a tick is freed while a peer that we send to has really yet to release it.
+  claim every poll: Poll {
+    if (old self).fits(poll, now) and (old self).is_awaited_in(poll, now) {
+      @still_holds(old self, poll.tick())
+    }
   }
 
   var oldest = @roster.next_tick

@@ -134,7 +134,7 @@ fn part_with_peers(
 
 // Whether this is what a tick makes of a peer.
 spec fn is_parted_by(tick: Tick, staying: [Seat], seat: Seat, was: Peer, other: Peer) -> Bool {
-  if other.status != was.status { return false }
+  if other.status != was.status or other.released != was.released { return false }
   if was.parting is not none { return other.parting == was.parting }
   is_dropped = tick.dropped.has(seat.member)
   parting = other.parting else return staying.has(seat) and not is_dropped

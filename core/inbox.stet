@@ -108,5 +108,11 @@ pub fn Inbox.accept(edit self, run: Run, horizon: Int) {
 }
 
 pub fn Inbox.forget_before(edit self, tick: Size) {
+  claim every seat: Seat {
+    every later: Int {
+      later < tick or @get(seat, later) == (old self).get(seat, later)
+    }
+  }
+
   for _, edit held in @streams { held.forget_before(tick) }
 }

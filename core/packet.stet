@@ -59,7 +59,7 @@ pub fn Status.resume_at(self, seat: Seat, tick: Size) -> Position {
   Position { tick }
 }
 
-// Whether all that it says of a poll is true. Once the receiver has decided, it needs no verdict.
+// Whether what it says of the voting is true. Once the receiver has decided, it needs no verdict.
 pub spec fn Status.fits(self, poll: Poll, from: Seat, to: Seat) -> Bool {
   if not poll.has(from) or not poll.has(to) or @next_tick < poll.tick() { return true }
   if @next_tick == poll.tick() {
@@ -75,6 +75,15 @@ pub spec fn Status.fits(self, poll: Poll, from: Seat, to: Seat) -> Bool {
     or (not dropped.has(to.member) and every member: Member {
       dropped.has(member) == @drops.has(Drop { member, tick: poll.roster.next_tick })
     })
+}
+
+// Whether what it says has been released really has been.
+pub spec fn Status.is_shown_by(self, poll: Poll, from: Seat) -> Bool {
+  poll.shows_release(from, @next_tick) and every remark in @remarks { remark.is_shown_by(poll) }
+}
+
+pub spec fn Remark.is_shown_by(self, poll: Poll) -> Bool {
+  if self is :released(seat, end) { poll.shows_release(seat, end) } else { true }
 }
 
 pub data Drop { member: Member, tick: Size }
@@ -117,7 +126,11 @@ pub spec fn carries_only(wire: [u8], script: Script) -> Bool {
 }
 
 pub spec fn Packet.fits(self, poll: Poll) -> Bool {
-  if @status is some(status) { status.fits(poll, @from, @to) } else { true }
+  if @status is some(status) {
+    status.fits(poll, @from, @to) and status.is_shown_by(poll, @from)
+  } else {
+    true
+  }
 }
 
 pub spec fn all_fit(packets: [Packet], poll: Poll) -> Bool {

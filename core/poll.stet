@@ -110,6 +110,11 @@ pub spec fn Poll.expects_start(self, seat: Seat, first: Roster) -> Bool {
   not @has(seat) or first.next_tick < @tick() or first == @roster
 }
 
+// Whether it's true, as far as this tick shows, that a seat has released the ticks before `end`.
+pub spec fn Poll.shows_release(self, seat: Seat, end: Int) -> Bool {
+  end <= @tick() or not @has(seat) or @verdicts.has(seat)
+}
+
 pub spec fn Poll.has_nothing_of(self, seat: Seat) -> Bool {
   @vote_of(seat).is_empty() and not @verdicts.has(seat)
 }

@@ -4,14 +4,21 @@ part of lockstep
 spec fn are_ascending(members: [Member]) -> Bool { members.strictly_sorted((a, b) => a < b) }
 
 // Whether the poll has this member's vote and verdict right, and all that it has heard and will say
-// about the poll is true. A session that has no seat in the poll always fits it.
+// about the poll is true. A session that has no seat in the poll may still pass on who has released
+// it.
 internal spec fn Session.fits(self, poll: Poll, now: Duration) -> Bool {
+  if not know_truly(@peers, poll) { return false }
   if not poll.has(@seat) { return true }
   if @roster.next_tick > poll.tick() {
     return poll.verdicts.get(@seat) is some(dropped) and can_tell(@peers, poll, dropped, now)
   }
 
   @has_heard_truly(poll) and (@is_voting_in(poll) or @is_yet_to_reach(poll))
+}
+
+// Whether every peer that we take to have released the poll's tick has done so.
+spec fn know_truly(peers: Map<Seat, Peer>, poll: Poll) -> Bool {
+  every seat, other in peers { poll.shows_release(seat, other.released) }
 }
 
 spec fn Session.is_voting_in(self, poll: Poll) -> Bool {
@@ -103,7 +110,7 @@ spec fn Session.has_moved_past(self, earlier: Session, tick: Tick) -> Bool {
 }
 
 spec fn is_after(tick: Tick, seat: Seat, was: Peer, other: Peer) -> Bool {
-  if other.status != was.status { return false }
+  if other.status != was.status or other.released != was.released { return false }
   if was.parting is not none { return other.parting == was.parting }
   if tick.dropped.has(seat.member) { return other.was_dropped_from(tick.number) }
   if other.parting is some(parting) {
@@ -116,7 +123,33 @@ spec fn is_after(tick: Tick, seat: Seat, was: Peer, other: Peer) -> Bool {
 // Whether we've parted from this peer, at a tick that all who still need us have passed.
 spec fn is_unneeded(peers: Map<Seat, Peer>, gone: Peer, now: Duration) -> Bool {
   gone.parting is some(parting) and every _, other in peers {
-    not other.needs_us(now) or parting.end < other.status.next_tick
+    not other.needs_us(now) or parting.end < other.first_needed()
+  }
+}
+
+// Whether a peer that we send to shares the poll's tick with us, and has yet to release it.
+spec fn Session.is_awaited_in(self, poll: Poll, now: Duration) -> Bool {
+  poll.has(@seat) and any seat, other in @peers {
+    poll.has(seat) and not poll.verdicts.has(seat) and other.is_in_touch(now)
+  }
+}
+
+// Whether it has every frame that it had for this tick, from all that take part in it.
+spec fn Session.still_holds(self, earlier: Session, tick: Int) -> Bool {
+  @outbox.sealed.get(tick) == earlier.outbox.sealed.get(tick)
+    and every seat, other in earlier.peers {
+      (other.parting is some(parting) and parting.end <= tick)
+        or @inbox.get(seat, tick) == earlier.inbox.get(seat, tick)
+    }
+}
+
+spec fn have_only_got_further(earlier: Map<Seat, Peer>, later: Map<Seat, Peer>) -> Bool {
+  every seat: Seat {
+    if later.get(seat) is some(other) {
+      earlier.get(seat) is some(was) and other.status == was.status and other.parting == was.parting
+    } else {
+      not earlier.has(seat)
+    }
   }
 }
 
@@ -143,15 +176,19 @@ proof fn status_is_true(
 ) {
   require poll.is_sound(), own.fits(poll, now), own.peers.get(to) == other, other.is_in_touch(now)
   require status.next_tick == own.roster.next_tick, status.vote == own.vote
-  require every member: Member {
-    status.remarks.has(:backer(member)) == own.backers().has(member)
-  }
+  require own.names_backers(status.remarks)
 
   require own.are_drops_since(status.drops, other.status.next_tick)
 
   claim status.fits(poll, own.seat, to)
 
   only_members_are_dropped(poll, own.seat)
+}
+
+spec fn Session.names_backers(self, remarks: [Remark]) -> Bool {
+  every remark in remarks {
+    if remark is :backer(member) { @backers().has(member) }
+  }
 }
 
 spec fn Session.are_drops_since(self, drops: [Drop], tick: Int) -> Bool {
