@@ -239,7 +239,7 @@ fn Session.status_for(self, to: Seat, other: Peer, remarks: [Remark], now: Durat
   }
 
   claim every poll: Poll {
-    if @fits(poll, now) { result.is_shown_by(poll, @seat) }
+    if @fits(poll, now) { result.is_shown_by(poll, @seat, to) }
   }
 
   missing: List<Seat> = if @stalled_since is none { [] } else { @missing() }
@@ -270,6 +270,10 @@ pub fn Session.receive(edit self, from: Member, wire: [u8], now: Duration) fails
   claim every poll: Poll {
     if (old self).fits(poll, now) and reports_truly(wire, poll) { @fits(poll, now) }
   }
+
+  // A packet that brings word of a drop changes nothing else.
+  claim identical(@notices, old @notices)
+    or identical(self, Session { ..old self, notices: @notices })
 
   message = packet.decode(wire, @key) else fail :unreadable
   if message.from.member != from or message.to.member != @seat.member { fail :misaddressed }

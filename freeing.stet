@@ -43,7 +43,9 @@ fn Session.answers_for(self, asker: Peer) -> List<Remark> {
 fn hear_answers(edit peers: Map<Seat, Peer>, remarks: [Remark]) {
   claim have_only_got_further(old peers, peers)
   claim every poll: Poll {
-    if know_truly(old peers, poll) and every remark in remarks { remark.is_shown_by(poll) } {
+    if know_truly(old peers, poll) and every remark in remarks {
+      if remark is :released(seat, end) { poll.shows_release(seat, end) }
+    } {
       know_truly(peers, poll)
     }
   }

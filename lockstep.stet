@@ -17,8 +17,8 @@ import ./core/inbox { Inbox }
 import ./core/log { Command, max_delay, tick_after }
 import ./core/outbox { Outbox }
 import ./core/packet {
-  Drop, Packet, Remark, Status, all_fit, all_follow, backlog_window, carries_only, reports_truly,
-  steady_window,
+  Drop, Packet, Remark, Status, all_fit, all_follow, backlog_window, carries_only, is_true_notice,
+  reports_truly, steady_window,
 }
 import ./core/peer { Parting, Peer }
 import ./core/poll {
@@ -172,6 +172,8 @@ internal spec fn Session.has_sealed_only(self, script: Script) -> Bool {
 // Whether it has yet to vote, or hear from anyone.
 internal spec fn Session.is_fresh(self) -> Bool {
   @vote.is_empty()
+    and @dropped.is_empty()
+    and @notices.is_empty()
     and (every _, other in @peers { other == Peer.new(@roster.next_tick) })
     and every script: Script { @inbox.follows(script) }
 }
@@ -336,7 +338,7 @@ fn Session.move_past(edit self, tick: Tick, now: Duration) {
   claim @roster.next_tick == old @roster.next_tick + 1
   claim @has_moved_past(old self, tick)
 
-  @record_drops(tick, now)
+  record_drops(edit @dropped, @roster, tick, now)
   @roster = @roster.after(tick)
 
   @outbox.seal_before(@roster.next_tick + @roster.delay)

@@ -6,7 +6,7 @@ import ./core/packet { carries_only, reports_truly, stays_true }
 import ./core/poll { Poll }
 import ./core/roster { Roster, Seat }
 import ./core/script { Script }
-import ./lockstep { Member, Options, Session, Setup, Tick, still_fits, ticks_agree }
+import ./lockstep { DropNotice, Member, Options, Session, Setup, Tick, still_fits, ticks_agree }
 
 pub fn start_both(setup: Setup, a: Member, b: Member, options: Options) -> (Session, Session) {
   claim if succeeds { result.0.is_level_with(result.1) }
@@ -125,6 +125,29 @@ pub proof fn releases_agree(game: Match, i: Size, j: Size) {
   lockstep.released_ticks_agree(a.session, a.tick, b.session, b.tick, game.poll, game.script)
 }
 
+// A member is only told that it was dropped if the teller has released that tick without this stay.
+pub proof fn word_is_true(game: Match, at: Size, teller: Seat, notice: DropNotice) {
+  require game.is_as_assumed, at < game.players.size
+  require game.players[at].session.counts_word(teller, notice)
+  require game.poll.has(teller), notice.tick == game.poll.tick()
+
+  spec told = game.players[at].session.own_seat()
+  claim any player in game.players {
+    player.session.own_seat() == teller and player.session.next_tick() > notice.tick
+  }
+
+  claim every release in game.releases {
+    if release.session.own_seat() == teller and release.tick.number == notice.tick {
+      release.session.next_roster().seats.has(told)
+        and release.tick.dropped.has(told.member)
+        and every member: Member {
+          notice.kept.has(member)
+            == (release.session.next_roster().has(member) and not release.tick.dropped.has(member))
+        }
+    }
+  }
+}
+
 pub fn Match.new(roster: Roster, script: Script) -> Match {
   Match { poll: proof_only(Poll.new(roster)), script: proof_only(script) }
 }
@@ -213,6 +236,9 @@ fn Match.replace(
       and poll.extends(@poll, seat)
       and session.fits(poll, @players[at].now)
       and session.follows(@script))
+  claim @is_as_assumed == is_as_assumed
+    and identical(@poll, poll)
+    and identical(@script, old @script)
 
   prove every i, player in @players {
     if is_as_assumed and i != at { player.session.fits(poll, player.now) }

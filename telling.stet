@@ -12,18 +12,51 @@ data DroppedStay {
 // doesn't count. Of several groups it gives the largest, and then the one with the lowest member.
 pub fn Session.drop_notice(self) -> DropNotice? {
   claim never panics
+  claim if result is some(notice) {
+    any from: Seat { @counts_word(from, notice) }
+  }
+
+  claim every from, notice in @notices {
+    @dropped.has(from) or (result is some(best) and best.kept.size >= notice.kept.size)
+  }
 
   counted =
     @notices.filter_map((from, notice) => if @dropped.has(from) { none } else { copy notice })
   counted.min_by(notice => (-notice.kept.size, notice.kept[..]))
 }
 
-// Call this before the roster moves past the tick.
-fn Session.record_drops(edit self, tick: Tick, now: Duration) {
-  for seat in @roster.seats {
-    if not tick.dropped.has(seat.member) { continue }
-    notice = DropNotice { tick: tick.number, kept: tick.members.map(each => each.member) }
-    @dropped[seat] = DroppedStay { notice, silent_since: now }
+// Whether this seat has sent us this notice, and we haven't dropped it.
+internal spec fn Session.counts_word(self, from: Seat, notice: DropNotice) -> Bool {
+  @notices.get(from) == notice and not @dropped.has(from)
+}
+
+// `before` is the roster that the tick was released from.
+fn record_drops(edit stays: Map<Seat, DroppedStay>, before: Roster, tick: Tick, now: Duration) {
+  claim have_only_added(old stays, stays, before, tick)
+
+  if tick.dropped.is_empty() { return }
+  kept = before.seats.map(seat => seat.member).filter(member => not tick.dropped.has(member))
+  notice = DropNotice { tick: tick.number, kept }
+  for seat in before.seats {
+    if tick.dropped.has(seat.member) { stays[seat] = DroppedStay { notice, silent_since: now } }
+  }
+}
+
+// Whether each stay is as it was, or has a true notice of this tick.
+spec fn have_only_added(
+  earlier: Map<Seat, DroppedStay>,
+  later: Map<Seat, DroppedStay>,
+  before: Roster,
+  tick: Tick,
+) -> Bool {
+  every seat, stay in later {
+    earlier.get(seat) == stay
+      or (before.seats.has(seat)
+        and tick.dropped.has(seat.member)
+        and stay.notice.tick == tick.number
+        and every member: Member {
+          stay.notice.kept.has(member) == (before.has(member) and not tick.dropped.has(member))
+        })
   }
 }
 
@@ -44,6 +77,11 @@ fn Session.stays_to_tell(self, now: Duration) -> List<Seat> {
 // Its receiver reads nothing but the notice, so the rest is blank.
 fn Session.notice_for(self, to: Seat) -> Outgoing {
   proved require @dropped.has(to)
+  claim result.to == to.member
+  claim every script: Script { carries_only(result.bytes, script) }
+  claim every poll: Poll {
+    if @has_true_notices(poll) { reports_truly(result.bytes, poll) }
+  }
 
   status = Status { next_tick: 0, sent_at: 0s, remarks: [:dropped(@dropped[to].notice)] }
   Outgoing { to: to.member, bytes: Packet { from: @seat, to, confirmed: 0, status }.encode(@key) }

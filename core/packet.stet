@@ -46,6 +46,15 @@ pub data DropNotice {
   kept: List<Member>,  // Those whose inputs it has, in ascending order.
 }
 
+// Whether it's true, as far as the poll shows, that `from` released this tick without `to`.
+pub spec fn is_true_notice(notice: DropNotice, poll: Poll, from: Seat, to: Seat) -> Bool {
+  if notice.tick != poll.tick() or not poll.has(from) { return true }
+  dropped = poll.verdicts.get(from) else return false
+  poll.has(to) and dropped.has(to.member) and every member: Member {
+    notice.kept.has(member) == (poll.roster.has(member) and not dropped.has(member))
+  }
+}
+
 pub fn Packet.drop_notice(self) -> DropNotice? {
   if (try @status).remarks is [:dropped(notice)] { notice } else { none }
 }
@@ -78,12 +87,17 @@ pub spec fn Status.fits(self, poll: Poll, from: Seat, to: Seat) -> Bool {
 }
 
 // Whether what it says has been released really has been.
-pub spec fn Status.is_shown_by(self, poll: Poll, from: Seat) -> Bool {
-  poll.shows_release(from, @next_tick) and every remark in @remarks { remark.is_shown_by(poll) }
+pub spec fn Status.is_shown_by(self, poll: Poll, from: Seat, to: Seat) -> Bool {
+  poll.shows_release(from, @next_tick)
+    and every remark in @remarks { remark.is_shown_by(poll, from, to) }
 }
 
-pub spec fn Remark.is_shown_by(self, poll: Poll) -> Bool {
-  if self is :released(seat, end) { poll.shows_release(seat, end) } else { true }
+pub spec fn Remark.is_shown_by(self, poll: Poll, from: Seat, to: Seat) -> Bool {
+  match self {
+    :backer(_) | :how_far(_) => true
+    :released(seat, end) => poll.shows_release(seat, end)
+    :dropped(notice) => is_true_notice(notice, poll, from, to)
+  }
 }
 
 pub data Drop { member: Member, tick: Size }
@@ -127,7 +141,7 @@ pub spec fn carries_only(wire: [u8], script: Script) -> Bool {
 
 pub spec fn Packet.fits(self, poll: Poll) -> Bool {
   if @status is some(status) {
-    status.fits(poll, @from, @to) and status.is_shown_by(poll, @from)
+    status.fits(poll, @from, @to) and status.is_shown_by(poll, @from, @to)
   } else {
     true
   }

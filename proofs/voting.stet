@@ -7,7 +7,7 @@ spec fn are_ascending(members: [Member]) -> Bool { members.strictly_sorted((a, b
 // about the poll is true. A session that has no seat in the poll may still pass on who has released
 // it.
 internal spec fn Session.fits(self, poll: Poll, now: Duration) -> Bool {
-  if not know_truly(@peers, poll) { return false }
+  if not know_truly(@peers, poll) or not @has_true_notices(poll) { return false }
   if not poll.has(@seat) { return true }
   if @roster.next_tick > poll.tick() {
     return poll.verdicts.get(@seat) is some(dropped) and can_tell(@peers, poll, dropped, now)
@@ -19,6 +19,12 @@ internal spec fn Session.fits(self, poll: Poll, now: Duration) -> Bool {
 // Whether every peer that we take to have released the poll's tick has done so.
 spec fn know_truly(peers: Map<Seat, Peer>, poll: Poll) -> Bool {
   every seat, other in peers { poll.shows_release(seat, other.released) }
+}
+
+// Whether the notices that it sends, and those that it has had, are true.
+spec fn Session.has_true_notices(self, poll: Poll) -> Bool {
+  (every to, stay in @dropped { is_true_notice(stay.notice, poll, @seat, to) })
+    and every from, notice in @notices { is_true_notice(notice, poll, from, @seat) }
 }
 
 spec fn Session.is_voting_in(self, poll: Poll) -> Bool {
@@ -86,13 +92,20 @@ spec fn Session.may_drop(self, dropped: [Member]) -> Bool {
 
 spec fn Session.has_only_voted(self, earlier: Session) -> Bool {
   identical(@peers, earlier.peers)
+    and @has_same_notices(earlier)
     and @roster == earlier.roster
     and @seat == earlier.seat
     and are_among(earlier.vote, @vote)
 }
 
+spec fn Session.has_same_notices(self, earlier: Session) -> Bool {
+  identical(@dropped, earlier.dropped) and identical(@notices, earlier.notices)
+}
+
 spec fn Session.has_moved_past(self, earlier: Session, tick: Tick) -> Bool {
   @seat == earlier.seat
+    and identical(@notices, earlier.notices)
+    and have_only_added(earlier.dropped, @dropped, earlier.roster, tick)
     and @vote.is_empty()
     and tick.number == earlier.roster.next_tick
     and @roster.next_tick == tick.number + 1
@@ -243,6 +256,7 @@ proof fn releasing_keeps_to(
 proof fn forgetting_fits(earlier: Session, later: Session, poll: Poll, now: Duration) {
   require earlier.fits(poll, now), has_forgotten_safely(earlier.peers, later.peers, now)
   require later.roster == earlier.roster, later.seat == earlier.seat, later.vote == earlier.vote
+  require later.has_same_notices(earlier)
 
   claim later.fits(poll, now)
 }
