@@ -1,6 +1,6 @@
 // Players share a score table over a network that loses every fifth packet. Along the way the delay
-// changes, one player joins, one leaves and one crashes.
-import lockstep { Member, Session, Setup, Tick }
+// changes, one player joins, one leaves, one crashes, and one freezes and has to join again.
+import lockstep { Member, Session, Setup, Stall, Tick }
 
 const tick_length = 50ms
 const latency = 100ms
@@ -17,7 +17,14 @@ fn World.apply(edit self, tick: Tick) {
   }
 }
 
-data Player { me: Member, session: Session, world: World = World {}, next_due: Duration = 0s }
+data Player {
+  me: Member,
+  session: Session,
+  world: World = World {},
+  next_due: Duration = 0s,
+  awake_since: Duration = 0s,
+  has_stopped: Bool = false,
+}
 
 // What a program does each time around its loop. It returns the tick that it applied, if any.
 fn Player.update(edit self, edit network: Network, now: Duration) -> Tick? {
@@ -26,9 +33,18 @@ fn Player.update(edit self, edit network: Network, now: Duration) -> Tick? {
   }
 
   if now < @next_due { return none }
+  if now - @next_due >= patience / 2 {
+    @awake_since = now
+    @next_due = now
+  }
+
   released = @session.advance(now)
   if released is some(tick) { @world.apply(tick) }
-  if @session.stall(now) is some(stall) and stall.duration >= patience {
+  overdue = @overdue_stall(now)
+  if @is_left_behind(overdue?.waiting_for else []) {
+    Console.print("{@me} stops, since the others have gone on without it")
+    @has_stopped = true
+  } else if overdue is some(stall) {
     Console.print("{@me} gives up on {stall.waiting_for} after {stall.duration}")
     @session.give_up(now)
   }
@@ -36,6 +52,20 @@ fn Player.update(edit self, edit network: Network, now: Duration) -> Tick? {
   for packet in @session.outgoing(now) { network.send(@me, packet.to, packet.bytes, now) }
   @next_due += tick_length + @session.pause(now)
   released
+}
+
+// Time that we spent frozen doesn't count, or we might drop the others before their word could
+// come.
+fn Player.overdue_stall(self, now: Duration) -> Stall? {
+  stall = try @session.stall(now)
+  if min(stall.duration, now - @awake_since) >= patience { stall } else { none }
+}
+
+// Whether everyone else has gone on without us, apart from any that we'd now give up on. Word from
+// fewer is no reason to stop, or one rash member could end everyone's match.
+fn Player.is_left_behind(self, silent: [Member]) -> Bool {
+  notice = @session.drop_notice() else return false
+  @session.members().all(member => member == @me or notice.kept.has(member) or silent.has(member))
 }
 
 // This stands in for a UDP socket.
@@ -65,7 +95,10 @@ fn act(edit players: Map<Member, Player>, now: Duration) {
   if now == 2s { _ = players[1].session.invite(4) }
   if now == 4s { _ = players[2].session.leave() }
   if now == 5s { players.swap_remove(3) }
+  if now == 12s { _ = players[1].session.invite(4) }
 }
+
+fn is_frozen(member: Member, now: Duration) -> Bool { member == 4 and 8s <= now < 11s }
 
 fn report(tick: Tick, earlier_delay: Int) {
   if tick.delay != earlier_delay {
@@ -81,10 +114,11 @@ fn main() {
   setup = Setup { id: "demo", members: [1, 2, 3], delay: 3, tick_length }
   var players = Map.of(setup.members, me => (me, Player { me, session: Session.new(setup, me) }))
   var network = Network {}
-  for step in 0..900 {
+  for step in 0..1300 {
     now = 10ms * step
     act(edit players, now)
     for me in players.keys() {
+      if is_frozen(me, now) { continue }
       earlier_delay = players[me].session.delay()
       tick = players[me].update(edit network, now) else continue
       if me != 1 { continue }
@@ -103,7 +137,7 @@ fn main() {
       }
     }
 
-    players.retain((_, player) => not player.session.is_finished(now))
+    players.retain((_, player) => not player.has_stopped and not player.session.is_finished(now))
   }
 
   for me in players.keys().sorted() { Console.print("{me} sees {players[me].world.scores}") }

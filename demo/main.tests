@@ -10,7 +10,59 @@ test "the players that stay end with the same scores" {
     `tick 80: 2 leaves`,
     `1 gives up on [3] after 2s`,
     `tick 100: 3 is dropped`,
+    `1 gives up on [4] after 2s`,
+    `tick 111: 4 is dropped`,
+    `4 stops, since the others have gone on without it`,
+    `tick 149: 4 joins`,
     `1 sees Map { 1: 8, 2: 16, 3: 24, 4: 12 }`,
     `4 sees Map { 1: 8, 2: 16, 3: 24, 4: 12 }`,
   ]
+}
+
+data Table { players: List<Player>, network: Network = Network {}, now: Duration = 0s }
+
+fn Table.new() -> Table {
+  setup = Setup { id: "test", members: [0, 1, 2, 3], delay: 3, tick_length }
+  Table { players: setup.members.map(me => Player { me, session: Session.new(setup, me) }) }
+}
+
+fn Table.run(edit self, until: Duration, frozen: [Member] = [], cut_off: Member? = none) {
+  while @now < until {
+    for edit player in @players {
+      if not player.has_stopped and not frozen.has(player.me) {
+        _ = player.update(edit @network, @now)
+      }
+    }
+
+    @network.in_flight.retain(
+      each => not frozen.has(each.to) and each.to != cut_off and each.from != cut_off
+    )
+    @now += 10ms
+  }
+}
+
+test "a player that froze in a stall stops, even if another crashed meanwhile"
+    with Console = FakeStdout.new() {
+  var game = Table.new()
+  crashed: List<Member> = if each(false, true) { [2] } else { [] }
+  game.run(until: 1s)
+  game.run(until: 2s, cut_off: 3)
+  game.run(until: 30s, frozen: crashed + [3])
+  game.run(until: 33s, frozen: crashed)
+  expect game.players.map(player => player.has_stopped) == [false, false, false, true]
+}
+
+test "nobody stops for one rash player" with Console = FakeStdout.new() {
+  var game = Table.new()
+  game.run(until: 1s)
+  while game.players[3].session.members() != [3] {
+    game.players[3].session.give_up(game.now)
+    game.run(until: game.now + tick_length, cut_off: 3)
+  }
+
+  game.run(until: 2s)
+  expect game.players[0].session.drop_notice()?.kept == [3]
+  game.run(until: 5s)
+  expect game.players.all(player => not player.has_stopped)
+  expect game.players[0].session.members() == [0, 1, 2]
 }
