@@ -1,14 +1,7 @@
 # Notes
 
 ## Open questions about the spec
-- Should rule 8 cover a newcomer whose welcome came from the member that crashed? If that member had
-  released the join with inputs that the survivors never got, the newcomer starts from a state that they
-  don't share. Today it's a stranger to them, each side gives up on the other, and it has to be invited
-  again. To prevent that, a welcome would have to wait until everyone had released the join.
-- Should `add_input` refuse or split an input that's too large for the transport? Today it takes any
-  size, so 70 KB over UDP stalls the match until that member is dropped.
-- Should `is_finished` say whether the peers got the last tick? Today it also turns true when `linger`
-  runs out, and the others may then drop that member from ticks that it has released.
+None.
 
 ## Rules that must always hold
 1. Everyone gets the same inputs for each tick, in the same member order.
@@ -32,7 +25,8 @@
     dropped and silent for `linger`. It never holds up a stall's timer, a pause or `is_finished`.
 
 Rules 1, 4 and 5 are about the members that haven't been dropped. Rule 6 lasts for `linger` after a
-departure, and after that a member that's still waiting has to give up.
+departure, and after that a member that's still waiting has to give up. Rule 8 doesn't cover a newcomer
+whose host crashes after releasing the join with inputs that the survivors never got.
 
 ## Other rules
 - Giving up is a vote that a program has to start. There's no majority rule, since the survivor of a

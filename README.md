@@ -39,7 +39,7 @@ fn main() {
 ```
 
 For a real loop, start from `Player.update` in [demo/main.stet](demo/main.stet). The demo has a lossy
-network, a change of delay, a join, a departure and a crash.
+network, a change of delay, a join, a departure, a crash and a freeze.
 
 | Call | What it does |
 |-|-|
@@ -55,15 +55,47 @@ network, a change of delay, a join, a departure and a crash.
 | `Session.join(welcome, me)` | Starts the newcomer at the next tick, which waits for it. |
 | `leave()` | Schedules your departure. Keep the loop going until `is_finished(now)`. |
 | `give_up(now)` | Votes to go on without those whom `stall` names. Once the rest agree, a tick lists them under `dropped`. |
+| `drop_notice()` | Says whether others have gone on without you. It gives the `tick` that dropped you and the members that it `kept`, in ascending order, or none if no such word has come. |
 
 `now` is the time since any fixed moment, on a clock that never goes back. The members' clocks needn't
 agree. `new` and `join` also take `Options`, with the `packet_size` to keep to (1200 bytes), and how
-long to `linger` after a departure (10 s).
+long to `linger` after a departure or a drop (10 s).
 
 Members are trusted not to lie. Packets have a checksum but no signature, so use a transport that
 tells you who sent them. A member that's dropped while it's still running may have released a few
 ticks that the others release without it, and has to join again. If a member comes back while its
 earlier session is still finishing, give each packet to both sessions.
+
+`is_finished` also turns true when `linger` runs out. So it doesn't promise that the peers got your last
+tick, and they may drop you from ticks that you've released.
+
+A newcomer's host may crash after releasing the join with inputs that the survivors never got. That
+newcomer ends up apart from them, however long anyone waits, and has to be invited again.
+
+## If you're dropped
+A member that freezes or is cut off may be dropped. `drop_notice` tells it so, but nothing else changes,
+since one rash member mustn't end everyone's match. Ask before you `give_up`, and stop if everyone else
+has gone on without you. One of them can then invite you again.
+
+```stet fragment
+if session.drop_notice() is some(notice)
+    and session.members().all(member => member == me or notice.kept.has(member)) {
+  Console.print("the others went on without us from tick {notice.tick}")
+  return
+}
+```
+
+The demo's loop also stops if the only others are members that it's about to give up on. And it doesn't count
+the time that it was frozen toward a stall, or it might wake and drop everyone before their word could come.
+
+- The word arrives within a round trip and four ticks of packets passing both ways with any member that
+  dropped you and is still playing, however long you were away. Lost packets only delay it. That member's
+  `linger` has to be longer than the time between its calls of `outgoing`.
+- Word from a member that you've dropped yourself doesn't count, even if it came earlier. Nor does word
+  about an earlier stay.
+- If several groups dropped you, you get the largest, or on a tie the one with the lowest member.
+- A session remembers each stay that it has dropped. It sends it at most one packet at a time, with no
+  inputs, and none once it has been both dropped and silent for `linger`.
 
 ## How much input it can carry
 **A member keeps up full speed if the inputs that it gives in one round trip fit in 8 packets,** and
@@ -73,7 +105,8 @@ since a packet may wait a tick at each end before it's used. A packet holds `pac
 `packet_size` in the match, since any member may have to pass on another's inputs.
 
 An input is never split, so one that's too large gets a larger packet to itself, and counts as one.
-If your transport can't carry that packet, the match stalls until its member is dropped.
+`add_input` takes any size, so keeping within your transport's limit is your program's job. If the
+transport can't carry that packet, the match stalls until its member is dropped.
 
 The default options allow up to 8,320 bytes in a round trip. For one input on each tick of 16 ms:
 
@@ -119,6 +152,12 @@ to get its welcome and start.
   welcomed it, and members that release the same tick are level again.
 - **A tick's delay, joins and departures are the ones that were asked for,** by the members that it
   keeps. A request stays on the tick that its call returned, and takes effect from the next.
+- **You're only told that you were dropped if the member that says so has released that tick without this
+  stay of yours,** and kept just the members that it lists (`word_is_true` in proved.stet). A packet that
+  brings that word changes nothing else in the session. Of the words from members that you haven't
+  dropped, `drop_notice` gives one with the most members. Keeping track of whom you dropped is only tested.
+- **A tick's inputs aren't freed while a member that you still send inputs to has yet to release it,**
+  whoever passed on the news of how far it had got.
 - **No packet or welcome can cause a panic,** whatever its bytes, either at once or in a later call. The
   exceptions are running out of memory, and counting up to tick 2^56.
 - No tick is skipped or repeated. Each has the inputs of every member that isn't dropped, once each, in
@@ -129,7 +168,7 @@ to get its welcome and start.
 - `outgoing` has no more than 25 packets for a member, whatever it reports, however long it's silent and
   however often it has come back. Until you've left, it has at least one for each other member.
 
-The proof of identical ticks stops here:
+The proof of identical ticks stops here, and so do those about being told and about freeing:
 - It's about one tick, which may be any. Going from each tick to the next, by staying level, is a step
   that the prover doesn't check. It doesn't cover the later ticks of members that still list someone
   who has already dropped them.
@@ -148,4 +187,7 @@ These run on a simulated network that loses, repeats, reorders and damages packe
 - Survivors also keep each other if some can only be reached through others, in matches of up to seven.
 - Pauses use up a lead and then stop, even if links are slower one way than the other.
 - That a stall is reported, and its duration.
-- The exact length of a pause, the estimate of a round trip, the size of a packet, and that old inputs are freed.
+- A dropped member gets the right word in time, and is sent no more than this page says. Nobody's ticks,
+  stalls or pauses differ for that, and a member that dropped it finishes no later.
+- Old inputs are freed, whichever links are broken, while each member has a chain of two-way links to the rest.
+- The exact length of a pause, the estimate of a round trip, and the size of a packet.

@@ -18,7 +18,7 @@ Each is fixed, and has a plain test and a drawn one.
 | An input of 1,300 bytes on every other tick, with a round trip of 16 ticks. | Full speed, since that's 8 packets. | It kept stalling, and lost 14% of its ticks. |
 
 ### For the owner to decide
-The first five are open questions in NOTES.md.
+The owner has since decided the first five, and README.md says what holds now.
 - A member welcomed a newcomer, and crashed before its last inputs reached the rest. The newcomer ended up alone.
 - One input of 70 KB, on a link with UDP's limit, got its member dropped. No call failed.
 - A member left in an outage of 11 s, and was told that it had finished. Its peer listed it as dropped.

@@ -73,7 +73,8 @@ pub fn Session.leave(edit self) -> Int fails AlreadyLeaving {
   last_tick
 }
 
-// Whether this member has released its last tick, and no peer is still relying on it.
+// Whether this member has released its last tick, and no peer is still relying on it. It also turns
+// true when `linger` runs out, so it doesn't promise that the peers got that tick.
 pub fn Session.is_finished(self, now: Duration) -> Bool {
   claim never panics
 
