@@ -50,6 +50,7 @@ whose host crashes after releasing the join with inputs that the survivors never
   apart from a notice, and an unknown member's news of headway. A dropped one is answered with a notice.
 - A stalled member gets the inputs and votes that it lacks from any peer that has them. So two members
   that can't reach each other go on slowly through the others.
+- A member that has left stops waiting for a peer once anyone says that this peer has released its last tick.
 - One member's `give_up` is enough, since the peers that are stalled on the same tick follow it. If
   someone has already released that tick, nobody is dropped from it.
 - A notice's `kept` has those that leave on its tick, but not those that join on it.

@@ -156,8 +156,8 @@ to get its welcome and start.
   stay of yours,** and kept just the members that it lists (`word_is_true` in proved.stet). A packet that
   brings that word changes nothing else in the session. Of the words from members that you haven't
   dropped, `drop_notice` gives one with the most members. Keeping track of whom you dropped is only tested.
-- **A tick's inputs aren't freed while a member that you still send inputs to has yet to release it,**
-  whoever passed on the news of how far it had got.
+- **Clearing out old inputs spares every tick that a member you still send inputs to has yet to release,**
+  whoever passed on the news of how far it had got. That nothing else discards them is only tested.
 - **No packet or welcome can cause a panic,** whatever its bytes, either at once or in a later call. The
   exceptions are running out of memory, and counting up to tick 2^56.
 - No tick is skipped or repeated. Each has the inputs of every member that isn't dropped, once each, in
