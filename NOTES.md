@@ -1,7 +1,9 @@
 # Notes
 
 ## Open questions about the spec
-None.
+- Should a stall's duration leave out time in which the program made no call? Today a member that froze
+  during a stall is overdue as it wakes. If it gives up at once, it drops the others before their word can
+  come. The demo's loop waits instead.
 
 ## Rules that must always hold
 1. Everyone gets the same inputs for each tick, in the same member order.
@@ -26,7 +28,8 @@ None.
 
 Rules 1, 4 and 5 are about the members that haven't been dropped. Rule 6 lasts for `linger` after a
 departure, and after that a member that's still waiting has to give up. Rule 8 doesn't cover a newcomer
-whose host crashes after releasing the join with inputs that the survivors never got.
+whose host crashes after releasing the join with inputs that the survivors never got. Rule 14 is about the
+members that dropped that stay. One that left before the drop still waits for it, as rule 6 requires.
 
 ## Other rules
 - Giving up is a vote that a program has to start. There's no majority rule, since the survivor of a
