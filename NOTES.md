@@ -1,9 +1,7 @@
 # Notes
 
 ## Open questions about the spec
-- Should a stall's duration leave out time in which the program made no call? Today a member that froze
-  during a stall is overdue as it wakes. If it gives up at once, it drops the others before their word can
-  come. The demo's loop waits instead.
+None.
 
 ## Rules that must always hold
 1. Everyone gets the same inputs for each tick, in the same member order.
@@ -25,8 +23,11 @@
 13. Being told never changes which ticks anyone releases.
 14. A dropped stay is sent at most one packet at a time, with no inputs, and none once it has been both
     dropped and silent for `linger`. It never holds up a stall's timer, a pause or `is_finished`.
+15. While a range is in force the delay is within it, and everyone has the same range and delay on every tick.
+16. Once a fixed delay applies, no automatic change does, even one already on its way, until another range applies.
+17. Automatic changes never drop, repeat, reorder or alter anyone's inputs.
 
-Rules 1, 4 and 5 are about the members that haven't been dropped. Rule 6 lasts for `linger` after a
+Rules 1, 4, 5 and 15 are about the members that haven't been dropped. Rule 6 lasts for `linger` after a
 departure, and after that a member that's still waiting has to give up. Rule 8 doesn't cover a newcomer
 whose host crashes after releasing the join with inputs that the survivors never got. Rule 14 is about the
 members that dropped that stay. One that left before the drop still waits for it, as rule 6 requires.
@@ -36,7 +37,12 @@ members that dropped that stay. One that left before the drop still waits for it
   match of two must be able to go on. If the network splits and both sides give up, each goes on alone.
 - Members may crash, but are trusted not to lie. One that lies can split the session, or fill a peer's
   memory with a tick's inputs that never end.
-- If several members ask for a delay on one tick, the longest wins. Of one member's requests, the last counts.
+- Of one member's requests for a delay or a range on one tick, the last counts. Between members a fixed delay
+  beats a range, and the longest wins. Of ranges, the highest most wins, and then the highest least.
+- The tick that brings in a new range only moves the delay into it. Asking again for the range that's in
+  force changes nothing, and doesn't hold up an automatic change.
+- The wait before the delay falls stands still while any link is silent or has yet to be measured, and then
+  goes on from where it was.
 - After the delay is raised, a few ticks have no inputs. After it's lowered, one tick has several.
 - Inputs that are given in a stall or a pause gather on one tick until they fill 16 packets, and then on
   the next. Packets are counted with 160 bytes set aside, as in README.md's limit.
@@ -60,6 +66,7 @@ members that dropped that stay. One that left before the drop still waits for it
 - A notice goes by its sender's stay. So it counts if the sender was dropped and has come back, or is a
   newcomer whose join this member never reached.
 - A member starts sending notices as soon as it drops someone, and stops if that one has dropped it too.
+- A stall's duration is time on the clock. Leaving out a freeze is the program's job.
 - A vote restarts the stall's timer, and the stall then names those who haven't matched the vote.
 - A stall's timer also restarts when any member that's stalled, or has left, sees headway: another part
   of a tick's inputs that take several packets, or a member on an earlier tick getting further. That news
