@@ -9,7 +9,15 @@ pub module
 // Nothing that comes from a peer may bring a program down, so each index and sum has to be proved.
 must only panic explicitly
 
-part dropping, exchange, freeing, membership, telling, waiting, proofs/agreement, proofs/voting
+part dropping
+part exchange
+part freeing
+part membership
+part telling
+part tuning
+part waiting
+part proofs/agreement
+part proofs/voting
 
 import bytes { Bytes }
 import crc
@@ -29,6 +37,7 @@ import ./core/script { Script, are_scripted }
 
 pub type Member = log.Member
 pub type Delay = log.Delay
+pub type DelayRange = log.DelayRange
 pub type Tick = roster.Tick
 pub type MemberInputs = roster.MemberInputs
 pub type DropNotice = packet.DropNotice
@@ -114,7 +123,7 @@ pub type Session {
   }
 
   // The same goes for requests, and no other call makes one.
-  claim every pub method except [add_input, set_delay, invite, leave] {
+  claim every pub method except [add_input, set_delay, set_delay_range, invite, leave] {
     every tick: Int {
       if tick >= @next_tick() { @outbox.stamped(tick) == (old @outbox).stamped(tick) }
     }
@@ -143,7 +152,7 @@ pub type Session {
     @vote == old @vote and identical(@peers, old @peers)
   }
 
-  // Only a released tick changes the members, the delay or the number of the next tick.
+  // Only a released tick changes the members, the delay, its range or the number of the next tick.
   claim every pub method except [advance] { @roster == old @roster }
 
 // The local inputs that are stamped for a tick.
@@ -182,7 +191,7 @@ internal spec fn Session.own_seat(self) -> Seat { @seat }
 
 internal spec fn Session.next_roster(self) -> Roster { @roster }
 
-// Whether two sessions are at the same tick, with the same members and the same delay.
+// Whether two sessions are at the same tick, with the same members, delay and range.
 internal spec fn Session.is_level_with(self, other: Session) -> Bool { @roster == other.roster }
 
 // Starts a session at tick 0. Each of `setup.members` calls this with the same setup.
@@ -253,8 +262,8 @@ pub fn Session.add_input(edit self, input: [u8]) -> Int fails AlreadyLeaving {
   @schedule(:input(copy input))
 }
 
-// Asks for a new delay, and returns the tick after which it applies to everyone. If several members
-// ask on one tick, the longest delay wins.
+// Asks for a fixed delay, and returns the tick after which it applies to everyone. That ends any
+// range. If several members ask on one tick, the longest delay wins.
 pub fn Session.set_delay(edit self, delay: Delay) -> Int fails AlreadyLeaving {
   claim fails == old @is_leaving
   claim if succeeds {
@@ -286,7 +295,7 @@ pub fn Session.advance(edit self, now: Duration) -> Tick? {
   }
 
   claim result == (old self).complete_tick()
-  claim if result is some(tick) { @roster == (old @roster).after(tick) }
+  claim if result is some(tick) { @roster == (old self).roster_after(tick) }
 
   // What the tick announces takes effect from the next one.
   claim if result is some(tick) {
@@ -333,13 +342,12 @@ pub fn Session.advance(edit self, now: Duration) -> Tick? {
 }
 
 fn Session.move_past(edit self, tick: Tick, now: Duration) {
-  proved require @roster.are_new(tick.joined) and tick.number == @roster.next_tick
-  proved require not @has_left() and every member in tick.dropped { @roster.has(member) }
+  proved require @complete_tick() == tick
   claim @roster.next_tick == old @roster.next_tick + 1
   claim @has_moved_past(old self, tick)
 
   record_drops(edit @dropped, @roster, tick, now)
-  @roster = @roster.after(tick)
+  @roster = @roster_after(tick)
 
   @outbox.seal_before(@roster.next_tick + @roster.delay)
   @stalled_since = none
@@ -350,6 +358,13 @@ fn Session.move_past(edit self, tick: Tick, now: Duration) {
   meet_new_peers(edit @peers, edit @inbox, @roster, @seat)
   staying: [Seat] = if @roster.seats.has(@seat) { @roster.seats } else { [] }
   part_with_peers(edit @peers, tick, staying, now + @options.linger)
+}
+
+fn Session.roster_after(self, tick: Tick) -> Roster {
+  proved require @complete_tick() == tick
+
+  turns = @turns(@seats_without(tick.dropped)) else panic("a complete tick has all its frames")
+  @roster.after(tick, turns)
 }
 
 // The next tick, if it's ready to be released.

@@ -193,6 +193,7 @@ pub fn Match.schedule(edit self, at: Size, command: Command) {
   _ = match command {
     :input(input) => session.add_input(input)
     :set_delay(delay) => session.set_delay(delay)
+    :set_range(range) => session.set_delay_range(range.least, range.most)
     :invite(member) => session.invite(member)
     :leave => session.leave()
   }

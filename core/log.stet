@@ -8,11 +8,31 @@ pub type Member = Int
 pub type Delay = Int where 1 <= it <= max_delay
 pub const max_delay = 255
 
+// The limits of an automatic delay.
+pub data DelayRange { least: Delay, most: Delay } where least <= most
+
+// Its fields' names would make an idle match's packet a tenth larger.
+pub DelayRange is StandIn {
+  fn stand_in(self) -> (Delay, Delay) { (@least, @most) }
+
+  fn from_stand_in(take ends: (Delay, Delay)) -> DelayRange? {
+    if ends.0 <= ends.1 { DelayRange { least: ends.0, most: ends.1 } } else { none }
+  }
+}
+
+pub fn DelayRange.nearest(self, ticks: Int) -> Delay { ticks.clamp(@least, @most) }
+
 // Ticks are only ever counted one at a time, so no real session runs out of numbers.
 pub fn tick_after(tick: Size) -> Size { Size.of(tick + 1) else panic("tick numbers have run out") }
 
 // Changes to the session are scheduled just as the program's own inputs are.
-pub type Command = input(List<u8>) | set_delay(Delay) | invite(Member) | leave
+pub type Command =
+  | input(List<u8>)
+  | set_delay(Delay)
+  | set_range(DelayRange)
+  | invite(Member)
+  | leave
+
 pub Command is Bytes
 
 // All that one member scheduled for one tick. It's often empty.

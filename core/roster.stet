@@ -3,7 +3,7 @@
 // Every member keeps a Roster, and only a released tick changes it. That's why they all stay equal.
 import bytes { Bytes }
 import crc
-import ./log { Command, Delay, Frame, Member, tick_after }
+import ./log { Command, Delay, DelayRange, Frame, Member, tick_after }
 
 // One stay of a member in one session. Packets are addressed to seats, so that those left over from
 // an earlier stay aren't mistaken for new ones.
@@ -16,7 +16,10 @@ pub type Roster {
   // A checksum of the setup and of each change of members so far. It's the key of the newest seats,
   // so after a split, a newcomer that one side welcomed is a stranger to the other.
   pub readonly lineage: u32,
+  pub readonly range: DelayRange? = none,  // It's none while the delay is fixed.
 }
+  claim if @range is some(range) { range.least <= @delay <= range.most }
+
   // The members are in ascending order, and nobody has two seats.
   // allow(slow-guard): a roster is read once, from a member's welcome, and every pair in it is about to exchange packets.
   claim every j in 0..@seats.size {
@@ -26,7 +29,7 @@ pub type Roster {
 pub Roster is Bytes
 
 // One member's frame for the tick that's being released.
-pub data Turn { seat: Seat, frame: Frame }
+pub data Turn { seat: Seat, frame: [Command] }
 
 // What one member gave for a tick, in the order that it was given. There may be none.
 pub data MemberInputs { member: Member, inputs: List<List<u8>> }
@@ -69,32 +72,102 @@ pub fn Roster.tick_of(self, turns: [Turn], take dropped: List<Member>) -> Tick {
       member: turn.seat.member,
       inputs: inputs_in(turn.frame),
     }),
-    // A delay that's too long is only sluggish, while one that's too short stalls everyone.
-    delay: turns.filter_map(turn => requested_delay(turn.frame)).max() else @delay,
+    delay: @delay_after(turns),
     joined: @newcomers(turns),
     left: turns.filter(turn => turn.frame.has(:leave)).map(turn => turn.seat.member),
     dropped,
   }
 }
 
-// The delay is the longest that anyone asks for, or else stays as it is.
-pub spec fn Roster.grants_delay(self, tick: Tick, turns: [Turn]) -> Bool {
-  is_asked_for = any turn in turns { asks_for_delay(turn.frame, tick.delay) }
-  nobody_asks = every turn in turns {
-    every command in turn.frame { command is not :set_delay(_) }
-  }
-
-  is_longest = every turn in turns {
-    every delay: Delay { not asks_for_delay(turn.frame, delay) or delay <= tick.delay }
-  }
-
-  is_longest and (is_asked_for or (nobody_asks and tick.delay == @delay))
+fn Roster.delay_after(self, turns: [Turn]) -> Delay {
+  if longest_delay(turns) is some(fixed) { return fixed }
+  range = @range_after(turns) else return @delay
+  range.nearest(@delay)
 }
 
-// Of one member's requests, the last counts.
-spec fn asks_for_delay(frame: [Command], delay: Delay) -> Bool {
-  any i, command in frame {
-    command == :set_delay(delay) and every j in i + 1..frame.size { frame[j] is not :set_delay(_) }
+pub fn Roster.range_after(self, turns: [Turn]) -> DelayRange? {
+  claim @grants_range(result, turns)
+
+  if longest_delay(turns) is not none { none } else { highest_range(turns) else @range }
+}
+
+// A delay that's too long is only sluggish, while one that's too short stalls everyone.
+fn longest_delay(turns: [Turn]) -> Delay? {
+  claim if result is some(delay) {
+    is_longest_asked_for(delay, turns)
+  } else {
+    not fix_delay(turns)
+  }
+
+  turns
+    .filter_map(turn => {
+      if last_request(turn.frame) is some(:set_delay(delay)) { delay } else { none }
+    })
+    .max()
+}
+
+fn highest_range(turns: [Turn]) -> DelayRange? {
+  claim if result is some(range) {
+    is_highest_asked_for(range, turns)
+  } else {
+    not set_range(turns)
+  }
+
+  ranges = turns.filter_map(turn => {
+    if last_request(turn.frame) is some(:set_range(range)) { range } else { none }
+  })
+
+  ranges.max_by(range => (range.most, range.least))
+}
+
+// The delay is the longest that anyone asks for. Or else a range moves it to its nearer end, and
+// without one it stays as it is.
+pub spec fn Roster.grants_delay(self, tick: Tick, turns: [Turn]) -> Bool {
+  if fix_delay(turns) { return is_longest_asked_for(tick.delay, turns) }
+  range = @range_after(turns) else return tick.delay == @delay
+  tick.delay == max(range.least, min(@delay, range.most))
+}
+
+// A fixed delay ends the range, and beats any that's asked for. Only another range replaces it.
+pub spec fn Roster.grants_range(self, range: DelayRange?, turns: [Turn]) -> Bool {
+  if fix_delay(turns) { return range is none }
+  if set_range(turns) {
+    return range is some(asked) and is_highest_asked_for(asked, turns)
+  }
+
+  range == @range
+}
+
+spec fn fix_delay(turns: [Turn]) -> Bool {
+  any delay: Delay { is_asked_for(:set_delay(delay), turns) }
+}
+
+spec fn set_range(turns: [Turn]) -> Bool {
+  any range: DelayRange { is_asked_for(:set_range(range), turns) }
+}
+
+spec fn is_longest_asked_for(delay: Delay, turns: [Turn]) -> Bool {
+  is_asked_for(:set_delay(delay), turns)
+    and every other: Delay { not is_asked_for(:set_delay(other), turns) or other <= delay }
+}
+
+spec fn is_highest_asked_for(range: DelayRange, turns: [Turn]) -> Bool {
+  is_asked_for(:set_range(range), turns) and every other: DelayRange {
+    not is_asked_for(:set_range(other), turns)
+      or other.most < range.most
+      or (other.most == range.most and other.least <= range.least)
+  }
+}
+
+spec fn is_asked_for(request: Command, turns: [Turn]) -> Bool {
+  any turn in turns { asks_for(turn.frame, request) }
+}
+
+// Of one member's requests of either kind, the last counts.
+spec fn asks_for(frame: [Command], request: Command) -> Bool {
+  request is :set_delay(_) | :set_range(_) and any i, command in frame {
+    command == request
+      and every j in i + 1..frame.size { frame[j] is not :set_delay(_) | :set_range(_) }
   }
 }
 
@@ -149,9 +222,10 @@ pub spec fn Roster.are_new(self, members: [Member]) -> Bool {
   }
 }
 
-// The roster for the tick after this one.
-pub fn Roster.after(self, tick: Tick) -> Roster {
-  proved require @are_new(tick.joined)
+// The roster for the tick after this one, which these turns made.
+pub fn Roster.after(self, tick: Tick, turns: [Turn]) -> Roster {
+  proved require @are_new(tick.joined) and @grants_delay(tick, turns)
+  claim @grants_range(result.range, turns)
   claim result.next_tick == @next_tick + 1 and result.delay == tick.delay
   claim every member: Member {
     result.has(member) == (tick.joined.has(member) or (@has(member) and tick.keeps(member)))
@@ -166,28 +240,28 @@ pub fn Roster.after(self, tick: Tick) -> Roster {
     seats.sort_by(seat => seat.member)
   }
 
-  Roster { next_tick: tick_after(@next_tick), delay: tick.delay, seats, lineage }
+  range = @range_after(turns)
+  Roster { next_tick: tick_after(@next_tick), delay: tick.delay, seats, lineage, range }
 }
 
 pub spec fn inputs_among(commands: [Command]) -> [List<u8>] {
   commands.filter_map(command => if command is :input(input) { input } else { none })
 }
 
-fn inputs_in(frame: Frame) -> List<List<u8>> {
+fn inputs_in(frame: [Command]) -> List<List<u8>> {
   claim result == inputs_among(frame)
 
   frame.filter_map(command => if command is :input(input) { copy input } else { none })
 }
 
-fn invited_in(frame: Frame) -> List<Member> {
+fn invited_in(frame: [Command]) -> List<Member> {
   claim every member: Member { result.has(member) == frame.has(:invite(member)) }
 
   frame.filter_map(command => if command is :invite(member) { member } else { none })
 }
 
-fn requested_delay(frame: Frame) -> Delay? {
-  claim every delay: Delay { (result == delay) == asks_for_delay(frame, delay) }
-  claim (result is none) == every command in frame { command is not :set_delay(_) }
+fn last_request(frame: [Command]) -> read Command? {
+  claim every request: Command { (result == request) == asks_for(frame, request) }
 
-  frame.filter_map(command => if command is :set_delay(delay) { delay } else { none }).last()
+  frame.last_where(command => command is :set_delay(_) | :set_range(_))
 }
