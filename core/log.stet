@@ -22,6 +22,13 @@ pub DelayRange is StandIn {
 
 pub fn DelayRange.nearest(self, ticks: Int) -> Delay { ticks.clamp(@least, @most) }
 
+// What one member has measured of its links.
+pub data Report {
+  ticks: Int,         // The delay that the slowest needs.
+  peer: Member,       // Who is at its other end. With no link to go by, it's the member itself.
+  is_complete: Bool,  // Whether every link is working, and has been measured.
+}
+
 // Ticks are only ever counted one at a time, so no real session runs out of numbers.
 pub fn tick_after(tick: Size) -> Size { Size.of(tick + 1) else panic("tick numbers have run out") }
 

@@ -1,0 +1,137 @@
+// Measures how long a delay each of one member's links needs.
+//
+// Time is cut into periods. Each gives an estimate for a link: half its round trip, plus the most
+// that jitter and loss held up a frame on the way here. The peer covers the other direction.
+import ./log { Report }
+import ./packet { Status }
+import ./roster { Seat }
+
+const period_ticks = 24
+
+// How many periods are remembered.
+const window = 6
+
+// How many of them have to need a longer delay. Fewer would be a hiccup, which is over by the time
+// that a new delay applies.
+const quorum = 3
+
+// A link that's silent for more ticks than this has an outage, and not just loss.
+const max_silence = 8
+
+pub type Gauge {
+  tick_length: Duration,
+  links: Map<Seat, Link> = Map(),
+  period_start: Duration,
+  last_run: Duration,
+  time_away: Duration = 0s,  // The most that one of our own steps was overdue by in this period.
+} where tick_length > 0s
+
+type Link {
+  heard_at: Duration,
+  newest: Status,
+  period: Period? = none,
+  // Packets that come after an outage may have waited for it to end. So may the very first.
+  had_outage: Bool = true,
+  estimates: List<Duration> = [],  // From the last few periods.
+  need: Duration? = none,
+}
+
+// Both are transits, so they include the offset between the clocks.
+data Period { fastest_packet: Duration, slowest_frame: Duration }
+
+pub fn Gauge.new(tick_length: Duration, now: Duration) -> Gauge {
+  require tick_length > 0s
+
+  Gauge { tick_length, period_start: now, last_run: now }
+}
+
+pub fn Gauge.hear(edit self, from: Seat, status: Status, now: Duration) {
+  edit link = @links.get_or_insert_by(from, () => Link { heard_at: now, newest: status })
+  link.hear(status, @tick_length, now)
+}
+
+fn Link.hear(edit self, status: Status, tick_length: Duration, now: Duration) {
+  if @is_silent(tick_length, now) { @had_outage = true }
+  @heard_at = now
+
+  // A packet that was overtaken holds nobody up.
+  if (status.sent_at, status.next_tick) <= (@newest.sent_at, @newest.next_tick) { return }
+
+  // This one also brings the frames of any that are missing. Those are counted by ticks as well as
+  // by time, since a peer that's slow or frozen sends fewer packets without losing any.
+  gap = min(tick_length * (status.next_tick - @newest.next_tick), status.sent_at - @newest.sent_at)
+  transit = now - status.sent_at
+  oldest_frame = transit + max(gap - tick_length, 0s)
+  @period = Period {
+    fastest_packet: min(transit, @period?.fastest_packet else transit),
+    slowest_frame: max(oldest_frame, @period?.slowest_frame else oldest_frame),
+  }
+
+  @newest = status
+}
+
+fn Link.is_silent(self, tick_length: Duration, now: Duration) -> Bool {
+  now - @heard_at > tick_length * max_silence
+}
+
+// Call this once in each step of the program's loop, with the current members.
+pub fn Gauge.run(edit self, seats: [Seat], now: Duration) {
+  overdue = max(now - @last_run - @tick_length, 0s)
+  @last_run = now
+  @time_away = max(@time_away, overdue)
+  if now - @period_start < @tick_length * period_ticks { return }
+  @links.retain((seat, _) => seats.has(seat))
+  for _, edit link in @links { link.end_period(@time_away) }
+  @period_start = now
+
+  // The packets that waited for this step may have yet to be taken in.
+  @time_away = overdue
+}
+
+fn Link.end_period(edit self, time_away: Duration) {
+  if not @had_outage and @period is some(period) and @newest.transit is some(back) {
+    half_round_trip = (period.fastest_packet + back) / 2
+    jitter = period.slowest_frame - period.fastest_packet
+
+    // Time that a packet spent waiting for us isn't the link's.
+    @add_estimate(max(half_round_trip + jitter - time_away, 0s))
+  }
+
+  @period = none
+  @had_outage = false
+}
+
+fn Link.add_estimate(edit self, estimate: Duration) {
+  @estimates.push(estimate)
+  if @estimates.size > window { _ = @estimates.remove(0) }
+  if @estimates.size < quorum { return }
+
+  // It only falls once no period needs as much, so it stays put on a link that's always uneven.
+  sorted = @estimates.sorted()
+  agreed = sorted[sorted.size - quorum]
+  @need = max(agreed, min(@need else agreed, sorted[sorted.size - 1]))
+}
+
+// What the slowest of our links to these seats needs. They're in ascending order, so a tie goes to
+// the lowest. One that's silent is left out, since no delay would help it.
+pub fn Gauge.report(self, own: Seat, seats: [Seat], now: Duration) -> Report {
+  var report = Report { ticks: 0, peer: own.member, is_complete: true }
+  for seat in seats {
+    if seat == own { continue }
+    if @ticks_needed(seat, now) is some(ticks) {
+      if ticks > report.ticks { report = Report { ..report, ticks, peer: seat.member } }
+    } else {
+      report.is_complete = false
+    }
+  }
+
+  report
+}
+
+fn Gauge.ticks_needed(self, seat: Seat, now: Duration) -> Int? {
+  link = try @links.get(seat)
+  if link.is_silent(@tick_length, now) { return none }
+
+  // The extra tick is because members' ticks don't start at the same moment.
+  (try link.need).micros().ceil_div(@tick_length.micros()) + 1
+}
