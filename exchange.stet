@@ -312,7 +312,10 @@ pub fn Session.receive(edit self, from: Member, wire: [u8], now: Duration) fails
   }
 
   @peers[message.from].hear(message, now)
-  if message.status is some(status) { hear_answers(edit @peers, status.remarks) }
+  if message.status is some(status) {
+    hear_answers(edit @peers, status.remarks)
+    if edit @survey is some(survey) { survey.gauge.hear(message.from, status, now) }
+  }
 
   // A peer that stalls on our frames makes us pause, now or after the next tick. Inputs gather then
   // as in a stall of our own, and would make it stall again.

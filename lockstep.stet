@@ -21,9 +21,10 @@ part proofs/voting
 
 import bytes { Bytes }
 import crc
+import ./core/gauge { Gauge }
 import ./core/inbox { Inbox }
-import ./core/log { Command, max_delay, tick_after }
-import ./core/outbox { Outbox }
+import ./core/log { Command, Report, max_delay, tick_after }
+import ./core/outbox { Outbox, is_same_but_for_report }
 import ./core/packet {
   Drop, Packet, Remark, Status, all_fit, all_follow, backlog_window, carries_only, is_true_notice,
   reports_truly, steady_window,
@@ -34,10 +35,12 @@ import ./core/poll {
 }
 import ./core/roster { Roster, Seat, Turn, grants_departures, inputs_among }
 import ./core/script { Script, are_scripted }
+import ./core/tuner { need_of }
 
 pub type Member = log.Member
 pub type Delay = log.Delay
 pub type DelayRange = log.DelayRange
+pub type DelayNeed = tuner.DelayNeed
 pub type Tick = roster.Tick
 pub type MemberInputs = roster.MemberInputs
 pub type DropNotice = packet.DropNotice
@@ -92,6 +95,7 @@ pub type Session {
   backlog_end: Int = 0,     // Inputs that gathered in a stall or a pause are for ticks before this.
   vote: List<Member> = [],  // Whom we want to drop from the next tick, in ascending order.
   is_leaving: Bool = false,
+  survey: Survey? = none,  // Links are only measured while a range is in force.
 }
   // Our own frames are sealed from the next tick to at least one delay ahead of it.
   claim @outbox.sealed.start <= @roster.next_tick
@@ -122,8 +126,8 @@ pub type Session {
     }
   }
 
-  // The same goes for requests, and no other call makes one.
-  claim every pub method except [add_input, set_delay, set_delay_range, invite, leave] {
+  // The same goes for requests, and no other call makes one. `advance` has a claim of its own.
+  claim every pub method except [add_input, set_delay, set_delay_range, invite, leave, advance] {
     every tick: Int {
       if tick >= @next_tick() { @outbox.stamped(tick) == (old @outbox).stamped(tick) }
     }
@@ -297,6 +301,13 @@ pub fn Session.advance(edit self, now: Duration) -> Tick? {
   claim result == (old self).complete_tick()
   claim if result is some(tick) { @roster == (old self).roster_after(tick) }
 
+  // It makes no request, and changes none. All that it may schedule is a report on our links.
+  claim every tick: Int {
+    if tick >= @next_tick() {
+      is_same_but_for_report(@outbox.stamped(tick), (old @outbox).stamped(tick))
+    }
+  }
+
   // What the tick announces takes effect from the next one.
   claim if result is some(tick) {
     @delay() == tick.delay and every member: Member {
@@ -338,6 +349,7 @@ pub fn Session.advance(edit self, now: Duration) -> Tick? {
   }
 
   @forget_what_nobody_needs(now)
+  @survey_links(now)
   released
 }
 

@@ -196,6 +196,7 @@ pub fn Match.schedule(edit self, at: Size, command: Command) {
     :set_range(range) => session.set_delay_range(range.least, range.most)
     :invite(member) => session.invite(member)
     :leave => session.leave()
+    :report(_) => return  // Only `advance` schedules these.
   }
 
   @replace(at, session, @poll, proof_only(true))

@@ -1,5 +1,9 @@
 // Letting a match choose its own delay.
+//
+// Each member measures its own links, and puts a report in its frames whenever the slowest changes.
 part of lockstep
+
+data Survey { gauge: Gauge, reported: Report }
 
 // The least was above the most.
 pub data EmptyRange {}
@@ -28,4 +32,36 @@ pub fn Session.delay_range(self) -> DelayRange? {
   claim if result is some(range) { range.least <= @delay() <= range.most }
 
   @roster.range
+}
+
+// An estimate of the delay that the links need, whatever the range allows, and the two members of
+// the slowest link. It's none without a range, a peer or a measurement.
+pub fn Session.delay_need(self) -> DelayNeed? {
+  claim never panics
+
+  if @roster.range is none or @has_left() { return none }
+
+  // If all the reports named a member that has just gone, there's only our own to go by.
+  @roster.tuner.slowest_link() else need_of(@seat.member, (try @survey).reported)
+}
+
+fn Session.survey_links(edit self, now: Duration) {
+  if @roster.range is none or @has_left() {
+    @survey = none
+    return
+  }
+
+  edit survey = @survey else {
+    // The others needn't be told that we know nothing yet.
+    blank = Report { ticks: 0, peer: @seat.member, is_complete: false }
+    @survey = Survey { gauge: Gauge.new(@tick_length, now), reported: blank }
+    return
+  }
+
+  survey.gauge.run(@roster.seats, now)
+  report = survey.gauge.report(@seat, @roster.seats, now)
+  if report != survey.reported {
+    survey.reported = report
+    @outbox.add_report(report)
+  }
 }

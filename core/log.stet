@@ -29,6 +29,15 @@ pub data Report {
   is_complete: Bool,  // Whether every link is working, and has been measured.
 }
 
+// This leaves out its fields' names too.
+pub Report is StandIn {
+  fn stand_in(self) -> (Int, Member, Bool) { (@ticks, @peer, @is_complete) }
+
+  fn from_stand_in(take parts: (Int, Member, Bool)) -> Report? {
+    Report { ticks: parts.0, peer: parts.1, is_complete: parts.2 }
+  }
+}
+
 // Ticks are only ever counted one at a time, so no real session runs out of numbers.
 pub fn tick_after(tick: Size) -> Size { Size.of(tick + 1) else panic("tick numbers have run out") }
 
@@ -39,6 +48,7 @@ pub type Command =
   | set_range(DelayRange)
   | invite(Member)
   | leave
+  | report(Report)  // The session adds these itself, while a range is in force.
 
 pub Command is Bytes
 

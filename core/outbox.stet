@@ -4,7 +4,7 @@
 // sent. A longer delay seals some empty frames after the open one, and a shorter delay leaves it
 // open for a few more ticks. So a change of delay never has to move a command.
 import bytes
-import ./log { Command, Frame, Log }
+import ./log { Command, Frame, Log, Report }
 import ./packet { backlog_window, header_allowance }
 
 pub type Outbox {
@@ -13,8 +13,8 @@ pub type Outbox {
   open_packets: Size = 0,  // How many packets the open frame will take.
   room: Size = 0,          // How many more bytes the last of them holds.
 }
-  // Only `add` changes what's stamped for a tick.
-  claim every method except [add] {
+  // Only adding changes what's stamped for a tick.
+  claim every method except [add, add_report] {
     every tick: Int {
       if tick >= @sealed.start { @stamped(tick) == (old self).stamped(tick) }
     }
@@ -52,6 +52,19 @@ pub fn Outbox.add(edit self, take command: Command, packet_size: Size) -> Int {
   @room = max(@room - size, 0)
   @open.push(command)
   @open_tick()
+}
+
+// A report isn't counted toward a full frame, so it never pushes an input to a later tick.
+pub fn Outbox.add_report(edit self, report: Report) {
+  claim every tick: Int {
+    is_same_but_for_report(@stamped(tick), (old self).stamped(tick))
+  }
+
+  @open.push(:report(report))
+}
+
+pub spec fn is_same_but_for_report(later: [Command], earlier: [Command]) -> Bool {
+  later == earlier or any report: Report { later == earlier + [:report(report)] }
 }
 
 pub fn Outbox.seal_before(edit self, tick: Int) {

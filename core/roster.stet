@@ -3,7 +3,8 @@
 // Every member keeps a Roster, and only a released tick changes it. That's why they all stay equal.
 import bytes { Bytes }
 import crc
-import ./log { Command, Delay, DelayRange, Frame, Member, tick_after }
+import ./log { Command, Delay, DelayRange, Member, Report, tick_after }
+import ./tuner { Tuner }
 
 // One stay of a member in one session. Packets are addressed to seats, so that those left over from
 // an earlier stay aren't mistaken for new ones.
@@ -17,6 +18,7 @@ pub type Roster {
   // so after a split, a newcomer that one side welcomed is a stranger to the other.
   pub readonly lineage: u32,
   pub readonly range: DelayRange? = none,  // It's none while the delay is fixed.
+  pub readonly tuner: Tuner = Tuner {},
 }
   claim if @range is some(range) { range.least <= @delay <= range.most }
 
@@ -241,7 +243,13 @@ pub fn Roster.after(self, tick: Tick, turns: [Turn]) -> Roster {
   }
 
   range = @range_after(turns)
-  Roster { next_tick: tick_after(@next_tick), delay: tick.delay, seats, lineage, range }
+  tuner = if range is none {
+    Tuner {}
+  } else {
+    @tuner.after(turns.filter_map(last_report), seats.map(seat => seat.member))
+  }
+
+  Roster { next_tick: tick_after(@next_tick), delay: tick.delay, seats, lineage, range, tuner }
 }
 
 pub spec fn inputs_among(commands: [Command]) -> [List<u8>] {
@@ -264,4 +272,9 @@ fn last_request(frame: [Command]) -> read Command? {
   claim every request: Command { (result == request) == asks_for(frame, request) }
 
   frame.last_where(command => command is :set_delay(_) | :set_range(_))
+}
+
+fn last_report(turn: Turn) -> (Member, Report)? {
+  reports = turn.frame.filter_map(command => if command is :report(report) { report } else { none })
+  (turn.seat.member, try reports.last())
 }

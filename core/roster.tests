@@ -1,4 +1,4 @@
-fn Roster.tick_with(self, frames: [Frame]) -> Tick {
+fn Roster.tick_with(self, frames: [log.Frame]) -> Tick {
   @tick_of(List.filled_by(frames.size, i => Turn { seat: @seats[i], frame: frames[i] }), [])
 }
 

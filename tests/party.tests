@@ -8,6 +8,7 @@ pub data Guest {
   input_size: Size? = 8,  // It gives one input in each step, or none at all.
   patience: Duration = 2s,
   is_frozen: Bool = false,  // It does nothing, and the packets for it are lost.
+  is_away: Bool = false,    // It does nothing, and the packets for it wait.
   released: Map<Int, Tick> = Map(),
 }
 
@@ -18,12 +19,16 @@ pub fn Guest.drops(self) -> List<(Int, List<Member>)> {
   })
 }
 
-pub data Sent { from: Member, to: Member, bytes: List<u8>, step: Int }
+pub data Sent { from: Member, to: Member, bytes: List<u8>, step: Int, arrives: Int }
 
 // The members are numbered from 0.
 pub data Party {
   guests: List<Guest>,
-  latency: Int = 3,                     // One way, in steps.
+  latency: Int = 3,                                // One way, in steps.
+  slow_links: Map<(Member, Member), Int> = Map(),  // These have a latency of their own.
+  jitter: Size = 0,                                // A packet takes up to this many steps longer.
+  loss: F64 = 0.0,
+  rng: random.Rng = random.new(0),
   cuts: Set<(Member, Member)> = Set(),  // Nothing gets from the first of these to the second.
   in_flight: List<Sent> = [],
   just_sent: List<Sent> = [],  // In the last step, whether or not it was lost.
@@ -36,11 +41,28 @@ pub fn Party.new(count: Size, delay: Delay = 6, options: Options = Options {}) -
   Party { guests: members.map(me => Guest { session: Session.new(setup, me, options) }) }
 }
 
+// Member 0 asks for this range in the first step.
+pub fn Party.with_range(count: Size, least: Delay = 2, most: Delay = 30) -> Party {
+  var party = Party.new(count)
+  expect party.guests[0].session.set_delay_range(least, most) == 6
+  party
+}
+
+pub fn Party.leave(edit self, member: Member) {
+  @guests[member].input_size = none
+  _ = @guests[member].session.leave()
+}
+
 // Loses every packet between one of these and one of those.
 pub fn Party.separate(edit self, these: [Member], those: [Member]) {
   for a in these {
     for b in those { @cuts.extend([(a, b), (b, a)]) }
   }
+}
+
+pub fn Party.set_latency(edit self, a: Member, b: Member, steps: Int) {
+  @slow_links[(a, b)] = steps
+  @slow_links[(b, a)] = steps
 }
 
 // Each of this many members can still reach an earlier one both ways, so they stay connected.
@@ -64,11 +86,16 @@ pub fn Party.run_to(edit self, step: Int) {
 pub fn Party.run_step(edit self) {
   @just_sent.clear()
   for me in 0..@guests.size {
-    if not @guests[me].is_frozen { @run_member(me) }
+    if not @guests[me].is_frozen and not @guests[me].is_away { @run_member(me) }
   }
 
-  @in_flight.retain(packet => packet.step + @latency > @step)
-  @in_flight.append(@just_sent.filter(packet => not @cuts.has((packet.from, packet.to))))
+  @in_flight.retain(packet => packet.arrives > @step or @guests.get(packet.to)?.is_away == true)
+  for packet in @just_sent {
+    if not @cuts.has((packet.from, packet.to)) and not @rng.chance(@loss) {
+      @in_flight.push(packet)
+    }
+  }
+
   @step += 1
 }
 
@@ -76,7 +103,7 @@ fn Party.run_member(edit self, me: Member) {
   now = step_length * @step
   edit guest = @guests[me]
   for packet in @in_flight {
-    if packet.to == me and packet.step + @latency == @step {
+    if packet.to == me and packet.arrives <= @step {
       guest.session.receive(packet.from, packet.bytes, now)
     }
   }
@@ -88,7 +115,9 @@ fn Party.run_member(edit self, me: Member) {
   }
 
   for packet in guest.session.outgoing(now) {
-    @just_sent.push(Sent { from: me, to: packet.to, bytes: packet.bytes, step: @step })
+    latency = (@slow_links.get((me, packet.to)) else @latency) + @rng.below(@jitter + 1)
+    arrives = @step + latency
+    @just_sent.push(Sent { from: me, to: packet.to, bytes: packet.bytes, step: @step, arrives })
   }
 }
 

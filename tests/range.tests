@@ -71,10 +71,8 @@ test "of one member's requests of either kind, the last counts" {
 }
 
 test "a range outlasts whoever asked, and binds a newcomer" {
-  var party = Party.new(2)
-  _ = party.guests[0].session.set_delay_range(2, 30)
-  _ = party.guests[0].session.leave()
-  party.guests[0].input_size = none
+  var party = Party.with_range(2)
+  party.leave(0)
   party.run_to(30)
   _ = party.guests[1].session.invite(2)
   expect party.run_to_join(1, newcomer: 2).delay_range() == DelayRange { least: 2, most: 30 }
