@@ -1,6 +1,8 @@
 // Letting a match choose its own delay.
 //
 // Each member measures its own links, and puts a report in its frames whenever the slowest changes.
+// No change of delay is ever sent. Everyone works it out from the reports in the released ticks, so
+// all agree, and a report that arrives after a fixed delay has nothing to act on.
 part of lockstep
 
 data Survey { gauge: Gauge, reported: Report }

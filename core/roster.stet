@@ -84,7 +84,11 @@ pub fn Roster.tick_of(self, turns: [Turn], take dropped: List<Member>) -> Tick {
 fn Roster.delay_after(self, turns: [Turn]) -> Delay {
   if longest_delay(turns) is some(fixed) { return fixed }
   range = @range_after(turns) else return @delay
-  range.nearest(@delay)
+  if range == @range {
+    @tuner.next_delay(@delay, range, @seats.size)
+  } else {
+    range.nearest(@delay)
+  }
 }
 
 pub fn Roster.range_after(self, turns: [Turn]) -> DelayRange? {
@@ -122,12 +126,16 @@ fn highest_range(turns: [Turn]) -> DelayRange? {
   ranges.max_by(range => (range.most, range.least))
 }
 
-// The delay is the longest that anyone asks for. Or else a range moves it to its nearer end, and
-// without one it stays as it is.
+// The delay is the longest that anyone asks for. Otherwise it stays as it is without a range, and a
+// new range just moves it to the nearer end. Within a range, it falls by at most one.
 pub spec fn Roster.grants_delay(self, tick: Tick, turns: [Turn]) -> Bool {
   if fix_delay(turns) { return is_longest_asked_for(tick.delay, turns) }
   range = @range_after(turns) else return tick.delay == @delay
-  tick.delay == max(range.least, min(@delay, range.most))
+  if range != @range {
+    return tick.delay == max(range.least, min(@delay, range.most))
+  }
+
+  range.least <= tick.delay <= range.most and tick.delay >= @delay - 1
 }
 
 // A fixed delay ends the range, and beats any that's asked for. Only another range replaces it.
@@ -243,10 +251,11 @@ pub fn Roster.after(self, tick: Tick, turns: [Turn]) -> Roster {
   }
 
   range = @range_after(turns)
-  tuner = if range is none {
-    Tuner {}
+  tuner = if range is some(limits) {
+    members = seats.map(seat => seat.member)
+    @tuner.after(turns.filter_map(last_report), members, tick.delay, limits)
   } else {
-    @tuner.after(turns.filter_map(last_report), seats.map(seat => seat.member))
+    Tuner {}
   }
 
   Roster { next_tick: tick_after(@next_tick), delay: tick.delay, seats, lineage, range, tuner }
