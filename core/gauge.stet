@@ -81,35 +81,39 @@ pub fn Gauge.run(edit self, seats: [Seat], now: Duration) {
   @time_away = max(@time_away, overdue)
   if now - @period_start < @tick_length * period_ticks { return }
   @links.retain((seat, _) => seats.has(seat))
-  for _, edit link in @links { link.end_period(@time_away) }
+  for _, edit link in @links { link.end_period(@time_away, @tick_length) }
   @period_start = now
 
   // The packets that waited for this step may have yet to be taken in.
   @time_away = overdue
 }
 
-fn Link.end_period(edit self, time_away: Duration) {
+fn Link.end_period(edit self, time_away: Duration, tick_length: Duration) {
   if not @had_outage and @period is some(period) and @newest.transit is some(back) {
     half_round_trip = (period.fastest_packet + back) / 2
     jitter = period.slowest_frame - period.fastest_packet
 
     // Time that a packet spent waiting for us isn't the link's.
-    @add_estimate(max(half_round_trip + jitter - time_away, 0s))
+    @add_estimate(max(half_round_trip + jitter - time_away, 0s), tick_length)
   }
 
   @period = none
   @had_outage = false
 }
 
-fn Link.add_estimate(edit self, estimate: Duration) {
+fn Link.add_estimate(edit self, estimate: Duration, tick_length: Duration) {
   @estimates.push(estimate)
   if @estimates.size > window { _ = @estimates.remove(0) }
   if @estimates.size < quorum { return }
 
-  // It only falls once no period needs as much, so it stays put on a link that's always uneven.
   sorted = @estimates.sorted()
   agreed = sorted[sorted.size - quorum]
-  @need = max(agreed, min(@need else agreed, sorted[sorted.size - 1]))
+  highest = sorted[sorted.size - 1]
+
+  // It only falls once no period needs as much, and the more they differ the more it takes. So it
+  // doesn't go up and down on a link that's always uneven.
+  ceiling = highest + min(highest - sorted[0], tick_length)
+  @need = max(agreed, min(@need else agreed, ceiling))
 }
 
 // What the slowest of our links to these seats needs. They're in ascending order, so a tie goes to

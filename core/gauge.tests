@@ -78,3 +78,14 @@ test "a link that has fallen silent is left out" {
   for _ in 0..4 { bench.run_step(:no_trouble) }
   expect bench.report() == Report { ticks: 4, peer: 2, is_complete: true }
 }
+
+test "the need stays put through a lull on an uneven link, and falls once the link is steady" {
+  var bench = Bench {}
+  for (length, ticks) in [(2, 6), (1, 6), (0, 4)] {
+    for _ in 0..400 {
+      bench.run_step(if bench.step % 48 < length { :lost } else { :no_trouble })
+    }
+
+    expect bench.report().ticks == ticks
+  }
+}
