@@ -32,6 +32,36 @@ test "everyone agrees while members keep leaving and coming straight back" (seed
   net.expect_recovery()
 }
 
+// Long quiet spells let the delay rise and fall by itself, and requests come in bunches, to clash.
+test "everyone agrees on the range and the delay, as links change and members come and go" (
+  seed: Int,
+) {
+  set_time_limit(120s)
+  var net = Network.new(seed, 2, stormy, delay: 12)
+  net.set_delay_range(1, 1, 30)
+  for _ in 0..700 {
+    if net.rng.chance(0.004) {
+      net.weather = if net.rng.chance(0.4) { stormy } else { calm }
+      net.weather.latency = net.rng.below(8)
+    }
+
+    for _ in 0..if net.rng.chance(0.004) { net.rng.between(1, 4) } else { 0 } {
+      least = net.rng.between(1, 8)
+      if net.rng.chance(0.2) {
+        net.set_delay(net.anyone(), least)
+      } else {
+        net.set_delay_range(net.anyone(), least, least + 10 * net.rng.below(3))
+      }
+    }
+
+    if net.rng.chance(0.002) { net.leave(net.anyone()) }
+    if net.rng.chance(0.003) { net.invite(net.anyone()) }
+    net.play_step(delay_chance: 0.0)
+  }
+
+  net.expect_recovery()
+}
+
 test "nobody waits when the delay covers the latency" {
   var net = Network.new(0, 3, Weather { ..calm, latency: 4 }, delay: 4)
   net.run(104)

@@ -1,11 +1,13 @@
 // A simulated network of members, and the rules that their ticks have to keep.
-import lockstep { Delay, Member, MemberInputs, Options, Session, Setup, Tick }
+import lockstep { Delay, DelayRange, Member, MemberInputs, Options, Session, Setup, Tick }
 import random
 import ./game { Load }
 import ./helpers { setup, tick_length }
 
 // Tells one stay from another. A first member's first stay has that member's number.
 pub type Stay = Int
+
+pub type Request = fixed(Delay) | range(DelayRange)
 
 // One stay of a member, with its own record of what it asked for, by the tick that it was promised.
 pub data Player {
@@ -14,10 +16,11 @@ pub data Player {
   first_tick: Int = 0,
   earlier_joins: Map<Member, Int> = Map(),  // `joins_before(first_tick)`, from whoever welcomed it.
   inputs: Map<Int, List<List<u8>>> = Map(),
-  delays: Map<Int, Delay> = Map(),
+  requests: Map<Int, Request> = Map(),
   invitations: Map<Int, List<Member>> = Map(),
   last_tick: Int? = none,
   released: List<Tick> = [],
+  ranges: List<DelayRange?> = [],  // What was in force after each of those ticks.
   has_quit: Bool = false,
   will_crash: Bool = false,
   paused_steps: Int = 0,
@@ -143,6 +146,7 @@ pub fn Network.run_member(edit self, stay: Stay) {
     if @pacing == :sleeps { return }
   } else if player.session.advance(now) is some(tick) {
     player.released.push(tick)
+    player.ranges.push(player.session.delay_range())
     for newcomer in tick.joined {
       // Its last ticks may not be the survivors', and a welcome from those is no way to join them.
       if player.will_crash { continue }
@@ -231,7 +235,14 @@ pub fn Network.leave(edit self, stay: Stay) {
 
 pub fn Network.set_delay(edit self, stay: Stay, delay: Delay) {
   edit player = @players[stay]
-  if player.last_tick is none { player.delays[player.session.set_delay(delay)] = delay }
+  if player.last_tick is none { player.requests[player.session.set_delay(delay)] = :fixed(delay) }
+}
+
+pub fn Network.set_delay_range(edit self, stay: Stay, least: Delay, most: Delay) {
+  edit player = @players[stay]
+  if player.last_tick is not none { return }
+  tick = player.session.set_delay_range(least, most)
+  player.requests[tick] = :range(DelayRange { least, most })
 }
 
 pub fn Network.give_up(edit self, stay: Stay) {
@@ -283,14 +294,14 @@ pub fn Network.run(edit self, steps: Size) {
 }
 
 // One step in which members give inputs, change the delay and miss their turns at random.
-pub fn Network.play_step(edit self) {
+pub fn Network.play_step(edit self, delay_chance: F64 = 0.04) {
   for stay in @players.keys() {
     edit player = @players[stay]
     while player.last_tick is none and @rng.chance(0.4) {
       _ = player.give(@rng.bytes(@rng.below(6)))
     }
 
-    if @rng.chance(0.04) { @set_delay(stay, @rng.between(1, 12)) }
+    if @rng.chance(delay_chance) { @set_delay(stay, @rng.between(1, 12)) }
     if @rng.chance(0.9) { @run_member(stay) }
   }
 
@@ -320,19 +331,51 @@ pub fn Network.busy_step(edit self) {
 
 // Works out each tick from the players' own records, and compares it with what each one released.
 pub fn Network.expect_rules(self) {
-  var members = copy @setup.members, delay = @setup.delay
+  var members = copy @setup.members, delay = @setup.delay, range: DelayRange? = none
   for number in 0..(@players.map((_, player) => player.session.next_tick()).max() else 0) {
     ticks = @players.filter_map((_, player) => {
       if player.will_crash { none } else { player.released.get(number - player.first_tick) }
     })
 
     first = ticks.first() else break
-    expected = @tick_asked_for(number, members, delay, first.dropped)
+    var expected = @tick_asked_for(number, members, delay, first.dropped)
+    requests = expected.members.filter_map(each => {
+      @players[@latest_stay(each.member, number)].requests.get(number)
+    })
+
+    earlier_range = range
+    match winner_of(requests) else range.map(same => Request.range(same)) {
+      some(:fixed(asked)) => {
+        expected.delay = asked
+        range = none
+      }
+      some(:range(asked)) => {
+        // Only a range that's already in force leaves the delay to the links.
+        chosen = if asked == earlier_range { max(first.delay, delay - 1) } else { delay }
+        expected.delay = chosen.clamp(asked.least, asked.most)
+        range = asked
+      }
+      none => {}
+    }
+
     for tick in ticks { expect tick == expected }
+    for _, player in @players {
+      if not player.will_crash and player.ranges.get(number - player.first_tick) is some(theirs) {
+        expect theirs == range
+      }
+    }
+
     members.retain(member => not expected.left.has(member) and not expected.dropped.has(member))
     members = (members + expected.joined).sorted()
     delay = expected.delay
   }
+}
+
+fn winner_of(requests: [Request]) -> Request? {
+  requests.max_by(request => match request {
+    :fixed(delay) => (1, delay, delay)
+    :range(range) => (0, range.most, range.least)
+  })
 }
 
 fn Network.tick_asked_for(
@@ -343,7 +386,6 @@ fn Network.tick_asked_for(
   dropped: [Member],
 ) -> Tick {
   var tick = Tick { number, members: [], delay, joined: [], left: [], dropped: [] }
-  var delays = List<Delay>()
   for member in members {
     player = @players[@latest_stay(member, number)]
     if dropped.has(member) and player.will_crash {
@@ -352,7 +394,6 @@ fn Network.tick_asked_for(
     }
 
     tick.members.push(MemberInputs { member, inputs: player.inputs.get(number) else [] })
-    if player.delays.get(number) is some(asked) { delays.push(asked) }
     if player.last_tick == number { tick.left.push(member) }
     for guest in player.invitations.get(number) else [] {
       if not members.has(guest) { tick.joined.push_unique(guest) }
@@ -360,7 +401,6 @@ fn Network.tick_asked_for(
   }
 
   tick.joined.sort()
-  tick.delay = delays.max() else delay
   tick
 }
 
