@@ -214,8 +214,8 @@ pub fn without_checksum(wire: [u8], key: u32) -> [u8]? {
   if wire.be32(body.size) == crc.crc32(key, body) { body } else { none }
 }
 
-// How many of these packets a window lets through. Those without a command don't use it up, such as
-// one for the empty frames between two large inputs.
+// How many of these packets a window lets through. Those with nothing that the program scheduled
+// don't use it up, such as one for the empty frames or the report between two large inputs.
 pub fn count_within(packets: [Packet], window: Size) -> Size {
   claim min(window, packets.size) <= result <= packets.size
 
@@ -229,7 +229,7 @@ pub fn count_within(packets: [Packet], window: Size) -> Size {
 }
 
 fn Packet.has_commands(self) -> Bool {
-  @runs.any(run => run.frames.any(frame => not frame.is_empty()))
+  @runs.any(run => run.frames.any(frame => frame.any(command => command is not :report(_))))
 }
 
 // Whether frames for the ticks from `start` on stay within the numbers that a tick can have.

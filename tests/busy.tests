@@ -69,6 +69,30 @@ test "a busy match gets back to full speed, whatever happened to it" (seed: Int)
   net.expect_rules()
 }
 
+test "a busy match with a range gets back to full speed, at a delay that suits it" (seed: Int) {
+  set_time_limit(120s)
+  var rng = random.new(seed)
+  weather = any_weather(edit rng, max_loss: 0.6)
+  latency = weather.latency
+  loads = any_loads(edit rng, 2, 2 * latency)
+  var net = Network.with_loads(seed, loads, weather, delay: rng.between(1, 12))
+  net.pacing = any_pacing(edit rng)
+  net.set_delay_range(1, 1, 12)
+  for _ in 0..rng.below(120) { net.busy_step() }
+  net.cut_off(1)
+  for _ in 0..rng.below(40) { net.busy_step() }
+
+  net.cuts.clear()
+  net.weather = Weather { ..calm, latency }
+  deadline = 3 * net.step + 20 * latency + 800
+  while net.players[1].session.delay() > latency + 2 or net.step <= net.last_slow_step + 100 {
+    expect net.step < deadline
+    net.busy_step()
+  }
+
+  net.expect_rules()
+}
+
 fn survivors(net: Network) -> List<Stay> {
   net.players.keys().filter(stay => {
     not net.players[stay].will_crash and net.players[stay].last_tick is none
@@ -98,6 +122,26 @@ test "a busy match on bad links drops only those that crashed" (seed: Int) {
   }
 
   expect_survivors_go_on(edit net, 3 * max_delay)
+}
+
+// The wait goes by the most, which is what README.md advises.
+test "a busy match whose delay is moving within a range drops only those that crashed" (seed: Int) {
+  set_time_limit(120s)
+  var rng = random.new(seed)
+  weather = any_weather(edit rng, max_loss: 0.3)
+  round_trip = 2 * (weather.latency + weather.jitter) + 1
+  most = rng.between(1, 40)
+  var net = Network.with_loads(seed, any_loads(edit rng, 3, round_trip), weather, delay: 1)
+  net.pacing = any_pacing(edit rng)
+  net.patience = tick_length * max((10 + 4) * round_trip, most + 1)
+  net.players[3].will_crash = true
+  net.set_delay_range(rng.between(1, 3), rng.between(1, most), most)
+  for _ in 0..rng.between(50, 150) { net.busy_step() }
+  if rng.chance(0.5) { net.invite_as(1, 4) }
+  if rng.chance(0.5) { net.cuts.add((3, 2)) }
+  for _ in 0..rng.below(10 + 2 * most) { net.busy_step() }
+  net.players[3].has_quit = true
+  expect_survivors_go_on(edit net, 3 * most)
 }
 
 test "whoever is behind at a crash is waited for, whoever can see it catch up" (seed: Int) {

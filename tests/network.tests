@@ -235,7 +235,9 @@ pub fn Network.leave(edit self, stay: Stay) {
 
 pub fn Network.set_delay(edit self, stay: Stay, delay: Delay) {
   edit player = @players[stay]
-  if player.last_tick is none { player.requests[player.session.set_delay(delay)] = :fixed(delay) }
+  if player.last_tick is none {
+    player.requests[player.session.set_delay(delay)] = :fixed(delay)
+  }
 }
 
 pub fn Network.set_delay_range(edit self, stay: Stay, least: Delay, most: Delay) {
