@@ -374,6 +374,12 @@ fn Session.move_past(edit self, tick: Tick, now: Duration) {
 
 fn Session.roster_after(self, tick: Tick) -> Roster {
   proved require @complete_tick() == tick
+  claim result.next_tick == @roster.next_tick + 1 and result.delay == tick.delay
+  claim @roster.leads_to(result, tick)
+
+  // Its range is the one that the tick's frames ask for.
+  claim @turns(@seats_without(tick.dropped)) is some(turns)
+    and @roster.grants_range(result.range, turns)
 
   turns = @turns(@seats_without(tick.dropped)) else panic("a complete tick has all its frames")
   @roster.after(tick, turns)

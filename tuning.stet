@@ -40,6 +40,7 @@ pub fn Session.delay_range(self) -> DelayRange? {
 // the slowest link. It's none without a range, a peer or a measurement.
 pub fn Session.delay_need(self) -> DelayNeed? {
   claim never panics
+  claim if @delay_range() is none { result is none }
 
   if @roster.range is none or @has_left() { return none }
 

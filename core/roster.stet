@@ -237,8 +237,13 @@ pub fn Roster.after(self, tick: Tick, turns: [Turn]) -> Roster {
   proved require @are_new(tick.joined) and @grants_delay(tick, turns)
   claim @grants_range(result.range, turns)
   claim result.next_tick == @next_tick + 1 and result.delay == tick.delay
-  claim every member: Member {
-    result.has(member) == (tick.joined.has(member) or (@has(member) and tick.keeps(member)))
+  claim @leads_to(result, tick)
+
+  // A fixed delay stays until someone asks for another or for a range, whatever is reported.
+  claim if @range is none and every turn in turns {
+    every command in turn.frame { command is not :set_delay(_) | :set_range(_) }
+  } {
+    result.range is none and result.delay == @delay
   }
 
   var lineage = @lineage
@@ -259,6 +264,18 @@ pub fn Roster.after(self, tick: Tick, turns: [Turn]) -> Roster {
   }
 
   Roster { next_tick: tick_after(@next_tick), delay: tick.delay, seats, lineage, range, tuner }
+}
+
+// Whether the next roster has just the members that this tick keeps or lets in, and those that it
+// keeps have the seats that they had.
+pub spec fn Roster.leads_to(self, next: Roster, tick: Tick) -> Bool {
+  (every member: Member {
+    next.has(member) == (tick.joined.has(member) or (@has(member) and tick.keeps(member)))
+  })
+    and every seat: Seat {
+      tick.joined.has(seat.member)
+        or next.seats.has(seat) == (@seats.has(seat) and tick.keeps(seat.member))
+    }
 }
 
 pub spec fn inputs_among(commands: [Command]) -> [List<u8>] {

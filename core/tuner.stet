@@ -36,6 +36,16 @@ pub fn Tuner.slowest_link(self) -> DelayNeed? {
 
 // The delay for a tick on which nobody asks for another. It rises at once, and falls by degrees.
 pub fn Tuner.next_delay(self, delay: Delay, range: DelayRange, member_count: Size) -> Delay {
+  // It's never less than a member has reported, unless it's the most.
+  claim every (_, report) in @reports { result >= min(report.ticks, range.most) }
+
+  // It only rises as far as the least or a report calls for.
+  claim result <= max(delay, range.least) or any (_, report) in @reports { result <= report.ticks }
+
+  // It doesn't fall while anyone has yet to report, or has a link that's silent.
+  claim result >= delay
+    or (@reports.size == member_count and every (_, report) in @reports { report.is_complete })
+
   wanted = @wanted(range)
   if wanted >= delay { return wanted }
   if @wait == 0 and @knows_every_link(member_count) { delay - 1 } else { delay }
