@@ -1,9 +1,9 @@
 // Players share a score table over a network that loses every fifth packet. Along the way the delay
-// changes, one player joins, one leaves, one crashes, and one freezes and has to join again.
+// changes, one player joins, one leaves, one crashes, and one freezes and has to join again. Then
+// the network slows down, and the match chooses a longer delay by itself.
 import lockstep { Member, Session, Setup, Stall, Tick }
 
 const tick_length = 50ms
-const latency = 100ms
 const patience = 2s
 
 // The shared simulation. Nothing but a released tick may change it.
@@ -69,13 +69,19 @@ fn Player.is_left_behind(self, silent: [Member]) -> Bool {
 }
 
 // This stands in for a UDP socket.
-data Network { in_flight: List<Datagram> = [], sent: Int = 0 }
+data Network {
+  in_flight: List<Datagram> = [],
+  sent: Map<(Member, Member), Int> = Map(),
+  latency: Duration = 100ms,
+}
+
 data Datagram { from: Member, to: Member, bytes: List<u8>, arrives: Duration }
 
 fn Network.send(edit self, from: Member, to: Member, bytes: [u8], now: Duration) {
-  @sent += 1
-  if @sent % 5 != 0 {
-    @in_flight.push(Datagram { from, to, bytes: copy bytes, arrives: now + latency })
+  // Each link has its own count, or five packets a tick would always lose the same one.
+  @sent.increment((from, to))
+  if @sent[(from, to)] % 5 != 0 {
+    @in_flight.push(Datagram { from, to, bytes: copy bytes, arrives: now + @latency })
   }
 }
 
@@ -96,6 +102,7 @@ fn act(edit players: Map<Member, Player>, now: Duration) {
   if now == 4s { _ = players[2].session.leave() }
   if now == 5s { players.swap_remove(3) }
   if now == 12s { _ = players[1].session.invite(4) }
+  if now == 13s { _ = players[1].session.set_delay_range(2, 8) }
 }
 
 fn is_frozen(member: Member, now: Duration) -> Bool { member == 4 and 8s <= now < 11s }
@@ -114,8 +121,9 @@ fn main() {
   setup = Setup { id: "demo", members: [1, 2, 3], delay: 3, tick_length }
   var players = Map.of(setup.members, me => (me, Player { me, session: Session.new(setup, me) }))
   var network = Network {}
-  for step in 0..1300 {
+  for step in 0..2500 {
     now = 10ms * step
+    if now == 14s { network.latency = 400ms }
     act(edit players, now)
     for me in players.keys() {
       if is_frozen(me, now) { continue }
@@ -138,6 +146,10 @@ fn main() {
     }
 
     players.retain((_, player) => not player.has_stopped and not player.session.is_finished(now))
+  }
+
+  if players[1].session.delay_need() is some(need) {
+    Console.print("the link between {need.between.0} and {need.between.1} needs {need.ticks} ticks")
   }
 
   for me in players.keys().sorted() { Console.print("{me} sees {players[me].world.scores}") }

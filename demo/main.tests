@@ -5,15 +5,17 @@ test "the players that stay end with the same scores" {
   code = with Console = edit stdout, Log = FakeLog.new() { main() }
   expect code == 0
   expect stdout.out.utf8_lossy().lines() == [
-    `tick 20: the delay is now 5`,
-    `tick 42: 4 joins`,
-    `tick 80: 2 leaves`,
-    `1 gives up on [3] after 2s`,
+    `tick 21: the delay is now 5`,
+    `tick 43: 4 joins`,
+    `tick 81: 2 leaves`,
+    `4 gives up on [3] after 2s`,
     `tick 100: 3 is dropped`,
     `1 gives up on [4] after 2s`,
-    `tick 111: 4 is dropped`,
+    `tick 115: 4 is dropped`,
     `4 stops, since the others have gone on without it`,
-    `tick 149: 4 joins`,
+    `tick 156: 4 joins`,
+    `tick 243: the delay is now 8`,
+    `the link between 1 and 4 needs 10 ticks`,
     `1 sees Map { 1: 8, 2: 16, 3: 24, 4: 12 }`,
     `4 sees Map { 1: 8, 2: 16, 3: 24, 4: 12 }`,
   ]
