@@ -1,7 +1,10 @@
 # Notes
 
 ## Open questions about the spec
-None.
+- Is it all right that a fall that's under way goes on briefly after a link breaks? Members only learn of the
+  break about a delay later, so at a delay of 20 it may fall by another tick or two.
+- Should the wait before a fall be time on the clock? It's counted in released ticks, so that everyone agrees
+  on it. A match that runs below about three quarters of full speed starts to fall after more than ten seconds.
 
 ## Rules that must always hold
 1. Everyone gets the same inputs for each tick, in the same member order.
@@ -42,7 +45,9 @@ members that dropped that stay. One that left before the drop still waits for it
 - The tick that brings in a new range only moves the delay into it. Asking again for the range that's in
   force changes nothing, and doesn't hold up an automatic change.
 - The wait before the delay falls stands still while any link is silent or has yet to be measured, and then
-  goes on from where it was.
+  goes on from where it was. Links are only measured under a range, so `delay_need` is none for its first
+  second or two.
+- `delay_need` leaves out a link that's silent, and is none for a member that has left.
 - After the delay is raised, a few ticks have no inputs. After it's lowered, one tick has several.
 - Inputs that are given in a stall or a pause gather on one tick until they fill 16 packets, and then on
   the next. Packets are counted with 160 bytes set aside, as in README.md's limit.

@@ -39,7 +39,7 @@ fn main() {
 ```
 
 For a real loop, start from `Player.update` in [demo/main.stet](demo/main.stet). The demo has a lossy
-network, a change of delay, a join, a departure, a crash and a freeze.
+network, a change of delay, a join, a departure, a crash, a freeze and an automatic delay.
 
 | Call | What it does |
 |-|-|
@@ -50,7 +50,10 @@ network, a change of delay, a join, a departure, a crash and a freeze.
 | `receive(from, bytes, now)` | Takes in a packet. If it's refused, nothing has changed. |
 | `pause(now)` | Says how long to put off the next `advance`, if you're running ahead. A long lead is used up a round trip at a time, so ask after every `advance`. |
 | `stall(now)` | Names whoever is holding up the next tick, and says for how long. The time starts again while any member is catching up, or is getting a tick's inputs in parts. |
-| `set_delay(ticks)` | Schedules a delay of 1 to 255 ticks. `round_trip(member)` helps to choose it. |
+| `set_delay(ticks)` | Schedules a fixed delay of 1 to 255 ticks. `round_trip(member)` helps to choose it. |
+| `set_delay_range(least, most)` | Schedules an automatic delay within that range. It fails if the least is above the most. |
+| `delay_range()` | Gives the `least` and `most` that are in force, or none if the delay is fixed. |
+| `delay_need()` | Estimates how many `ticks` the slowest link needs, even beyond the most, and says whom it's `between`. On a tie it's the lowest pair. It's none without a range, a peer or a measurement. |
 | `invite(member)` | Schedules a join. When a tick lists it under `joined`, one member sends the newcomer `welcome()` and the simulation's state, over a reliable channel. |
 | `Session.join(welcome, me)` | Starts the newcomer at the next tick, which waits for it. |
 | `leave()` | Schedules your departure. Keep the loop going until `is_finished(now)`. |
@@ -71,6 +74,37 @@ tick, and they may drop you from ticks that you've released.
 
 A newcomer's host may crash after releasing the join with inputs that the survivors never got. That
 newcomer ends up apart from them, however long anyone waits, and has to be invited again.
+
+## Letting the match choose its delay
+Any one member asks for a range, and the loop needs no other call. Ticks announce each change in `delay`.
+
+```stet fragment
+_ = session.set_delay_range(2, 30)
+
+// Later, to show whose connection is to blame:
+if session.delay_need() is some(need) and need.ticks > 30 {
+  Console.print("the link between {need.between.0} and {need.between.1} is too slow")
+}
+```
+
+The range applies to everyone after the tick that's returned, which moves the delay into it. It binds later
+newcomers and outlasts whoever asked, until another range or a fixed delay applies. Of one member's requests
+on a tick, the last counts. Between members a fixed delay beats a range, and the longest wins. Of ranges, the
+highest most wins, and then the highest least.
+
+The times here are for ticks of 16 ms. They're counted in ticks, so longer or slower ticks stretch them.
+- The slowest link between any two members decides. A steady one needs half its round trip, rounded up, and
+  one tick more. That's the round trip as your loop sees it, so it's shorter if you `receive` packets as they
+  come. Jitter and scattered loss add to it. A member that's alone needs only the least.
+- The delay rises within two seconds and three round trips of a link getting slower, or of a distant
+  newcomer starting.
+- It starts to fall five to ten seconds after the need does, and then falls a tick at a time, about four times
+  a second. It can start later if a round trip still takes over three seconds.
+- **A link that's silent for more than 8 ticks (128 ms) has an outage,** which doesn't count. So up to seven
+  packets lost in a row are loss. Even that only counts if it keeps happening, about three times in two seconds.
+- Nor does a freeze, a crash, a slow machine or the wait for a newcomer count.
+- A link that's silent doesn't raise the delay, and stops it from falling. That news takes about a delay to
+  get round, so a fall that's under way goes on for that long.
 
 ## If you're dropped
 A member that freezes or is cut off may be dropped. `drop_notice` tells it so, but nothing else changes,
@@ -120,7 +154,8 @@ The default options allow up to 8,320 bytes in a round trip. For one input on ea
 You may keep giving inputs in a stall or a pause. They come out together on a few ticks, and twice as
 many packets are allowed until they've got through. So a match at the limit takes about as long to
 recover from an outage as the outage lasted, or longer if its members pause. A lighter one takes less.
-Lowering the delay gathers inputs too, which can stall a busy match briefly.
+Lowering the delay gathers inputs too, which can stall a busy match briefly. An automatic delay falls
+gently enough not to, and the limit is the same with a range whose most is at least half a round trip.
 
 **Beyond the limit** the match keeps stalling briefly. Beyond twice the limit it slows to a tick
 every round trip or two, and the waiting inputs take ever more time and memory until you give less.
@@ -137,21 +172,24 @@ once everyone has released it, but about a delay later than on good links.
 
 Before you `give_up`, let a stall last at least ten round trips, and one more for each member. If
 members join during the match, let it last longer than the delay too, plus the time that a newcomer takes
-to get its welcome and start.
+to get its welcome and start. With a range, take its most as the delay.
 
 ## What's proved
 - **Each of your inputs comes out of your session once,** in order, on the tick that `add_input`
   returned, if you advance that far. No change of delay, or any other call, drops, repeats or moves it.
 - **An input that's been sent can't be changed.** Packets hold only inputs that are sealed or were
   received, no call changes a sealed tick, and no packet replaces an input that's waiting to be released.
-- **Members release identical ticks.** If a tick's members reach it level, with the same members and
-  delay, then any two release the same tick unless one drops the other. That's proved for any number of
+- **Members release identical ticks.** If a tick's members reach it level, with the same members, delay
+  and range, then any two release the same tick unless one drops the other. That's proved for any number of
   sessions making any calls in any order, however rashly they give up, with packets that are lost, late,
   repeated or out of order (`releases_agree` in proved.stet).
 - **Members stay level.** The first members start level, a newcomer starts level with the member that
   welcomed it, and members that release the same tick are level again.
-- **A tick's delay, joins and departures are the ones that were asked for,** by the members that it
-  keeps. A request stays on the tick that its call returned, and takes effect from the next.
+- **A tick's fixed delay, range, joins and departures are the ones that were asked for,** by the members
+  that it keeps. A request stays on the tick that its call returned, and takes effect from the next.
+- **While a range is in force the delay is within it,** and falls by at most one on a tick unless a fixed
+  delay or another range is asked for. Members that are level have the same range.
+- **Without a range, the delay only changes if someone asks.** So no automatic change follows a fixed delay.
 - **You're only told that you were dropped if the member that says so has released that tick without this
   stay of yours,** and kept just the members that it lists (`word_is_true` in proved.stet). A packet that
   brings that word changes nothing else in the session. Of the words from members that you haven't
@@ -186,6 +224,8 @@ These run on a simulated network that loses, repeats, reorders and damages packe
   and change the delay. Such matches start with two to four members.
 - Survivors also keep each other if some can only be reached through others, in matches of up to seven.
 - Pauses use up a lead and then stop, even if links are slower one way than the other.
+- Which delay a range settles on, how soon it moves, and what `delay_need` says. The limit on input, recovery
+  from an outage and the advice on giving up are tested with a range too, in matches that start with two or three.
 - That a stall is reported, and its duration.
 - A dropped member gets the right word in time, and is sent no more than this page says. Nobody's ticks,
   stalls or pauses differ for that, and a member that dropped it finishes no later.
