@@ -155,7 +155,7 @@ You may keep giving inputs in a stall or a pause. They come out together on a fe
 many packets are allowed until they've got through. So a match at the limit takes about as long to
 recover from an outage as the outage lasted, or longer if its members pause. A lighter one takes less.
 Lowering the delay gathers inputs too, which can stall a busy match briefly. An automatic delay falls
-gently enough not to, and the limit is the same with a range whose most is at least half a round trip.
+a tick at a time, so it seldom does. The limit is the same with a range whose most is at least half a round trip.
 
 **Beyond the limit** the match keeps stalling briefly. Beyond twice the limit it slows to a tick
 every round trip or two, and the waiting inputs take ever more time and memory until you give less.

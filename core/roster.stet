@@ -102,7 +102,7 @@ fn longest_delay(turns: [Turn]) -> Delay? {
   claim if result is some(delay) {
     is_longest_asked_for(delay, turns)
   } else {
-    not fix_delay(turns)
+    not any_asks_for_delay(turns)
   }
 
   turns
@@ -116,7 +116,7 @@ fn highest_range(turns: [Turn]) -> DelayRange? {
   claim if result is some(range) {
     is_highest_asked_for(range, turns)
   } else {
-    not set_range(turns)
+    not any_asks_for_range(turns)
   }
 
   ranges = turns.filter_map(turn => {
@@ -129,7 +129,7 @@ fn highest_range(turns: [Turn]) -> DelayRange? {
 // The delay is the longest that anyone asks for. Otherwise it stays as it is without a range, and a
 // new range just moves it to the nearer end. Within a range, it falls by at most one.
 pub spec fn Roster.grants_delay(self, tick: Tick, turns: [Turn]) -> Bool {
-  if fix_delay(turns) { return is_longest_asked_for(tick.delay, turns) }
+  if any_asks_for_delay(turns) { return is_longest_asked_for(tick.delay, turns) }
   range = @range_after(turns) else return tick.delay == @delay
   if range != @range {
     return tick.delay == max(range.least, min(@delay, range.most))
@@ -140,19 +140,19 @@ pub spec fn Roster.grants_delay(self, tick: Tick, turns: [Turn]) -> Bool {
 
 // A fixed delay ends the range, and beats any that's asked for. Only another range replaces it.
 pub spec fn Roster.grants_range(self, range: DelayRange?, turns: [Turn]) -> Bool {
-  if fix_delay(turns) { return range is none }
-  if set_range(turns) {
+  if any_asks_for_delay(turns) { return range is none }
+  if any_asks_for_range(turns) {
     return range is some(asked) and is_highest_asked_for(asked, turns)
   }
 
   range == @range
 }
 
-spec fn fix_delay(turns: [Turn]) -> Bool {
+spec fn any_asks_for_delay(turns: [Turn]) -> Bool {
   any delay: Delay { is_asked_for(:set_delay(delay), turns) }
 }
 
-spec fn set_range(turns: [Turn]) -> Bool {
+spec fn any_asks_for_range(turns: [Turn]) -> Bool {
   any range: DelayRange { is_asked_for(:set_range(range), turns) }
 }
 

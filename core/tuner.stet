@@ -28,7 +28,7 @@ pub fn need_of(member: Member, report: Report) -> DelayNeed? {
   DelayNeed { ticks: report.ticks, between: (min(member, report.peer), max(member, report.peer)) }
 }
 
-// On a tie it's the lowest pair.
+// On a tie it's the lowest pair. `~` reverses the order, and unlike `-` it can't overflow.
 pub fn Tuner.slowest_link(self) -> DelayNeed? {
   needs = @reports.filter_map(((member, report)) => need_of(member, report))
   needs.max_by(need => (need.ticks, ~need.between.0, ~need.between.1))
