@@ -1,14 +1,18 @@
 # Notes
 
 ## Open questions about the spec
-- Is it all right that a fall that's under way goes on briefly after a link breaks? Members only learn of the
-  break about a delay later, so at a delay of 20 it may fall by another tick or two.
-- Should the wait before a fall be time on the clock? It's counted in released ticks, so that everyone agrees
-  on it. A match that runs below about three quarters of full speed starts to fall after more than ten seconds.
+- Is it enough that an input can only be taken back until its tick is sealed for sending? The ticket asks for
+  any that hasn't come out, but SPEC.md and rule 3 forbid changing one that's been sent, and a peer may already
+  have released it. So the call returns none for those. At full speed that leaves only until the next `advance`.
+  A longer undo would need the game to hold its orders back before it gives them.
+- Should that reach an input that's sealed but wasn't really sent, because `outgoing` has yet to be called or the
+  member is alone? It doesn't, since a session keeps no record of what it sent. To keep one, `outgoing` would
+  have to edit the session, which would break programs that call it on one that they can only read.
 
 ## Rules that must always hold
 1. Everyone gets the same inputs for each tick, in the same member order.
-2. Each of my inputs comes out exactly once, in the order that I gave them, however the delay changes.
+2. Each of my inputs that I haven't taken back comes out exactly once, in the order that I gave them, on the
+   tick that it was promised, however the delay changes.
 3. Once my input for a tick has been sent, nothing can change it.
 4. No tick comes out until everyone's input for it is there, and none is skipped or repeated.
 5. A new delay, a join or a departure takes effect on the same tick for everyone.
@@ -29,6 +33,7 @@
 15. While a range is in force the delay is within it, and everyone has the same range and delay on every tick.
 16. Once a fixed delay applies, no automatic change does, even one already on its way, until another range applies.
 17. Automatic changes never drop, repeat, reorder or alter anyone's inputs.
+18. An input that `take_back_input` returns never comes out, for anyone. No request is ever taken back.
 
 Rules 1, 4, 5 and 15 are about the members that haven't been dropped. Rule 6 lasts for `linger` after a
 departure, and after that a member that's still waiting has to give up. Rule 8 doesn't cover a newcomer
@@ -50,9 +55,10 @@ members that dropped that stay. One that left before the drop still waits for it
 - `delay_need` leaves out a link that's silent, and is none for a member that has left.
 - After the delay is raised, a few ticks have no inputs. After it's lowered, one tick has several.
 - Inputs that are given in a stall or a pause gather on one tick until they fill 16 packets, and then on
-  the next. Packets are counted with 160 bytes set aside, as in README.md's limit.
+  the next. Packets are counted with 160 bytes set aside, as in README.md's limit. An input that's taken
+  back no longer counts, but a full tick that it sealed stays sealed.
 - Tick 0 waits until every first member has been heard from. Packets from a different setup are refused.
-- After `leave`, nothing more can be scheduled.
+- After `leave`, nothing more can be scheduled, and `take_back_input` is refused even if there's no input.
 - Inviting a current member does nothing, and a newcomer that's invited twice joins once. A member that
   has gone can be invited again under the same number, but not on the tick that lists it as left or dropped.
 - Of the 25 packets for a member that has come back, one is set aside for each dropped stay that's still
