@@ -119,15 +119,23 @@ pub type Session {
     @stalled_since is none
   }
 
-  // No call drops, repeats or moves an input that's waiting for its tick.
-  claim every pub method except [add_input] {
+  // No other call drops, repeats or moves an input that's waiting for its tick.
+  claim every pub method except [add_input, take_back_input] {
     every tick: Int {
       if tick >= @next_tick() { @own_inputs(tick) == (old self).own_inputs(tick) }
     }
   }
 
   // The same goes for requests, and no other call makes one. `advance` has a claim of its own.
-  claim every pub method except [add_input, set_delay, set_delay_range, invite, leave, advance] {
+  claim every pub method except [
+    add_input,
+    take_back_input,
+    set_delay,
+    set_delay_range,
+    invite,
+    leave,
+    advance,
+  ] {
     every tick: Int {
       if tick >= @next_tick() { @outbox.stamped(tick) == (old @outbox).stamped(tick) }
     }
@@ -264,6 +272,18 @@ pub fn Session.add_input(edit self, input: [u8]) -> Int fails AlreadyLeaving {
   }
 
   @schedule(:input(copy input))
+}
+
+// An input that will never come out, and the tick that it was for.
+pub data TakenInput { bytes: List<u8>, tick: Int }
+
+// Takes back the latest local input. It returns none if there's none, or if its tick is sealed, so
+// that it may have been sent. Releasing a tick seals those up to `delay` after it, and a full tick
+// is sealed early. So the inputs that are given in a stall can be taken back until it ends.
+pub fn Session.take_back_input(edit self) -> TakenInput? fails AlreadyLeaving {
+  if @is_leaving { fail AlreadyLeaving {} }
+  input = try @outbox.take_back_input(@options.packet_size)
+  TakenInput { bytes: input, tick: @outbox.open_tick() }
 }
 
 // Asks for a fixed delay, and returns the tick after which it applies to everyone. That ends any

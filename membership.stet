@@ -54,7 +54,7 @@ pub fn Session.join(welcome: [u8], me: Member, options: Options = Options {}) ->
   start(found.key, found.tick_length, found.roster, me, options)
 }
 
-// Nothing more can be scheduled after `leave`.
+// Nothing more can be scheduled or taken back after `leave`.
 pub data AlreadyLeaving {}
 
 AlreadyLeaving is Shown {

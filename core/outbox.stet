@@ -7,14 +7,9 @@ import bytes
 import ./log { Command, Frame, Log, Report }
 import ./packet { backlog_window, header_allowance }
 
-pub type Outbox {
-  pub readonly sealed: Log,
-  pub readonly open: Frame,
-  open_packets: Size = 0,  // How many packets the open frame will take.
-  room: Size = 0,          // How many more bytes the last of them holds.
-}
-  // Only adding changes what's stamped for a tick.
-  claim every method except [add, add_report] {
+pub type Outbox { pub readonly sealed: Log, pub readonly open: Frame, fill: Fill = Fill {} }
+  // Only adding and taking back change what's stamped for a tick.
+  claim every method except [add, add_report, take_back_input] {
     every tick: Int {
       if tick >= @sealed.start { @stamped(tick) == (old self).stamped(tick) }
     }
@@ -26,6 +21,23 @@ pub type Outbox {
       @sealed.get(tick) == (old @sealed).get(tick)
     }
   }
+
+data Fill {
+  packets: Size = 0,  // How many packets the open frame will take.
+  room: Size = 0,     // How many more bytes the last of them holds.
+}
+
+fn Fill.add(edit self, size: Int, packet_size: Size) {
+  if size > @room {
+    @packets += 1
+    @room = max(packet_size - header_allowance, 0)
+  }
+
+  // A command that's too large gets a packet to itself.
+  @room = max(@room - size, 0)
+}
+
+fn packed_size(command: Command) -> Int { bytes.encode(command).size + 1 }
 
 pub fn Outbox.new(start: Size) -> Outbox { Outbox { sealed: Log.new(start), open: [] } }
 
@@ -41,17 +53,25 @@ pub fn Outbox.add(edit self, take command: Command, packet_size: Size) -> Int {
 
   // Packets are counted and not bytes, since a frame of more than one window takes several round
   // trips. The peer would gather such a frame too as it waited, and they'd stall in turn for good.
-  size = bytes.encode(command).size + 1
-  if size > @room {
-    if @open_packets >= backlog_window { @seal_before(@open_tick() + 1) }
-    @open_packets += 1
-    @room = max(packet_size - header_allowance, 0)
-  }
-
-  // A command that's too large gets a packet to itself.
-  @room = max(@room - size, 0)
+  size = packed_size(command)
+  if size > @fill.room and @fill.packets >= backlog_window { @seal_before(@open_tick() + 1) }
+  @fill.add(size, packet_size)
   @open.push(command)
   @open_tick()
+}
+
+// Removes the open frame's last input. A sealed one has to stay, since a peer may have released it.
+pub fn Outbox.take_back_input(edit self, packet_size: Size) -> List<u8>? {
+  at = try @open.find_last_where(command => command is :input(_))
+  :input(input) = @open.remove(at) else panic("an input was found there")
+
+  // The commands after it may now fit in earlier packets, so they're all counted again.
+  @fill = Fill {}
+  for command in @open {
+    if command is not :report(_) { @fill.add(packed_size(command), packet_size) }
+  }
+
+  input
 }
 
 // A report isn't counted toward a full frame, so it never pushes an input to a later tick.
@@ -74,8 +94,7 @@ pub fn Outbox.seal_before(edit self, tick: Int) {
     decreases tick - @open_tick()
 
     @sealed.push(replace(edit @open, []))
-    @open_packets = 0
-    @room = 0
+    @fill = Fill {}
   }
 }
 

@@ -25,3 +25,32 @@ test "a frame that fills 16 packets is sealed early, and a command that's too la
     expect outbox.add(:input(List.filled(input_size, 0)), packet_size) == i / fit
   }
 }
+
+type InputSize = Int where 0 <= it <= 1500
+type Step = input(InputSize) | invite(Int) | report(Report) | take_back
+
+test "after an input is taken back, the frame is as if it had never been given" (
+  steps: List<Step>,
+) {
+  packet_size = each(0, 170, 1200)
+  var outbox = Outbox.new(0)
+  for step in steps {
+    match step {
+      :input(size) => _ = outbox.add(:input(List.filled(size, 0)), packet_size)
+      :invite(member) => _ = outbox.add(:invite(member), packet_size)
+      :report(report) => outbox.add_report(report)
+      :take_back => _ = outbox.take_back_input(packet_size)
+    }
+
+    var fresh = Outbox.new(0)
+    for command in outbox.open {
+      if command is :report(report) {
+        fresh.add_report(report)
+      } else {
+        _ = fresh.add(command, packet_size)
+      }
+    }
+
+    expect fresh.open == outbox.open and fresh.fill == outbox.fill
+  }
+}
