@@ -1,5 +1,8 @@
 // A simulated network of members, and the rules that their ticks have to keep.
-import lockstep { Delay, DelayRange, Member, MemberInputs, Options, Session, Setup, Tick }
+import lockstep {
+  AlreadyLeaving, Delay, DelayRange, Member, MemberInputs, Options, Session, Setup, TakenInput,
+  Tick,
+}
 import random
 import ./game { Load }
 import ./helpers { setup, tick_length }
@@ -245,6 +248,21 @@ pub fn Network.set_delay_range(edit self, stay: Stay, least: Delay, most: Delay)
   if player.last_tick is not none { return }
   tick = player.session.set_delay_range(least, most)
   player.requests[tick] = :range(DelayRange { least, most })
+}
+
+// The call has to return the player's latest input, unless the stamps have moved on from its tick.
+pub fn Network.take_back_input(edit self, stay: Stay) {
+  edit player = @players[stay]
+  if player.last_tick is not none {
+    expect player.session.take_back_input() fails AlreadyLeaving {}
+    return
+  }
+
+  promised = player.inputs.keys() + player.requests.keys() + player.invitations.keys()
+  reached = player.released.map(tick => tick.number + 1 + tick.delay)
+  newest = (promised + reached).max() else 0
+  latest = if edit player.inputs.get(newest) is some(inputs) { inputs.pop() } else { none }
+  expect player.session.take_back_input() == latest.map(bytes => TakenInput { bytes, tick: newest })
 }
 
 pub fn Network.give_up(edit self, stay: Stay) {

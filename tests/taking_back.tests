@@ -1,6 +1,9 @@
 // Taking back an input.
 import lockstep { AlreadyLeaving, Delay, Session, TakenInput }
+import random
+import ./game { Load, any_load }
 import ./helpers { inputs_of }
+import ./network { Network, calm, stormy }
 import ./party { Party }
 
 // Two members that give no input of their own accord. A packet takes one step.
@@ -158,4 +161,32 @@ test "a tick that was sealed for being full keeps its inputs" {
   expect session.add_input("a") == 4
   for packet in sent { party.guests[1].session.receive(0, packet.bytes, 0s) }
   expect_inputs(edit party, List.filled(16, (3, large)) + [(4, "a")])
+}
+
+test "everyone agrees on what was taken back, on bad links, as members come and go" (seed: Int) {
+  var net = Network.new(seed, 3, stormy)
+  for _ in 0..150 {
+    if net.rng.chance(0.01) { net.leave(net.anyone()) }
+    if net.rng.chance(0.02) { net.invite(net.anyone()) }
+    if net.rng.chance(0.04) { net.set_delay_range(net.anyone(), 1, 12) }
+    while net.rng.chance(0.5) { net.take_back_input(net.anyone()) }
+    net.play_step()
+  }
+
+  net.expect_recovery()
+}
+
+test "everyone agrees on what was taken back from the ticks that an outage fills" (seed: Int) {
+  var rng = random.new(seed)
+  loads = List.filled_by(2, _ => Load { ..any_load(edit rng), inputs: 3 })
+  var net = Network.with_loads(seed, loads, calm, delay: 3)
+  net.run(rng.below(10))
+  net.cuts.add((1, 2))
+  for step in 0..40 {
+    if step == 30 { net.cuts.clear() }
+    net.busy_step()
+    while rng.chance(0.7) { net.take_back_input(net.anyone()) }
+  }
+
+  net.expect_recovery()
 }
