@@ -24,7 +24,7 @@ import crc
 import ./core/gauge { Gauge }
 import ./core/inbox { Inbox }
 import ./core/log { Command, Report, max_delay, tick_after }
-import ./core/outbox { Outbox, is_same_but_for_report }
+import ./core/outbox { Outbox, is_same_but_for_report, lacks_last_input }
 import ./core/packet {
   Drop, Packet, Remark, Status, all_fit, all_follow, backlog_window, carries_only, is_true_notice,
   reports_truly, steady_window,
@@ -281,6 +281,35 @@ pub data TakenInput { bytes: List<u8>, tick: Int }
 // that it may have been sent. Releasing a tick seals those up to `delay` after it, and a full tick
 // is sealed early. So the inputs that are given in a stall can be taken back until it ends.
 pub fn Session.take_back_input(edit self) -> TakenInput? fails AlreadyLeaving {
+  claim never panics
+  claim fails == old @is_leaving
+  claim if fails or result is none { identical(self, old self) }
+
+  // It's the latest input, and is no longer among those that will come out.
+  claim if succeeds and result is some(taken) {
+    (old self).own_inputs(taken.tick) == @own_inputs(taken.tick) + [taken.bytes]
+      and every tick: Int {
+        if tick > taken.tick { (old self).own_inputs(tick).is_empty() }
+      }
+  }
+
+  // Every other input and every request stays on its tick, in order.
+  claim if succeeds and result is some(taken) {
+    lacks_last_input(@outbox.stamped(taken.tick), (old @outbox).stamped(taken.tick), taken.bytes)
+      and every tick: Int {
+        tick == taken.tick or @outbox.stamped(tick) == (old @outbox).stamped(tick)
+      }
+  }
+
+  // No peer can have had that input, and it only returns none if they could have had them all.
+  claim if succeeds {
+    if result is some(taken) {
+      taken.tick >= (old @outbox).sealed.end()
+    } else {
+      every tick: Int { tick < @outbox.sealed.end() or @own_inputs(tick).is_empty() }
+    }
+  }
+
   if @is_leaving { fail AlreadyLeaving {} }
   input = try @outbox.take_back_input(@options.packet_size)
   TakenInput { bytes: input, tick: @outbox.open_tick() }

@@ -6,7 +6,9 @@ import ./core/packet { carries_only, reports_truly, stays_true }
 import ./core/poll { Poll }
 import ./core/roster { Roster, Seat }
 import ./core/script { Script }
-import ./lockstep { DropNotice, Member, Options, Session, Setup, Tick, still_fits, ticks_agree }
+import ./lockstep {
+  DropNotice, Member, Options, Session, Setup, TakenInput, Tick, still_fits, ticks_agree,
+}
 
 pub fn start_both(setup: Setup, a: Member, b: Member, options: Options) -> (Session, Session) {
   claim if succeeds { result.0.is_level_with(result.1) }
@@ -60,6 +62,18 @@ pub fn advance_both(
   }
 
   (a.advance(a_now), b.advance(b_now))
+}
+
+// An input that has just been given can always be taken back, and then every tick is as it was.
+pub fn give_and_take_back(edit session: Session, input: [u8]) -> (Int, TakenInput?) {
+  claim if succeeds {
+    result.1 is some(taken) and taken.bytes == input and taken.tick == result.0
+  }
+
+  claim every tick: Int { session.own_inputs(tick) == (old session).own_inputs(tick) }
+
+  tick = session.add_input(input)
+  (tick, session.take_back_input())
 }
 
 pub data Player { session: Session, now: Duration }
@@ -199,6 +213,14 @@ pub fn Match.schedule(edit self, at: Size, command: Command) {
     :report(_) => return  // Only `advance` schedules these.
   }
 
+  @replace(at, session, @poll, proof_only(true))
+}
+
+pub fn Match.take_back_input(edit self, at: Size) {
+  require at < @players.size
+
+  var session = copy @players[at].session
+  _ = session.take_back_input()
   @replace(at, session, @poll, proof_only(true))
 }
 

@@ -27,7 +27,7 @@ data Fill {
   room: Size = 0,     // How many more bytes the last of them holds.
 }
 
-fn Fill.add(edit self, size: Int, packet_size: Size) {
+fn Fill.add(edit self, size: Size, packet_size: Size) {
   if size > @room {
     @packets += 1
     @room = max(packet_size - header_allowance, 0)
@@ -37,7 +37,7 @@ fn Fill.add(edit self, size: Int, packet_size: Size) {
   @room = max(@room - size, 0)
 }
 
-fn packed_size(command: Command) -> Int { bytes.encode(command).size + 1 }
+fn packed_size(command: Command) -> Size { bytes.encode(command).size + 1 }
 
 pub fn Outbox.new(start: Size) -> Outbox { Outbox { sealed: Log.new(start), open: [] } }
 
@@ -62,6 +62,13 @@ pub fn Outbox.add(edit self, take command: Command, packet_size: Size) -> Int {
 
 // Removes the open frame's last input. A sealed one has to stay, since a peer may have released it.
 pub fn Outbox.take_back_input(edit self, packet_size: Size) -> List<u8>? {
+  claim @sealed == old @sealed
+  claim if result is some(input) {
+    lacks_last_input(@open, old @open, input)
+  } else {
+    self == old self and has_no_input(@open)
+  }
+
   at = try @open.find_last_where(command => command is :input(_))
   :input(input) = @open.remove(at) else panic("an input was found there")
 
@@ -72,6 +79,20 @@ pub fn Outbox.take_back_input(edit self, packet_size: Size) -> List<u8>? {
   }
 
   input
+}
+
+// Whether the earlier commands' last input is this one, and the later ones are all the rest.
+pub spec fn lacks_last_input(later: [Command], earlier: [Command], input: [u8]) -> Bool {
+  any at, command in earlier {
+    command is :input(given)
+      and given == input
+      and has_no_input(earlier[at + 1..])
+      and later == earlier[..at] + earlier[at + 1..]
+  }
+}
+
+spec fn has_no_input(commands: [Command]) -> Bool {
+  every command in commands { command is not :input(_) }
 }
 
 // A report isn't counted toward a full frame, so it never pushes an input to a later tick.
