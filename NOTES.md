@@ -55,8 +55,8 @@ members that dropped that stay. One that left before the drop still waits for it
 - `delay_need` leaves out a link that's silent, and is none for a member that has left.
 - After the delay is raised, a few ticks have no inputs. After it's lowered, one tick has several.
 - Inputs that are given in a stall or a pause gather on one tick until they fill 16 packets, and then on
-  the next. Packets are counted with 160 bytes set aside, as in README.md's limit. An input that's taken
-  back no longer counts, but a full tick that it sealed stays sealed.
+  the next. Packets are counted with 160 bytes set aside, as in README.md's limit. Taking back the input that
+  spilled over doesn't reopen the full tick.
 - Tick 0 waits until every first member has been heard from. Packets from a different setup are refused.
 - After `leave`, nothing more can be scheduled, and `take_back_input` is refused even if there's no input.
 - Inviting a current member does nothing, and a newcomer that's invited twice joins once. A member that

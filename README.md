@@ -45,6 +45,7 @@ network, a change of delay, a join, a departure, a crash, a freeze and an automa
 |-|-|
 | `Session.new(setup, me)` | Starts at tick 0. The first members all pass the same setup, with a new `id` each time. |
 | `add_input(bytes)` | Schedules an input, and returns its tick. A tick may have none, or several. |
+| `take_back_input()` | Takes back your latest input, and returns its `bytes` and `tick`. It's none if there's no input, or it may have been sent. |
 | `advance(now)` | Releases the next tick, or returns none. Call it once for each tick of your clock. |
 | `outgoing(now)` | Returns one or more packets for each peer. Send them all after every `advance`, even in a stall. |
 | `receive(from, bytes, now)` | Takes in a packet. If it's refused, nothing has changed. |
@@ -74,6 +75,32 @@ tick, and they may drop you from ticks that you've released.
 
 A newcomer's host may crash after releasing the join with inputs that the survivors never got. That
 newcomer ends up apart from them, however long anyone waits, and has to be invited again.
+
+## Taking back an input
+Call `take_back_input` for an undo key. An input that it returns never comes out, for anyone.
+
+```stet fragment
+tick = session.add_input("attack")
+Console.print("marked an attack for tick {tick}")
+
+// Later, when the player presses undo:
+if session.take_back_input() is some(taken) {
+  Console.print("took back {taken.bytes.utf8_lossy()}, which was for tick {taken.tick}")
+} else {
+  Console.print("there's nothing that can still be undone")
+}
+```
+
+Each call takes back one more, latest first, and frees the room that it took in its tick. Requests for a delay,
+a range or a join stay as they were. After `leave` it fails with `AlreadyLeaving`, as `add_input` does.
+
+**An input can only be taken back until its tick is sealed for sending,** which is before it comes out. From
+then on a peer may have released it, so the call returns none and changes nothing.
+- A tick is normally sealed by the next `advance` that releases one. So at full speed there's at most a tick
+  to undo an input in. There's longer just after the delay is lowered.
+- Inputs that are given in a stall or a pause can be taken back until it ends. Earlier ones can't.
+- A tick that fills 16 packets is sealed as soon as an input or a request spills over to the next.
+- That's so even if you have yet to call `outgoing`, or have no peers.
 
 ## Letting the match choose its delay
 Any one member asks for a range, and the loop needs no other call. Ticks announce each change in `delay`.
@@ -176,7 +203,11 @@ to get its welcome and start. With a range, take its most as the delay.
 
 ## What's proved
 - **Each of your inputs comes out of your session once,** in order, on the tick that `add_input`
-  returned, if you advance that far. No change of delay, or any other call, drops, repeats or moves it.
+  returned, if you advance that far and don't take it back. No change of delay, or any other call, drops,
+  repeats or moves it.
+- **An input that `take_back_input` returns never comes out.** It's your latest, and wasn't sealed. Every other
+  input and request stays on its tick, in order. The call returns none only if no input is unsealed, and then
+  changes nothing. An input that you've just given can always be taken back. That its room is freed is only tested.
 - **An input that's been sent can't be changed.** Packets hold only inputs that are sealed or were
   received, no call changes a sealed tick, and no packet replaces an input that's waiting to be released.
 - **Members release identical ticks.** If a tick's members reach it level, with the same members, delay
@@ -216,7 +247,8 @@ The proof of identical ticks stops here, and so do those about being told and ab
 
 ## What's only tested
 These run on a simulated network that loses, repeats, reorders and damages packets, or as examples.
-- Whole sessions agree from start to end, as members leave and come back, and on both sides of a split.
+- Whole sessions agree from start to end, as members take back inputs, leave and come back, and on both sides
+  of a split.
 - The session goes on once packets get through, a good packet is accepted, and a damaged one is refused.
 - A match within the limit runs at full speed, and one that was at full speed gets back to it after an outage.
 - Members that outlive a crash, and wait as long as this page advises, drop only those that crashed.
@@ -226,6 +258,7 @@ These run on a simulated network that loses, repeats, reorders and damages packe
 - Pauses use up a lead and then stop, even if links are slower one way than the other.
 - Which delay a range settles on, how soon it moves, and what `delay_need` says. The limit on input, recovery
   from an outage and the advice on giving up are tested with a range too, in matches that start with two or three.
+- How long an input can be taken back for.
 - That a stall is reported, and its duration.
 - A dropped member gets the right word in time, and is sent no more than this page says. Nobody's ticks,
   stalls or pauses differ for that, and a member that dropped it finishes no later.

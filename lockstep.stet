@@ -279,7 +279,7 @@ pub data TakenInput { bytes: List<u8>, tick: Int }
 
 // Takes back the latest local input. It returns none if there's none, or if its tick is sealed, so
 // that it may have been sent. Releasing a tick seals those up to `delay` after it, and a full tick
-// is sealed early. So the inputs that are given in a stall can be taken back until it ends.
+// is sealed early. Short of that, an input that's given in a stall can be taken back until it ends.
 pub fn Session.take_back_input(edit self) -> TakenInput? fails AlreadyLeaving {
   claim never panics
   claim fails == old @is_leaving

@@ -61,8 +61,8 @@ AlreadyLeaving is Shown {
   fn text(self) -> Text { "this member has already asked to leave the session" }
 }
 
-// Schedules this member's departure, and returns its last tick. Every input that it has given still
-// comes out. Keep advancing and exchanging packets until `is_finished`.
+// Schedules this member's departure, and returns its last tick. Every input that it hasn't taken
+// back still comes out. Keep advancing and exchanging packets until `is_finished`.
 pub fn Session.leave(edit self) -> Int fails AlreadyLeaving {
   claim @is_leaving
   claim fails == old @is_leaving
