@@ -202,16 +202,20 @@ members join during the match, let it last longer than the delay too, plus the t
 to get its welcome and start. With a range, take its most as the delay.
 
 ## What's proved
+A tick is *sealed* once your inputs for it may be sent. Members are *level* if they're at the same tick, with
+the same members, delay and range. A *stay* is one member's time in the match, from joining until it goes.
+
 - **Each of your inputs comes out of your session once,** in order, on the tick that `add_input`
   returned, if you advance that far and don't take it back. No change of delay, or any other call, drops,
   repeats or moves it.
-- **An input that `take_back_input` returns never comes out.** It's your latest, and wasn't sealed. Every other
-  input and request stays on its tick, in order. The call returns none only if no input is unsealed, and then
-  changes nothing. An input that you've just given can always be taken back. That its room is freed is only tested.
+- **An input that `take_back_input` returns never comes out.** It's your latest, and its tick wasn't sealed.
+  Every other input and request stays on its tick, in order. The call returns none only if all your waiting
+  inputs are on sealed ticks, and then changes nothing. You can always take back an input if that's your very next
+  call. How much longer you have, and that its room is freed, are only tested.
 - **An input that's been sent can't be changed.** Packets hold only inputs that are sealed or were
   received, no call changes a sealed tick, and no packet replaces an input that's waiting to be released.
-- **Members release identical ticks.** If a tick's members reach it level, with the same members, delay
-  and range, then any two release the same tick unless one drops the other. That's proved for any number of
+- **Members release identical ticks.** If a tick's members are level when they reach it, then any two
+  release the same tick unless one drops the other. That's proved for any number of
   sessions making any calls in any order, however rashly they give up, with packets that are lost, late,
   repeated or out of order (`releases_agree` in proved.stet).
 - **Members stay level.** The first members start level, a newcomer starts level with the member that
@@ -219,16 +223,17 @@ to get its welcome and start. With a range, take its most as the delay.
 - **A tick's fixed delay, range, joins and departures are the ones that were asked for,** by the members
   that it keeps. A request stays on the tick that its call returned, and takes effect from the next.
 - **While a range is in force the delay is within it,** and falls by at most one on a tick unless a fixed
-  delay or another range is asked for. Members that are level have the same range.
+  delay or another range is asked for. That the delay suits the links is only tested.
 - **Without a range, the delay only changes if someone asks.** So no automatic change follows a fixed delay.
 - **You're only told that you were dropped if the member that says so has released that tick without this
-  stay of yours,** and kept just the members that it lists (`word_is_true` in proved.stet). A packet that
-  brings that word changes nothing else in the session. Of the words from members that you haven't
-  dropped, `drop_notice` gives one with the most members. Keeping track of whom you dropped is only tested.
+  stay of yours,** and kept just the members that it lists (`word_is_true` in proved.stet). The packet that
+  first brings that notice changes nothing else in the session. Of the notices from members that you haven't
+  dropped, `drop_notice` gives one that kept the most members. Keeping track of whom you dropped is only tested.
 - **Clearing out old inputs spares every tick that a member you still send inputs to has yet to release,**
   whoever passed on the news of how far it had got. That nothing else discards them is only tested.
 - **No packet or welcome can cause a panic,** whatever its bytes, either at once or in a later call. The
-  exceptions are running out of memory, and counting up to tick 2^56.
+  exceptions are running out of memory, and reaching tick 2^56. That a welcome can't start you near that
+  tick is only tested.
 - No tick is skipped or repeated. Each has the inputs of every member that isn't dropped, once each, in
   ascending order of member. Unless there's a vote to drop someone, it's released just when they're all there.
 - A stall that's reported names someone. Before a vote, it names exactly the members whose inputs are missing.
@@ -237,11 +242,11 @@ to get its welcome and start. With a range, take its most as the delay.
 - `outgoing` has no more than 25 packets for a member, whatever it reports, however long it's silent and
   however often it has come back. Until you've left, it has at least one for each other member.
 
-The proof of identical ticks stops here, and so do those about being told and about freeing:
-- It's about one tick, which may be any. Going from each tick to the next, by staying level, is a step
-  that the prover doesn't check. It doesn't cover the later ticks of members that still list someone
-  who has already dropped them.
-- It assumes that every packet that's taken in was really sent, that no clock goes back, and that no two
+The proofs about identical ticks, being told of a drop and clearing out old inputs have two limits:
+- Each is about a single tick, which may be any. The prover doesn't check the step from there to a whole
+  match, which is that members stay level from tick to tick. Once someone has dropped you, they don't cover
+  your later ticks that still list that member.
+- They assume that every packet that's taken in was really sent, that no clock goes back, and that no two
   sessions have the same member number and key. A key is a 32-bit checksum, which changes with each join.
   So never start a member twice from one setup or welcome, as after a restart. It has to join again.
 
@@ -258,7 +263,6 @@ These run on a simulated network that loses, repeats, reorders and damages packe
 - Pauses use up a lead and then stop, even if links are slower one way than the other.
 - Which delay a range settles on, how soon it moves, and what `delay_need` says. The limit on input, recovery
   from an outage and the advice on giving up are tested with a range too, in matches that start with two or three.
-- How long an input can be taken back for.
 - That a stall is reported, and its duration.
 - A dropped member gets the right word in time, and is sent no more than this page says. Nobody's ticks,
   stalls or pauses differ for that, and a member that dropped it finishes no later.
