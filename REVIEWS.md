@@ -83,3 +83,62 @@ and no loss. The counts are member 0's ticks in the fifth minute, and full speed
 - Those on a range would allow the delay to sit anywhere in it, as in the first bug.
 - Those on panics would allow a welcome that starts just short of tick 2^56, and so panics at once. It's refused.
 - The claim that a notice changes nothing else leaves out one that repeats what the member has already heard.
+
+## 2027-01-08, on drop notices, narrow links and large headers
+I looked where the last review didn't, with the demo's loop on a simulated network. I tried uplinks of 1 to 10 Mbit/s
+with queues, notices that arrive or remain after their sender has gone, 2,000 drawn freezes among crashes and
+departures, votes in matches of up to 75, and clocks that drift, jump an hour or stop in a freeze. In 300 drawn matches
+of two to four, with mixed inputs, requests and undos, no packet was too large or refused. The clocks did no lasting
+harm, and nothing panicked. I didn't compare members' inputs again.
+
+### Bugs, worst first
+None is fixed, and nor are the last review's two. All use the logic of the demo's `Player.update`, with ticks of 16 ms,
+a patience of 2 s and default options. Unless it says otherwise, the delay is 3 and links take 20 ms each way.
+
+**1. On a link of limited bandwidth, a light match never recovers from a short outage.**
+- Input: two members, 40 ms apart each way, with a delay of 6. Each gives 64 bytes every 16 ms, even in a stall.
+  Each has an uplink of 1 Mbit/s, counting 28 bytes more for each packet, which drops a packet that would queue for
+  over 250 ms. After a minute, all packets are lost for 1 s.
+- The right answer: full speed again, by rule 7 in NOTES.md. The first minute ran at full speed on 276 kbit/s, and the
+  load is within README.md's limit even with both queues full. Without the cap it's back to 3,750 ticks a minute.
+- What it did: 128 ticks in the next minute, then 21, and then 13 or 14 in each of eight more. Each member was by then
+  sending 9.6 Mbit/s. `stall` never reached 2 s, so nobody gave up. The range 2 to 60 ended the same way.
+  Four members with inputs of 16 bytes collapsed too, and within 40 s had split into [0, 1], [2] and [3].
+  The two did recover from an outage of 0.5 s, with a queue of 50 ms, or on 2 Mbit/s.
+
+**2. Word from a member that has left stops a healthy match, however much later.**
+- Input: members 0, 1 and 2. At 1 s, 1 calls `leave`, and for 3 s no packet reaches it, though its own get out.
+  0 and 2 list it as left on tick 64, and it then gives up on them. At 10 s, 0 invites 1 again, and it joins.
+  At 10 minutes, 2 leaves.
+- The right answer: 0 and 1 play on. Nobody is going on without 0, and README.md says that one rash member mustn't
+  end everyone's match.
+- What it did: `drop_notice` gave 0 tick 64 and `kept` [1] all that time. So on tick 37,501 the test that README.md
+  gives, and the demo uses, stopped 0. Then 1 dropped it. If 1 isn't invited again, 0 stops as soon as it's alone,
+  which in a match of two was 2 s after 1 left. The notice of a newcomer whose host crashed, and that ended up apart
+  from the rest, did the same to the last survivor.
+
+**3. With 64-bit member numbers, a vote outgrows a packet well short of 75 members, and splits the survivors.**
+- Input: 64 members numbered from 76561197960265728, as Steam's accounts are, on a transport that carries at most
+  1,200 bytes. At 300 ms the last 60 crash or are cut off.
+- The right answer: the other four keep each other (rule 8), as they do if they're numbered from 0. README.md says
+  that a header takes up to 14 bytes for each member, and to raise `packet_size` only in a match of over 75.
+- What it did: with no inputs at all, packets grew to over 1,400 bytes, and each of the four ended up alone. So did
+  four of 56, and four of 70 with a limit of 1,472 bytes. Four of 50 kept each other.
+
+**4. The demo's loop goes on alone after it's told of its drop, if two others crashed at different moments.**
+- Input: members 0 to 3, with a delay of 10. At 1 s, 3 crashes. At 1.1 s, 2 crashes and 1 freezes for 10 s.
+  0 drops all three from tick 71, and plays on.
+- The right answer: 1 stops, as it does if both crash at 1.1 s. It has 0's notice, and README.md says that the loop
+  stops if the only others are members that it's about to give up on.
+- What it did: with that notice in hand, 1 gave up on 3, and 2 s later on 0 and 2. It played on alone, and
+  `drop_notice` went back to none. The frozen member failed to stop in 331 of the 2,000 drawn freezes.
+
+### For the owner to decide
+- If 0 only reaches 1, 1 only reaches 2, and 2 only reaches 0, the match stalls and all three drop each other. Each
+  hears the rest through others, as rules 8 and 11 put it, but passing inputs on seems to need two-way links.
+- README.md doesn't say what bandwidth a match needs. Four members that gave 64 bytes a tick used 829 kbit/s each,
+  and on uplinks of 1 Mbit/s they never got going, even with no outage.
+
+### What the claims permit
+- Those on notices say that the drop really happened, and not that its sender is still playing, as in the second bug.
+- The limit of 25 packets is for each call and each peer. That allows 15 Mbit/s to one peer, whatever gets through.
