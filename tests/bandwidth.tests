@@ -1,4 +1,5 @@
 // Matches on uplinks that can't carry all that a session might send.
+import random
 import ./arena { Arena, Uplink }
 
 fn on_a_megabit(count: Size, input_size: Size) -> Arena {
@@ -46,4 +47,56 @@ test "a match on narrow uplinks gets back to full speed with a range too" {
   arena.lose_all_for(1s)
   arena.expect_full_speed(from: 30s, span: 30s)
   expect_no_drops(arena)
+}
+
+// README.md's advice, for one input on each tick of 16 ms.
+fn bits_per_second_needed(count: Size, input_size: Size, latency: Duration) -> Int {
+  round_trip = max((2 * latency.ms()).ceil_div(16) + 2, 6)
+  inputs = round_trip * (input_size + 8)
+  ordinary = (count - 1) * (inputs + inputs.ceil_div(1040) * (120 + 28))
+  2 * ordinary * 8 * 1000 / 16
+}
+
+// Its uplinks have just the bandwidth that it needs.
+fn any_narrow_match(edit rng: random.Rng) -> Arena {
+  count = rng.between(2, 4)
+  input_size = rng.below([20, 100, 300][rng.below(3)])
+  latency = 1ms * rng.between(1, 120)
+  spare_delay = rng.below(if rng.chance(0.2) { 30 } else { 4 })
+  var arena = Arena.new(count, delay: latency.ms().ceil_div(16) + 2 + spare_delay)
+  arena.latency = latency
+  arena.uplink = Uplink {
+    bits_per_second: bits_per_second_needed(count, input_size, latency),
+    queue: [64ms, 100ms, 250ms, 500ms, 1s][rng.below(5)],
+  }
+
+  for edit machine in arena.machines { machine.input_size = input_size }
+  if rng.chance(0.3) { arena.set_delay_range(2, 60) }
+  arena
+}
+
+fn expect_full_speed_within(edit arena: Arena, limit: Duration) {
+  deadline = arena.now + limit
+  while arena.ticks_in(2s) < 125 { expect arena.now <= deadline }
+  expect_no_drops(arena)
+}
+
+test "any match with the bandwidth that it needs starts, and recovers from trouble" (seed: Int) {
+  set_time_limit(120s)
+  var rng = random.new(seed)
+  var arena = any_narrow_match(edit rng)
+  uplink = arena.uplink else panic("it's narrow")
+  trouble = 1ms * rng.between(100, 2500)
+  arena.patience = trouble + 2s + 2 * uplink.queue
+  expect_full_speed_within(edit arena, 4s)
+  match rng.below(4) {
+    0 => arena.loss = 1.0
+    1 => arena.cuts.extend([(1, 0), (2, 0), (3, 0)])
+    2 => arena.machines[0].next_wake += trouble
+    else => arena.uplink = Uplink { ..uplink, bits_per_second: uplink.bits_per_second / 8 }
+  }
+
+  arena.run_to(arena.now + trouble)
+  arena = Arena { ..arena, loss: 0.0, cuts: Set(), uplink }
+  expect_full_speed_within(edit arena, 30s)
 }
