@@ -17,8 +17,8 @@
 4. No tick comes out until everyone's input for it is there, and none is skipped or repeated.
 5. A new delay, a join or a departure takes effect on the same tick for everyone.
 6. Lost, late, repeated or damaged packets only hold the session up. It goes on once packets get through.
-7. A match that ran at full speed before an outage gets back to full speed after it, and its inputs
-   again take no longer than the delay.
+7. Within README.md's limits, a match reaches full speed. One that has the bandwidth that README.md asks for
+   gets back to full speed after an outage, and its inputs again take no longer than the delay.
 8. Within README.md's limit, a crash never makes members that can hear each other, directly or through
    others, drop each other, if they wait as long as it advises before giving up.
 9. A member is sent at most 25 packets at a time, for all its stays together. A packet keeps to
@@ -57,6 +57,8 @@ members that dropped that stay. One that left before the drop still waits for it
 - Inputs that are given in a stall or a pause gather on one tick until they fill 16 packets, and then on
   the next. Packets are counted with 160 bytes set aside, as in README.md's limit. Taking back the input that
   spilled over doesn't reopen the full tick.
+- A member eases off toward all its peers at once, whichever link shows a queue. It still sends each a status
+  after every `advance`, and passes on other members' inputs once in a round trip.
 - Tick 0 waits until every first member has been heard from. Packets from a different setup are refused.
 - After `leave`, nothing more can be scheduled, and `take_back_input` is refused even if there's no input.
 - Inviting a current member does nothing, and a newcomer that's invited twice joins once. A member that

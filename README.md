@@ -201,6 +201,29 @@ Before you `give_up`, let a stall last at least ten round trips, and one more fo
 members join during the match, let it last longer than the delay too, plus the time that a newcomer takes
 to get its welcome and start. With a range, take its most as the delay.
 
+## How much bandwidth it needs
+An input is repeated on every tick until it's confirmed. So **a member's ordinary traffic, on each tick and to
+each peer, is the inputs that it gives in one round trip.** Add two ticks to the round trip and 8 bytes to each
+input, as above. Add about 120 bytes for each packet, and what your transport takes, which is 28 for UDP.
+
+**To start and to recover from an outage, an uplink needs twice that.** Count a round trip as at least 6 ticks
+here. With less, a match may stay slow or split up, even though its ordinary traffic would fit. For ticks of
+16 ms, one input on each, and members 40 ms apart each way:
+
+| Members | Input | Bytes on each tick | Ordinary traffic | Uplink needed |
+|-|-|-|-|-|
+| 2 | 64 bytes | 7 × 72 + 148 | 326 kbit/s | 652 kbit/s |
+| 4 | 16 bytes | 3 × (7 × 24 + 148) | 474 kbit/s | 948 kbit/s |
+| 4 | 64 bytes | 3 × (7 × 72 + 148) | 978 kbit/s | 1,956 kbit/s |
+
+You don't tell a session its bandwidth. If there's a stall while a round trip is over two ticks longer than its
+shortest, a member eases off. It sends each new input four times, and the rest once in a round trip, until the
+round trip falls again. If four round trips of that don't help, it tries less and less often.
+- That relies on seeing a queue, so a full uplink has to hold packets for at least four ticks before it drops
+  them. Queues of up to a second have been tested.
+- A full queue can prolong a stall by twice its length, so allow for that before you `give_up`.
+- Recovery takes longer than with ample bandwidth. It's usually a few seconds after a short outage.
+
 ## What's proved
 A tick is *sealed* once your inputs for it may be sent. Members are *level* if they're at the same tick, with
 the same members, delay and range. A *stay* is one member's time in the match, from joining until it goes.
@@ -256,9 +279,11 @@ These run on a simulated network that loses, repeats, reorders and damages packe
   of a split.
 - The session goes on once packets get through, a good packet is accepted, and a damaged one is refused.
 - A match within the limit runs at full speed, and one that was at full speed gets back to it after an outage.
+- So does one with just the bandwidth that it needs, if it has two to four members and no other loss. A link
+  that has only got slower keeps the same limit on input, and the same advice on giving up.
 - Members that outlive a crash, and wait as long as this page advises, drop only those that crashed.
-- Those two are also tested with loads up to the limit, on bad links, while members pause, join, leave
-  and change the delay. Such matches start with two to four members.
+- With ample bandwidth, recovery and crashes are also tested with loads up to the limit, on bad links, while members
+  pause, join, leave and change the delay. Such matches start with two to four members.
 - Survivors also keep each other if some can only be reached through others, in matches of up to seven.
 - Pauses use up a lead and then stop, even if links are slower one way than the other.
 - Which delay a range settles on, how soon it moves, and what `delay_need` says. The limit on input, recovery

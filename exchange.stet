@@ -37,7 +37,7 @@ const max_set_aside = steady_window - 2 * min_packets
 
 // One to 25 packets for each peer, which repeat the inputs that it hasn't confirmed. Send these
 // after every `advance`, even one that released nothing. A member that has left or been dropped is
-// still listed for a while.
+// still listed for a while. Inputs are repeated less often while packets seem to be queuing.
 pub fn Session.outgoing(self, now: Duration) -> List<Outgoing> {
   claim never panics
 
@@ -186,10 +186,14 @@ fn Session.packets_for(
   var packets: List<Packet> = [first]
   if not other.needs_us(now) { return packets }
   size = @options.packet_size
-  window = if other.confirmed < @backlog_end { backlog_window } else { steady_window }
-  own = other.status.resume_at(@seat, other.confirmed)
-  packet.pack(edit packets, @seat, own, other.unconfirmed(@outbox.sealed), size, max_own_packets)
+  window = if @has_backlog_for(other) { backlog_window } else { steady_window }
+  first_to_send = @throttle.first_to_send()
+  first_own = max(other.confirmed, first_to_send else 0)
+  own = other.status.resume_at(@seat, first_own)
+  own_frames = other.shared_frames(@outbox.sealed, first_own)
+  packet.pack(edit packets, @seat, own, own_frames, size, max_own_packets)
   packets.truncate(packet.count_within(packets, window))
+  if first_to_send is not none { return packets }
 
   // A stalled peer gets what it lacks from anyone who has it. So when a member falls silent, the
   // rest all stop at the same tick and name that member, and not each other. This has packets to
@@ -217,6 +221,20 @@ fn Session.packets_for(
   }
 
   packets
+}
+
+fn Session.has_backlog_for(self, other: Peer) -> Bool { other.confirmed < @backlog_end }
+
+fn Session.links(self, now: Duration) -> Links {
+  var links = Links {}
+  for _, other in @peers {
+    if not other.needs_us(now) { continue }
+    links.round_trip = max(links.round_trip, other.round_trip() else 0s)
+    links.queue = max(links.queue, other.queue() else 0s)
+    if @has_backlog_for(other) { links.has_backlog = true }
+  }
+
+  links
 }
 
 // Those that are the same for every peer.

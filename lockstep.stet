@@ -35,6 +35,7 @@ import ./core/poll {
 }
 import ./core/roster { Roster, Seat, Turn, grants_departures, inputs_among }
 import ./core/script { Script, are_scripted }
+import ./core/throttle { Links, Throttle }
 import ./core/tuner { need_of }
 
 pub type Member = log.Member
@@ -87,6 +88,7 @@ pub type Session {
   outbox: Outbox,
   inbox: Inbox,
   peers: Map<Seat, Peer>,
+  throttle: Throttle,
   dropped: Map<Seat, DroppedStay> = Map(),
   notices: Map<Seat, DropNotice> = Map(),  // From those that have dropped us.
   just_joined: List<Member> = [],          // Those whom the last tick let in.
@@ -233,7 +235,17 @@ fn start(key: u32, tick_length: TickLength, first: Roster, me: Member, options: 
   own.seal_before(first.next_tick + first.delay)
   var peers = Map<Seat, Peer>(), theirs = Inbox.new()
   meet_new_peers(edit peers, edit theirs, first, seat)
-  Session { key, tick_length, options, seat, roster: first, outbox: own, inbox: theirs, peers }
+  Session {
+    key,
+    tick_length,
+    options,
+    seat,
+    roster: first,
+    outbox: own,
+    inbox: theirs,
+    peers,
+    throttle: Throttle.new(tick_length),
+  }
 }
 
 // The tick that `advance` will release next.
@@ -399,6 +411,7 @@ pub fn Session.advance(edit self, now: Duration) -> Tick? {
 
   @forget_what_nobody_needs(now)
   @survey_links(now)
+  @throttle.run(@outbox.sealed.end(), @links(now), now)
   released
 }
 

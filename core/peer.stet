@@ -14,6 +14,7 @@ pub type Peer {
   // sum of the two is a round trip, and half their difference is the offset.
   pub readonly transit: Duration? = none,
   pub readonly parting: Parting? = none,
+  shortest_round_trip: Duration? = none,
 }
 
 // One of us has left, or we have dropped it.
@@ -34,6 +35,8 @@ pub fn Peer.hear(edit self, packet: Packet, now: Duration) {
   @status = status
   @released = max(@released, status.next_tick)
   @transit = smoothed(@transit, now - status.sent_at)
+  latest = @round_trip() else return
+  @shortest_round_trip = min(latest, @shortest_round_trip else latest)
 }
 
 // Another peer says that this one has released the ticks before this.
@@ -75,14 +78,10 @@ pub fn Peer.needs_us(self, now: Duration) -> Bool {
   @is_in_touch(now) and not (@parting is some(parting) and @first_needed() >= parting.end)
 }
 
-// Our frames from `confirmed` on, apart from those for ticks that we won't share.
-pub fn Peer.unconfirmed(self, sealed: Log) -> [Frame] {
-  frames = sealed.frames_from(@confirmed)
-  if @parting is some(parting) {
-    frames.first_items(max(parting.end - @confirmed, 0))
-  } else {
-    frames
-  }
+// Our frames from this tick on, apart from those for ticks that we won't share.
+pub fn Peer.shared_frames(self, sealed: Log, start: Size) -> [Frame] {
+  frames = sealed.frames_from(start)
+  if @parting is some(parting) { frames.first_items(max(parting.end - start, 0)) } else { frames }
 }
 
 // Whether it can be forgotten, if everyone has released the ticks before `oldest`.
@@ -105,6 +104,9 @@ fn smoothed(estimate: Duration?, sample: Duration) -> Duration {
 pub fn Peer.last_heard(self) -> Duration { @status.sent_at + (@transit else 0s) }
 
 pub fn Peer.round_trip(self) -> Duration? { max((try @transit) + (try @status.transit), 0s) }
+
+// How long packets seem to spend in queues, there and back.
+pub fn Peer.queue(self) -> Duration? { (try @round_trip()) - (try @shortest_round_trip) }
 
 // How far ahead of this peer we are, supposing that it has kept going since it last wrote. That way
 // neither latency nor a lost packet looks like a lead, and every pause comes to an end.

@@ -24,8 +24,9 @@ pub data Machine {
   arrivals: List<Arrival> = [],  // The last to arrive is first.
   bits_sent: Int = 0,
   changes: List<Tick> = [],              // Those on which someone joined, left or was dropped.
-  given_at: Map<Int, Duration> = Map(),  // When each waiting tick got its first input.
-  longest_wait: Duration = 0s,           // For one of its own inputs to come out.
+  steps: Int = 0,  // How often it has called `advance`.
+  given_at: Map<Int, Int> = Map(),  // The step in which each waiting tick got its first input.
+  longest_wait: Int = 0,  // In steps, for one of its own inputs to come out.
   has_had_word: Bool = false,
 }
 
@@ -35,7 +36,7 @@ pub data Arrival { at: Duration, from: Member, bytes: List<u8> }
 pub data Arena {
   machines: List<Machine>,
   tick_length: Duration,
-  latency: Duration = 20ms,                             // One way.
+  latency: Duration = 20ms,  // One way.
   slow_links: Map<(Member, Member), Duration> = Map(),  // These have a latency of their own.
   cuts: Set<(Member, Member)> = Set(),  // Nothing gets from the first of these to the second.
   loss: F64 = 0.0,
@@ -94,7 +95,7 @@ fn Arena.run_machine(edit self, me: Member) {
   if not is_awake { return }
   machine.next_wake = @now + machine.frame
   while machine.next_input <= @now {
-    machine.give_input(@now)
+    machine.give_input()
     machine.next_input += @tick_length
   }
 
@@ -111,9 +112,9 @@ fn Machine.receive(edit self, now: Duration) {
   }
 }
 
-fn Machine.give_input(edit self, now: Duration) {
+fn Machine.give_input(edit self) {
   size = @input_size else return
-  _ = @given_at.get_or_insert(@session.add_input(List.filled(size, 'i')), now)
+  _ = @given_at.get_or_insert(@session.add_input(List.filled(size, 'i')), @steps)
 }
 
 fn Arena.run_step(edit self, me: Member) {
@@ -124,7 +125,8 @@ fn Arena.run_step(edit self, me: Member) {
     machine.next_due = now
   }
 
-  if machine.session.advance(now) is some(tick) { machine.record(tick, now) }
+  if machine.session.advance(now) is some(tick) { machine.record(tick) }
+  machine.steps += 1
   if machine.session.drop_notice() is not none { machine.has_had_word = true }
   if machine.session.stall(now) is some(stall)
       and min(stall.duration, now - machine.awake_since) >= @patience {
@@ -136,10 +138,10 @@ fn Arena.run_step(edit self, me: Member) {
   for packet in take packets { @send(me, packet.to, packet.bytes) }
 }
 
-fn Machine.record(edit self, tick: Tick, now: Duration) {
+fn Machine.record(edit self, tick: Tick) {
   if not (tick.joined + tick.left + tick.dropped).is_empty() { @changes.push(tick) }
   if @given_at.swap_remove(tick.number) is some(given) {
-    @longest_wait = max(@longest_wait, now - given)
+    @longest_wait = max(@longest_wait, @steps - given)
   }
 }
 

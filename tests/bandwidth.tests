@@ -10,11 +10,11 @@ fn on_a_megabit(count: Size, input_size: Size) -> Arena {
   arena
 }
 
-// The longest that an input has taken to come out since this was last asked.
-fn take_longest_wait(edit arena: Arena) -> Duration {
-  var longest = 0s
+// The most steps that an input has taken to come out since this was last asked.
+fn take_longest_wait(edit arena: Arena) -> Int {
+  var longest = 0
   for edit machine in arena.machines {
-    longest = max(longest, replace(edit machine.longest_wait, 0s))
+    longest = max(longest, replace(edit machine.longest_wait, 0))
   }
 
   longest
@@ -35,7 +35,7 @@ test "a match on narrow uplinks is as it was after a second's outage" {
   arena.run_to(30s)
   _ = take_longest_wait(edit arena)
   arena.expect_full_speed(from: 30s, span: 30s)
-  expect take_longest_wait(edit arena) <= usual_wait
+  expect take_longest_wait(edit arena) == usual_wait
   expect_no_drops(arena)
 }
 
@@ -99,4 +99,20 @@ test "any match with the bandwidth that it needs starts, and recovers from troub
   arena.run_to(arena.now + trouble)
   arena = Arena { ..arena, loss: 0.0, cuts: Set(), uplink }
   expect_full_speed_within(edit arena, 30s)
+}
+
+// It looks just like a full queue, but repeating less would only make each loss cost more.
+test "a lossy link that has got slower is soon as good as one that always was" {
+  set_time_limit(120s)
+  loss = each(0.05, 0.25)
+  counts = [20ms, 160ms].map(first_latency => {
+    var arena = Arena.new(2, delay: 12)
+    arena.latency = first_latency
+    arena.run_to(1s)
+    arena = Arena { ..arena, latency: 160ms, loss }
+    arena.run_to(6s)
+    arena.ticks_in(30s)
+  })
+
+  expect counts[0] * 100 >= counts[1] * 99
 }

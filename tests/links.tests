@@ -61,6 +61,22 @@ test "whichever links are broken, survivors that are connected keep each other" 
   var net = Network.new(seed, count, weather, delay: rng.between(1, 8))
   round_trip = 2 * (weather.latency + weather.jitter) + 1
   net.patience = tick_length * (10 + count) * round_trip
+  expect_survivors_keep_each_other(edit net, edit rng)
+}
+
+test "they do so on links that were once much faster too" (seed: Int) {
+  set_time_limit(120s)
+  var rng = random.new(seed)
+  count = rng.between(4, 6)
+  var net = Network.new(seed, count, calm, delay: rng.between(1, 8))
+  net.run(5)
+  net.weather = Weather { ..calm, loss: 0.2 * rng.float(), latency: rng.between(3, 5) }
+  net.patience = tick_length * (10 + count) * (2 * net.weather.latency + 1)
+  expect_survivors_keep_each_other(edit net, edit rng)
+}
+
+fn expect_survivors_keep_each_other(edit net: Network, edit rng: random.Rng) {
+  count = net.setup.members.size
   net.break_any_links()
   for victim in reverse rng.between(4, count)..count + 1 {
     net.run(rng.below(60))

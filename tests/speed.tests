@@ -133,6 +133,21 @@ test "the limit holds however a round trip's inputs are spread over its ticks" (
   expect game.is_at_full_speed_from(deadline)
 }
 
+test "the limit holds on a link that was once much faster" (seed: Int) {
+  set_time_limit(120s)
+  var rng = random.new(seed)
+  (latency, input_size) = [(4, 1032), (8, 512), (16, 252)][rng.below(3)]
+  var game = two_members(input_size, latency: 1, delay: latency)
+  game.run_to(10)
+  game.latency = latency
+  game.run_to(game.step + rng.below(100))
+  outage = rng.between(1, 100)
+  game.lose_all_until(game.step + outage)
+  deadline = game.step + 2 * outage + 20 * latency
+  game.run_to(deadline + 4 * latency)
+  expect game.is_at_full_speed_from(deadline)
+}
+
 test "a match that's far beyond the limit goes on slowly, and speeds up once it eases off" {
   var game = Game.new(List.filled(2, Load { input_size: 1000, inputs: 8 }), latency: 3, delay: 6)
   game.patience = 400ms
