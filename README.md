@@ -123,13 +123,15 @@ The times here are for ticks of 16 ms. They're counted in ticks, so longer or sl
 - The slowest link between any two members decides. A steady one needs half its round trip, rounded up, and
   one tick more. That's the round trip as your loop sees it, so it's shorter if you `receive` packets as they
   come. Jitter and scattered loss add to it. A member that's alone needs only the least.
+- A game may run several ticks in a frame. If it keeps up with its clock, and its frames are shorter than an
+  outage, its links need about as much more as a frame is longer than a tick. Add that to a fixed delay too.
 - The delay rises within two seconds and three round trips of a link getting slower, or of a distant
   newcomer starting.
 - It starts to fall five to ten seconds after the need does, and then falls a tick at a time, about four times
   a second. It can start later if a round trip still takes over three seconds.
 - **A link that's silent for more than 8 ticks (128 ms) has an outage,** which doesn't count. So up to seven
   packets lost in a row are loss. Even that only counts if it keeps happening, about three times in two seconds.
-- Nor does a freeze, a crash, a slow machine or the wait for a newcomer count.
+- Nor does a freeze, a crash, a machine that can't keep up or the wait for a newcomer count.
 - A link that's silent doesn't raise the delay, and stops it from falling. That news takes about a delay to
   get round, so a fall that's under way goes on for that long.
 
@@ -288,6 +290,7 @@ These run on a simulated network that loses, repeats, reorders and damages packe
 - Pauses use up a lead and then stop, even if links are slower one way than the other.
 - Which delay a range settles on, how soon it moves, and what `delay_need` says. The limit on input, recovery
   from an outage and the advice on giving up are tested with a range too, in matches that start with two or three.
+- A range gives full speed to two to four members that run several ticks in a frame.
 - That a stall is reported, and its duration.
 - A dropped member gets the right word in time, and is sent no more than this page says. Nobody's ticks,
   stalls or pauses differ for that, and a member that dropped it finishes no later.

@@ -21,6 +21,7 @@ part proofs/voting
 
 import bytes { Bytes }
 import crc
+import ./core/cadence { Cadence }
 import ./core/gauge { Gauge }
 import ./core/inbox { Inbox }
 import ./core/log { Command, Report, max_delay, tick_after }
@@ -89,6 +90,7 @@ pub type Session {
   inbox: Inbox,
   peers: Map<Seat, Peer>,
   throttle: Throttle,
+  cadence: Cadence,
   dropped: Map<Seat, DroppedStay> = Map(),
   notices: Map<Seat, DropNotice> = Map(),  // From those that have dropped us.
   just_joined: List<Member> = [],          // Those whom the last tick let in.
@@ -245,6 +247,7 @@ fn start(key: u32, tick_length: TickLength, first: Roster, me: Member, options: 
     inbox: theirs,
     peers,
     throttle: Throttle.new(tick_length),
+    cadence: Cadence.new(tick_length),
   }
 }
 
@@ -410,6 +413,7 @@ pub fn Session.advance(edit self, now: Duration) -> Tick? {
   }
 
   @forget_what_nobody_needs(now)
+  @cadence.run(@pause(now), now)
   @survey_links(now)
   @throttle.run(@outbox.sealed.end(), @links(now), now)
   released

@@ -67,7 +67,8 @@ pub fn Session.pause(self, now: Duration) -> Duration {
 
   // Where a link is slower one way, each of a ring of members can seem to lead the next, which no
   // pause can cure. So a lead only counts as far as it's more than we trail someone else by.
-  tolerance = @tick_length + @lag(now)
+  // Steps that come in batches blur it too.
+  tolerance = @tick_length + @lag(now) + @cadence.batch_wait
   var longest = 0s
   for _, other in @peers {
     if other.parting is not none { continue }

@@ -1,12 +1,13 @@
 // Measures how long a delay each of one member's links needs.
 //
 // Time is cut into periods. Each gives an estimate for a link: half its round trip, plus the most
-// that jitter and loss held up a frame on the way here. The peer covers the other direction.
+// that jitter, loss and our own batches of steps held up a frame on the way here. The peer
+// covers the other direction.
 import ./log { Report }
 import ./packet { Status }
 import ./roster { Seat }
 
-const period_ticks = 24
+pub const period_ticks = 24
 
 // How many periods are remembered.
 const window = 6
@@ -16,7 +17,7 @@ const window = 6
 const quorum = 3
 
 // A link that's silent for more ticks than this has an outage, and not just loss.
-const max_silence = 8
+pub const max_silence = 8
 
 pub type Gauge {
   tick_length: Duration,
@@ -30,6 +31,8 @@ type Link {
   heard_at: Duration,
   newest: Status,
   period: Period? = none,
+  // When the oldest frame that has come since our last step was sent, by the peer's clock.
+  oldest_unused: Duration? = none,
   // Packets that come after an outage may have waited for it to end. So may the very first.
   had_outage: Bool = true,
   estimates: List<Duration> = [],  // From the last few periods.
@@ -47,11 +50,14 @@ pub fn Gauge.new(tick_length: Duration, now: Duration) -> Gauge {
 
 pub fn Gauge.hear(edit self, from: Seat, status: Status, now: Duration) {
   edit link = @links.get_or_insert_by(from, () => Link { heard_at: now, newest: status })
+
+  // The packet may have been waiting since our last step, which matters if they come in batches.
+  outage = @tick_length * max_silence
+  if @last_run - link.heard_at >= outage or now - @last_run > outage { link.had_outage = true }
   link.hear(status, @tick_length, now)
 }
 
 fn Link.hear(edit self, status: Status, tick_length: Duration, now: Duration) {
-  if @is_silent(tick_length, now) { @had_outage = true }
   @heard_at = now
 
   // A packet that was overtaken holds nobody up.
@@ -67,34 +73,48 @@ fn Link.hear(edit self, status: Status, tick_length: Duration, now: Duration) {
     slowest_frame: max(oldest_frame, @period?.slowest_frame else oldest_frame),
   }
 
+  @oldest_unused = @oldest_unused else (now - oldest_frame)
   @newest = status
+}
+
+// A packet that's taken in between steps is of no use until the next. Every need allows for
+// a tick of that wait.
+fn Link.use_frames(edit self, tick_length: Duration, now: Duration) {
+  if @oldest_unused.take() is some(sent_at) and edit @period is some(period) {
+    period.slowest_frame = max(period.slowest_frame, now - tick_length - sent_at)
+  }
 }
 
 fn Link.is_silent(self, tick_length: Duration, now: Duration) -> Bool {
   now - @heard_at > tick_length * max_silence
 }
 
-// Call this once in each step of the program's loop, with the current members.
-pub fn Gauge.run(edit self, seats: [Seat], now: Duration) {
+// Call this once in each step of the program's loop, with the current members and its Cadence's
+// `batch_wait`.
+pub fn Gauge.run(edit self, seats: [Seat], now: Duration, batch_wait: Duration = 0s) {
   overdue = max(now - @last_run - @tick_length, 0s)
   @last_run = now
   @time_away = max(@time_away, overdue)
+  for _, edit link in @links { link.use_frames(@tick_length, now) }
   if now - @period_start < @tick_length * period_ticks { return }
   @links.retain((seat, _) => seats.has(seat))
-  for _, edit link in @links { link.end_period(@time_away, @tick_length) }
+  for _, edit link in @links { link.end_period(@time_away, batch_wait, @tick_length) }
   @period_start = now
 
   // The packets that waited for this step may have yet to be taken in.
   @time_away = overdue
 }
 
-fn Link.end_period(edit self, time_away: Duration, tick_length: Duration) {
+fn Link.end_period(edit self, time_away: Duration, batch_wait: Duration, tick_length: Duration) {
   if not @had_outage and @period is some(period) and @newest.transit is some(back) {
     half_round_trip = (period.fastest_packet + back) / 2
     jitter = period.slowest_frame - period.fastest_packet
 
-    // Time that a packet spent waiting for us isn't the link's.
-    @add_estimate(max(half_round_trip + jitter - time_away, 0s), tick_length)
+    // Time that a packet spent waiting for us isn't the link's, unless we're always away for that
+    // long. Then it counts even if the peer's batches happen to be in time with ours, and hide it.
+    unusual_wait = max(time_away - batch_wait, 0s)
+    estimate = half_round_trip + max(jitter, batch_wait) - unusual_wait
+    @add_estimate(max(estimate, 0s), tick_length)
   }
 
   @period = none

@@ -23,10 +23,10 @@ pub data Machine {
   uplink_free_at: Duration = 0s,
   arrivals: List<Arrival> = [],  // The last to arrive is first.
   bits_sent: Int = 0,
-  changes: List<Tick> = [],              // Those on which someone joined, left or was dropped.
-  steps: Int = 0,  // How often it has called `advance`.
+  changes: List<Tick> = [],         // Those on which someone joined, left or was dropped.
+  steps: Int = 0,                   // How often it has called `advance`.
   given_at: Map<Int, Int> = Map(),  // The step in which each waiting tick got its first input.
-  longest_wait: Int = 0,  // In steps, for one of its own inputs to come out.
+  longest_wait: Int = 0,            // In steps, for one of its own inputs to come out.
   has_had_word: Bool = false,
 }
 
