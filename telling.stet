@@ -16,6 +16,11 @@ pub fn Session.drop_notice(self) -> DropNotice? {
     any from: Seat { @counts_word(from, notice) }
   }
 
+  // Once we've played on past its tick, it has to come from someone that we're still playing with.
+  claim if result is some(notice) and notice.tick < @next_tick() {
+    any from in @roster.seats { @notices.get(from) == notice }
+  }
+
   claim every from, notice in @notices {
     @dropped.has(from) or (result is some(best) and best.kept.size >= notice.kept.size)
   }
