@@ -77,7 +77,8 @@ members that dropped that stay. One that left before the drop still waits for it
   someone has already released that tick, nobody is dropped from it.
 - A notice's `kept` has those that leave on its tick, but not those that join on it.
 - A notice goes by its sender's stay. So it counts if the sender was dropped and has come back, or is a
-  newcomer whose join this member never reached.
+  newcomer whose join this member has yet to reach. Once this member has released its tick, it only counts
+  while that stay is among the members.
 - A member starts sending notices as soon as it drops someone, and stops if that one has dropped it too.
 - A stall's duration is time on the clock. Leaving out a freeze is the program's job.
 - A vote restarts the stall's timer, and the stall then names those who haven't matched the vote.

@@ -156,6 +156,8 @@ the time that it was frozen toward a stall, or it might wake and drop everyone b
   `linger` has to be longer than the time between its calls of `outgoing`.
 - Word from a member that you've dropped yourself doesn't count, even if it came earlier. Nor does word
   about an earlier stay.
+- Word stops counting once you've released the tick that it names, if the stay that sent it isn't among your
+  members. That's so whenever it came, and even if its sender has joined again.
 - If several groups dropped you, you get the largest, or on a tie the one with the lowest member.
 - A session remembers each stay that it has dropped. It sends it at most one packet at a time, with no
   inputs, and none once it has been both dropped and silent for `linger`.
@@ -252,8 +254,8 @@ the same members, delay and range. A *stay* is one member's time in the match, f
 - **Without a range, the delay only changes if someone asks.** So no automatic change follows a fixed delay.
 - **You're only told that you were dropped if the member that says so has released that tick without this
   stay of yours,** and kept just the members that it lists (`word_is_true` in proved.stet). The packet that
-  first brings that notice changes nothing else in the session. Of the notices from members that you haven't
-  dropped, `drop_notice` gives one that kept the most members. Keeping track of whom you dropped is only tested.
+  first brings that notice changes nothing else in the session. `drop_notice` only gives a notice that still
+  counts, and of those it gives one that kept the most members. Keeping track of whom you dropped is only tested.
 - **Clearing out old inputs spares every tick that a member you still send inputs to has yet to release,**
   whoever passed on the news of how far it had got. That nothing else discards them is only tested.
 - **No packet or welcome can cause a panic,** whatever its bytes, either at once or in a later call. The

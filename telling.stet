@@ -9,7 +9,8 @@ data DroppedStay {
 
 // Word that others have gone on without this member, or none if there's no such word. It changes
 // nothing, so the program decides whether to stop. Word from a member that we've dropped ourselves
-// doesn't count. Of several groups it gives the largest, and then the one with the lowest member.
+// doesn't count, and nor does word of a tick that we've released, from a stay that isn't among our
+// members. Of several groups it gives the largest, and then the one with the lowest member.
 pub fn Session.drop_notice(self) -> DropNotice? {
   claim never panics
   claim if result is some(notice) {
@@ -22,17 +23,22 @@ pub fn Session.drop_notice(self) -> DropNotice? {
   }
 
   claim every from, notice in @notices {
-    @dropped.has(from) or (result is some(best) and best.kept.size >= notice.kept.size)
+    if @counts_word(from, notice) { result is some(best) and best.kept.size >= notice.kept.size }
   }
 
-  counted =
-    @notices.filter_map((from, notice) => if @dropped.has(from) { none } else { copy notice })
+  counted = @notices.filter_map((from, notice) => {
+    is_stale = notice.tick < @roster.next_tick and not @roster.seats.has(from)
+    if is_stale or @dropped.has(from) { none } else { copy notice }
+  })
+
   counted.min_by(notice => (-notice.kept.size, notice.kept[..]))
 }
 
-// Whether this seat has sent us this notice, and we haven't dropped it.
+// Whether this seat has sent us this notice, and it still counts.
 internal spec fn Session.counts_word(self, from: Seat, notice: DropNotice) -> Bool {
-  @notices.get(from) == notice and not @dropped.has(from)
+  @notices.get(from) == notice
+    and not @dropped.has(from)
+    and (@roster.seats.has(from) or notice.tick >= @next_tick())
 }
 
 // `before` is the roster that the tick was released from.

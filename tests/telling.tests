@@ -200,9 +200,10 @@ fn watch_step(edit party: Party, edit drops: Drops) {
 }
 
 fn expect_right_words(party: Party, drops: Drops) {
-  for me in 0..party.guests.size {
+  for me, guest in party.guests {
     words = drops.filter_map((pair, drop) => {
-      if pair.1 == me and not drops.has((me, pair.0)) { drop } else { none }
+      is_stale = guest.released.has(drop.notice.tick) and not guest.session.members().has(pair.0)
+      if pair.1 == me and not drops.has((me, pair.0)) and not is_stale { drop } else { none }
     })
 
     given = notice_of(party, me)
