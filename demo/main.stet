@@ -21,6 +21,7 @@ data Player {
   me: Member,
   session: Session,
   world: World = World {},
+  step_length: Duration = tick_length,
   next_due: Duration = 0s,
   awake_since: Duration = 0s,
   has_stopped: Bool = false,
@@ -50,7 +51,7 @@ fn Player.update(edit self, edit network: Network, now: Duration) -> Tick? {
   }
 
   for packet in @session.outgoing(now) { network.send(@me, packet.to, packet.bytes, now) }
-  @next_due += tick_length + @session.pause(now)
+  @next_due += @step_length + @session.pause(now)
   released
 }
 

@@ -1,3 +1,4 @@
+import lockstep { Delay, DropNotice }
 import system { FakeLog, FakeStdout }
 
 test "the players that stay end with the same scores" {
@@ -21,11 +22,25 @@ test "the players that stay end with the same scores" {
   ]
 }
 
-data Table { players: List<Player>, network: Network = Network {}, now: Duration = 0s }
+data Table {
+  players: List<Player>,
+  network: Network = Network {},
+  is_lossy: Bool = true,
+  step: Duration = 10ms,
+  now: Duration = 0s,
+}
 
 fn Table.new() -> Table {
   setup = Setup { id: "test", members: [0, 1, 2, 3], delay: 3, tick_length }
   Table { players: setup.members.map(me => Player { me, session: Session.new(setup, me) }) }
+}
+
+// It has ticks of 16 ms, and links of 20 ms that lose nothing.
+fn Table.brisk(count: Size, delay: Delay) -> Table {
+  setup = Setup { id: "test", members: List.filled_by(count, i => i), delay, tick_length: 16ms }
+  players =
+    setup.members.map(me => Player { me, session: Session.new(setup, me), step_length: 16ms })
+  Table { players, network: Network { latency: 20ms }, is_lossy: false, step: 1ms }
 }
 
 fn Table.run(edit self, until: Duration, frozen: [Member] = [], cut_off: Member? = none) {
@@ -39,7 +54,8 @@ fn Table.run(edit self, until: Duration, frozen: [Member] = [], cut_off: Member?
     @network.in_flight.retain(
       each => not frozen.has(each.to) and each.to != cut_off and each.from != cut_off
     )
-    @now += 10ms
+    if not @is_lossy { @network.sent.clear() }
+    @now += @step
   }
 }
 
@@ -67,4 +83,34 @@ test "nobody stops for one rash player" with Console = FakeStdout.new() {
   game.run(until: 5s)
   expect game.players.all(player => not player.has_stopped)
   expect game.players[0].session.members() == [0, 1, 2]
+}
+
+test "a frozen player stops, even if two others crashed at different moments"
+    with Console = FakeStdout.new() {
+  var game = Table.brisk(4, delay: 10)
+  game.run(until: 1s)
+  game.run(until: 1100ms, frozen: [3])
+  game.run(until: 11100ms, frozen: [1, 2, 3])
+  game.run(until: 16s, frozen: [2, 3])
+  expect game.players[0].session.members() == [0] and not game.players[0].has_stopped
+  expect game.players[1].has_stopped and game.players[1].session.members().has(0)
+  expect game.players[1].session.drop_notice() == DropNotice { tick: 71, kept: [0] }
+}
+
+test "nobody stops for a player that gives up while it hears nothing"
+    with Console = FakeStdout.new() {
+  var game = Table.brisk(3, delay: 3)
+  game.run(until: 1s)
+  while game.now < 1500ms {
+    game.network.in_flight.retain(each => each.to != 2)
+    if game.now == 1300ms { game.players[2].session.give_up(game.now) }
+    game.run(until: game.now + 1ms)
+  }
+
+  expect game.players[0].session.drop_notice()?.kept == [2]
+  game.run(until: 10s)
+  for player in game.players[..2] {
+    expect not player.has_stopped and player.session.members() == [0, 1]
+    expect player.session.stall(game.now) is none
+  }
 }
