@@ -1,4 +1,5 @@
 import lockstep { Delay, DropNotice }
+import random
 import system { FakeLog, FakeStdout }
 
 test "the players that stay end with the same scores" {
@@ -113,4 +114,63 @@ test "nobody stops for a player that gives up while it hears nothing"
     expect not player.has_stopped and player.session.members() == [0, 1]
     expect player.session.stall(game.now) is none
   }
+}
+
+// The crashes may be a few ticks apart, or fall in the middle of a vote on an earlier one.
+test "a frozen player stops, whoever else crashes and whenever" (seed: Int)
+    with Console = FakeStdout.new() {
+  set_time_limit(120s)
+  var rng = random.new(seed)
+  count = rng.between(3, 5)
+  var game = Table.brisk(count, delay: rng.between(1, 20))
+  game.step = 8ms
+  survivors = List.filled_by(rng.between(1, count - 2), i => i)
+  var victims = List.filled_by(count, i => i).filter(member => not survivors.has(member))
+  for gone in 0..victims.size {
+    gap = 1ms * rng.below(200) + if rng.chance(0.3) { patience } else { 0s }
+    game.run(until: game.now + gap, frozen: victims[..gone])
+  }
+
+  while survivors.any(me => game.players[me].session.members() != survivors) {
+    expect game.now < 30s
+    game.run(until: game.now + 1s, frozen: victims)
+  }
+
+  sleeper = victims.remove(rng.below(victims.size))
+  deadline = game.now + patience * count
+  while not game.players[sleeper].has_stopped {
+    expect game.now < deadline
+    game.run(until: game.now + 100ms, frozen: victims)
+  }
+
+  for me in survivors {
+    expect game.players[sleeper].session.members().has(me) and not game.players[me].has_stopped
+  }
+}
+
+test "a player stops if word comes at any time before the tick that would leave it alone"
+    with Console = FakeStdout.new() {
+  var game = Table.brisk(2, delay: 3)
+  game.run(until: 1s)
+  game.run(until: 4s, frozen: [1])
+  game.run(until: 5900ms, cut_off: 1)
+  while game.players[1].session.members().has(0) {
+    var told = copy game
+    word = told.players[0].session.outgoing(told.now)[0].bytes
+    told.players[1].session.receive(0, word, told.now)
+    told.run(until: told.now + 100ms, cut_off: 1)
+    expect told.players[1].has_stopped
+    game.run(until: game.now + 1ms, cut_off: 1)
+  }
+}
+
+test "a vote that a player only followed counts as giving up" with Console = FakeStdout.new() {
+  var game = Table.brisk(4, delay: 3)
+  game.run(until: 1s)
+  game.run(until: 1200ms, frozen: [3])
+  game.players[2].session.give_up(game.now)
+  game.run(until: 1300ms, frozen: [3], cut_off: 0)
+  game.run(until: 10s, frozen: [1, 2, 3])
+  game.run(until: 15s, frozen: [2, 3])
+  expect game.players[1].has_stopped and game.players[1].session.members().has(0)
 }
