@@ -59,7 +59,8 @@ network, a change of delay, a join, a departure, a crash, a freeze and an automa
 | `Session.join(welcome, me)` | Starts the newcomer at the next tick, which waits for it. |
 | `leave()` | Schedules your departure. Keep the loop going until `is_finished(now)`. |
 | `give_up(now)` | Votes to go on without those whom `stall` names. Once the rest agree, a tick lists them under `dropped`. |
-| `drop_notice()` | Says whether others have gone on without you. It gives the `tick` that dropped you and the members that it `kept`, in ascending order, or none if no such word has come. |
+| `given_up_on()` | Names those that you've voted to go on without in this stall, by `give_up` or by following a peer's vote. |
+| `drop_notice()` | Says whether others have gone on without you. It gives the `tick` that dropped you and the members that it `kept`, in ascending order, or none if there's no such word that still counts. |
 
 `now` is the time since any fixed moment, on a clock that never goes back. The members' clocks needn't
 agree. `new` and `join` also take `Options`, with the `packet_size` to keep to (1200 bytes), and how
@@ -137,19 +138,25 @@ The times here are for ticks of 16 ms. They're counted in ticks, so longer or sl
 
 ## If you're dropped
 A member that freezes or is cut off may be dropped. `drop_notice` tells it so, but nothing else changes,
-since one rash member mustn't end everyone's match. Ask before you `give_up`, and stop if everyone else
-has gone on without you. One of them can then invite you again.
+since one rash member mustn't end everyone's match. Ask before each `advance` and `give_up`. Stop if every
+other member is one that the word kept, or that you've given up on in this stall, or are about to. One of
+those that went on can then invite you again.
 
 ```stet fragment
+var silent = session.given_up_on()
+if session.stall(now) is some(stall) and stall.duration >= patience {
+  silent.extend(stall.waiting_for)
+}
+
 if session.drop_notice() is some(notice)
-    and session.members().all(member => member == me or notice.kept.has(member)) {
+    and session.members().all(each => each == me or notice.kept.has(each) or silent.has(each)) {
   Console.print("the others went on without us from tick {notice.tick}")
   return
 }
 ```
 
-The demo's loop also stops if the only others are members that it's about to give up on. And it doesn't count
-the time that it was frozen toward a stall, or it might wake and drop everyone before their word could come.
+The demo's loop does that. It also doesn't count the time that it was frozen toward a stall, or it might wake
+and drop everyone before their word could come.
 
 - The word arrives within a round trip and four ticks of packets passing both ways with any member that
   dropped you and is still playing, however long you were away. Lost packets only delay it. That member's
@@ -296,5 +303,6 @@ These run on a simulated network that loses, repeats, reorders and damages packe
 - That a stall is reported, and its duration.
 - A dropped member gets the right word in time, and is sent no more than this page says. Nobody's ticks,
   stalls or pauses differ for that, and a member that dropped it finishes no later.
+- The demo's loop stops once it's left behind, whoever else has crashed, and doesn't stop for one rash member.
 - Old inputs are freed, whichever links are broken, while each member has a chain of two-way links to the rest.
 - The exact length of a pause, the estimate of a round trip, and the size of a packet.

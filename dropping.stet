@@ -26,6 +26,10 @@ pub fn Session.give_up(edit self, now: Duration) {
   if @stall(now) is some(stall) { @vote_to_drop(stall.waiting_for, now) }
 }
 
+// Whom this member has voted to drop from the next tick, by `give_up` or by following a peer, in
+// ascending order. `stall` no longer names them.
+pub fn Session.given_up_on(self) -> List<Member> { @vote }
+
 fn Session.vote_to_drop(edit self, members: [Member], now: Duration) {
   proved require not @has_left()
   claim @has_only_voted(old self)

@@ -39,19 +39,26 @@ fn Player.update(edit self, edit network: Network, now: Duration) -> Tick? {
     @next_due = now
   }
 
-  released = @session.advance(now)
-  if released is some(tick) { @world.apply(tick) }
-  overdue = @overdue_stall(now)
-  if @is_left_behind(overdue?.waiting_for else []) {
+  // This comes first, since word no longer counts once a tick has dropped its sender.
+  if @is_left_behind(now) {
     Console.print("{@me} stops, since the others have gone on without it")
     @has_stopped = true
-  } else if overdue is some(stall) {
+  }
+
+  released = if @has_stopped { none } else { @play(now) }
+  for packet in @session.outgoing(now) { network.send(@me, packet.to, packet.bytes, now) }
+  @next_due += @step_length + @session.pause(now)
+  released
+}
+
+fn Player.play(edit self, now: Duration) -> Tick? {
+  released = @session.advance(now)
+  if released is some(tick) { @world.apply(tick) }
+  if @overdue_stall(now) is some(stall) {
     Console.print("{@me} gives up on {stall.waiting_for} after {stall.duration}")
     @session.give_up(now)
   }
 
-  for packet in @session.outgoing(now) { network.send(@me, packet.to, packet.bytes, now) }
-  @next_due += @step_length + @session.pause(now)
   released
 }
 
@@ -62,10 +69,11 @@ fn Player.overdue_stall(self, now: Duration) -> Stall? {
   if min(stall.duration, now - @awake_since) >= patience { stall } else { none }
 }
 
-// Whether everyone else has gone on without us, apart from any that we'd now give up on. Word from
-// fewer is no reason to stop, or one rash member could end everyone's match.
-fn Player.is_left_behind(self, silent: [Member]) -> Bool {
+// Whether everyone else has gone on without us, apart from any that we've given up on or are about
+// to. Word from fewer is no reason to stop, or one rash member could end everyone's match.
+fn Player.is_left_behind(self, now: Duration) -> Bool {
   notice = @session.drop_notice() else return false
+  silent = @session.given_up_on() + (@overdue_stall(now)?.waiting_for else [])
   @session.members().all(member => member == @me or notice.kept.has(member) or silent.has(member))
 }
 
