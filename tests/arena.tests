@@ -43,6 +43,7 @@ pub data Arena {
   jitter: Duration = 0s,
   uplink: Uplink? = none,  // Each member has one like this.
   patience: Duration = 2s,
+  obeys_pauses: Bool = true,
   rng: random.Rng = random.new(0),
   now: Duration = 0s,
 }
@@ -133,7 +134,7 @@ fn Arena.run_step(edit self, me: Member) {
     machine.session.give_up(now)
   }
 
-  machine.next_due += @tick_length + machine.session.pause(now)
+  machine.next_due += @tick_length + if @obeys_pauses { machine.session.pause(now) } else { 0s }
   packets = machine.session.outgoing(now)
   for packet in take packets { @send(me, packet.to, packet.bytes) }
 }

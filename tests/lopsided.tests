@@ -1,5 +1,6 @@
 // Links that are much slower one way, at a delay that doesn't cover the slow direction.
-import lockstep { Delay }
+import lockstep { Delay, Member }
+import random
 import ./arena { Arena }
 
 fn slow_from_0_to_1(latency: Duration, count: Size = 3, delay: Delay = 3) -> Arena {
@@ -34,4 +35,57 @@ test "a ring of slow directions runs at full speed if the delay or the least cov
   }
 
   arena.expect_full_speed(from: 10s, span: 30s)
+}
+
+fn any_lopsided_match(edit rng: random.Rng) -> Arena {
+  count = rng.between(3, 5)
+  var links = Map<(Member, Member), Duration>()
+  for from in 0..count {
+    for to in 0..count { links[(from, to)] = 1ms * rng.between(1, 60) }
+  }
+
+  for _ in 0..rng.between(1, 3) {
+    from = rng.below(count)
+    links[(from, (from + rng.between(1, count - 1)) % count)] = 1ms * rng.between(100, 600)
+  }
+
+  round_trips = links.map((pair, latency) => latency + links[(pair.1, pair.0)])
+  longest = round_trips.max() else panic("there are links")
+  var arena = Arena.new(count, delay: longest.ms().ceil_div(32) + rng.between(1, 3))
+  arena.slow_links = links
+  arena.patience = 20s
+  arena
+}
+
+test "pauses cost no ticks in the end, on any links where a match without them loses none" (
+  seed: Int,
+) {
+  set_time_limit(120s)
+  var rng = random.new(seed)
+  loop {
+    var arena = any_lopsided_match(edit rng)
+    for edit machine in arena.machines { machine.next_due = 1ms * rng.below(300) }
+    var unpaused = Arena { ..arena, obeys_pauses: false }
+    unpaused.run_to(3s)
+    if unpaused.ticks_in(4s) < 250 { continue }
+    arena.run_to(12s)
+    expect arena.ticks_in(4s) == 250
+    return
+  }
+}
+
+fn lead_over(arena: Arena, member: Member) -> Int {
+  ticks = arena.machines.map(machine => machine.session.next_tick())
+  (ticks.max() else panic("there are members")) - ticks[member]
+}
+
+test "pauses use up a real lead, but for what a link's being slower one way can hide" {
+  way_back = each(20ms, 400ms)
+  var arena = slow_from_0_to_1(400ms, count: 4, delay: 60)
+  arena.slow_links[(1, 0)] = way_back
+  late = each(0..4)
+  arena.run_to(3s)
+  arena.machines[late].next_due += 600ms
+  arena.run_to(15s)
+  expect lead_over(arena, late) <= 1 + (400ms - way_back).ms().ceil_div(32)
 }
