@@ -136,6 +136,12 @@ The times here are for ticks of 16 ms. They're counted in ticks, so longer or sl
 - A link that's silent doesn't raise the delay, and stops it from falling. That news takes about a delay to
   get round, so a fall that's under way goes on for that long.
 
+**Half a round trip isn't enough if links' slow directions form a ring,** as from 0 to 1, 1 to 2 and 2 to 0. The
+delay has to cover the average latency around every ring of members. A session can only measure round trips, so
+there a range chooses too short a delay, and `delay_need` says too little. Choose a fixed delay, or a least, of
+the slowest one-way latency in ticks, rounded up, and two more. If four members' packets take 160 ms one way round
+and 32 ms the other, that's 12. Left to itself, a range settles on 7 and runs at 70% of full speed.
+
 ## If you're dropped
 A member that freezes or is cut off may be dropped. `drop_notice` tells it so, but nothing else changes,
 since one rash member mustn't end everyone's match. Ask before each `advance` and `give_up`. Stop if every
@@ -171,7 +177,8 @@ and drop everyone before their word could come.
 
 ## How much input it can carry
 **A member keeps up full speed if the inputs that it gives in one round trip fit in 8 packets,** and
-the delay is at least half a round trip. Take the round trip to the furthest peer, and add two ticks,
+the delay is at least half a round trip. A ring of slow directions needs more, as above, and the uplink needs
+the bandwidth in the next section. Take the round trip to the furthest peer, and add two ticks,
 since a packet may wait a tick at each end before it's used. A packet holds `packet_size` less
 160 bytes, so choose more than that, and each input takes 8 bytes more than its size. Go by the smallest
 `packet_size` in the match, since any member may have to pass on another's inputs.
@@ -296,7 +303,8 @@ These run on a simulated network that loses, repeats, reorders and damages packe
 - With ample bandwidth, recovery and crashes are also tested with loads up to the limit, on bad links, while members
   pause, join, leave and change the delay. Such matches start with two to four members.
 - Survivors also keep each other if some can only be reached through others, in matches of up to seven.
-- Pauses use up a lead and then stop, even if links are slower one way than the other.
+- Pauses use up a lead and then stop. A link that's slower one way can hide a lead of about half the
+  difference, which may stay. Pauses then cost no ticks at any delay that gives full speed without them.
 - Which delay a range settles on, how soon it moves, and what `delay_need` says. The limit on input, recovery
   from an outage and the advice on giving up are tested with a range too, in matches that start with two or three.
 - A range gives full speed to two to four members that run several ticks in a frame.

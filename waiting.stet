@@ -65,10 +65,12 @@ pub fn Session.pause(self, now: Duration) -> Duration {
     other.round_trip() is some(round_trip) and result <= round_trip
   }
 
+  standings = @standings(now)
+
   // Where a link is slower one way, each of a ring of members can seem to lead the next, which no
   // pause can cure. So a lead only counts as far as it's more than we trail someone else by.
   // Steps that come in batches blur it too.
-  tolerance = @tick_length + @lag(now) + @cadence.batch_wait
+  tolerance = @tick_length + lag(standings) + @cadence.batch_wait
   var longest = 0s
   for _, other in @peers {
     if other.parting is not none { continue }
@@ -79,26 +81,43 @@ pub fn Session.pause(self, now: Duration) -> Duration {
     longest = max(longest, min(lead - tolerance, max(round_trip, @tick_length)))
   }
 
-  longest
+  min(longest, @longest_harmless_pause(standings) else longest)
 }
 
-// How far we are behind the peer that's furthest ahead.
-fn Session.lag(self, now: Duration) -> Duration {
-  claim result >= 0s
+// How far we seem to be ahead of a peer, and half the round trip to it. If the link is slower one
+// way both are wrong, but by the same amount. So their sum and their difference are right.
+data Standing { lead: Duration, latency: Duration }
 
-  var longest = 0s
-  for _, other in @peers {
-    if other.parting is not none { continue }
-    round_trip = other.round_trip() else continue
+fn Session.standings(self, now: Duration) -> List<Standing> {
+  @peers.filter_map((_, other) => {
+    if other.parting is not none { return none }
+    round_trip = try other.round_trip()
 
     // A pause or a few lost packets explain only so much silence. Beyond that, a peer that we've
     // lost touch with would seem to get ever further ahead.
     running_until = min(now, other.last_heard() + 4 * max(round_trip, @tick_length))
-    lead = other.lead(@roster.next_tick, @tick_length, running_until) else continue
-    longest = max(longest, 0s - lead)
-  }
+    lead = try other.lead(@roster.next_tick, @tick_length, running_until)
+    Standing { lead, latency: round_trip / 2 }
+  })
+}
 
-  longest
+// How far we are behind the peer that's furthest ahead.
+fn lag(standings: [Standing]) -> Duration {
+  max(standings.map(each => -each.lead).max() else 0s, 0s)
+}
+
+// A pause makes our frames later for everyone. If that made a peer that's ahead of us stall, the
+// rest would pause for it in turn, and so on for good. So we don't leave such a peer closer to a
+// stall than we are ourselves. It's none if no peer is ahead.
+fn Session.longest_harmless_pause(self, standings: [Standing]) -> Duration? {
+  // These are how much of the delay a frame has used up when it arrives.
+  incoming = try standings.map(each => each.latency + each.lead).max()
+  outgoing = standings.filter_map(each => {
+    lead = each.lead - @cadence.batch_wait
+    if lead < 0s { each.latency - lead } else { none }
+  })
+
+  max(incoming - (try outgoing.max()), 0s)
 }
 
 // An estimate to choose a delay by. It's none until packets have gone both ways.
