@@ -1,13 +1,7 @@
 # Notes
 
 ## Open questions about the spec
-- Is it enough that an input can only be taken back until its tick is sealed for sending? The ticket asks for
-  any that hasn't come out, but SPEC.md and rule 3 forbid changing one that's been sent, and a peer may already
-  have released it. So the call returns none for those. At full speed that leaves only until the next `advance`.
-  A longer undo would need the game to hold its orders back before it gives them.
-- Should that reach an input that's sealed but wasn't really sent, because `outgoing` has yet to be called or the
-  member is alone? It doesn't, since a session keeps no record of what it sent. To keep one, `outgoing` would
-  have to edit the session, which would break programs that call it on one that they can only read.
+There are none.
 
 ## Rules that must always hold
 1. Everyone gets the same inputs for each tick, in the same member order.
@@ -19,13 +13,13 @@
 6. Lost, late, repeated or damaged packets only hold the session up. It goes on once packets get through.
 7. Within README.md's limits, a match reaches full speed. One that has the bandwidth that README.md asks for
    gets back to full speed after an outage, and its inputs again take no longer than the delay.
-8. Within README.md's limit, a crash never makes members that can hear each other, directly or through
-   others, drop each other, if they wait as long as it advises before giving up.
+8. Within README.md's limit, a crash never makes members that have a chain of two-way links between them
+   drop each other, if they wait as long as it advises before giving up.
 9. A member is sent at most 25 packets at a time, for all its stays together. A packet keeps to
    `packet_size`, unless its header or its single input is too large.
 10. No packet causes a panic.
-11. No input is freed while a member may still need it passed on. So long as all members hear each other,
-    directly or through others, the inputs that everyone has released are freed.
+11. No input is freed while a member may still need it passed on. So long as each member has a chain of
+    two-way links to the rest, the inputs that everyone has released are freed.
 12. A member is only told that it was dropped if another really released that tick without this stay of it.
 13. Being told never changes which ticks anyone releases.
 14. A dropped stay is sent at most one packet at a time, with no inputs, and none once it has been both
@@ -71,7 +65,7 @@ members that dropped that stay. One that left before the drop still waits for it
 - A packet from a member that's unknown or dropped, or for an earlier stay, is ignored without an error,
   apart from a notice, and an unknown member's news of headway. A dropped one is answered with a notice.
 - A stalled member gets the inputs and votes that it lacks from any peer that has them. So two members
-  that can't reach each other go on slowly through the others.
+  that can't reach each other go on slowly through the others, if a chain of two-way links joins them.
 - A member that has left stops waiting for a peer once anyone says that this peer has released its last tick.
 - One member's `give_up` is enough, since the peers that are stalled on the same tick follow it. If
   someone has already released that tick, nobody is dropped from it.

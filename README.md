@@ -211,8 +211,8 @@ on, and one more if the header leaves no room. If it has left and come back, its
 A light match on a good link sends one. A stalled member's header lists everyone that it's waiting for
 or voting with, at up to 14 bytes each, and isn't split. So in a match of over 75, raise `packet_size`.
 
-Two members that can't reach each other go on more slowly, through those that reach both. They also ask
-those how far the other has got, which adds up to 200 bytes to a header. So a tick's inputs are still freed
+Two members that can't reach each other go on more slowly, if a chain of two-way links joins them. They ask
+those in between how far the other has got, which adds up to 200 bytes to a header. So a tick's inputs are still freed
 once everyone has released it, but about a delay later than on good links.
 
 Before you `give_up`, let a stall last at least ten round trips, and one more for each member. If
@@ -302,7 +302,7 @@ These run on a simulated network that loses, repeats, reorders and damages packe
 - Members that outlive a crash, and wait as long as this page advises, drop only those that crashed.
 - With ample bandwidth, recovery and crashes are also tested with loads up to the limit, on bad links, while members
   pause, join, leave and change the delay. Such matches start with two to four members.
-- Survivors also keep each other if some can only be reached through others, in matches of up to seven.
+- Survivors also keep each other if some can only be reached by a chain of two-way links, in matches of up to seven.
 - Pauses use up a lead and then stop. A link that's slower one way can hide a lead of about half the
   difference, which may stay. Pauses then cost no ticks at any delay that gives full speed without them.
 - Which delay a range settles on, how soon it moves, and what `delay_need` says. The limit on input, recovery

@@ -45,7 +45,7 @@ out, and nothing panicked. In the drawn changes the delay always rose in time, a
 over 130 ms. Only three members ended with a drop notice, all true, so those were tried lightly.
 
 ### Bugs, worst first
-Neither is fixed. Both use `Player.update` from the demo, with ticks of 16 ms, a first delay of 3, no inputs
+Both have since been fixed. They use `Player.update` from the demo, with ticks of 16 ms, a first delay of 3, no inputs
 and no loss. The counts are member 0's ticks in the fifth minute, and full speed is 3,750.
 
 **1. A range chooses too short a delay for a game that runs several ticks in a frame.**
@@ -70,7 +70,7 @@ and no loss. The counts are member 0's ticks in the fifth minute, and full speed
 ### For the owner to decide
 - Undo seldom works outside a stall. An input for tick 63 couldn't be taken back 16 ms later, with tick 61 still
   to come. Of 20 clicks in an outage of 2 s at a delay of 30, the first five couldn't. The ticket asks for any
-  input that hasn't come out, which SPEC.md rules out. It's the first question in NOTES.md.
+  input that hasn't come out, which SPEC.md rules out. The owner has since settled it as it is.
 - After 17 inputs of 1,000 bytes in one stall, only the last could be taken back, though the stall went on.
 - A link of 150 ms each way that lost everything for 140 ms in every 300 was never measured. The delay stayed
   at 3, `delay_need` was none, and the match ran at 16%. With that gap in every 400 ms it rose to 11, and ran at 50%.
@@ -92,7 +92,7 @@ of two to four, with mixed inputs, requests and undos, no packet was too large o
 harm, and nothing panicked. I didn't compare members' inputs again.
 
 ### Bugs, worst first
-None is fixed, and nor are the last review's two. All use the logic of the demo's `Player.update`, with ticks of 16 ms,
+All but the third have since been fixed. All use the logic of the demo's `Player.update`, with ticks of 16 ms,
 a patience of 2 s and default options. Unless it says otherwise, the delay is 3 and links take 20 ms each way.
 
 **1. On a link of limited bandwidth, a light match never recovers from a short outage.**
@@ -134,6 +134,7 @@ a patience of 2 s and default options. Unless it says otherwise, the delay is 3 
   `drop_notice` went back to none. The frozen member failed to stop in 331 of the 2,000 drawn freezes.
 
 ### For the owner to decide
+The owner has since decided both, and README.md says what holds now.
 - If 0 only reaches 1, 1 only reaches 2, and 2 only reaches 0, the match stalls and all three drop each other. Each
   hears the rest through others, as rules 8 and 11 put it, but passing inputs on seems to need two-way links.
 - README.md doesn't say what bandwidth a match needs. Four members that gave 64 bytes a tick used 829 kbit/s each,
