@@ -101,6 +101,19 @@ test "any match with the bandwidth that it needs starts, and recovers from troub
   expect_full_speed_within(edit arena, 30s)
 }
 
+test "a backlog doesn't keep filling a deep queue on a short link" {
+  set_time_limit(120s)
+  (count, latency, delay, input_size, outage) =
+    each((6, 27ms, 5, 93, 1395ms), (4, 12ms, 3, 253, 9402ms))
+  var arena = Arena.new(count, delay)
+  bits_per_second = bits_per_second_needed(count, input_size, latency)
+  arena = Arena { ..arena, latency, uplink: Uplink { bits_per_second, queue: 1s }, patience: 60s }
+  for edit machine in arena.machines { machine.input_size = input_size }
+  arena.run_to(7s)
+  arena.lose_all_for(outage)
+  expect_full_speed_within(edit arena, 20s)
+}
+
 // It looks just like a full queue, but repeating less would only make each loss cost more.
 test "a lossy link that has got slower is soon as good as one that always was" {
   set_time_limit(120s)
