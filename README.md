@@ -235,8 +235,8 @@ here. With less, a match may stay slow or split up, even though its ordinary tra
 | 4 | 64 bytes | 3 × (7 × 72 + 148) | 978 kbit/s | 1,956 kbit/s |
 
 You don't tell a session its bandwidth. If there's a stall while a round trip is over two ticks longer than its
-shortest, a member eases off. It sends each new input four times, and the rest once in a round trip, until the
-round trip falls again. If four round trips of that don't help, it tries less and less often.
+shortest, a member eases off. It sends each new input four times, and the rest once in a round trip, for four round
+trips or until it has recovered. If the round trip doesn't fall, it tries less and less often.
 - That relies on seeing a queue, so a full uplink has to hold packets for at least four ticks before it drops
   them. Queues of up to a second have been tested.
 - A full queue can prolong a stall by twice its length, so allow for that before you `give_up`.

@@ -35,8 +35,9 @@ pub type Throttle {
 }
 
 data Easing {
+  since: Duration,
+  until: Duration,
   repeated_at: Duration,
-  repeats_left: Size = easing_round_trips - 1,
   is_repeating: Bool = false,  // Whether everything is sent in this step.
 }
 
@@ -51,31 +52,35 @@ pub fn Throttle.run(edit self, sealed_end: Size, links: Links, now: Duration) {
   if @sealed_ends.size > copies + 1 { _ = @sealed_ends.remove(0) }
 
   margin = @tick_length * margin_ticks
-  if @rest is some(rest) and links.queue > rest.queue + margin { @rest = none }
-  if links.queue <= margin {
+  is_queuing = links.queue > margin
+  if not is_queuing or (@rest is some(rest) and links.queue > rest.queue + margin) { @rest = none }
+
+  // A backlog would soon fill the queue again, so both have to be gone.
+  if not is_queuing and not links.has_backlog {
     @easing = none
-    @rest = none
   } else if @easing is some(easing) {
     @keep_easing(easing, links, now)
-  } else if links.has_backlog {
+  } else if is_queuing and links.has_backlog {
     if edit @rest is some(rest) and rest.elapsed < rest.length {
       rest.elapsed += @tick_length
     } else {
-      @easing = Easing { repeated_at: now }
+      @easing = Easing { since: now, until: now, repeated_at: now }
     }
   }
 }
 
-fn Throttle.keep_easing(edit self, easing: Easing, links: Links, now: Duration) {
-  if now - easing.repeated_at < links.round_trip {
-    @easing = Easing { ..easing, is_repeating: false }
-  } else if Size.of(easing.repeats_left - 1) is some(repeats_left) {
-    @easing = Easing { repeated_at: now, repeats_left, is_repeating: true }
-  } else {
+fn Throttle.keep_easing(edit self, take easing: Easing, links: Links, now: Duration) {
+  easing.until = max(easing.until, easing.since + links.round_trip * easing_round_trips)
+  if now >= easing.until {
     length = max(links.round_trip * resting_round_trips, (@rest?.length else 0s) * 2)
     @rest = Rest { queue: links.queue, length }
     @easing = none
+    return
   }
+
+  easing.is_repeating = now - easing.repeated_at >= links.round_trip
+  if easing.is_repeating { easing.repeated_at = now }
+  @easing = easing
 }
 
 // The first tick whose frames are to be sent in this step, or none if they all are.
