@@ -4,18 +4,20 @@
 // leaves gaps too, but those are longer, or aren't made up.
 import ./gauge { max_silence, period_ticks }
 
+pub type Wait = Duration where it >= 0s
+
 pub type Cadence {
   tick_length: Duration,
   // The most that a step of the last period had to wait for its batch. It's 0 if the loop froze, or
   // didn't keep up with its clock.
-  pub readonly batch_wait: Duration = 0s,
+  pub readonly batch_wait: Wait = 0s,
   period: Period? = none,
 }
 
 data Period {
   start: Duration,
   next_due: Duration,  // A tick after the latest step, plus any pause.
-  most_overdue: Duration = 0s,
+  most_overdue: Wait = 0s,
   time_lost: Duration = 0s,  // A step that comes early makes up for one that was overdue.
 }
 
