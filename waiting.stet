@@ -113,7 +113,8 @@ fn Session.longest_harmless_pause(self, standings: [Standing]) -> Duration? {
   // These are how much of the delay a frame has used up when it arrives.
   incoming = try standings.map(each => each.latency + each.lead).max()
   outgoing = standings.filter_map(each => {
-    lead = each.lead - @cadence.batch_wait
+    // A batch of steps both blurs our lead and holds up our frames.
+    lead = each.lead - 2 * @cadence.batch_wait
     if lead < 0s { each.latency - lead } else { none }
   })
 

@@ -23,6 +23,16 @@ test "so they do at the delay that a range chooses" {
   }
 }
 
+test "and so they do if they run several ticks in a frame" {
+  var arena = slow_from_0_to_1(526ms)
+  arena.latency = 52ms
+  arena.set_delay_range(1, 255)
+  for me, frame in [26ms, 15ms, 44ms] { arena.machines[me].frame = frame }
+  arena.machines[0].receives_between_frames = true
+  arena.machines[1].next_due = each(0ms, 4ms, 8ms, 12ms)
+  arena.expect_full_speed(from: 20s, span: 20s)
+}
+
 test "a ring of slow directions runs at full speed if the delay or the least covers them" {
   has_range = each(false, true)
   var arena = Arena.new(4, delay: if has_range { 3 } else { 12 })
