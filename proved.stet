@@ -142,7 +142,7 @@ pub proof fn releases_agree(game: Match, i: Size, j: Size) {
 // A member is only told that it was dropped if the teller has released that tick without this stay.
 pub proof fn word_is_true(game: Match, at: Size, teller: Seat, notice: DropNotice) {
   require game.is_as_assumed, at < game.players.size
-  require game.players[at].session.counts_word(teller, notice)
+  require game.players[at].session.has_word(teller, notice)
   require game.poll.has(teller), notice.tick == game.poll.tick()
 
   spec told = game.players[at].session.own_seat()

@@ -19,7 +19,7 @@ pub fn Session.drop_notice(self) -> DropNotice? {
 
   // Once we've played on past its tick, it has to come from someone that we're still playing with.
   claim if result is some(notice) and notice.tick < @next_tick() {
-    any from in @roster.seats { @notices.get(from) == notice }
+    any from in @roster.seats { @has_word(from, notice) }
   }
 
   claim every from, notice in @notices {
@@ -34,9 +34,13 @@ pub fn Session.drop_notice(self) -> DropNotice? {
   counted.min_by(notice => (-notice.kept.size, notice.kept[..]))
 }
 
-// Whether this seat has sent us this notice, and it still counts.
-internal spec fn Session.counts_word(self, from: Seat, notice: DropNotice) -> Bool {
+internal spec fn Session.has_word(self, from: Seat, notice: DropNotice) -> Bool {
   @notices.get(from) == notice
+}
+
+// Whether this seat has sent us this notice, and it still counts.
+spec fn Session.counts_word(self, from: Seat, notice: DropNotice) -> Bool {
+  @has_word(from, notice)
     and not @dropped.has(from)
     and (@roster.seats.has(from) or notice.tick >= @next_tick())
 }

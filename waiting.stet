@@ -103,6 +103,8 @@ fn Session.standings(self, now: Duration) -> List<Standing> {
 
 // How far we are behind the peer that's furthest ahead.
 fn lag(standings: [Standing]) -> Duration {
+  claim result >= 0s
+
   max(standings.map(each => -each.lead).max() else 0s, 0s)
 }
 
