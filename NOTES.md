@@ -81,5 +81,5 @@ members that dropped that stay. One that left before the drop still waits for it
   is passed on, and a member that leaves on the tick of a join sends it to the newcomer too.
 - A lead of up to one tick gets no pause. Leads are estimated as if latency were the same both ways.
   A member that also trails a peer takes that off its lead, so those in front pause first. Nor does
-  it pause so long that the peer it trails would be closer to a stall than it is itself.
+  it pause so long that a peer that it trails would be closer to a stall than it is itself.
 - A loop that runs several ticks in a frame, and keeps up, may lead by a whole frame before it's told to pause.

@@ -210,10 +210,11 @@ No input is ever refused, dropped or merged.
 on, and one more if the header leaves no room. If it has left and come back, its stays share those 25.
 A light match on a good link sends one. A stalled member's header lists everyone that it's waiting for
 or voting with, at up to 14 bytes each, and isn't split. So in a match of over 75, raise `packet_size`.
+Large member numbers take more, so with 64-bit ones, raise it in a match of over 50.
 
 Two members that can't reach each other go on more slowly, if a chain of two-way links joins them. They ask
-those in between how far the other has got, which adds up to 200 bytes to a header. So a tick's inputs are still freed
-once everyone has released it, but about a delay later than on good links.
+those in between how far the other has got, which adds up to 200 bytes to a header. So a tick's inputs are
+still freed once everyone has released it, but about a delay later than on good links.
 
 Before you `give_up`, let a stall last at least ten round trips, and one more for each member. If
 members join during the match, let it last longer than the delay too, plus the time that a newcomer takes
@@ -300,11 +301,12 @@ These run on a simulated network that loses, repeats, reorders and damages packe
 - So does one with just the bandwidth that it needs, if it has two to four members and no other loss. A link
   that has only got slower keeps the same limit on input, and the same advice on giving up.
 - Members that outlive a crash, and wait as long as this page advises, drop only those that crashed.
-- With ample bandwidth, recovery and crashes are also tested with loads up to the limit, on bad links, while members
-  pause, join, leave and change the delay. Such matches start with two to four members.
+- With ample bandwidth, recovery and crashes are also tested with loads up to the limit, on bad links, while
+  members pause, join, leave and change the delay. Such matches start with two to four members.
+- A ring of slow directions runs at full speed with the delay that this page advises for it.
 - Survivors also keep each other if some can only be reached by a chain of two-way links, in matches of up to seven.
 - Pauses use up a lead and then stop. A link that's slower one way can hide a lead of about half the
-  difference, which may stay. Pauses then cost no ticks at any delay that gives full speed without them.
+  difference, which may stay. With the advised delay on such links, pauses cost no ticks in the end.
 - Which delay a range settles on, how soon it moves, and what `delay_need` says. The limit on input, recovery
   from an outage and the advice on giving up are tested with a range too, in matches that start with two or three.
 - A range gives full speed to two to four members that run several ticks in a frame.

@@ -92,7 +92,8 @@ of two to four, with mixed inputs, requests and undos, no packet was too large o
 harm, and nothing panicked. I didn't compare members' inputs again.
 
 ### Bugs, worst first
-All but the third have since been fixed. All use the logic of the demo's `Player.update`, with ticks of 16 ms,
+All but the third have since been fixed, and README.md now gives that limit.
+All use the logic of the demo's `Player.update`, with ticks of 16 ms,
 a patience of 2 s and default options. Unless it says otherwise, the delay is 3 and links take 20 ms each way.
 
 **1. On a link of limited bandwidth, a light match never recovers from a short outage.**
