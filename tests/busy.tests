@@ -2,7 +2,7 @@
 // changes of delay, and members that come and go.
 import lockstep { Delay }
 import random
-import ./game { Load, any_load, inputs_per_round_trip }
+import ./sim/load { Load, any_load, inputs_per_round_trip }
 import ./helpers { tick_length }
 import ./network { Network, Pacing, Stay, Weather, calm }
 

@@ -4,8 +4,8 @@ import lockstep {
   Tick,
 }
 import random
-import ./game { Load }
 import ./helpers { setup, tick_length }
+import ./sim/load { Load }
 
 // Tells one stay from another. A first member's first stay has that member's number.
 pub type Stay = Int

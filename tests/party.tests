@@ -1,7 +1,7 @@
 // A match whose members may freeze, or give up sooner than the rest. Unlike a Game, it may split.
 import lockstep { Delay, Member, Options, Session, Setup, Tick }
 import random
-import ./game { step_length }
+import ./sim/network { tick_length }
 
 pub data Guest {
   session: Session,
@@ -37,7 +37,7 @@ pub data Party {
 
 pub fn Party.new(count: Size, delay: Delay = 6, options: Options = Options {}) -> Party {
   members = List.filled_by(count, i => i)
-  setup = Setup { id: "party", members, delay, tick_length: step_length }
+  setup = Setup { id: "party", members, delay, tick_length }
   Party { guests: members.map(me => Guest { session: Session.new(setup, me, options) }) }
 }
 
@@ -100,7 +100,7 @@ pub fn Party.run_step(edit self) {
 }
 
 fn Party.run_member(edit self, me: Member) {
-  now = step_length * @step
+  now = tick_length * @step
   edit guest = @guests[me]
   for packet in @in_flight {
     if packet.to == me and packet.arrives <= @step {

@@ -1,5 +1,5 @@
 import random
-import ./game { Load }
+import ./sim/load { Load }
 import ./helpers { sessions, tick_length }
 import ./network { Network, Pacing, Weather, calm }
 

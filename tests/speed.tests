@@ -1,8 +1,10 @@
 import random
-import ./game { Game, Load, any_load, inputs_per_round_trip, step_length }
+import ./sim/game { Game }
+import ./sim/load { Load, any_load, inputs_per_round_trip }
+import ./sim/network { tick_length, ticks }
 
 fn two_members(input_size: Size, latency: Int, delay: Int) -> Game {
-  Game.new(List.filled(2, Load { input_size }), latency, delay)
+  Game.with_loads(List.filled(2, Load { input_size }), latency, delay)
 }
 
 // They're on the same tick too, so each gets the other's inputs after just the delay.
@@ -41,22 +43,22 @@ test "a match runs at full speed although a round trip's inputs don't fit in one
 test "a light match on a good link sends one small packet at a time" {
   var game = two_members(8, latency: 3, delay: 6)
   expect_full_speed(edit game, from: 20)
-  expect game.packets_sent == 6000 and game.bytes_sent <= 1_100_000
+  expect game.net.packets_sent == 6000 and game.net.bytes_sent <= 1_100_000
 }
 
 // The totals are from before packets could ask how far a member has got, or tell of a drop.
 test "a light match on good links doesn't pay for what only other matches have to say" {
   (inputs, latency, earlier_total) = each((1, 3, 2_173_908), (0, 1, 1_262_916))
-  var game = Game.new(List.filled(4, Load { input_size: 8, inputs }), latency, delay: 6)
+  var game = Game.with_loads(List.filled(4, Load { input_size: 8, inputs }), latency, delay: 6)
   game.run_to(1000)
-  expect game.packets_sent == 12_000 and game.bytes_sent <= earlier_total * 102 / 100
+  expect game.net.packets_sent == 12_000 and game.net.bytes_sent <= earlier_total * 102 / 100
 }
 
 test "a large light match sends one packet at a time, even as it waits for its first tick" {
-  var game = Game.new(List.filled(48, Load { input_size: 8 }), latency: 2, delay: 10)
+  var game = Game.with_loads(List.filled(48, Load { input_size: 8 }), latency: 2, delay: 10)
   game.run_to(8)
   expect game.players[0].released.size == 6
-  expect game.packets_sent == 8 * 48 * 47
+  expect game.net.packets_sent == 8 * 48 * 47
 }
 
 test "a match right at the limit runs at full speed, and gets back to it" {
@@ -64,8 +66,11 @@ test "a match right at the limit runs at full speed, and gets back to it" {
     each((8, 1200), (512, 1200), (1000, 1200), (1120, 1200), (3000, 1200), (8, 200), (8, 0))
   latency = each(1, 4)
   inputs = inputs_per_round_trip(input_size, packet_size) / (2 * latency)
-  var game =
-    Game.new(List.filled(2, Load { input_size, inputs, packet_size }), latency, delay: latency)
+  var game = Game.with_loads(
+    List.filled(2, Load { input_size, inputs, packet_size }),
+    latency,
+    delay: latency,
+  )
   game.run_to(80)
   expect game.is_at_full_speed_from(40)
   game.lose_all_until(120)
@@ -76,12 +81,13 @@ test "a match right at the limit runs at full speed, and gets back to it" {
 // Each would wait for the other's backlog, and gather as large a one of its own meanwhile.
 test "members don't go on stalling in turn after an outage each way" {
   (input_size, packet_size) = each((600, 1200), (1000, 1200), (18, 93))
-  var game = Game.new(List.filled(2, Load { input_size, inputs: 4, packet_size }), 1, delay: 1)
+  var game =
+    Game.with_loads(List.filled(2, Load { input_size, inputs: 4, packet_size }), 1, delay: 1)
   game.run_to(10)
   for cut in [(0, 1), (1, 0)] {
-    game.cuts.add(cut)
-    game.run_to(game.step + each(1..10))
-    game.cuts.clear()
+    game.net.cuts.add(cut)
+    game.run(each(1..10))
+    game.net.cuts.clear()
   }
 
   game.run_to(100)
@@ -98,8 +104,8 @@ test "the inputs in README.md's table run at full speed" {
 // Everyone gives as many inputs in each step as the pattern says, over and over.
 fn run_pattern(edit game: Game, pattern: [Size], until: Int) {
   while game.step < until {
-    for edit player in game.players { player.load.inputs = pattern[game.step % pattern.size] }
-    game.run_to(game.step + 1)
+    for edit load in game.loads { load.inputs = pattern[game.step % pattern.size] }
+    game.run_step()
   }
 }
 
@@ -120,14 +126,15 @@ test "the limit holds however a round trip's inputs are spread over its ticks" (
     pattern[rng.below(pattern.size)] += 1
   }
 
-  var game = Game.new(List.filled(2, Load { input_size, packet_size }), latency, delay: latency)
+  var game =
+    Game.with_loads(List.filled(2, Load { input_size, packet_size }), latency, delay: latency)
   run_pattern(edit game, pattern, until: 16 * latency)
   expect game.is_at_full_speed_from(10 * latency)
 
   outage = rng.between(1, 40)
-  game.cuts.add((0, 1))
+  game.net.cuts.add((0, 1))
   run_pattern(edit game, pattern, until: game.step + outage)
-  game.cuts.clear()
+  game.net.cuts.clear()
   deadline = game.step + 2 * outage + 20 * latency
   run_pattern(edit game, pattern, until: deadline + 4 * latency)
   expect game.is_at_full_speed_from(deadline)
@@ -139,8 +146,8 @@ test "the limit holds on a link that was once much faster" (seed: Int) {
   (latency, input_size) = [(4, 1032), (8, 512), (16, 252)][rng.below(3)]
   var game = two_members(input_size, latency: 1, delay: latency)
   game.run_to(10)
-  game.latency = latency
-  game.run_to(game.step + rng.below(100))
+  game.net.weather.latency = ticks(latency)
+  game.run(rng.below(100))
   outage = rng.between(1, 100)
   game.lose_all_until(game.step + outage)
   deadline = game.step + 2 * outage + 20 * latency
@@ -149,29 +156,30 @@ test "the limit holds on a link that was once much faster" (seed: Int) {
 }
 
 test "a match that's far beyond the limit goes on slowly, and speeds up once it eases off" {
-  var game = Game.new(List.filled(2, Load { input_size: 1000, inputs: 8 }), latency: 3, delay: 6)
+  var game =
+    Game.with_loads(List.filled(2, Load { input_size: 1000, inputs: 8 }), latency: 3, delay: 6)
   game.patience = 400ms
   game.run_to(200)
   expect 25 < game.players[0].released.size < 50
-  for edit player in game.players { player.load.inputs = 1 }
+  for edit load in game.loads { load.inputs = 1 }
   game.run_to(1000)
-  expect game.is_at_full_speed_from(950) and game.drops().is_empty()
+  expect game.is_at_full_speed_from(950) and game.players[0].dropped().is_empty()
 }
 
 test "an input that fits in a packet of its own never makes a packet too large" {
   (input_size, packet_size) = each((8, 140), (64, 160), (1100, 1200))
-  var game = Game.new(List.filled(3, Load { input_size, packet_size }), latency: 3, delay: 6)
+  var game = Game.with_loads(List.filled(3, Load { input_size, packet_size }), latency: 3, delay: 6)
   game.run_to(50)
   game.lose_all_until(100)
   game.run_to(250)
-  expect game.largest_packet <= packet_size and game.is_at_full_speed_from(200)
+  expect game.net.largest_packet <= packet_size and game.is_at_full_speed_from(200)
 }
 
 test "a silent peer is sent no more packets however long it's silent" {
   var game = two_members(1000, latency: 3, delay: 6)
-  game.players[1].has_crashed = true
+  game.players[1].state = :down
   game.run_to(each(50, 500))
-  expect game.players[0].session.outgoing(step_length * game.step).size == 16
+  expect game.players[0].session.outgoing(game.now()).size == 16
 }
 
 test "any match that ran at full speed before an outage gets back to it" (seed: Int) {
@@ -183,12 +191,12 @@ test "any match that ran at full speed before an outage gets back to it" (seed: 
   if rng.chance(0.5) {
     game.lose_all_until(game.step + outage)
   } else {
-    for to in 1..game.players.size { game.cuts.add((0, to)) }
-    game.run_to(game.step + outage)
-    game.cuts.clear()
+    for to in 1..game.players.size { game.net.cuts.add((0, to)) }
+    game.run(outage)
+    game.net.cuts.clear()
   }
 
-  deadline = game.step + 2 * outage + 20 * game.latency
+  deadline = game.step + 2 * outage + 20 * (game.net.weather.latency / tick_length)
   game.run_to(deadline + 50)
 
   // Headers grow with the tick's number, so a match beyond the limit may slow down by itself.
@@ -200,9 +208,9 @@ fn any_game_at_full_speed(edit rng: random.Rng) -> Game {
   loop {
     loads = List.filled_by(rng.between(2, 3), _ => any_load(edit rng))
     latency = rng.between(1, 6)
-    var game = Game.new(loads, latency, delay: latency + rng.below(4))
-    game.reverses = rng.chance(0.5)
-    while game.step < 200 and game.last_slow_step < 50 { game.run_to(game.step + 1) }
+    var game = Game.with_loads(loads, latency, delay: latency + rng.below(4))
+    game.net.reverses = rng.chance(0.5)
+    while game.step < 200 and game.last_slow_step < 50 { game.run_step() }
     if game.is_at_full_speed_from(50) { return game }
   }
 }

@@ -1,7 +1,7 @@
 // Taking back an input.
 import lockstep { AlreadyLeaving, Delay, Session, TakenInput }
 import random
-import ./game { Load, any_load }
+import ./sim/load { Load, any_load }
 import ./helpers { inputs_of }
 import ./network { Network, calm, stormy }
 import ./party { Party }

@@ -1,7 +1,7 @@
 // A dropped member is told that the others have gone on without it.
 import lockstep { DropNotice, Member, Options }
 import random
-import ./game { step_length }
+import ./sim/network { tick_length }
 import ./party { Guest, Party, Sent }
 
 const without_3 = DropNotice { tick: 103, kept: [0, 1, 2] }
@@ -73,7 +73,7 @@ test "a member that joins again is never told about its earlier stay" {
   var session = party.run_to_join(0, newcomer: 3)
   for packet in sent {
     if packet.to == 3 {
-      session.receive(packet.from, packet.bytes, step_length * party.step)
+      session.receive(packet.from, packet.bytes, tick_length * party.step)
     }
   }
 
@@ -133,7 +133,7 @@ test "a member that left in an outage is told that it was dropped first, and fin
   party.run_to(300)
   expect party.guests[1].released[103].left == [1]
   expect notice_of(party, 1) == DropNotice { tick: 103, kept: [0] }
-  expect not party.guests[1].session.is_finished(step_length * party.step)
+  expect not party.guests[1].session.is_finished(tick_length * party.step)
 }
 
 test "a member that leaves doesn't wait for one that it's still telling" {
@@ -144,7 +144,7 @@ test "a member that leaves doesn't wait for one that it's still telling" {
   _ = party.guests[0].session.leave()
   party.run_to(330)
   expect party.just_sent.any(packet => packet.from == 0 and packet.to == 3)
-  expect party.guests[0].session.is_finished(step_length * party.step)
+  expect party.guests[0].session.is_finished(tick_length * party.step)
 }
 
 test "word from a member that was dropped and has come back counts again" {
@@ -235,10 +235,10 @@ test "however a match splits, members get the right word in time, and it changes
   var rng = random.new(seed)
   count = rng.between(2, 6)
   linger_steps = rng.between(1, 80)
-  var party = Party.new(count, rng.between(1, 8), Options { linger: step_length * linger_steps })
+  var party = Party.new(count, rng.between(1, 8), Options { linger: tick_length * linger_steps })
   party.latency = rng.between(1, 3)
   for edit guest in party.guests {
-    guest.patience = step_length * [5, 20, 40, 1000][rng.below(4)]
+    guest.patience = tick_length * [5, 20, 40, 1000][rng.below(4)]
   }
 
   // In this copy of the match, nothing passes between two members once one has dropped the other.
@@ -267,7 +267,7 @@ test "however a match splits, members get the right word in time, and it changes
         not is_word and not drops.has((packet.to, packet.from))
       })
 
-      now = step_length * party.step
+      now = tick_length * party.step
       for me, guest in party.guests {
         twin = untold.guests[me].session
         expect guest.session.stall(now) == twin.stall(now)
