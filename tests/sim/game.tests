@@ -1,29 +1,55 @@
 // A simulated match. Its members are numbered from 0, and each runs its loop once in a step.
 import lockstep { Delay, Member, Options, Outgoing, Session, Setup, Tick }
+import random
 import ./load { Load }
 import ./network { Network, Weather, tick_length, ticks }
-import ./player { Player }
+import ./player { Player, PlayerId }
 
 pub data Game {
   setup: Setup,
   players: List<Player>,
-  loads: List<Load>,
+  loads: List<Load>,  // The members take these in turn, so a newcomer has one too.
   net: Network,
+  rng: random.Rng = random.new(0),
   patience: Duration? = none,  // How long a stall lasts before a player gives up.
   step: Int = 0,
   last_slow_step: Int = -1,  // Someone stalled, or an input was stamped more than a delay ahead.
 }
 
+// Everyone gives a small input on each tick, links take 3 ticks, and a stall of 2 s is given up on.
+pub fn Game.new(count: Size, delay: Delay = 6) -> Game {
+  var game = Game.with_loads(List.filled(count, Load { input_size: 8 }), 3, delay)
+  game.patience = 2s
+  game
+}
+
+// The same, but member 0 asks for this range in the first step.
+pub fn Game.with_range(count: Size, least: Delay = 2, most: Delay = 30) -> Game {
+  var game = Game.new(count)
+  expect game.players[0].set_delay_range(least, most) == 6
+  game
+}
+
 // There's a member for each load. The latency is in ticks, and nobody gives up.
 pub fn Game.with_loads(loads: [Load], latency: Int, delay: Delay) -> Game {
   setup = Setup { id: "game", members: List.filled_by(loads.size, i => i), delay, tick_length }
-  players = setup.members.map(member => Player {
-    member,
-    session: Session.new(setup, member, Options { packet_size: loads[member].packet_size }),
-  })
-
   net = Network { weather: Weather { latency: ticks(latency) } }
-  Game { setup, players, loads: copy loads, net }
+  var game = Game { setup, players: [], loads: copy loads, net }
+  for member in setup.members {
+    game.players.push(Player.new(member, Session.new(setup, member, game.options_of(member)), 0))
+  }
+
+  game
+}
+
+pub fn Game.ids(self) -> List<PlayerId> { List.filled_by(@players.size, id => id) }
+
+pub fn Game.set_load(edit self, load: Load) { @loads = List.filled(@loads.size, load) }
+
+fn Game.load_of(self, member: Member) -> Load { @loads[member.floor_mod(@loads.size)] }
+
+fn Game.options_of(self, member: Member) -> Options {
+  Options { packet_size: @load_of(member).packet_size }
 }
 
 pub fn Game.now(self) -> Duration { ticks(@step) }
@@ -40,13 +66,21 @@ pub fn Game.run_step(edit self) {
   @step += 1
 }
 
-pub fn Game.lose_all_until(edit self, step: Int) {
-  for from in 0..@players.size {
-    for to in 0..@players.size { @net.cuts.add((from, to)) }
+// Runs until the host has released a join, and then starts the newcomer as the last player.
+pub fn Game.run_to_join(edit self, host: PlayerId, newcomer: Member) {
+  loop {
+    @run_step()
+    welcome = @players[host].session.welcome() else continue
+    session = Session.join(welcome, newcomer, @options_of(newcomer))
+    @players.push(Player.new(newcomer, session, @step))
+    return
   }
+}
 
+pub fn Game.lose_all_until(edit self, step: Int) {
+  usual = replace(edit @net.weather.loss, 1.0)
   @run_to(step)
-  @net.cuts.clear()
+  @net.weather.loss = usual
 }
 
 // Whether, from this step on, everyone has released a tick in each step, and has got its own inputs
@@ -57,14 +91,17 @@ pub fn Game.is_at_full_speed_from(self, step: Int) -> Bool {
   })
 }
 
-fn Game.run_player(edit self, id: Int) {
+fn Game.run_player(edit self, id: PlayerId) {
+  edit player = @players[id]
+  if player.state != :down and not player.has_left() { player.last_step = @step }
+  if player.state == :away { return }
   @deliver_to(id)
   if @players[id].state != :running { return }
   @give_load(id)
   @take_turn(id)
 }
 
-fn Game.deliver_to(edit self, id: Int) {
+fn Game.deliver_to(edit self, id: PlayerId) {
   now = @now()
   edit player = @players[id]
   for packet in @net.take_arrivals(player.member, now) {
@@ -72,20 +109,21 @@ fn Game.deliver_to(edit self, id: Int) {
   }
 }
 
-fn Game.give_load(edit self, id: Int) {
+fn Game.give_load(edit self, id: PlayerId) {
+  load = @load_of(@players[id].member)
   edit player = @players[id]
-  load = @loads[player.member]
+  if player.is_leaving() { return }
   for _ in 0..load.inputs {
     tick = player.give(load.input(player.member, player.inputs_given))
     if tick != player.session.next_tick() + player.session.delay() { @last_slow_step = @step }
   }
 }
 
-fn Game.take_turn(edit self, id: Int) {
+fn Game.take_turn(edit self, id: PlayerId) {
   now = @now()
   if @players[id].advance(@step, now) is some(number) {
     @expect_agreement(@players[id].released[number])
-  } else {
+  } else if not @players[id].has_left() {
     @last_slow_step = @step
   }
 
@@ -97,18 +135,18 @@ fn Game.take_turn(edit self, id: Int) {
   @send(id, session.outgoing(now))
 }
 
-fn Game.send(edit self, id: Int, take packets: List<Outgoing>) {
+fn Game.send(edit self, id: PlayerId, take packets: List<Outgoing>) {
   from = @players[id].member
   now = @now()
 
   // Only a packet with a single input, and its header, may go over the chosen size.
   largest_input = @loads.map(load => load.input_size).max() else 0
-  size_limit = max(@loads[from].packet_size, largest_input + 200)
+  size_limit = max(@load_of(from).packet_size, largest_input + 200)
   for packet in packets {
     expect packets.count(each => each.to == packet.to) <= 25 and packet.bytes.size <= size_limit
   }
 
-  for packet in take packets { @net.send(from, packet.to, packet.bytes, now) }
+  for packet in take packets { @net.send(from, packet.to, packet.bytes, now, edit @rng) }
 }
 
 // Everyone releases identical ticks, with just the inputs that were promised for them.

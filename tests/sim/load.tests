@@ -6,6 +6,8 @@ import random
 // packet that it chose.
 pub data Load { input_size: Size, inputs: Size = 1, packet_size: Size = 1200 }
 
+pub const idle = Load { input_size: 0, inputs: 0 }
+
 // The first byte tells it from its neighbors, and from other members' inputs.
 pub fn Load.input(self, member: Member, number: Int) -> List<u8> {
   var input = List<u8>.filled(@input_size, 'i')

@@ -1,5 +1,6 @@
 // Carries the packets of a simulated Game. It knows nothing of sessions.
 import lockstep { Member }
+import random
 
 pub const tick_length = 16ms
 
@@ -8,12 +9,15 @@ pub fn ticks(count: Int) -> Duration { tick_length * count }
 // What all the links are like.
 pub data Weather {
   latency: Duration,  // One way.
+  jitter: Size = 0,   // A packet takes up to this many ticks longer.
+  loss: F64 = 0.0,
 }
 
 pub data Datagram { from: Member, to: Member, bytes: List<u8>, arrives: Duration }
 
 pub data Network {
   weather: Weather,
+  slow_links: Map<(Member, Member), Duration> = Map(),  // These have a latency of their own.
   cuts: Set<(Member, Member)> = Set(),  // Nothing gets from the first of these to the second.
   reverses: Bool = false,  // Packets that arrive together do so in reverse order.
   in_flight: Map<Member, List<Datagram>> = Map(),  // To each member, in order of arrival.
@@ -22,12 +26,32 @@ pub data Network {
   largest_packet: Int = 0,
 }
 
-pub fn Network.send(edit self, from: Member, to: Member, take bytes: List<u8>, now: Duration) {
+// Loses every packet between one of these and one of those.
+pub fn Network.separate(edit self, these: [Member], those: [Member]) {
+  for a in these {
+    for b in those { @cuts.extend([(a, b), (b, a)]) }
+  }
+}
+
+pub fn Network.set_latency(edit self, a: Member, b: Member, latency: Duration) {
+  @slow_links[(a, b)] = latency
+  @slow_links[(b, a)] = latency
+}
+
+pub fn Network.send(
+  edit self,
+  from: Member,
+  to: Member,
+  take bytes: List<u8>,
+  now: Duration,
+  edit rng: random.Rng,
+) {
   @packets_sent += 1
   @bytes_sent += bytes.size
   @largest_packet = max(@largest_packet, bytes.size)
-  if @cuts.has((from, to)) { return }
-  arrives = now + @weather.latency
+  if @cuts.has((from, to)) or rng.chance(@weather.loss) { return }
+  latency = @slow_links.get((from, to)) else @weather.latency
+  arrives = now + latency + ticks(rng.below(@weather.jitter + 1))
   edit queue = @in_flight.get_or_insert(to, [])
   at = queue.partition_point(each => each.arrives <= arrives)
   queue.insert(at, Datagram { from, to, bytes, arrives })

@@ -1,29 +1,46 @@
 // One session of a simulated Game, with its own record of what it asked for and what came out.
-import lockstep { Member, Session, Tick }
+import lockstep { Delay, Member, Session, Tick }
+
+// A place in `Game.players`. A first member's player has that member's number, and newcomers
+// follow.
+pub type PlayerId = Int
 
 pub type State =
   | running
+  | away  // It does nothing, and the packets for it wait.
   | down  // It has crashed or is frozen. It does nothing, and the packets for it are lost.
 
 // How a tick came out.
 pub data Release {
   step: Int,
+  delay: Delay,
   wait: Int?,  // How many calls of `advance` the player's first input for that tick waited for.
 }
 
 pub data Player {
   member: Member,
   session: Session,
+  first_tick: Int,
+  first_delay: Delay,
+  first_step: Int,
+  last_step: Int = -1,  // The latest in which it was a member, and wasn't down.
   state: State = :running,
   // What it asked for, by the tick that it was promised.
   inputs: Map<Int, List<List<u8>>> = Map(),
   inputs_given: Int = 0,
   latest_promise: Int = 0,
+  last_tick: Int? = none,
   // What came out.
   released: Map<Int, Tick> = Map(),
   history: List<Release> = [],
   advances: Int = 0,
   given_at: Map<Int, Int> = Map(),  // `advances`, when each waiting tick got its first input.
+}
+
+pub fn Player.new(member: Member, take session: Session, step: Int) -> Player {
+  first_tick = session.next_tick()
+  first_delay = session.delay()
+  Player { member, session, first_tick, first_delay, first_step: step }
 }
 
 // An input is at least a delay ahead, and never overtakes an earlier one.
@@ -37,14 +54,29 @@ pub fn Player.give(edit self, input: [u8]) -> Int {
   tick
 }
 
+pub fn Player.set_delay(edit self, delay: Delay) -> Int { @session.set_delay(delay) }
+
+pub fn Player.set_delay_range(edit self, least: Delay, most: Delay) -> Int {
+  @session.set_delay_range(least, most)
+}
+
+pub fn Player.invite(edit self, guest: Member) -> Int { @session.invite(guest) }
+
+pub fn Player.leave(edit self) { @last_tick = @session.leave() }
+
+pub fn Player.is_leaving(self) -> Bool { @last_tick is not none }
+
+pub fn Player.has_left(self) -> Bool { @last_tick is some(last) and @released.has(last) }
+
 // Returns the number of the tick that came out, if one did. None is skipped or repeated.
 pub fn Player.advance(edit self, step: Int, now: Duration) -> Int? {
   earlier = @advances
   @advances += 1
   tick = try @session.advance(now)
   number = tick.number
-  expect number == @released.size
-  @history.push(Release { step, wait: @given_at.swap_remove(number).map(at => earlier - at) })
+  expect number == @first_tick + @released.size
+  wait = @given_at.swap_remove(number).map(at => earlier - at)
+  @history.push(Release { step, delay: tick.delay, wait })
   @released[number] = tick
   number
 }
