@@ -1,13 +1,13 @@
-import ./tests/party { Party }
+import ./tests/sim/game { Game }
 
 test "a dropped stay's news of headway never restarts a stall, however long ago it was dropped" {
-  var party = Party.new(3)
-  party.guests[2].is_frozen = true
-  party.run_to(each(150, 1000))
-  party.guests[1].is_frozen = true
-  party.run_to(party.step + 50)
+  var game = Game.new(3)
+  game.players[2].state = :down
+  game.run_to(each(150, 1000))
+  game.players[1].state = :down
+  game.run(50)
 
-  var session = copy party.guests[0].session, dropped = copy party.guests[2].session
+  var session = copy game.players[0].session, dropped = copy game.players[2].session
   stall = session.stall(20s)
   expect stall?.waiting_for == [1]
   dropped.headway = 99

@@ -1,8 +1,7 @@
 import random
-import ./party { Guest, Party }
 import ./sim/game { Game }
-import ./sim/load { Load, any_load }
-import ./sim/network { tick_length }
+import ./sim/load { Load, any_load, idle }
+import ./sim/network { tick_length, ticks }
 
 // Member 2 crashes, and its last packets reach only member 0.
 fn expect_only_2_is_dropped(loads: [Load]) {
@@ -78,34 +77,30 @@ test "whatever the load, those who outlive a crash keep each other" (seed: Int) 
 
 // Only 2 gives inputs, and 1 has to get them from 0. Then 0 invites 3 and leaves, and as it
 // releases that tick, 2 crashes.
-fn expect_newcomer_waits(edit party: Party, input_size: Size, patience: Duration, leaves_at: Int) {
-  for me, edit guest in party.guests {
-    guest.patience = patience
-    guest.input_size = if me == 2 { input_size } else { none }
-  }
-
-  party.cuts.add((2, 1))
-  party.run_to(leaves_at)
-  _ = party.guests[0].session.invite(3)
-  _ = party.guests[0].session.leave()
-  session = party.run_to_join(0, newcomer: 3)
-  party.guests.push(Guest { session, input_size: none, patience })
-  party.guests[2].is_frozen = true
-  party.run_to(party.step + 1500)
-  party.expect_together([1, 3])
-  for me in [1, 3] { expect party.guests[me].drops().map(drop => drop.1) == [[2]] }
+fn expect_newcomer_waits(edit game: Game, input_size: Size, patience: Duration, leaves_at: Int) {
+  game.patience = patience
+  game.loads = [idle, idle, Load { input_size }]
+  game.net.cuts.add((2, 1))
+  game.run_to(leaves_at)
+  _ = game.players[0].invite(3)
+  game.players[0].leave()
+  game.run_to_join(0, newcomer: 3)
+  game.players[2].state = :down
+  game.run(1500)
+  game.expect_together([1, 3])
+  for me in [1, 3] { expect game.players[me].dropped() == [[2]] }
 }
 
 test "a newcomer waits for a member whose catching up only a host that has left can see" {
-  var party = Party.new(3, delay: 200)
-  expect_newcomer_waits(edit party, input_size: 500, patience: 4s, leaves_at: 1000)
+  var game = Game.new(3, delay: 200)
+  expect_newcomer_waits(edit game, input_size: 500, patience: 4s, leaves_at: 1000)
 }
 
 test "it waits whatever the delay and the load, if only a host that has left can see" (seed: Int) {
   set_time_limit(120s)
   var rng = random.new(seed)
   delay = rng.between(1, 120)
-  var party = Party.new(3, delay)
-  patience = tick_length * max((10 + 4) * 2 * party.latency, delay + 1)
-  expect_newcomer_waits(edit party, rng.below(1000), patience, rng.between(delay, 6 * delay))
+  var game = Game.new(3, delay)
+  patience = max((10 + 4) * 2 * game.net.weather.latency, ticks(delay + 1))
+  expect_newcomer_waits(edit game, rng.below(1000), patience, rng.between(delay, 6 * delay))
 }

@@ -1,24 +1,24 @@
 // Asking for a range, and which request wins.
 import lockstep { AlreadyLeaving, DelayRange, EmptyRange, Session }
 import ./helpers { setup }
-import ./party { Party }
+import ./sim/game { Game }
 
-fn expect_everyone_has(party: Party, delay: Int, range: DelayRange?) {
-  for guest in party.guests {
-    expect guest.session.delay() == delay and guest.session.delay_range() == range
+fn expect_everyone_has(game: Game, delay: Int, range: DelayRange?) {
+  for player in game.players {
+    expect player.session.delay() == delay and player.session.delay_range() == range
   }
 }
 
 test "a range applies after the tick that's returned, which moves the delay to its nearer end" {
   (least, most, delay) = each((10, 30, 10), (1, 4, 4), (2, 30, 6), (255, 255, 255))
-  var party = Party.new(4)
-  expect party.guests[0].session.set_delay_range(least, most) == 6
-  party.run_to(9)
-  expect party.guests[0].session.next_tick() == 6
-  expect_everyone_has(party, 6, none)
-  party.run_step()
-  for guest in party.guests { expect guest.released[6].delay == delay }
-  expect_everyone_has(party, delay, DelayRange { least, most })
+  var game = Game.new(4)
+  expect game.players[0].set_delay_range(least, most) == 6
+  game.run_to(9)
+  expect game.players[0].session.next_tick() == 6
+  expect_everyone_has(game, 6, none)
+  game.run_step()
+  for player in game.players { expect player.released[6].delay == delay }
+  expect_everyone_has(game, delay, DelayRange { least, most })
 }
 
 test "a range is refused if it's empty or the member is leaving, and nothing changes" {
@@ -38,42 +38,43 @@ test "of ranges, the highest most wins, and then the highest least" {
     (1, 31, DelayRange { least: 1, most: 31 }),
   )
 
-  var party = Party.new(4)
-  _ = party.guests[0].session.set_delay_range(2, 30)
-  _ = party.guests[1].session.set_delay_range(least, most)
-  party.run_to(10)
-  expect_everyone_has(party, 6, winner)
+  var game = Game.new(4)
+  _ = game.players[0].set_delay_range(2, 30)
+  _ = game.players[1].set_delay_range(least, most)
+  game.run_to(10)
+  expect_everyone_has(game, 6, winner)
 }
 
 test "a fixed delay beats other members' ranges, for good" {
-  var party = Party.new(4)
-  _ = party.guests[0].session.set_delay_range(2, 30)
-  _ = party.guests[1].session.set_delay_range(4, 20)
-  _ = party.guests[2].session.set_delay(7)
-  party.run_to(9)
-  while party.step < 1000 {
-    party.run_step()
-    expect_everyone_has(party, 7, none)
+  var game = Game.new(4)
+  _ = game.players[0].set_delay_range(2, 30)
+  _ = game.players[1].set_delay_range(4, 20)
+  _ = game.players[2].set_delay(7)
+  game.run_to(9)
+  while game.step < 1000 {
+    game.run_step()
+    expect_everyone_has(game, 7, none)
   }
 }
 
 test "of one member's requests of either kind, the last counts" {
-  var party = Party.new(2)
-  _ = party.guests[0].session.set_delay(20)
-  _ = party.guests[0].session.set_delay_range(9, 40)
-  _ = party.guests[0].session.set_delay_range(8, 10)
-  party.run_to(20)
-  expect_everyone_has(party, 8, DelayRange { least: 8, most: 10 })
-  _ = party.guests[1].session.set_delay_range(9, 40)
-  _ = party.guests[1].session.set_delay(5)
-  party.run_to(40)
-  expect_everyone_has(party, 5, none)
+  var game = Game.new(2)
+  _ = game.players[0].set_delay(20)
+  _ = game.players[0].set_delay_range(9, 40)
+  _ = game.players[0].set_delay_range(8, 10)
+  game.run_to(20)
+  expect_everyone_has(game, 8, DelayRange { least: 8, most: 10 })
+  _ = game.players[1].set_delay_range(9, 40)
+  _ = game.players[1].set_delay(5)
+  game.run_to(40)
+  expect_everyone_has(game, 5, none)
 }
 
 test "a range outlasts whoever asked, and binds a newcomer" {
-  var party = Party.with_range(2)
-  party.leave(0)
-  party.run_to(30)
-  _ = party.guests[1].session.invite(2)
-  expect party.run_to_join(1, newcomer: 2).delay_range() == DelayRange { least: 2, most: 30 }
+  var game = Game.with_range(2)
+  game.players[0].leave()
+  game.run_to(30)
+  _ = game.players[1].invite(2)
+  game.run_to_join(1, newcomer: 2)
+  expect game.players[2].session.delay_range() == DelayRange { least: 2, most: 30 }
 }

@@ -1,9 +1,12 @@
 // A simulated match. Its members are numbered from 0, and each runs its loop once in a step.
-import lockstep { Delay, Member, Options, Outgoing, Session, Setup, Tick }
+import lockstep { Delay, Member, Options, Outgoing, Session, Setup }
 import random
 import ./load { Load }
+import ./model { expect_no_split, expect_true_tick }
 import ./network { Network, Weather, tick_length, ticks }
 import ./player { Player, PlayerId }
+
+pub data Sent { from: Member, to: Member, bytes: List<u8> }
 
 pub data Game {
   setup: Setup,
@@ -12,8 +15,11 @@ pub data Game {
   net: Network,
   rng: random.Rng = random.new(0),
   patience: Duration? = none,  // How long a stall lasts before a player gives up.
+  linger: Duration = Options {}.linger,
+  may_split: Bool = false,  // Whether a player that's still running may be dropped.
   step: Int = 0,
-  last_slow_step: Int = -1,  // Someone stalled, or an input was stamped more than a delay ahead.
+  just_sent: List<Sent> = [],  // In the last step, whether or not it was lost.
+  last_slow_step: Int = -1,    // Someone stalled, or an input was stamped more than a delay ahead.
 }
 
 // Everyone gives a small input on each tick, links take 3 ticks, and a stall of 2 s is given up on.
@@ -35,11 +41,16 @@ pub fn Game.with_loads(loads: [Load], latency: Int, delay: Delay) -> Game {
   setup = Setup { id: "game", members: List.filled_by(loads.size, i => i), delay, tick_length }
   net = Network { weather: Weather { latency: ticks(latency) } }
   var game = Game { setup, players: [], loads: copy loads, net }
-  for member in setup.members {
-    game.players.push(Player.new(member, Session.new(setup, member, game.options_of(member)), 0))
-  }
-
+  game.start()
   game
+}
+
+// Starts the first members, or starts them afresh if their options have changed.
+pub fn Game.start(edit self) {
+  expect @step == 0
+  @players = @setup.members.map(member => {
+    Player.new(member, Session.new(@setup, member, @options_of(member)), 0)
+  })
 }
 
 pub fn Game.ids(self) -> List<PlayerId> { List.filled_by(@players.size, id => id) }
@@ -49,7 +60,7 @@ pub fn Game.set_load(edit self, load: Load) { @loads = List.filled(@loads.size, 
 fn Game.load_of(self, member: Member) -> Load { @loads[member.floor_mod(@loads.size)] }
 
 fn Game.options_of(self, member: Member) -> Options {
-  Options { packet_size: @load_of(member).packet_size }
+  Options { packet_size: @load_of(member).packet_size, linger: @linger }
 }
 
 pub fn Game.now(self) -> Duration { ticks(@step) }
@@ -62,6 +73,7 @@ pub fn Game.run_to(edit self, step: Int) {
 pub fn Game.run(edit self, steps: Size) { @run_to(@step + steps) }
 
 pub fn Game.run_step(edit self) {
+  @just_sent.clear()
   for id in 0..@players.size { @run_player(id) }
   @step += 1
 }
@@ -72,7 +84,7 @@ pub fn Game.run_to_join(edit self, host: PlayerId, newcomer: Member) {
     @run_step()
     welcome = @players[host].session.welcome() else continue
     session = Session.join(welcome, newcomer, @options_of(newcomer))
-    @players.push(Player.new(newcomer, session, @step))
+    @players.push(Player { ..Player.new(newcomer, session, @step), joins: @players[host].joins })
     return
   }
 }
@@ -81,6 +93,19 @@ pub fn Game.lose_all_until(edit self, step: Int) {
   usual = replace(edit @net.weather.loss, 1.0)
   @run_to(step)
   @net.weather.loss = usual
+}
+
+// These players have just each other, and go on releasing the same ticks.
+pub fn Game.expect_together(edit self, ids: [PlayerId]) {
+  goal = @players[ids[0]].session.next_tick() + 10
+  @run(100)
+  members = ids.map(id => @players[id].member)
+  for id in ids {
+    expect @players[id].session.members() == members and @players[id].session.next_tick() >= goal
+    for number, tick in @players[id].released {
+      if @players[ids[0]].released.get(number) is some(theirs) { expect tick == theirs }
+    }
+  }
 }
 
 // Whether, from this step on, everyone has released a tick in each step, and has got its own inputs
@@ -95,17 +120,21 @@ fn Game.run_player(edit self, id: PlayerId) {
   edit player = @players[id]
   if player.state != :down and not player.has_left() { player.last_step = @step }
   if player.state == :away { return }
-  @deliver_to(id)
+  @deliver_to(@players[id].member)
   if @players[id].state != :running { return }
   @give_load(id)
   @take_turn(id)
 }
 
-fn Game.deliver_to(edit self, id: PlayerId) {
+// A member that has come back may still be finishing in an earlier seat, and each gets every
+// packet.
+fn Game.deliver_to(edit self, member: Member) {
   now = @now()
-  edit player = @players[id]
-  for packet in @net.take_arrivals(player.member, now) {
-    if player.state == :running { player.session.receive(packet.from, packet.bytes, now) }
+  for packet in @net.take_arrivals(member, now) {
+    for edit player in @players {
+      if player.member != member or player.state != :running { continue }
+      player.session.receive(packet.from, packet.bytes, now)
+    }
   }
 }
 
@@ -122,13 +151,15 @@ fn Game.give_load(edit self, id: PlayerId) {
 fn Game.take_turn(edit self, id: PlayerId) {
   now = @now()
   if @players[id].advance(@step, now) is some(number) {
-    @expect_agreement(@players[id].released[number])
+    expect_true_tick(@players, @players[id], number)
+    if not @may_split { expect_no_split(@players, @players[id].released[number]) }
   } else if not @players[id].has_left() {
     @last_slow_step = @step
   }
 
+  patience = @players[id].patience else @patience
   edit session = @players[id].session
-  if @patience is some(limit) and session.stall(now) is some(stall) and stall.duration >= limit {
+  if patience is some(limit) and session.stall(now) is some(stall) and stall.duration >= limit {
     session.give_up(now)
   }
 
@@ -144,23 +175,8 @@ fn Game.send(edit self, id: PlayerId, take packets: List<Outgoing>) {
   size_limit = max(@load_of(from).packet_size, largest_input + 200)
   for packet in packets {
     expect packets.count(each => each.to == packet.to) <= 25 and packet.bytes.size <= size_limit
+    @just_sent.push(Sent { from, to: packet.to, bytes: packet.bytes })
   }
 
   for packet in take packets { @net.send(from, packet.to, packet.bytes, now, edit @rng) }
-}
-
-// Everyone releases identical ticks, with just the inputs that were promised for them.
-fn Game.expect_agreement(self, tick: Tick) {
-  for each in tick.members {
-    expect each.inputs == (@players[each.member].inputs.get(tick.number) else [])
-  }
-
-  for other in @players {
-    // Before it crashed, a member may have released ticks that the rest release without it.
-    if other.state == :down and not tick.members.any(each => each.member == other.member) {
-      continue
-    }
-
-    if other.released.get(tick.number) is some(theirs) { expect tick == theirs }
-  }
 }

@@ -13,7 +13,13 @@ pub data Weather {
   loss: F64 = 0.0,
 }
 
-pub data Datagram { from: Member, to: Member, bytes: List<u8>, arrives: Duration }
+pub data Datagram {
+  from: Member,
+  to: Member,
+  bytes: List<u8>,
+  sent_at: Duration,
+  arrives: Duration,
+}
 
 pub data Network {
   weather: Weather,
@@ -30,6 +36,20 @@ pub data Network {
 pub fn Network.separate(edit self, these: [Member], those: [Member]) {
   for a in these {
     for b in those { @cuts.extend([(a, b), (b, a)]) }
+  }
+}
+
+// Each of the first `count` members can still reach an earlier one both ways, so those from 0 to
+// any number stay connected.
+pub fn Network.break_any_links(edit self, count: Size, edit rng: random.Rng) {
+  share = if rng.chance(0.3) { 1.0 } else { rng.float() }
+  for member in 1..count {
+    kept = if rng.chance(0.5) { member - 1 } else { rng.below(member) }
+    for other in 0..member {
+      if other == kept { continue }
+      if rng.chance(share) { @cuts.add((member, other)) }
+      if rng.chance(share) { @cuts.add((other, member)) }
+    }
   }
 }
 
@@ -54,7 +74,7 @@ pub fn Network.send(
   arrives = now + latency + ticks(rng.below(@weather.jitter + 1))
   edit queue = @in_flight.get_or_insert(to, [])
   at = queue.partition_point(each => each.arrives <= arrives)
-  queue.insert(at, Datagram { from, to, bytes, arrives })
+  queue.insert(at, Datagram { from, to, bytes, sent_at: now, arrives })
 }
 
 pub fn Network.take_arrivals(edit self, to: Member, now: Duration) -> List<Datagram> {

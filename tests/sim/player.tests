@@ -1,5 +1,5 @@
 // One session of a simulated Game, with its own record of what it asked for and what came out.
-import lockstep { Delay, Member, Session, Tick }
+import lockstep { AlreadyLeaving, Delay, Member, Session, TakenInput, Tick }
 
 // A place in `Game.players`. A first member's player has that member's number, and newcomers
 // follow.
@@ -25,14 +25,16 @@ pub data Player {
   first_step: Int,
   last_step: Int = -1,  // The latest in which it was a member, and wasn't down.
   state: State = :running,
+  patience: Duration? = none,  // Its own, in place of the Game's.
   // What it asked for, by the tick that it was promised.
   inputs: Map<Int, List<List<u8>>> = Map(),
   inputs_given: Int = 0,
-  latest_promise: Int = 0,
+  latest_promise: Int = 0,  // The latest tick that its stamps have reached.
   last_tick: Int? = none,
   // What came out.
   released: Map<Int, Tick> = Map(),
   history: List<Release> = [],
+  joins: List<(Member, Int)> = [],  // Each newcomer and its first tick, since the match began.
   advances: Int = 0,
   given_at: Map<Int, Int> = Map(),  // `advances`, when each waiting tick got its first input.
 }
@@ -43,26 +45,43 @@ pub fn Player.new(member: Member, take session: Session, step: Int) -> Player {
   Player { member, session, first_tick, first_delay, first_step: step }
 }
 
-// An input is at least a delay ahead, and never overtakes an earlier one.
-pub fn Player.give(edit self, input: [u8]) -> Int {
-  tick = @session.add_input(input)
+// Nothing is stamped less than a delay ahead, or overtakes what was stamped earlier.
+fn Player.promised(edit self, tick: Int) -> Int {
   expect tick >= max(@latest_promise, @session.next_tick() + @session.delay())
   @latest_promise = tick
+  tick
+}
+
+pub fn Player.give(edit self, input: [u8]) -> Int {
+  tick = @promised(@session.add_input(input))
   @inputs.get_or_insert(tick, []).push(copy input)
   @inputs_given += 1
   _ = @given_at.get_or_insert(tick, @advances)
   tick
 }
 
-pub fn Player.set_delay(edit self, delay: Delay) -> Int { @session.set_delay(delay) }
+// The call has to return the player's latest input, unless the stamps have moved on from its tick.
+pub fn Player.take_back(edit self) -> TakenInput? {
+  if @is_leaving() {
+    expect @session.take_back_input() fails AlreadyLeaving {}
+    return none
+  }
 
-pub fn Player.set_delay_range(edit self, least: Delay, most: Delay) -> Int {
-  @session.set_delay_range(least, most)
+  latest = if edit @inputs.get(@latest_promise) is some(inputs) { inputs.pop() } else { none }
+  taken = @session.take_back_input()
+  expect taken == latest.map(bytes => TakenInput { bytes, tick: @latest_promise })
+  taken
 }
 
-pub fn Player.invite(edit self, guest: Member) -> Int { @session.invite(guest) }
+pub fn Player.set_delay(edit self, delay: Delay) -> Int { @promised(@session.set_delay(delay)) }
 
-pub fn Player.leave(edit self) { @last_tick = @session.leave() }
+pub fn Player.set_delay_range(edit self, least: Delay, most: Delay) -> Int {
+  @promised(@session.set_delay_range(least, most))
+}
+
+pub fn Player.invite(edit self, guest: Member) -> Int { @promised(@session.invite(guest)) }
+
+pub fn Player.leave(edit self) { @last_tick = @promised(@session.leave()) }
 
 pub fn Player.is_leaving(self) -> Bool { @last_tick is not none }
 
@@ -77,11 +96,22 @@ pub fn Player.advance(edit self, step: Int, now: Duration) -> Int? {
   expect number == @first_tick + @released.size
   wait = @given_at.swap_remove(number).map(at => earlier - at)
   @history.push(Release { step, delay: tick.delay, wait })
+  @latest_promise = max(@latest_promise, number + 1 + tick.delay)
+  for member in tick.joined { @joins.push((member, number + 1)) }
   @released[number] = tick
   number
 }
 
-// Whom each of its ticks dropped, if it dropped anyone.
-pub fn Player.dropped(self) -> List<List<Member>> {
-  @released.filter_map((_, tick) => if tick.dropped.is_empty() { none } else { tick.dropped })
+// When the seat began that a member has on this tick, as this player saw it.
+pub fn Player.first_tick_of(self, member: Member, tick: Int) -> Int {
+  @joins.last_where(join => join.0 == member and join.1 <= tick)?.1 else 0
 }
+
+// The ticks on which it dropped anyone, and whom.
+pub fn Player.drops(self) -> List<(Int, List<Member>)> {
+  @released.filter_map((number, tick) => {
+    if tick.dropped.is_empty() { none } else { (number, tick.dropped) }
+  })
+}
+
+pub fn Player.dropped(self) -> List<List<Member>> { @drops().map(drop => drop.1) }
