@@ -92,7 +92,7 @@ test "whichever links are broken, just the inputs that everyone has released are
     game.players[count - 1].leave()
   } else if change == 2 {
     host = rng.below(count)
-    _ = game.players[host].invite(count)
+    game.players[host].invite(count)
     game.run_to_join(host, newcomer: count)
   }
 

@@ -109,7 +109,7 @@ test "no automatic change follows a fixed delay, even one that's on its way" {
     run_slow_spell(edit game, until: step)
     var fixed = copy game
     fixed.net.weather.latency = ticks(10)
-    fixed_at = fixed.players[1].set_delay(8)
+    fixed_at = fixed.players[1].session.set_delay(8)
     fixed.run_to(if step % 50 == 0 { 2000 } else { step + 150 })
     for player in fixed.players {
       expect player.released.has(fixed_at)
@@ -124,7 +124,7 @@ test "a distant newcomer raises the delay, and the wait for it to load doesn't" 
   latency = each(12, 3)
   for member in 0..4 { game.net.set_latency(member, 4, ticks(latency)) }
   game.run_to(1000)
-  _ = game.players[0].invite(4)
+  game.players[0].invite(4)
   game.players[0].leave()
   game.run_to_join(1, newcomer: 4)
   expect game.players[4].session.delay_range() == DelayRange { least: 2, most: 30 }
@@ -166,7 +166,7 @@ test "asking for the same range on every tick doesn't hold the delay still" {
   var game = Game.new(2)
   game.net.weather.latency = ticks(10)
   for _ in 0..300 {
-    _ = game.players[0].set_delay_range(2, 30)
+    game.players[0].set_delay_range(2, 30)
     game.run_step()
   }
 

@@ -82,7 +82,7 @@ fn expect_newcomer_waits(edit game: Game, input_size: Size, patience: Duration, 
   game.loads = [idle, idle, Load { input_size }]
   game.net.cuts.add((2, 1))
   game.run_to(leaves_at)
-  _ = game.players[0].invite(3)
+  game.players[0].invite(3)
   game.players[0].leave()
   game.run_to_join(0, newcomer: 3)
   game.players[2].state = :down

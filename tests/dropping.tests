@@ -1,6 +1,10 @@
-import lockstep { Member, Session }
-import ./helpers { deliver, inputs_of, packet_to, sessions }
-import ./network { Network, Player, calm, stormy }
+import lockstep { Session }
+import ./helpers { deliver, packet_to, sessions }
+import ./sim/chance { anyone, invite_anyone, play_step }
+import ./sim/game { Game }
+import ./sim/model { expect_true_tick, lists }
+import ./sim/network { calm, stormy, ticks }
+import ./sim/player { Player }
 
 // Members 1 and 2 have each other's first inputs, and are stalled on tick 0 by member 3.
 fn stalled_by_3() -> List<Session> {
@@ -74,98 +78,95 @@ test "a newcomer that one side of a split welcomed is a stranger to the other" {
 }
 
 test "survivors drop just those who crashed, even one that crashes during the vote" (seed: Int) {
-  var net = Network.new(seed, 5, stormy)
-  net.patience = 1s
-  for _ in 0..30 { net.play_step() }
-  net.players[2].has_quit = true
-  for _ in 0..net.rng.between(0, 150) { net.play_step() }
-  net.players[4].has_quit = true
-  for _ in 0..400 { net.play_step() }
+  var game = Game.lifelike(seed, 5, stormy)
+  game.patience = ticks(100)
+  for _ in 0..30 { play_step(edit game) }
+  game.players[1].state = :down
+  for _ in 0..game.rng.between(0, 150) { play_step(edit game) }
+  game.players[3].state = :down
+  for _ in 0..400 { play_step(edit game) }
 
-  survivors = [1, 3, 5]
-  for member in survivors { expect net.players[member].session.members() == survivors }
-  expect_agreement(net)
+  survivors = [0, 2, 4]
+  for member in survivors { expect game.players[member].session.members() == survivors }
+  expect_agreement(game)
 }
 
 test "members that keep each other agree, however rashly anyone gives up" (seed: Int) {
-  run_rash_match(seed)
+  _ = run_rash_match(seed)
 }
 
 test "they agree while a dropped member runs on beside a later stay of its number" {
-  run_rash_match(-5)
+  game = run_rash_match(1)
+  expect game.players.any(player => game.players.any(other => is_replaced_for(player, other)))
+}
+
+// Whether they've released a tick that lists them both, but the other has a later seat in this
+// one's place.
+fn is_replaced_for(player: Player, other: Player) -> Bool {
+  player.released.any((number, tick) => {
+    other.released.get(number) is some(theirs)
+      and lists(tick, other.member)
+      and lists(theirs, player.member)
+      and other.first_tick_of(player.member, number) > player.first_tick
+  })
 }
 
 // Members give up at once here, and on peers that are only slow, so most runs split the session.
-fn run_rash_match(seed: Int) {
-  var net = Network.new(seed, 5, stormy)
+fn run_rash_match(seed: Int) -> Game {
+  var game = Game.lifelike(seed, 5, stormy)
   for _ in 0..120 {
-    stay = net.anyone()
-    if net.rng.chance(0.15) { net.give_up(stay) }
-    if net.rng.chance(0.1) {
-      other = net.anyone()
-      net.cuts.add((stay, net.players[other].member))
+    id = anyone(edit game)
+    if game.rng.chance(0.15) { game.give_up(id) }
+    if game.rng.chance(0.1) {
+      other = anyone(edit game)
+      game.net.cuts.add((id, game.players[other].member))
     }
 
-    if net.rng.chance(0.02) { net.cuts.clear() }
-    if net.rng.chance(0.05) { net.invite(stay) }
-    if net.rng.chance(0.01) { net.leave(stay) }
-    net.play_step()
-    expect_true_notices(net)
+    if game.rng.chance(0.02) { game.net.cuts.clear() }
+    if game.rng.chance(0.05) { invite_anyone(edit game, id) }
+    if game.rng.chance(0.01) { game.players[id].leave() }
+    play_step(edit game)
+    expect_true_notices(game)
   }
 
   // Nobody is left stuck.
-  net.weather = calm
-  net.cuts.clear()
-  net.patience = 200ms
-  net.run(200)
-  for _, player in net.players {
-    has_left = player.last_tick is some(last) and player.released.last()?.number == last
-    expect has_left or player.session.next_tick() > (player.inputs.keys().max() else 0)
+  game.net.weather = calm
+  game.net.cuts.clear()
+  game.patience = ticks(20)
+  game.run(200)
+  for player in game.players {
+    expect player.has_left() or player.session.next_tick() > (player.inputs.keys().max() else 0)
   }
 
-  expect_agreement(net)
+  expect_agreement(game)
+  game
 }
 
 // Whoever has a notice was dropped as it says, and in this stay.
-fn expect_true_notices(net: Network) {
-  for _, player in net.players {
+fn expect_true_notices(game: Game) {
+  for player in game.players {
     notice = player.session.drop_notice() else continue
-    expect net.players.any((_, other) => {
-      other.released.get(notice.tick - other.first_tick) is some(tick)
+    expect game.players.any(other => {
+      other.released.get(notice.tick) is some(tick)
         and tick.dropped.has(player.member)
         and tick.members.map(each => each.member) == notice.kept
-        and (other.joins_before(tick.number).get(player.member) else 0) == player.first_tick
+        and other.first_tick_of(player.member, tick.number) == player.first_tick
     })
   }
 }
 
-fn expect_agreement(net: Network) {
-  for _, player in net.players {
-    me = player.member
-    for i, tick in player.released {
-      expect tick.number == player.first_tick + i
-      expect inputs_of(tick, me) == (player.inputs.get(tick.number) else [])
-      for each in tick.members {
-        other = net.stay_of(each.member, player, tick.number)
-        expect each.inputs == (other.inputs.get(tick.number) else [])
-        theirs = other.released.get(tick.number - other.first_tick) else continue
-        if not theirs.members.any(kept => kept.member == me) { continue }
-
-        // It may have dropped this stay, and have let a later one in.
-        if net.stay_of(me, other, tick.number).first_tick == player.first_tick {
-          expect theirs == tick
-        }
-      }
-    }
+fn expect_agreement(game: Game) {
+  for player in game.players {
+    for number, _ in player.released { expect_true_tick(game.players, player, number) }
   }
 }
 
 test "a newcomer that never starts is dropped once patience runs out" {
-  var net = Network.new(0, 3, calm)
-  net.patience = 300ms
-  net.invite_as(1, 4)
-  while net.players.size < 4 { net.run(1) }
-  net.players[4].has_quit = true
-  net.run(40)
-  for stay in 1..=3 { expect net.players[stay].session.members() == [1, 2, 3] }
+  var game = Game.lifelike(0, 3, calm)
+  game.patience = ticks(30)
+  game.players[0].invite(3)
+  while game.players.size < 4 { game.run_step() }
+  game.players[3].state = :down
+  game.run(40)
+  for id in 0..3 { expect game.players[id].session.members() == [0, 1, 2] }
 }

@@ -1,6 +1,8 @@
 import lockstep { AlreadyLeaving, Session }
 import ./helpers { inputs_of, setup }
-import ./network { Network, calm }
+import ./sim/game { Game }
+import ./sim/model { expect_recovery }
+import ./sim/network { calm, tick_length }
 
 test "a member's inputs up to its departure come out, and it can give no more" {
   var session = Session.new(setup([1]), 1)
@@ -17,26 +19,28 @@ test "a member's inputs up to its departure come out, and it can give no more" {
 }
 
 test "a member that leaves stays until the others have its last tick" {
-  var net = Network.new(0, 3, calm)
-  net.run(5)
-  net.leave(1)
-  net.cuts.extend([(1, 2), (1, 3)])
-  net.run(50)
-  expect net.players[1].released.last()?.left == [1] and not net.players[1].has_quit
-  expect net.waiting_for(2) == [1]
+  var game = Game.lifelike(0, 3, calm)
+  game.run(5)
+  game.players[0].leave()
+  game.net.cuts.extend([(0, 1), (0, 2)])
+  game.run(50)
+  expect game.players[0].released.values().last()?.left == [0] and not game.players[0].has_stopped()
+  expect game.waiting_for(1) == [0]
 
-  net.expect_recovery()
-  expect net.players[1].has_quit and net.players[2].session.members() == [2, 3]
+  expect_recovery(edit game)
+  expect game.players[0].has_stopped() and game.players[1].session.members() == [1, 2]
 }
 
 test "after a departure, neither side waits longer than `linger` to hear from the other" {
-  var net = Network.new(0, 2, calm)
-  net.run(5)
-  net.leave(1)
-  net.run(3)
-  net.cut_off(1)
-  net.run(900)
-  expect not net.players[1].has_quit and net.players[2].session.outgoing(net.now(2)).size == 1
-  net.run(200)
-  expect net.players[1].has_quit and net.players[2].session.outgoing(net.now(2)).is_empty()
+  var game = Game.lifelike(0, 2, calm)
+  game.run(5)
+  game.players[0].leave()
+  game.run(3)
+  game.cut_off(0)
+  game.run(9s / tick_length)
+  expect not game.players[0].has_stopped()
+    and game.players[1].session.outgoing(game.clock_of(1)).size == 1
+  game.run(2s / tick_length)
+  expect game.players[0].has_stopped()
+    and game.players[1].session.outgoing(game.clock_of(1)).is_empty()
 }

@@ -10,7 +10,7 @@ fn at_the_limit(spare_delay: Int) -> Game {
   var game = Game.new(3, delay: latency + spare_delay)
   game.net.weather.latency = ticks(latency)
   game.set_load(Load { input_size })
-  _ = game.players[0].set_delay_range(1, 30)
+  game.players[0].set_delay_range(1, 30)
   game
 }
 
@@ -41,7 +41,7 @@ test "reports don't use up a busy member's packets" {
   var game = Game.new(3, delay: 4)
   game.net.weather.latency = ticks(4)
   game.loads[0].input_size = 3000
-  _ = game.players[0].set_delay_range(4, 4)
+  game.players[0].set_delay_range(4, 4)
   for step in 0..1500 {
     game.net.set_latency(0, 1, ticks(if step % 600 < 300 { 4 } else { 2 }))
     game.run_step()

@@ -64,7 +64,7 @@ fn light_match(load: Load, latency: Int) -> Game {
 test "a light match with a range sends one packet at a time, and each is at most a tenth larger" {
   var fixed = light_match(each(Load { input_size: 8 }, idle), latency: each(1, 3))
   var ranged = copy fixed
-  _ = ranged.players[0].set_delay_range(4, 4)
+  ranged.players[0].set_delay_range(4, 4)
   while fixed.step < 500 {
     fixed.run_step()
     ranged.run_step()

@@ -12,7 +12,7 @@ fn expect_everyone_has(game: Game, delay: Int, range: DelayRange?) {
 test "a range applies after the tick that's returned, which moves the delay to its nearer end" {
   (least, most, delay) = each((10, 30, 10), (1, 4, 4), (2, 30, 6), (255, 255, 255))
   var game = Game.new(4)
-  expect game.players[0].set_delay_range(least, most) == 6
+  expect game.players[0].session.set_delay_range(least, most) == 6
   game.run_to(9)
   expect game.players[0].session.next_tick() == 6
   expect_everyone_has(game, 6, none)
@@ -39,17 +39,17 @@ test "of ranges, the highest most wins, and then the highest least" {
   )
 
   var game = Game.new(4)
-  _ = game.players[0].set_delay_range(2, 30)
-  _ = game.players[1].set_delay_range(least, most)
+  game.players[0].set_delay_range(2, 30)
+  game.players[1].set_delay_range(least, most)
   game.run_to(10)
   expect_everyone_has(game, 6, winner)
 }
 
 test "a fixed delay beats other members' ranges, for good" {
   var game = Game.new(4)
-  _ = game.players[0].set_delay_range(2, 30)
-  _ = game.players[1].set_delay_range(4, 20)
-  _ = game.players[2].set_delay(7)
+  game.players[0].set_delay_range(2, 30)
+  game.players[1].set_delay_range(4, 20)
+  game.players[2].set_delay(7)
   game.run_to(9)
   while game.step < 1000 {
     game.run_step()
@@ -59,13 +59,13 @@ test "a fixed delay beats other members' ranges, for good" {
 
 test "of one member's requests of either kind, the last counts" {
   var game = Game.new(2)
-  _ = game.players[0].set_delay(20)
-  _ = game.players[0].set_delay_range(9, 40)
-  _ = game.players[0].set_delay_range(8, 10)
+  game.players[0].set_delay(20)
+  game.players[0].set_delay_range(9, 40)
+  game.players[0].set_delay_range(8, 10)
   game.run_to(20)
   expect_everyone_has(game, 8, DelayRange { least: 8, most: 10 })
-  _ = game.players[1].set_delay_range(9, 40)
-  _ = game.players[1].set_delay(5)
+  game.players[1].set_delay_range(9, 40)
+  game.players[1].set_delay(5)
   game.run_to(40)
   expect_everyone_has(game, 5, none)
 }
@@ -74,7 +74,7 @@ test "a range outlasts whoever asked, and binds a newcomer" {
   var game = Game.with_range(2)
   game.players[0].leave()
   game.run_to(30)
-  _ = game.players[1].invite(2)
+  game.players[1].invite(2)
   game.run_to_join(1, newcomer: 2)
   expect game.players[2].session.delay_range() == DelayRange { least: 2, most: 30 }
 }

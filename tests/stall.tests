@@ -1,6 +1,9 @@
 import lockstep { Stall }
 import ./helpers { deliver, inputs_of, packet_to, sessions }
-import ./network { Network, calm, stormy }
+import ./sim/chance { play_step }
+import ./sim/game { Game }
+import ./sim/model { expect_recovery, expect_rules }
+import ./sim/network { calm, stormy }
 
 test "a stall names everyone whose input is missing, and says for how long" {
   var all = sessions(3)
@@ -36,25 +39,25 @@ test "a stall is timed afresh as each part of a large frame comes, but not for a
 }
 
 test "when a member falls silent, the rest stop at one tick and name only that one" (seed: Int) {
-  var net = Network.new(seed, 4, stormy)
-  for _ in 0..40 { net.play_step() }
-  net.cut_off(2)
-  net.weather = calm
-  net.run(60)
-  for member in [1, 3, 4] {
-    expect net.waiting_for(member) == [2]
-    expect net.players[member].session.next_tick() == net.players[1].session.next_tick()
+  var game = Game.lifelike(seed, 4, stormy)
+  for _ in 0..40 { play_step(edit game) }
+  game.cut_off(1)
+  game.net.weather = calm
+  game.run(60)
+  for member in [0, 2, 3] {
+    expect game.waiting_for(member) == [1]
+    expect game.players[member].session.next_tick() == game.players[0].session.next_tick()
   }
 
-  net.expect_recovery()
+  expect_recovery(edit game)
 }
 
 test "two members that can't reach each other go on through a third" {
-  var net = Network.new(0, 3, calm)
-  net.cuts.extend([(1, 2), (2, 1)])
-  net.run(100)
-  expect net.players.all((_, player) => player.released.size >= 50)
-  net.expect_rules()
+  var game = Game.lifelike(0, 3, calm)
+  game.net.separate([0], [1])
+  game.run(100)
+  expect game.players.all(player => player.released.size >= 50)
+  expect_rules(game)
 }
 
 test "the inputs that gather in a long stall still travel in small packets" {

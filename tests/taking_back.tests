@@ -1,11 +1,12 @@
 // Taking back an input.
 import lockstep { AlreadyLeaving, Delay, TakenInput }
 import random
-import ./network as old_network { Network, calm, stormy }
 import ./helpers { inputs_of }
+import ./sim/chance { anyone, invite_anyone, play_step }
 import ./sim/game { Game }
 import ./sim/load { Load, any_load, idle }
-import ./sim/network { ticks }
+import ./sim/model { expect_recovery }
+import ./sim/network { calm, stormy, ticks }
 
 // Two members that give no input of their own accord. A packet takes one step.
 fn quiet_pair(delay: Delay = 3) -> Game {
@@ -56,8 +57,8 @@ test "requests that were made after the input stay" {
   var game = quiet_pair()
   edit player = game.players[0]
   _ = player.give("a")
-  _ = if is_fixed { player.set_delay(5) } else { player.set_delay_range(4, 30) }
-  _ = player.invite(2)
+  if is_fixed { player.set_delay(5) } else { player.set_delay_range(4, 30) }
+  player.invite(2)
   expect player.take_back() == taken("a", 3)
   expect player.take_back() is none
   game.run_to(10)
@@ -71,7 +72,7 @@ test "requests that were made after the input stay" {
 // With a range, a report of the silent link comes after the inputs.
 test "an input that's given in a stall can be taken back much later" {
   var game = quiet_pair()
-  if each(true, false) { _ = game.players[0].set_delay_range(3, 3) }
+  if each(true, false) { game.players[0].set_delay_range(3, 3) }
   game.run_to(200)
   game.net.separate([0], [1])
   game.run_to(205)
@@ -91,7 +92,7 @@ test "an input that's given in a stall can be taken back much later" {
 
 test "an input can be taken back for longer just after the delay is lowered" {
   var game = quiet_pair(delay: 10)
-  _ = game.players[0].set_delay(2)
+  game.players[0].set_delay(2)
   game.run_to(12)
   _ = game.players[0].give("a")
   game.run_to(16)
@@ -165,29 +166,31 @@ test "a tick that was sealed for being full keeps its inputs" {
 }
 
 test "everyone agrees on what was taken back, on bad links, as members come and go" (seed: Int) {
-  var net = Network.new(seed, 3, stormy)
+  var game = Game.lifelike(seed, 3, stormy)
   for _ in 0..150 {
-    if net.rng.chance(0.01) { net.leave(net.anyone()) }
-    if net.rng.chance(0.02) { net.invite(net.anyone()) }
-    if net.rng.chance(0.04) { net.set_delay_range(net.anyone(), 1, 12) }
-    while net.rng.chance(0.5) { net.take_back_input(net.anyone()) }
-    net.play_step()
+    if game.rng.chance(0.01) { game.players[anyone(edit game)].leave() }
+    if game.rng.chance(0.02) { invite_anyone(edit game, anyone(edit game)) }
+    if game.rng.chance(0.04) { game.players[anyone(edit game)].set_delay_range(1, 12) }
+    while game.rng.chance(0.5) { _ = game.players[anyone(edit game)].take_back() }
+    play_step(edit game)
   }
 
-  net.expect_recovery()
+  expect_recovery(edit game)
 }
 
 test "everyone agrees on what was taken back from the ticks that an outage fills" (seed: Int) {
   var rng = random.new(seed)
   loads = List.filled_by(2, _ => Load { ..any_load(edit rng), inputs: 3 })
-  var net = Network.with_loads(seed, loads, calm, delay: 3)
-  net.run(rng.below(10))
-  net.cuts.add((1, 2))
+  var game = Game.lifelike_with_loads(seed, loads, calm, delay: 3)
+  game.stop_inputs()
+  game.run(rng.below(10))
+  game.loads = loads
+  game.net.cuts.add((0, 1))
   for step in 0..40 {
-    if step == 30 { net.cuts.clear() }
-    net.busy_step()
-    while rng.chance(0.7) { net.take_back_input(net.anyone()) }
+    if step == 30 { game.net.cuts.clear() }
+    game.run_step()
+    while rng.chance(0.7) { _ = game.players[anyone(edit game)].take_back() }
   }
 
-  net.expect_recovery()
+  expect_recovery(edit game)
 }

@@ -69,7 +69,7 @@ test "a member that joins again is never told about its earlier stay" {
   expect notice_of(game, 3) == without_3
 
   game.players[3].state = :down
-  _ = game.players[0].invite(3)
+  game.players[0].invite(3)
   game.run_to_join(0, newcomer: 3)
   for packet in sent {
     if packet.to == 3 {
@@ -151,7 +151,7 @@ test "word from a member that was dropped and has come back counts again" {
   var game = Game.new(2)
   game.players[1].state = :down
   game.run_to(200)
-  _ = game.players[0].invite(1)
+  game.players[0].invite(1)
   game.run_to_join(0, newcomer: 1)
   game.players[0].state = :down
   game.run_to(400)

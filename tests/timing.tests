@@ -31,7 +31,7 @@ test "the delay rises in time, stays put, and falls in time" (seed: Int) {
   slow = fast + rng.between(3, 24)
   var game = Game.new(3, delay: fast + 1)
   game.set_load(idle)
-  _ = game.players[0].set_delay_range(1, 255)
+  game.players[0].set_delay_range(1, 255)
   draw_links(edit game, edit rng, fast)
   fast_links = copy game.net.slow_links
   game.run_to(rng.between(100, 150))
@@ -58,7 +58,7 @@ test "the delay rises in time, stays put, and falls in time" (seed: Int) {
 
 test "the wait before a fall is as long however long the delay, and whoever eased the need" {
   var game = Game.new(3, delay: 101)
-  _ = game.players[0].set_delay_range(1, 255)
+  game.players[0].set_delay_range(1, 255)
   game.net.set_latency(1, 2, ticks(100))
   game.patience = 20s
   game.run_to(1000)
@@ -78,7 +78,7 @@ test "the wait before a fall is as long however long the delay, and whoever ease
 
 test "hiccups that keep coming neither raise the delay nor stop it from falling" {
   var game = Game.new(3, delay: 10)
-  _ = game.players[0].set_delay_range(1, 30)
+  game.players[0].set_delay_range(1, 30)
   (loss, state) = each((1.0, State.running), (0.0, State.away), (0.0, State.down))
   for step in 0..1500 {
     is_hiccup = step % 100 >= 85
@@ -93,7 +93,7 @@ test "hiccups that keep coming neither raise the delay nor stop it from falling"
 
 test "a link that breaks, even just one way, stops a fall until it's mended" {
   var game = Game.new(3, delay: 20)
-  _ = game.players[0].set_delay_range(1, 30)
+  game.players[0].set_delay_range(1, 30)
   while game.players[0].session.delay() > 15 { game.run_step() }
   game.net.cuts.add((0, 1))
   if each(false, true) { game.net.cuts.add((1, 0)) }

@@ -1,12 +1,15 @@
 // A simulated match. Its members are numbered from 0, and each runs its loop once in a step.
 import lockstep { Delay, Member, Options, Outgoing, Session, Setup }
 import random
-import ./load { Load }
+import ./load { Load, idle }
 import ./model { expect_no_split, expect_true_tick }
 import ./network { Network, Weather, tick_length, ticks }
 import ./player { Player, PlayerId }
 
 pub data Sent { from: Member, to: Member, bytes: List<u8> }
+
+// `joins` are those that its sender has seen.
+pub data Welcome { bytes: List<u8>, joins: List<(Member, Int)>, has_arrived: Bool = false }
 
 pub data Game {
   setup: Setup,
@@ -16,6 +19,12 @@ pub data Game {
   rng: random.Rng = random.new(0),
   patience: Duration? = none,  // How long a stall lasts before a player gives up.
   linger: Duration = Options {}.linger,
+  clock_gap: Duration = 0s,  // Each member's clock is this far ahead of the one before.
+  stops_when_finished: Bool = false,
+  sends_welcomes: Bool = false,  // Otherwise a newcomer only starts by `run_to_join`.
+  host: PlayerId? = none,  // Who sends them. Otherwise it's the first to release the join.
+  welcomes: Map<(Member, Int), Welcome> = Map(),  // By the newcomer and its first tick.
+  max_header: Size? = 200,  // In a packet that goes over its chosen size.
   may_split: Bool = false,  // Whether a player that's still running may be dropped.
   step: Int = 0,
   just_sent: List<Sent> = [],  // In the last step, whether or not it was lost.
@@ -32,7 +41,8 @@ pub fn Game.new(count: Size, delay: Delay = 6) -> Game {
 // The same, but member 0 asks for this range in the first step.
 pub fn Game.with_range(count: Size, least: Delay = 2, most: Delay = 30) -> Game {
   var game = Game.new(count)
-  expect game.players[0].set_delay_range(least, most) == 6
+  game.players[0].set_delay_range(least, most)
+  expect game.players[0].latest_promise == 6
   game
 }
 
@@ -43,6 +53,30 @@ pub fn Game.with_loads(loads: [Load], latency: Int, delay: Delay) -> Game {
   var game = Game { setup, players: [], loads: copy loads, net }
   game.start()
   game
+}
+
+// Clocks differ, welcomes take a while, and players stop once they've finished. Some choose small
+// packets. Nobody gives a load of input, or gives up.
+pub fn Game.lifelike(seed: Int, count: Size, weather: Weather, delay: Delay = 3) -> Game {
+  var rng = random.new(seed)
+  loads = List.filled_by(count, _ => {
+    Load { ..idle, packet_size: if rng.chance(0.25) { 120 } else { 1200 } }
+  })
+
+  Game { ..Game.lifelike_with_loads(seed, loads, weather, delay), rng }
+}
+
+pub fn Game.lifelike_with_loads(seed: Int, loads: [Load], weather: Weather, delay: Delay) -> Game {
+  Game {
+    ..Game.with_loads(loads, 0, delay),
+    net: Network { weather },
+    rng: random.new(seed),
+    clock_gap: 7s,
+    stops_when_finished: true,
+    sends_welcomes: true,
+    max_header: none,
+    may_split: true,
+  }
 }
 
 // Starts the first members, or starts them afresh if their options have changed.
@@ -57,6 +91,10 @@ pub fn Game.ids(self) -> List<PlayerId> { List.filled_by(@players.size, id => id
 
 pub fn Game.set_load(edit self, load: Load) { @loads = List.filled(@loads.size, load) }
 
+pub fn Game.stop_inputs(edit self) {
+  for edit load in @loads { load.inputs = 0 }
+}
+
 fn Game.load_of(self, member: Member) -> Load { @loads[member.floor_mod(@loads.size)] }
 
 fn Game.options_of(self, member: Member) -> Options {
@@ -64,6 +102,25 @@ fn Game.options_of(self, member: Member) -> Options {
 }
 
 pub fn Game.now(self) -> Duration { ticks(@step) }
+
+pub fn Game.clock_of(self, id: PlayerId) -> Duration { @now() + @clock_gap * @players[id].member }
+
+pub fn Game.give_up(edit self, id: PlayerId) {
+  now = @clock_of(id)
+  @players[id].session.give_up(now)
+}
+
+pub fn Game.waiting_for(self, id: PlayerId) -> List<Member> {
+  @players[id].session.stall(@clock_of(id))?.waiting_for else []
+}
+
+pub fn Game.cut_off(edit self, member: Member) {
+  for id, from in @players {
+    for to in @players {
+      if from.member == member or to.member == member { @net.cuts.add((id, to.member)) }
+    }
+  }
+}
 
 // Runs the steps before this one.
 pub fn Game.run_to(edit self, step: Int) {
@@ -75,6 +132,7 @@ pub fn Game.run(edit self, steps: Size) { @run_to(@step + steps) }
 pub fn Game.run_step(edit self) {
   @just_sent.clear()
   for id in 0..@players.size { @run_player(id) }
+  @deliver_welcomes()
   @step += 1
 }
 
@@ -82,10 +140,33 @@ pub fn Game.run_step(edit self) {
 pub fn Game.run_to_join(edit self, host: PlayerId, newcomer: Member) {
   loop {
     @run_step()
-    welcome = @players[host].session.welcome() else continue
-    session = Session.join(welcome, newcomer, @options_of(newcomer))
-    @players.push(Player { ..Player.new(newcomer, session, @step), joins: @players[host].joins })
+    bytes = @players[host].session.welcome() else continue
+    @start_newcomer(newcomer, Welcome { bytes, joins: @players[host].joins })
     return
+  }
+}
+
+fn Game.start_newcomer(edit self, member: Member, welcome: Welcome) {
+  session = Session.join(welcome.bytes, member, @options_of(member))
+  @players.push(Player { ..Player.new(member, session, @step), joins: welcome.joins })
+}
+
+fn Game.send_welcomes(edit self, id: PlayerId, number: Int) {
+  player = @players[id]
+
+  // Its last ticks may not be the survivors', and a welcome from those is no way to join them.
+  if player.will_crash or (@host else id) != id { return }
+  for newcomer in player.released[number].joined {
+    bytes = player.session.welcome() else panic("someone has just joined")
+    _ = @welcomes.get_or_insert((newcomer, number + 1), Welcome { bytes, joins: player.joins })
+  }
+}
+
+fn Game.deliver_welcomes(edit self) {
+  for key in @welcomes.keys() {
+    if @welcomes[key].has_arrived or @rng.chance(0.5) { continue }
+    @welcomes[key].has_arrived = true
+    @start_newcomer(key.0, @welcomes[key])
   }
 }
 
@@ -120,7 +201,7 @@ fn Game.run_player(edit self, id: PlayerId) {
   edit player = @players[id]
   if player.state != :down and not player.has_left() { player.last_step = @step }
   if player.state == :away { return }
-  @deliver_to(@players[id].member)
+  @deliver_to(id)
   if @players[id].state != :running { return }
   @give_load(id)
   @take_turn(id)
@@ -128,12 +209,17 @@ fn Game.run_player(edit self, id: PlayerId) {
 
 // A member that has come back may still be finishing in an earlier seat, and each gets every
 // packet.
-fn Game.deliver_to(edit self, member: Member) {
-  now = @now()
-  for packet in @net.take_arrivals(member, now) {
+fn Game.deliver_to(edit self, id: PlayerId) {
+  member = @players[id].member
+  now = @clock_of(id)
+  for packet in @net.take_arrivals(member, @now()) {
     for edit player in @players {
-      if player.member != member or player.state != :running { continue }
-      player.session.receive(packet.from, packet.bytes, now)
+      if player.member != member or player.has_stopped() { continue }
+      if packet.is_damaged {
+        expect player.session.receive(packet.from, packet.bytes, now) fails :unreadable
+      } else {
+        player.session.receive(packet.from, packet.bytes, now)
+      }
     }
   }
 }
@@ -149,10 +235,11 @@ fn Game.give_load(edit self, id: PlayerId) {
 }
 
 fn Game.take_turn(edit self, id: PlayerId) {
-  now = @now()
+  now = @clock_of(id)
   if @players[id].advance(@step, now) is some(number) {
     expect_true_tick(@players, @players[id], number)
     if not @may_split { expect_no_split(@players, @players[id].released[number]) }
+    if @sends_welcomes { @send_welcomes(id, number) }
   } else if not @players[id].has_left() {
     @last_slow_step = @step
   }
@@ -163,20 +250,26 @@ fn Game.take_turn(edit self, id: PlayerId) {
     session.give_up(now)
   }
 
-  @send(id, session.outgoing(now))
+  if @stops_when_finished and session.is_finished(now) { @players[id].state = :finished }
+  @send(id, @players[id].session.outgoing(now))
 }
 
 fn Game.send(edit self, id: PlayerId, take packets: List<Outgoing>) {
   from = @players[id].member
+  @expect_within_limits(from, packets)
   now = @now()
-
-  // Only a packet with a single input, and its header, may go over the chosen size.
-  largest_input = @loads.map(load => load.input_size).max() else 0
-  size_limit = max(@load_of(from).packet_size, largest_input + 200)
-  for packet in packets {
-    expect packets.count(each => each.to == packet.to) <= 25 and packet.bytes.size <= size_limit
+  for packet in take packets {
+    @net.send(id, from, packet, now, edit @rng)
     @just_sent.push(Sent { from, to: packet.to, bytes: packet.bytes })
   }
+}
 
-  for packet in take packets { @net.send(from, packet.to, packet.bytes, now, edit @rng) }
+fn Game.expect_within_limits(self, from: Member, packets: [Outgoing]) {
+  for packet in packets { expect packets.count(each => each.to == packet.to) <= 25 }
+
+  // Only a packet with a single input, and its header, may go over the chosen size.
+  header = @max_header else return
+  largest_input = @loads.map(load => load.input_size).max() else 0
+  size_limit = max(@load_of(from).packet_size, largest_input + header)
+  for packet in packets { expect packet.bytes.size <= size_limit }
 }

@@ -1,8 +1,10 @@
 // What the ticks of a Game have to be, going only by the players' own records.
-import lockstep { Member, Tick }
-import ./player { Player }
+import lockstep { Delay, DelayRange, Member, MemberInputs, Tick }
+import ./game { Game }
+import ./network { calm }
+import ./player { Player, Request }
 
-fn lists(tick: Tick, member: Member) -> Bool { tick.members.any(each => each.member == member) }
+pub fn lists(tick: Tick, member: Member) -> Bool { tick.members.any(each => each.member == member) }
 
 // Which of a member's players this one shared a tick with.
 fn player_seen_by(players: [Player], viewer: Player, member: Member, tick: Int) -> read Player {
@@ -39,4 +41,103 @@ pub fn expect_no_split(players: [Player], tick: Tick) {
     if other.state == :down and not lists(tick, other.member) { continue }
     if other.released.get(tick.number) is some(theirs) { expect tick == theirs }
   }
+}
+
+// Works out each tick from the players' own records, and compares it with what each one released.
+// Only a player that's marked `will_crash` may be dropped.
+pub fn expect_rules(game: Game) {
+  var members = copy game.setup.members, delay = game.setup.delay, range: DelayRange? = none
+  for number in 0..(game.players.map(player => player.session.next_tick()).max() else 0) {
+    ticks = game.players.filter_map(player => {
+      if player.will_crash { none } else { player.released.get(number) }
+    })
+
+    first = ticks.first() else break
+    var expected = tick_asked_for(game, number, members, delay, first.dropped)
+    requests = expected.members.filter_map(each => {
+      latest_player(game, each.member, number).requests.get(number)
+    })
+
+    earlier_range = range
+    match winner_of(requests) else range.map(same => Request.range(same)) {
+      some(:fixed(asked)) => {
+        expected.delay = asked
+        range = none
+      }
+      some(:range(asked)) => {
+        // Only a range that's already in force leaves the delay to the links.
+        chosen = if asked == earlier_range { max(first.delay, delay - 1) } else { delay }
+        expected.delay = chosen.clamp(asked.least, asked.most)
+        range = asked
+      }
+      none => {}
+    }
+
+    for tick in ticks { expect tick == expected }
+    for player in game.players {
+      if not player.will_crash and player.history.get(number - player.first_tick) is some(theirs) {
+        expect theirs.range == range
+      }
+    }
+
+    members.retain(member => not expected.left.has(member) and not expected.dropped.has(member))
+    members = (members + expected.joined).sorted()
+    delay = expected.delay
+  }
+}
+
+fn winner_of(requests: [Request]) -> Request? {
+  requests.max_by(request => match request {
+    :fixed(delay) => (1, delay, delay)
+    :range(range) => (0, range.most, range.least)
+  })
+}
+
+fn tick_asked_for(
+  game: Game,
+  number: Size,
+  members: [Member],
+  delay: Delay,
+  dropped: [Member],
+) -> Tick {
+  var tick = Tick { number, members: [], delay, joined: [], left: [], dropped: [] }
+  for member in members {
+    player = latest_player(game, member, number)
+    if dropped.has(member) and player.will_crash {
+      tick.dropped.push(member)
+      continue
+    }
+
+    tick.members.push(MemberInputs { member, inputs: player.inputs.get(number) else [] })
+    if player.last_tick == number { tick.left.push(member) }
+    for guest in player.invitations.get(number) else [] {
+      if not members.has(guest) { tick.joined.push_unique(guest) }
+    }
+  }
+
+  tick.joined.sort()
+  tick
+}
+
+fn latest_player(game: Game, member: Member, tick: Int) -> read Player {
+  game.players.last_where(player => player.member == member and player.first_tick <= tick)
+    else panic("tick {tick} was released before {member} started")
+}
+
+// Once packets get through, every input comes out for everyone.
+pub fn expect_recovery(edit game: Game) {
+  game.net.weather = calm
+  game.net.cuts.clear()
+  game.stop_inputs()
+  game.run(100)
+  last_promised = game.players.flat_map(player => player.inputs.keys()).max() else 0
+  for player in game.players {
+    if player.last_tick is some(last) {
+      expect player.session.next_tick() == last + 1
+    } else {
+      expect player.session.next_tick() > last_promised
+    }
+  }
+
+  expect_rules(game)
 }

@@ -1,6 +1,7 @@
 // Carries the packets of a simulated Game. It knows nothing of sessions.
-import lockstep { Member }
+import lockstep { Member, Outgoing }
 import random
+import ./player { PlayerId }
 
 pub const tick_length = 16ms
 
@@ -11,20 +12,28 @@ pub data Weather {
   latency: Duration,  // One way.
   jitter: Size = 0,   // A packet takes up to this many ticks longer.
   loss: F64 = 0.0,
+  repeats: F64 = 0.0,
+  damage: F64 = 0.0,
 }
+
+// The longest, in ticks, with one more for the wait until a packet is used.
+pub fn Weather.round_trip(self) -> Int { 2 * (@latency / tick_length + @jitter) + 1 }
+
+pub const calm = Weather { latency: tick_length }
+pub const stormy = Weather { latency: 0s, jitter: 9, loss: 0.3, repeats: 0.2, damage: 0.05 }
 
 pub data Datagram {
   from: Member,
-  to: Member,
   bytes: List<u8>,
   sent_at: Duration,
   arrives: Duration,
+  is_damaged: Bool,
 }
 
 pub data Network {
   weather: Weather,
   slow_links: Map<(Member, Member), Duration> = Map(),  // These have a latency of their own.
-  cuts: Set<(Member, Member)> = Set(),  // Nothing gets from the first of these to the second.
+  cuts: Set<(PlayerId, Member)> = Set(),  // Nothing gets from that player to that member.
   reverses: Bool = false,  // Packets that arrive together do so in reverse order.
   in_flight: Map<Member, List<Datagram>> = Map(),  // To each member, in order of arrival.
   packets_sent: Int = 0,
@@ -60,21 +69,33 @@ pub fn Network.set_latency(edit self, a: Member, b: Member, latency: Duration) {
 
 pub fn Network.send(
   edit self,
+  sender: PlayerId,
   from: Member,
-  to: Member,
-  take bytes: List<u8>,
+  packet: Outgoing,
   now: Duration,
   edit rng: random.Rng,
 ) {
+  Outgoing { to, bytes } = packet
   @packets_sent += 1
   @bytes_sent += bytes.size
   @largest_packet = max(@largest_packet, bytes.size)
-  if @cuts.has((from, to)) or rng.chance(@weather.loss) { return }
+  if @cuts.has((sender, to)) { return }
   latency = @slow_links.get((from, to)) else @weather.latency
-  arrives = now + latency + ticks(rng.below(@weather.jitter + 1))
-  edit queue = @in_flight.get_or_insert(to, [])
-  at = queue.partition_point(each => each.arrives <= arrives)
-  queue.insert(at, Datagram { from, to, bytes, sent_at: now, arrives })
+  for _ in 0..if rng.chance(@weather.repeats) { 2 } else { 1 } {
+    if rng.chance(@weather.loss) { continue }
+    arrives = now + latency + ticks(rng.below(@weather.jitter + 1))
+    var datagram = Datagram {
+      from,
+      bytes,
+      sent_at: now,
+      arrives,
+      is_damaged: rng.chance(@weather.damage),
+    }
+
+    if datagram.is_damaged { datagram.bytes[rng.below(bytes.size)] ^= 0x10 }
+    edit queue = @in_flight.get_or_insert(to, [])
+    queue.insert(queue.partition_point(each => each.arrives <= arrives), datagram)
+  }
 }
 
 pub fn Network.take_arrivals(edit self, to: Member, now: Duration) -> List<Datagram> {

@@ -1,5 +1,5 @@
 // One session of a simulated Game, with its own record of what it asked for and what came out.
-import lockstep { AlreadyLeaving, Delay, Member, Session, TakenInput, Tick }
+import lockstep { AlreadyLeaving, Delay, DelayRange, Member, Session, TakenInput, Tick }
 
 // A place in `Game.players`. A first member's player has that member's number, and newcomers
 // follow.
@@ -7,13 +7,17 @@ pub type PlayerId = Int
 
 pub type State =
   | running
-  | away  // It does nothing, and the packets for it wait.
-  | down  // It has crashed or is frozen. It does nothing, and the packets for it are lost.
+  | away      // It does nothing, and the packets for it wait.
+  | down      // It has crashed or is frozen. It does nothing, and the packets for it are lost.
+  | finished  // It has left, and ended its loop.
+
+pub type Request = fixed(Delay) | range(DelayRange)
 
 // How a tick came out.
 pub data Release {
   step: Int,
   delay: Delay,
+  range: DelayRange?,
   wait: Int?,  // How many calls of `advance` the player's first input for that tick waited for.
 }
 
@@ -25,9 +29,12 @@ pub data Player {
   first_step: Int,
   last_step: Int = -1,  // The latest in which it was a member, and wasn't down.
   state: State = :running,
+  will_crash: Bool = false,    // The model lets it be dropped, and ignores its ticks.
   patience: Duration? = none,  // Its own, in place of the Game's.
   // What it asked for, by the tick that it was promised.
   inputs: Map<Int, List<List<u8>>> = Map(),
+  requests: Map<Int, Request> = Map(),
+  invitations: Map<Int, List<Member>> = Map(),
   inputs_given: Int = 0,
   latest_promise: Int = 0,  // The latest tick that its stamps have reached.
   last_tick: Int? = none,
@@ -73,15 +80,30 @@ pub fn Player.take_back(edit self) -> TakenInput? {
   taken
 }
 
-pub fn Player.set_delay(edit self, delay: Delay) -> Int { @promised(@session.set_delay(delay)) }
-
-pub fn Player.set_delay_range(edit self, least: Delay, most: Delay) -> Int {
-  @promised(@session.set_delay_range(least, most))
+// This and the next three do nothing once the player has asked to leave.
+pub fn Player.set_delay(edit self, delay: Delay) {
+  if @is_leaving() { return }
+  tick = @promised(@session.set_delay(delay))
+  @requests[tick] = :fixed(delay)
 }
 
-pub fn Player.invite(edit self, guest: Member) -> Int { @promised(@session.invite(guest)) }
+pub fn Player.set_delay_range(edit self, least: Delay, most: Delay) {
+  if @is_leaving() { return }
+  tick = @promised(@session.set_delay_range(least, most))
+  @requests[tick] = :range(DelayRange { least, most })
+}
 
-pub fn Player.leave(edit self) { @last_tick = @promised(@session.leave()) }
+pub fn Player.invite(edit self, guest: Member) {
+  if @is_leaving() { return }
+  tick = @promised(@session.invite(guest))
+  @invitations.get_or_insert(tick, []).push(guest)
+}
+
+pub fn Player.leave(edit self) {
+  if not @is_leaving() { @last_tick = @promised(@session.leave()) }
+}
+
+pub fn Player.has_stopped(self) -> Bool { @state is :down | :finished }
 
 pub fn Player.is_leaving(self) -> Bool { @last_tick is not none }
 
@@ -95,7 +117,7 @@ pub fn Player.advance(edit self, step: Int, now: Duration) -> Int? {
   number = tick.number
   expect number == @first_tick + @released.size
   wait = @given_at.swap_remove(number).map(at => earlier - at)
-  @history.push(Release { step, delay: tick.delay, wait })
+  @history.push(Release { step, delay: tick.delay, range: @session.delay_range(), wait })
   @latest_promise = max(@latest_promise, number + 1 + tick.delay)
   for member in tick.joined { @joins.push((member, number + 1)) }
   @released[number] = tick

@@ -1,0 +1,39 @@
+// What the players of a Game do at random.
+import ./game { Game }
+import ./player { PlayerId }
+
+pub fn anyone(edit game: Game) -> PlayerId { game.rng.below(game.players.size) }
+
+// Invites a new number, or more often one that's been used. That member may have gone, or be about
+// to, or be staying.
+pub fn invite_anyone(edit game: Game, host: PlayerId) {
+  going = game.players.filter_map(player => {
+    if player.has_stopped() or player.is_leaving() { player.member } else { none }
+  })
+
+  used = game.players[anyone(edit game)].member
+  guest = match game.rng.below(5) {
+    0 | 1 => -1 - game.step
+    2 | 3 => game.rng.choice(going) else used
+    else => used
+  }
+
+  game.players[host].invite(guest)
+}
+
+// One step in which players give inputs, change the delay and miss their turns at random.
+pub fn play_step(edit game: Game, delay_chance: F64 = 0.04) {
+  for edit player in game.players {
+    while not player.is_leaving() and game.rng.chance(0.4) {
+      _ = player.give(game.rng.bytes(game.rng.below(6)))
+    }
+
+    if game.rng.chance(delay_chance) { player.set_delay(game.rng.between(1, 12)) }
+    if player.state == :running and game.rng.chance(0.1) { player.state = :away }
+  }
+
+  game.run_step()
+  for edit player in game.players {
+    if player.state == :away { player.state = :running }
+  }
+}
