@@ -4,7 +4,7 @@ import random
 import ./load { Load, idle }
 import ./model { expect_no_split, expect_true_tick }
 import ./network { Network, Weather, tick_length, ticks }
-import ./player { Player, PlayerId }
+import ./player { Pacing, Player, PlayerId }
 
 pub data Sent { from: Member, to: Member, bytes: List<u8> }
 
@@ -18,6 +18,7 @@ pub data Game {
   net: Network,
   rng: random.Rng = random.new(0),
   patience: Duration? = none,  // How long a stall lasts before a player gives up.
+  pacing: Pacing = :never_pauses,
   linger: Duration = Options {}.linger,
   clock_gap: Duration = 0s,  // Each member's clock is this far ahead of the one before.
   stops_when_finished: Bool = false,
@@ -28,7 +29,8 @@ pub data Game {
   may_split: Bool = false,  // Whether a player that's still running may be dropped.
   step: Int = 0,
   just_sent: List<Sent> = [],  // In the last step, whether or not it was lost.
-  last_slow_step: Int = -1,    // Someone stalled, or an input was stamped more than a delay ahead.
+  // Someone paused or stalled, or an input was stamped more than a delay ahead.
+  last_slow_step: Int = -1,
 }
 
 // Everyone gives a small input on each tick, links take 3 ticks, and a stall of 2 s is given up on.
@@ -83,7 +85,7 @@ pub fn Game.lifelike_with_loads(seed: Int, loads: [Load], weather: Weather, dela
 pub fn Game.start(edit self) {
   expect @step == 0
   @players = @setup.members.map(member => {
-    Player.new(member, Session.new(@setup, member, @options_of(member)), 0)
+    Player.new(member, Session.new(@setup, member, @options_of(member)), 0, 0s)
   })
 }
 
@@ -132,8 +134,8 @@ pub fn Game.run(edit self, steps: Size) { @run_to(@step + steps) }
 pub fn Game.run_step(edit self) {
   @just_sent.clear()
   for id in 0..@players.size { @run_player(id) }
-  @deliver_welcomes()
   @step += 1
+  @deliver_welcomes()
 }
 
 // Runs until the host has released a join, and then starts the newcomer as the last player.
@@ -148,7 +150,7 @@ pub fn Game.run_to_join(edit self, host: PlayerId, newcomer: Member) {
 
 fn Game.start_newcomer(edit self, member: Member, welcome: Welcome) {
   session = Session.join(welcome.bytes, member, @options_of(member))
-  @players.push(Player { ..Player.new(member, session, @step), joins: welcome.joins })
+  @players.push(Player { ..Player.new(member, session, @step, @now()), joins: welcome.joins })
 }
 
 fn Game.send_welcomes(edit self, id: PlayerId, number: Int) {
@@ -197,13 +199,15 @@ pub fn Game.is_at_full_speed_from(self, step: Int) -> Bool {
   })
 }
 
-fn Game.run_player(edit self, id: PlayerId) {
+// Calling this between steps gives a player a head start.
+pub fn Game.run_player(edit self, id: PlayerId) {
   edit player = @players[id]
   if player.state != :down and not player.has_left() { player.last_step = @step }
   if player.state == :away { return }
   @deliver_to(id)
   if @players[id].state != :running { return }
   @give_load(id)
+  if @pacing != :sleeps { @players[id].next_due = @now() }
   @take_turn(id)
 }
 
@@ -236,22 +240,45 @@ fn Game.give_load(edit self, id: PlayerId) {
 
 fn Game.take_turn(edit self, id: PlayerId) {
   now = @clock_of(id)
-  if @players[id].advance(@step, now) is some(number) {
-    expect_true_tick(@players, @players[id], number)
-    if not @may_split { expect_no_split(@players, @players[id].released[number]) }
-    if @sends_welcomes { @send_welcomes(id, number) }
-  } else if not @players[id].has_left() {
-    @last_slow_step = @step
+  if @is_pausing(id) {
+    @players[id].paused_steps += 1
+    if not @players[id].has_left() { @last_slow_step = @step }
+    if @pacing == :sleeps { return }
+  } else {
+    @advance(id)
   }
 
-  patience = @players[id].patience else @patience
-  edit session = @players[id].session
-  if patience is some(limit) and session.stall(now) is some(stall) and stall.duration >= limit {
-    session.give_up(now)
+  edit player = @players[id]
+  if (player.patience else @patience) is some(limit)
+      and player.session.stall(now) is some(stall)
+      and stall.duration >= limit {
+    player.session.give_up(now)
   }
 
-  if @stops_when_finished and session.is_finished(now) { @players[id].state = :finished }
-  @send(id, @players[id].session.outgoing(now))
+  player.next_due += tick_length + if @pacing == :sleeps { player.session.pause(now) } else { 0s }
+  if @stops_when_finished and player.session.is_finished(now) { player.state = :finished }
+  @send(id, player.session.outgoing(now))
+}
+
+fn Game.is_pausing(self, id: PlayerId) -> Bool {
+  match @pacing {
+    :never_pauses => false
+    // This is as of the last step, when the player last advanced, and is rounded to whole steps.
+    :keeps_sending => @players[id].session.pause(@clock_of(id) - tick_length) >= tick_length / 2
+    :sleeps => @now() < @players[id].next_due
+  }
+}
+
+fn Game.advance(edit self, id: PlayerId) {
+  now = @clock_of(id)
+  number = @players[id].advance(@step, now) else {
+    if not @players[id].has_left() { @last_slow_step = @step }
+    return
+  }
+
+  expect_true_tick(@players, @players[id], number)
+  if not @may_split { expect_no_split(@players, @players[id].released[number]) }
+  if @sends_welcomes { @send_welcomes(id, number) }
 }
 
 fn Game.send(edit self, id: PlayerId, take packets: List<Outgoing>) {

@@ -13,6 +13,9 @@ pub type State =
 
 pub type Request = fixed(Delay) | range(DelayRange)
 
+// What players do about a pause. The demo sleeps, and sends nothing until its next `advance`.
+pub type Pacing = never_pauses | keeps_sending | sleeps
+
 // How a tick came out.
 pub data Release {
   step: Int,
@@ -29,6 +32,7 @@ pub data Player {
   first_step: Int,
   last_step: Int = -1,  // The latest in which it was a member, and wasn't down.
   state: State = :running,
+  next_due: Duration,          // When its next turn is, if it sleeps through pauses.
   will_crash: Bool = false,    // The model lets it be dropped, and ignores its ticks.
   patience: Duration? = none,  // Its own, in place of the Game's.
   // What it asked for, by the tick that it was promised.
@@ -43,13 +47,14 @@ pub data Player {
   history: List<Release> = [],
   joins: List<(Member, Int)> = [],  // Each newcomer and its first tick, since the match began.
   advances: Int = 0,
+  paused_steps: Int = 0,
   given_at: Map<Int, Int> = Map(),  // `advances`, when each waiting tick got its first input.
 }
 
-pub fn Player.new(member: Member, take session: Session, step: Int) -> Player {
+pub fn Player.new(member: Member, take session: Session, step: Int, now: Duration) -> Player {
   first_tick = session.next_tick()
   first_delay = session.delay()
-  Player { member, session, first_tick, first_delay, first_step: step }
+  Player { member, session, first_tick, first_delay, first_step: step, next_due: now }
 }
 
 // Nothing is stamped less than a delay ahead, or overtakes what was stamped earlier.
