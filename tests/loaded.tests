@@ -26,7 +26,7 @@ test "a match right at the limit runs at full speed as the delay falls" {
 test "it gets back to full speed after an outage, with the delay that it had" {
   var game = at_the_limit(spare_delay: 1)
   game.run_to(200)
-  game.lose_all_until(260)
+  game.lose_all_for(ticks(60))
   game.run_to(900)
   delay = latency_of(game) + 1
   expect_delays(game, delay, delay, from: 0)

@@ -8,7 +8,7 @@ fn two_members(input_size: Size, latency: Int, delay: Int) -> Game {
 }
 
 // They're on the same tick too, so each gets the other's inputs after just the delay.
-fn expect_full_speed(edit game: Game, from: Int) {
+fn expect_level_at_full_speed(edit game: Game, from: Int) {
   game.run_to(3000)
   expect game.is_at_full_speed_from(from)
   expect game.players[0].session.next_tick() == game.players[1].session.next_tick()
@@ -17,32 +17,32 @@ fn expect_full_speed(edit game: Game, from: Int) {
 test "a match gets back to full speed after half a second of lost packets" {
   var game = each(two_members(64, latency: 6, delay: 10), two_members(128, latency: 3, delay: 6))
   game.run_to(600)
-  game.lose_all_until(630)
-  expect_full_speed(edit game, from: 900)
+  game.lose_all_for(ticks(30))
+  expect_level_at_full_speed(edit game, from: 900)
 }
 
 test "a match on a slow link gets back to full speed after two seconds of lost packets" {
   var game = two_members(32, latency: 10, delay: 14)
   game.run_to(600)
-  game.lose_all_until(720)
-  expect_full_speed(edit game, from: 1000)
+  game.lose_all_for(ticks(120))
+  expect_level_at_full_speed(edit game, from: 1000)
 }
 
 test "a match gets back to full speed after ten seconds of lost packets" {
   var game = two_members(64, latency: 3, delay: 6)
   game.run_to(600)
-  game.lose_all_until(1200)
-  expect_full_speed(edit game, from: 1700)
+  game.lose_all_for(ticks(600))
+  expect_level_at_full_speed(edit game, from: 1700)
 }
 
 test "a match runs at full speed although a round trip's inputs don't fit in one packet" {
   var game = two_members(128, latency: 6, delay: 10)
-  expect_full_speed(edit game, from: 300)
+  expect_level_at_full_speed(edit game, from: 300)
 }
 
 test "a light match on a good link sends one small packet at a time" {
   var game = two_members(8, latency: 3, delay: 6)
-  expect_full_speed(edit game, from: 20)
+  expect_level_at_full_speed(edit game, from: 20)
   expect game.net.packets_sent == 6000 and game.net.bytes_sent <= 1_100_000
 }
 
@@ -73,7 +73,7 @@ test "a match right at the limit runs at full speed, and gets back to it" {
   )
   game.run_to(80)
   expect game.is_at_full_speed_from(40)
-  game.lose_all_until(120)
+  game.lose_all_for(ticks(40))
   game.run_to(250)
   expect game.is_at_full_speed_from(200)
 }
@@ -149,7 +149,7 @@ test "the limit holds on a link that was once much faster" (seed: Int) {
   game.net.weather.latency = ticks(latency)
   game.run(rng.below(100))
   outage = rng.between(1, 100)
-  game.lose_all_until(game.step + outage)
+  game.lose_all_for(ticks(outage))
   deadline = game.step + 2 * outage + 20 * latency
   game.run_to(deadline + 4 * latency)
   expect game.is_at_full_speed_from(deadline)
@@ -170,7 +170,7 @@ test "an input that fits in a packet of its own never makes a packet too large" 
   (input_size, packet_size) = each((8, 140), (64, 160), (1100, 1200))
   var game = Game.with_loads(List.filled(3, Load { input_size, packet_size }), latency: 3, delay: 6)
   game.run_to(50)
-  game.lose_all_until(100)
+  game.lose_all_for(ticks(50))
   game.run_to(250)
   expect game.net.largest_packet <= packet_size and game.is_at_full_speed_from(200)
 }
@@ -189,7 +189,7 @@ test "any match that ran at full speed before an outage gets back to it" (seed: 
   var undisturbed = copy game
   outage = rng.between(1, 100)
   if rng.chance(0.5) {
-    game.lose_all_until(game.step + outage)
+    game.lose_all_for(ticks(outage))
   } else {
     for to in 1..game.players.size { game.net.cuts.add((0, to)) }
     game.run(outage)

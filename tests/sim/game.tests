@@ -27,6 +27,7 @@ pub data Game {
   welcomes: Map<(Member, Int), Welcome> = Map(),  // By the newcomer and its first tick.
   max_header: Size? = 200,  // In a packet that goes over its chosen size.
   may_split: Bool = false,  // Whether a player that's still running may be dropped.
+  is_timed: Bool = false,
   step: Int = 0,
   just_sent: List<Sent> = [],  // In the last step, whether or not it was lost.
   // Someone paused or stalled, or an input was stamped more than a delay ahead.
@@ -81,7 +82,18 @@ pub fn Game.lifelike_with_loads(seed: Int, loads: [Load], weather: Weather, dela
   }
 }
 
-// Starts the first members, or starts them afresh if their options have changed.
+// A step is a millisecond, and everyone runs the demo's loop on a Machine, though nobody stops at a
+// notice. Links take 20 ms, and nobody gives a load of input.
+pub fn Game.timed(count: Size, delay: Delay = 3, tick: Duration = tick_length) -> Game {
+  var game = Game { ..Game.new(count, delay), is_timed: true, pacing: :sleeps }
+  game.setup.tick_length = tick
+  game.net.weather.latency = 20ms
+  game.set_load(idle)
+  game.start()
+  game
+}
+
+// Starts the first members, or starts them afresh if the setup or their options have changed.
 pub fn Game.start(edit self) {
   expect @step == 0
   @players = @setup.members.map(member => {
@@ -103,7 +115,9 @@ fn Game.options_of(self, member: Member) -> Options {
   Options { packet_size: @load_of(member).packet_size, linger: @linger }
 }
 
-pub fn Game.now(self) -> Duration { ticks(@step) }
+pub fn Game.now(self) -> Duration {
+  if @is_timed { 1ms * @step } else { ticks(@step) }
+}
 
 pub fn Game.clock_of(self, id: PlayerId) -> Duration { @now() + @clock_gap * @players[id].member }
 
@@ -130,6 +144,12 @@ pub fn Game.run_to(edit self, step: Int) {
 }
 
 pub fn Game.run(edit self, steps: Size) { @run_to(@step + steps) }
+
+pub fn Game.run_until(edit self, time: Duration) {
+  while @now() < time { @run_step() }
+}
+
+pub fn Game.run_for(edit self, span: Duration) { @run_until(@now() + span) }
 
 pub fn Game.run_step(edit self) {
   @just_sent.clear()
@@ -172,9 +192,9 @@ fn Game.deliver_welcomes(edit self) {
   }
 }
 
-pub fn Game.lose_all_until(edit self, step: Int) {
+pub fn Game.lose_all_for(edit self, outage: Duration) {
   usual = replace(edit @net.weather.loss, 1.0)
-  @run_to(step)
+  @run_for(outage)
   @net.weather.loss = usual
 }
 
@@ -203,12 +223,40 @@ pub fn Game.is_at_full_speed_from(self, step: Int) -> Bool {
 pub fn Game.run_player(edit self, id: PlayerId) {
   edit player = @players[id]
   if player.state != :down and not player.has_left() { player.last_step = @step }
-  if player.state == :away { return }
-  @deliver_to(id)
-  if @players[id].state != :running { return }
-  @give_load(id)
-  if @pacing != :sleeps { @players[id].next_due = @now() }
-  @take_turn(id)
+  match @players[id].state {
+    :away => {}
+    :down | :finished => @deliver_to(id)
+    :running if @is_timed => @run_machine(id)
+    :running => {
+      if @pacing != :sleeps { @players[id].next_due = @now() }
+      @deliver_to(id)
+      @give_load(id)
+      @take_turn(id)
+    }
+  }
+}
+
+fn Game.run_machine(edit self, id: PlayerId) {
+  now = @now()
+  is_awake = now >= @players[id].machine.next_wake
+  if is_awake or @players[id].machine.receives_between_frames { @deliver_to(id) }
+  if not is_awake { return }
+  @players[id].machine.next_wake = now + @players[id].machine.frame
+  while @players[id].machine.next_input <= now {
+    @give_load(id)
+    @players[id].machine.next_input += @setup.tick_length
+  }
+
+  for _ in 0..@players[id].machine.most_turns {
+    edit player = @players[id]
+    if now < player.next_due { break }
+    if @patience is some(limit) and now - player.next_due >= limit / 2 {
+      player.machine.awake_since = now
+      player.next_due = now
+    }
+
+    @take_turn(id)
+  }
 }
 
 // A member that has come back may still be finishing in an earlier seat, and each gets every
@@ -248,14 +296,16 @@ fn Game.take_turn(edit self, id: PlayerId) {
     @advance(id)
   }
 
+  time_awake = @now() - @players[id].machine.awake_since
   edit player = @players[id]
   if (player.patience else @patience) is some(limit)
       and player.session.stall(now) is some(stall)
-      and stall.duration >= limit {
+      and min(stall.duration, time_awake) >= limit {
     player.session.give_up(now)
   }
 
-  player.next_due += tick_length + if @pacing == :sleeps { player.session.pause(now) } else { 0s }
+  player.next_due += @setup.tick_length
+    + if @pacing == :sleeps { player.session.pause(now) } else { 0s }
   if @stops_when_finished and player.session.is_finished(now) { player.state = :finished }
   @send(id, player.session.outgoing(now))
 }

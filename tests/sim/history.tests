@@ -28,6 +28,31 @@ pub fn fewest_ticks(game: Game, from: Int) -> Int {
   counts.min() else panic("there are players")
 }
 
+// Runs for this long, and returns how many ticks the slowest player released.
+pub fn ticks_in(edit game: Game, span: Duration) -> Int {
+  from = game.step
+  game.run_for(span)
+  fewest_ticks(game, from)
+}
+
+// With ticks of 16 ms, that's 620 in each 10 s, of a possible 625.
+pub fn expect_full_speed(edit game: Game, from: Duration, span: Duration = 10s) {
+  expect game.now() <= from
+  game.run_until(from)
+  while game.now() < from + span {
+    expect ticks_in(edit game, 10s) >= 9920ms / game.setup.tick_length
+  }
+}
+
+// The most calls of `advance` that anyone's own input has waited for, from this step on.
+pub fn longest_wait(game: Game, from: Int) -> Int {
+  waits = game.players.flat_map(player => {
+    player.history.filter_map(each => if each.step >= from { each.wait } else { none })
+  })
+
+  waits.max() else panic("there are inputs")
+}
+
 // The steps from this one on in which a player's delay changed, and by how much.
 pub fn delay_changes(game: Game, id: PlayerId, from: Int) -> List<(Int, Int)> {
   var changes = List<(Int, Int)>(), delay = game.players[id].first_delay

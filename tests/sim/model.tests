@@ -16,15 +16,18 @@ fn player_seen_by(players: [Player], viewer: Player, member: Member, tick: Int) 
   panic("{member} has inputs on tick {tick}, but never started")
 }
 
-// The tick has just the inputs that were promised for it, and is the same for any two players that
-// keep each other. That holds however a match splits.
+// The tick has just the inputs, joins and departures that were promised for it, and is the same for
+// any two players that keep each other. That holds however a match splits.
 pub fn expect_true_tick(players: [Player], player: Player, number: Int) {
   tick = player.released[number]
   expect lists(tick, player.member)
   expect player.first_tick_of(player.member, number) == player.first_tick
+  var invited = List<Member>()
   for each in tick.members {
     other = player_seen_by(players, player, each.member, number)
     expect each.inputs == (other.inputs.get(number) else [])
+    expect tick.left.has(each.member) == (other.last_tick == number)
+    invited.extend(other.invitations.get(number) else [])
     theirs = other.released.get(number) else continue
 
     // It may have dropped this seat, and have let a later one in.
@@ -32,6 +35,8 @@ pub fn expect_true_tick(players: [Player], player: Player, number: Int) {
       and other.first_tick_of(player.member, number) == player.first_tick
     if is_mutual { expect theirs == tick }
   }
+
+  expect tick.joined.all(member => invited.has(member))
 }
 
 // Everyone has the same tick, but for a player that's down. That one may have released ticks that

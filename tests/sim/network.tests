@@ -22,6 +22,12 @@ pub fn Weather.round_trip(self) -> Int { 2 * (@latency / tick_length + @jitter) 
 pub const calm = Weather { latency: tick_length }
 pub const stormy = Weather { latency: 0s, jitter: 9, loss: 0.3, repeats: 0.2, damage: 0.05 }
 
+// It's shared among a player's peers, and sends packets in order.
+pub data Uplink {
+  bits_per_second: Int,
+  queue: Duration = 250ms,  // A packet that would wait longer is dropped.
+}
+
 pub data Datagram {
   from: Member,
   bytes: List<u8>,
@@ -35,6 +41,8 @@ pub data Network {
   slow_links: Map<(Member, Member), Duration> = Map(),  // These have a latency of their own.
   cuts: Set<(PlayerId, Member)> = Set(),  // Nothing gets from that player to that member.
   reverses: Bool = false,  // Packets that arrive together do so in reverse order.
+  uplink: Uplink? = none,  // Each player has one like this.
+  uplinks_free_at: Map<PlayerId, Duration> = Map(),
   in_flight: Map<Member, List<Datagram>> = Map(),  // To each member, in order of arrival.
   packets_sent: Int = 0,
   bytes_sent: Int = 0,
@@ -79,11 +87,14 @@ pub fn Network.send(
   @packets_sent += 1
   @bytes_sent += bytes.size
   @largest_packet = max(@largest_packet, bytes.size)
+
+  // A packet that's lost on the way has still used the uplink.
+  left_at = @transmit(sender, bytes.size, now) else return
   if @cuts.has((sender, to)) { return }
   latency = @slow_links.get((from, to)) else @weather.latency
   for _ in 0..if rng.chance(@weather.repeats) { 2 } else { 1 } {
     if rng.chance(@weather.loss) { continue }
-    arrives = now + latency + ticks(rng.below(@weather.jitter + 1))
+    arrives = left_at + latency + ticks(rng.below(@weather.jitter + 1))
     var datagram = Datagram {
       from,
       bytes,
@@ -96,6 +107,16 @@ pub fn Network.send(
     edit queue = @in_flight.get_or_insert(to, [])
     queue.insert(queue.partition_point(each => each.arrives <= arrives), datagram)
   }
+}
+
+// When a packet has left the uplink, or none if it's dropped. UDP adds 28 bytes to it.
+fn Network.transmit(edit self, sender: PlayerId, size: Size, now: Duration) -> Duration? {
+  uplink = @uplink else return now
+  start = max(@uplinks_free_at.get(sender) else now, now)
+  if start - now > uplink.queue { return none }
+  end = start + 1s * (8 * (size + 28)) / uplink.bits_per_second
+  @uplinks_free_at[sender] = end
+  end
 }
 
 pub fn Network.take_arrivals(edit self, to: Member, now: Duration) -> List<Datagram> {

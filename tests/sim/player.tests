@@ -16,6 +16,16 @@ pub type Request = fixed(Delay) | range(DelayRange)
 // What players do about a pause. The demo sleeps, and sends nothing until its next `advance`.
 pub type Pacing = never_pauses | keeps_sending | sleeps
 
+// What a player runs on, in a Game that's timed by the millisecond.
+pub data Machine {
+  frame: Duration = 1ms,   // It wakes this often, and catches up with its clock.
+  most_turns: Int = 1000,  // In one frame. With too few, it can't keep up.
+  receives_between_frames: Bool = false,
+  next_wake: Duration = 0s,
+  next_input: Duration,
+  awake_since: Duration = 0s,
+}
+
 // How a tick came out.
 pub data Release {
   step: Int,
@@ -32,7 +42,8 @@ pub data Player {
   first_step: Int,
   last_step: Int = -1,  // The latest in which it was a member, and wasn't down.
   state: State = :running,
-  next_due: Duration,          // When its next turn is, if it sleeps through pauses.
+  next_due: Duration,  // When its next turn is.
+  machine: Machine,
   will_crash: Bool = false,    // The model lets it be dropped, and ignores its ticks.
   patience: Duration? = none,  // Its own, in place of the Game's.
   // What it asked for, by the tick that it was promised.
@@ -48,13 +59,22 @@ pub data Player {
   joins: List<(Member, Int)> = [],  // Each newcomer and its first tick, since the match began.
   advances: Int = 0,
   paused_steps: Int = 0,
+  has_had_notice: Bool = false,
   given_at: Map<Int, Int> = Map(),  // `advances`, when each waiting tick got its first input.
 }
 
 pub fn Player.new(member: Member, take session: Session, step: Int, now: Duration) -> Player {
   first_tick = session.next_tick()
   first_delay = session.delay()
-  Player { member, session, first_tick, first_delay, first_step: step, next_due: now }
+  Player {
+    member,
+    session,
+    first_tick,
+    first_delay,
+    first_step: step,
+    next_due: now,
+    machine: Machine { next_input: now },
+  }
 }
 
 // Nothing is stamped less than a delay ahead, or overtakes what was stamped earlier.
@@ -118,7 +138,9 @@ pub fn Player.has_left(self) -> Bool { @last_tick is some(last) and @released.ha
 pub fn Player.advance(edit self, step: Int, now: Duration) -> Int? {
   earlier = @advances
   @advances += 1
-  tick = try @session.advance(now)
+  released = @session.advance(now)
+  if @session.drop_notice() is not none { @has_had_notice = true }
+  tick = try released
   number = tick.number
   expect number == @first_tick + @released.size
   wait = @given_at.swap_remove(number).map(at => earlier - at)
@@ -132,6 +154,11 @@ pub fn Player.advance(edit self, step: Int, now: Duration) -> Int? {
 // When the seat began that a member has on this tick, as this player saw it.
 pub fn Player.first_tick_of(self, member: Member, tick: Int) -> Int {
   @joins.last_where(join => join.0 == member and join.1 <= tick)?.1 else 0
+}
+
+// The ticks on which someone joined, left or was dropped.
+pub fn Player.changes(self) -> List<Tick> {
+  @released.values().filter(tick => not (tick.joined + tick.left + tick.dropped).is_empty())
 }
 
 // The ticks on which it dropped anyone, and whom.
