@@ -6,74 +6,74 @@ import ./sim/model { expect_true_tick, lists }
 import ./sim/network { calm, stormy, ticks }
 import ./sim/player { Player }
 
-// Members 1 and 2 have each other's first inputs, and are stalled on tick 0 by member 3.
-fn stalled_by_3() -> List<Session> {
+// Members 0 and 1 have each other's first inputs, and are stalled on tick 0 by member 2.
+fn stalled_by_2() -> List<Session> {
   var all = sessions(3)
-  deliver(edit all, 1, 2)
-  deliver(edit all, 2, 1)
+  deliver(edit all, 0, 1)
+  deliver(edit all, 1, 0)
   expect all[0].advance(0s) is none and all[1].advance(0s) is none
   all
 }
 
 test "one member gives up, and the others follow" {
-  var all = stalled_by_3()
+  var all = stalled_by_2()
   all[0].give_up(5s)
   expect all[0].advance(6s) is none
-  expect all[0].stall(6s) is some(stall) and stall.waiting_for == [2] and stall.duration == 1s
+  expect all[0].stall(6s) is some(stall) and stall.waiting_for == [1] and stall.duration == 1s
 
-  deliver(edit all, 1, 2)
+  deliver(edit all, 0, 1)
   expect all[1].advance(6s) is none
-  deliver(edit all, 2, 1)
+  deliver(edit all, 1, 0)
   tick = all[0].advance(6s)
-  expect tick?.dropped == [3] and all[1].advance(6s) == tick
-  expect all[0].members() == [1, 2] and all[0].outgoing(6s).map(each => each.to) == [2, 3]
+  expect tick?.dropped == [2] and all[1].advance(6s) == tick
+  expect all[0].members() == [0, 1] and all[0].outgoing(6s).map(each => each.to) == [1, 2]
 }
 
 test "nobody is dropped from a tick that someone has already released" {
-  var all = stalled_by_3()
+  var all = stalled_by_2()
   all[0].give_up(5s)
-  deliver(edit all, 3, 2)
-  tick = all[1].advance(5s)
-  deliver(edit all, 1, 2)
   deliver(edit all, 2, 1)
+  tick = all[1].advance(5s)
+  deliver(edit all, 0, 1)
+  deliver(edit all, 1, 0)
   expect tick?.dropped == [] and all[0].advance(5s) == tick
 }
 
 test "an input that turns up after a vote doesn't release the tick" {
-  var all = stalled_by_3()
+  var all = stalled_by_2()
   all[0].give_up(5s)
-  deliver(edit all, 3, 1)
+  deliver(edit all, 2, 0)
   expect all[0].advance(5s) is none
 }
 
 test "giving up does nothing unless there's a stall" {
-  var all = stalled_by_3()
-  deliver(edit all, 3, 1)
+  var all = stalled_by_2()
+  deliver(edit all, 2, 0)
   all[0].give_up(5s)
   expect all[0].advance(5s)?.dropped == []
 }
 
 test "packets that show no progress don't put off giving up" {
-  var all = stalled_by_3()
+  var all = stalled_by_2()
   all[0].give_up(5s)
-  all[0].receive(2, packet_to(all[1], 1), 7s)
+  all[0].receive(1, packet_to(all[1], 0), 7s)
   expect all[0].stall(8s)?.duration == 3s
 }
 
 test "a newcomer that one side of a split welcomed is a stranger to the other" {
   var all = sessions(2, delay: 1)
-  deliver(edit all, 1, 2)
-  deliver(edit all, 2, 1)
-  _ = all[0].invite(3)
+  deliver(edit all, 0, 1)
+  deliver(edit all, 1, 0)
+  _ = all[0].invite(2)
   for edit session in all { _ = session.advance(0s) }
-  deliver(edit all, 1, 2)
+  deliver(edit all, 0, 1)
   _ = all[0].advance(0s)
   all[0].give_up(0s)
-  expect all[0].advance(0s) is some(tick) and tick.joined == [3] and tick.dropped == [2]
-  expect all[1].advance(0s) is some(tick) and tick.joined == [3] and tick.dropped == []
+  expect all[0].advance(0s) is some(tick) and tick.joined == [2] and tick.dropped == [1]
+  expect all[1].advance(0s) is some(tick) and tick.joined == [2] and tick.dropped == []
 
-  all.push(Session.join(all[1].welcome() else panic("3 has just joined"), 3))
-  deliver(edit all, 3, 1)
+  all.push(Session.join(all[1].welcome() else panic("2 has just joined"), 2))
+  deliver(edit all, 2, 0)
   expect all[0].advance(0s) is none
 }
 

@@ -4,9 +4,9 @@ import ./helpers { deliver, inputs_of, packet_to, sessions, setup }
 test "a tick waits for everyone" {
   var all = sessions(3)
   expect all[0].advance(0s) is none
-  deliver(edit all, 2, 1)
+  deliver(edit all, 1, 0)
   expect all[0].advance(0s) is none
-  deliver(edit all, 3, 1)
+  deliver(edit all, 2, 0)
   expect all[0].advance(0s)?.number == 0
   expect all[0].advance(0s)?.number == 1
   expect all[0].advance(0s) is none
@@ -14,47 +14,47 @@ test "a tick waits for everyone" {
 
 test "an input is repeated until it's confirmed" {
   var all = sessions(2)
-  deliver(edit all, 2, 1)
+  deliver(edit all, 1, 0)
   expect all[0].add_input("jump") == 2
-  expect not packet_to(all[0], 2).contains("jump")
+  expect not packet_to(all[0], 1).contains("jump")
   _ = all[0].advance(0s)
-  expect packet_to(all[0], 2).contains("jump")
+  expect packet_to(all[0], 1).contains("jump")
   _ = all[0].advance(0s)
-  deliver(edit all, 1, 2)
-  expect packet_to(all[0], 2).contains("jump")
-  deliver(edit all, 2, 1)
-  expect not packet_to(all[0], 2).contains("jump")
+  deliver(edit all, 0, 1)
+  expect packet_to(all[0], 1).contains("jump")
+  deliver(edit all, 1, 0)
+  expect not packet_to(all[0], 1).contains("jump")
 
   for _ in 0..2 { _ = all[1].advance(0s) }
-  expect all[1].advance(0s) is some(tick) and inputs_of(tick, 1) == [copy "jump".bytes]
+  expect all[1].advance(0s) is some(tick) and inputs_of(tick, 0) == [copy "jump".bytes]
 }
 
 test "setups have to match, apart from the order of their members" {
-  var ann = Session.new(setup([1, 2]), 1)
-  expect ann.receive(2, packet_to(Session.new(setup([2, 1]), 2), 1), 0s) succeeds
+  var ann = Session.new(setup([0, 1]), 0)
+  expect ann.receive(1, packet_to(Session.new(setup([1, 0]), 1), 0), 0s) succeeds
 
-  other = each(setup([1, 2, 3]), setup([1, 2], delay: 3), Setup { ..setup([1, 2]), id: "next" })
-  expect ann.receive(2, packet_to(Session.new(other, 2), 1), 0s) fails :unreadable
+  other = each(setup([0, 1, 2]), setup([0, 1], delay: 3), Setup { ..setup([0, 1]), id: "next" })
+  expect ann.receive(1, packet_to(Session.new(other, 1), 0), 0s) fails :unreadable
 }
 
 test "a packet from or for someone else is refused" {
   var all = sessions(3)
-  expect all[0].receive(3, packet_to(all[1], 1), 0s) fails :misaddressed
-  expect all[0].receive(2, packet_to(all[1], 3), 0s) fails :misaddressed
+  expect all[0].receive(2, packet_to(all[1], 0), 0s) fails :misaddressed
+  expect all[0].receive(1, packet_to(all[1], 2), 0s) fails :misaddressed
 }
 
 test "a member that starts over can't change what it has sent" {
-  var all = sessions(2), restarted = Session.new(setup([1, 2]), 1)
-  restarted.receive(2, packet_to(all[1], 1), 0s)
-  deliver(edit all, 2, 1)
+  var all = sessions(2), restarted = Session.new(setup([0, 1]), 0)
+  restarted.receive(1, packet_to(all[1], 0), 0s)
+  deliver(edit all, 1, 0)
   _ = all[0].add_input("left")
   _ = all[0].advance(0s)
-  deliver(edit all, 1, 2)
-  expect restarted.receive(2, packet_to(all[1], 1), 0s) fails :confirms_unsent
+  deliver(edit all, 0, 1)
+  expect restarted.receive(1, packet_to(all[1], 0), 0s) fails :confirms_unsent
 
   _ = restarted.add_input("right")
   _ = restarted.advance(0s)
-  expect all[1].receive(1, packet_to(restarted, 2), 0s) fails :changed_input(1, 2)
+  expect all[1].receive(0, packet_to(restarted, 1), 0s) fails :changed_input(0, 2)
   for _ in 0..2 { _ = all[1].advance(0s) }
-  expect all[1].advance(0s) is some(tick) and inputs_of(tick, 1) == [copy "left".bytes]
+  expect all[1].advance(0s) is some(tick) and inputs_of(tick, 0) == [copy "left".bytes]
 }

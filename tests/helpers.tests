@@ -1,6 +1,6 @@
+// For tests that hand each packet over themselves. The rest use a Game, from sim/game.tests.
 import lockstep { Delay, Member, Session, Setup, Tick }
-
-pub const tick_length = 10ms
+import ./sim/network { tick_length }
 
 pub fn setup(members: [Member], delay: Delay = 2) -> Setup {
   Setup { id: "test", members: copy members, delay, tick_length }
@@ -10,9 +10,9 @@ pub fn inputs_of(tick: Tick, member: Member) -> List<List<u8>> {
   tick.members.filter(each => each.member == member).flat_map(each => each.inputs)
 }
 
-// A session for each of the members 1 to `count`.
+// A session for each of this many members, numbered from 0.
 pub fn sessions(count: Size, delay: Delay = 2) -> List<Session> {
-  members = List.filled_by(count, i => i + 1)
+  members = List.filled_by(count, i => i)
   members.map(me => Session.new(setup(members, delay), me))
 }
 
@@ -20,7 +20,7 @@ pub fn packet_to(session: Session, to: Member) -> List<u8> {
   (session.outgoing(0s).first_where(each => each.to == to) else panic("{to} isn't a peer")).bytes
 }
 
-// Hands one member's packet to another. Member n is `all[n - 1]`.
+// Hands one member's packet to another.
 pub fn deliver(edit all: List<Session>, from: Member, to: Member) {
-  all[to - 1].receive(from, packet_to(all[from - 1], to), 0s)
+  all[to].receive(from, packet_to(all[from], to), 0s)
 }

@@ -5,7 +5,7 @@ import ./sim/model { expect_recovery }
 import ./sim/network { calm, tick_length }
 
 test "a member's inputs up to its departure come out, and it can give no more" {
-  var session = Session.new(setup([1]), 1)
+  var session = Session.new(setup([0]), 0)
   _ = session.add_input([7])
   expect session.leave() == 2
   expect session.add_input([8]) fails AlreadyLeaving {}
@@ -14,7 +14,7 @@ test "a member's inputs up to its departure come out, and it can give no more" {
 
   for _ in 0..2 { _ = session.advance(0s) }
   expect not session.is_finished(0s)
-  expect session.advance(0s) is some(tick) and tick.left == [1] and inputs_of(tick, 1) == [[7]]
+  expect session.advance(0s) is some(tick) and tick.left == [0] and inputs_of(tick, 0) == [[7]]
   expect session.is_finished(0s) and session.advance(0s) is none and session.stall(1s) is none
 }
 

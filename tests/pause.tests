@@ -21,7 +21,7 @@ fn pause_of(game: Game, member: Int) -> Duration {
 
 test "nobody pauses before anything is heard" {
   expect sessions(2)[0].pause(1s) == 0s
-  expect sessions(2)[0].round_trip(2) is none
+  expect sessions(2)[0].round_trip(1) is none
 }
 
 test "only the member that's ahead is told to pause, for all but one tick of its lead" {

@@ -22,7 +22,7 @@ test "a range applies after the tick that's returned, which moves the delay to i
 }
 
 test "a range is refused if it's empty or the member is leaving, and nothing changes" {
-  var session = Session.new(setup([1]), 1)
+  var session = Session.new(setup([0]), 0)
   expect session.set_delay_range(9, 8) fails EmptyRange {}
   _ = session.leave()
   expect session.set_delay_range(8, 9) fails AlreadyLeaving {}

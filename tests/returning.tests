@@ -1,8 +1,9 @@
 // A member that has left and come back has several stays at once, which share its packets.
 import lockstep { Session }
-import ./helpers { sessions, tick_length }
+import ./helpers { sessions }
+import ./sim/network { tick_length }
 
-// Member 1 is the host. The guests are member 2's stays, and the last is the current one.
+// Member 0 is the host. The guests are member 1's stays, and the last is the current one.
 data Visits { host: Session, guests: List<Session>, now: Duration = 0s }
 
 fn Visits.new() -> Visits {
@@ -13,7 +14,7 @@ fn Visits.new() -> Visits {
 // The host releases a tick, and the guest hears nothing of it.
 fn Visits.advance_host(edit self) {
   @now += tick_length
-  for packet in @guests[@guests.size - 1].outgoing(@now) { @host.receive(2, packet.bytes, @now) }
+  for packet in @guests[@guests.size - 1].outgoing(@now) { @host.receive(1, packet.bytes, @now) }
   expect @host.advance(@now) is not none
 }
 
@@ -25,14 +26,14 @@ fn Visits.fill_16_packets(edit self) {
 fn Visits.leave_and_return(edit self) {
   edit guest = @guests[@guests.size - 1]
   _ = guest.leave()
-  for packet in @host.outgoing(@now) { guest.receive(1, packet.bytes, @now) }
+  for packet in @host.outgoing(@now) { guest.receive(0, packet.bytes, @now) }
   expect guest.advance(@now) is not none
 
   @fill_16_packets()
   @advance_host()
-  _ = @host.invite(2)
+  _ = @host.invite(1)
   for _ in 0..2 { @advance_host() }
-  @guests.push(Session.join(@host.welcome() else panic("2 has just joined"), 2))
+  @guests.push(Session.join(@host.welcome() else panic("1 has just joined"), 1))
 }
 
 // Runs the host and these stays. The others are silent.
@@ -44,9 +45,9 @@ fn Visits.run(edit self, stays: [Int], steps: Size) {
     expect packets.size <= 25
     for stay in stays {
       edit guest = @guests[stay]
-      for packet in packets { guest.receive(1, packet.bytes, @now) }
+      for packet in packets { guest.receive(0, packet.bytes, @now) }
       _ = guest.advance(@now)
-      for packet in guest.outgoing(@now) { @host.receive(2, packet.bytes, @now) }
+      for packet in guest.outgoing(@now) { @host.receive(1, packet.bytes, @now) }
     }
   }
 }
@@ -72,13 +73,13 @@ test "a member gets 25 packets for all its stays, and silent ones don't hold up 
 // The guest never hears that it was dropped, and runs on beside its next stay.
 fn Visits.drop_and_invite(edit self) {
   @now += tick_length
-  while @host.members().has(2) {
+  while @host.members().has(1) {
     if @host.advance(@now) is none { @host.give_up(@now) }
   }
 
-  _ = @host.invite(2)
+  _ = @host.invite(1)
   for _ in 0..2 { _ = @host.advance(@now) }
-  @guests.push(Session.join(@host.welcome() else panic("2 has just joined"), 2))
+  @guests.push(Session.join(@host.welcome() else panic("1 has just joined"), 1))
 }
 
 test "a dropped stay is told at once, even if the member's other stays could fill all 25 packets" {
@@ -93,7 +94,7 @@ test "a dropped stay is told at once, even if the member's other stays could fil
 
   dropped = each(0, drops - 1)
   visits.run([dropped], 2)
-  expect visits.guests[dropped].drop_notice()?.kept == [1]
+  expect visits.guests[dropped].drop_notice()?.kept == [0]
 
   current = drops + 1
   first_tick = visits.guests[current].next_tick()

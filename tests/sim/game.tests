@@ -1,4 +1,12 @@
-// A simulated match. Its members are numbered from 0, and each runs its loop once in a step.
+// The tests' one simulated match. Its first members are numbered from 0. Choose how to start it by
+// what the test is about:
+// - `new` and `with_range` are for exact steps and ticks, on steady links.
+// - `with_loads` is for how much input a match can carry.
+// - `lifelike` and `lifelike_with_loads` are for bad links, and members that come and go at random.
+// - `timed` is for what happens within a tick: frames, uplinks and latencies of any length.
+//
+// A step is a tick long unless the Game is timed. As it runs, it checks each tick against the
+// players' own records, and each packet against README.md's limits.
 import lockstep { Delay, Member, Options, Outgoing, Session, Setup }
 import random
 import ./load { Load, idle }
@@ -14,9 +22,12 @@ pub data Welcome { bytes: List<u8>, joins: List<(Member, Int)>, has_arrived: Boo
 pub data Game {
   setup: Setup,
   players: List<Player>,
-  loads: List<Load>,  // The members take these in turn, so a newcomer has one too.
   net: Network,
   rng: random.Rng = random.new(0),
+  is_timed: Bool = false,
+  step: Int = 0,
+  // How the players behave.
+  loads: List<Load>,           // The members take these in turn, so a newcomer has one too.
   patience: Duration? = none,  // How long a stall lasts before a player gives up.
   pacing: Pacing = :never_pauses,
   linger: Duration = Options {}.linger,
@@ -24,11 +35,11 @@ pub data Game {
   stops_when_finished: Bool = false,
   sends_welcomes: Bool = false,  // Otherwise a newcomer only starts by `run_to_join`.
   host: PlayerId? = none,  // Who sends them. Otherwise it's the first to release the join.
-  welcomes: Map<(Member, Int), Welcome> = Map(),  // By the newcomer and its first tick.
+  // What the checks allow.
   max_header: Size? = 200,  // In a packet that goes over its chosen size.
   may_split: Bool = false,  // Whether a player that's still running may be dropped.
-  is_timed: Bool = false,
-  step: Int = 0,
+  // What has happened.
+  welcomes: Map<(Member, Int), Welcome> = Map(),  // By the newcomer and its first tick.
   just_sent: List<Sent> = [],  // In the last step, whether or not it was lost.
   // Someone paused or stalled, or an input was stamped more than a delay ahead.
   last_slow_step: Int = -1,
