@@ -1,3 +1,4 @@
+// Starting a session, and the packets that it sends and refuses.
 import lockstep { Session, Setup }
 import ./helpers { deliver, inputs_of, packet_to, sessions, setup }
 
@@ -27,6 +28,12 @@ test "an input is repeated until it's confirmed" {
 
   for _ in 0..2 { _ = all[1].advance(0s) }
   expect all[1].advance(0s) is some(tick) and inputs_of(tick, 0) == [copy "jump".bytes]
+}
+
+test "a setup has to list me, and nobody twice" {
+  expect Session.new(setup([0, 1]), 2) fails :not_a_member(2)
+  expect Session.new(setup([]), 2) fails :not_a_member(2)
+  expect Session.new(setup([1, 0, 1]), 0) fails :listed_twice(1)
 }
 
 test "setups have to match, apart from the order of their members" {
