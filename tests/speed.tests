@@ -1,7 +1,10 @@
+// How much input a match can carry at full speed, and how it gets back to that after trouble.
 import random
+import ./sim/chance { any_pacing, any_weather, anyone, run_with_changes }
 import ./sim/game { Game }
-import ./sim/load { Load, any_load, inputs_per_round_trip }
-import ./sim/network { tick_length, ticks }
+import ./sim/load { Load, any_load, any_loads, inputs_per_round_trip }
+import ./sim/model { expect_rules }
+import ./sim/network { Weather, calm, tick_length, ticks }
 
 fn two_members(input_size: Size, latency: Int, delay: Int) -> Game {
   Game.with_loads(List.filled(2, Load { input_size }), latency, delay)
@@ -213,4 +216,54 @@ fn any_game_at_full_speed(edit rng: random.Rng) -> Game {
     while game.step < 200 and game.last_slow_step < 50 { game.run_step() }
     if game.is_at_full_speed_from(50) { return game }
   }
+}
+
+// Everything at once: as much input as README.md allows, bad links, pauses, changes of delay, and
+// members that come and go.
+
+test "a busy match gets back to full speed, whatever happened to it" (seed: Int) {
+  set_time_limit(120s)
+  var rng = random.new(seed)
+  weather = any_weather(edit rng, max_loss: 0.6)
+  latency = weather.latency / tick_length
+  max_delay = if rng.chance(0.3) { 60 } else { 12 }
+  loads = any_loads(edit rng, rng.between(2, 3), 2 * latency)
+  var game = Game.lifelike_with_loads(seed, loads, weather, delay: rng.between(latency, max_delay))
+  game.pacing = any_pacing(edit rng)
+  for _ in 0..3 {
+    game.net.cuts.clear()
+    if rng.chance(0.3) { game.cut_off(game.players[anyone(edit game)].member) }
+    run_with_changes(edit game, rng.below(40), latency, max_delay)
+  }
+
+  game.net.cuts.clear()
+  game.net.weather = Weather { ..calm, latency: weather.latency }
+  deadline = 3 * game.step + 20 * latency + 4 * max_delay
+  while game.step < deadline + 30 { game.run_step() }
+  expect game.last_slow_step < deadline
+  expect_rules(game)
+}
+
+test "a busy match with a range gets back to full speed, at a delay that suits it" (seed: Int) {
+  set_time_limit(120s)
+  var rng = random.new(seed)
+  weather = any_weather(edit rng, max_loss: 0.6)
+  latency = weather.latency / tick_length
+  loads = any_loads(edit rng, 2, 2 * latency)
+  var game = Game.lifelike_with_loads(seed, loads, weather, delay: rng.between(1, 12))
+  game.pacing = any_pacing(edit rng)
+  game.players[0].set_delay_range(1, 12)
+  game.run(rng.below(120))
+  game.cut_off(0)
+  game.run(rng.below(40))
+
+  game.net.cuts.clear()
+  game.net.weather = Weather { ..calm, latency: weather.latency }
+  deadline = 3 * game.step + 20 * latency + 800
+  while game.players[0].session.delay() > latency + 2 or game.step <= game.last_slow_step + 100 {
+    expect game.step < deadline
+    game.run_step()
+  }
+
+  expect_rules(game)
 }

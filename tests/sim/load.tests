@@ -24,6 +24,20 @@ pub fn any_load(edit rng: random.Rng) -> Load {
   }
 }
 
+// A load for each member, of which some are right at the limit for this round trip.
+pub fn any_loads(edit rng: random.Rng, count: Size, round_trip: Int) -> List<Load> {
+  loop {
+    var loads = List.filled_by(count, _ => any_load(edit rng))
+    smallest = loads.map(load => load.packet_size).min() else panic("there are members")
+    for edit load in loads {
+      most = inputs_per_round_trip(load.input_size, smallest) / round_trip
+      load.inputs = min(most, if rng.chance(0.5) { 10 } else { 1 })
+    }
+
+    if loads.all(load => load.inputs > 0) { return loads }
+  }
+}
+
 // README.md's limit.
 pub fn inputs_per_round_trip(input_size: Int, packet_size: Int) -> Int {
   8 * max((packet_size - 160) / (input_size + 8), 1)
