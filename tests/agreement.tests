@@ -1,3 +1,4 @@
+// Whole matches agree with the model, whatever happens in them.
 import ./sim/chance { anyone, invite_anyone, play_step }
 import ./sim/game { Game }
 import ./sim/model { expect_recovery }

@@ -1,3 +1,4 @@
+// The vote to go on without a member.
 import lockstep { Session }
 import ./helpers { deliver, packet_to, sessions }
 import ./sim/chance { anyone, invite_anyone, play_step }

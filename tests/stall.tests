@@ -1,3 +1,4 @@
+// Whom a stall names, how it is timed, and how inputs get round a broken link.
 import lockstep { Stall }
 import ./helpers { deliver, inputs_of, packet_to, sessions }
 import ./sim/chance { play_step }
