@@ -40,7 +40,7 @@ test "a position that no frame has doesn't cause a panic" {
   expect session.advance(0s) is none and session.outgoing(0s).size == 1
 }
 
-test "nor does such a position in a frame that's passed on" {
+test "a position that a passed-on frame doesn't have doesn't cause a panic" {
   var session = started([1, 2, 3], 1)
   [me, from, third] = session.roster.seats else panic("there are three members")
   session.receive(3, started([1, 2, 3], 3).outgoing(0s)[0].bytes, 0s)

@@ -39,7 +39,7 @@ test "without a range, the delay stays and the match slows down" {
   }
 }
 
-test "the slowest link decides, until one of its members leaves or crashes" {
+test "the slowest link decides the delay, until one of its members leaves or crashes" {
   var game = Game.with_range(4)
   game.net.set_latency(2, 3, ticks(12))
   game.run_to(3000)
@@ -74,18 +74,18 @@ fn run_uneven(take game: Game, seed: Int) -> Game {
   game
 }
 
-test "jitter and scattered loss count, so that such links seldom stall" {
+test "a range allows for jitter and scattered loss, so that such links seldom stall" {
   game = run_uneven(Game.with_range(4), seed: each(0..8))
   expect fewest_ticks(game, from: 1000) >= 3920
   expect_delays(game, 2, 12, from: 1000)
   expect most_delay_changes(game, from: 1000) <= 8
 }
 
-test "a fixed delay of 6 loses a fifth of its ticks on those links" {
+test "a fixed delay of 6 loses a fifth of its ticks on links with jitter and scattered loss" {
   expect 3100 < fewest_ticks(run_uneven(Game.new(4), seed: 0), from: 1000) < 3300
 }
 
-test "the delay stops at the most" {
+test "the delay stops at the range's most" {
   var game = Game.with_range(4)
   game.net.set_latency(2, 3, ticks(40))
   game.run_to(1500)
@@ -93,7 +93,7 @@ test "the delay stops at the most" {
   expect_delays(game, 30, 30, from: 500)
 }
 
-test "the delay stays at the least if the links need less" {
+test "the delay stays at the range's least if the links need less" {
   var game = Game.with_range(4, least: 10)
   game.run_to(1500)
   for player in game.players {
@@ -156,7 +156,7 @@ test "while two members can't reach each other, the delay neither rises nor fall
   expect_no_drops(game)
 }
 
-test "a member that's alone needs only the least" {
+test "a member that's alone needs only the range's least delay" {
   var game = Game.with_range(1, least: 1)
   game.run_to(700)
   expect_delays(game, 6, 6, from: 0, until: 320)
@@ -226,7 +226,7 @@ test "the delay rises in time, stays put, and falls in time" (seed: Int) {
   expect largest_fall(game) == 1
 }
 
-test "the wait before a fall is as long however long the delay, and whoever eased the need" {
+test "the wait before the delay falls is the same for a long delay, and after a departure" {
   var game = Game.new(3, delay: 101)
   game.players[0].set_delay_range(1, 255)
   game.net.set_latency(1, 2, ticks(100))
@@ -261,7 +261,7 @@ test "hiccups that keep coming neither raise the delay nor stop it from falling"
   expect_delays(game, 3, 5, from: 1200)
 }
 
-test "a link that breaks, even just one way, stops a fall until it's mended" {
+test "a link that breaks, even just one way, stops the delay from falling until it's mended" {
   var game = Game.new(3, delay: 20)
   game.players[0].set_delay_range(1, 30)
   while game.players[0].session.delay() > 15 { game.run_step() }
@@ -292,7 +292,7 @@ test "everyone names the slowest link, and what it needs even beyond the most" {
   expect_everyone_says(game, DelayNeed { ticks: latency + 1, between: (2, 3) })
 }
 
-test "on a tie it's the lowest pair" {
+test "of links that need the same delay, `delay_need` names the lowest pair" {
   var game = Game.with_range(4)
   game.run_to(200)
   expect_everyone_says(game, DelayNeed { ticks: 4, between: (0, 1) })
@@ -301,14 +301,14 @@ test "on a tie it's the lowest pair" {
   expect_everyone_says(game, DelayNeed { ticks: 6, between: (1, 2) })
 }
 
-test "there's no need without a range, a peer or a measurement" {
+test "`delay_need` is none without a range, a peer or a measurement" {
   (game, steps) = each((Game.new(4), 300), (Game.with_range(1), 300), (Game.with_range(4), 20))
   var running = game
   running.run_to(steps)
   expect_everyone_says(running, none)
 }
 
-test "a member that has left is never named, and the rest still have an answer" {
+test "`delay_need` never names a member that has left, and still has an answer" {
   var game = Game.with_range(3)
   for member in [0, 1] { game.net.set_latency(member, 2, ticks(12)) }
   game.run_to(300)
@@ -372,7 +372,7 @@ test "a match right at the limit runs at full speed as the delay falls" {
   expect fewest_ticks(game, from: 100) == 800
 }
 
-test "it gets back to full speed after an outage, with the delay that it had" {
+test "a match at the limit gets back to full speed after an outage, and its range keeps the delay" {
   var game = at_the_limit(spare_delay: 1)
   game.run_to(200)
   game.lose_all_for(ticks(60))
@@ -464,7 +464,7 @@ test "a range gives full speed to any loops that keep up, with frames short of a
   }
 }
 
-test "the frames of a machine that can't keep up don't count" {
+test "the long frames of a machine that can't keep up don't raise the delay" {
   (frame, most_turns) = each((20ms, 1), (50ms, 1), (50ms, 2), (60ms, 3), (100ms, 5))
   var game = two_waking_every(frame)
   for edit player in game.players { player.machine.most_turns = most_turns }
@@ -474,7 +474,7 @@ test "the frames of a machine that can't keep up don't count" {
   }
 }
 
-test "nor do freezes that keep coming, though the loop catches up after each" {
+test "freezes that keep coming don't raise the delay, though the loop catches up after each" {
   var game = two_waking_every(1ms)
   freeze = each(150ms, 400ms)
   for _ in 0..30 {

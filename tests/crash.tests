@@ -100,7 +100,9 @@ test "a newcomer waits for a member whose catching up only a host that has left 
   expect_newcomer_waits(edit game, input_size: 500, patience: 4s, leaves_at: 1000)
 }
 
-test "it waits whatever the delay and the load, if only a host that has left can see" (seed: Int) {
+test "at any delay and load, a newcomer waits for catching up that only its departed host can see" (
+  seed: Int,
+) {
   set_time_limit(120s)
   var rng = random.new(seed)
   delay = rng.between(1, 120)
@@ -168,7 +170,9 @@ test "whichever links are broken, survivors that are connected keep each other" 
   expect_survivors_keep_each_other(edit game, edit rng)
 }
 
-test "they do so on links that were once much faster too" (seed: Int) {
+test "survivors that are connected keep each other on links that were once much faster" (
+  seed: Int,
+) {
   set_time_limit(120s)
   var rng = random.new(seed)
   count = rng.between(4, 6)
@@ -312,7 +316,7 @@ test "a newcomer doesn't drop a member that's still catching up to its join" {
   for id in [0, 1, 3] { expect game.players[id].session.members() == [0, 1, 3] }
 }
 
-test "nor does it if the member that welcomed it has left" {
+test "a newcomer whose host has left doesn't drop a member that's still catching up to its join" {
   game = join_during_a_crash(host: 0, does_0_leave: true)
   for id in [1, 3] { expect game.players[id].session.members() == [1, 3] }
 }

@@ -14,7 +14,7 @@ fn stamps(edit session: Session, count: Size) -> List<Int> {
   ticks
 }
 
-test "raising the delay leaves a gap" {
+test "raising the delay leaves some ticks with no input" {
   var session = Session.new(setup([0], delay: 2), 0)
   expect session.set_delay(5) == 2
   expect stamps(edit session, 6) == [2, 3, 4, 8, 9, 10]
@@ -99,7 +99,7 @@ test "a fixed delay beats other members' ranges, for good" {
   }
 }
 
-test "of one member's requests of either kind, the last counts" {
+test "of one member's requests for a delay or a range, the last counts" {
   var game = Game.new(2)
   game.players[0].set_delay(20)
   game.players[0].set_delay_range(9, 40)

@@ -96,7 +96,7 @@ test "members that keep each other agree, however rashly anyone gives up" (seed:
   _ = run_rash_match(seed)
 }
 
-test "they agree while a dropped member runs on beside a later stay of its number" {
+test "members that keep each other agree while a dropped one runs on beside its later stay" {
   game = run_rash_match(1)
   expect game.players.any(player => game.players.any(other => is_replaced_for(player, other)))
 }

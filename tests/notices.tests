@@ -327,7 +327,7 @@ test "a leaver that hears nothing and gives up on the rest leaves them no word" 
   expect count == 2 or not game.players[2].has_had_notice
 }
 
-test "nor does a newcomer that ends up apart from the rest" {
+test "a newcomer that ends up apart from the rest leaves them no word" {
   var game = Game.timed(3)
   game.may_split = true
   game.run_until(1s)

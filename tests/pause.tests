@@ -164,7 +164,7 @@ test "three members run at full speed on half a round trip, if one link is slow 
   expect_full_speed(edit game, from: 20s, span: 40s)
 }
 
-test "so they do at the delay that a range chooses" {
+test "three members run at full speed with a range, if one link is slow one way" {
   var game = slow_from_0_to_1(each(400ms, 300ms))
   game.players[0].set_delay_range(1, 255)
   for start in 2..6 {
@@ -173,7 +173,7 @@ test "so they do at the delay that a range chooses" {
   }
 }
 
-test "and so they do if they run several ticks in a frame" {
+test "three members with several ticks in a frame run at full speed, if one link is slow one way" {
   var game = slow_from_0_to_1(526ms)
   game.net.weather.latency = 52ms
   game.players[0].set_delay_range(1, 255)

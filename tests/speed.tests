@@ -118,7 +118,9 @@ test "large inputs run at full speed with idle ticks between them" {
   expect game.is_at_full_speed_from(50)
 }
 
-test "the limit holds however a round trip's inputs are spread over its ticks" (seed: Int) {
+test "the limit on input holds however a round trip's inputs are spread over its ticks" (
+  seed: Int,
+) {
   set_time_limit(120s)
   var rng = random.new(seed)
   packet_size = if rng.chance(0.5) { 1200 } else { rng.between(160, 1500) }
@@ -143,7 +145,7 @@ test "the limit holds however a round trip's inputs are spread over its ticks" (
   expect game.is_at_full_speed_from(deadline)
 }
 
-test "the limit holds on a link that was once much faster" (seed: Int) {
+test "the limit on input holds on a link that was once much faster" (seed: Int) {
   set_time_limit(120s)
   var rng = random.new(seed)
   (latency, input_size) = [(4, 1032), (8, 512), (16, 252)][rng.below(3)]

@@ -41,7 +41,7 @@ test "the latest input is taken back, and the rest come out in order" {
   expect_inputs(edit game, [(3, "a"), (3, "c")])
 }
 
-test "each call takes back the one before, and an empty input counts" {
+test "taking back again takes the input before, and an empty input counts" {
   var game = quiet_pair()
   edit player = game.players[0]
   _ = player.give("a")
@@ -52,7 +52,7 @@ test "each call takes back the one before, and an empty input counts" {
   expect_inputs(edit game, [])
 }
 
-test "requests that were made after the input stay" {
+test "taking back an input leaves the requests that were made after it" {
   is_fixed = each(true, false)
   var game = quiet_pair()
   edit player = game.players[0]
@@ -114,7 +114,7 @@ test "an input that was taken back doesn't fill its tick" {
   expect_inputs(edit game, List.filled(16, (3, large)) + [(4, large)])
 }
 
-test "a member that has asked to leave is refused" {
+test "a member that has asked to leave can't take back an input" {
   var game = quiet_pair()
   edit player = game.players[0]
   _ = player.give("a")
@@ -129,7 +129,7 @@ test "a member that has asked to leave is refused" {
 }
 
 // It's sent in step 1, and comes out in step 4.
-test "an input that has been sent stays, whether or not it has come out" {
+test "an input that has been sent can't be taken back, whether or not it has come out" {
   var game = quiet_pair()
   _ = game.players[0].give("a")
   game.run_to(each(2..=10))
@@ -137,7 +137,7 @@ test "an input that has been sent stays, whether or not it has come out" {
   expect_inputs(edit game, [(3, "a")])
 }
 
-test "an input stays if it has come out for a peer, though not yet here" {
+test "an input can't be taken back if it has come out for a peer, though not yet here" {
   var game = quiet_pair()
   _ = game.players[0].give("a")
   game.run_to(2)
