@@ -29,6 +29,7 @@ data Table {
   is_lossy: Bool = true,
   step: Duration = 10ms,
   now: Duration = 0s,
+  released: List<Tick> = [],  // By player 0.
 }
 
 fn Table.new() -> Table {
@@ -48,7 +49,9 @@ fn Table.run(edit self, until: Duration, frozen: [Member] = [], cut_off: Member?
   while @now < until {
     for edit player in @players {
       if not player.has_stopped and not frozen.has(player.me) {
-        _ = player.update(edit @network, @now)
+        if player.update(edit @network, @now) is some(tick) and player.me == 0 {
+          @released.push(tick)
+        }
       }
     }
 
@@ -173,4 +176,23 @@ test "a vote that a player only followed counts as giving up" with Console = Fak
   game.run(until: 10s, frozen: [1, 2, 3])
   game.run(until: 15s, frozen: [2, 3])
   expect game.players[1].has_stopped and game.players[1].session.members().has(0)
+}
+
+test "one tick can have a join, a departure and a drop, and the dropped player stops"
+    with Console = FakeStdout.new() {
+  var game = Table.brisk(4, delay: 3)
+  game.run(until: 1s)
+  _ = game.players[0].session.invite(4)
+  _ = game.players[2].session.leave()
+  while game.players[0].session.welcome() is none { game.run(until: game.now + 1ms, frozen: [3]) }
+  tick = game.released[64]
+  expect tick.joined == [4] and tick.left == [2] and tick.dropped == [3]
+
+  session = Session.join(game.players[0].session.welcome() else panic("4 has just joined"), 4)
+  game.players.push(Player { me: 4, session, step_length: 16ms, next_due: game.now })
+  game.run(until: 6s, frozen: [3])
+  game.run(until: 7s)
+  expect game.players[3].has_stopped
+  expect game.players[3].session.drop_notice() == DropNotice { tick: 64, kept: [0, 1, 2] }
+  for me in [0, 1, 4] { expect game.players[me].session.members() == [0, 1, 4] }
 }

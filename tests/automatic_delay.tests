@@ -330,6 +330,22 @@ test "`delay_need` never names a member that has left, and still has an answer" 
   expect_everyone_says(game, none)
 }
 
+test "the highest and lowest member numbers are in order, in ticks and in `delay_need`" {
+  (lowest, highest) = (Int.min_value(), Int.max_value())
+  var game = Game.with_loads([idle], latency: 1, delay: 3)
+  game.setup.members = [highest, lowest, -1]
+  game.start()
+  game.players[0].set_delay_range(1, 30)
+  game.run(300)
+  for player in game.players {
+    for _, tick in player.released {
+      expect tick.members.map(each => each.member) == [lowest, -1, highest]
+    }
+  }
+
+  expect_everyone_says(game, DelayNeed { ticks: 2, between: (lowest, -1) })
+}
+
 fn light_match(load: Load, latency: Int) -> Game {
   var game = Game.new(4, delay: 4)
   game.net.weather.latency = ticks(latency)

@@ -325,3 +325,21 @@ test "a newcomer isn't dropped while the member that will welcome it is catching
   game = join_during_a_crash(host: 1)
   for id in [0, 1, 3] { expect game.players[id].session.members() == [0, 1, 3] }
 }
+
+// Matches that are as large as README.md allows with the default packet size.
+
+test "four survivors of a large match drop all the rest, with no packet too large" {
+  set_time_limit(120s)
+  (count, first) = each((50, 76561197960265728), (75, 0))
+  members = List.filled_by(count, i => first + i)
+  var game = Game.timed(count)
+  game.setup.members = members
+  game.start()
+  game.run_until(300ms)
+  for edit player in game.players[4..] { player.state = :down }
+  game.run_until(5s)
+  expect game.net.largest_packet <= 1200
+  for player in game.players[..4] {
+    expect player.drops() == [(20, copy members[4..])] and player.session.members() == members[..4]
+  }
+}

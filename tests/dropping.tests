@@ -1,6 +1,6 @@
 // The vote to go on without a member.
 import lockstep { Session }
-import ./helpers { deliver, packet_to, sessions }
+import ./helpers { deliver, exchange, packet_to, sessions }
 import ./sim/chance { anyone, invite_anyone, play_step }
 import ./sim/game { Game }
 import ./sim/model { expect_true_tick, lists }
@@ -28,6 +28,29 @@ test "one member gives up, and the others follow" {
   tick = all[0].advance(6s)
   expect tick?.dropped == [2] and all[1].advance(6s) == tick
   expect all[0].members() == [0, 1] and all[0].outgoing(6s).map(each => each.to) == [1, 2]
+}
+
+test "`given_up_on` has a member's own vote, or one that it followed, until the tick comes out" {
+  var all = sessions(4, delay: 3)
+  _ = all.pop()
+  exchange(edit all, [0, 1, 2])
+  for edit session in all {
+    expect session.advance(0s) is none and session.given_up_on() == []
+  }
+
+  all[0].give_up(0s)
+  expect all[0].given_up_on() == [3] and all[0].stall(0s)?.waiting_for == [1, 2]
+  exchange(edit all, [0, 1, 2])
+  for edit session in all[1..] {
+    expect session.given_up_on() == []
+    expect session.advance(0s) is none and session.given_up_on() == [3]
+  }
+
+  exchange(edit all, [0, 1, 2])
+  for edit session in all {
+    expect session.advance(0s) is some(tick) and tick.number == 0 and tick.dropped == [3]
+    expect session.given_up_on() == []
+  }
 }
 
 test "nobody is dropped from a tick that someone has already released" {

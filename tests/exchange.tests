@@ -1,4 +1,5 @@
 // Starting a session, and the packets that it sends and refuses.
+import codec
 import lockstep { Session, Setup }
 import ./helpers { deliver, inputs_of, packet_to, sessions, setup }
 
@@ -64,4 +65,29 @@ test "a member that starts over can't change what it has sent" {
   expect all[1].receive(0, packet_to(restarted, 1), 0s) fails :changed_input(0, 2)
   for _ in 0..2 { _ = all[1].advance(0s) }
   expect all[1].advance(0s) is some(tick) and inputs_of(tick, 0) == [copy "left".bytes]
+}
+
+test "each error says in words what went wrong" {
+  var session = Session.new(setup([0, 1], delay: 3), 0), texts = List<Text>()
+  _ = session.leave()
+  _ = session.set_delay_range(9, 8) catch e { texts.push("{e}") }
+  _ = session.invite(2) catch e { texts.push("{e}") }
+  _ = Session.new(setup([0, 1], delay: 3), 7) catch e { texts.push("{e}") }
+  _ = Session.join([], 0) catch e { texts.push("{e}") }
+  session.receive(1, [], 0s) catch e { texts.push("{e}") }
+  expect texts == [
+    "the least delay is above the most",
+    "this member has already asked to leave the session",
+    "7 isn't one of the members that start on this tick",
+    "the welcome is damaged",
+    "the packet is damaged, or is from a session with another setup",
+  ]
+}
+
+test "a member's first packet has just the bytes that its peers' versions expect" {
+  session = Session.new(Setup { ..setup([0, 1], delay: 3), id: "m" }, 0)
+  hex = "85610ab815ae57a4cd09f78279a026cb1bac53325b018279a026cb1bac53325b0000890a04851769"
+    + "2f0334dc3ff38694a543aaf3b4e00000606060400060a105380c3e49f4617b6799cb8279a026cb1b"
+    + "ac53325b00636060600000001c1c3229"
+  expect session.outgoing(0s).map(packet => (packet.to, codec.hex(packet.bytes))) == [(1, hex)]
 }

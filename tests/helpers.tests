@@ -24,3 +24,12 @@ pub fn packet_to(session: Session, to: Member) -> List<u8> {
 pub fn deliver(edit all: List<Session>, from: Member, to: Member) {
   all[to].receive(from, packet_to(all[from], to), 0s)
 }
+
+// Hands over a packet each way between every two of these members.
+pub fn exchange(edit all: List<Session>, members: [Member]) {
+  for from in members {
+    for to in members {
+      if from != to { deliver(edit all, from, to) }
+    }
+  }
+}

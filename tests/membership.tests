@@ -112,6 +112,20 @@ test "after a departure, neither side waits longer than `linger` to hear from th
     and game.players[1].session.outgoing(game.clock_of(1)).is_empty()
 }
 
+test "a member can be invited again on the tick after its last, but not on that one" {
+  (invited_at, joins) = each((1s, false), (1016ms, true))
+  var game = Game.timed(3)
+  game.run_until(1s)
+  game.players[2].leave()
+  game.run_until(invited_at)
+  game.players[0].invite(2)
+  game.run_until(2s)
+  for player in game.players[..2] {
+    changes = player.changes().map(tick => (tick.number, tick.left, tick.joined))
+    expect changes == if joins { [(64, [2], []), (65, [], [2])] } else { [(64, [2], [])] }
+  }
+}
+
 // A member that has come back has several stays at once, which share its packets.
 
 // Member 0 is the host. The guests are member 1's stays, and the last is the current one.
