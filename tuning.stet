@@ -61,7 +61,7 @@ fn Session.survey_links(edit self, now: Duration) {
     return
   }
 
-  survey.gauge.run(@roster.seats, now, @cadence.batch_wait)
+  survey.gauge.run(@roster.seats, @cadence.batch_wait, now)
   report = survey.gauge.report(@seat, @roster.seats, now)
   if report != survey.reported {
     survey.reported = report

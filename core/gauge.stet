@@ -5,32 +5,28 @@
 // covers the other direction.
 import ./log { Report }
 import ./packet { Status }
+import ./period { Period, max_silence }
 import ./roster { Seat }
 
-pub const period_ticks = 24
-
 // How many periods are remembered.
-const window = 6
+const periods_kept = 6
 
 // How many of them have to need a longer delay. Fewer would be a hiccup, which is over by the time
 // that a new delay applies.
 const quorum = 3
 
-// A link that's silent for more ticks than this has an outage, and not just loss.
-pub const max_silence = 8
-
 pub type Gauge {
   tick_length: Duration,
   links: Map<Seat, Link> = Map(),
-  period_start: Duration,
+  // It isn't the Cadence's, since it starts with the range, and treats a pause as time away.
+  period: Period,
   last_run: Duration,
-  time_away: Duration = 0s,  // The most that one of our own steps was overdue by in this period.
 } where tick_length > 0s
 
 type Link {
   heard_at: Duration,
   newest: Status,
-  period: Period? = none,
+  transits: Transits? = none,  // In this period.
   // When the oldest frame that has come since our last step was sent, by the peer's clock.
   oldest_unused: Duration? = none,
   // Packets that come after an outage may have waited for it to end. So may the very first.
@@ -39,20 +35,22 @@ type Link {
   need: Duration? = none,
 }
 
-// Both are transits, so they include the offset between the clocks.
-data Period { fastest_packet: Duration, slowest_frame: Duration }
+// Both include the offset between the clocks.
+data Transits { fastest_packet: Duration, slowest_frame: Duration }
 
 pub fn Gauge.new(tick_length: Duration, now: Duration) -> Gauge {
   require tick_length > 0s
 
-  Gauge { tick_length, period_start: now, last_run: now }
+  var period = Period.new(tick_length, now)
+  period.add_step(0s, now)
+  Gauge { tick_length, period, last_run: now }
 }
 
 pub fn Gauge.hear(edit self, from: Seat, status: Status, now: Duration) {
   edit link = @links.get_or_insert_by(from, () => Link { heard_at: now, newest: status })
 
   // The packet may have been waiting since our last step, which matters if they come in batches.
-  outage = @tick_length * max_silence
+  outage = max_silence(@tick_length)
   if @last_run - link.heard_at >= outage or now - @last_run > outage { link.had_outage = true }
   link.hear(status, @tick_length, now)
 }
@@ -68,9 +66,9 @@ fn Link.hear(edit self, status: Status, tick_length: Duration, now: Duration) {
   gap = min(tick_length * (status.next_tick - @newest.next_tick), status.sent_at - @newest.sent_at)
   transit = now - status.sent_at
   oldest_frame = transit + max(gap - tick_length, 0s)
-  @period = Period {
-    fastest_packet: min(transit, @period?.fastest_packet else transit),
-    slowest_frame: max(oldest_frame, @period?.slowest_frame else oldest_frame),
+  @transits = Transits {
+    fastest_packet: min(transit, @transits?.fastest_packet else transit),
+    slowest_frame: max(oldest_frame, @transits?.slowest_frame else oldest_frame),
   }
 
   @oldest_unused = @oldest_unused else (now - oldest_frame)
@@ -80,35 +78,37 @@ fn Link.hear(edit self, status: Status, tick_length: Duration, now: Duration) {
 // A packet that's taken in between steps is of no use until the next. Every need allows for
 // a tick of that wait.
 fn Link.use_frames(edit self, tick_length: Duration, now: Duration) {
-  if @oldest_unused.take() is some(sent_at) and edit @period is some(period) {
-    period.slowest_frame = max(period.slowest_frame, now - tick_length - sent_at)
+  if @oldest_unused.take() is some(sent_at) and edit @transits is some(transits) {
+    transits.slowest_frame = max(transits.slowest_frame, now - tick_length - sent_at)
   }
 }
 
 fn Link.is_silent(self, tick_length: Duration, now: Duration) -> Bool {
-  now - @heard_at > tick_length * max_silence
+  now - @heard_at > max_silence(tick_length)
 }
 
 // Call this once in each step of the program's loop, with the current members and its Cadence's
 // `batch_wait`.
-pub fn Gauge.run(edit self, seats: [Seat], now: Duration, batch_wait: Duration = 0s) {
-  overdue = max(now - @last_run - @tick_length, 0s)
-  @last_run = now
-  @time_away = max(@time_away, overdue)
+pub fn Gauge.run(edit self, seats: [Seat], batch_wait: Duration, now: Duration) {
   for _, edit link in @links { link.use_frames(@tick_length, now) }
-  if now - @period_start < @tick_length * period_ticks { return }
-  @links.retain((seat, _) => seats.has(seat))
-  for _, edit link in @links { link.end_period(@time_away, batch_wait, @tick_length) }
-  @period_start = now
+  if @period.is_over(now) {
+    // This step counts in both periods, since the packets that waited for it may have been taken in
+    // already, or may have yet to be.
+    time_away = max(@period.most_overdue, @period.overdue(now))
+    @links.retain((seat, _) => seats.has(seat))
+    for _, edit link in @links { link.end_period(time_away, batch_wait, @tick_length) }
+    @period = @period.next(now)
+  }
 
-  // The packets that waited for this step may have yet to be taken in.
-  @time_away = overdue
+  // Packets wait for us in a pause too, so none is allowed for.
+  @period.add_step(0s, now)
+  @last_run = now
 }
 
 fn Link.end_period(edit self, time_away: Duration, batch_wait: Duration, tick_length: Duration) {
-  if not @had_outage and @period is some(period) and @newest.transit is some(back) {
-    half_round_trip = (period.fastest_packet + back) / 2
-    jitter = period.slowest_frame - period.fastest_packet
+  if not @had_outage and @transits is some(transits) and @newest.transit is some(back) {
+    half_round_trip = (transits.fastest_packet + back) / 2
+    jitter = transits.slowest_frame - transits.fastest_packet
 
     // Time that a packet spent waiting for us isn't the link's, unless we're always away for that
     // long. Then it counts even if the peer's batches happen to be in time with ours, and hide it.
@@ -117,13 +117,13 @@ fn Link.end_period(edit self, time_away: Duration, batch_wait: Duration, tick_le
     @add_estimate(max(estimate, 0s), tick_length)
   }
 
-  @period = none
+  @transits = none
   @had_outage = false
 }
 
 fn Link.add_estimate(edit self, estimate: Duration, tick_length: Duration) {
   @estimates.push(estimate)
-  if @estimates.size > window { _ = @estimates.remove(0) }
+  if @estimates.size > periods_kept { _ = @estimates.remove(0) }
   if @estimates.size < quorum { return }
 
   sorted = @estimates.sorted()

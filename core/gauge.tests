@@ -28,7 +28,7 @@ fn Bench.run_step(edit self, trouble: Trouble) {
     }
 
     @in_flight.retain(((arrives, _)) => arrives > @step)
-    @gauge.run([me, peer], now)
+    @gauge.run([me, peer], batch_wait: 0s, now: now)
   }
 
   @step += 1
