@@ -225,16 +225,16 @@ fn Session.packets_for(
 
 fn Session.has_backlog_for(self, other: Peer) -> Bool { other.confirmed < @backlog_end }
 
-fn Session.links(self, now: Duration) -> Links {
-  var links = Links {}
+fn Session.congestion(self, now: Duration) -> Congestion {
+  var worst = Congestion {}
   for _, other in @peers {
     if not other.needs_us(now) { continue }
-    links.round_trip = max(links.round_trip, other.round_trip() else 0s)
-    links.queue = max(links.queue, other.queue() else 0s)
-    if @has_backlog_for(other) { links.has_backlog = true }
+    worst.round_trip = max(worst.round_trip, other.round_trip() else 0s)
+    worst.queue = max(worst.queue, other.queue() else 0s)
+    if @has_backlog_for(other) { worst.has_backlog = true }
   }
 
-  links
+  worst
 }
 
 // Those that are the same for every peer.

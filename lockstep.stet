@@ -36,7 +36,7 @@ import ./core/poll {
 }
 import ./core/roster { Roster, Seat, Turn, grants_departures, inputs_among }
 import ./core/script { Script, are_scripted }
-import ./core/throttle { Links, Throttle }
+import ./core/throttle { Congestion, Throttle }
 import ./core/tuner { need_of }
 
 pub type Member = log.Member
@@ -415,7 +415,7 @@ pub fn Session.advance(edit self, now: Duration) -> Tick? {
   @forget_what_nobody_needs(now)
   @cadence.run(@pause(now), now)
   @survey_links(now)
-  @throttle.run(@outbox.sealed.end(), @links(now), now)
+  @throttle.run(@outbox.sealed.end(), @congestion(now), now)
   released
 }
 

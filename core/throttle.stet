@@ -21,7 +21,7 @@ const resting_round_trips = 8
 
 // What a member sees of all its links. They share its uplink, and a peer that's crowded out of that
 // can't tell us so.
-pub data Links {
+pub data Congestion {
   round_trip: Duration = 0s,  // The longest.
   queue: Duration = 0s,       // The most by which one is longer than it has been.
   has_backlog: Bool = false,
@@ -47,20 +47,22 @@ data Rest { queue: Duration, length: Duration, elapsed: Duration = 0s }
 pub fn Throttle.new(tick_length: Duration) -> Throttle { Throttle { tick_length } }
 
 // Call this once in each step of the program's loop.
-pub fn Throttle.run(edit self, sealed_end: Size, links: Links, now: Duration) {
+pub fn Throttle.run(edit self, sealed_end: Size, congestion: Congestion, now: Duration) {
   @sealed_ends.push(sealed_end)
   if @sealed_ends.size > copies + 1 { _ = @sealed_ends.remove(0) }
 
   margin = @tick_length * margin_ticks
-  is_queuing = links.queue > margin
-  if not is_queuing or (@rest is some(rest) and links.queue > rest.queue + margin) { @rest = none }
+  is_queuing = congestion.queue > margin
+  if not is_queuing or (@rest is some(rest) and congestion.queue > rest.queue + margin) {
+    @rest = none
+  }
 
   // A backlog would soon fill the queue again, so both have to be gone.
-  if not is_queuing and not links.has_backlog {
+  if not is_queuing and not congestion.has_backlog {
     @easing = none
   } else if @easing is some(easing) {
-    @keep_easing(easing, links, now)
-  } else if is_queuing and links.has_backlog {
+    @keep_easing(easing, congestion, now)
+  } else if is_queuing and congestion.has_backlog {
     if edit @rest is some(rest) and rest.elapsed < rest.length {
       rest.elapsed += @tick_length
     } else {
@@ -69,16 +71,16 @@ pub fn Throttle.run(edit self, sealed_end: Size, links: Links, now: Duration) {
   }
 }
 
-fn Throttle.keep_easing(edit self, take easing: Easing, links: Links, now: Duration) {
-  easing.until = max(easing.until, easing.since + links.round_trip * easing_round_trips)
+fn Throttle.keep_easing(edit self, take easing: Easing, congestion: Congestion, now: Duration) {
+  easing.until = max(easing.until, easing.since + congestion.round_trip * easing_round_trips)
   if now >= easing.until {
-    length = max(links.round_trip * resting_round_trips, (@rest?.length else 0s) * 2)
-    @rest = Rest { queue: links.queue, length }
+    length = max(congestion.round_trip * resting_round_trips, (@rest?.length else 0s) * 2)
+    @rest = Rest { queue: congestion.queue, length }
     @easing = none
     return
   }
 
-  easing.is_repeating = now - easing.repeated_at >= links.round_trip
+  easing.is_repeating = now - easing.repeated_at >= congestion.round_trip
   if easing.is_repeating { easing.repeated_at = now }
   @easing = easing
 }
