@@ -72,32 +72,39 @@ pub fn Session.pause(self, now: Duration) -> Duration {
   // Steps that come in batches blur it too.
   tolerance = @tick_length + lag(standings) + @cadence.batch_wait
   var longest = 0s
-  for _, other in @peers {
-    if other.parting is not none { continue }
-    lead = other.lead(@roster.next_tick, @tick_length, now) else continue
-
+  for each in standings {
     // A program may send nothing in a pause, and the peer may be behind for lack of our frames.
-    round_trip = other.round_trip() else continue
-    longest = max(longest, min(lead - tolerance, max(round_trip, @tick_length)))
+    longest = max(longest, min(each.least_lead - tolerance, max(each.round_trip, @tick_length)))
   }
 
   min(longest, @longest_harmless_pause(standings) else longest)
 }
 
-// How far we seem to be ahead of a peer, and half the round trip to it. If the link is slower one
-// way both are wrong, but by the same amount. So their sum and their difference are right.
-data Standing { lead: Duration, latency: Duration }
+// How far we seem to be ahead of a peer.
+data Standing {
+  round_trip: Duration,
+  // This supposes that it has kept going however long it's silent, so that every pause ends.
+  least_lead: Duration,
+  // This supposes so only for as long as a pause or a few lost packets explain. Otherwise a peer
+  // that we've lost touch with would seem to get ever further ahead.
+  likely_lead: Duration,
+}
 
+// If the link is slower one way, this and the lead are both wrong, but by the same amount. So their
+// sum and their difference are right.
+fn Standing.latency(self) -> Duration { @round_trip / 2 }
+
+// There's one for each other member whose round trip is known.
 fn Session.standings(self, now: Duration) -> List<Standing> {
   @peers.filter_map((_, other) => {
     if other.parting is not none { return none }
     round_trip = try other.round_trip()
-
-    // A pause or a few lost packets explain only so much silence. Beyond that, a peer that we've
-    // lost touch with would seem to get ever further ahead.
     running_until = min(now, other.last_heard() + 4 * max(round_trip, @tick_length))
-    lead = try other.lead(@roster.next_tick, @tick_length, running_until)
-    Standing { lead, latency: round_trip / 2 }
+    Standing {
+      round_trip,
+      least_lead: try other.lead(@roster.next_tick, @tick_length, now),
+      likely_lead: try other.lead(@roster.next_tick, @tick_length, running_until),
+    }
   })
 }
 
@@ -105,7 +112,7 @@ fn Session.standings(self, now: Duration) -> List<Standing> {
 fn lag(standings: [Standing]) -> Duration {
   claim result >= 0s
 
-  max(standings.map(each => -each.lead).max() else 0s, 0s)
+  max(standings.map(each => -each.likely_lead).max() else 0s, 0s)
 }
 
 // A pause makes our frames later for everyone. If that made a peer that's ahead of us stall, the
@@ -113,11 +120,11 @@ fn lag(standings: [Standing]) -> Duration {
 // stall than we are ourselves. It's none if no peer is ahead.
 fn Session.longest_harmless_pause(self, standings: [Standing]) -> Duration? {
   // These are how much of the delay a frame has used up when it arrives.
-  incoming = try standings.map(each => each.latency + each.lead).max()
+  incoming = try standings.map(each => each.latency() + each.likely_lead).max()
   outgoing = standings.filter_map(each => {
     // A batch of steps both blurs our lead and holds up our frames.
-    lead = each.lead - 2 * @cadence.batch_wait
-    if lead < 0s { each.latency - lead } else { none }
+    lead = each.likely_lead - 2 * @cadence.batch_wait
+    if lead < 0s { each.latency() - lead } else { none }
   })
 
   max(incoming - (try outgoing.max()), 0s)
