@@ -191,8 +191,8 @@ fn Session.packets_for(
   first_own = max(other.confirmed, first_to_send else 0)
   own = other.status.resume_at(@seat, first_own)
   own_frames = other.shared_frames(@outbox.sealed, first_own)
-  packet.pack(edit packets, @seat, own, own_frames, size, max_own_packets)
-  packets.truncate(packet.count_within(packets, window))
+  pack(edit packets, @seat, own, own_frames, size, max_own_packets)
+  packets.truncate(count_within(packets, window))
   if first_to_send is not none { return packets }
 
   // A stalled peer gets what it lacks from anyone who has it. So when a member falls silent, the
@@ -213,7 +213,7 @@ fn Session.packets_for(
     frames = @inbox.frames_from(seat, stalled_at)
     if frames.is_empty() { continue }
     from = other.status.resume_at(seat, stalled_at)
-    packet.pack(edit packets, seat, from, frames, size, max_count)
+    pack(edit packets, seat, from, frames, size, max_count)
 
     // The other seats get the room that's left, or every brief stall in a large match would draw
     // a flood from each peer.

@@ -22,14 +22,15 @@ part proofs/voting
 import bytes { Bytes }
 import crc
 import ./core/cadence { Cadence }
+import ./core/checksum
 import ./core/gauge { Gauge }
 import ./core/inbox { Inbox }
 import ./core/log { Command, Report, max_delay, tick_after }
 import ./core/outbox { Outbox, is_same_but_for_report, lacks_last_input }
 import ./core/packet {
-  Drop, Packet, Remark, Status, all_fit, all_follow, backlog_window, carries_only, is_true_notice,
-  reports_truly, steady_window,
+  Drop, Packet, Remark, Status, all_fit, all_follow, carries_only, is_true_notice, reports_truly,
 }
+import ./core/packing { pack }
 import ./core/peer { Parting, Peer }
 import ./core/poll {
   Poll, are_among, deciding_is_sound, only_members_are_dropped, verdicts_agree, voting_is_sound,
@@ -38,6 +39,7 @@ import ./core/roster { Roster, Seat, Turn, grants_departures, inputs_among }
 import ./core/script { Script, are_scripted }
 import ./core/throttle { Congestion, Throttle }
 import ./core/tuner { need_of }
+import ./core/window { backlog_window, count_within, steady_window }
 
 pub type Member = log.Member
 pub type Delay = log.Delay

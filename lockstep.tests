@@ -60,7 +60,7 @@ fn welcome_at(next_tick: Size) -> List<u8> {
   })
 
   first = bytes.try_decode<Roster>(forged) else panic("it has a roster's fields")
-  packet.with_checksum(
+  checksum.with_checksum(
     bytes.encode(Welcome { key: 0, tick_length: 10ms, roster: first, newcomers: [1] }),
     0,
   )
@@ -69,7 +69,7 @@ fn welcome_at(next_tick: Size) -> List<u8> {
 data RosterFields is Bytes { next_tick: Size, delay: Delay, seats: List<Seat>, lineage: u32 }
 
 test "a welcome is refused if it's malformed, or its ticks would run out" {
-  expect Session.join(packet.with_checksum([1, 2], 0), 1) fails :unreadable_welcome
+  expect Session.join(checksum.with_checksum([1, 2], 0), 1) fails :unreadable_welcome
   expect Session.join(welcome_at(1 << 56), 1) fails :unreadable_welcome
   var session = Session.join(welcome_at(1 << 40), 1)
   expect session.advance(0s)?.number == 1 << 40

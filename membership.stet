@@ -34,7 +34,7 @@ pub fn Session.welcome(self) -> List<u8>? {
     newcomers: @just_joined,
   }
 
-  packet.with_checksum(bytes.encode(welcome), 0)
+  checksum.with_checksum(bytes.encode(welcome), 0)
 }
 
 // Starts a newcomer's session. A welcome is good for one session of each newcomer.
@@ -45,7 +45,7 @@ pub fn Session.join(welcome: [u8], me: Member, options: Options = Options {}) ->
     result.is_fresh() and every tick: Int { result.own_inputs(tick).is_empty() }
   }
 
-  body = packet.without_checksum(welcome, 0) else fail :unreadable_welcome
+  body = checksum.without_checksum(welcome, 0) else fail :unreadable_welcome
   found = bytes.try_decode<Welcome>(body) else fail :unreadable_welcome
   if found.roster.next_tick > latest_join { fail :unreadable_welcome }
 

@@ -1,6 +1,7 @@
 import random
 import ./log { Frame }
 import ./packet { Packet, Status }
+import ./packing { add_run }
 
 const ann = Seat { member: 1, key: 7 }
 
@@ -66,7 +67,7 @@ test "frames come back whole, however they're cut up and shuffled" (
         status: Status { next_tick: 0, sent_at: 0s },
       }
 
-      at = packet.add_run(ann, at, frames[at.tick..], rng.below(200))
+      at = add_run(edit packet, ann, at, frames[at.tick..], rng.below(200))
       runs.append(packet.runs)
     }
   }

@@ -5,7 +5,8 @@
 // open for a few more ticks. So a change of delay never has to move a command.
 import bytes
 import ./log { Command, Frame, Log, Report }
-import ./packet { backlog_window, header_allowance }
+import ./packing { header_allowance }
+import ./window { backlog_window }
 
 pub type Outbox { pub readonly sealed: Log, pub readonly open: Frame, fill: Fill = Fill {} }
   // Only adding and taking back change what's stamped for a tick.
