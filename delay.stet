@@ -1,8 +1,9 @@
-// Letting a match choose its own delay.
+// Asking for a fixed delay, or for a range within which the match chooses its own.
 //
-// Each member measures its own links, and puts a report in its frames whenever the slowest changes.
-// No change of delay is ever sent. Everyone works it out from the reports in the released ticks, so
-// all agree, and a report that arrives after a fixed delay has nothing to act on.
+// Under a range, each member measures its own links, and puts a report in its frames whenever the
+// slowest changes. No change of delay is ever sent. Everyone works it out from the reports in the
+// released ticks, so all agree, and a report that arrives after a fixed delay has nothing to act
+// on.
 part of lockstep
 
 data Survey { gauge: Gauge, reported: Report }
@@ -12,6 +13,19 @@ pub data EmptyRange {}
 
 EmptyRange is Shown {
   fn text(self) -> Text { "the least delay is above the most" }
+}
+
+// Asks for a fixed delay, and returns the tick after which it applies to everyone. That ends any
+// range. If several members ask on one tick, the longest delay wins.
+pub fn Session.set_delay(edit self, delay: Delay) -> Int fails AlreadyLeaving {
+  claim fails == old @is_leaving
+  claim if succeeds {
+    @has_added(old self, :set_delay(delay), result)
+  } else {
+    identical(self, old self)
+  }
+
+  @schedule(:set_delay(delay))
 }
 
 // Asks for an automatic delay, and returns the tick after which it applies to everyone. That tick

@@ -1,0 +1,101 @@
+// Taking in a packet.
+part of lockstep
+
+// Why a packet was refused. The session is left as it was, and can go on.
+pub type PacketError =
+  | unreadable  // It's damaged, or its session has another setup.
+  | misaddressed  // It wasn't sent by that member to this one.
+  | confirms_unsent  // It confirms inputs that this session never sent, as after a restart.
+  | changed_input(Member, Int)  // It differs from what that member already sent for that tick.
+
+PacketError is Shown {
+  fn text(self) -> Text {
+    match self {
+      :unreadable => "the packet is damaged, or is from a session with another setup"
+      :misaddressed => "the packet wasn't sent by that member to this one"
+      :confirms_unsent => "the packet confirms inputs that this session never sent"
+      :changed_input(member, tick) => "the packet changes member {member}'s input for tick {tick}"
+    }
+  }
+}
+
+// Takes in a packet. `from` is the member that the transport says it came from.
+pub fn Session.receive(edit self, from: Member, wire: [u8], now: Duration) fails PacketError {
+  claim never panics except [tick_after]
+  claim if fails { identical(self, old self) }
+  claim @inbox.keeps_all_of(old @inbox)
+  claim every script: Script {
+    if (old self).follows(script) and carries_only(wire, script) { @follows(script) }
+  }
+
+  claim every poll: Poll {
+    if (old self).fits(poll, now) and reports_truly(wire, poll) { @fits(poll, now) }
+  }
+
+  // A packet that brings word of a drop changes nothing else.
+  claim identical(@notices, old @notices)
+    or identical(self, Session { ..old self, notices: @notices })
+
+  message = packet.decode(wire, @key) else fail :unreadable
+  if message.from.member != from or message.to.member != @seat.member { fail :misaddressed }
+
+  if message.to != @seat { return }
+
+  // A notice isn't answered, or members that have dropped each other would never fall silent.
+  if message.drop_notice() is some(notice) {
+    @notices[message.from] = notice
+    return
+  }
+
+  if edit @dropped.get(message.from) is some(stay) {
+    stay.silent_since = now
+    return
+  }
+
+  reported = message.status?.headway else 0
+
+  // It's normal to hear from a newcomer before we've released its join, or from one that has left.
+  sender = @peers.get(message.from) else {
+    @note_headway(reported, now)
+    return
+  }
+
+  if @refusal(message) is some(reason) { fail reason }
+  is_catching_up = sender.is_catching_up(message, @roster.next_tick)
+
+  // A peer is seldom more than a delay ahead of us, or stamps more than a delay ahead of itself.
+  horizon = @roster.next_tick + 2 * max_delay
+  var is_arriving = false
+  for run in message.runs {
+    held = @inbox.partial_size(run.seat, @roster.next_tick)
+    @inbox.accept(run, horizon)
+    if @inbox.partial_size(run.seat, @roster.next_tick) != held { is_arriving = true }
+  }
+
+  @peers[message.from].hear(message, now)
+  if message.status is some(status) {
+    hear_answers(edit @peers, status.remarks)
+    if edit @survey is some(survey) { survey.gauge.hear(message.from, status, now) }
+  }
+
+  // A peer that stalls on our frames makes us pause, now or after the next tick. Inputs gather then
+  // as in a stall of our own, and would make it stall again.
+  if message.status is some(status) and status.missing.has(@seat) {
+    @backlog_end = @outbox.open_tick() + 2
+  }
+
+  @note_headway(reported, now)
+  if (is_arriving or is_catching_up) and (@stalled_since is not none or @has_left()) {
+    // Only a peer that lies can have brought the count to its limit.
+    @note_headway(Size.of(@headway + 1) else @headway, now)
+  }
+}
+
+fn Session.refusal(self, message: Packet) -> PacketError? {
+  if message.confirmed > @outbox.open_tick() { return :confirms_unsent }
+  for run in message.runs {
+    if @inbox.contradiction(run) is some(tick) { return :changed_input(run.seat.member, tick) }
+  }
+
+  none
+}
