@@ -29,6 +29,7 @@ part proofs/voting
 
 import bytes { Bytes }
 import crc
+import ./core/backlog { Backlog }
 import ./core/cadence { Cadence }
 import ./core/checksum
 import ./core/gauge { Gauge }
@@ -67,6 +68,7 @@ pub type Session {
   outbox: Outbox,
   inbox: Inbox,
   peers: Map<Seat, Peer>,
+  backlog: Backlog,
   throttle: Throttle,
   cadence: Cadence,
   dropped: Map<Seat, DroppedStay> = Map(),
@@ -74,7 +76,6 @@ pub type Session {
   just_joined: List<Member> = [],          // Those whom the last tick let in.
   stalled_since: Duration? = none,
   headway: Size = 0,        // It rises whenever any member sees that a stall is getting somewhere.
-  backlog_end: Int = 0,     // Inputs that gathered in a stall or a pause are for ticks before this.
   vote: List<Member> = [],  // Whom we want to drop from the next tick, in ascending order.
   is_leaving: Bool = false,
   survey: Survey? = none,  // Links are only measured while a range is in force.

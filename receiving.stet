@@ -78,10 +78,8 @@ pub fn Session.receive(edit self, from: Member, wire: [u8], now: Duration) fails
     if edit @survey is some(survey) { survey.gauge.hear(message.from, status, now) }
   }
 
-  // A peer that stalls on our frames makes us pause, now or after the next tick. Inputs gather then
-  // as in a stall of our own, and would make it stall again.
   if message.status is some(status) and status.missing.has(@seat) {
-    @backlog_end = @outbox.open_tick() + 2
+    @backlog.note_peer_stall(@outbox.open_tick())
   }
 
   @note_headway(reported, now)

@@ -45,7 +45,7 @@ pub fn Session.advance(edit self, now: Duration) -> Tick? {
     @move_past(tick, now)
   } else if not @has_left() {
     @stalled_since = @stalled_since else now
-    @backlog_end = max(@backlog_end, @outbox.open_tick() + 1)
+    @backlog.note_own_stall(@outbox.open_tick())
     @follow_votes(now)
   }
 

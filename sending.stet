@@ -168,7 +168,7 @@ fn Session.packets_for(
   var packets: List<Packet> = [first]
   if not other.needs_us(now) { return packets }
   size = @options.packet_size
-  window = if @has_backlog_for(other) { backlog_window } else { steady_window }
+  window = if @backlog.is_unconfirmed(other.confirmed) { backlog_window } else { steady_window }
   first_to_send = @throttle.first_to_send()
   first_own = max(other.confirmed, first_to_send else 0)
   own = other.status.resume_at(@seat, first_own)
@@ -205,15 +205,13 @@ fn Session.packets_for(
   packets
 }
 
-fn Session.has_backlog_for(self, other: Peer) -> Bool { other.confirmed < @backlog_end }
-
 fn Session.congestion(self, now: Duration) -> Congestion {
   var worst = Congestion {}
   for _, other in @peers {
     if not other.needs_us(now) { continue }
     worst.round_trip = max(worst.round_trip, other.round_trip() else 0s)
     worst.queue = max(worst.queue, other.queue() else 0s)
-    if @has_backlog_for(other) { worst.has_backlog = true }
+    if @backlog.is_unconfirmed(other.confirmed) { worst.has_backlog = true }
   }
 
   worst

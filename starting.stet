@@ -69,6 +69,7 @@ fn start(key: u32, tick_length: TickLength, first: Roster, me: Member, options: 
     outbox: own,
     inbox: theirs,
     peers,
+    backlog: Backlog.new(),
     throttle: Throttle.new(tick_length),
     cadence: Cadence.new(tick_length),
   }
