@@ -37,7 +37,8 @@ import ./core/inbox { Inbox }
 import ./core/log { Command, Report, max_delay, tick_after }
 import ./core/outbox { Outbox, is_same_but_for_report, lacks_last_input }
 import ./core/packet {
-  Drop, Packet, Remark, Status, all_fit, all_follow, carries_only, is_true_notice, reports_truly,
+  Drop, Packet, Remark, Run, Status, all_fit, all_follow, carries_only, is_true_notice,
+  reports_truly,
 }
 import ./core/packing { pack }
 import ./core/peer { Parting, Peer }

@@ -38,55 +38,20 @@ pub fn Session.receive(edit self, from: Member, wire: [u8], now: Duration) fails
 
   message = packet.decode(wire, @key) else fail :unreadable
   if message.from.member != from or message.to.member != @seat.member { fail :misaddressed }
-
-  if message.to != @seat { return }
-
-  // A notice isn't answered, or members that have dropped each other would never fall silent.
-  if message.drop_notice() is some(notice) {
-    @notices[message.from] = notice
-    return
-  }
-
-  if edit @dropped.get(message.from) is some(stay) {
-    stay.silent_since = now
-    return
-  }
-
-  reported = message.status?.headway else 0
+  if message.to != @seat or @handle_drop(message, now) { return }
 
   // It's normal to hear from a newcomer before we've released its join, or from one that has left.
-  sender = @peers.get(message.from) else {
-    @note_headway(reported, now)
-    return
+  // Only its news of headway counts then.
+  var shows_headway = false
+  if @peers.get(message.from) is some(sender) {
+    if @refusal(message) is some(reason) { fail reason }
+    is_catching_up = sender.is_catching_up(message, @roster.next_tick)
+    is_arriving = store_runs(edit @inbox, message.runs, @roster.next_tick)
+    shows_headway = is_catching_up or is_arriving
+    @hear_peer(message, now)
   }
 
-  if @refusal(message) is some(reason) { fail reason }
-  is_catching_up = sender.is_catching_up(message, @roster.next_tick)
-
-  // A peer is seldom more than a delay ahead of us, or stamps more than a delay ahead of itself.
-  horizon = @roster.next_tick + 2 * max_delay
-  var is_arriving = false
-  for run in message.runs {
-    held = @inbox.partial_size(run.seat, @roster.next_tick)
-    @inbox.accept(run, horizon)
-    if @inbox.partial_size(run.seat, @roster.next_tick) != held { is_arriving = true }
-  }
-
-  @peers[message.from].hear(message, now)
-  if message.status is some(status) {
-    hear_answers(edit @peers, status.remarks)
-    if edit @survey is some(survey) { survey.gauge.hear(message.from, status, now) }
-  }
-
-  if message.status is some(status) and status.missing.has(@seat) {
-    @backlog.note_peer_stall(@outbox.open_tick())
-  }
-
-  @note_headway(reported, now)
-  if (is_arriving or is_catching_up) and (@stalled_since is not none or @has_left()) {
-    // Only a peer that lies can have brought the count to its limit.
-    @note_headway(Size.of(@headway + 1) else @headway, now)
-  }
+  @note_headway(message.status?.headway else 0, shows_headway, now)
 }
 
 fn Session.refusal(self, message: Packet) -> PacketError? {
@@ -96,4 +61,37 @@ fn Session.refusal(self, message: Packet) -> PacketError? {
   }
 
   none
+}
+
+// Returns whether they brought another part of a frame for the next tick.
+fn store_runs(edit frames: Inbox, runs: [Run], next_tick: Size) -> Bool {
+  claim frames.keeps_all_of(old frames)
+  claim every seat: Seat { frames.has(seat) == (old frames).has(seat) }
+  claim every script: Script {
+    if (old frames).follows(script) and every run in runs { run.follows(script) } {
+      frames.follows(script)
+    }
+  }
+
+  // A peer is seldom more than a delay ahead of us, or stamps more than a delay ahead of itself.
+  horizon = next_tick + 2 * max_delay
+  var is_arriving = false
+  for run in runs {
+    held = frames.partial_size(run.seat, next_tick)
+    frames.accept(run, horizon)
+    if frames.partial_size(run.seat, next_tick) != held { is_arriving = true }
+  }
+
+  is_arriving
+}
+
+// Takes in all that a peer's packet says, apart from its frames and its news of headway.
+fn Session.hear_peer(edit self, message: Packet, now: Duration) {
+  proved require @peers.has(message.from)
+
+  @peers[message.from].hear(message, now)
+  status = message.status else return
+  hear_answers(edit @peers, status.remarks)
+  if edit @survey is some(survey) { survey.gauge.hear(message.from, status, now) }
+  if status.missing.has(@seat) { @backlog.note_peer_stall(@outbox.open_tick()) }
 }

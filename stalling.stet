@@ -40,9 +40,15 @@ pub fn Session.stall(self, now: Duration) -> Stall? {
 // Programs give up by a stall's duration, so it leaves out a wait that's getting somewhere. We
 // can't always see that ourselves: we may have no link to the member that's behind, and a newcomer
 // hears nothing from those that have yet to reach its join. So members pass on the highest count
-// they know.
-fn Session.note_headway(edit self, count: Size, now: Duration) {
-  if count <= @headway { return }
+// they know, and one that's waiting adds to it when a packet shows it headway.
+fn Session.note_headway(edit self, reported: Size, has_seen_it: Bool, now: Duration) {
+  var count = max(@headway, reported)
+  if has_seen_it and (@stalled_since is not none or @has_left()) {
+    // Only a peer that lies can have brought the count to its limit.
+    count = Size.of(count + 1) else count
+  }
+
+  if count == @headway { return }
   @headway = count
   if @stalled_since is not none { @stalled_since = now }
 }

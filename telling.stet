@@ -45,6 +45,20 @@ spec fn Session.counts_word(self, from: Seat, notice: DropNotice) -> Bool {
     and (@roster.seats.has(from) or notice.tick >= @next_tick())
 }
 
+// Takes in a packet that's a notice, or is from a stay that we've dropped, and returns whether it
+// was either. Nothing else in such a packet counts.
+fn Session.handle_drop(edit self, message: Packet, now: Duration) -> Bool {
+  // A notice isn't answered, or members that have dropped each other would never fall silent.
+  if message.drop_notice() is some(notice) {
+    @notices[message.from] = notice
+    return true
+  }
+
+  edit stay = @dropped.get(message.from) else return false
+  stay.silent_since = now
+  true
+}
+
 // `before` is the roster that the tick was released from.
 fn record_drops(edit stays: Map<Seat, DroppedStay>, before: Roster, tick: Tick, now: Duration) {
   claim have_only_added(old stays, stays, before, tick)
