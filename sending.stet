@@ -4,11 +4,8 @@ part of lockstep
 // A packet, and the member to send it to.
 pub data Outgoing { to: Member, bytes: List<u8> }
 
-// The most packets for our own frames and a status.
-const max_own_packets = backlog_window + 1
-
 // The most packets for one member, with the frames that we pass on.
-const max_packets = max_own_packets + steady_window
+const max_packets = backlog_window + 1 + steady_window
 
 // The fewest packets that let a stay get further, since its status may take one to itself.
 const min_packets = 2
@@ -167,42 +164,63 @@ fn Session.packets_for(
 
   var packets: List<Packet> = [first]
   if not other.needs_us(now) { return packets }
-  size = @options.packet_size
-  window = if @backlog.is_unconfirmed(other.confirmed) { backlog_window } else { steady_window }
-  first_to_send = @throttle.first_to_send()
-  first_own = max(other.confirmed, first_to_send else 0)
-  own = other.status.resume_at(@seat, first_own)
-  own_frames = other.shared_frames(@outbox.sealed, first_own)
-  pack(edit packets, @seat, own, own_frames, size, max_own_packets)
-  packets.truncate(count_within(packets, window))
-  if first_to_send is not none { return packets }
+  if @throttle.sends_everything() {
+    @add_own_frames(edit packets, other, other.confirmed)
+    @pass_on_frames(edit packets, other)
+  } else {
+    @add_own_frames(edit packets, other, max(other.confirmed, @throttle.first_new_tick()))
+  }
 
-  // A stalled peer gets what it lacks from anyone who has it. So when a member falls silent, the
-  // rest all stop at the same tick and name that member, and not each other. This has packets to
-  // spare of its own, so that neither it nor our own frames can crowd out the other.
+  packets
+}
+
+// Adds a window of our frames, from this tick on. The status may take one more packet to itself.
+fn Session.add_own_frames(self, edit packets: List<Packet>, other: Peer, start: Size) {
+  proved require packets.size == 1
+  claim 1 <= packets.size <= backlog_window + 1
+  claim every script: Script {
+    if @follows(script) and all_follow(old packets, script) { all_follow(packets, script) }
+  }
+
+  claim every poll: Poll {
+    if all_fit(old packets, poll) { all_fit(packets, poll) }
+  }
+
+  from = other.status.resume_at(@seat, start)
+  frames = other.shared_frames(@outbox.sealed, start)
+  pack(edit packets, @seat, from, frames, @options.packet_size, backlog_window + 1)
+  window = if @backlog.is_unconfirmed(other.confirmed) { backlog_window } else { steady_window }
+  packets.truncate(count_within(packets, window))
+}
+
+// A stalled peer gets what it lacks from anyone who has it. So when a member falls silent, the rest
+// all stop at the same tick and name that member, and not each other. This has a window of its own,
+// so that neither it nor our own frames can crowd out the other.
+fn Session.pass_on_frames(self, edit packets: List<Packet>, other: Peer) {
+  proved require 1 <= packets.size <= backlog_window + 1
+  claim 1 <= packets.size <= 25
+  claim every script: Script {
+    if @follows(script) and all_follow(old packets, script) { all_follow(packets, script) }
+  }
+
+  claim every poll: Poll {
+    if all_fit(old packets, poll) { all_fit(packets, poll) }
+  }
+
   stalled_at = other.status.next_tick
   var max_count = packets.size + steady_window
   for seat in other.status.missing {
     invariant 1 <= packets.size <= max_count <= 25
-    invariant every script: Script {
-      if @follows(script) { all_follow(packets, script) }
-    }
-
-    invariant every poll: Poll {
-      if poll.is_sound() and @fits(poll, now) { all_fit(packets, poll) }
-    }
 
     frames = @inbox.frames_from(seat, stalled_at)
     if frames.is_empty() { continue }
     from = other.status.resume_at(seat, stalled_at)
-    pack(edit packets, seat, from, frames, size, max_count)
+    pack(edit packets, seat, from, frames, @options.packet_size, max_count)
 
     // The other seats get the room that's left, or every brief stall in a large match would draw
     // a flood from each peer.
     max_count = packets.size
   }
-
-  packets
 }
 
 fn Session.congestion(self, now: Duration) -> Congestion {

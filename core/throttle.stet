@@ -85,7 +85,8 @@ fn Throttle.keep_easing(edit self, take easing: Easing, congestion: Congestion, 
   @easing = easing
 }
 
-// The first tick whose frames are to be sent in this step, or none if they all are.
-pub fn Throttle.first_to_send(self) -> Size? {
-  if (try @easing).is_repeating { none } else { @sealed_ends.first() }
-}
+// Whether this step sends all that a peer lacks. Otherwise it sends just our own new frames.
+pub fn Throttle.sends_everything(self) -> Bool { @easing?.is_repeating else true }
+
+// The first tick whose frame has yet to be sent in `copies` steps. Before any step, none has been.
+pub fn Throttle.first_new_tick(self) -> Size { @sealed_ends.first() else 0 }
