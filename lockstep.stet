@@ -21,6 +21,7 @@ part receiving
 part releasing
 part scheduling
 part sending
+part sharing
 part stalling
 part starting
 part telling

@@ -4,16 +4,6 @@ part of lockstep
 // A packet, and the member to send it to.
 pub data Outgoing { to: Member, bytes: List<u8> }
 
-// The most packets for one member, with the frames that we pass on.
-const max_packets = backlog_window + 1 + steady_window
-
-// The fewest packets that let a stay get further, since its status may take one to itself.
-const min_packets = 2
-
-// The most packets that are set aside for a member's dropped stays. That leaves room for a stay
-// that has left, and for passing frames on to the current one.
-const max_set_aside = steady_window - 2 * min_packets
-
 // One to 25 packets for each peer, which repeat the inputs that it hasn't confirmed. Send these
 // after every `advance`, even one that released nothing. A member that has left or been dropped is
 // still listed for a while. Inputs are repeated less often while packets seem to be queuing.
@@ -34,51 +24,21 @@ pub fn Session.outgoing(self, now: Duration) -> List<Outgoing> {
   }
 
   var packets = List<Outgoing>()
-  lingering = @lingering(now)
-  to_tell = @stays_to_tell(now)
   remarks = @remarks(now)
-  for seat, other in @peers {
+  former = @former_recipients(now)
+  for each in @current_recipients() + former {
     invariant every member: Member { count_to(packets, member) <= 25 }
-    invariant every each, held in @peers {
-      held.parting is not none or (count_to(packets, each.member) == 0) == _rest.has(each)
-    }
 
-    if other.parting is not none { continue }
-    has_come_back = lingering.any(earlier => earlier.member == seat.member)
-    room = room_beside(to_tell, seat.member) - if has_come_back { min_packets } else { 0 }
-    @add_packets(edit packets, seat, other, remarks, room, now)
-  }
-
-  // A member's earlier stays share the room that's left.
-  for seat in lingering {
-    invariant every member: Member { count_to(packets, member) <= 25 }
-    invariant every each, held in @peers {
-      held.parting is not none or count_to(packets, each.member) >= 1
-    }
-
-    room = room_beside(to_tell, seat.member) - packets.count(sent => sent.to == seat.member)
-    if room > 0 {
-      @add_packets(edit packets, seat, @peers[seat], remarks, room, now)
-    }
-  }
-
-  for seat in to_tell {
-    invariant every member: Member { count_to(packets, member) <= 25 }
-    invariant every each, held in @peers {
-      held.parting is not none or count_to(packets, each.member) >= 1
-    }
-
-    if packets.count(sent => sent.to == seat.member) < max_packets {
-      packets.push(@notice_for(seat))
+    room = each.room(former, used: packets.count(sent => sent.to == each.seat.member))
+    if room <= 0 { continue }
+    if each.footing == :dropped {
+      packets.push(@notice_for(each.seat))
+    } else {
+      @add_packets(edit packets, each.seat, @peers[each.seat], remarks, room, now)
     }
   }
 
   packets
-}
-
-// How many packets a member may be sent, besides one for each of its dropped stays.
-fn room_beside(to_tell: [Seat], member: Member) -> Size {
-  max_packets - min(to_tell.count(seat => seat.member == member), max_set_aside)
 }
 
 spec fn all_carry_only(packets: [Outgoing], script: Script) -> Bool {
@@ -91,20 +51,6 @@ spec fn all_report_truly(packets: [Outgoing], poll: Poll) -> Bool {
 
 spec fn count_to(packets: [Outgoing], member: Member) -> Int {
   packets.count(sent => sent.to == member)
-}
-
-// The peers that we've parted from and still send to. The last to be heard from comes first, so a
-// stay that has fallen silent can't crowd out one that's still finishing.
-fn Session.lingering(self, now: Duration) -> List<Seat> {
-  claim every seat in result { @peers.get(seat) is some(other) and other.is_in_touch(now) }
-
-  var seats = List<Seat>()
-  for seat, other in @peers {
-    if other.parting is not none and other.is_in_touch(now) { seats.push(seat) }
-  }
-
-  seats.sort_by(seat => now - @peers[seat].last_heard())
-  seats
 }
 
 fn Session.add_packets(
