@@ -16,6 +16,7 @@ part delay
 part dropping
 part freeing
 part membership
+part notices
 part pausing
 part receiving
 part releasing
@@ -24,7 +25,6 @@ part sending
 part sharing
 part stalling
 part starting
-part telling
 part proofs/agreement
 part proofs/voting
 
@@ -73,7 +73,7 @@ pub type Session {
   backlog: Backlog,
   throttle: Throttle,
   cadence: Cadence,
-  dropped: Map<Seat, DroppedStay> = Map(),
+  dropped: Map<Seat, DroppedSeat> = Map(),
   notices: Map<Seat, DropNotice> = Map(),  // From those that have dropped us.
   just_joined: List<Member> = [],          // Those whom the last tick let in.
   stalled_since: Duration? = none,

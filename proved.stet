@@ -139,21 +139,21 @@ pub proof fn releases_agree(game: Match, i: Size, j: Size) {
   lockstep.released_ticks_agree(a.session, a.tick, b.session, b.tick, game.poll, game.script)
 }
 
-// A member is only told that it was dropped if the teller has released that tick without this stay.
-pub proof fn word_is_true(game: Match, at: Size, teller: Seat, notice: DropNotice) {
+// A member only gets a notice if its sender has released that tick without this seat.
+pub proof fn notice_is_true(game: Match, at: Size, sender: Seat, notice: DropNotice) {
   require game.is_as_assumed, at < game.players.size
-  require game.players[at].session.has_word(teller, notice)
-  require game.poll.has(teller), notice.tick == game.poll.tick()
+  require game.players[at].session.has_notice(sender, notice)
+  require game.poll.has(sender), notice.tick == game.poll.tick()
 
-  spec told = game.players[at].session.own_seat()
+  spec receiver = game.players[at].session.own_seat()
   claim any player in game.players {
-    player.session.own_seat() == teller and player.session.next_tick() > notice.tick
+    player.session.own_seat() == sender and player.session.next_tick() > notice.tick
   }
 
   claim every release in game.releases {
-    if release.session.own_seat() == teller and release.tick.number == notice.tick {
-      release.session.next_roster().seats.has(told)
-        and release.tick.dropped.has(told.member)
+    if release.session.own_seat() == sender and release.tick.number == notice.tick {
+      release.session.next_roster().seats.has(receiver)
+        and release.tick.dropped.has(receiver.member)
         and every member: Member {
           notice.kept.has(member)
             == (release.session.next_roster().has(member) and not release.tick.dropped.has(member))

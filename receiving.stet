@@ -32,7 +32,7 @@ pub fn Session.receive(edit self, from: Member, wire: [u8], now: Duration) fails
     if (old self).fits(poll, now) and reports_truly(wire, poll) { @fits(poll, now) }
   }
 
-  // A packet that brings word of a drop changes nothing else.
+  // A packet that brings a notice changes nothing else.
   claim identical(@notices, old @notices)
     or identical(self, Session { ..old self, notices: @notices })
 

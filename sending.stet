@@ -10,7 +10,7 @@ pub data Outgoing { to: Member, bytes: List<u8> }
 pub fn Session.outgoing(self, now: Duration) -> List<Outgoing> {
   claim never panics
 
-  // Nobody is flooded, however many stays it has had, and no other member is left out.
+  // Nobody is flooded, however many seats it has had, and no other member is left out.
   claim every member: Member { count_to(result, member) <= 25 }
   claim @has_left()
     or every seat in @roster.seats { seat == @seat or count_to(result, seat.member) >= 1 }
@@ -62,7 +62,7 @@ fn Session.add_packets(
   room: Size,
   now: Duration,
 ) {
-  proved require @peers.get(to) == other and other.is_in_touch(now) and @may_tell_anyone(remarks)
+  proved require @peers.get(to) == other and other.is_in_touch(now) and @are_common_remarks(remarks)
   claim every poll: Poll {
     if poll.is_sound() and @fits(poll, now) and all_report_truly(old packets, poll) {
       all_report_truly(packets, poll)
@@ -90,7 +90,7 @@ fn Session.packets_for(
   remarks: [Remark],
   now: Duration,
 ) -> List<Packet> {
-  proved require @peers.get(to) == other and other.is_in_touch(now) and @may_tell_anyone(remarks)
+  proved require @peers.get(to) == other and other.is_in_touch(now) and @are_common_remarks(remarks)
   claim every poll: Poll {
     if poll.is_sound() and @fits(poll, now) { all_fit(result, poll) }
   }
@@ -183,17 +183,18 @@ fn Session.congestion(self, now: Duration) -> Congestion {
 
 // Those that are the same for every peer.
 fn Session.remarks(self, now: Duration) -> List<Remark> {
-  claim @may_tell_anyone(result)
+  claim @are_common_remarks(result)
 
   @backers().map(member => Remark.backer(member)) + @questions(now)
 }
 
-spec fn Session.may_tell_anyone(self, remarks: [Remark]) -> Bool {
+// Whether these remarks are true whichever peer gets them.
+spec fn Session.are_common_remarks(self, remarks: [Remark]) -> Bool {
   @names_backers(remarks) and every remark in remarks { remark is :backer(_) | :how_far(_) }
 }
 
 fn Session.status_for(self, to: Seat, other: Peer, remarks: [Remark], now: Duration) -> Status {
-  proved require @peers.get(to) == other and other.is_in_touch(now) and @may_tell_anyone(remarks)
+  proved require @peers.get(to) == other and other.is_in_touch(now) and @are_common_remarks(remarks)
   claim every poll: Poll {
     if poll.is_sound() and @fits(poll, now) { result.fits(poll, @seat, to) }
   } by {

@@ -44,11 +44,11 @@ fn Session.current_recipients(self) -> List<Recipient> {
 
 fn Session.former_recipients(self, now: Duration) -> List<Recipient> {
   @lingering(now).map(seat => Recipient { seat, footing: :lingering })
-    + @stays_to_tell(now).map(seat => Recipient { seat, footing: :dropped })
+    + @seats_to_notify(now).map(seat => Recipient { seat, footing: :dropped })
 }
 
 // The peers that we've parted from and still send to. The last to be heard from comes first, so a
-// stay that has fallen silent can't crowd out one that's still finishing.
+// seat that has fallen silent can't crowd out one that's still finishing.
 fn Session.lingering(self, now: Duration) -> List<Seat> {
   claim every seat in result { @peers.get(seat) is some(other) and other.is_in_touch(now) }
 

@@ -17,7 +17,8 @@ pub type Peer {
   shortest_round_trip: Duration? = none,
 }
 
-// One of us has left, or we have dropped it.
+// One of us has left, or we have dropped it. This lasts only while some peer may need to hear of
+// it. notices.stet keeps a DroppedSeat for good, to tell the dropped member itself.
 pub data Parting {
   end: Size,  // The first tick that we don't share.
   in_touch_until: Duration,

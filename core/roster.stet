@@ -6,8 +6,8 @@ import crc
 import ./log { Command, Delay, DelayRange, Member, Report, tick_after }
 import ./tuner { Tuner }
 
-// One stay of a member in one session. Packets are addressed to seats, so that those left over from
-// an earlier stay aren't mistaken for new ones.
+// A member's place in a match, from joining until it goes. It gets a new one if it comes back.
+// Packets are addressed to seats, so that those left over from an earlier one aren't taken for new.
 pub data Seat { member: Member, key: u32 }
 
 pub type Roster {

@@ -39,7 +39,7 @@ fn Player.update(edit self, edit network: Network, now: Duration) -> Tick? {
     @next_due = now
   }
 
-  // This comes first, since word no longer counts once a tick has dropped its sender.
+  // This comes first, since a notice no longer counts once a tick has dropped its sender.
   if @is_left_behind(now) {
     Console.print("{@me} stops, since the others have gone on without it")
     @has_stopped = true
@@ -62,7 +62,7 @@ fn Player.play(edit self, now: Duration) -> Tick? {
   released
 }
 
-// Time that we spent frozen doesn't count, or we might drop the others before their word could
+// Time that we spent frozen doesn't count, or we might drop the others before their notice could
 // come.
 fn Player.overdue_stall(self, now: Duration) -> Stall? {
   stall = try @session.stall(now)
@@ -70,7 +70,7 @@ fn Player.overdue_stall(self, now: Duration) -> Stall? {
 }
 
 // Whether everyone else has gone on without us, apart from any that we've given up on or are about
-// to. Word from fewer is no reason to stop, or one rash member could end everyone's match.
+// to. A notice from fewer is no reason to stop, or one rash member could end everyone's match.
 fn Player.is_left_behind(self, now: Duration) -> Bool {
   notice = @session.drop_notice() else return false
   silent = @session.given_up_on() + (@overdue_stall(now)?.waiting_for else [])

@@ -151,7 +151,7 @@ test "a frozen player stops, whoever else crashes and whenever" (seed: Int)
   }
 }
 
-test "a player stops if word comes at any time before the tick that would leave it alone"
+test "a player stops if a notice comes at any time before the tick that would leave it alone"
     with Console = FakeStdout.new() {
   var game = Table.brisk(2, delay: 3)
   game.run(until: 1s)
@@ -159,8 +159,8 @@ test "a player stops if word comes at any time before the tick that would leave 
   game.run(until: 5900ms, cut_off: 1)
   while game.players[1].session.members().has(0) {
     var told = copy game
-    word = told.players[0].session.outgoing(told.now)[0].bytes
-    told.players[1].session.receive(0, word, told.now)
+    notice = told.players[0].session.outgoing(told.now)[0].bytes
+    told.players[1].session.receive(0, notice, told.now)
     told.run(until: told.now + 100ms, cut_off: 1)
     expect told.players[1].has_stopped
     game.run(until: game.now + 1ms, cut_off: 1)

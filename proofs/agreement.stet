@@ -1,4 +1,5 @@
-// The reason for the last law in proved.stet.
+// Why level sessions that drop the same members release the same tick. `advance_both` and
+// `releases_agree` in proved.stet rest on this.
 part of lockstep
 
 internal spec fn Session.is_about_to_agree_with(self, other: Session) -> Bool {

@@ -10,7 +10,8 @@ internal spec fn Session.fits(self, poll: Poll, now: Duration) -> Bool {
   if not know_truly(@peers, poll) or not @has_true_notices(poll) { return false }
   if not poll.has(@seat) { return true }
   if @roster.next_tick > poll.tick() {
-    return poll.verdicts.get(@seat) is some(dropped) and can_tell(@peers, poll, dropped, now)
+    return poll.verdicts.get(@seat) is some(dropped)
+      and can_give_verdict(@peers, poll, dropped, now)
   }
 
   @has_heard_truly(poll) and (@is_voting_in(poll) or @is_yet_to_reach(poll))
@@ -23,7 +24,7 @@ spec fn know_truly(peers: Map<Seat, Peer>, poll: Poll) -> Bool {
 
 // Whether the notices that it sends, and those that it has had, are true.
 spec fn Session.has_true_notices(self, poll: Poll) -> Bool {
-  (every to, stay in @dropped { is_true_notice(stay.notice, poll, @seat, to) })
+  (every to, held in @dropped { is_true_notice(held.notice, poll, @seat, to) })
     and every from, notice in @notices { is_true_notice(notice, poll, from, @seat) }
 }
 
@@ -45,7 +46,12 @@ spec fn Session.has_heard_truly(self, poll: Poll) -> Bool {
 }
 
 // Whether any peer that we still send to, and that hasn't decided, will be told our whole verdict.
-spec fn can_tell(peers: Map<Seat, Peer>, poll: Poll, dropped: [Member], now: Duration) -> Bool {
+spec fn can_give_verdict(
+  peers: Map<Seat, Peer>,
+  poll: Poll,
+  dropped: [Member],
+  now: Duration,
+) -> Bool {
   every seat, other in peers {
     if poll.has(seat) and not poll.verdicts.has(seat) and other.is_in_touch(now) {
       other.status.next_tick <= poll.tick()
@@ -242,11 +248,11 @@ proof fn releasing_keeps_to(
     decided = poll.with_verdict(later.seat, tick.dropped)
     prove decided.extends(poll, later.seat)
     prove remember(later.peers, decided, tick.dropped)
-    prove can_tell(later.peers, decided, tick.dropped, now)
+    prove can_give_verdict(later.peers, decided, tick.dropped, now)
   } else if poll.has(later.seat) and tick.number > poll.tick() {
     if poll.verdicts.get(later.seat) is some(dropped) {
       prove not remember(earlier.peers, poll, dropped) or remember(later.peers, poll, dropped)
-      prove can_tell(later.peers, poll, dropped, now)
+      prove can_give_verdict(later.peers, poll, dropped, now)
     }
   } else {
     prove later.fits(poll, now)

@@ -119,7 +119,7 @@ test "members that keep each other agree, however rashly anyone gives up" (seed:
   _ = run_rash_match(seed)
 }
 
-test "members that keep each other agree while a dropped one runs on beside its later stay" {
+test "members that keep each other agree while a dropped one runs on beside its later seat" {
   game = run_rash_match(1)
   expect game.players.any(player => game.players.any(other => is_replaced_for(player, other)))
 }
@@ -166,7 +166,7 @@ fn run_rash_match(seed: Int) -> Game {
   game
 }
 
-// Whoever has a notice was dropped as it says, and in this stay.
+// Whoever has a notice was dropped as it says, and in this seat.
 fn expect_true_notices(game: Game) {
   for player in game.players {
     notice = player.session.drop_notice() else continue

@@ -51,7 +51,7 @@ test "a welcome is only for its newcomers, and has to be whole" {
   expect Session.join(welcome[1..], 1) fails :unreadable_welcome
 }
 
-test "a member can come back, and the packets of its earlier stay count for nothing" {
+test "a member can come back, and the packets of its earlier seat count for nothing" {
   var all = with_newcomer()
   expect all[1].leave() == 3
   advance_both(edit all)
@@ -126,9 +126,9 @@ test "a member can be invited again on the tick after its last, but not on that 
   }
 }
 
-// A member that has come back has several stays at once, which share its packets.
+// A member that has come back has several seats at once, which share its packets.
 
-// Member 0 is the host. The guests are member 1's stays, and the last is the current one.
+// Member 0 is the host. The guests are member 1's seats, and the last is the current one.
 data Visits { host: Session, guests: List<Session>, now: Duration = 0s }
 
 fn Visits.new() -> Visits {
@@ -161,15 +161,15 @@ fn Visits.leave_and_return(edit self) {
   @guests.push(Session.join(@host.welcome() else panic("1 has just joined"), 1))
 }
 
-// Runs the host and these stays. The others are silent.
-fn Visits.run(edit self, stays: [Int], steps: Size) {
+// Runs the host and these seats. The others are silent.
+fn Visits.run(edit self, seats: [Int], steps: Size) {
   for _ in 0..steps {
     @now += tick_length
     _ = @host.advance(@now)
     packets = @host.outgoing(@now)
     expect packets.size <= 25
-    for stay in stays {
-      edit guest = @guests[stay]
+    for seat in seats {
+      edit guest = @guests[seat]
       for packet in packets { guest.receive(0, packet.bytes, @now) }
       _ = guest.advance(@now)
       for packet in guest.outgoing(@now) { @host.receive(1, packet.bytes, @now) }
@@ -177,7 +177,7 @@ fn Visits.run(edit self, stays: [Int], steps: Size) {
   }
 }
 
-test "a member gets 25 packets for all its stays, and silent ones don't hold up the others" {
+test "a member gets 25 packets for all its seats, and silent ones don't hold up the others" {
   var visits = Visits.new()
   returns = each(1, 2, 30)
   for _ in 0..returns { visits.leave_and_return() }
@@ -195,7 +195,7 @@ test "a member gets 25 packets for all its stays, and silent ones don't hold up 
   expect visits.guests[returns].next_tick() == first_tick + 10
 }
 
-// The guest never hears that it was dropped, and runs on beside its next stay.
+// The guest never hears that it was dropped, and runs on beside its next seat.
 fn Visits.drop_and_invite(edit self) {
   @now += tick_length
   while @host.members().has(1) {
@@ -207,7 +207,7 @@ fn Visits.drop_and_invite(edit self) {
   @guests.push(Session.join(@host.welcome() else panic("1 has just joined"), 1))
 }
 
-test "a dropped stay is told at once, even if the member's other stays could fill all 25 packets" {
+test "a dropped seat is told at once, even if the member's other seats could fill all 25 packets" {
   var visits = Visits.new()
   drops = each(1, 2, 30)
   for _ in 0..drops { visits.drop_and_invite() }

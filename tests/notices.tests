@@ -61,7 +61,7 @@ test "a member is told however long it was away, and isn't sent packets all that
   expect notice_of(game, 3) == without_3
 }
 
-test "a member that joins again is never told about its earlier stay" {
+test "a member that joins again is never told about its earlier seat" {
   var game = with_3_frozen()
   var sent = run_untold(edit game, [0, 1, 2], until: 300)
   game.players[3].state = :running
@@ -147,7 +147,7 @@ test "a member that leaves doesn't wait for one that it's still telling" {
   expect game.players[0].session.is_finished(game.now())
 }
 
-test "word from a member that was dropped and has come back counts again" {
+test "a notice from a member that was dropped and has come back counts again" {
   var game = Game.new(2)
   game.players[1].state = :down
   game.run_to(200)
@@ -166,7 +166,7 @@ data Drop {
   step: Int,
   last_heard: Int,  // When the dropped member's latest packet arrived, if that's since the drop.
   steps_in_touch: Int = 0,
-  is_due: Bool = false,  // The word has had time to arrive.
+  is_due: Bool = false,  // The notice has had time to arrive.
 }
 
 // The key is the member that did the dropping, and then the one that it dropped.
@@ -200,17 +200,17 @@ fn watch_step(edit game: Game, edit drops: Drops, latency: Int) {
   }
 }
 
-fn expect_right_words(game: Game, drops: Drops) {
+fn expect_right_notices(game: Game, drops: Drops) {
   for me, player in game.players {
-    words = drops.filter_map((pair, drop) => {
+    counted = drops.filter_map((pair, drop) => {
       is_stale = player.released.has(drop.notice.tick) and not player.session.members().has(pair.0)
       if pair.1 == me and not drops.has((me, pair.0)) and not is_stale { drop } else { none }
     })
 
     given = notice_of(game, me)
-    expect given is none or words.any(word => word.notice == given)
-    for word in words.filter(word => word.is_due) {
-      kept = word.notice.kept
+    expect given is none or counted.any(drop => drop.notice == given)
+    for due in counted.filter(drop => drop.is_due) {
+      kept = due.notice.kept
       expect given is some(best) and (-best.kept.size, best.kept[0]) <= (-kept.size, kept[0])
     }
   }
@@ -231,7 +231,7 @@ fn expect_few_packets(game: Game, drops: Drops, latency: Int) {
   }
 }
 
-test "however a match splits, members get the right word in time, and it changes nothing" (
+test "however a match splits, members get the right notice in time, and it changes nothing" (
   seed: Int,
 ) {
   set_time_limit(120s)
@@ -264,15 +264,15 @@ test "however a match splits, members get the right word in time, and it changes
     untold.net.cuts = game.net.cuts
     for _ in 0..rng.below(80) {
       watch_step(edit game, edit drops, latency)
-      expect_right_words(game, drops)
+      expect_right_notices(game, drops)
       expect_few_packets(game, drops, latency)
 
       untold.run_step()
       for to, edit packets in untold.net.in_flight {
         packets.retain(packet => {
-          is_word =
+          is_notice =
             drops.get((packet.from, to)) is some(drop) and packet.sent_at >= ticks(drop.step)
-          not is_word and not drops.has((to, packet.from))
+          not is_notice and not drops.has((to, packet.from))
         })
       }
 
@@ -296,7 +296,7 @@ fn bring_in(edit game: Game, newcomer: Member) {
   game.run_to_join(0, newcomer)
 }
 
-// These have just each other at 70 s, and have never had word of a drop.
+// These have just each other at 70 s, and have never had a notice.
 fn expect_playing_on(edit game: Game, ids: [PlayerId]) {
   game.run_until(70s)
   members = ids.map(id => game.players[id].member)
@@ -307,7 +307,7 @@ fn expect_playing_on(edit game: Game, ids: [PlayerId]) {
   }
 }
 
-test "a leaver that hears nothing and gives up on the rest leaves them no word" {
+test "a leaver that hears nothing and gives up on the rest leaves them no notice" {
   (count, comes_back) = each((3, true), (3, false), (2, false))
   var game = Game.timed(count)
   game.may_split = true
@@ -327,7 +327,7 @@ test "a leaver that hears nothing and gives up on the rest leaves them no word" 
   expect count == 2 or not game.players[2].has_had_notice
 }
 
-test "a newcomer that ends up apart from the rest leaves them no word" {
+test "a newcomer that ends up apart from the rest leaves them no notice" {
   var game = Game.timed(3)
   game.may_split = true
   game.run_until(1s)

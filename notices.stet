@@ -1,29 +1,32 @@
-// Telling a member that it has been dropped.
+// The notices that tell a member that it has been dropped.
 part of lockstep
 
-// It's never forgotten, since it may wake at any time and have to be told.
-data DroppedStay {
+// A drop is kept twice, for two readers. The Peer's Parting is for the other voters, who need our
+// verdict, and goes with the Peer once they've all passed its tick. This is for the dropped member
+// itself. It's never forgotten, since that may wake at any time and need its notice.
+data DroppedSeat {
   notice: DropNotice,
   silent_since: Duration,  // When we dropped it, or heard from it after that.
 }
 
-// Word that others have gone on without this member, or none if there's no such word. It changes
-// nothing, so the program decides whether to stop. Word from a member that we've dropped ourselves
-// doesn't count, and nor does word of a tick that we've released, from a stay that isn't among our
-// members. Of several groups it gives the largest, and then the one with the lowest member.
+// A notice that others have gone on without this member, or none if there's none that counts. It
+// changes nothing, so the program decides whether to stop. One from a seat that we've dropped
+// ourselves doesn't count, and nor does one of a tick that we've released, from a seat that isn't
+// among our members. Of several groups it gives the largest, and then the one with the lowest
+// member.
 pub fn Session.drop_notice(self) -> DropNotice? {
   claim never panics
   claim if result is some(notice) {
-    any from: Seat { @counts_word(from, notice) }
+    any from: Seat { @counts_notice(from, notice) }
   }
 
   // Once we've played on past its tick, it has to come from someone that we're still playing with.
   claim if result is some(notice) and notice.tick < @next_tick() {
-    any from in @roster.seats { @has_word(from, notice) }
+    any from in @roster.seats { @has_notice(from, notice) }
   }
 
   claim every from, notice in @notices {
-    if @counts_word(from, notice) { result is some(best) and best.kept.size >= notice.kept.size }
+    if @counts_notice(from, notice) { result is some(best) and best.kept.size >= notice.kept.size }
   }
 
   counted = @notices.filter_map((from, notice) => {
@@ -34,18 +37,18 @@ pub fn Session.drop_notice(self) -> DropNotice? {
   counted.min_by(notice => (-notice.kept.size, notice.kept[..]))
 }
 
-internal spec fn Session.has_word(self, from: Seat, notice: DropNotice) -> Bool {
+internal spec fn Session.has_notice(self, from: Seat, notice: DropNotice) -> Bool {
   @notices.get(from) == notice
 }
 
 // Whether this seat has sent us this notice, and it still counts.
-spec fn Session.counts_word(self, from: Seat, notice: DropNotice) -> Bool {
-  @has_word(from, notice)
+spec fn Session.counts_notice(self, from: Seat, notice: DropNotice) -> Bool {
+  @has_notice(from, notice)
     and not @dropped.has(from)
     and (@roster.seats.has(from) or notice.tick >= @next_tick())
 }
 
-// Takes in a packet that's a notice, or is from a stay that we've dropped, and returns whether it
+// Takes in a packet that's a notice, or is from a seat that we've dropped, and returns whether it
 // was either. Nothing else in such a packet counts.
 fn Session.handle_drop(edit self, message: Packet, now: Duration) -> Bool {
   // A notice isn't answered, or members that have dropped each other would never fall silent.
@@ -54,49 +57,49 @@ fn Session.handle_drop(edit self, message: Packet, now: Duration) -> Bool {
     return true
   }
 
-  edit stay = @dropped.get(message.from) else return false
-  stay.silent_since = now
+  edit held = @dropped.get(message.from) else return false
+  held.silent_since = now
   true
 }
 
 // `before` is the roster that the tick was released from.
-fn record_drops(edit stays: Map<Seat, DroppedStay>, before: Roster, tick: Tick, now: Duration) {
-  claim have_only_added(old stays, stays, before, tick)
+fn record_drops(edit dropped: Map<Seat, DroppedSeat>, before: Roster, tick: Tick, now: Duration) {
+  claim have_only_added(old dropped, dropped, before, tick)
 
   if tick.dropped.is_empty() { return }
   kept = before.seats.map(seat => seat.member).filter(member => not tick.dropped.has(member))
   notice = DropNotice { tick: tick.number, kept }
   for seat in before.seats {
-    if tick.dropped.has(seat.member) { stays[seat] = DroppedStay { notice, silent_since: now } }
+    if tick.dropped.has(seat.member) { dropped[seat] = DroppedSeat { notice, silent_since: now } }
   }
 }
 
-// Whether each stay is as it was, or has a true notice of this tick.
+// Whether each seat is as it was, or has a true notice of this tick.
 spec fn have_only_added(
-  earlier: Map<Seat, DroppedStay>,
-  later: Map<Seat, DroppedStay>,
+  earlier: Map<Seat, DroppedSeat>,
+  later: Map<Seat, DroppedSeat>,
   before: Roster,
   tick: Tick,
 ) -> Bool {
-  every seat, stay in later {
-    earlier.get(seat) == stay
+  every seat, held in later {
+    earlier.get(seat) == held
       or (before.seats.has(seat)
         and tick.dropped.has(seat.member)
-        and stay.notice.tick == tick.number
+        and held.notice.tick == tick.number
         and every member: Member {
-          stay.notice.kept.has(member) == (before.has(member) and not tick.dropped.has(member))
+          held.notice.kept.has(member) == (before.has(member) and not tick.dropped.has(member))
         })
   }
 }
 
-// The dropped stays that we send to, starting with the last to be heard from. One that has dropped
-// us too wouldn't count our word.
-fn Session.stays_to_tell(self, now: Duration) -> List<Seat> {
+// The dropped seats that we send to, starting with the last to be heard from. One that has dropped
+// us too wouldn't count our notice.
+fn Session.seats_to_notify(self, now: Duration) -> List<Seat> {
   claim every seat in result { @dropped.has(seat) }
 
   var seats = List<Seat>()
-  for seat, stay in @dropped {
-    if now < stay.silent_since + @options.linger and not @notices.has(seat) { seats.push(seat) }
+  for seat, held in @dropped {
+    if now < held.silent_since + @options.linger and not @notices.has(seat) { seats.push(seat) }
   }
 
   seats.sort_by(seat => now - @dropped[seat].silent_since)

@@ -1,6 +1,6 @@
 import ./tests/sim/game { Game }
 
-test "a dropped stay's news of headway never restarts a stall, however long ago it was dropped" {
+test "a dropped seat's news of headway never restarts a stall, however long ago it was dropped" {
   var game = Game.new(3)
   game.players[2].state = :down
   game.run_to(each(150, 1000))
