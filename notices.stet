@@ -51,6 +51,15 @@ spec fn Session.counts_notice(self, from: Seat, notice: DropNotice) -> Bool {
 // Takes in a packet that's a notice, or is from a seat that we've dropped, and returns whether it
 // was either. Nothing else in such a packet counts.
 fn Session.handle_drop(edit self, message: Packet, now: Duration) -> Bool {
+  claim result or identical(self, old self)
+  claim identical(@notices, old @notices)
+    or identical(self, Session { ..old self, notices: @notices })
+  claim every poll: Poll {
+    if (old self).fits(poll, now) and message.to == @seat and message.fits(poll) {
+      @fits(poll, now)
+    }
+  }
+
   // A notice isn't answered, or members that have dropped each other would never fall silent.
   if message.drop_notice() is some(notice) {
     @notices[message.from] = notice

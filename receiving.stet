@@ -87,7 +87,10 @@ fn store_runs(edit frames: Inbox, runs: [Run], next_tick: Size) -> Bool {
 
 // Takes in all that a peer's packet says, apart from its frames and its news of headway.
 fn Session.hear_peer(edit self, message: Packet, now: Duration) {
-  proved require @peers.has(message.from)
+  proved require @peers.has(message.from) and message.to == @seat
+  claim every poll: Poll {
+    if (old self).fits(poll, now) and message.fits(poll) { @fits(poll, now) }
+  }
 
   @peers[message.from].hear(message, now)
   status = message.status else return

@@ -26,10 +26,14 @@ pub fn Session.outgoing(self, now: Duration) -> List<Outgoing> {
   var packets = List<Outgoing>()
   remarks = @remarks(now)
   former = @former_recipients(now)
-  for each in @current_recipients() + former {
+  recipients = @recipients(former)
+  for i, each in recipients {
     invariant every member: Member { count_to(packets, member) <= 25 }
+    invariant every j, other in recipients {
+      other.footing != :current or (count_to(packets, other.seat.member) == 0) == (j >= i)
+    }
 
-    room = each.room(former, used: packets.count(sent => sent.to == each.seat.member))
+    room = each.room(former, packets)
     if room <= 0 { continue }
     if each.footing == :dropped {
       packets.push(@notice_for(each.seat))

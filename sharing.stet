@@ -15,34 +15,70 @@ type Footing =
 
 data Recipient { seat: Seat, footing: Footing }
 
-// How many more packets a recipient may have, if its member has been given this many already.
-fn Recipient.room(self, former: [Recipient], used: Size) -> Int {
-  claim result <= 25 - used
-  claim used > 0 or result > 0
+// How many packets a recipient may have, after those that are already going out.
+fn Recipient.room(self, former: [Recipient], packets: [Outgoing]) -> Int {
+  claim if @footing == :current {
+    1 <= result <= 25
+  } else {
+    result <= 25 - count_to(packets, @seat.member)
+  }
 
-  own = former.filter(each => each.seat.member == @seat.member)
+  member = @seat.member
+  own = former.filter(each => each.seat.member == member)
 
   // It takes two to get further, since the status may have one to itself.
   for_lingering = if own.any(each => each.footing == :lingering) { 2 } else { 0 }
 
   // Any more, and there might be none left for passing frames on to the current seat.
   for_dropped = min(own.count(each => each.footing == :dropped), 4)
-  set_aside = match @footing {
-    :current => for_lingering + for_dropped
-    :lingering => for_dropped
-    :dropped => 0
+  match @footing {
+    :current => max_packets - for_lingering - for_dropped
+    :lingering => max_packets - packets.count(sent => sent.to == member) - for_dropped
+    :dropped => max_packets - packets.count(sent => sent.to == member)
+  }
+}
+
+// Everyone that we send to, in the order that they're served.
+fn Session.recipients(self, former: [Recipient]) -> List<Recipient> {
+  proved require every each in former { each.footing != :current }
+  claim every each in result {
+    if each.footing == :current { is_current(@peers, each.seat) } else { former.has(each) }
   }
 
-  max_packets - set_aside - used
+  claim every seat: Seat {
+    if is_current(@peers, seat) { result.has(Recipient { seat, footing: :current }) }
+  }
+
+  // A current seat is the first of its member's.
+  claim every j in 0..result.size {
+    every i in 0..j {
+      result[j].footing != :current or result[i].seat.member != result[j].seat.member
+    }
+  }
+
+  var all = List<Recipient>()
+  for seat, other in @peers {
+    invariant every each in all {
+      each.footing == :current and is_current(@peers, each.seat) and not _rest.has(each.seat)
+    }
+
+    if other.parting is none { all.push(Recipient { seat, footing: :current }) }
+  }
+
+  all.extend(former)
+  all
 }
 
-fn Session.current_recipients(self) -> List<Recipient> {
-  @peers.filter_map((seat, other) => {
-    if other.parting is none { Recipient { seat, footing: :current } } else { none }
-  })
-}
-
+// The seats that are no longer in the match with us, but that we still send to.
 fn Session.former_recipients(self, now: Duration) -> List<Recipient> {
+  claim every each in result {
+    match each.footing {
+      :current => false
+      :lingering => @peers.get(each.seat) is some(other) and other.is_in_touch(now)
+      :dropped => @dropped.has(each.seat)
+    }
+  }
+
   @lingering(now).map(seat => Recipient { seat, footing: :lingering })
     + @seats_to_notify(now).map(seat => Recipient { seat, footing: :dropped })
 }
