@@ -63,7 +63,9 @@ fn Session.standings(self, now: Duration) -> List<Standing> {
 fn lag(standings: [Standing]) -> Duration {
   claim result >= 0s
 
-  max(standings.map(each => -each.likely_lead).max() else 0s, 0s)
+  var most = 0s
+  for each in standings { most = max(most, -each.likely_lead) }
+  most
 }
 
 // A pause makes our frames later for everyone. If that made a peer that's ahead of us stall, the
@@ -71,7 +73,8 @@ fn lag(standings: [Standing]) -> Duration {
 // stall than we are ourselves. It's none if no peer is ahead.
 fn Session.longest_harmless_pause(self, standings: [Standing]) -> Duration? {
   // These are how much of the delay a frame has used up when it arrives.
-  incoming = try standings.map(each => each.latency() + each.likely_lead).max()
+  tightest = try standings.max_by(each => each.latency() + each.likely_lead)
+  incoming = tightest.latency() + tightest.likely_lead
   outgoing = standings.filter_map(each => {
     // A batch of steps both blurs our lead and holds up our frames.
     lead = each.likely_lead - 2 * @cadence.batch_wait

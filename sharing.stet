@@ -57,6 +57,7 @@ fn Session.recipients(self, former: [Recipient]) -> List<Recipient> {
   }
 
   var all = List<Recipient>()
+  all.reserve(@peers.size)
   for seat, other in @peers {
     invariant every each in all {
       each.footing == :current and is_current(@peers, each.seat) and not _rest.has(each.seat)
@@ -79,8 +80,10 @@ fn Session.former_recipients(self, now: Duration) -> List<Recipient> {
     }
   }
 
-  @lingering(now).map(seat => Recipient { seat, footing: :lingering })
-    + @seats_to_notify(now).map(seat => Recipient { seat, footing: :dropped })
+  var former = List<Recipient>()
+  for seat in @lingering(now) { former.push(Recipient { seat, footing: :lingering }) }
+  for seat in @seats_to_notify(now) { former.push(Recipient { seat, footing: :dropped }) }
+  former
 }
 
 // The peers that we've parted from and still send to. The last to be heard from comes first, so a
