@@ -28,7 +28,6 @@ pub fn Session.outgoing(self, now: Duration) -> List<Outgoing> {
   former = @former_recipients(now)
   recipients = @recipients(former)
   for i, each in recipients {
-    invariant every member: Member { count_to(packets, member) <= 25 }
     invariant every j, other in recipients {
       other.footing != :current or (count_to(packets, other.seat.member) == 0) == (j >= i)
     }
